@@ -1,0 +1,41 @@
+# Notes
+
+## Open questions
+- **Is a flight its number alone?** We take it to be the number and the day that it landed, since the same number flies every day. Two travelers who give different days, or different numbers for one codeshare flight, aren't matched until one of them corrects their report.
+- **May a desk agent report a bag of their own?** Not from a desk account, since it can read the holders' details. Nothing can stop an agent from opening a second account, so agents have to be people whom the desk trusts.
+- **What if an owner never confirms?** Only they can, so the introduction stays open until they do, or until an agent calls it off.
+- **How long should records be kept?** Nothing is deleted yet.
+
+## Rules that always hold
+**Matches**
+1. A suggested or approved match agrees on flight, color and size, and is between two different travelers.
+2. A bag has at most one approved owner, and an owner is given at most one bag for each that they lost.
+3. Only a desk agent approves an introduction, and never for a day on which they reported a bag themselves.
+4. A pair that has been ruled out isn't suggested or approved, unless an agent reconsiders it.
+5. Only its approved owner confirms that a bag is back.
+
+**Secrets**
+
+6. A claimant never sees the holder's detail, even after an introduction, and nothing that they're shown depends on its words. The same goes for a holder and the claimant's description.
+7. A traveler's name and contact information reach another traveler only after an agent has introduced the two.
+
+**Reports**
+
+8. Nobody files a report in someone else's name, or changes what someone else has said.
+9. A description can be added to, but never rewritten, so the agent sees every guess.
+10. A bag's flight, color and size don't change once it has an introduction.
+11. A report that has ended stays as it is.
+
+**Who may do what**
+
+| Person | Sees | Does |
+|-|-|-|
+| Visitor | How the desk works | Joins, or signs in |
+| Traveler | Their own reports, how many matches each has, the outline of their mix-up, and whoever they've been introduced to | Reports, corrects and withdraws bags, adds to a description, and says that a bag is back or isn't theirs |
+| Desk agent | Every report, name, email address and description, apart from the reports for a day on which they reported a bag | Approves, rules out, reconsiders and calls off matches, asks for more detail, closes reports, and invites or disables travelers |
+| Admin | What an agent sees | What an agent does, and gives out roles |
+
+## Other rules
+- A flight number is read without regard to case, spaces, hyphens or leading zeros, so "ba0117" is BA 117.
+- A flight can't have landed in the future, or more than 90 days ago.
+- A traveler can have 10 reports under way at once. A description can have 10 entries, of 500 characters each.
