@@ -1,0 +1,32 @@
+// A traveler's first screen, which has each bag that they've reported.
+import ../../src/reports { MyReport }
+import ./layout { Shell }
+import ./suitcase { FlightLine, Suitcase }
+
+view MyBagsScreen() at "/" in Shell {
+  live mine = await Server.reports.mine()
+
+  <title>"My bags"</title>
+  <main class="flow">
+    <header><h1>"My bags"</h1></header>
+    if @mine.is_empty() {
+      <div class="empty">
+        <Suitcase color={:yellow} size={:large}/>
+        <h2>"Missing a bag, or holding someone else's?"</h2>
+        <p>"Tell us the flight, the color and the size, and we'll look for the other traveler."</p>
+        <a class="button primary" href="/report">"Report a bag"</a>
+      </div>
+    }
+    <div class="halves">
+      for report in @mine { <ReportCard report={report}/> }
+    </div>
+  </main>
+}
+
+view ReportCard(report: MyReport) {
+  <article class="card report {report.side.name}">
+    <Suitcase color={report.bag.color} size={report.bag.size}/>
+    <h2>{report.bag.title()}</h2>
+    <FlightLine bag={report.bag}/>
+  </article>
+}

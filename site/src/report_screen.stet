@@ -1,0 +1,69 @@
+// The form for reporting a lost bag, a bag that was taken by mistake, or both.
+import editing { Draft }
+import locale
+import router
+import ../../share/bags { Side }
+import ../../src/reports { Filing, Look }
+import ./bag_fields { ColorPicker, SizePicker }
+import ./layout { Field, Shell }
+
+view ReportScreen() at "/report" in Shell {
+  var today = locale.local_date(Clock.now())
+  var draft = Draft<Filing>.blank().preset((edit filing) => {
+    if @today is some(day) { filing.landed.set(day) }
+    filing.lost.switch(true)
+  })
+
+  <title>"Report a bag"</title>
+  <main class="flow">
+    <header>
+      <hgroup>
+        <h1>"Report a bag"</h1>
+        <p>"If you left with the wrong one, tell us about both. That's how we spot a swap."</p>
+      </hgroup>
+    </header>
+    <form
+      edits={edit @draft}
+      key={1}
+      on.submit={
+        _ = await Server.reports.file(form)
+        form.reset()
+        router.push("/")
+      }
+    >
+      <div class="card halves">
+        <Field label="Flight number" value={edit @draft.flight} placeholder="BA 117" required/>
+        <Field label="Day it landed" type="date" value={edit @draft.landed} required/>
+      </div>
+      <div class="halves">
+        <div class="card stack lost">
+          <label class="choice">
+            <input type="checkbox" checked={edit @draft.lost}/>
+            "My bag is missing"
+          </label>
+          if @draft.lost.is_on() { <LookFields side={:lost} look={edit @draft.lost}/> }
+        </div>
+        <div class="card stack held">
+          <label class="choice">
+            <input
+              type="checkbox"
+              checked={edit @draft.held}
+              on.change={@draft.held_flight.set(none)}
+            />
+            "I took a bag that isn't mine"
+          </label>
+          if @draft.held.is_on() {
+            <LookFields side={:held} look={edit @draft.held}/>
+            <Field label="Flight on its tag, if it isn't yours" value={edit @draft.held_flight}/>
+          }
+        </div>
+      </div>
+      <footer><button class="primary">"Send report"</button></footer>
+    </form>
+  </main>
+}
+
+view LookFields(side: Side, edit look: Draft<Look?>) {
+  <ColorPicker side={side} color={edit @look.color}/>
+  <SizePicker side={side} size={edit @look.size} color={@look.color.value()}/>
+}

@@ -1,0 +1,23 @@
+// The bags and steps that the scenes share.
+import time
+import server/scenarios { TestClient }
+import ../share/bags { Bag }
+import ../share/flights { FlightNumber }
+import ./reports { Filing, Look }
+
+// The day on which every scene starts.
+pub const today = time.Date { year: 2027, month: 3, day: 1 }
+
+pub fn flight(code: Str) -> FlightNumber { FlightNumber.read(code) else panic("not a flight") }
+
+pub const black_bag = Bag { flight: flight("BA117"), landed: today, color: :black, size: :medium }
+pub const red_bag = Bag { ..black_bag, color: :red, size: :large }
+
+pub fn loss_of(bag: Bag) -> Filing {
+  Filing { flight: bag.flight, landed: bag.landed, lost: Look { color: bag.color, size: bag.size } }
+}
+
+// Reports a bag as lost, and returns the report's id.
+pub fn lose(traveler: TestClient, bag: Bag) -> Text {
+  traveler.send(Server.reports.file(loss_of(bag)))[0]
+}

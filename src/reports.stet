@@ -1,0 +1,78 @@
+// What a traveler does with their own reports.
+import calls
+import time
+import server/backend { Tx, User }
+import ../share/bags { Bag, BagSize, Color, Side }
+import ../share/flights { FlightNumber }
+import ./access
+import ./state { Report, State }
+
+const max_days_ago = 90
+
+pub data Look { color: Color, size: BagSize }
+
+// One form covers both halves of a mix-up. Flights share a carousel, so the bag that was taken may
+// be from another, which is then `held_flight`.
+pub data Filing {
+  flight: FlightNumber,
+  landed: time.Date,
+  lost: Look? = none,
+  held: Look? = none,
+  held_flight: FlightNumber? = none,
+}
+
+// Returns the ids of the new reports, with the lost bag's first.
+export mutation file(user: User, edit db: State, edit tx: Tx, filing: Filing) -> List<Text> {
+  access.check_may_report(user)
+  check_landed(filing.landed, tx.now)
+  if filing.lost is none and filing.held is none {
+    fail calls.invalid("Choose a bag that you've lost, one that you took, or both.")
+  }
+
+  var ids = List<Text>()
+  if filing.lost is some(look) {
+    ids.push(add_report(edit db, edit tx, :lost, filing.flight, filing.landed, look))
+  }
+
+  if filing.held is some(look) {
+    flight = filing.held_flight else filing.flight
+    ids.push(add_report(edit db, edit tx, :held, flight, filing.landed, look))
+  }
+
+  ids
+}
+
+fn add_report(
+  edit db: State,
+  edit tx: Tx,
+  side: Side,
+  flight: FlightNumber,
+  landed: time.Date,
+  look: Look,
+) -> Text {
+  id = tx.new_id()
+  bag = Bag { flight, landed, color: look.color, size: look.size }
+  db.reports.insert(id, Report { traveler_id: tx.user_id, side, bag, filed_at: tx.now })
+  id
+}
+
+// The server doesn't know the airport's time zone, so today is today anywhere on Earth.
+fn check_landed(landed: time.Date, now: Moment) {
+  if landed > time.date(now + 14h) {
+    fail calls.invalid("That day hasn't come yet.", field: "landed")
+  }
+
+  if time.date(now).day_number() - landed.day_number() > max_days_ago {
+    fail calls.invalid(
+      "The desk only matches bags from the last {max_days_ago} days.",
+      field: "landed",
+    )
+  }
+}
+
+pub data MyReport { key id: Text, side: Side, bag: Bag }
+
+export query mine(user: User, db: State) -> List<MyReport> {
+  access.own_reports(db, user)
+    .map((id, report) => MyReport { id, side: report.side, bag: report.bag })
+}

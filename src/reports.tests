@@ -1,0 +1,74 @@
+import test_tabs { css }
+import server/scenarios { anonymous, kill, start, wait }
+import ./account { joined, signed_in }
+import ./helpers { black_bag, loss_of, today }
+import ./main { play }
+
+with scenarios
+
+test "a traveler reports the bag that they lost and the one that they took" with test_tabs {
+  play(() => {
+    tab = joined("ann").open_tab("/")
+    tab.click("Report a bag")
+    tab.type("Flight number", "ba0117")
+    tab.click("I took a bag that isn't mine")
+    tab.click(css(".lost label", text: "Red"))
+    tab.click(css(".lost input[value=large]"))
+    tab.click(css(".held label", text: "Black"))
+    tab.click(css(".held input[value=small]"))
+    tab.type("Flight on its tag, if it isn't yours", "lh 40")
+    tab.click("Send report")
+    expect tab.address() == "/"
+    expect tab.texts(css(".report h2")) == ["Large red bag", "Small black bag"]
+    expect tab.texts(css(".report .flight")) == ["BA 117 · Mar 1, 2027", "LH 40 · Mar 1, 2027"]
+  })
+}
+
+test "a mistake in the form is explained, and what was typed stays" with test_tabs {
+  play(() => {
+    tab = joined("ann").open_tab("/report")
+    tab.type("Flight number", "London")
+    tab.click("Red")
+    tab.click(css("input[value=large]"))
+    tab.click("Send report")
+    expect tab.has_text(css(".field-error"), "a flight number, such as BA 117")
+    tab.type("Flight number", "BA117")
+    tab.type("Day it landed", "2026-03-01")
+    tab.click("Send report")
+    expect tab.texts(css(".field-error")) == ["The desk only matches bags from the last 90 days."]
+    expect tab.value("Flight number") == "BA117" and tab.is_checked("Red")
+  })
+}
+
+test "a flight has to have landed, somewhere on Earth, in the last 90 days" {
+  play(() => {
+    ann = joined("ann")
+    wait(1h)  // It's now just after midnight in Kiribati.
+    for (days, is_accepted) in [(-91, false), (-90, true), (1, true), (2, false)] {
+      bag = Bag { ..black_bag, landed: today.plus_days(days) else never }
+      expect (ann.send(Server.reports.file(loss_of(bag))) fails _) != is_accepted
+    }
+  })
+}
+
+test "a report needs a bag, and a traveler's account" {
+  play(() => {
+    filing = loss_of(black_bag)
+    expect joined("ann").send(Server.reports.file(Filing { ..filing, lost: none })) fails e
+      and e.message.starts_with("Choose a bag")
+    expect anonymous().send(Server.reports.file(filing)) fails e and e.kind is :signed_out
+    expect signed_in("admin").send(Server.reports.file(filing)) fails e and e.kind is :forbidden
+  })
+}
+
+test "a report is filed once, even if it's sent again after the server is killed" {
+  play(() => {
+    ann = joined("ann")
+    same_call = ann.with_header("idempotency-key", "k1")
+    ids = same_call.send(Server.reports.file(loss_of(black_bag)))
+    kill()
+    start([])
+    expect same_call.send(Server.reports.file(loss_of(black_bag))) == ids
+    expect ann.send(Server.reports.mine()).size == 1
+  })
+}
