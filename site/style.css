@@ -18,3 +18,8 @@
 .sign-in-again > .row { order: -1 }
 .sign-in-again::backdrop { background: var(--background) }
 fieldset[name=code] { display: contents }
+
+.eyebrow { margin: 0; color: var(--side, var(--muted-foreground)); font-size: 0.75rem; font-weight: 700; letter-spacing: 0.06em; text-transform: uppercase; overflow-wrap: anywhere }
+
+/* What a traveler has written. */
+blockquote { margin: 0; padding: 0.5rem 0.75rem; border: 0; border-radius: var(--radius); background: var(--muted); color: var(--foreground); white-space: pre-line; overflow-wrap: anywhere }

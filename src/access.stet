@@ -2,8 +2,9 @@
 // test the user themselves.
 import calls
 import server/backend { User }
+import server/private_rows { Private }
 import ./roles { Role }
-import ./state { Report, State }
+import ./state { EntryText, Report, State }
 
 // A desk account can read what holders have recorded, so it mustn't be able to claim their bags.
 pub fn check_may_report(user: User) {
@@ -17,4 +18,21 @@ pub fn check_may_report(user: User) {
 // The user's reports, by id, from the oldest.
 pub fn own_reports(db: State, user: User) -> Map<Text, Report> {
   db.reports.all_with_key(it => it.traveler, user.id).to_map()
+}
+
+// Someone else's report gets the same answer as one that doesn't exist.
+pub fn own_report(db: State, user: User, id: Str) -> Report {
+  if db.reports.get(id) is some(report) and report.traveler_id == user.id { return report }
+  fail calls.not_found()
+}
+
+// A report's description, which is empty if the user may not read it.
+pub fn description(db: State, user: User, report_id: Str) -> List<Text> {
+  db.entries.all().under(report_id).values().filter_map(stored => read_entry(user, stored))
+}
+
+pub fn read_entry(user: User, stored: Private<EntryText>) -> Text? {
+  claim (result is not none) == (stored.owner == user.id)
+
+  stored.read(private_rows.read_as(user.id))
 }

@@ -2,9 +2,11 @@ import server/access_test { Customer }
 import server/scenarios { anonymous }
 import server/two_worlds
 import ./account { joined, signed_in }
-import ./helpers { black_bag, lose }
+import ./helpers { black_bag, holding_of, lose }
 import ./main { play }
 import ./people { invited }
+import ./reports
+import ./descriptions
 
 // This fails if a user can see or change what's another's, or use what's only for staff. It finds
 // each export by itself. What's meant to be shared is listed here.
@@ -32,6 +34,20 @@ test "only staff can tell what a member's email address is" with scenarios {
   })
 }
 
+test "a claimant can't tell what the holder recorded" with scenarios {
+  set_time_limit(5m)
+  two_worlds.run(play, worlds => {
+    (ann, bo) = (joined("ann"), joined("bo"))
+    _ = lose(bo, black_bag, "A green ribbon")
+    _ = worlds.secretly_either(
+      owner: ann,
+      outsiders: [bo, anonymous()],
+      () => ann.post_call(Server.reports.file(holding_of(black_bag, "A green ribbon"))),
+      () => ann.post_call(Server.reports.file(holding_of(black_bag, "Two panda stickers"))),
+    )
+  })
+}
+
 // List what a lower role may use after `except`, so that a route that's added later is refused too.
 const only_for_admins = """
   /_calls/people/* except /_calls/people/list /_calls/people/invite /_calls/people/withdraw
@@ -43,7 +59,7 @@ const only_for_admins = """
 fn set_up_users(name: Str) -> Customer {
   (user, signed_out, admin) = (joined(name), joined("old-{name}"), signed_in("admin"))
   expect signed_out.post("/_calls/sign_out", "").status() == 204
-  _ = lose(user, black_bag)
+  user.send(Server.descriptions.add(lose(user, black_bag, "{name}'s ribbon"), "{name}'s dent"))
   ((clerk, _), (leaver, leaver_id)) =
     (invited("clerk-{name}", :staff), invited("left-{name}", :staff))
   Customer {

@@ -3,6 +3,7 @@ import time
 import server/scenarios { TestClient }
 import ../share/bags { Bag }
 import ../share/flights { FlightNumber }
+import ./descriptions { EntryText }
 import ./reports { Filing, Look }
 
 // The day on which every scene starts.
@@ -13,11 +14,24 @@ pub fn flight(code: Str) -> FlightNumber { FlightNumber.read(code) else panic("n
 pub const black_bag = Bag { flight: flight("BA117"), landed: today, color: :black, size: :medium }
 pub const red_bag = Bag { ..black_bag, color: :red, size: :large }
 
-pub fn loss_of(bag: Bag) -> Filing {
-  Filing { flight: bag.flight, landed: bag.landed, lost: Look { color: bag.color, size: bag.size } }
+fn look_of(bag: Bag, description: EntryText) -> Look {
+  Look { color: bag.color, size: bag.size, description }
+}
+
+pub fn loss_of(bag: Bag, description: EntryText = "A ribbon") -> Filing {
+  Filing { flight: bag.flight, landed: bag.landed, lost: look_of(bag, description) }
+}
+
+pub fn holding_of(bag: Bag, detail: EntryText = "A ribbon") -> Filing {
+  Filing { flight: bag.flight, landed: bag.landed, held: look_of(bag, detail) }
 }
 
 // Reports a bag as lost, and returns the report's id.
-pub fn lose(traveler: TestClient, bag: Bag) -> Text {
-  traveler.send(Server.reports.file(loss_of(bag)))[0]
+pub fn lose(traveler: TestClient, bag: Bag, description: EntryText = "A ribbon") -> Text {
+  traveler.send(Server.reports.file(loss_of(bag, description)))[0]
+}
+
+// Reports a bag as taken by mistake, and returns the report's id.
+pub fn hold(traveler: TestClient, bag: Bag, detail: EntryText = "A ribbon") -> Text {
+  traveler.send(Server.reports.file(holding_of(bag, detail)))[0]
 }

@@ -5,11 +5,12 @@ import server/backend { Tx, User }
 import ../share/bags { Bag, BagSize, Color, Side }
 import ../share/flights { FlightNumber }
 import ./access
+import ./descriptions { EntryText }
 import ./state { Report, State }
 
 const max_days_ago = 90
 
-pub data Look { color: Color, size: BagSize }
+pub data Look { color: Color, size: BagSize, description: EntryText }
 
 // One form covers both halves of a mix-up. Flights share a carousel, so the bag that was taken may
 // be from another, which is then `held_flight`.
@@ -53,6 +54,7 @@ fn add_report(
   id = tx.new_id()
   bag = Bag { flight, landed, color: look.color, size: look.size }
   db.reports.insert(id, Report { traveler_id: tx.user_id, side, bag, filed_at: tx.now })
+  descriptions.save_entry(edit db, edit tx, id, look.description)
   id
 }
 
@@ -68,11 +70,4 @@ fn check_landed(landed: time.Date, now: Moment) {
       field: "landed",
     )
   }
-}
-
-pub data MyReport { key id: Text, side: Side, bag: Bag }
-
-export query mine(user: User, db: State) -> List<MyReport> {
-  access.own_reports(db, user)
-    .map((id, report) => MyReport { id, side: report.side, bag: report.bag })
 }

@@ -3,6 +3,7 @@ import server/scenarios { anonymous, kill, start, wait }
 import ./account { joined, signed_in }
 import ./helpers { black_bag, loss_of, today }
 import ./main { play }
+import ./my_bags
 
 with scenarios
 
@@ -16,11 +17,15 @@ test "a traveler reports the bag that they lost and the one that they took" with
     tab.click(css(".lost input[value=large]"))
     tab.click(css(".held label", text: "Black"))
     tab.click(css(".held input[value=small]"))
+    tab.type(css(".lost textarea"), "A green ribbon")
+    tab.type(css(".held textarea"), "A panda sticker")
     tab.type("Flight on its tag, if it isn't yours", "lh 40")
     tab.click("Send report")
     expect tab.address() == "/"
     expect tab.texts(css(".report h2")) == ["Large red bag", "Small black bag"]
     expect tab.texts(css(".report .flight")) == ["BA 117 · Mar 1, 2027", "LH 40 · Mar 1, 2027"]
+    expect tab.texts(css(".lost blockquote")) == ["A green ribbon"]
+    expect tab.texts(css(".held blockquote")) == ["A panda sticker"]
   })
 }
 
@@ -29,6 +34,7 @@ test "a mistake in the form is explained, and what was typed stays" with test_ta
     tab = joined("ann").open_tab("/report")
     tab.type("Flight number", "London")
     tab.click("Red")
+    tab.type(css("textarea"), "A green ribbon")
     tab.click(css("input[value=large]"))
     tab.click("Send report")
     expect tab.has_text(css(".field-error"), "a flight number, such as BA 117")
@@ -69,6 +75,6 @@ test "a report is filed once, even if it's sent again after the server is killed
     kill()
     start([])
     expect same_call.send(Server.reports.file(loss_of(black_bag))) == ids
-    expect ann.send(Server.reports.mine()).size == 1
+    expect ann.send(Server.my_bags.list()).size == 1
   })
 }

@@ -17,3 +17,11 @@ pub fn own_report(before: State, after: State, tx: Tx) -> Bool {
     report.traveler_id == earlier.traveler_id and report.side == earlier.side
   })
 }
+
+pub fn own_description(before: State, after: State, tx: Tx) -> Bool {
+  after.entries.all_changes(before.entries, (key, old_entry, new_entry) => {
+    old_entry is none
+      and new_entry?.owner == tx.user_id
+      and after.reports.get(key.0)?.traveler_id == tx.user_id
+  })
+}

@@ -1,6 +1,7 @@
 // What the server saves. Rows are held in memory, and each change is synced to a log on disk before
 // the reply is sent. rules.stet spells out the rules that are listed here.
 import server/members
+import server/private_rows { Private }
 import server/saved_state
 import server/store
 import ../share/bags { Bag, Side }
@@ -10,6 +11,11 @@ import ./rules
 // A form shows the message that follows each `where`.
 pub type UserName = Text
   where not it.is_blank() and it.char_count() <= 100, "Enter a name of up to 100 characters."
+
+// One part of a holder's detail, or of a claimant's description.
+pub type EntryText = Text
+  where not it.is_blank() and it.char_count() <= 500,
+    "Describe the outside of the bag, in up to 500 characters."
 
 pub data Report { traveler_id: Text, side: Side, bag: Bag, filed_at: Moment }
 
@@ -22,6 +28,9 @@ pub ReportIndexes is store.Indexes<Text, Report> {
 pub type State {
   pub names: store.Table<Text, UserName> = store.Table(),  // by user id
   pub reports: store.Table<Text, Report, store.InMemory, ReportIndexes> = store.Table(),  // by id
+
+  // By report id, and then in the order of writing. Each is private to the report's traveler.
+  pub entries: store.Table<(Text, Text), Private<EntryText>> = store.Table(),
 }
 
 pub State is store.Tables
@@ -48,7 +57,7 @@ pub State is saved_state.Stored {
   // nothing is saved.
   fn rules(before: State, after: State, edit tx: saved_state.Tx) {
     // A new table won't compile until it's listed here, as a reminder to give it a rule.
-    State { names: _, reports: _ } = after
+    State { names: _, reports: _, entries: _ } = after
 
     own_name =
       tx.keeps_rule("only staff can set someone else's name", rules.own_name(before, after, tx))
@@ -57,5 +66,11 @@ pub State is saved_state.Stored {
     own_report =
       tx.keeps_rule("a report is in its author's name", rules.own_report(before, after, tx))
     proved require own_report
+
+    own_description = tx.keeps_rule(
+      "only its author adds to a description, and nobody rewrites one",
+      rules.own_description(before, after, tx),
+    )
+    proved require own_description
   }
 }

@@ -1,10 +1,11 @@
 // A traveler's first screen, which has each bag that they've reported.
-import ../../src/reports { MyReport }
+import ../../src/my_bags
 import ./layout { Shell }
-import ./suitcase { FlightLine, Suitcase }
+import ./report_card { ReportCard }
+import ./suitcase { Suitcase }
 
 view MyBagsScreen() at "/" in Shell {
-  live mine = await Server.reports.mine()
+  live mine = await Server.my_bags.list()
 
   <title>"My bags"</title>
   <main class="flow">
@@ -21,12 +22,4 @@ view MyBagsScreen() at "/" in Shell {
       for report in @mine { <ReportCard report={report}/> }
     </div>
   </main>
-}
-
-view ReportCard(report: MyReport) {
-  <article class="card report {report.side.name}">
-    <Suitcase color={report.bag.color} size={report.bag.size}/>
-    <h2>{report.bag.title()}</h2>
-    <FlightLine bag={report.bag}/>
-  </article>
 }

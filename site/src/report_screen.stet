@@ -66,4 +66,19 @@ view ReportScreen() at "/report" in Shell {
 view LookFields(side: Side, edit look: Draft<Look?>) {
   <ColorPicker side={side} color={edit @look.color}/>
   <SizePicker side={side} size={edit @look.size} color={@look.color.value()}/>
+  <label>
+    {question(side)}
+    <textarea rows="3" value={edit @look.description} required></textarea>
+    <small>{advice(side)}</small>
+  </label>
+}
+
+table question(side: Side) -> Str {
+  :lost => "What's on the outside that only you would know?"
+  :held => "What stands out on the outside?"
+}
+
+table advice(side: Side) -> Str {
+  :lost => "Think of ribbons, stickers, straps and dents. A desk agent compares this with what the holder sees."
+  :held => "Look for a ribbon, a sticker or a dent, and don't open the bag. Whoever claims it never sees this."
 }

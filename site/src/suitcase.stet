@@ -33,6 +33,14 @@ pub view Suitcase(color: Color, size: BagSize) {
   </svg>
 }
 
-pub view FlightLine(bag: Bag) {
-  <p class="flight">"{bag.flight} · {locale.date(bag.landed)}"</p>
+// `label` says whose bag it is, or who has it.
+pub view BagHeading(bag: Bag, label: Str) {
+  <div class="bag-heading">
+    <Suitcase color={bag.color} size={bag.size}/>
+    <div>
+      <p class="eyebrow">{label}</p>
+      <h2>{bag.title()}</h2>
+      <p class="flight">"{bag.flight} · {locale.date(bag.landed)}"</p>
+    </div>
+  </div>
 }

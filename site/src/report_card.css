@@ -1,0 +1,5 @@
+.report { --gap: 1rem; border-top: 4px solid var(--side) }
+.description { display: grid; gap: 0.5rem }
+.description > .link { justify-self: start }
+h3 { display: flex; flex-wrap: wrap; align-items: center; gap: 0.375rem; margin: 0; font-size: 0.9rem }
+h3 small { margin-inline-start: auto; font-weight: 400 }

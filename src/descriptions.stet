@@ -1,0 +1,24 @@
+// What a traveler says is on the outside of a bag. It can be added to but not rewritten, so a
+// claimant who is guessing leaves every guess for the agent to read.
+import calls
+import server/backend { Tx, User }
+import server/private_rows { Private }
+import ./access
+import ./state { State }
+
+pub type EntryText = state.EntryText
+
+const max_entries = 10
+
+export mutation add(user: User, edit db: State, edit tx: Tx, id: Text, text: EntryText) {
+  _ = access.own_report(db, user, id)
+  if db.entries.count_under(id) >= max_entries {
+    fail calls.invalid("A description can have {max_entries} entries, and this one is full.")
+  }
+
+  save_entry(edit db, edit tx, id, text)
+}
+
+pub fn save_entry(edit db: State, edit tx: Tx, report_id: Str, text: EntryText) {
+  db.entries.insert((report_id, tx.new_id()), Private(tx.user_id, copy text))
+}
