@@ -23,3 +23,5 @@ fieldset[name=code] { display: contents }
 
 /* What a traveler has written. */
 blockquote { margin: 0; padding: 0.5rem 0.75rem; border: 0; border-radius: var(--radius); background: var(--muted); color: var(--foreground); white-space: pre-line; overflow-wrap: anywhere }
+
+.list { --suitcase-width: 2.25rem }

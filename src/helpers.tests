@@ -1,10 +1,11 @@
 // The bags and steps that the scenes share.
+import calls { ExportCall, Seen }
 import time
 import server/scenarios { TestClient }
 import ../share/bags { Bag }
 import ../share/flights { FlightNumber }
 import ./descriptions { EntryText }
-import ./reports { Filing, Look }
+import ./reports { Filing, Look, ReportSeen }
 
 // The day on which every scene starts.
 pub const today = time.Date { year: 2027, month: 3, day: 1 }
@@ -34,4 +35,8 @@ pub fn lose(traveler: TestClient, bag: Bag, description: EntryText = "A ribbon")
 // Reports a bag as taken by mistake, and returns the report's id.
 pub fn hold(traveler: TestClient, bag: Bag, detail: EntryText = "A ribbon") -> Text {
   traveler.send(Server.reports.file(holding_of(bag, detail)))[0]
+}
+
+pub fn withdrawing(id: Str, bag: Bag) -> ExportCall<()> {
+  Server.reports.withdraw(Seen.of(ReportSeen { id, bag }))
 }

@@ -1,14 +1,15 @@
 // What a traveler does with their own reports.
-import calls
+import calls { Edit, Seen }
 import time
 import server/backend { Tx, User }
 import ../share/bags { Bag, BagSize, Color, Side }
 import ../share/flights { FlightNumber }
 import ./access
 import ./descriptions { EntryText }
-import ./state { Report, State }
+import ./state { Ending, Report, State }
 
 const max_days_ago = 90
+const max_under_way = 10
 
 pub data Look { color: Color, size: BagSize, description: EntryText }
 
@@ -40,7 +41,42 @@ export mutation file(user: User, edit db: State, edit tx: Tx, filing: Filing) ->
     ids.push(add_report(edit db, edit tx, :held, flight, filing.landed, look))
   }
 
+  if access.own_reports(db, user).count((_, report) => report.ending is none) > max_under_way {
+    fail calls.invalid("You can have {max_under_way} reports under way. Withdraw one first.")
+  }
+
   ids
+}
+
+export mutation correct(
+  user: User,
+  edit db: State,
+  edit tx: Tx,
+  id: Text,
+  change: Edit<Bag>,
+) -> Bag {
+  saved = access.own_report(db, user, id)
+  access.check_may_report(user)
+  check_open(saved)
+  bag = change.over(saved.bag)
+  if bag.landed != saved.bag.landed { check_landed(bag.landed, tx.now) }
+  db.reports.put(id, Report { ..saved, bag })
+  bag
+}
+
+// A report as someone saw it when they chose to end it.
+pub data ReportSeen { id: Text, bag: Bag }
+
+export mutation withdraw(user: User, edit db: State, edit tx: Tx, seen: Seen<ReportSeen>) {
+  id = seen.value.id
+  saved = access.own_report(db, user, id)
+  check_open(saved)
+  seen.check_unchanged(ReportSeen { id, bag: saved.bag })
+  db.reports.put(id, Report { ..saved, ending: Ending { outcome: :withdrawn, at: tx.now } })
+}
+
+pub fn check_open(report: Report) {
+  if report.ending is not none { fail calls.invalid("That report has already ended.") }
 }
 
 fn add_report(

@@ -1,7 +1,7 @@
 import test_tabs { css }
 import server/scenarios { anonymous, kill, start, wait }
 import ./account { joined, signed_in }
-import ./helpers { black_bag, loss_of, today }
+import ./helpers { black_bag, lose, loss_of, red_bag, today, withdrawing }
 import ./main { play }
 import ./my_bags
 
@@ -76,5 +76,62 @@ test "a report is filed once, even if it's sent again after the server is killed
     start([])
     expect same_call.send(Server.reports.file(loss_of(black_bag))) == ids
     expect ann.send(Server.my_bags.list()).size == 1
+  })
+}
+
+test "a traveler corrects a report, and then withdraws it" with test_tabs {
+  play(() => {
+    ann = joined("ann")
+    _ = lose(ann, black_bag)
+    tab = ann.open_tab("/")
+    tab.click("Correct")
+    tab.type("Flight number", "ba 171")
+    tab.click("Blue")
+    tab.click("Save")
+    expect tab.texts(css(".report h2")) == ["Medium blue bag"]
+    expect tab.texts(css(".report .flight")) == ["BA 171 · Mar 1, 2027"]
+
+    tab.click("Withdraw")
+    tab.click("Yes, withdraw it")
+    expect tab.count(css(".report")) == 0
+    expect tab.texts(css(".ended .badge")) == ["Withdrawn"]
+  })
+}
+
+test "a report isn't changed by a stranger, from a screen that's behind, or once it has ended" {
+  play(() => {
+    (ann, bo) = (joined("ann"), joined("bo"))
+    id = lose(ann, black_bag)
+    correcting = Server.reports.correct(id, Edit.of(black_bag, red_bag))
+    expect bo.send(correcting) fails e and e.kind is :not_found
+    expect bo.send(withdrawing(id, black_bag)) fails e and e.kind is :not_found
+
+    _ = ann.send(correcting)
+    expect ann.send(correcting) fails e and e.code == "changed_elsewhere"
+    expect ann.send(withdrawing(id, black_bag)) fails e and e.code == "changed_elsewhere"
+
+    ann.send(withdrawing(id, red_bag))
+    expect ann.send(Server.reports.correct(id, Edit.of(red_bag, black_bag))) fails e
+      and e.message == "That report has already ended."
+  })
+}
+
+test "a correction can't move a flight into the future" {
+  play(() => {
+    ann = joined("ann")
+    later = Bag { ..black_bag, landed: today.plus_days(2) else never }
+    expect ann.send(Server.reports.correct(lose(ann, black_bag), Edit.of(black_bag, later))) fails e
+      and e.message == "That day hasn't come yet."
+  })
+}
+
+test "a traveler has at most ten reports under way" {
+  play(() => {
+    ann = joined("ann")
+    first = lose(ann, black_bag)
+    for _ in 0..9 { _ = lose(ann, black_bag) }
+    expect lose(ann, black_bag) fails e and e.message.contains("Withdraw one first")
+    ann.send(withdrawing(first, black_bag))
+    _ = lose(ann, black_bag)
   })
 }

@@ -25,3 +25,16 @@ pub fn own_description(before: State, after: State, tx: Tx) -> Bool {
       and after.reports.get(key.0)?.traveler_id == tx.user_id
   })
 }
+
+pub fn own_correction(before: State, after: State, tx: Tx) -> Bool {
+  after.reports.all_changes(before.reports, (_, old_report, new_report) => {
+    report = new_report else return true
+    is_corrected = old_report?.bag != report.bag
+    is_withdrawn = report.ending?.outcome == :withdrawn
+    report.traveler_id == tx.user_id or not (is_corrected or is_withdrawn)
+  })
+}
+
+pub fn ending_is_final(before: State, after: State, _tx: Tx) -> Bool {
+  after.reports.all_old_rows(before.reports, report => report.ending is none)
+}

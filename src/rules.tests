@@ -3,8 +3,8 @@
 import server/private_rows { Private }
 import server/saved_state
 import ../share/bags { Side }
-import ./helpers { black_bag }
-import ./state { EntryText, Report }
+import ./helpers { black_bag, red_bag }
+import ./state { Ending, EntryText, Outcome, Report }
 
 fn report(traveler_id: Str, side: Side) -> Report {
   Report { traveler_id, side, bag: black_bag, filed_at: Moment.epoch() }
@@ -12,11 +12,21 @@ fn report(traveler_id: Str, side: Side) -> Report {
 
 fn entry(author_id: Str, take text: EntryText) -> Private<EntryText> { Private(author_id, text) }
 
-// Ann is holding a bag that looks like the one that Bo has lost.
+fn paint_red(edit db: State, id: Str) {
+  _ = db.reports.update(id, saved => { saved.bag = red_bag })
+}
+
+fn end(edit db: State, id: Str, outcome: Outcome) {
+  _ = db.reports.update(id, saved => { saved.ending = Ending { outcome, at: Moment.epoch() } })
+}
+
+// Ann is holding a bag that looks like the one that Bo has lost. Cy has withdrawn a claim to it.
 fn sample_state() -> State {
   var sample = State {}
   sample.reports.insert("ann-held", report("ann", :held))
   sample.reports.insert("bo-lost", report("bo", :lost))
+  sample.reports.insert("cy-lost", report("cy", :lost))
+  end(edit sample, "cy-lost", :withdrawn)
   sample.entries.insert(("bo-lost", "1"), entry("bo", "A ribbon"))
   sample
 }
@@ -55,4 +65,16 @@ test "only its author adds to a description, and nobody rewrites one" {
   expect broken_by("bo", db => db.entries.remove(first)).contains(rule)
   (user, author) = (each("ann", "agent"), each("ann", "bo"))
   expect broken_by(user, db => db.entries.put(second, entry(author, "A dent"))).contains(rule)
+}
+
+test "only its traveler corrects or withdraws a report" {
+  (rule, other) = ("corrects or withdraws", each("ann", "agent"))
+  expect broken_by("bo", db => paint_red(edit db, "bo-lost")) == ""
+  expect broken_by("bo", db => end(edit db, "bo-lost", :withdrawn)) == ""
+  expect broken_by(other, db => paint_red(edit db, "bo-lost")).contains(rule)
+  expect broken_by(other, db => end(edit db, "bo-lost", :withdrawn)).contains(rule)
+}
+
+test "a report that has ended stays as it is" {
+  expect broken_by("cy", db => db.reports.put("cy-lost", report("cy", :lost))).contains("has ended")
 }

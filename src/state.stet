@@ -17,7 +17,17 @@ pub type EntryText = Text
   where not it.is_blank() and it.char_count() <= 500,
     "Describe the outside of the bag, in up to 500 characters."
 
-pub data Report { traveler_id: Text, side: Side, bag: Bag, filed_at: Moment }
+pub type Outcome = | withdrawn
+pub data Ending { outcome: Outcome, at: Moment }
+
+// A report is *under way* until it has an ending.
+pub data Report {
+  traveler_id: Text,
+  side: Side,
+  bag: Bag,
+  filed_at: Moment,
+  ending: Ending? = none,
+}
 
 pub data ReportIndexes { traveler: store.Index<Text> }
 
@@ -72,5 +82,17 @@ pub State is saved_state.Stored {
       rules.own_description(before, after, tx),
     )
     proved require own_description
+
+    own_correction = tx.keeps_rule(
+      "only its traveler corrects or withdraws a report",
+      rules.own_correction(before, after, tx),
+    )
+    proved require own_correction
+
+    ending_is_final = tx.keeps_rule(
+      "a report that has ended stays as it is",
+      rules.ending_is_final(before, after, tx),
+    )
+    proved require ending_is_final
   }
 }

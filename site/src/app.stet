@@ -4,6 +4,7 @@ import calls { CallError }
 import site
 import ./layout { Layout }
 import ./account_screen
+import ./correct_screen
 import ./my_bags_screen
 import ./people_screen
 import ./report_screen

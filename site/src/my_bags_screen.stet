@@ -1,16 +1,19 @@
 // A traveler's first screen, which has each bag that they've reported.
-import ../../src/my_bags
+import locale
+import ../../src/my_bags { MyReport }
 import ./layout { Shell }
 import ./report_card { ReportCard }
 import ./suitcase { Suitcase }
 
 view MyBagsScreen() at "/" in Shell {
   live mine = await Server.my_bags.list()
+  live under_way = @mine.filter(report => report.ending is none)
+  live ended = @mine.filter(report => report.ending is not none).reversed()
 
   <title>"My bags"</title>
   <main class="flow">
     <header><h1>"My bags"</h1></header>
-    if @mine.is_empty() {
+    if @under_way.is_empty() {
       <div class="empty">
         <Suitcase color={:yellow} size={:large}/>
         <h2>"Missing a bag, or holding someone else's?"</h2>
@@ -19,7 +22,31 @@ view MyBagsScreen() at "/" in Shell {
       </div>
     }
     <div class="halves">
-      for report in @mine { <ReportCard report={report}/> }
+      for report in @under_way { <ReportCard report={report}/> }
     </div>
+    if not @ended.is_empty() {
+      <section>
+        <h2>"Finished"</h2>
+        <ul class="list ended">
+          for report in @ended { <EndedRow report={report}/> }
+        </ul>
+      </section>
+    }
   </main>
+}
+
+view EndedRow(report: MyReport) {
+  ending = report.ending else return
+  verb = if report.side is :lost { "lost" } else { "took" }
+
+  <li>
+    <Suitcase color={report.bag.color} size={report.bag.size}/>
+    <div>
+      "{report.bag.title()} that you {verb}"
+      <small>"{report.bag.flight} · {locale.date(report.bag.landed)}"</small>
+    </div>
+    match ending.outcome {
+      :withdrawn => <span class="badge">"Withdrawn"</span>
+    }
+  </li>
 }

@@ -1,7 +1,10 @@
 // One of a traveler's own reports, drawn as a luggage tag.
+import calls
 import icons { Icon }
+import widgets/dialog
 import ../../src/descriptions
 import ../../src/my_bags { MyReport }
+import ../../src/reports { ReportSeen }
 import ./suitcase { BagHeading }
 
 pub view ReportCard(report: MyReport) {
@@ -11,7 +14,28 @@ pub view ReportCard(report: MyReport) {
       label={if report.side is :lost { "You lost" } else { "You took by mistake" }}
     />
     <OwnDescription report={report}/>
+    <ReportButtons report={report}/>
   </article>
+}
+
+view ReportButtons(report: MyReport) {
+  live decision = calls.deciding_on(ReportSeen { id: report.id, bag: report.bag })
+
+  action withdraw() {
+    skip if running
+
+    detail = "The desk will stop looking for a match."
+    if await dialog.confirm("Withdraw this report?", detail, accept: "Yes, withdraw it") {
+      await Server.reports.withdraw(@decision.seen)
+    }
+  }
+
+  <footer class="row">
+    <a class="button ghost small" href="/report/{report.id}">
+      <Icon name={icons.pencil}/>"Correct"
+    </a>
+    <button class="ghost small" on.click={withdraw()}><Icon name={icons.x}/>"Withdraw"</button>
+  </footer>
 }
 
 view OwnDescription(report: MyReport) {
