@@ -1,7 +1,7 @@
 // Flight numbers, which are read so that two ways of writing one compare as equal.
 
 // `code` is as a departure board shows it, such as "BA 117".
-pub type FlightNumber { code: Text }
+pub type FlightNumber { pub readonly code: Text }
 
 pub FlightNumber is Shown {
   fn text(self) -> Text { @code }

@@ -4,6 +4,8 @@ import time
 import server/scenarios { TestClient }
 import ../share/bags { Bag }
 import ../share/flights { FlightNumber }
+import ../share/stages { Stage }
+import ./my_bags
 import ./descriptions { EntryText }
 import ./reports { Filing, Look, ReportSeen }
 
@@ -39,4 +41,9 @@ pub fn hold(traveler: TestClient, bag: Bag, detail: EntryText = "A ribbon") -> T
 
 pub fn withdrawing(id: Str, bag: Bag) -> ExportCall<()> {
   Server.reports.withdraw(Seen.of(ReportSeen { id, bag }))
+}
+
+// The stage of each of a traveler's reports, from the oldest.
+pub fn stages(traveler: TestClient) -> List<Stage> {
+  traveler.send(Server.my_bags.list()).map(report => report.stage)
 }

@@ -1,14 +1,25 @@
 // All that a traveler is shown about their reports.
 import server/backend { User }
 import ../share/bags { Bag, Side }
+import ../share/stages { Stage }
 import ./access
-import ./state { Ending, Report, State }
+import ./matching
+import ./state { Report, State }
 
-pub data MyReport { key id: Text, side: Side, bag: Bag, description: List<Text>, ending: Ending? }
+pub data MyReport {
+  key id: Text,
+  side: Side,
+  bag: Bag,
+  description: List<Text>,
+  stage: Stage,
+  match_count: Int,
+}
 
 export query list(user: User, db: State) -> List<MyReport> {
   access.own_reports(db, user).map((id, report) => shown(db, user, id, report))
 }
+
+export query has_any(user: User, db: State) -> Bool { not access.own_reports(db, user).is_empty() }
 
 export query one(user: User, db: State, id: Text) -> MyReport {
   shown(db, user, id, access.own_report(db, user, id))
@@ -20,6 +31,7 @@ fn shown(db: State, user: User, id: Str, report: Report) -> MyReport {
     side: report.side,
     bag: report.bag,
     description: access.description(db, user, id),
-    ending: report.ending,
+    stage: matching.stage_of(db, id, report),
+    match_count: matching.suggestions(db, id).size,
   }
 }

@@ -1,5 +1,6 @@
 // What the server saves. Rows are held in memory, and each change is synced to a log on disk before
 // the reply is sent. rules.stet spells out the rules that are listed here.
+import time
 import server/members
 import server/private_rows { Private }
 import server/saved_state
@@ -29,10 +30,29 @@ pub data Report {
   ending: Ending? = none,
 }
 
-pub data ReportIndexes { traveler: store.Index<Text> }
+pub data ReportIndexes {
+  traveler: store.Index<Text>,
+  trip: store.Index<(Text, time.Date)>,  // by traveler, and the day that they landed
+
+  // These have only the reports that are under way.
+  under_way: store.Index<Moment>,
+  look: store.Index<LookKey>,
+}
 
 pub ReportIndexes is store.Indexes<Text, Report> {
-  fn add_keys(edit self, _id: Text, report: Report) { @traveler.add(report.traveler_id) }
+  fn add_keys(edit self, _id: Text, report: Report) {
+    @traveler.add(report.traveler_id)
+    @trip.add((report.traveler_id, report.bag.landed))
+    if report.ending is not none { return }
+    @under_way.add(report.filed_at)
+    @look.add(look_key(report.bag))
+  }
+}
+
+pub type LookKey = (Text, time.Date, Text, Text)
+
+pub fn look_key(bag: Bag) -> LookKey {
+  (bag.flight.code, bag.landed, bag.color.name, bag.size.name)
 }
 
 pub type State {
@@ -44,6 +64,23 @@ pub type State {
 }
 
 pub State is store.Tables
+
+// For an id that came from a saved row, since a report is never removed.
+pub fn State.report(self, id: Str) -> Report { @reports.get(id) else panic("no such report") }
+
+// Whether one traveler has taken a bag just like the one that another has lost.
+pub fn State.is_pair(self, held_id: Str, lost_id: Str) -> Bool {
+  held = @reports.get(held_id) else return false
+  lost = @reports.get(lost_id) else return false
+  (held.side, lost.side) == (:held, :lost)
+    and held.bag == lost.bag
+    and held.traveler_id != lost.traveler_id
+}
+
+// Whether someone has ever reported a bag that landed on this day.
+pub fn State.has_stake(self, user_id: Str, day: time.Date) -> Bool {
+  @reports.count_by(it => it.trip, (user_id, day)) > 0
+}
 
 pub const database = saved_state.Database<State>.new()
 

@@ -5,6 +5,7 @@ import site
 import ./layout { Layout }
 import ./account_screen
 import ./correct_screen
+import ./desk_screen
 import ./my_bags_screen
 import ./people_screen
 import ./report_screen

@@ -4,6 +4,7 @@ import icons { Icon }
 import router
 import widgets/dialog
 import ../../src/account
+import ../../src/my_bags
 import ./sign_in { SignInAgain }
 
 // Goes around every screen.
@@ -25,6 +26,7 @@ pub view Plain(children: view()) in Layout { <main class="flow narrow">children(
 pub view Shell(children: view()) in Layout {
   live name = await Server.account.my_name()
   live is_staff = await Server.account.is_staff()
+  live has_bags = await Server.my_bags.has_any()
 
   task live { await Server.follow_changes() }
 
@@ -32,10 +34,12 @@ pub view Shell(children: view()) in Layout {
     <header>
       <Brand/>
       <nav>
-        <NavLink to="/" icon={icons.luggage}>"My bags"</NavLink>
         if @is_staff {
+          <NavLink to="/desk" icon={icons.concierge_bell}>"Desk"</NavLink>
           <NavLink to="/people" icon={icons.users}>"People"</NavLink>
-        } else {
+        }
+        if not @is_staff or @has_bags { <NavLink to="/" icon={icons.luggage}>"My bags"</NavLink> }
+        if not @is_staff {
           <NavLink to="/report" icon={icons.circle_plus}>"New report"</NavLink>
         }
       </nav>

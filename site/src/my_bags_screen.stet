@@ -1,19 +1,28 @@
 // A traveler's first screen, which has each bag that they've reported.
 import locale
+import router
+import ../../src/account
 import ../../src/my_bags { MyReport }
 import ./layout { Shell }
+import ./progress { StageBadge }
 import ./report_card { ReportCard }
 import ./suitcase { Suitcase }
 
 view MyBagsScreen() at "/" in Shell {
   live mine = await Server.my_bags.list()
-  live under_way = @mine.filter(report => report.ending is none)
-  live ended = @mine.filter(report => report.ending is not none).reversed()
+  live under_way = @mine.filter(report => not report.stage.is_ended)
+  live ended = @mine.filter(report => report.stage.is_ended).reversed()
+  live is_staff = await Server.account.is_staff()
+
+  // An agent only has bags here if they were a traveler first.
+  task go_to_desk {
+    if @is_staff and @mine.is_empty() { router.replace("/desk") }
+  }
 
   <title>"My bags"</title>
   <main class="flow">
     <header><h1>"My bags"</h1></header>
-    if @under_way.is_empty() {
+    if @under_way.is_empty() and not @is_staff {
       <div class="empty">
         <Suitcase color={:yellow} size={:large}/>
         <h2>"Missing a bag, or holding someone else's?"</h2>
@@ -36,7 +45,6 @@ view MyBagsScreen() at "/" in Shell {
 }
 
 view EndedRow(report: MyReport) {
-  ending = report.ending else return
   verb = if report.side is :lost { "lost" } else { "took" }
 
   <li>
@@ -45,8 +53,6 @@ view EndedRow(report: MyReport) {
       "{report.bag.title()} that you {verb}"
       <small>"{report.bag.flight} · {locale.date(report.bag.landed)}"</small>
     </div>
-    match ending.outcome {
-      :withdrawn => <span class="badge">"Withdrawn"</span>
-    }
+    <StageBadge stage={report.stage}/>
   </li>
 }

@@ -5,6 +5,7 @@ import widgets/dialog
 import ../../src/descriptions
 import ../../src/my_bags { MyReport }
 import ../../src/reports { ReportSeen }
+import ./progress { Steps }
 import ./suitcase { BagHeading }
 
 pub view ReportCard(report: MyReport) {
@@ -13,9 +14,23 @@ pub view ReportCard(report: MyReport) {
       bag={report.bag}
       label={if report.side is :lost { "You lost" } else { "You took by mistake" }}
     />
+    <Steps side={report.side} stage={report.stage}/>
+    <News report={report}/>
     <OwnDescription report={report}/>
     <ReportButtons report={report}/>
   </article>
+}
+
+view News(report: MyReport) {
+  <div class="news" role="status">
+    if report.match_count == 0 {
+      <strong>"No match yet"</strong>
+      <p>"Each new report from this flight is checked against yours."</p>
+    } else {
+      <strong>{report.match_count.with_noun("possible match", "possible matches")}</strong>
+      <p>"A desk agent will compare the descriptions, and introduce you if they agree."</p>
+    }
+  </div>
 }
 
 view ReportButtons(report: MyReport) {

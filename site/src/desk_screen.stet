@@ -1,0 +1,43 @@
+// The desk's first screen, which has the work that's waiting.
+import locale
+import widgets/relative_time { RelativeTime }
+import ../../src/desk { QueuedBag }
+import ./layout { Shell }
+import ./suitcase { Suitcase }
+
+view DeskScreen() at "/desk" in Shell {
+  live work = await Server.desk.overview()
+
+  <title>"Luggage desk"</title>
+  <main class="flow">
+    <header><h1>"Luggage desk"</h1></header>
+    <dl class="stats">
+      <div><dt>"Bags to compare"</dt><dd>"{@work.to_compare.size}"</dd></div>
+      <div><dt>"Reports with no match"</dt><dd>"{@work.unmatched_count}"</dd></div>
+    </dl>
+    <section class="to-compare">
+      <h2>"Ready to compare"</h2>
+      if @work.to_compare.is_empty() {
+        <p class="empty">
+          "A bag appears here when someone has lost one like it, from the same flight."
+        </p>
+      }
+      <ul class="list">
+        for queued in @work.to_compare { <QueueRow queued={queued}/> }
+      </ul>
+    </section>
+  </main>
+}
+
+view QueueRow(queued: QueuedBag) {
+  live claimants = locale.list(queued.claimants, :disjunction)
+
+  <li>
+    <Suitcase color={queued.bag.color} size={queued.bag.size}/>
+    <div>
+      <strong>"{queued.bag.title()} · {queued.bag.flight}"</strong>
+      <small>"{queued.holder} has it. It may belong to {@claimants}."</small>
+    </div>
+    <RelativeTime class="muted wide-only" at={queued.since} is_past={true}/>
+  </li>
+}

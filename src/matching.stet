@@ -1,0 +1,45 @@
+// Which reports may be about the same bag. Suggestions aren't saved, so they follow each change to
+// a report. Nothing here reads a description, since travelers are shown the outcome.
+import ../share/stages { Stage }
+import ./state { Report, State }
+
+// Whether the app suggests that the bag in `held_id` is the one that was lost in `lost_id`.
+pub fn is_suggested(db: State, held_id: Str, lost_id: Str) -> Bool {
+  claim result
+    == (db.reports.row(held_id) is some(held)
+      and db.reports.row(lost_id) is some(lost)
+      and held.side is :held
+      and lost.side is :lost
+      and held.bag.flight == lost.bag.flight
+      and held.bag.landed == lost.bag.landed
+      and held.bag.color == lost.bag.color
+      and held.bag.size == lost.bag.size
+      and held.traveler_id != lost.traveler_id
+      and held.ending is none
+      and lost.ending is none)
+
+  db.is_pair(held_id, lost_id) and is_open(db, held_id) and is_open(db, lost_id)
+}
+
+fn is_open(db: State, id: Str) -> Bool {
+  db.reports.get(id) is some(report) and report.ending is none
+}
+
+// The ids of the reports that are suggested for this one, which may be of either side.
+pub fn suggestions(db: State, id: Str) -> List<Text> {
+  claim every other: Text {
+    result.has(other) == (is_suggested(db, id, other) or is_suggested(db, other, id))
+  }
+
+  report = db.reports.get(id) else return []
+  lookalikes = db.reports.all_with_key(it => it.look, state.look_key(report.bag)).keys()
+  lookalikes.filter(other => is_suggested(db, id, other) or is_suggested(db, other, id))
+}
+
+pub fn stage_of(db: State, id: Str, report: Report) -> Stage {
+  match report.ending?.outcome {
+    some(:withdrawn) => :withdrawn
+    none if suggestions(db, id).is_empty() => :unmatched
+    none => :suggested
+  }
+}

@@ -1,0 +1,65 @@
+import test_tabs { css }
+import server/scenarios { becomes_true }
+import ../share/bags { Bag }
+import ./account { joined, signed_in }
+import ./desk
+import ./helpers { black_bag, flight, hold, lose, red_bag, stages, today, withdrawing }
+import ./main { play }
+
+with scenarios
+
+test "a bag that differs in its flight, day, color or size isn't suggested" {
+  play(() => {
+    (ann, bo) = (joined("ann"), joined("bo"))
+    _ = hold(ann, black_bag)
+    _ = lose(bo, Bag { ..black_bag, flight: flight("BA118") })
+    _ = lose(bo, Bag { ..black_bag, landed: today.plus_days(-1) else never })
+    _ = lose(bo, Bag { ..black_bag, color: :gray })
+    _ = lose(bo, Bag { ..black_bag, size: :large })
+    expect stages(ann) == [:unmatched]
+
+    _ = lose(bo, Bag { ..black_bag, flight: flight("ba 0117") })
+    expect stages(ann) == [:suggested]
+    expect stages(bo) == [:unmatched, :unmatched, :unmatched, :unmatched, :suggested]
+  })
+}
+
+test "nobody is matched with themselves, or with someone on their own side" {
+  play(() => {
+    (ann, bo) = (joined("ann"), joined("bo"))
+    _ = (hold(ann, black_bag), lose(ann, black_bag), lose(ann, red_bag), lose(bo, red_bag))
+    expect stages(ann) == [:unmatched, :unmatched, :unmatched]
+  })
+}
+
+test "a traveler's open page follows the matches as they come and go" with test_tabs {
+  play(() => {
+    (ann, bo, cy) = (joined("ann"), joined("bo"), joined("cy"))
+    _ = lose(ann, black_bag)
+    tab = ann.open_tab("/")
+    expect tab.texts(css(".news strong")) == ["No match yet"]
+    expect tab.texts(css(".steps [aria-current]")) == ["Reported"]
+
+    (bos, _) = (hold(bo, black_bag), hold(cy, black_bag))
+    expect becomes_true(10s, () => tab.texts(css(".news strong")) == ["2 possible matches"])
+    expect tab.texts(css(".steps [aria-current]")) == ["Matched"]
+    bo.send(withdrawing(bos, black_bag))
+    expect becomes_true(10s, () => tab.texts(css(".news strong")) == ["1 possible match"])
+  })
+}
+
+test "the desk lists each held bag that has a claimant, oldest first" with test_tabs {
+  play(() => {
+    (ann, bo, cy) = (joined("ann"), joined("bo"), joined("cy"))
+    _ = (hold(cy, red_bag), hold(ann, black_bag), hold(bo, Bag { ..red_bag, size: :small }))
+    _ = (lose(bo, black_bag), lose(cy, black_bag), lose(ann, red_bag))
+    tab = signed_in("admin").open_tab("/")
+    expect tab.address() == "/desk"
+    expect tab.texts(css(".stats dd")) == ["2", "1"]
+    expect tab.texts(css(".to-compare li strong"))
+      == ["Large red bag · BA 117", "Medium black bag · BA 117"]
+    expect tab.texts(css(".to-compare li small"))
+      == ["cy has it. It may belong to ann.", "ann has it. It may belong to bo or cy."]
+    expect ann.send(Server.desk.overview()) fails e and e.kind is :forbidden
+  })
+}
