@@ -2,9 +2,9 @@
 // test the user themselves.
 import calls
 import server/backend { User }
-import server/private_rows { Private }
+import server/private_rows
 import ./roles { Role }
-import ./state { EntryText, Report, State }
+import ./state { Report, State }
 
 fn is_agent(user: User) -> Bool { user.role >= Role.staff.rank() }
 
@@ -42,6 +42,16 @@ fn may_judge(db: State, user: User, report: Report) -> Bool {
   is_agent(user) and not db.has_stake(user.id, report.bag.landed)
 }
 
+pub fn desk_report(db: State, user: User, id: Str) -> Report {
+  check_is_agent(user)
+  report = db.reports.get(id) else fail calls.not_found()
+  if not may_judge(db, user, report) {
+    fail calls.forbidden("You reported a bag for that day, so another agent has to handle this.")
+  }
+
+  report
+}
+
 // By id, from the oldest.
 pub fn desk_reports_under_way(db: State, user: User) -> Map<Text, Report> {
   check_is_agent(user)
@@ -54,11 +64,27 @@ pub fn desk_reports_under_way(db: State, user: User) -> Map<Text, Report> {
 
 // A report's description, which is empty if the user may not read it.
 pub fn description(db: State, user: User, report_id: Str) -> List<Text> {
-  db.entries.all().under(report_id).values().filter_map(stored => read_entry(user, stored))
-}
+  // Only its author and the desk can read it.
+  claim if not result.is_empty() {
+    db.reports.row(report_id)?.traveler_id == user.id or user.role >= Role.staff.rank()
+  }
 
-pub fn read_entry(user: User, stored: Private<EntryText>) -> Text? {
-  claim (result is not none) == (stored.owner == user.id)
+  // Whatever their role, nobody reads another's description of a bag that they could be matched to.
+  claim every own_id: Text {
+    if db.reports.row(own_id) is some(own)
+        and db.reports.row(report_id) is some(theirs)
+        and own.traveler_id == user.id
+        and theirs.traveler_id != user.id
+        and own.bag.landed == theirs.bag.landed {
+      result.is_empty()
+    }
+  }
 
-  stored.read(private_rows.read_as(user.id))
+  report = db.reports.get(report_id) else return []
+  if report.traveler_id != user.id and not may_judge(db, user, report) { return [] }
+  reader = private_rows.read_as(report.traveler_id)
+  db.entries.all()
+    .under(report_id)
+    .values()
+    .filter_map(entry => entry.read(reader).map(text => Text(text)))
 }

@@ -18,7 +18,7 @@ import ./routes
 import ./state { database }
 
 // Only this function can look inside a private row, and it claims whom it does that for.
-claim never uses private_rows.read_as except [access.read_entry]
+claim never uses private_rows.read_as except [access.description]
 
 fn main() {
   system.private_file_modes()  // so that this machine's other users can't read what it saves

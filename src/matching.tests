@@ -56,7 +56,7 @@ test "the desk lists each held bag that has a claimant, oldest first" with test_
     tab = signed_in("admin").open_tab("/")
     expect tab.address() == "/desk"
     expect tab.texts(css(".stats dd")) == ["2", "1"]
-    expect tab.texts(css(".to-compare li strong"))
+    expect tab.texts(css(".to-compare li a"))
       == ["Large red bag · BA 117", "Medium black bag · BA 117"]
     expect tab.texts(css(".to-compare li small"))
       == ["cy has it. It may belong to ann.", "ann has it. It may belong to bo or cy."]

@@ -35,7 +35,7 @@ view QueueRow(queued: QueuedBag) {
   <li>
     <Suitcase color={queued.bag.color} size={queued.bag.size}/>
     <div>
-      <strong>"{queued.bag.title()} · {queued.bag.flight}"</strong>
+      <a href="/desk/{queued.id}">"{queued.bag.title()} · {queued.bag.flight}"</a>
       <small>"{queued.holder} has it. It may belong to {@claimants}."</small>
     </div>
     <RelativeTime class="muted wide-only" at={queued.since} is_past={true}/>

@@ -1,0 +1,9 @@
+.statement { display: grid; gap: 0.375rem; min-width: 0 }
+.statement p, footer p { margin: 0 }
+.author { display: flex; flex-wrap: wrap; align-items: baseline; gap: 0.5rem; overflow-wrap: anywhere }
+.author a { color: inherit; font-size: 1.0625rem; font-weight: 600 }
+.others { --gap: 0.5rem; font-size: 0.875rem }
+blockquote { font-size: 1.0625rem }
+mark { padding: 0 0.125rem; border-radius: 0.2rem; background: var(--sign-yellow); color: var(--sign) }
+footer { --gap: 0.5rem; padding-top: 1rem; border-top: 1px solid var(--border) }
+footer > p { margin-inline-end: auto }

@@ -1,0 +1,47 @@
+// A holder's detail and a claimant's description, side by side.
+import widgets/relative_time { RelativeTime }
+import ../../share/bags { Side }
+import ../../src/review { Comparison, Statement }
+
+pub view SuggestedMatch(comparison: Comparison) {
+  <article class="card stack suggested">
+    <BothSides comparison={comparison}/>
+    <footer class="row">
+      <p class="muted">"{comparison.shared_count.with_noun("word", "words")} in common"</p>
+    </footer>
+  </article>
+}
+
+view BothSides(comparison: Comparison) {
+  <div class="halves">
+    <StatementText side={:held} statement={comparison.held}/>
+    <StatementText side={:lost} statement={comparison.lost}/>
+  </div>
+}
+
+pub view StatementText(side: Side, statement: Statement) {
+  <div class="statement {side.name}">
+    <p class="eyebrow">
+      if side is :held { "The holder sees" } else { "The claimant describes" }
+    </p>
+    <p class="author">
+      <a href="/desk/{statement.id}">{statement.traveler}</a>
+      <RelativeTime class="muted" at={statement.filed_at} is_past={true}/>
+    </p>
+    for i, entry in statement.entries key i {
+      <blockquote>
+        for j, piece in entry key j {
+          if piece.is_shared { <mark>{piece.text}</mark> } else { {piece.text} }
+        }
+      </blockquote>
+    }
+    if not statement.other_ids.is_empty() {
+      <p class="others row warning">
+        "Also reported for that day:"
+        for i, id in statement.other_ids key id {
+          <a href="/desk/{id}">"{side.name} bag {i + 1}"</a>
+        }
+      </p>
+    }
+  </div>
+}

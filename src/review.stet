@@ -1,0 +1,70 @@
+// What an agent reads in order to decide: one report, beside each that it may match.
+import server/backend { User }
+import ../share/bags { Bag, Side }
+import ../share/stages { Stage }
+import ./access
+import ./account
+import ./matching
+import ./state { State }
+import ./words { Piece }
+
+// One traveler's report, as the desk reads it.
+pub data Statement {
+  id: Text,
+  traveler: Text,
+  filed_at: Moment,
+  entries: List<List<Piece>>,
+
+  // Their other reports of this side for that day. Several may be a family's bags, or else guesses.
+  other_ids: List<Text>,
+}
+
+pub data Comparison { held: Statement, lost: Statement, shared_count: Int }
+
+pub data Review {
+  side: Side,
+  bag: Bag,
+  stage: Stage,
+  subject: Statement,
+  suggested: List<Comparison>,  // with the most words in common first
+}
+
+export query report(user: User, db: State, id: Text) -> Review {
+  saved = access.desk_report(db, user, id)
+  suggested = matching.suggestions(db, id).map(other => compare(db, user, id, other))
+  Review {
+    side: saved.side,
+    bag: saved.bag,
+    stage: matching.stage_of(db, id, saved),
+    subject: statement(db, user, id, Set<Text>()),
+    suggested: suggested.sorted_by(comparison => -comparison.shared_count),
+  }
+}
+
+fn compare(db: State, user: User, id: Str, other_id: Str) -> Comparison {
+  (held_id, lost_id) = if db.report(id).side is :held { (id, other_id) } else { (other_id, id) }
+  shared = shared_words(db, user, held_id, lost_id)
+  Comparison {
+    held: statement(db, user, held_id, shared),
+    lost: statement(db, user, lost_id, shared),
+    shared_count: shared.size,
+  }
+}
+
+fn shared_words(db: State, user: User, held_id: Str, lost_id: Str) -> Set<Text> {
+  (detail, claim_text) =
+    (access.description(db, user, held_id), access.description(db, user, lost_id))
+  words.in_common(db.report(held_id).bag, detail, claim_text)
+}
+
+fn statement(db: State, user: User, id: Str, shared: Set<Text>) -> Statement {
+  saved = access.desk_report(db, user, id)
+  same_trip = db.reports.all_with_key(it => it.trip, (saved.traveler_id, saved.bag.landed)).keys()
+  Statement {
+    id,
+    traveler: account.name_of(db, saved.traveler_id),
+    filed_at: saved.filed_at,
+    entries: access.description(db, user, id).map(entry => words.marked(entry, shared)),
+    other_ids: same_trip.filter(other => other != id and db.report(other).side == saved.side),
+  }
+}

@@ -1,0 +1,50 @@
+import test_tabs { css }
+import server/scenarios
+import ./account { joined, signed_in }
+import ./desk
+import ./helpers { black_bag, hold, lose, red_bag, today, withdrawing }
+import ./main { play }
+import ./people { invited }
+
+with scenarios
+
+test "an agent reads the holder's detail beside each claim, with the closest first" with test_tabs {
+  play(() => {
+    _ = hold(joined("ann"), black_bag, "A green ribbon and a panda sticker")
+    _ = lose(joined("bo"), black_bag, "A dented corner")
+    _ = lose(joined("cy"), black_bag, "Panda stickers, green bow")
+    tab = signed_in("admin").open_tab("/desk")
+    tab.click("Medium black bag · BA 117")
+    expect tab.texts(css(".suggested .lost .author a")) == ["cy", "bo"]
+    expect tab.texts(css(".suggested .lost blockquote"))
+      == ["Panda stickers, green bow", "A dented corner"]
+    expect tab.texts(css(".suggested .held mark")) == ["green", "panda", "sticker"]
+    expect tab.texts(css(".suggested footer p")) == ["3 words in common", "0 words in common"]
+  })
+}
+
+test "a claimant who withdraws and guesses again leaves both guesses" with test_tabs {
+  play(() => {
+    (held, bo) = (hold(joined("ann"), black_bag), joined("bo"))
+    bo.send(withdrawing(lose(bo, black_bag, "A red strap"), black_bag))
+    _ = (lose(bo, black_bag, "A ribbon"), hold(bo, red_bag))
+    tab = signed_in("admin").open_tab("/desk/{held}")
+    expect tab.texts(css(".others a")) == ["lost bag 1"]
+    tab.click("lost bag 1")
+    expect tab.texts(css("blockquote")) == ["A red strap"] and tab.is_visible("Withdrawn")
+  })
+}
+
+test "a claimant can't open the comparison, even after they're made an agent" {
+  play(() => {
+    (ann, (bo, bo_id)) = (joined("ann"), invited("bo"))
+    yesterdays_bag = Bag { ..black_bag, landed: today.plus_days(-1) else never }
+    (held, unrelated, _) = (hold(ann, black_bag), hold(ann, yesterdays_bag), lose(bo, black_bag))
+    expect bo.send(Server.review.report(held)) fails e and e.kind is :forbidden
+
+    signed_in("admin").send(Server.people.set_role(bo_id, :staff))
+    expect bo.send(Server.review.report(held)) fails e and e.message.contains("another agent")
+    expect bo.send(Server.desk.overview()).to_compare.is_empty()
+    expect bo.send(Server.review.report(unrelated)).subject.entries.size == 1
+  })
+}

@@ -1,0 +1,49 @@
+// The words that two descriptions share. They're a hint for the agent, and decide nothing.
+import text_search
+import unicode
+import ../share/bags { Bag }
+
+// A word, or whatever is between two words.
+pub data Piece { text: Text, is_shared: Bool }
+
+const filler: List<Text> = [
+  "all", "and", "are", "around", "bag", "but", "can", "case", "for", "from", "has", "have", "its",
+  "just", "like", "luggage", "near", "not", "nothing", "off", "one", "outside", "some", "suitcase",
+  "that", "the", "there", "thi", "too", "very", "was", "with",
+]
+
+// Anyone who claims a bag knows its color and size, so those words show nothing.
+pub fn in_common(bag: Bag, first: [Text], second: [Text]) -> Set<Text> {
+  (obvious, theirs) = (keywords([bag.title()]), Set.of(keywords(second)))
+  Set.of(keywords(first).filter(word => theirs.has(word) and not obvious.has(word)))
+}
+
+pub fn marked(text: Str, shared: Set<Text>) -> List<Piece> {
+  split(text).map(piece => Piece { text: piece, is_shared: shared.has(stem(piece)) })
+}
+
+fn keywords(entries: [Text]) -> List<Text> {
+  stems = entries.flat_map(entry => split(entry).filter(is_word).map(piece => stem(piece)))
+  stems.filter(word => word.size >= 3 and not filler.has(word))
+}
+
+// "Stickers" and "sticker" have the same stem, and so do "Café" and "cafe".
+fn stem(word: Str) -> Text {
+  folded = text_search.fold(word)
+  if folded.size > 3 { folded.strip_suffix("s") else folded } else { folded }
+}
+
+fn is_word(piece: Text) -> Bool { piece.chars.all(char => unicode.is_word_char(char)) }
+
+// Cuts a text at each end of every word.
+fn split(text: Str) -> List<Text> {
+  var pieces = List<Text>(), was_in_word = false
+  for char in text.chars {
+    is_in_word = unicode.is_word_char(char)
+    if pieces.is_empty() or is_in_word != was_in_word { pieces.push("") }
+    pieces[pieces.size - 1].push_char(char)
+    was_in_word = is_in_word
+  }
+
+  pieces
+}

@@ -1,0 +1,20 @@
+import ./helpers { black_bag }
+
+fn marks(text: Str, other: Str) -> List<Text> {
+  pieces = marked(text, in_common(black_bag, [text], [other]))
+  pieces.filter(piece => piece.is_shared).map(piece => piece.text)
+}
+
+test "words are shared whatever their case, accents or number" {
+  expect marks("Two Café stickers, and a ribbon", "STICKER from a cafe") == ["Café", "stickers"]
+}
+
+test "small words, punctuation, and the bag's own color and size show nothing" {
+  expect marks("This is the medium black bag... with a bow", "this medium black bag... with a dent")
+    == []
+}
+
+test "marking a text leaves it as it was" (text: Text, other: Text) {
+  expect marked(text, in_common(black_bag, [text], [other])).map(piece => piece.text).join("")
+    == text
+}
