@@ -1,8 +1,9 @@
 import server/access_test { Customer }
 import server/scenarios { anonymous }
 import server/two_worlds
+import ../share/bags { Bag }
 import ./account { joined, signed_in }
-import ./helpers { black_bag, holding_of, lose }
+import ./helpers { approving, black_bag, hold, holding_of, lose }
 import ./main { play }
 import ./people { invited }
 import ./reports
@@ -60,12 +61,16 @@ fn set_up_users(name: Str) -> Customer {
   (user, signed_out, admin) = (joined(name), joined("old-{name}"), signed_in("admin"))
   expect signed_out.post("/_calls/sign_out", "").status() == 204
   user.send(Server.descriptions.add(lose(user, black_bag, "{name}'s ribbon"), "{name}'s dent"))
+
+  // Each user has bags of their own color, so that the two are never matched with each other.
+  bag = Bag { ..black_bag, color: if name == access_test.names[0] { :green } else { :blue } }
+  admin.send(approving(hold(joined("holder-{name}"), bag), lose(user, bag), bag))
   ((clerk, _), (leaver, leaver_id)) =
     (invited("clerk-{name}", :staff), invited("left-{name}", :staff))
   Customer {
     people: [user],
     staff: [copy admin, copy clerk],  // They may see every user's data.
-    staff_only: ["/_calls/people/*", "/_calls/desk/*", "/_calls/review/*"],
+    staff_only: ["/_calls/people/*", "/_calls/decisions/*", "/_calls/desk/*", "/_calls/review/*"],
     refused: [(signed_out, "/_calls/account/my_name"), (clerk, only_for_admins)],
     leavers: [(leaver, admin.new_call(Server.people.set_disabled(leaver_id, true)))],
   }

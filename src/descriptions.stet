@@ -12,7 +12,7 @@ pub type EntryText = state.EntryText
 const max_entries = 10
 
 export mutation add(user: User, edit db: State, edit tx: Tx, id: Text, text: EntryText) {
-  reports.check_open(access.own_report(db, user, id))
+  reports.check_under_way(access.own_report(db, user, id))
   if db.entries.count_under(id) >= max_entries {
     fail calls.invalid("A description can have {max_entries} entries, and this one is full.")
   }

@@ -9,29 +9,33 @@ import ./state { State }
 // A held bag, with the names of the travelers who may own it.
 pub data QueuedBag { key id: Text, bag: Bag, holder: Text, claimants: List<Text>, since: Moment }
 
-pub data Overview { to_compare: List<QueuedBag> = [], unmatched_count: Int = 0 }
+pub data Overview {
+  to_compare: List<QueuedBag> = [],
+  handovers: List<QueuedBag> = [],
+  unmatched_count: Int = 0,
+}
 
 // The bag that has waited longest comes first.
 export query overview(user: User, db: State) -> Overview {
   var work = Overview {}
   for id, report in access.desk_reports_under_way(db, user) {
-    others = matching.suggestions(db, id)
-    if others.is_empty() {
-      work.unmatched_count += 1
-    } else if report.side is :held {
-      work.to_compare.push(QueuedBag {
-        id,
-        bag: report.bag,
-        holder: account.name_of(db, report.traveler_id),
-        claimants: others.map(other => traveler_name(db, other)),
-        since: report.filed_at,
-      })
+    match matching.stage_of(db, id, report) {
+      :unmatched => work.unmatched_count += 1
+      :suggested if report.side is :held =>
+        work.to_compare.push(queued(db, id, matching.suggestions(db, id), report.filed_at))
+      else => {}
+    }
+
+    if db.introductions.get(id) is some(introduction) {
+      work.handovers.push(queued(db, id, [introduction.lost_id], introduction.at))
     }
   }
 
+  work.handovers.sort_by(handover => handover.since)
   work
 }
 
-fn traveler_name(db: State, report_id: Str) -> Text {
-  account.name_of(db, db.report(report_id).traveler_id)
+fn queued(db: State, id: Str, lost_ids: [Text], since: Moment) -> QueuedBag {
+  claimants = lost_ids.map(lost_id => account.reporter_name(db, lost_id))
+  QueuedBag { id, bag: db.report(id).bag, holder: account.reporter_name(db, id), claimants, since }
 }

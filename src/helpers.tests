@@ -6,6 +6,7 @@ import ../share/bags { Bag }
 import ../share/flights { FlightNumber }
 import ../share/stages { Stage }
 import ./my_bags
+import ./decisions { Pairing }
 import ./descriptions { EntryText }
 import ./reports { Filing, Look, ReportSeen }
 
@@ -46,4 +47,13 @@ pub fn withdrawing(id: Str, bag: Bag) -> ExportCall<()> {
 // The stage of each of a traveler's reports, from the oldest.
 pub fn stages(traveler: TestClient) -> List<Stage> {
   traveler.send(Server.my_bags.list()).map(report => report.stage)
+}
+
+// Two reports as the agent sees them, if neither description has been added to.
+pub fn seen_pair(held_id: Str, lost_id: Str, bag: Bag = black_bag) -> Seen<Pairing> {
+  Seen.of(Pairing { held_id, lost_id, bag, entry_count: 2 })
+}
+
+pub fn approving(held_id: Str, lost_id: Str, bag: Bag = black_bag) -> ExportCall<()> {
+  Server.decisions.approve(seen_pair(held_id, lost_id, bag))
 }

@@ -16,13 +16,15 @@ pub fn is_suggested(db: State, held_id: Str, lost_id: Str) -> Bool {
       and held.bag.size == lost.bag.size
       and held.traveler_id != lost.traveler_id
       and held.ending is none
-      and lost.ending is none)
+      and lost.ending is none
+      and db.partner_of(held_id) is none
+      and db.partner_of(lost_id) is none)
 
   db.is_pair(held_id, lost_id) and is_open(db, held_id) and is_open(db, lost_id)
 }
 
 fn is_open(db: State, id: Str) -> Bool {
-  db.reports.get(id) is some(report) and report.ending is none
+  db.reports.get(id) is some(report) and report.ending is none and db.partner_of(id) is none
 }
 
 // The ids of the reports that are suggested for this one, which may be of either side.
@@ -39,6 +41,7 @@ pub fn suggestions(db: State, id: Str) -> List<Text> {
 pub fn stage_of(db: State, id: Str, report: Report) -> Stage {
   match report.ending?.outcome {
     some(:withdrawn) => :withdrawn
+    none if db.partner_of(id) is not none => :introduced
     none if suggestions(db, id).is_empty() => :unmatched
     none => :suggested
   }

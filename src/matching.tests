@@ -55,7 +55,7 @@ test "the desk lists each held bag that has a claimant, oldest first" with test_
     _ = (lose(bo, black_bag), lose(cy, black_bag), lose(ann, red_bag))
     tab = signed_in("admin").open_tab("/")
     expect tab.address() == "/desk"
-    expect tab.texts(css(".stats dd")) == ["2", "1"]
+    expect tab.texts(css(".stats dd"))[..3] == ["2", "0", "1"]
     expect tab.texts(css(".to-compare li a"))
       == ["Large red bag · BA 117", "Medium black bag · BA 117"]
     expect tab.texts(css(".to-compare li small"))

@@ -3,8 +3,12 @@ import server/backend { User }
 import ../share/bags { Bag, Side }
 import ../share/stages { Stage }
 import ./access
+import ./account
 import ./matching
 import ./state { Report, State }
+
+// The traveler at the other end of an introduction.
+pub data Partner { name: Text }
 
 pub data MyReport {
   key id: Text,
@@ -13,6 +17,7 @@ pub data MyReport {
   description: List<Text>,
   stage: Stage,
   match_count: Int,
+  partner: Partner?,
 }
 
 export query list(user: User, db: State) -> List<MyReport> {
@@ -33,5 +38,6 @@ fn shown(db: State, user: User, id: Str, report: Report) -> MyReport {
     description: access.description(db, user, id),
     stage: matching.stage_of(db, id, report),
     match_count: matching.suggestions(db, id).size,
+    partner: db.partner_of(id).map(other => Partner { name: account.reporter_name(db, other) }),
   }
 }

@@ -57,7 +57,7 @@ export mutation correct(
 ) -> Bag {
   saved = access.own_report(db, user, id)
   access.check_may_report(user)
-  check_open(saved)
+  check_open(db, id, saved)
   bag = change.over(saved.bag)
   if bag.landed != saved.bag.landed { check_landed(bag.landed, tx.now) }
   db.reports.put(id, Report { ..saved, bag })
@@ -70,13 +70,22 @@ pub data ReportSeen { id: Text, bag: Bag }
 export mutation withdraw(user: User, edit db: State, edit tx: Tx, seen: Seen<ReportSeen>) {
   id = seen.value.id
   saved = access.own_report(db, user, id)
-  check_open(saved)
+  check_open(db, id, saved)
   seen.check_unchanged(ReportSeen { id, bag: saved.bag })
   db.reports.put(id, Report { ..saved, ending: Ending { outcome: :withdrawn, at: tx.now } })
 }
 
-pub fn check_open(report: Report) {
+pub fn check_under_way(report: Report) {
   if report.ending is not none { fail calls.invalid("That report has already ended.") }
+}
+
+fn check_open(db: State, id: Str, report: Report) {
+  check_under_way(report)
+  if db.partner_of(id) is not none {
+    fail calls.invalid(
+      "The desk has made an introduction for this bag, so its report has to stay as it is."
+    )
+  }
 }
 
 fn add_report(

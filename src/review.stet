@@ -4,6 +4,7 @@ import ../share/bags { Bag, Side }
 import ../share/stages { Stage }
 import ./access
 import ./account
+import ./decisions { Pairing }
 import ./matching
 import ./state { State }
 import ./words { Piece }
@@ -19,7 +20,10 @@ pub data Statement {
   other_ids: List<Text>,
 }
 
-pub data Comparison { held: Statement, lost: Statement, shared_count: Int }
+pub data Comparison { pairing: Pairing, held: Statement, lost: Statement, shared_count: Int }
+
+// A comparison that an agent has approved.
+pub data Decided { comparison: Comparison, decided_by: Text, at: Moment }
 
 pub data Review {
   side: Side,
@@ -27,6 +31,7 @@ pub data Review {
   stage: Stage,
   subject: Statement,
   suggested: List<Comparison>,  // with the most words in common first
+  approved: Decided?,
 }
 
 export query report(user: User, db: State, id: Text) -> Review {
@@ -38,6 +43,17 @@ export query report(user: User, db: State, id: Text) -> Review {
     stage: matching.stage_of(db, id, saved),
     subject: statement(db, user, id, Set<Text>()),
     suggested: suggested.sorted_by(comparison => -comparison.shared_count),
+    approved: approved(db, user, id),
+  }
+}
+
+fn approved(db: State, user: User, id: Str) -> Decided? {
+  comparison = compare(db, user, id, try db.partner_of(id))
+  introduction = try db.introductions.get(comparison.held.id)
+  Decided {
+    comparison,
+    decided_by: account.name_of(db, introduction.agent_id),
+    at: introduction.at,
   }
 }
 
@@ -45,6 +61,7 @@ fn compare(db: State, user: User, id: Str, other_id: Str) -> Comparison {
   (held_id, lost_id) = if db.report(id).side is :held { (id, other_id) } else { (other_id, id) }
   shared = shared_words(db, user, held_id, lost_id)
   Comparison {
+    pairing: decisions.pairing(db, held_id, lost_id),
     held: statement(db, user, held_id, shared),
     lost: statement(db, user, lost_id, shared),
     shared_count: shared.size,

@@ -3,6 +3,7 @@ import server/backend
 import server/http
 import ./account
 import ./account_mail
+import ./decisions
 import ./descriptions
 import ./desk
 import ./my_bags
@@ -22,6 +23,7 @@ pub fn config() -> http.Config {
 // A file's add_routes serves its queries and mutations.
 pub fn add(edit router: backend.Router) {
   account.add_routes(edit router)
+  decisions.add_routes(edit router)
   descriptions.add_routes(edit router)
   desk.add_routes(edit router)
   my_bags.add_routes(edit router)

@@ -38,3 +38,40 @@ pub fn own_correction(before: State, after: State, tx: Tx) -> Bool {
 pub fn ending_is_final(before: State, after: State, _tx: Tx) -> Bool {
   after.reports.all_old_rows(before.reports, report => report.ending is none)
 }
+
+pub fn agent_approves(before: State, after: State, tx: Tx) -> Bool {
+  after.introductions.all_changes(before.introductions, (held_id, _, new_introduction) => {
+    introduction = new_introduction else return true
+    held = before.reports.get(held_id) else return false
+    is_by_staff(tx)
+      and introduction.agent_id == tx.user_id
+      and not before.has_stake(tx.user_id, held.bag.landed)
+  })
+}
+
+pub fn one_owner(before: State, after: State, _tx: Tx) -> Bool {
+  after.introductions.all_changes(before.introductions, (_, old_introduction, new_introduction) => {
+    old_introduction is none or new_introduction is none
+  })
+}
+
+pub fn introduced_bag_is_fixed(before: State, after: State, _tx: Tx) -> Bool {
+  after.reports.all_changes(before.reports, (id, old_report, new_report) => {
+    old_report is none or old_report?.bag == new_report?.bag or after.partner_of(id) is none
+  })
+}
+
+pub fn match_agrees(before: State, after: State) -> Bool {
+  after.introductions.all_changes(before.introductions, (held_id, _, new_introduction) => {
+    introduction = new_introduction else return true
+    after.is_pair(held_id, introduction.lost_id)
+  })
+}
+
+pub fn one_bag(before: State, after: State) -> Bool {
+  after.introductions.all_new_values(
+    before.introductions,
+    introduction => introduction.lost_id,
+    lost_id => after.introductions.count_by(it => it.lost, lost_id) <= 1,
+  )
+}

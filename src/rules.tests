@@ -4,7 +4,7 @@ import server/private_rows { Private }
 import server/saved_state
 import ../share/bags { Side }
 import ./helpers { black_bag, red_bag }
-import ./state { Ending, EntryText, Outcome, Report }
+import ./state { Ending, EntryText, Introduction, Outcome, Report }
 
 fn report(traveler_id: Str, side: Side) -> Report {
   Report { traveler_id, side, bag: black_bag, filed_at: Moment.epoch() }
@@ -20,13 +20,22 @@ fn end(edit db: State, id: Str, outcome: Outcome) {
   _ = db.reports.update(id, saved => { saved.ending = Ending { outcome, at: Moment.epoch() } })
 }
 
-// Ann is holding a bag that looks like the one that Bo has lost. Cy has withdrawn a claim to it.
+fn introduce(edit db: State, held_id: Str, lost_id: Str, agent_id: Str = "agent") {
+  db.introductions.put(held_id, Introduction { lost_id, agent_id, at: Moment.epoch() })
+}
+
+// Ann is holding a bag that looks like the one that Bo has lost. Cy has withdrawn a claim to it. Di
+// has been introduced to Ed, who has her bag. One agent lost a bag on the same day.
 fn sample_state() -> State {
   var sample = State {}
   sample.reports.insert("ann-held", report("ann", :held))
   sample.reports.insert("bo-lost", report("bo", :lost))
   sample.reports.insert("cy-lost", report("cy", :lost))
   end(edit sample, "cy-lost", :withdrawn)
+  sample.reports.insert("di-lost", report("di", :lost))
+  sample.reports.insert("ed-held", report("ed", :held))
+  introduce(edit sample, "ed-held", "di-lost")
+  sample.reports.insert("red-lost", Report { ..report("agent-flo", :lost), bag: red_bag })
   sample.entries.insert(("bo-lost", "1"), entry("bo", "A ribbon"))
   sample
 }
@@ -77,4 +86,24 @@ test "only its traveler corrects or withdraws a report" {
 
 test "a report that has ended stays as it is" {
   expect broken_by("cy", db => db.reports.put("cy-lost", report("cy", :lost))).contains("has ended")
+}
+
+test "only an agent with no bag on that day approves an introduction" {
+  rule = "approves an introduction"
+  expect broken_by("agent", db => introduce(edit db, "ann-held", "bo-lost")) == ""
+  user = each("ann", "bo", "gus", "agent-flo")
+  expect broken_by(user, db => introduce(edit db, "ann-held", "bo-lost", user)).contains(rule)
+  expect broken_by("agent-hal", db => introduce(edit db, "ann-held", "bo-lost")).contains(rule)
+}
+
+test "a bag has one owner, and an owner has one bag" {
+  expect broken_by("agent", db => introduce(edit db, "ed-held", "bo-lost")).contains("replaced")
+  expect broken_by("agent", db => introduce(edit db, "ann-held", "di-lost")).contains("one bag")
+}
+
+test "an approved match agrees on flight, color and size, and goes on agreeing" {
+  wrong = each("red-lost", "ed-held", "missing")
+  expect broken_by("agent", db => introduce(edit db, "ann-held", wrong)).contains("agrees on")
+  expect broken_by("di", db => paint_red(edit db, "di-lost")).contains("doesn't change")
+  expect broken_by("ed", db => paint_red(edit db, "ed-held")).contains("doesn't change")
 }

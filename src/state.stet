@@ -55,12 +55,27 @@ pub fn look_key(bag: Bag) -> LookKey {
   (bag.flight.code, bag.landed, bag.color.name, bag.size.name)
 }
 
+// An agent's approval of the traveler who filed `lost_id` as a held bag's owner.
+pub data Introduction { lost_id: Text, agent_id: Text, at: Moment }
+
+pub data IntroductionIndexes { lost: store.Index<Text> }
+
+pub IntroductionIndexes is store.Indexes<Text, Introduction> {
+  fn add_keys(edit self, _held_id: Text, introduction: Introduction) {
+    @lost.add(introduction.lost_id)
+  }
+}
+
 pub type State {
   pub names: store.Table<Text, UserName> = store.Table(),  // by user id
   pub reports: store.Table<Text, Report, store.InMemory, ReportIndexes> = store.Table(),  // by id
 
   // By report id, and then in the order of writing. Each is private to the report's traveler.
   pub entries: store.Table<(Text, Text), Private<EntryText>> = store.Table(),
+
+  // By the held bag's id, so there's no room for a second owner.
+  pub introductions: store.Table<Text, Introduction, store.InMemory, IntroductionIndexes> =
+    store.Table(),
 }
 
 pub State is store.Tables
@@ -75,6 +90,21 @@ pub fn State.is_pair(self, held_id: Str, lost_id: Str) -> Bool {
   (held.side, lost.side) == (:held, :lost)
     and held.bag == lost.bag
     and held.traveler_id != lost.traveler_id
+}
+
+// The id of the report at the other end of this one's introduction, if it has one.
+pub fn State.partner_of(self, id: Str) -> Text? {
+  claim if result is some(other) {
+    @introductions.row(id)?.lost_id == other or @introductions.row(other)?.lost_id == id
+  }
+
+  claim if result is none {
+    @introductions.row(id) is none
+      and every held_id: Text { @introductions.row(held_id)?.lost_id != id }
+  }
+
+  if @introductions.get(id) is some(introduction) { return introduction.lost_id }
+  @introductions.all_with_key(it => it.lost, id).keys().first()
 }
 
 // Whether someone has ever reported a bag that landed on this day.
@@ -104,7 +134,7 @@ pub State is saved_state.Stored {
   // nothing is saved.
   fn rules(before: State, after: State, edit tx: saved_state.Tx) {
     // A new table won't compile until it's listed here, as a reminder to give it a rule.
-    State { names: _, reports: _, entries: _ } = after
+    State { names: _, reports: _, entries: _, introductions: _ } = after
 
     own_name =
       tx.keeps_rule("only staff can set someone else's name", rules.own_name(before, after, tx))
@@ -131,5 +161,36 @@ pub State is saved_state.Stored {
       rules.ending_is_final(before, after, tx),
     )
     proved require ending_is_final
+
+    agent_approves = tx.keeps_rule(
+      "only an agent with no bag on that day approves an introduction",
+      rules.agent_approves(before, after, tx),
+    )
+    proved require agent_approves
+
+    one_owner =
+      tx.keeps_rule("a bag's approved owner is never replaced", rules.one_owner(before, after, tx))
+    proved require one_owner
+
+    introduced_bag_is_fixed = tx.keeps_rule(
+      "a bag doesn't change once it has an introduction",
+      rules.introduced_bag_is_fixed(before, after, tx),
+    )
+    proved require introduced_bag_is_fixed
+  }
+
+  // These run after every change too, and a new release tests them on all the rows that it finds.
+  fn invariants(before: State, after: State, edit checks: saved_state.Checks) {
+    match_agrees = checks.keeps_rule(
+      "an approved match agrees on flight, color and size",
+      rules.match_agrees(before, after),
+    )
+    proved require match_agrees
+
+    one_bag = checks.keeps_rule(
+      "an owner is given one bag for each that they lost",
+      rules.one_bag(before, after),
+    )
+    proved require one_bag
   }
 }

@@ -1,13 +1,44 @@
 // A holder's detail and a claimant's description, side by side.
+import calls
+import widgets/dialog
 import widgets/relative_time { RelativeTime }
 import ../../share/bags { Side }
-import ../../src/review { Comparison, Statement }
+import ../../src/decisions
+import ../../src/review { Comparison, Decided, Statement }
 
 pub view SuggestedMatch(comparison: Comparison) {
+  live decision = calls.deciding_on(comparison.pairing)
+  live both = "{comparison.held.traveler} and {comparison.lost.traveler}"
+
+  action approve() {
+    skip if running
+
+    detail = "Each will see the other's name and contact information."
+    if await dialog.confirm("Introduce {@both}?", detail, accept: "Yes, introduce them") {
+      await Server.decisions.approve(@decision.seen)
+    }
+  }
+
   <article class="card stack suggested">
     <BothSides comparison={comparison}/>
     <footer class="row">
       <p class="muted">"{comparison.shared_count.with_noun("word", "words")} in common"</p>
+      <button class="primary" aria-label="Introduce {@both}" on.click={approve()}>
+        "Introduce them"
+      </button>
+    </footer>
+  </article>
+}
+
+pub view ApprovedMatch(approved: Decided) {
+  <article class="card stack approved">
+    <BothSides comparison={approved.comparison}/>
+    <footer class="row">
+      <p class="status success">
+        <span>
+          "Approved by {approved.decided_by} " <RelativeTime at={approved.at} is_past={true}/>
+        </span>
+      </p>
     </footer>
   </article>
 }

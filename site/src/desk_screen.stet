@@ -13,6 +13,7 @@ view DeskScreen() at "/desk" in Shell {
     <header><h1>"Luggage desk"</h1></header>
     <dl class="stats">
       <div><dt>"Bags to compare"</dt><dd>"{@work.to_compare.size}"</dd></div>
+      <div><dt>"Being handed over"</dt><dd>"{@work.handovers.size}"</dd></div>
       <div><dt>"Reports with no match"</dt><dd>"{@work.unmatched_count}"</dd></div>
     </dl>
     <section class="to-compare">
@@ -23,20 +24,32 @@ view DeskScreen() at "/desk" in Shell {
         </p>
       }
       <ul class="list">
-        for queued in @work.to_compare { <QueueRow queued={queued}/> }
+        for queued in @work.to_compare {
+          claimants = locale.list(queued.claimants, :disjunction)
+          <QueueRow queued={queued} note="{queued.holder} has it. It may belong to {claimants}."/>
+        }
       </ul>
     </section>
+    if not @work.handovers.is_empty() {
+      <section class="handovers">
+        <h2>"Waiting for the owner to confirm"</h2>
+        <ul class="list">
+          for queued in @work.handovers {
+            owner = locale.list(queued.claimants)
+            <QueueRow queued={queued} note="{queued.holder} has been introduced to {owner}."/>
+          }
+        </ul>
+      </section>
+    }
   </main>
 }
 
-view QueueRow(queued: QueuedBag) {
-  live claimants = locale.list(queued.claimants, :disjunction)
-
+view QueueRow(queued: QueuedBag, note: Str) {
   <li>
     <Suitcase color={queued.bag.color} size={queued.bag.size}/>
     <div>
       <a href="/desk/{queued.id}">"{queued.bag.title()} · {queued.bag.flight}"</a>
-      <small>"{queued.holder} has it. It may belong to {@claimants}."</small>
+      <small>{note}</small>
     </div>
     <RelativeTime class="muted wide-only" at={queued.since} is_past={true}/>
   </li>

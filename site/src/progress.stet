@@ -10,8 +10,9 @@ table step_names(side: Side) -> [Str; 4] {
 }
 
 table steps_done(stage: Stage) -> Int {
-  :suggested => 2
-  else       => 1
+  :suggested  => 2
+  :introduced => 3
+  else        => 1
 }
 
 pub view Steps(side: Side, stage: Stage) {

@@ -17,13 +17,21 @@ pub view ReportCard(report: MyReport) {
     <Steps side={report.side} stage={report.stage}/>
     <News report={report}/>
     <OwnDescription report={report}/>
-    <ReportButtons report={report}/>
+    if report.partner is none { <ReportButtons report={report}/> }
   </article>
 }
 
 view News(report: MyReport) {
   <div class="news" role="status">
-    if report.match_count == 0 {
+    if report.partner is some(partner) {
+      <strong>
+        if report.side is :lost {
+          "{partner.name} has your bag"
+        } else {
+          "This bag belongs to {partner.name}"
+        }
+      </strong>
+    } else if report.match_count == 0 {
       <strong>"No match yet"</strong>
       <p>"Each new report from this flight is checked against yours."</p>
     } else {

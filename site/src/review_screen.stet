@@ -1,6 +1,6 @@
 // Where an agent compares one report with each that it may match.
 import ../../src/review
-import ./comparison { StatementText, SuggestedMatch }
+import ./comparison { ApprovedMatch, StatementText, SuggestedMatch }
 import ./layout { Shell }
 import ./progress { StageBadge }
 import ./suitcase { BagHeading }
@@ -15,7 +15,9 @@ view ReviewScreen(id: Text) at "/desk/{id}" in Shell {
       <BagHeading bag={@report.bag} label="{@verb} by {@report.subject.traveler}"/>
       <StageBadge stage={@report.stage}/>
     </header>
-    if @report.suggested.is_empty() {
+    if @report.approved is some(approved) {
+      <ApprovedMatch approved={approved}/>
+    } else if @report.suggested.is_empty() {
       <div class="card"><StatementText side={@report.side} statement={@report.subject}/></div>
     }
     for comparison in @report.suggested key (comparison.held.id, comparison.lost.id) {

@@ -1,0 +1,45 @@
+// What an agent decides about a match.
+import calls { Seen }
+import server/backend { Tx, User }
+import ../share/bags { Bag }
+import ./access
+import ./matching
+import ./state { Introduction, State }
+
+// What an agent had read when they decided. A description only grows, so a count of its entries is
+// enough to tell whether it has changed.
+pub data Pairing { held_id: Text, lost_id: Text, bag: Bag, entry_count: Int }
+
+pub fn pairing(db: State, held_id: Str, lost_id: Str) -> Pairing {
+  entry_count = db.entries.count_under(held_id) + db.entries.count_under(lost_id)
+  Pairing { held_id, lost_id, bag: db.report(held_id).bag, entry_count }
+}
+
+export mutation approve(user: User, edit db: State, edit tx: Tx, seen: Seen<Pairing>) {
+  (held_id, lost_id) = (seen.value.held_id, seen.value.lost_id)
+  check_undecided(db, user, seen)
+  db.introductions.insert(held_id, Introduction { lost_id, agent_id: user.id, at: tx.now })
+}
+
+// Refuses unless the user may decide this match, and it's still suggested just as they saw it.
+fn check_undecided(db: State, user: User, seen: Seen<Pairing>) {
+  (held_id, lost_id) = (seen.value.held_id, seen.value.lost_id)
+  _ = (access.desk_report(db, user, held_id), access.desk_report(db, user, lost_id))
+  if not matching.is_suggested(db, held_id, lost_id) {
+    fail calls.invalid(why_not_suggested(db, held_id, lost_id))
+  }
+
+  seen.check_unchanged(pairing(db, held_id, lost_id))
+}
+
+fn why_not_suggested(db: State, held_id: Str, lost_id: Str) -> Literal {
+  if db.partner_of(held_id) is not none {
+    "This bag already has an approved owner."
+  } else if db.partner_of(lost_id) is not none {
+    "That claimant has already been introduced to someone who has their bag."
+  } else if db.is_pair(held_id, lost_id) {
+    "One of those reports has ended."
+  } else {
+    "A match needs two travelers who agree on the flight, the color and the size."
+  }
+}
