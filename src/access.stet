@@ -4,7 +4,7 @@ import calls
 import server/backend { User }
 import server/private_rows
 import ./roles { Role }
-import ./state { Report, State }
+import ./state { Contact, Report, State }
 
 fn is_agent(user: User) -> Bool { user.role >= Role.staff.rank() }
 
@@ -87,4 +87,31 @@ pub fn description(db: State, user: User, report_id: Str) -> List<Text> {
     .under(report_id)
     .values()
     .filter_map(entry => entry.read(reader).map(text => Text(text)))
+}
+
+pub fn own_contact(db: State, user: User) -> Contact? {
+  claim if result is not none { db.contacts.row(user.id)?.owner == user.id }
+
+  stored = try db.contacts.get(user.id)
+  stored.read(private_rows.read_as(user.id))
+}
+
+// How to reach the traveler at the other end of the introduction that a report of the user's has.
+pub fn partner_contact(db: State, user: User, own_id: Str) -> Contact? {
+  // It's only given to someone who has been introduced, and it's that of the other traveler.
+  claim if result is not none {
+    db.reports.row(own_id) is some(own)
+      and own.traveler_id == user.id
+      and own.ending is none
+      and db.partner_of(own_id) is some(other_id)
+      and db.reports.row(other_id) is some(other)
+      and db.contacts.row(other.traveler_id) is some(theirs)
+      and result == theirs.read(private_rows.read_as(other.traveler_id))
+  }
+
+  report = try db.reports.get(own_id)
+  if report.traveler_id != user.id or report.ending is not none { return none }
+  partner_id = db.report(try db.partner_of(own_id)).traveler_id
+  stored = try db.contacts.get(partner_id)
+  stored.read(private_rows.read_as(partner_id))
 }

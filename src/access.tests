@@ -1,13 +1,16 @@
+import calls { Edit }
 import server/access_test { Customer }
 import server/scenarios { anonymous }
 import server/two_worlds
 import ../share/bags { Bag }
 import ./account { joined, signed_in }
-import ./helpers { approving, black_bag, hold, holding_of, lose }
+import ./contacts { Reach }
+import ./helpers { approving, black_bag, hold, holding_of, lose, red_bag, withdrawing }
 import ./main { play }
 import ./people { invited }
 import ./reports
 import ./descriptions
+import ./my_bags
 
 // This fails if a user can see or change what's another's, or use what's only for staff. It finds
 // each export by itself. What's meant to be shared is listed here.
@@ -35,17 +38,39 @@ test "only staff can tell what a member's email address is" with scenarios {
   })
 }
 
-test "a claimant can't tell what the holder recorded" with scenarios {
+// Bo has guessed the detail in one world and not in the other, and is introduced in both.
+test "a claimant can't tell what the holder recorded, before an introduction or after"
+    with scenarios {
   set_time_limit(5m)
+  is_introduced = each(false, true)
   two_worlds.run(play, worlds => {
     (ann, bo) = (joined("ann"), joined("bo"))
-    _ = lose(bo, black_bag, "A green ribbon")
+    lost = lose(bo, black_bag, "A green ribbon")
     _ = worlds.secretly_either(
       owner: ann,
       outsiders: [bo, anonymous()],
       () => ann.post_call(Server.reports.file(holding_of(black_bag, "A green ribbon"))),
       () => ann.post_call(Server.reports.file(holding_of(black_bag, "Two panda stickers"))),
     )
+
+    if is_introduced {
+      signed_in("admin").send(approving(ann.send(Server.my_bags.list())[0].id, lost))
+    }
+
+    bo.send(withdrawing(lose(bo, black_bag, "Panda stickers"), black_bag))
+    _ = bo.send(Server.reports.correct(lose(bo, red_bag), Edit.of(red_bag, black_bag)))
+  })
+}
+
+test "a claimant who hasn't been introduced can't tell how to reach the holder" with scenarios {
+  set_time_limit(5m)
+  two_worlds.run(play, worlds => {
+    (ann, bo, cy) = (joined("ann"), joined("bo"), joined("cy"))
+    (held, _) = (hold(ann, black_bag), lose(bo, black_bag))
+    giving_phone = Server.contacts.change(Edit.of(Reach {}, Reach { phone: "555 0123" }))
+    _ = worlds.secretly(owner: ann, outsiders: [bo, anonymous()], () => ann.post_call(giving_phone))
+    _ = bo.send(Server.my_bags.list())
+    signed_in("admin").send(approving(held, lose(cy, black_bag)))
   })
 }
 
@@ -61,6 +86,8 @@ fn set_up_users(name: Str) -> Customer {
   (user, signed_out, admin) = (joined(name), joined("old-{name}"), signed_in("admin"))
   expect signed_out.post("/_calls/sign_out", "").status() == 204
   user.send(Server.descriptions.add(lose(user, black_bag, "{name}'s ribbon"), "{name}'s dent"))
+
+  _ = user.send(Server.contacts.change(Edit.of(Reach {}, Reach { whereabouts: "{name}'s hotel" })))
 
   // Each user has bags of their own color, so that the two are never matched with each other.
   bag = Bag { ..black_bag, color: if name == access_test.names[0] { :green } else { :blue } }

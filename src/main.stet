@@ -17,8 +17,12 @@ import ./people
 import ./routes
 import ./state { database }
 
-// Only this function can look inside a private row, and it claims whom it does that for.
-claim never uses private_rows.read_as except [access.description]
+// Only these functions can look inside a private row, and each claims whom it does that for.
+claim never uses private_rows.read_as except [
+  access.description,
+  access.own_contact,
+  access.partner_contact,
+]
 
 fn main() {
   system.private_file_modes()  // so that this machine's other users can't read what it saves

@@ -5,10 +5,10 @@ import ../share/stages { Stage }
 import ./access
 import ./account
 import ./matching
-import ./state { Report, State }
+import ./state { Contact, Report, State }
 
 // The traveler at the other end of an introduction.
-pub data Partner { name: Text }
+pub data Partner { name: Text, email: Text, phone: Text, whereabouts: Text }
 
 pub data MyReport {
   key id: Text,
@@ -38,6 +38,11 @@ fn shown(db: State, user: User, id: Str, report: Report) -> MyReport {
     description: access.description(db, user, id),
     stage: matching.stage_of(db, id, report),
     match_count: matching.suggestions(db, id).size,
-    partner: db.partner_of(id).map(other => Partner { name: account.reporter_name(db, other) }),
+    partner: partner(db, user, id),
   }
+}
+
+fn partner(db: State, user: User, id: Str) -> Partner? {
+  Contact { email, phone, whereabouts } = try access.partner_contact(db, user, id)
+  Partner { name: account.reporter_name(db, try db.partner_of(id)), email, phone, whereabouts }
 }

@@ -5,6 +5,7 @@ import server/backend { Tx, User }
 import ../share/bags { Bag, BagSize, Color, Side }
 import ../share/flights { FlightNumber }
 import ./access
+import ./contacts
 import ./descriptions { EntryText }
 import ./state { Ending, Report, State }
 
@@ -31,6 +32,7 @@ export mutation file(user: User, edit db: State, edit tx: Tx, filing: Filing) ->
     fail calls.invalid("Choose a bag that you've lost, one that you took, or both.")
   }
 
+  contacts.add_if_missing(edit db, tx)
   var ids = List<Text>()
   if filing.lost is some(look) {
     ids.push(add_report(edit db, edit tx, :lost, filing.flight, filing.landed, look))

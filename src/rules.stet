@@ -9,6 +9,13 @@ pub fn own_name(before: State, after: State, tx: Tx) -> Bool {
   is_by_staff(tx) or after.names.all_changes(before.names, (id, _, _) => id == tx.user_id)
 }
 
+pub fn own_contact(before: State, after: State, tx: Tx) -> Bool {
+  after.contacts.all_changes(
+    before.contacts,
+    (id, _, contact) => id == tx.user_id and contact?.owner == id,
+  )
+}
+
 // A report is never removed, and never changes hands or sides.
 pub fn own_report(before: State, after: State, tx: Tx) -> Bool {
   after.reports.all_changes(before.reports, (_, old_report, new_report) => {

@@ -4,7 +4,7 @@ import server/private_rows { Private }
 import server/saved_state
 import ../share/bags { Side }
 import ./helpers { black_bag, red_bag }
-import ./state { Ending, EntryText, Introduction, Outcome, Report }
+import ./state { Contact, Ending, EntryText, Introduction, Outcome, Report }
 
 fn report(traveler_id: Str, side: Side) -> Report {
   Report { traveler_id, side, bag: black_bag, filed_at: Moment.epoch() }
@@ -54,6 +54,13 @@ fn broken_by(user_id: Str, make_edit: fn(edit State)) -> Text {
 test "only staff can set someone else's name" {
   expect broken_by(each("ann", "agent"), db => db.names.put("ann", "Ann")) == ""
   expect broken_by("bo", db => db.names.put("ann", "Ann")).contains("someone else's name")
+}
+
+test "only a traveler changes how they can be reached" {
+  contact = Contact { email: "ann@example.com", phone: "", whereabouts: "" }
+  (user, owner) = (each("ann", "bo", "agent"), each("ann", "bo"))
+  broken = broken_by(user, db => db.contacts.put("ann", Private(owner, copy contact)))
+  expect broken.contains("can be reached") == (user != "ann" or owner != "ann")
 }
 
 test "a report is in its author's name" {

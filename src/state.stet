@@ -6,6 +6,7 @@ import server/private_rows { Private }
 import server/saved_state
 import server/store
 import ../share/bags { Bag, Side }
+import ../share/phones
 import ./roles { Role }
 import ./rules
 
@@ -17,6 +18,13 @@ pub type UserName = Text
 pub type EntryText = Text
   where not it.is_blank() and it.char_count() <= 500,
     "Describe the outside of the bag, in up to 500 characters."
+
+pub type Phone = Text
+  where phones.is_blank_or_phone(it), "Enter a phone number, such as +44 20 7946 0123."
+
+pub type Whereabouts = Text where it.char_count() <= 200, "Keep this to 200 characters."
+
+pub data Contact { email: Text, phone: Phone, whereabouts: Whereabouts }
 
 pub type Outcome = | withdrawn
 pub data Ending { outcome: Outcome, at: Moment }
@@ -68,6 +76,7 @@ pub IntroductionIndexes is store.Indexes<Text, Introduction> {
 
 pub type State {
   pub names: store.Table<Text, UserName> = store.Table(),  // by user id
+  pub contacts: store.Table<Text, Private<Contact>> = store.Table(),  // by user id
   pub reports: store.Table<Text, Report, store.InMemory, ReportIndexes> = store.Table(),  // by id
 
   // By report id, and then in the order of writing. Each is private to the report's traveler.
@@ -134,7 +143,7 @@ pub State is saved_state.Stored {
   // nothing is saved.
   fn rules(before: State, after: State, edit tx: saved_state.Tx) {
     // A new table won't compile until it's listed here, as a reminder to give it a rule.
-    State { names: _, reports: _, entries: _, introductions: _ } = after
+    State { names: _, contacts: _, reports: _, entries: _, introductions: _ } = after
 
     own_name =
       tx.keeps_rule("only staff can set someone else's name", rules.own_name(before, after, tx))
@@ -177,6 +186,12 @@ pub State is saved_state.Stored {
       rules.introduced_bag_is_fixed(before, after, tx),
     )
     proved require introduced_bag_is_fixed
+
+    own_contact = tx.keeps_rule(
+      "only a traveler changes how they can be reached",
+      rules.own_contact(before, after, tx),
+    )
+    proved require own_contact
   }
 
   // These run after every change too, and a new release tests them on all the rows that it finds.

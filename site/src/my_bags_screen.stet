@@ -2,7 +2,9 @@
 import locale
 import router
 import ../../src/account
+import ../../src/contacts
 import ../../src/my_bags { MyReport }
+import ./contact_cards { ReachForm }
 import ./layout { Shell }
 import ./progress { StageBadge }
 import ./report_card { ReportCard }
@@ -12,6 +14,7 @@ view MyBagsScreen() at "/" in Shell {
   live mine = await Server.my_bags.list()
   live under_way = @mine.filter(report => not report.stage.is_ended)
   live ended = @mine.filter(report => report.stage.is_ended).reversed()
+  live reach = await Server.contacts.mine()
   live is_staff = await Server.account.is_staff()
 
   // An agent only has bags here if they were a traveler first.
@@ -33,6 +36,7 @@ view MyBagsScreen() at "/" in Shell {
     <div class="halves">
       for report in @under_way { <ReportCard report={report}/> }
     </div>
+    if not @under_way.is_empty() { <ReachForm reach={@reach}/> }
     if not @ended.is_empty() {
       <section>
         <h2>"Finished"</h2>

@@ -5,6 +5,7 @@ import widgets/dialog
 import ../../src/descriptions
 import ../../src/my_bags { MyReport }
 import ../../src/reports { ReportSeen }
+import ./contact_cards { PartnerCard }
 import ./progress { Steps }
 import ./suitcase { BagHeading }
 
@@ -16,6 +17,7 @@ pub view ReportCard(report: MyReport) {
     />
     <Steps side={report.side} stage={report.stage}/>
     <News report={report}/>
+    if report.partner is some(partner) { <PartnerCard partner={partner}/> }
     <OwnDescription report={report}/>
     if report.partner is none { <ReportButtons report={report}/> }
   </article>
@@ -31,6 +33,7 @@ view News(report: MyReport) {
           "This bag belongs to {partner.name}"
         }
       </strong>
+      <p>"The desk has introduced you. Get in touch, and arrange to meet somewhere public."</p>
     } else if report.match_count == 0 {
       <strong>"No match yet"</strong>
       <p>"Each new report from this flight is checked against yours."</p>
