@@ -4,5 +4,6 @@ pub table Stage | label: Str       | tone: Literal | is_ended: Bool {
   unmatched     | "No match yet"   | ""            | false
   suggested     | "Possible match" | "warning"     | false
   introduced    | "Introduced"     | "primary"     | false
+  returned      | "Back home"      | "success"     | true
   withdrawn     | "Withdrawn"      | ""            | true
 }

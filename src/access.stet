@@ -30,6 +30,15 @@ pub fn own_report(db: State, user: User, id: Str) -> Report {
   fail calls.not_found()
 }
 
+pub fn own_loss(db: State, user: User, id: Str) -> Report {
+  report = own_report(db, user, id)
+  if report.side is :held {
+    fail calls.forbidden("Only its owner can say whether a bag is back.")
+  }
+
+  report
+}
+
 // ## The desk
 
 fn check_is_agent(user: User) {

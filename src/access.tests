@@ -5,7 +5,9 @@ import server/two_worlds
 import ../share/bags { Bag }
 import ./account { joined, signed_in }
 import ./contacts { Reach }
-import ./helpers { approving, black_bag, hold, holding_of, lose, red_bag, withdrawing }
+import ./helpers {
+  approving, black_bag, confirming, hold, holding_of, lose, loss_of, red_bag, withdrawing,
+}
 import ./main { play }
 import ./people { invited }
 import ./reports
@@ -19,6 +21,9 @@ test "each route keeps users apart" with scenarios {
   access_test.run(play, set_up_users, [
     :shared("/_calls/account/join"),
     :shared("/_calls/reset/*"),
+
+    // A report's matches are other people's reports. The tests below check what else these tell.
+    :shared_reply("/_calls/my_bags/list /_calls/my_bags/one"),
   ])
 }
 
@@ -62,6 +67,32 @@ test "a claimant can't tell what the holder recorded, before an introduction or 
   })
 }
 
+test "a holder can't tell what the claimant described" with scenarios {
+  set_time_limit(5m)
+  two_worlds.run(play, worlds => {
+    (ann, bo) = (joined("ann"), joined("bo"))
+    held = hold(ann, black_bag, "A green ribbon")
+    _ = worlds.secretly_either(
+      owner: bo,
+      outsiders: [ann],
+      () => bo.post_call(Server.reports.file(loss_of(black_bag, "A green ribbon"))),
+      () => bo.post_call(Server.reports.file(loss_of(black_bag, "Two panda stickers"))),
+    )
+
+    signed_in("admin").send(approving(held, bo.send(Server.my_bags.list())[0].id))
+  })
+}
+
+test "a traveler can't tell what's been reported unless it matches their bag" with scenarios {
+  set_time_limit(5m)
+  two_worlds.run(play, worlds => {
+    (ann, bo) = (joined("ann"), joined("bo"))
+    _ = lose(bo, black_bag)
+    filing = Server.reports.file(holding_of(red_bag))
+    _ = worlds.secretly(owner: ann, outsiders: [bo, anonymous()], () => ann.post_call(filing))
+  })
+}
+
 test "a claimant who hasn't been introduced can't tell how to reach the holder" with scenarios {
   set_time_limit(5m)
   two_worlds.run(play, worlds => {
@@ -91,7 +122,10 @@ fn set_up_users(name: Str) -> Customer {
 
   // Each user has bags of their own color, so that the two are never matched with each other.
   bag = Bag { ..black_bag, color: if name == access_test.names[0] { :green } else { :blue } }
-  admin.send(approving(hold(joined("holder-{name}"), bag), lose(user, bag), bag))
+  holder = joined("holder-{name}")
+  (found, awaited) = (lose(user, bag), lose(user, bag))
+  for lost in [found, awaited] { admin.send(approving(hold(holder, bag), lost, bag)) }
+  user.send(confirming(user, found))
   ((clerk, _), (leaver, leaver_id)) =
     (invited("clerk-{name}", :staff), invited("left-{name}", :staff))
   Customer {

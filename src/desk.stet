@@ -1,5 +1,5 @@
 // The desk's first screen, which has the work that's waiting.
-import server/backend { User }
+import server/backend { Now, User }
 import ../share/bags { Bag }
 import ./access
 import ./account
@@ -13,11 +13,15 @@ pub data Overview {
   to_compare: List<QueuedBag> = [],
   handovers: List<QueuedBag> = [],
   unmatched_count: Int = 0,
+  returned_this_week: Int,
 }
 
 // The bag that has waited longest comes first.
-export query overview(user: User, db: State) -> Overview {
-  var work = Overview {}
+export query overview(user: User, db: State, now: Now) -> Overview {
+  var work = Overview {
+    returned_this_week: db.reports.all_by(it => it.returned).after(now - 168h).count(),
+  }
+
   for id, report in access.desk_reports_under_way(db, user) {
     match matching.stage_of(db, id, report) {
       :unmatched => work.unmatched_count += 1

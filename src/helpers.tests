@@ -8,6 +8,7 @@ import ../share/stages { Stage }
 import ./my_bags
 import ./decisions { Pairing }
 import ./descriptions { EntryText }
+import ./handover { Handover }
 import ./reports { Filing, Look, ReportSeen }
 
 // The day on which every scene starts.
@@ -56,4 +57,14 @@ pub fn seen_pair(held_id: Str, lost_id: Str, bag: Bag = black_bag) -> Seen<Pairi
 
 pub fn approving(held_id: Str, lost_id: Str, bag: Bag = black_bag) -> ExportCall<()> {
   Server.decisions.approve(seen_pair(held_id, lost_id, bag))
+}
+
+// The introduction that a traveler sees for their report, or a made-up one if there's none.
+pub fn seen_handover(traveler: TestClient, id: Str) -> Seen<Handover> {
+  introduced_at = traveler.send(Server.my_bags.one(id)).partner?.introduced_at else Moment.epoch()
+  Seen.of(Handover { lost_id: id, introduced_at })
+}
+
+pub fn confirming(owner: TestClient, lost_id: Str) -> ExportCall<()> {
+  Server.handover.confirm(seen_handover(owner, lost_id))
 }

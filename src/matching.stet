@@ -40,6 +40,7 @@ pub fn suggestions(db: State, id: Str) -> List<Text> {
 
 pub fn stage_of(db: State, id: Str, report: Report) -> Stage {
   match report.ending?.outcome {
+    some(:returned) => :returned
     some(:withdrawn) => :withdrawn
     none if db.partner_of(id) is not none => :introduced
     none if suggestions(db, id).is_empty() => :unmatched

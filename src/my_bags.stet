@@ -8,7 +8,7 @@ import ./matching
 import ./state { Contact, Report, State }
 
 // The traveler at the other end of an introduction.
-pub data Partner { name: Text, email: Text, phone: Text, whereabouts: Text }
+pub data Partner { name: Text, email: Text, phone: Text, whereabouts: Text, introduced_at: Moment }
 
 pub data MyReport {
   key id: Text,
@@ -44,5 +44,7 @@ fn shown(db: State, user: User, id: Str, report: Report) -> MyReport {
 
 fn partner(db: State, user: User, id: Str) -> Partner? {
   Contact { email, phone, whereabouts } = try access.partner_contact(db, user, id)
-  Partner { name: account.reporter_name(db, try db.partner_of(id)), email, phone, whereabouts }
+  name = account.reporter_name(db, try db.partner_of(id))
+  (_, introduction) = try db.introduction_for(id)
+  Partner { name, email, phone, whereabouts, introduced_at: introduction.at }
 }

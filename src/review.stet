@@ -48,8 +48,8 @@ export query report(user: User, db: State, id: Text) -> Review {
 }
 
 fn approved(db: State, user: User, id: Str) -> Decided? {
-  comparison = compare(db, user, id, try db.partner_of(id))
-  introduction = try db.introductions.get(comparison.held.id)
+  (held_id, introduction) = try db.introduction_for(id)
+  comparison = compare(db, user, held_id, introduction.lost_id)
   Decided {
     comparison,
     decided_by: account.name_of(db, introduction.agent_id),

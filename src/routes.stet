@@ -7,6 +7,7 @@ import ./contacts
 import ./decisions
 import ./descriptions
 import ./desk
+import ./handover
 import ./my_bags
 import ./people
 import ./reports
@@ -28,6 +29,7 @@ pub fn add(edit router: backend.Router) {
   decisions.add_routes(edit router)
   descriptions.add_routes(edit router)
   desk.add_routes(edit router)
+  handover.add_routes(edit router)
   my_bags.add_routes(edit router)
   people.add_routes(edit router)
   reports.add_routes(edit router)

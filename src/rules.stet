@@ -68,6 +68,15 @@ pub fn introduced_bag_is_fixed(before: State, after: State, _tx: Tx) -> Bool {
   })
 }
 
+pub fn owner_confirms(before: State, after: State, tx: Tx) -> Bool {
+  after.reports.all_changes(before.reports, (id, _, new_report) => {
+    report = new_report else return true
+    if report.ending?.outcome != :returned { return true }
+    lost_id = if report.side is :lost { id } else { before.partner_of(id) else "" }
+    before.partner_of(id) is not none and before.reports.get(lost_id)?.traveler_id == tx.user_id
+  })
+}
+
 pub fn match_agrees(before: State, after: State) -> Bool {
   after.introductions.all_changes(before.introductions, (held_id, _, new_introduction) => {
     introduction = new_introduction else return true

@@ -114,3 +114,10 @@ test "an approved match agrees on flight, color and size, and goes on agreeing" 
   expect broken_by("di", db => paint_red(edit db, "di-lost")).contains("doesn't change")
   expect broken_by("ed", db => paint_red(edit db, "ed-held")).contains("doesn't change")
 }
+
+test "only its approved owner confirms that a bag is back" {
+  (rule, id) = ("confirms that a bag is back", each("di-lost", "ed-held"))
+  expect broken_by("di", db => end(edit db, id, :returned)) == ""
+  expect broken_by(each("ed", "bo", "agent"), db => end(edit db, id, :returned)).contains(rule)
+  expect broken_by("bo", db => end(edit db, "bo-lost", :returned)).contains(rule)
+}

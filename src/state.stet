@@ -26,7 +26,7 @@ pub type Whereabouts = Text where it.char_count() <= 200, "Keep this to 200 char
 
 pub data Contact { email: Text, phone: Phone, whereabouts: Whereabouts }
 
-pub type Outcome = | withdrawn
+pub type Outcome = returned | withdrawn
 pub data Ending { outcome: Outcome, at: Moment }
 
 // A report is *under way* until it has an ending.
@@ -42,6 +42,8 @@ pub data ReportIndexes {
   traveler: store.Index<Text>,
   trip: store.Index<(Text, time.Date)>,  // by traveler, and the day that they landed
 
+  returned: store.Index<Moment>,  // the lost bags that are back
+
   // These have only the reports that are under way.
   under_way: store.Index<Moment>,
   look: store.Index<LookKey>,
@@ -51,7 +53,11 @@ pub ReportIndexes is store.Indexes<Text, Report> {
   fn add_keys(edit self, _id: Text, report: Report) {
     @traveler.add(report.traveler_id)
     @trip.add((report.traveler_id, report.bag.landed))
-    if report.ending is not none { return }
+    if report.ending is some(ending) {
+      if ending.outcome is :returned and report.side is :lost { @returned.add(ending.at) }
+      return
+    }
+
     @under_way.add(report.filed_at)
     @look.add(look_key(report.bag))
   }
@@ -99,6 +105,12 @@ pub fn State.is_pair(self, held_id: Str, lost_id: Str) -> Bool {
   (held.side, lost.side) == (:held, :lost)
     and held.bag == lost.bag
     and held.traveler_id != lost.traveler_id
+}
+
+// The introduction that a report of either side is part of, and the held bag's id.
+pub fn State.introduction_for(self, id: Str) -> (Text, Introduction)? {
+  held_id = if @introductions.has(id) { Text(id) } else { try @partner_of(id) }
+  (held_id, try @introductions.get(held_id))
 }
 
 // The id of the report at the other end of this one's introduction, if it has one.
@@ -192,6 +204,12 @@ pub State is saved_state.Stored {
       rules.own_contact(before, after, tx),
     )
     proved require own_contact
+
+    owner_confirms = tx.keeps_rule(
+      "only its approved owner confirms that a bag is back",
+      rules.owner_confirms(before, after, tx),
+    )
+    proved require owner_confirms
   }
 
   // These run after every change too, and a new release tests them on all the rows that it finds.

@@ -15,6 +15,7 @@ view DeskScreen() at "/desk" in Shell {
       <div><dt>"Bags to compare"</dt><dd>"{@work.to_compare.size}"</dd></div>
       <div><dt>"Being handed over"</dt><dd>"{@work.handovers.size}"</dd></div>
       <div><dt>"Reports with no match"</dt><dd>"{@work.unmatched_count}"</dd></div>
+      <div><dt>"Back home in the last 7 days"</dt><dd>"{@work.returned_this_week}"</dd></div>
     </dl>
     <section class="to-compare">
       <h2>"Ready to compare"</h2>

@@ -6,6 +6,7 @@ import ../../src/descriptions
 import ../../src/my_bags { MyReport }
 import ../../src/reports { ReportSeen }
 import ./contact_cards { PartnerCard }
+import ./owner_buttons { OwnerButtons }
 import ./progress { Steps }
 import ./suitcase { BagHeading }
 
@@ -17,7 +18,10 @@ pub view ReportCard(report: MyReport) {
     />
     <Steps side={report.side} stage={report.stage}/>
     <News report={report}/>
-    if report.partner is some(partner) { <PartnerCard partner={partner}/> }
+    if report.partner is some(partner) {
+      <PartnerCard partner={partner}/>
+      if report.side is :lost { <OwnerButtons lost_id={report.id} partner={partner}/> }
+    }
     <OwnDescription report={report}/>
     if report.partner is none { <ReportButtons report={report}/> }
   </article>

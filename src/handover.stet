@@ -1,0 +1,33 @@
+// What an owner says once they've met the holder.
+import calls { Seen }
+import server/backend { Tx, User }
+import ./access
+import ./reports
+import ./state { Ending, Report, State }
+
+// An introduction as its owner saw it. The time tells it from any that's made later.
+pub data Handover { lost_id: Text, introduced_at: Moment }
+
+export mutation confirm(user: User, edit db: State, edit tx: Tx, seen: Seen<Handover>) {
+  (held_id, lost_id) = (held_id_for(db, user, seen), seen.value.lost_id)
+  ending = Ending { outcome: :returned, at: tx.now }
+  db.reports.put(held_id, Report { ..db.report(held_id), ending })
+  db.reports.put(lost_id, Report { ..db.report(lost_id), ending })
+}
+
+// Refuses unless the user is the approved owner, and the introduction is still the one they saw.
+fn held_id_for(db: State, user: User, seen: Seen<Handover>) -> Text {
+  lost_id = seen.value.lost_id
+  reports.check_under_way(access.own_loss(db, user, lost_id))
+  (held_id, introduction) = db.introduction_for(lost_id) else fail calls.invalid(
+    "You aren't introduced to anyone for this bag. The desk may have called it off."
+  )
+
+  held = db.report(held_id)
+  if held.side is :lost or held.ending is not none {
+    panic("both ends of an introduction end together")
+  }
+
+  seen.check_unchanged(Handover { lost_id, introduced_at: introduction.at })
+  held_id
+}

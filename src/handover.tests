@@ -1,0 +1,63 @@
+import test_tabs { css }
+import server/scenarios { becomes_true, kill, start, wait }
+import ./account { joined, signed_in }
+import ./helpers { approving, black_bag, confirming, hold, lose, stages }
+import ./main { play }
+import ./my_bags
+import ./desk
+
+with scenarios
+
+test "the owner confirms that the bag is back, which ends both reports" with test_tabs {
+  play(() => {
+    (ann, bo, agent) = (joined("ann"), joined("bo"), signed_in("admin"))
+    agent.send(approving(hold(ann, black_bag), lose(bo, black_bag)))
+    kill()
+    start([])
+    (holder, owner) = (ann.open_tab("/"), bo.open_tab("/"))
+    expect not holder.is_visible("I have my bag back")
+    owner.click("I have my bag back")
+    owner.set_network(each(:ok, :lost_reply(1)))
+    owner.click("Yes, it's back")
+    for tab in [holder, owner] {
+      expect becomes_true(45s, () => tab.texts(css(".ended .badge")) == ["Back home"])
+      expect tab.count(css(".partner")) == 0
+      tab.close()
+    }
+
+    expect agent.open_tab("/desk").texts(css(".stats dd")) == ["0", "0", "0", "1"]
+  })
+}
+
+test "nobody but the approved owner can confirm, and a bag that's back isn't suggested again" {
+  play(() => {
+    (ann, bo, cy, agent) = (joined("ann"), joined("bo"), joined("cy"), signed_in("admin"))
+    (held, lost, rival) = (hold(ann, black_bag), lose(bo, black_bag), lose(cy, black_bag))
+    agent.send(approving(held, lost))
+    confirmation = confirming(bo, lost)
+    for other in [ann, cy, agent] {
+      expect other.send(confirmation) fails e and e.kind is :not_found
+    }
+
+    expect ann.send(confirming(ann, held)) fails e and e.message.starts_with("Only its owner")
+    expect cy.send(confirming(cy, rival)) fails e and e.message.contains("aren't introduced")
+
+    bo.send(confirmation)
+    expect (stages(ann), stages(bo), stages(cy)) == ([:returned], [:returned], [:unmatched])
+    expect ann.send(Server.my_bags.one(held)).partner is none
+    expect bo.send(confirmation) fails e and e.message == "That report has already ended."
+  })
+}
+
+test "the desk counts a returned bag for seven days" {
+  play(() => {
+    (bo, agent) = (joined("bo"), signed_in("admin"))
+    lost = lose(bo, black_bag)
+    agent.send(approving(hold(joined("ann"), black_bag), lost))
+    bo.send(confirming(bo, lost))
+    wait(167h)
+    expect agent.send(Server.desk.overview()).returned_this_week == 1
+    wait(2h)
+    expect agent.send(Server.desk.overview()).returned_this_week == 0
+  })
+}
