@@ -6,13 +6,15 @@ import ../share/bags { Bag }
 import ./account { joined, signed_in }
 import ./contacts { Reach }
 import ./helpers {
-  approving, black_bag, confirming, hold, holding_of, lose, loss_of, red_bag, withdrawing,
+  approving, black_bag, confirming, hold, holding_of, lose, loss_of, red_bag, seen_handover,
+  withdrawing,
 }
 import ./main { play }
 import ./people { invited }
 import ./reports
 import ./descriptions
 import ./my_bags
+import ./handover
 
 // This fails if a user can see or change what's another's, or use what's only for staff. It finds
 // each export by itself. What's meant to be shared is listed here.
@@ -123,9 +125,10 @@ fn set_up_users(name: Str) -> Customer {
   // Each user has bags of their own color, so that the two are never matched with each other.
   bag = Bag { ..black_bag, color: if name == access_test.names[0] { :green } else { :blue } }
   holder = joined("holder-{name}")
-  (found, awaited) = (lose(user, bag), lose(user, bag))
-  for lost in [found, awaited] { admin.send(approving(hold(holder, bag), lost, bag)) }
+  (found, mistaken, awaited) = (lose(user, bag), lose(user, bag), lose(user, bag))
+  for lost in [found, mistaken, awaited] { admin.send(approving(hold(holder, bag), lost, bag)) }
   user.send(confirming(user, found))
+  user.send(Server.handover.reject(seen_handover(user, mistaken)))
   ((clerk, _), (leaver, leaver_id)) =
     (invited("clerk-{name}", :staff), invited("left-{name}", :staff))
   Customer {

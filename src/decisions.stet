@@ -4,7 +4,7 @@ import server/backend { Tx, User }
 import ../share/bags { Bag }
 import ./access
 import ./matching
-import ./state { Introduction, State }
+import ./state { Introduction, Ruling, State }
 
 // What an agent had read when they decided. A description only grows, so a count of its entries is
 // enough to tell whether it has changed.
@@ -19,6 +19,40 @@ export mutation approve(user: User, edit db: State, edit tx: Tx, seen: Seen<Pair
   (held_id, lost_id) = (seen.value.held_id, seen.value.lost_id)
   check_undecided(db, user, seen)
   db.introductions.insert(held_id, Introduction { lost_id, agent_id: user.id, at: tx.now })
+}
+
+export mutation rule_out(user: User, edit db: State, edit tx: Tx, seen: Seen<Pairing>) {
+  check_undecided(db, user, seen)
+  db.ruled_out.insert((seen.value.held_id, seen.value.lost_id), Ruling {
+    by_id: user.id,
+    at: tx.now,
+  })
+}
+
+// An approval or a ruling, as the agent who is undoing it saw it. The time tells it from a later
+// one.
+pub data Verdict { held_id: Text, lost_id: Text, at: Moment }
+
+export mutation call_off(user: User, edit db: State, edit tx: Tx, seen: Seen<Verdict>) {
+  held_id = seen.value.held_id
+  _ = access.desk_report(db, user, held_id)
+  Introduction { lost_id, at, .. } = db.introductions.get(held_id)
+    else fail calls.invalid("That introduction has already been called off.")
+
+  if access.desk_report(db, user, lost_id).ending is not none {
+    fail calls.invalid("The owner has already confirmed that this bag is back.")
+  }
+
+  seen.check_unchanged(Verdict { held_id, lost_id, at })
+  db.call_off(held_id, lost_id, Ruling { by_id: user.id, at: tx.now })
+}
+
+export mutation reconsider(user: User, edit db: State, seen: Seen<Verdict>) {
+  (held_id, lost_id) = (seen.value.held_id, seen.value.lost_id)
+  _ = (access.desk_report(db, user, held_id), access.desk_report(db, user, lost_id))
+  ruling = db.ruled_out.get((held_id, lost_id)) else return
+  seen.check_unchanged(Verdict { held_id, lost_id, at: ruling.at })
+  db.ruled_out.remove((held_id, lost_id))
 }
 
 // Refuses unless the user may decide this match, and it's still suggested just as they saw it.
@@ -37,6 +71,8 @@ fn why_not_suggested(db: State, held_id: Str, lost_id: Str) -> Literal {
     "This bag already has an approved owner."
   } else if db.partner_of(lost_id) is not none {
     "That claimant has already been introduced to someone who has their bag."
+  } else if db.ruled_out.has((held_id, lost_id)) {
+    "That match has been ruled out."
   } else if db.is_pair(held_id, lost_id) {
     "One of those reports has ended."
   } else {

@@ -1,13 +1,17 @@
+import calls { Edit }
 import tasks
 import test_tabs { css }
 import server/scenarios { becomes_true }
 import ./account { joined, signed_in }
 import ./descriptions
-import ./helpers { approving, black_bag, hold, lose, red_bag, seen_pair, stages, withdrawing }
+import ./helpers {
+  approving, black_bag, calling_off, confirming, hold, lose, red_bag, stages, withdrawing,
+}
 import ./main { play }
 import ./people { invited }
 import ./reports
 import ./review
+import ./my_bags
 
 with scenarios
 
@@ -96,9 +100,66 @@ test "a report that has an introduction can't be corrected or withdrawn" with te
       expect not traveler.open_tab("/").is_visible("Withdraw")
       expect traveler.send(withdrawing(id, black_bag)) fails e
         and e.message.contains("introduction")
-      expect traveler.send(Server.reports.correct(id, calls.Edit.of(black_bag, red_bag))) fails e
+      expect traveler.send(Server.reports.correct(id, Edit.of(black_bag, red_bag))) fails e
         and e.message.contains("introduction")
     }
+  })
+}
+
+test "a match that's ruled out stays so through corrections, until an agent reconsiders"
+    with test_tabs {
+  play(() => {
+    (agent, bo) = (signed_in("admin"), joined("bo"))
+    (held, lost) = (hold(joined("ann"), black_bag), lose(bo, black_bag))
+    tab = agent.open_tab("/desk/{held}")
+    tab.click("Rule out ann and bo")
+    expect tab.count(css(".suggested")) == 0
+      and tab.has_text(css(".ruled-out"), "Ruled out by Admin")
+    _ = bo.send(Server.reports.correct(lost, Edit.of(black_bag, red_bag)))
+    _ = bo.send(Server.reports.correct(lost, Edit.of(red_bag, black_bag)))
+    expect bo.open_tab("/").has_text(css(".news"), "1 earlier match was ruled out.")
+    expect agent.send(approving(held, lost)) fails e
+      and e.message == "That match has been ruled out."
+
+    tab.reload()
+    tab.click("Reconsider")
+    expect tab.count(css(".suggested")) == 1 and stages(bo) == [:suggested]
+  })
+}
+
+test "calling off an introduction hides the contacts, and frees the bag for its real owner"
+    with test_tabs {
+  play(() => {
+    (agent, bo, cy) = (signed_in("admin"), joined("bo"), joined("cy"))
+    (held, wrong, right) =
+      (hold(joined("ann"), black_bag), lose(bo, black_bag), lose(cy, black_bag))
+    agent.send(approving(held, wrong))
+    (late_confirmation, late_call_off) = (confirming(bo, wrong), calling_off(agent, held))
+    tab = agent.open_tab("/desk/{held}")
+    tab.click("Call it off")
+    tab.click("Yes, call it off")
+    expect tab.texts(css(".suggested .author a")) == ["ann", "cy"]
+    expect bo.send(Server.my_bags.one(wrong)).partner is none
+    expect bo.send(late_confirmation) fails e and e.message.contains("called it off")
+
+    agent.send(approving(held, right))
+    expect agent.send(late_call_off) fails e and e.code == "changed_elsewhere"
+    cy.send(confirming(cy, right))
+    expect agent.send(calling_off(agent, held)) fails e and e.message.contains("already confirmed")
+  })
+}
+
+test "if an owner confirms just as an agent calls it off, only one of them succeeds" {
+  play(() => {
+    simulate(only: [], () => {
+      (agent, ann, bo) = (signed_in("admin"), joined("ann"), joined("bo"))
+      (held, lost) = (hold(ann, black_bag), lose(bo, black_bag))
+      agent.send(approving(held, lost))
+      racers = [(copy bo, confirming(bo, lost)), (copy agent, calling_off(agent, held))]
+      succeeded = tasks.map_index(2, i => racers[i].0.post_call(racers[i].1).status() == 200)
+      expect succeeded[0] != succeeded[1]
+      expect stages(ann) == stages(bo) and (stages(bo) == [:returned]) == succeeded[0]
+    })
   })
 }
 

@@ -3,7 +3,7 @@ import calls { Seen }
 import server/backend { Tx, User }
 import ./access
 import ./reports
-import ./state { Ending, Report, State }
+import ./state { Ending, Report, Ruling, State }
 
 // An introduction as its owner saw it. The time tells it from any that's made later.
 pub data Handover { lost_id: Text, introduced_at: Moment }
@@ -13,6 +13,12 @@ export mutation confirm(user: User, edit db: State, edit tx: Tx, seen: Seen<Hand
   ending = Ending { outcome: :returned, at: tx.now }
   db.reports.put(held_id, Report { ..db.report(held_id), ending })
   db.reports.put(lost_id, Report { ..db.report(lost_id), ending })
+}
+
+// The bag turned out to be someone else's.
+export mutation reject(user: User, edit db: State, edit tx: Tx, seen: Seen<Handover>) {
+  held_id = held_id_for(db, user, seen)
+  db.call_off(held_id, seen.value.lost_id, Ruling { by_id: user.id, at: tx.now })
 }
 
 // Refuses unless the user is the approved owner, and the introduction is still the one they saw.

@@ -1,7 +1,7 @@
 import test_tabs { css }
 import server/scenarios { becomes_true, kill, start, wait }
 import ./account { joined, signed_in }
-import ./helpers { approving, black_bag, confirming, hold, lose, stages }
+import ./helpers { approving, black_bag, confirming, hold, lose, seen_handover, stages }
 import ./main { play }
 import ./my_bags
 import ./desk
@@ -59,5 +59,27 @@ test "the desk counts a returned bag for seven days" {
     expect agent.send(Server.desk.overview()).returned_this_week == 1
     wait(2h)
     expect agent.send(Server.desk.overview()).returned_this_week == 0
+  })
+}
+
+test "an owner who is shown the wrong bag says so, and the search goes on" with test_tabs {
+  play(() => {
+    (ann, bo, agent) = (joined("ann"), joined("bo"), signed_in("admin"))
+    (held, second, lost) =
+      (hold(ann, black_bag), hold(joined("cy"), black_bag), lose(bo, black_bag))
+    agent.send(approving(held, lost))
+    late_confirmation = confirming(bo, lost)
+    expect ann.send(Server.handover.reject(seen_handover(ann, held))) fails e
+      and e.kind is :forbidden
+
+    tab = bo.open_tab("/")
+    tab.click("It isn't my bag")
+    tab.click("Yes, it isn't mine")
+    expect tab.texts(css(".news strong")) == ["1 possible match"] and stages(ann) == [:unmatched]
+    expect agent.open_tab("/desk/{held}").has_text(css(".ruled-out"), "Ruled out by bo")
+
+    // A press that was meant for Ann's bag doesn't confirm Cy's.
+    agent.send(approving(second, lost))
+    expect bo.send(late_confirmation) fails e and e.code == "changed_elsewhere"
   })
 }

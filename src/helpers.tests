@@ -6,10 +6,11 @@ import ../share/bags { Bag }
 import ../share/flights { FlightNumber }
 import ../share/stages { Stage }
 import ./my_bags
-import ./decisions { Pairing }
+import ./decisions { Pairing, Verdict }
 import ./descriptions { EntryText }
 import ./handover { Handover }
 import ./reports { Filing, Look, ReportSeen }
+import ./review
 
 // The day on which every scene starts.
 pub const today = time.Date { year: 2027, month: 3, day: 1 }
@@ -67,4 +68,10 @@ pub fn seen_handover(traveler: TestClient, id: Str) -> Seen<Handover> {
 
 pub fn confirming(owner: TestClient, lost_id: Str) -> ExportCall<()> {
   Server.handover.confirm(seen_handover(owner, lost_id))
+}
+
+pub fn calling_off(agent: TestClient, held_id: Str) -> ExportCall<()> {
+  approved = agent.send(Server.review.report(held_id)).approved else panic("not approved")
+  verdict = Verdict { held_id, lost_id: approved.comparison.lost.id, at: approved.at }
+  Server.decisions.call_off(Seen.of(verdict))
 }

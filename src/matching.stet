@@ -18,9 +18,13 @@ pub fn is_suggested(db: State, held_id: Str, lost_id: Str) -> Bool {
       and held.ending is none
       and lost.ending is none
       and db.partner_of(held_id) is none
-      and db.partner_of(lost_id) is none)
+      and db.partner_of(lost_id) is none
+      and db.ruled_out.row((held_id, lost_id)) is none)
 
-  db.is_pair(held_id, lost_id) and is_open(db, held_id) and is_open(db, lost_id)
+  db.is_pair(held_id, lost_id)
+    and is_open(db, held_id)
+    and is_open(db, lost_id)
+    and not db.ruled_out.has((held_id, lost_id))
 }
 
 fn is_open(db: State, id: Str) -> Bool {

@@ -17,6 +17,7 @@ pub data MyReport {
   description: List<Text>,
   stage: Stage,
   match_count: Int,
+  ruled_out_count: Int,
   partner: Partner?,
 }
 
@@ -38,6 +39,7 @@ fn shown(db: State, user: User, id: Str, report: Report) -> MyReport {
     description: access.description(db, user, id),
     stage: matching.stage_of(db, id, report),
     match_count: matching.suggestions(db, id).size,
+    ruled_out_count: db.ruled_out.count_by(it => it.report, id),
     partner: partner(db, user, id),
   }
 }

@@ -22,7 +22,7 @@ pub data Statement {
 
 pub data Comparison { pairing: Pairing, held: Statement, lost: Statement, shared_count: Int }
 
-// A comparison that an agent has approved.
+// A comparison that has been approved, or ruled out.
 pub data Decided { comparison: Comparison, decided_by: Text, at: Moment }
 
 pub data Review {
@@ -32,6 +32,7 @@ pub data Review {
   subject: Statement,
   suggested: List<Comparison>,  // with the most words in common first
   approved: Decided?,
+  ruled_out: List<Decided>,
 }
 
 export query report(user: User, db: State, id: Text) -> Review {
@@ -44,6 +45,7 @@ export query report(user: User, db: State, id: Text) -> Review {
     subject: statement(db, user, id, Set<Text>()),
     suggested: suggested.sorted_by(comparison => -comparison.shared_count),
     approved: approved(db, user, id),
+    ruled_out: ruled_out(db, user, id),
   }
 }
 
@@ -55,6 +57,24 @@ fn approved(db: State, user: User, id: Str) -> Decided? {
     decided_by: account.name_of(db, introduction.agent_id),
     at: introduction.at,
   }
+}
+
+fn ruled_out(db: State, user: User, id: Str) -> List<Decided> {
+  var decided = List<Decided>()
+  for row in db.ruled_out.all_with_key(it => it.report, id) {
+    ((held_id, lost_id), ruling) = (row.key(), row.value())
+
+    // Either report may have been corrected since, even to a day that this agent is kept from.
+    if not db.is_pair(held_id, lost_id) { continue }
+    comparison = compare(db, user, held_id, lost_id)
+    decided.push(Decided {
+      comparison,
+      decided_by: account.name_of(db, ruling.by_id),
+      at: ruling.at,
+    })
+  }
+
+  decided
 }
 
 fn compare(db: State, user: User, id: Str, other_id: Str) -> Comparison {

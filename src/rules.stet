@@ -77,6 +77,29 @@ pub fn owner_confirms(before: State, after: State, tx: Tx) -> Bool {
   })
 }
 
+pub fn who_rules_out(before: State, after: State, tx: Tx) -> Bool {
+  after.ruled_out.all_changes(before.ruled_out, (ids, _, new_ruling) => {
+    lost = before.reports.get(ids.1) else return false
+    is_by_judge = is_by_staff(tx) and not before.has_stake(tx.user_id, lost.bag.landed)
+    ruling = new_ruling else return is_by_judge
+    ruling.by_id == tx.user_id and (is_by_judge or lost.traveler_id == tx.user_id)
+  })
+}
+
+pub fn ruled_out_stays_apart(before: State, after: State, _tx: Tx) -> Bool {
+  after.introductions.all_changes(before.introductions, (held_id, _, new_introduction) => {
+    introduction = new_introduction else return true
+    not after.ruled_out.has((held_id, introduction.lost_id))
+  })
+}
+
+pub fn who_calls_off(before: State, after: State, _tx: Tx) -> Bool {
+  after.introductions.all_changes(before.introductions, (held_id, old_introduction, _) => {
+    lost_id = old_introduction?.lost_id else return true
+    after.ruled_out.has((held_id, lost_id)) and before.reports.get(lost_id)?.ending is none
+  })
+}
+
 pub fn match_agrees(before: State, after: State) -> Bool {
   after.introductions.all_changes(before.introductions, (held_id, _, new_introduction) => {
     introduction = new_introduction else return true

@@ -4,7 +4,7 @@ import server/private_rows { Private }
 import server/saved_state
 import ../share/bags { Side }
 import ./helpers { black_bag, red_bag }
-import ./state { Contact, Ending, EntryText, Introduction, Outcome, Report }
+import ./state { Contact, Ending, EntryText, Introduction, Outcome, Report, Ruling }
 
 fn report(traveler_id: Str, side: Side) -> Report {
   Report { traveler_id, side, bag: black_bag, filed_at: Moment.epoch() }
@@ -24,19 +24,25 @@ fn introduce(edit db: State, held_id: Str, lost_id: Str, agent_id: Str = "agent"
   db.introductions.put(held_id, Introduction { lost_id, agent_id, at: Moment.epoch() })
 }
 
-// Ann is holding a bag that looks like the one that Bo has lost. Cy has withdrawn a claim to it. Di
-// has been introduced to Ed, who has her bag. One agent lost a bag on the same day.
 fn sample_state() -> State {
   var sample = State {}
-  sample.reports.insert("ann-held", report("ann", :held))
-  sample.reports.insert("bo-lost", report("bo", :lost))
-  sample.reports.insert("cy-lost", report("cy", :lost))
-  end(edit sample, "cy-lost", :withdrawn)
-  sample.reports.insert("di-lost", report("di", :lost))
-  sample.reports.insert("ed-held", report("ed", :held))
-  introduce(edit sample, "ed-held", "di-lost")
-  sample.reports.insert("red-lost", Report { ..report("agent-flo", :lost), bag: red_bag })
+  for name in ["ann", "ed", "ivy"] { sample.reports.insert("{name}-held", report(name, :held)) }
+  for name in ["bo", "cy", "di", "gil", "jo"] {
+    sample.reports.insert("{name}-lost", report(name, :lost))
+  }
+
+  // Bo may own the bag that Ann has. Cy has withdrawn a claim to it, and Gil's was ruled out.
   sample.entries.insert(("bo-lost", "1"), entry("bo", "A ribbon"))
+  end(edit sample, "cy-lost", :withdrawn)
+  rule_out(edit sample, "ann-held", "gil-lost", "agent")
+
+  // Ed has Di's bag, and Ivy has given Jo's back.
+  introduce(edit sample, "ed-held", "di-lost")
+  introduce(edit sample, "ivy-held", "jo-lost")
+  for id in ["ivy-held", "jo-lost"] { end(edit sample, id, :returned) }
+
+  // One of the agents lost a bag on the same day.
+  sample.reports.insert("red-lost", Report { ..report("agent-flo", :lost), bag: red_bag })
   sample
 }
 
@@ -120,4 +126,28 @@ test "only its approved owner confirms that a bag is back" {
   expect broken_by("di", db => end(edit db, id, :returned)) == ""
   expect broken_by(each("ed", "bo", "agent"), db => end(edit db, id, :returned)).contains(rule)
   expect broken_by("bo", db => end(edit db, "bo-lost", :returned)).contains(rule)
+}
+
+fn rule_out(edit db: State, held_id: Str, lost_id: Str, by_id: Str) {
+  db.call_off(held_id, lost_id, Ruling { by_id, at: Moment.epoch() })
+}
+
+test "only an agent or the claimant rules out a match, and only an agent undoes that" {
+  (rule, user) = ("rules out a match", each("agent", "di", "ed", "bo", "agent-flo"))
+  broken = broken_by(user, db => rule_out(edit db, "ed-held", "di-lost", user))
+  expect broken.contains(rule) == (user != "agent" and user != "di")
+  expect broken_by(user, db => db.ruled_out.remove(("ann-held", "gil-lost"))).contains(rule)
+    == (user != "agent")
+  expect broken_by("gil", db => db.ruled_out.remove(("ann-held", "gil-lost"))).contains(rule)
+}
+
+test "a match that's ruled out isn't approved" {
+  expect broken_by("agent", db => introduce(edit db, "ann-held", "gil-lost"))
+    .contains("isn't approved")
+}
+
+test "an introduction ends only by being ruled out, before the bag is back" {
+  rule = "an introduction ends only"
+  expect broken_by(each("agent", "ed"), db => db.introductions.remove("ed-held")).contains(rule)
+  expect broken_by("agent", db => rule_out(edit db, "ivy-held", "jo-lost", "agent")).contains(rule)
 }

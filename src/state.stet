@@ -80,6 +80,18 @@ pub IntroductionIndexes is store.Indexes<Text, Introduction> {
   }
 }
 
+// A finding that a held bag isn't a claimant's. It's made by an agent, or by that claimant.
+pub data Ruling { by_id: Text, at: Moment }
+
+pub data RulingIndexes { report: store.Index<Text> }
+
+pub RulingIndexes is store.Indexes<(Text, Text), Ruling> {
+  fn add_keys(edit self, ids: (Text, Text), _ruling: Ruling) {
+    @report.add(ids.0)
+    @report.add(ids.1)
+  }
+}
+
 pub type State {
   pub names: store.Table<Text, UserName> = store.Table(),  // by user id
   pub contacts: store.Table<Text, Private<Contact>> = store.Table(),  // by user id
@@ -91,6 +103,9 @@ pub type State {
   // By the held bag's id, so there's no room for a second owner.
   pub introductions: store.Table<Text, Introduction, store.InMemory, IntroductionIndexes> =
     store.Table(),
+
+  // By the held bag's id, and then the lost bag's.
+  pub ruled_out: store.Table<(Text, Text), Ruling, store.InMemory, RulingIndexes> = store.Table(),
 }
 
 pub State is store.Tables
@@ -128,6 +143,12 @@ pub fn State.partner_of(self, id: Str) -> Text? {
   @introductions.all_with_key(it => it.lost, id).keys().first()
 }
 
+// Ends a held bag's introduction, so that both reports are open again, but not to each other.
+pub fn State.call_off(edit self, held_id: Str, lost_id: Str, ruling: Ruling) {
+  @introductions.remove(held_id)
+  @ruled_out.put((held_id, lost_id), ruling)
+}
+
 // Whether someone has ever reported a bag that landed on this day.
 pub fn State.has_stake(self, user_id: Str, day: time.Date) -> Bool {
   @reports.count_by(it => it.trip, (user_id, day)) > 0
@@ -155,7 +176,7 @@ pub State is saved_state.Stored {
   // nothing is saved.
   fn rules(before: State, after: State, edit tx: saved_state.Tx) {
     // A new table won't compile until it's listed here, as a reminder to give it a rule.
-    State { names: _, contacts: _, reports: _, entries: _, introductions: _ } = after
+    State { names: _, contacts: _, reports: _, entries: _, introductions: _, ruled_out: _ } = after
 
     own_name =
       tx.keeps_rule("only staff can set someone else's name", rules.own_name(before, after, tx))
@@ -210,6 +231,24 @@ pub State is saved_state.Stored {
       rules.owner_confirms(before, after, tx),
     )
     proved require owner_confirms
+
+    who_rules_out = tx.keeps_rule(
+      "only an agent or the claimant rules out a match, and only an agent undoes that",
+      rules.who_rules_out(before, after, tx),
+    )
+    proved require who_rules_out
+
+    ruled_out_stays_apart = tx.keeps_rule(
+      "a match that's ruled out isn't approved",
+      rules.ruled_out_stays_apart(before, after, tx),
+    )
+    proved require ruled_out_stays_apart
+
+    who_calls_off = tx.keeps_rule(
+      "an introduction ends only by being ruled out, before the bag is back",
+      rules.who_calls_off(before, after, tx),
+    )
+    proved require who_calls_off
   }
 
   // These run after every change too, and a new release tests them on all the rows that it finds.

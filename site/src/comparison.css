@@ -7,3 +7,5 @@ blockquote { font-size: 1.0625rem }
 mark { padding: 0 0.125rem; border-radius: 0.2rem; background: var(--sign-yellow); color: var(--sign) }
 footer { --gap: 0.5rem; padding-top: 1rem; border-top: 1px solid var(--border) }
 footer > p { margin-inline-end: auto }
+
+.ruled-out { border-style: dashed; background: none; box-shadow: none }

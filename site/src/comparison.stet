@@ -3,7 +3,7 @@ import calls
 import widgets/dialog
 import widgets/relative_time { RelativeTime }
 import ../../share/bags { Side }
-import ../../src/decisions
+import ../../src/decisions { Verdict }
 import ../../src/review { Comparison, Decided, Statement }
 
 pub view SuggestedMatch(comparison: Comparison) {
@@ -23,6 +23,12 @@ pub view SuggestedMatch(comparison: Comparison) {
     <BothSides comparison={comparison}/>
     <footer class="row">
       <p class="muted">"{comparison.shared_count.with_noun("word", "words")} in common"</p>
+      <button
+        aria-label="Rule out {@both}"
+        on.click={await Server.decisions.rule_out(@decision.seen)}
+      >
+        "Not a match"
+      </button>
       <button class="primary" aria-label="Introduce {@both}" on.click={approve()}>
         "Introduce them"
       </button>
@@ -30,17 +36,58 @@ pub view SuggestedMatch(comparison: Comparison) {
   </article>
 }
 
-pub view ApprovedMatch(approved: Decided) {
+fn verdict(decided: Decided) -> Verdict {
+  Verdict {
+    held_id: decided.comparison.held.id,
+    lost_id: decided.comparison.lost.id,
+    at: decided.at,
+  }
+}
+
+pub view ApprovedMatch(approved: Decided, is_returned: Bool) {
+  live decision = calls.deciding_on(verdict(approved))
+
+  action call_off() {
+    skip if running
+
+    detail = "Both reports will be open again. Each traveler may have noted the other's contact information."
+    if await dialog.confirm(
+      "Call off this introduction?",
+      detail,
+      accept: "Yes, call it off",
+      is_destructive: true,
+    ) {
+      await Server.decisions.call_off(@decision.seen)
+    }
+  }
+
   <article class="card stack approved">
     <BothSides comparison={approved.comparison}/>
     <footer class="row">
-      <p class="status success">
-        <span>
-          "Approved by {approved.decided_by} " <RelativeTime at={approved.at} is_past={true}/>
-        </span>
-      </p>
+      <Signature verb="Approved" decided={approved} class="status success"/>
+      if not is_returned { <button on.click={call_off()}>"Call it off"</button> }
     </footer>
   </article>
+}
+
+pub view RuledOutMatch(ruled_out: Decided, may_reconsider: Bool) {
+  live decision = calls.deciding_on(verdict(ruled_out))
+
+  <article class="card stack ruled-out">
+    <BothSides comparison={ruled_out.comparison}/>
+    <footer class="row">
+      <Signature verb="Ruled out" decided={ruled_out} class="status"/>
+      if may_reconsider {
+        <button on.click={await Server.decisions.reconsider(@decision.seen)}>"Reconsider"</button>
+      }
+    </footer>
+  </article>
+}
+
+view Signature(verb: Str, decided: Decided, ...p) {
+  <p ...>
+    <span>"{verb} by {decided.decided_by} · " <RelativeTime at={decided.at} is_past={true}/></span>
+  </p>
 }
 
 view BothSides(comparison: Comparison) {

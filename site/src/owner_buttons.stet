@@ -2,26 +2,34 @@
 import calls
 import icons { Icon }
 import widgets/dialog
-import widgets/toasts
 import ../../src/handover { Handover }
 import ../../src/my_bags { Partner }
 
 pub view OwnerButtons(lost_id: Text, partner: Partner) {
   live decision = calls.deciding_on(Handover { lost_id, introduced_at: partner.introduced_at })
 
+  action confirm() {
+    skip if running
+
+    detail = "This ends your report and {partner.name}'s, and can't be undone."
+    if await dialog.confirm("Is your bag back with you?", detail, accept: "Yes, it's back") {
+      await Server.handover.confirm(@decision.seen)
+    }
+  }
+
+  action reject() {
+    skip if running
+
+    detail = "This ends your introduction to {partner.name}, and the desk goes on looking."
+    if await dialog.confirm("Is it the wrong bag?", detail, accept: "Yes, it isn't mine") {
+      await Server.handover.reject(@decision.seen)
+    }
+  }
+
   <div class="row">
-    <button
-      class="primary"
-      on.click={
-        detail = "This ends your report and {partner.name}'s, and can't be undone."
-        if await dialog.confirm("Is your bag back with you?", detail, accept: "Yes, it's back") {
-          await Server.handover.confirm(@decision.seen)
-          toasts.show("Your bag is back home. Safe travels!", kind: :success)
-        }
-      }
-    >
-      <Icon name={icons.check}/>
-      "I have my bag back"
+    <button class="primary" on.click={confirm()}>
+      <Icon name={icons.check}/>"I have my bag back"
     </button>
+    <button on.click={reject()}>"It isn't my bag"</button>
   </div>
 }

@@ -40,7 +40,12 @@ view News(report: MyReport) {
       <p>"The desk has introduced you. Get in touch, and arrange to meet somewhere public."</p>
     } else if report.match_count == 0 {
       <strong>"No match yet"</strong>
-      <p>"Each new report from this flight is checked against yours."</p>
+      <p>
+        if report.ruled_out_count > 0 {
+          "{report.ruled_out_count.with_noun("earlier match was", "earlier matches were")} ruled out. "
+        }
+        "Each new report from this flight is checked against yours."
+      </p>
     } else {
       <strong>{report.match_count.with_noun("possible match", "possible matches")}</strong>
       <p>"A desk agent will compare the descriptions, and introduce you if they agree."</p>

@@ -1,6 +1,6 @@
 // Where an agent compares one report with each that it may match.
 import ../../src/review
-import ./comparison { ApprovedMatch, StatementText, SuggestedMatch }
+import ./comparison { ApprovedMatch, RuledOutMatch, StatementText, SuggestedMatch }
 import ./layout { Shell }
 import ./progress { StageBadge }
 import ./suitcase { BagHeading }
@@ -16,12 +16,16 @@ view ReviewScreen(id: Text) at "/desk/{id}" in Shell {
       <StageBadge stage={@report.stage}/>
     </header>
     if @report.approved is some(approved) {
-      <ApprovedMatch approved={approved}/>
+      <ApprovedMatch approved={approved} is_returned={@report.stage is :returned}/>
     } else if @report.suggested.is_empty() {
       <div class="card"><StatementText side={@report.side} statement={@report.subject}/></div>
     }
     for comparison in @report.suggested key (comparison.held.id, comparison.lost.id) {
       <SuggestedMatch comparison={comparison}/>
+    }
+    if not @report.ruled_out.is_empty() { <h2>"Ruled out"</h2> }
+    for decided in @report.ruled_out key (decided.comparison.held.id, decided.comparison.lost.id) {
+      <RuledOutMatch ruled_out={decided} may_reconsider={not @report.stage.is_ended}/>
     }
   </main>
 }
