@@ -6,6 +6,9 @@ import server/private_rows
 import ./roles { Role }
 import ./state { Contact, Report, State }
 
+// By id, from the oldest.
+pub type Reports = Map<Text, Report>
+
 fn is_agent(user: User) -> Bool { user.role >= Role.staff.rank() }
 
 // ## Travelers
@@ -19,8 +22,7 @@ pub fn check_may_report(user: User) {
   }
 }
 
-// The user's reports, by id, from the oldest.
-pub fn own_reports(db: State, user: User) -> Map<Text, Report> {
+pub fn own_reports(db: State, user: User) -> Reports {
   db.reports.all_with_key(it => it.traveler, user.id).to_map()
 }
 
@@ -61,10 +63,16 @@ pub fn desk_report(db: State, user: User, id: Str) -> Report {
   report
 }
 
-// By id, from the oldest.
-pub fn desk_reports_under_way(db: State, user: User) -> Map<Text, Report> {
+pub fn desk_reports_under_way(db: State, user: User) -> Reports {
+  for_desk(db, user, db.reports.all_by(it => it.under_way).to_map())
+}
+
+pub fn desk_reports_by(db: State, user: User, traveler_id: Str) -> Reports {
+  for_desk(db, user, db.reports.all_with_key(it => it.traveler, traveler_id).to_map())
+}
+
+fn for_desk(db: State, user: User, take reports: Reports) -> Reports {
   check_is_agent(user)
-  var reports = db.reports.all_by(it => it.under_way).to_map()
   reports.retain((_, report) => may_judge(db, user, report))
   reports
 }

@@ -107,6 +107,11 @@ test "a claimant who hasn't been introduced can't tell how to reach the holder" 
   })
 }
 
+const only_for_staff = """
+  /_calls/people/* /_calls/decisions/* /_calls/desk/* /_calls/review/* /_calls/reports/close
+  /_calls/descriptions/ask_for_more
+  """
+
 // List what a lower role may use after `except`, so that a route that's added later is refused too.
 const only_for_admins = """
   /_calls/people/* except /_calls/people/list /_calls/people/invite /_calls/people/withdraw
@@ -134,7 +139,7 @@ fn set_up_users(name: Str) -> Customer {
   Customer {
     people: [user],
     staff: [copy admin, copy clerk],  // They may see every user's data.
-    staff_only: ["/_calls/people/*", "/_calls/decisions/*", "/_calls/desk/*", "/_calls/review/*"],
+    staff_only: [only_for_staff],
     refused: [(signed_out, "/_calls/account/my_name"), (clerk, only_for_admins)],
     leavers: [(leaver, admin.new_call(Server.people.set_disabled(leaver_id, true)))],
   }

@@ -5,19 +5,31 @@ import server/backend { Tx, User }
 import server/private_rows { Private }
 import ./access
 import ./reports
-import ./state { State }
+import ./state { Report, State }
 
 pub type EntryText = state.EntryText
 
 const max_entries = 10
 
 export mutation add(user: User, edit db: State, edit tx: Tx, id: Text, text: EntryText) {
-  reports.check_under_way(access.own_report(db, user, id))
+  saved = access.own_report(db, user, id)
+  check_has_room(db, id, saved)
+  save_entry(edit db, edit tx, id, text)
+  db.reports.put(id, Report { ..saved, is_asked_for_more: false })
+}
+
+// The agent can't word the question, since "Does it have a ribbon?" would give the answer away.
+export mutation ask_for_more(user: User, edit db: State, id: Text) {
+  saved = access.desk_report(db, user, id)
+  check_has_room(db, id, saved)
+  db.reports.put(id, Report { ..saved, is_asked_for_more: true })
+}
+
+fn check_has_room(db: State, id: Str, report: Report) {
+  reports.check_under_way(report)
   if db.entries.count_under(id) >= max_entries {
     fail calls.invalid("A description can have {max_entries} entries, and this one is full.")
   }
-
-  save_entry(edit db, edit tx, id, text)
 }
 
 pub fn save_entry(edit db: State, edit tx: Tx, report_id: Str, text: EntryText) {

@@ -46,6 +46,7 @@ pub fn stage_of(db: State, id: Str, report: Report) -> Stage {
   match report.ending?.outcome {
     some(:returned) => :returned
     some(:withdrawn) => :withdrawn
+    some(:closed) => :closed
     none if db.partner_of(id) is not none => :introduced
     none if suggestions(db, id).is_empty() => :unmatched
     none => :suggested

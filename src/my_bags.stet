@@ -15,6 +15,7 @@ pub data MyReport {
   side: Side,
   bag: Bag,
   description: List<Text>,
+  is_asked_for_more: Bool,
   stage: Stage,
   match_count: Int,
   ruled_out_count: Int,
@@ -37,6 +38,7 @@ fn shown(db: State, user: User, id: Str, report: Report) -> MyReport {
     side: report.side,
     bag: report.bag,
     description: access.description(db, user, id),
+    is_asked_for_more: report.is_asked_for_more,
     stage: matching.stage_of(db, id, report),
     match_count: matching.suggestions(db, id).size,
     ruled_out_count: db.ruled_out.count_by(it => it.report, id),

@@ -1,4 +1,4 @@
-// What a traveler does with their own reports.
+// Filing a report, correcting it, and ending it without a match.
 import calls { Edit, Seen }
 import time
 import server/backend { Tx, User }
@@ -70,11 +70,22 @@ export mutation correct(
 pub data ReportSeen { id: Text, bag: Bag }
 
 export mutation withdraw(user: User, edit db: State, edit tx: Tx, seen: Seen<ReportSeen>) {
+  _ = access.own_report(db, user, seen.value.id)
+  end(edit db, seen, Ending { outcome: :withdrawn, at: tx.now })
+}
+
+// For a duplicate, or a bag that the airline has found.
+export mutation close(user: User, edit db: State, edit tx: Tx, seen: Seen<ReportSeen>) {
+  _ = access.desk_report(db, user, seen.value.id)
+  end(edit db, seen, Ending { outcome: :closed, at: tx.now })
+}
+
+fn end(edit db: State, seen: Seen<ReportSeen>, ending: Ending) {
   id = seen.value.id
-  saved = access.own_report(db, user, id)
+  saved = db.report(id)
   check_open(db, id, saved)
   seen.check_unchanged(ReportSeen { id, bag: saved.bag })
-  db.reports.put(id, Report { ..saved, ending: Ending { outcome: :withdrawn, at: tx.now } })
+  db.reports.put(id, Report { ..saved, ending })
 }
 
 pub fn check_under_way(report: Report) {

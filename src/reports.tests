@@ -1,7 +1,7 @@
 import test_tabs { css }
 import server/scenarios { anonymous, kill, start, wait }
 import ./account { joined, signed_in }
-import ./helpers { black_bag, lose, loss_of, red_bag, today, withdrawing }
+import ./helpers { approving, black_bag, hold, lose, loss_of, red_bag, today, withdrawing }
 import ./main { play }
 import ./my_bags
 
@@ -133,5 +133,23 @@ test "a traveler has at most ten reports under way" {
     expect lose(ann, black_bag) fails e and e.message.contains("Withdraw one first")
     ann.send(withdrawing(first, black_bag))
     _ = lose(ann, black_bag)
+  })
+}
+
+test "an agent closes a report, unless it has an introduction" with test_tabs {
+  play(() => {
+    (agent, ann) = (signed_in("admin"), joined("ann"))
+    (lost, duplicate) = (lose(ann, black_bag), lose(ann, black_bag))
+    agent.send(approving(hold(joined("bo"), black_bag), lost))
+    closing = Server.reports.close(Seen.of(ReportSeen { id: lost, bag: black_bag }))
+    expect ann.send(closing) fails e and e.kind is :forbidden
+    expect agent.send(closing) fails e and e.message.contains("introduction")
+
+    tab = agent.open_tab("/desk/{duplicate}")
+    tab.click("Close report")
+    tab.click("Yes, close it")
+    expect ann.open_tab("/").texts(css(".ended .badge")) == ["Closed by the desk"]
+    expect ann.send(Server.descriptions.add(duplicate, "A dent")) fails e
+      and e.message.contains("ended")
   })
 }

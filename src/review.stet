@@ -15,8 +15,9 @@ pub data Statement {
   traveler: Text,
   filed_at: Moment,
   entries: List<List<Piece>>,
+  is_asked_for_more: Bool,
 
-  // Their other reports of this side for that day. Several may be a family's bags, or else guesses.
+  // Their other reports of this side. Several may be a family's bags, or else guesses.
   other_ids: List<Text>,
 }
 
@@ -96,12 +97,13 @@ fn shared_words(db: State, user: User, held_id: Str, lost_id: Str) -> Set<Text> 
 
 fn statement(db: State, user: User, id: Str, shared: Set<Text>) -> Statement {
   saved = access.desk_report(db, user, id)
-  same_trip = db.reports.all_with_key(it => it.trip, (saved.traveler_id, saved.bag.landed)).keys()
+  theirs = access.desk_reports_by(db, user, saved.traveler_id)
   Statement {
     id,
     traveler: account.name_of(db, saved.traveler_id),
     filed_at: saved.filed_at,
     entries: access.description(db, user, id).map(entry => words.marked(entry, shared)),
-    other_ids: same_trip.filter(other => other != id and db.report(other).side == saved.side),
+    is_asked_for_more: saved.is_asked_for_more,
+    other_ids: theirs.keys().filter(other => other != id and db.report(other).side == saved.side),
   }
 }

@@ -100,6 +100,21 @@ pub fn who_calls_off(before: State, after: State, _tx: Tx) -> Bool {
   })
 }
 
+pub fn agent_closes(before: State, after: State, tx: Tx) -> Bool {
+  is_by_staff(tx)
+    or after.reports.all_new_values(
+      before.reports,
+      report => report.ending?.outcome,
+      outcome => outcome != :closed,
+    )
+}
+
+pub fn introduced_report_stays(before: State, after: State, _tx: Tx) -> Bool {
+  after.reports.all_changes(before.reports, (id, _, new_report) => {
+    new_report?.ending?.outcome is not some(:withdrawn | :closed) or after.partner_of(id) is none
+  })
+}
+
 pub fn match_agrees(before: State, after: State) -> Bool {
   after.introductions.all_changes(before.introductions, (held_id, _, new_introduction) => {
     introduction = new_introduction else return true

@@ -151,3 +151,14 @@ test "an introduction ends only by being ruled out, before the bag is back" {
   expect broken_by(each("agent", "ed"), db => db.introductions.remove("ed-held")).contains(rule)
   expect broken_by("agent", db => rule_out(edit db, "ivy-held", "jo-lost", "agent")).contains(rule)
 }
+
+test "only an agent closes a report" {
+  expect broken_by("agent", db => end(edit db, "bo-lost", :closed)) == ""
+  expect broken_by(each("ann", "bo"), db => end(edit db, "bo-lost", :closed)).contains("closes")
+}
+
+test "a report that has an introduction isn't withdrawn or closed" {
+  rule = "isn't withdrawn or closed"
+  expect broken_by("ed", db => end(edit db, "ed-held", :withdrawn)).contains(rule)
+  expect broken_by("agent", db => end(edit db, "di-lost", :closed)).contains(rule)
+}

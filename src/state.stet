@@ -26,7 +26,7 @@ pub type Whereabouts = Text where it.char_count() <= 200, "Keep this to 200 char
 
 pub data Contact { email: Text, phone: Phone, whereabouts: Whereabouts }
 
-pub type Outcome = returned | withdrawn
+pub type Outcome = returned | withdrawn | closed
 pub data Ending { outcome: Outcome, at: Moment }
 
 // A report is *under way* until it has an ending.
@@ -35,6 +35,7 @@ pub data Report {
   side: Side,
   bag: Bag,
   filed_at: Moment,
+  is_asked_for_more: Bool = false,
   ending: Ending? = none,
 }
 
@@ -249,6 +250,16 @@ pub State is saved_state.Stored {
       rules.who_calls_off(before, after, tx),
     )
     proved require who_calls_off
+
+    agent_closes =
+      tx.keeps_rule("only an agent closes a report", rules.agent_closes(before, after, tx))
+    proved require agent_closes
+
+    introduced_report_stays = tx.keeps_rule(
+      "a report that has an introduction isn't withdrawn or closed",
+      rules.introduced_report_stays(before, after, tx),
+    )
+    proved require introduced_report_stays
   }
 
   // These run after every change too, and a new release tests them on all the rows that it finds.

@@ -9,3 +9,5 @@ footer { --gap: 0.5rem; padding-top: 1rem; border-top: 1px solid var(--border) }
 footer > p { margin-inline-end: auto }
 
 .ruled-out { border-style: dashed; background: none; box-shadow: none }
+
+.statement > .link { justify-self: start; font-size: 0.875rem }

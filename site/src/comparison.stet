@@ -4,6 +4,7 @@ import widgets/dialog
 import widgets/relative_time { RelativeTime }
 import ../../share/bags { Side }
 import ../../src/decisions { Verdict }
+import ../../src/descriptions
 import ../../src/review { Comparison, Decided, Statement }
 
 pub view SuggestedMatch(comparison: Comparison) {
@@ -20,7 +21,7 @@ pub view SuggestedMatch(comparison: Comparison) {
   }
 
   <article class="card stack suggested">
-    <BothSides comparison={comparison}/>
+    <BothSides comparison={comparison} may_ask={true}/>
     <footer class="row">
       <p class="muted">"{comparison.shared_count.with_noun("word", "words")} in common"</p>
       <button
@@ -90,14 +91,14 @@ view Signature(verb: Str, decided: Decided, ...p) {
   </p>
 }
 
-view BothSides(comparison: Comparison) {
+view BothSides(comparison: Comparison, may_ask: Bool = false) {
   <div class="halves">
-    <StatementText side={:held} statement={comparison.held}/>
-    <StatementText side={:lost} statement={comparison.lost}/>
+    <StatementText side={:held} statement={comparison.held} may_ask={may_ask}/>
+    <StatementText side={:lost} statement={comparison.lost} may_ask={may_ask}/>
   </div>
 }
 
-pub view StatementText(side: Side, statement: Statement) {
+pub view StatementText(side: Side, statement: Statement, may_ask: Bool) {
   <div class="statement {side.name}">
     <p class="eyebrow">
       if side is :held { "The holder sees" } else { "The claimant describes" }
@@ -113,9 +114,16 @@ pub view StatementText(side: Side, statement: Statement) {
         }
       </blockquote>
     }
+    if may_ask and statement.is_asked_for_more {
+      <p class="status warning">"Asked for more detail"</p>
+    } else if may_ask {
+      <button class="link" on.click={await Server.descriptions.ask_for_more(statement.id)}>
+        "Ask {statement.traveler} for more detail"
+      </button>
+    }
     if not statement.other_ids.is_empty() {
       <p class="others row warning">
-        "Also reported for that day:"
+        "They have also reported:"
         for i, id in statement.other_ids key id {
           <a href="/desk/{id}">"{side.name} bag {i + 1}"</a>
         }

@@ -75,13 +75,17 @@ view ReportButtons(report: MyReport) {
 
 view OwnDescription(report: MyReport) {
   var is_adding = false
+  live is_asked = report.is_asked_for_more and report.partner is none
 
   <div class="description">
     <h3>
       <Icon name={icons.lock}/>"Outside detail" <small>"Only you and the desk see this"</small>
     </h3>
     for i, entry in report.description key i { <blockquote>{entry}</blockquote> }
-    if @is_adding {
+    if @is_asked {
+      <p class="alert warning">"The desk needs more detail before it can decide."</p>
+    }
+    if @is_adding or @is_asked {
       <form
         on.submit={
           await Server.descriptions.add(report.id, form)
@@ -89,11 +93,14 @@ view OwnDescription(report: MyReport) {
         }
       >
         <label>
-          "What else is on the outside?" <textarea name="text" required autofocus></textarea>
+          "What else is on the outside?"
+          <textarea name="text" required autofocus={@is_adding}></textarea>
         </label>
         <div class="row">
           <button>"Add"</button>
-          <button type="button" class="ghost" on.click={@is_adding = false}>"Cancel"</button>
+          if not @is_asked {
+            <button type="button" class="ghost" on.click={@is_adding = false}>"Cancel"</button>
+          }
         </div>
       </form>
     } else {

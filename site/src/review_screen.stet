@@ -1,4 +1,7 @@
 // Where an agent compares one report with each that it may match.
+import calls
+import widgets/dialog
+import ../../src/reports { ReportSeen }
 import ../../src/review
 import ./comparison { ApprovedMatch, RuledOutMatch, StatementText, SuggestedMatch }
 import ./layout { Shell }
@@ -13,12 +16,23 @@ view ReviewScreen(id: Text) at "/desk/{id}" in Shell {
   <main class="flow">
     <header class={@report.side.name}>
       <BagHeading bag={@report.bag} label="{@verb} by {@report.subject.traveler}"/>
-      <StageBadge stage={@report.stage}/>
+      <div class="row">
+        <StageBadge stage={@report.stage}/>
+        if @report.stage is :unmatched | :suggested {
+          <CloseButton report={ReportSeen { id, bag: @report.bag }}/>
+        }
+      </div>
     </header>
     if @report.approved is some(approved) {
       <ApprovedMatch approved={approved} is_returned={@report.stage is :returned}/>
     } else if @report.suggested.is_empty() {
-      <div class="card"><StatementText side={@report.side} statement={@report.subject}/></div>
+      <div class="card">
+        <StatementText
+          side={@report.side}
+          statement={@report.subject}
+          may_ask={not @report.stage.is_ended}
+        />
+      </div>
     }
     for comparison in @report.suggested key (comparison.held.id, comparison.lost.id) {
       <SuggestedMatch comparison={comparison}/>
@@ -28,4 +42,25 @@ view ReviewScreen(id: Text) at "/desk/{id}" in Shell {
       <RuledOutMatch ruled_out={decided} may_reconsider={not @report.stage.is_ended}/>
     }
   </main>
+}
+
+view CloseButton(report: ReportSeen) {
+  live decision = calls.deciding_on(report)
+
+  action close() {
+    skip if running
+
+    detail =
+      "Do this for a duplicate, or a bag that has turned up some other way. It can't be undone."
+    if await dialog.confirm(
+      "Close this report?",
+      detail,
+      accept: "Yes, close it",
+      is_destructive: true,
+    ) {
+      await Server.reports.close(@decision.seen)
+    }
+  }
+
+  <button class="ghost" on.click={close()}>"Close report"</button>
 }
