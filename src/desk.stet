@@ -4,6 +4,7 @@ import ../share/bags { Bag }
 import ./access
 import ./account
 import ./matching
+import ./mix_ups { MixUp }
 import ./state { State }
 
 // A held bag, with the names of the travelers who may own it.
@@ -12,6 +13,7 @@ pub data QueuedBag { key id: Text, bag: Bag, holder: Text, claimants: List<Text>
 pub data Overview {
   to_compare: List<QueuedBag> = [],
   handovers: List<QueuedBag> = [],
+  mix_ups: List<MixUp> = [],
   unmatched_count: Int = 0,
   returned_this_week: Int,
 }
@@ -33,6 +35,10 @@ export query overview(user: User, db: State, now: Now) -> Overview {
     if db.introductions.get(id) is some(introduction) {
       work.handovers.push(queued(db, id, [introduction.lost_id], introduction.at))
     }
+  }
+
+  for day in Set.of((work.to_compare + work.handovers).map(it => it.bag.landed)) {
+    work.mix_ups.extend(mix_ups.for_desk(db, user, day))
   }
 
   work.handovers.sort_by(handover => handover.since)

@@ -6,6 +6,7 @@ import ./access
 import ./account
 import ./decisions { Pairing }
 import ./matching
+import ./mix_ups { MixUp }
 import ./state { State }
 import ./words { Piece }
 
@@ -34,6 +35,7 @@ pub data Review {
   suggested: List<Comparison>,  // with the most words in common first
   approved: Decided?,
   ruled_out: List<Decided>,
+  mix_up: MixUp?,  // the one that a held bag is in
 }
 
 export query report(user: User, db: State, id: Text) -> Review {
@@ -47,6 +49,8 @@ export query report(user: User, db: State, id: Text) -> Review {
     suggested: suggested.sorted_by(comparison => -comparison.shared_count),
     approved: approved(db, user, id),
     ruled_out: ruled_out(db, user, id),
+    mix_up: mix_ups.for_desk(db, user, saved.bag.landed)
+      .first_where(it => it.legs.any(leg => leg.held_id == id)),
   }
 }
 
@@ -89,7 +93,7 @@ fn compare(db: State, user: User, id: Str, other_id: Str) -> Comparison {
   }
 }
 
-fn shared_words(db: State, user: User, held_id: Str, lost_id: Str) -> Set<Text> {
+pub fn shared_words(db: State, user: User, held_id: Str, lost_id: Str) -> Set<Text> {
   (detail, claim_text) =
     (access.description(db, user, held_id), access.description(db, user, lost_id))
   words.in_common(db.report(held_id).bag, detail, claim_text)

@@ -3,6 +3,7 @@ import locale
 import widgets/relative_time { RelativeTime }
 import ../../src/desk { QueuedBag }
 import ./layout { Shell }
+import ./mix_up_card { MixUpCard }
 import ./suitcase { Suitcase }
 
 view DeskScreen() at "/desk" in Shell {
@@ -17,6 +18,14 @@ view DeskScreen() at "/desk" in Shell {
       <div><dt>"Reports with no match"</dt><dd>"{@work.unmatched_count}"</dd></div>
       <div><dt>"Back home in the last 7 days"</dt><dd>"{@work.returned_this_week}"</dd></div>
     </dl>
+    if not @work.mix_ups.is_empty() {
+      <section>
+        <h2>"Swaps and chains"</h2>
+        <div class="mix-ups">
+          for i, mix_up in @work.mix_ups key i { <MixUpCard mix_up={mix_up}/> }
+        </div>
+      </section>
+    }
     <section class="to-compare">
       <h2>"Ready to compare"</h2>
       if @work.to_compare.is_empty() {

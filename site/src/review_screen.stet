@@ -5,6 +5,7 @@ import ../../src/reports { ReportSeen }
 import ../../src/review
 import ./comparison { ApprovedMatch, RuledOutMatch, StatementText, SuggestedMatch }
 import ./layout { Shell }
+import ./mix_up_card { MixUpCard }
 import ./progress { StageBadge }
 import ./suitcase { BagHeading }
 
@@ -37,6 +38,7 @@ view ReviewScreen(id: Text) at "/desk/{id}" in Shell {
     for comparison in @report.suggested key (comparison.held.id, comparison.lost.id) {
       <SuggestedMatch comparison={comparison}/>
     }
+    if @report.mix_up is some(mix_up) { <MixUpCard mix_up={mix_up}/> }
     if not @report.ruled_out.is_empty() { <h2>"Ruled out"</h2> }
     for decided in @report.ruled_out key (decided.comparison.held.id, decided.comparison.lost.id) {
       <RuledOutMatch ruled_out={decided} may_reconsider={not @report.stage.is_ended}/>

@@ -1,0 +1,16 @@
+svg { flex: none; width: 12.5rem; max-width: 100%; height: auto }
+.traveler circle { fill: var(--muted); stroke: var(--border) }
+.traveler text { fill: var(--foreground); font-size: 12.5px; font-weight: 600; text-anchor: middle; dominant-baseline: central }
+.you circle { fill: var(--sign-yellow); stroke: none }
+.you text { fill: var(--sign) }
+
+.arrow { color: var(--muted-foreground) }
+.introduced { color: var(--primary-text) }
+.returned { color: light-dark(#1a7f4b, #5fd39a) }
+path { fill: none; stroke: currentColor; stroke-width: 2.5 }
+.suggested path { stroke-dasharray: 4 4 }
+polygon { fill: currentColor }
+
+.bag circle { fill: var(--card) }
+.bag rect { stroke: light-dark(#0004, #fff6) }
+.bag .handle { fill: none; stroke: var(--muted-foreground); stroke-width: 1.5 }

@@ -1,0 +1,65 @@
+// A day's swaps and chains, as they're shown. A mix-up happens at a carousel, so its bags all
+// landed on one day, though not always on one flight.
+import time
+import server/backend { User }
+import ../share/bags { Bag }
+import ../share/stages { Stage }
+import ./access
+import ./account
+import ./chains { Chain, Link }
+import ./matching
+import ./review
+import ./state { State }
+
+// One bag's way from its holder to its owner. A traveler isn't told of other people's bags.
+pub data Leg { holder: Text, owner: Text, stage: Stage, bag: Bag?, held_id: Text? }
+
+pub data MixUp { legs: List<Leg>, is_loop: Bool, landed: time.Date }
+
+// The desk's reading of a day, in which a match is likelier if its descriptions share more words.
+pub fn for_desk(db: State, user: User, day: time.Date) -> List<MixUp> {
+  var links = links_on(db, day)
+  for edit link in links {
+    link.score = review.shared_words(db, user, link.held_id, link.lost_id).size
+  }
+
+  unfinished(db, links).map(chain => MixUp {
+    legs: chain.map(link => Leg {
+      holder: account.name_of(db, link.holder),
+      owner: account.name_of(db, link.owner),
+      stage: stage_of(db, link),
+      bag: access.desk_report(db, user, link.held_id).bag,
+      held_id: link.held_id,
+    }),
+    is_loop: chains.is_loop(chain),
+    landed: day,
+  })
+}
+
+fn links_on(db: State, day: time.Date) -> List<Link> {
+  var links = List<Link>()
+  for row in db.reports.all_with_key(it => it.held_on, day) {
+    (held_id, holder) = (row.key(), row.value().traveler_id)
+    lost_ids: List<Text> = if db.partner_of(held_id) is some(lost_id) {
+      [lost_id]
+    } else {
+      matching.suggestions(db, held_id)
+    }
+
+    for lost_id in lost_ids {
+      links.push(Link { held_id, lost_id, holder, owner: db.report(lost_id).traveler_id })
+    }
+  }
+
+  // What has been approved is certain, so chains are built around it.
+  links.sorted_by(link => stage_of(db, link) is :suggested)
+}
+
+fn unfinished(db: State, links: [Link]) -> List<Chain> {
+  chains.find_all(links).filter(chain => chain.any(link => stage_of(db, link) is not :returned))
+}
+
+fn stage_of(db: State, link: Link) -> Stage {
+  if not db.introductions.has(link.held_id) { return :suggested }
+  if db.report(link.held_id).ending is none { :introduced } else { :returned }
+}

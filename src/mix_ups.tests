@@ -1,0 +1,62 @@
+import test_tabs { css }
+import server/scenarios { becomes_true }
+import ./account { joined, signed_in }
+import ./helpers { approving, black_bag, confirming, flight, hold, lose, red_bag, today }
+import ./main { play }
+
+with scenarios
+
+test "the desk follows a direct swap until both bags are home" with test_tabs {
+  play(() => {
+    (agent, ann, bo) = (signed_in("admin"), joined("ann"), joined("bo"))
+    other_flight = Bag { ..red_bag, flight: flight("LH40") }
+    (ann_held, ann_lost) = (hold(ann, black_bag), lose(ann, other_flight))
+    (bo_held, bo_lost) = (hold(bo, other_flight), lose(bo, black_bag))
+    tab = agent.open_tab("/desk")
+    expect tab.texts(css(".mix-up h3")) == ["Direct swap"]
+    expect tab.texts(css(".mix-up .eyebrow")) == ["Possible · Mar 1"]
+    expect tab.texts(css(".mix-up li a")) == ["ann may have bo's bag", "bo may have ann's bag"]
+
+    agent.send(approving(ann_held, bo_lost))
+    agent.send(approving(bo_held, ann_lost, other_flight))
+    bo.send(confirming(bo, bo_lost))
+    expect becomes_true(10s, () => tab.texts(css(".tally")) == ["1 of 2 bags back home"])
+    expect tab.texts(css(".mix-up .eyebrow")) == ["Confirmed · Mar 1"]
+    expect tab.texts(css(".mix-up .badge")) == ["Back home", "Introduced"]
+    ann.send(confirming(ann, ann_lost))
+    expect becomes_true(10s, () => tab.count(css(".mix-up")) == 0)
+  })
+}
+
+test "three bags that look alike are read as a three-way mix-up, by their details" with test_tabs {
+  play(() => {
+    (ann, bo, cy) = (joined("ann"), joined("bo"), joined("cy"))
+    _ = (hold(ann, black_bag, "Panda sticker"), lose(ann, black_bag, "Green ribbon"))
+    _ = (hold(bo, black_bag, "Rainbow strap"), lose(bo, black_bag, "A panda"))
+    _ = (hold(cy, black_bag, "A ribbon"), lose(cy, black_bag, "A strap"))
+    tab = signed_in("admin").open_tab("/desk")
+    expect tab.texts(css(".mix-up h3")) == ["Three-way mix-up"]
+    expect tab.texts(css(".mix-up li a"))
+      == ["ann may have bo's bag", "bo may have cy's bag", "cy may have ann's bag"]
+    expect tab.texts(css(".mix-up svg text")) == ["ann", "bo", "cy"]
+      and tab.count(css(".arrow")) == 3
+
+    tab.click("bo may have cy's bag")
+    expect tab.texts(css(".suggested .lost .author a")) == ["cy", "ann"]
+    expect tab.texts(css(".mix-up h3")) == ["Three-way mix-up"]
+  })
+}
+
+test "a chain that doesn't close is drawn with a gap, and stops at another day's bag"
+    with test_tabs {
+  play(() => {
+    (ann, bo, cy) = (joined("ann"), joined("bo"), joined("cy"))
+    yesterdays_bag = Bag { ..black_bag, landed: today.plus_days(-1) else never }
+    _ = (hold(ann, black_bag), lose(bo, black_bag), hold(bo, red_bag), lose(cy, red_bag))
+    _ = (hold(cy, yesterdays_bag), lose(ann, yesterdays_bag))
+    tab = signed_in("admin").open_tab("/desk")
+    expect tab.texts(css(".mix-up h3")) == ["Chain of 3 travelers"]
+    expect tab.texts(css(".mix-up svg text")) == ["ann", "bo", "cy"]
+      and tab.count(css(".arrow")) == 2
+  })
+}
