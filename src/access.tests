@@ -25,7 +25,7 @@ test "each route keeps users apart" with scenarios {
     :shared("/_calls/reset/*"),
 
     // A report's matches are other people's reports. The tests below check what else these tell.
-    :shared_reply("/_calls/my_bags/list /_calls/my_bags/one"),
+    :shared_reply("/_calls/my_bags/list /_calls/my_bags/one /_calls/mix_ups/mine"),
   ])
 }
 
@@ -53,6 +53,10 @@ test "a claimant can't tell what the holder recorded, before an introduction or 
   two_worlds.run(play, worlds => {
     (ann, bo) = (joined("ann"), joined("bo"))
     lost = lose(bo, black_bag, "A green ribbon")
+
+    // Whether Bo is in a swap would depend on the detail, if it were used to choose between him and
+    // Cy.
+    _ = (lose(joined("cy"), black_bag, "Panda stickers"), hold(bo, red_bag), lose(ann, red_bag))
     _ = worlds.secretly_either(
       owner: ann,
       outsiders: [bo, anonymous()],
@@ -61,7 +65,7 @@ test "a claimant can't tell what the holder recorded, before an introduction or 
     )
 
     if is_introduced {
-      signed_in("admin").send(approving(ann.send(Server.my_bags.list())[0].id, lost))
+      signed_in("admin").send(approving(ann.send(Server.my_bags.list())[1].id, lost))
     }
 
     bo.send(withdrawing(lose(bo, black_bag, "Panda stickers"), black_bag))

@@ -4,6 +4,10 @@
 // `score` says how well the two reports agree, compared with other matches for either of them.
 pub data Link { held_id: Text, lost_id: Text, holder: Text, owner: Text, score: Int = 0 }
 
+pub fn Link.involves(self, traveler_id: Str) -> Bool {
+  @holder == traveler_id or @owner == traveler_id
+}
+
 // Each link's owner is the next one's holder. In a loop, the last one's is the first one's.
 pub type Chain = List<Link>
 

@@ -11,8 +11,11 @@ import ./matching
 import ./review
 import ./state { State }
 
+// Someone in a mix-up. Until a traveler has been introduced to them, they have only a number.
+pub type Party = you | named(Text) | unnamed(Int)
+
 // One bag's way from its holder to its owner. A traveler isn't told of other people's bags.
-pub data Leg { holder: Text, owner: Text, stage: Stage, bag: Bag?, held_id: Text? }
+pub data Leg { holder: Party, owner: Party, stage: Stage, bag: Bag?, held_id: Text? }
 
 pub data MixUp { legs: List<Leg>, is_loop: Bool, landed: time.Date }
 
@@ -25,8 +28,8 @@ pub fn for_desk(db: State, user: User, day: time.Date) -> List<MixUp> {
 
   unfinished(db, links).map(chain => MixUp {
     legs: chain.map(link => Leg {
-      holder: account.name_of(db, link.holder),
-      owner: account.name_of(db, link.owner),
+      holder: :named(account.name_of(db, link.holder)),
+      owner: :named(account.name_of(db, link.owner)),
       stage: stage_of(db, link),
       bag: access.desk_report(db, user, link.held_id).bag,
       held_id: link.held_id,
@@ -34,6 +37,46 @@ pub fn for_desk(db: State, user: User, day: time.Date) -> List<MixUp> {
     is_loop: chains.is_loop(chain),
     landed: day,
   })
+}
+
+// The mix-ups that a traveler may be in. No description is used here, or a claimant could try out
+// words and watch their chain change. So this may differ from the desk's reading.
+export query mine(user: User, db: State) -> List<MixUp> {
+  under_way = access.own_reports(db, user).values().filter(report => report.ending is none)
+  var found = List<MixUp>()
+  for day in Set.of(under_way.map(report => report.bag.landed)) {
+    own_first = links_on(db, day).sorted_by(link => not link.involves(user.id))
+    for chain in unfinished(db, own_first) {
+      if chain.any(link => link.involves(user.id)) {
+        found.push(for_traveler(db, user, chain, day))
+      }
+    }
+  }
+
+  found
+}
+
+fn for_traveler(db: State, user: User, chain: [Link], day: time.Date) -> MixUp {
+  legs = chain.map(link => Leg {
+    holder: party(db, user, chain, link.holder),
+    owner: party(db, user, chain, link.owner),
+    stage: stage_of(db, link),
+    bag: if link.involves(user.id) { db.report(link.held_id).bag } else { none },
+    held_id: none,
+  })
+
+  MixUp { legs, is_loop: chains.is_loop(chain), landed: day }
+}
+
+fn party(db: State, user: User, chain: [Link], id: Str) -> Party {
+  if id == user.id { return :you }
+  between = chain.filter(link => link.involves(user.id) and link.involves(id))
+  if between.any(link => stage_of(db, link) is not :suggested) {
+    return :named(account.name_of(db, id))
+  }
+
+  // Only the traveler at the end of an open chain holds no bag.
+  :unnamed((chain.find_where(link => link.holder == id) else chain.size) + 1)
 }
 
 fn links_on(db: State, day: time.Date) -> List<Link> {

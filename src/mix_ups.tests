@@ -60,3 +60,27 @@ test "a chain that doesn't close is drawn with a gap, and stops at another day's
       and tab.count(css(".arrow")) == 2
   })
 }
+
+test "a traveler sees their three-way mix-up, but only the names of those they've met"
+    with test_tabs {
+  play(() => {
+    (ann, bo, cy) = (joined("ann"), joined("bo"), joined("cy"))
+    blue_bag = Bag { ..black_bag, color: :blue }
+    (ann_held, _) = (hold(ann, black_bag), lose(ann, blue_bag))
+    (bo_held, bo_lost) = (hold(bo, red_bag), lose(bo, black_bag))
+    (_, cy_lost) = (hold(cy, blue_bag), lose(cy, red_bag))
+    signed_in("admin").send(approving(bo_held, cy_lost, red_bag))
+    tab = ann.open_tab("/")
+    expect tab.texts(css(".mix-up h3")) == ["Three-way mix-up"]
+    expect tab.texts(css(".mix-up li > :first-child")) == [
+      "You may have Traveler 2's bag",
+      "Traveler 2 took Traveler 3's bag",
+      "Traveler 3 may have your bag",
+    ]
+    expect tab.count(css(".arrow .bag")) == 2  // Ann isn't told about the red bag.
+
+    signed_in("admin").send(approving(ann_held, bo_lost))
+    expect becomes_true(10s, () => tab.texts(css(".mix-up svg text")) == ["You", "bo", "3"])
+    expect joined("di").send(Server.mix_ups.mine()).is_empty()
+  })
+}

@@ -8,6 +8,7 @@ import ./decisions
 import ./descriptions
 import ./desk
 import ./handover
+import ./mix_ups
 import ./my_bags
 import ./people
 import ./reports
@@ -30,6 +31,7 @@ pub fn add(edit router: backend.Router) {
   descriptions.add_routes(edit router)
   desk.add_routes(edit router)
   handover.add_routes(edit router)
+  mix_ups.add_routes(edit router)
   my_bags.add_routes(edit router)
   people.add_routes(edit router)
   reports.add_routes(edit router)

@@ -1,6 +1,6 @@
 // A swap or a chain, as a drawing and in words.
 import locale
-import ../../src/mix_ups { Leg, MixUp }
+import ../../src/mix_ups { Leg, MixUp, Party }
 import ./mix_up_ring { MixUpRing }
 import ./progress { StageBadge }
 
@@ -34,10 +34,10 @@ pub view MixUpCard(mix_up: MixUp) {
   </article>
 }
 
-fn travelers_in(mix_up: MixUp) -> List<Text> {
-  var names = mix_up.legs.map(leg => leg.holder)
-  if not mix_up.is_loop and mix_up.legs.last() is some(leg) { names.push(leg.owner) }
-  names
+fn travelers_in(mix_up: MixUp) -> List<Party> {
+  var travelers = mix_up.legs.map(leg => leg.holder)
+  if not mix_up.is_loop and mix_up.legs.last() is some(leg) { travelers.push(leg.owner) }
+  travelers
 }
 
 fn title(is_loop: Bool, traveler_count: Int) -> Text {
@@ -51,5 +51,14 @@ fn title(is_loop: Bool, traveler_count: Int) -> Text {
 
 fn sentence(leg: Leg) -> Text {
   verb = if leg.stage is :suggested { "may have" } else { "took" }
-  "{leg.holder} {verb} {leg.owner}'s bag"
+  whose = if leg.owner is :you { "your" } else { "{name_of(leg.owner)}'s" }
+  "{name_of(leg.holder)} {verb} {whose} bag"
+}
+
+fn name_of(traveler: Party) -> Text {
+  match traveler {
+    :you => "You"
+    :named(name) => name
+    :unnamed(number) => "Traveler {number}"
+  }
 }

@@ -1,7 +1,7 @@
 // A mix-up as a ring of travelers. Each arrow is the way that a bag has to go to get home, so a
 // chain that doesn't close has a gap.
 import math
-import ../../src/mix_ups { Leg, MixUp }
+import ../../src/mix_ups { Leg, MixUp, Party }
 
 const dot_radius = 27.0
 
@@ -23,18 +23,18 @@ fn Ring.point(self, seat: F64) -> Point {
 // How much of the way from one seat to the next a length is.
 fn Ring.share(self, length: F64) -> F64 { length * F64(@seats) / (2.0 * math.pi * @radius) }
 
-pub view MixUpRing(mix_up: MixUp, travelers: List<Text>) {
+pub view MixUpRing(mix_up: MixUp, travelers: List<Party>) {
   live ring = Ring { radius: max(72.0, 22.0 * F64(travelers.size)), seats: travelers.size }
   live reach = @ring.radius + dot_radius + 3.0
 
   // The list beside this says the same in words.
   <svg viewBox="{-@reach} {-@reach} {2.0 * @reach} {2.0 * @reach}" aria-hidden="true">
     for seat, leg in mix_up.legs key seat { <Arrow ring={@ring} seat={F64(seat)} leg={leg}/> }
-    for seat, name in travelers key seat {
+    for seat, traveler in travelers key seat {
       at = @ring.point(F64(seat))
-      <g class="traveler" class.you={name == "You"}>
+      <g class="traveler" class.you={traveler is :you}>
         <circle cx={at.x} cy={at.y} r={dot_radius}/>
-        <text x={at.x} y={at.y}>{short_name(name)}</text>
+        <text x={at.x} y={at.y}>{short_name(traveler)}</text>
       </g>
     }
   </svg>
@@ -62,8 +62,13 @@ view Arrow(ring: Ring, seat: F64, leg: Leg) {
 }
 
 // What fits in a dot.
-fn short_name(name: Str) -> Text {
-  if name.strip_prefix("Traveler ") is some(letter) { return letter }
-  first = name.words().list().first() else ""
-  if first.char_count() <= 7 { first } else { "{first.first_bytes(6)}…" }
+fn short_name(traveler: Party) -> Text {
+  match traveler {
+    :you => "You"
+    :unnamed(number) => "{number}"
+    :named(name) => {
+      first = name.words().list().first() else ""
+      if first.char_count() <= 7 { first } else { "{first.first_bytes(6)}…" }
+    }
+  }
 }

@@ -3,9 +3,11 @@ import locale
 import router
 import ../../src/account
 import ../../src/contacts
+import ../../src/mix_ups
 import ../../src/my_bags { MyReport }
 import ./contact_cards { ReachForm }
 import ./layout { Shell }
+import ./mix_up_card { MixUpCard }
 import ./progress { StageBadge }
 import ./report_card { ReportCard }
 import ./suitcase { Suitcase }
@@ -14,6 +16,7 @@ view MyBagsScreen() at "/" in Shell {
   live mine = await Server.my_bags.list()
   live under_way = @mine.filter(report => not report.stage.is_ended)
   live ended = @mine.filter(report => report.stage.is_ended).reversed()
+  live my_mix_ups = await Server.mix_ups.mine()
   live reach = await Server.contacts.mine()
   live is_staff = await Server.account.is_staff()
 
@@ -33,6 +36,7 @@ view MyBagsScreen() at "/" in Shell {
         <a class="button primary" href="/report">"Report a bag"</a>
       </div>
     }
+    for i, mix_up in @my_mix_ups key i { <MixUpCard mix_up={mix_up}/> }
     <div class="halves">
       for report in @under_way { <ReportCard report={report}/> }
     </div>
