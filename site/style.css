@@ -5,6 +5,11 @@
 
 :root { --font-size: 15px; --sign: #12213f; --sign-yellow: #ffcf3f }
 
+.shell > header, .shell > header > nav { background: var(--sign) }
+.shell > header { --accent: #ffffff1f; --primary-text: var(--sign-yellow); --muted-foreground: #b9c4da }
+.shell > header > nav > [aria-current] { background: var(--accent) }
+.brand > svg { background: var(--sign-yellow); color: var(--sign) }
+
 /* A lost bag is marked in blue wherever it appears, and a bag that someone is holding in amber. */
 .lost { --side: light-dark(#1f4b99, #8fb4f5) }
 .held { --side: light-dark(#9a5b00, #f3bd55) }

@@ -17,7 +17,8 @@ pub type Party = you | named(Text) | unnamed(Int)
 // One bag's way from its holder to its owner. A traveler isn't told of other people's bags.
 pub data Leg { holder: Party, owner: Party, stage: Stage, bag: Bag?, held_id: Text? }
 
-pub data MixUp { legs: List<Leg>, is_loop: Bool, landed: time.Date }
+// `has_rivals` says that some of its reports have other possible matches too.
+pub data MixUp { legs: List<Leg>, is_loop: Bool, has_rivals: Bool, landed: time.Date }
 
 // The desk's reading of a day, in which a match is likelier if its descriptions share more words.
 pub fn for_desk(db: State, user: User, day: time.Date) -> List<MixUp> {
@@ -35,6 +36,7 @@ pub fn for_desk(db: State, user: User, day: time.Date) -> List<MixUp> {
       held_id: link.held_id,
     }),
     is_loop: chains.is_loop(chain),
+    has_rivals: has_rivals(db, chain),
     landed: day,
   })
 }
@@ -65,7 +67,7 @@ fn for_traveler(db: State, user: User, chain: [Link], day: time.Date) -> MixUp {
     held_id: none,
   })
 
-  MixUp { legs, is_loop: chains.is_loop(chain), landed: day }
+  MixUp { legs, is_loop: chains.is_loop(chain), has_rivals: has_rivals(db, chain), landed: day }
 }
 
 fn party(db: State, user: User, chain: [Link], id: Str) -> Party {
@@ -100,6 +102,13 @@ fn links_on(db: State, day: time.Date) -> List<Link> {
 
 fn unfinished(db: State, links: [Link]) -> List<Chain> {
   chains.find_all(links).filter(chain => chain.any(link => stage_of(db, link) is not :returned))
+}
+
+fn has_rivals(db: State, chain: [Link]) -> Bool {
+  chain.any(
+    link => matching.suggestions(db, link.held_id).size > 1
+      or matching.suggestions(db, link.lost_id).size > 1
+  )
 }
 
 fn stage_of(db: State, link: Link) -> Stage {

@@ -41,6 +41,8 @@ test "three bags that look alike are read as a three-way mix-up, by their detail
     expect tab.texts(css(".mix-up svg text")) == ["ann", "bo", "cy"]
       and tab.count(css(".arrow")) == 3
 
+    expect tab.count(css(".rivals")) == 1
+
     tab.click("bo may have cy's bag")
     expect tab.texts(css(".suggested .lost .author a")) == ["cy", "ann"]
     expect tab.texts(css(".mix-up h3")) == ["Three-way mix-up"]
@@ -77,6 +79,7 @@ test "a traveler sees their three-way mix-up, but only the names of those they'v
       "Traveler 2 took Traveler 3's bag",
       "Traveler 3 may have your bag",
     ]
+    expect tab.count(css(".rivals")) == 0
     expect tab.count(css(".arrow .bag")) == 2  // Ann isn't told about the red bag.
 
     signed_in("admin").send(approving(ann_held, bo_lost))

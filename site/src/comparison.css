@@ -5,8 +5,8 @@
 .others { --gap: 0.5rem; font-size: 0.875rem }
 blockquote { font-size: 1.0625rem }
 mark { padding: 0 0.125rem; border-radius: 0.2rem; background: var(--sign-yellow); color: var(--sign) }
-footer { --gap: 0.5rem; padding-top: 1rem; border-top: 1px solid var(--border) }
-footer > p { margin-inline-end: auto }
+footer { --gap: 0.5rem; margin-top: 0; padding-top: 1rem; border-top: 1px solid var(--border) }
+footer > p { flex: 1 1 12rem }
 
 .ruled-out { border-style: dashed; background: none; box-shadow: none }
 

@@ -59,6 +59,7 @@ view QueueRow(queued: QueuedBag, note: Str) {
     <Suitcase color={queued.bag.color} size={queued.bag.size}/>
     <div>
       <a href="/desk/{queued.id}">"{queued.bag.title()} · {queued.bag.flight}"</a>
+      <span class="muted">" · {locale.date(queued.bag.landed, :month_and_day)}"</span>
       <small>{note}</small>
     </div>
     <RelativeTime class="muted wide-only" at={queued.since} is_past={true}/>

@@ -32,7 +32,7 @@ pub view Shell(children: view()) in Layout {
   task live { await Server.follow_changes() }
 
   <div class="shell">
-    <header>
+    <header class="dark">
       <Brand/>
       <nav>
         if @is_staff {

@@ -30,6 +30,11 @@ pub view MixUpCard(mix_up: MixUp) {
         }
       </ol>
       <p class="muted tally">"{@home_count} of {mix_up.legs.size} bags back home"</p>
+      if mix_up.has_rivals {
+        <p class="muted rivals">
+          "Some of these bags look alike, so they may fit together in another way."
+        </p>
+      }
     </div>
   </article>
 }

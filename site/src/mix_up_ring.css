@@ -1,4 +1,4 @@
-svg { flex: none; width: 12.5rem; max-width: 100%; height: auto }
+svg { flex: none; width: 11.5rem; max-width: 100%; height: auto }
 .traveler circle { fill: var(--muted); stroke: var(--border) }
 .traveler text { fill: var(--foreground); font-size: 12.5px; font-weight: 600; text-anchor: middle; dominant-baseline: central }
 .you circle { fill: var(--sign-yellow); stroke: none }

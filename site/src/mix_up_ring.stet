@@ -68,7 +68,7 @@ fn short_name(traveler: Party) -> Text {
     :unnamed(number) => "{number}"
     :named(name) => {
       first = name.words().list().first() else ""
-      if first.char_count() <= 7 { first } else { "{first.first_bytes(6)}…" }
+      if first.char_count() <= 6 { first } else { "{first.first_bytes(4)}…" }
     }
   }
 }

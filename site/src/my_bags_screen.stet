@@ -36,10 +36,10 @@ view MyBagsScreen() at "/" in Shell {
         <a class="button primary" href="/report">"Report a bag"</a>
       </div>
     }
-    for i, mix_up in @my_mix_ups key i { <MixUpCard mix_up={mix_up}/> }
     <div class="halves">
       for report in @under_way { <ReportCard report={report}/> }
     </div>
+    for i, mix_up in @my_mix_ups key i { <MixUpCard mix_up={mix_up}/> }
     if not @under_way.is_empty() { <ReachForm reach={@reach}/> }
     if not @ended.is_empty() {
       <section>

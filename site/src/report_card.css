@@ -4,6 +4,6 @@
 h3 { display: flex; flex-wrap: wrap; align-items: center; gap: 0.375rem; margin: 0; font-size: 0.9rem }
 h3 small { margin-inline-start: auto; font-weight: 400 }
 
-footer { --gap: 0.25rem; margin-bottom: -0.5rem; padding-top: 0.5rem; border-top: 1px solid var(--border) }
+footer { --gap: 0.25rem; margin-block: 0 -0.5rem; padding-top: 0.5rem; border-top: 1px solid var(--border) }
 
 .news p { margin: 0; color: var(--muted-foreground) }

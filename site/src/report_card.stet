@@ -1,4 +1,4 @@
-// One of a traveler's own reports, drawn as a luggage tag.
+// One of a traveler's own reports, and what they can do with it.
 import calls
 import icons { Icon }
 import widgets/dialog
@@ -37,7 +37,10 @@ view News(report: MyReport) {
           "This bag belongs to {partner.name}"
         }
       </strong>
-      <p>"The desk has introduced you. Get in touch, and arrange to meet somewhere public."</p>
+      <p>
+        "The desk has introduced you. Get in touch, and arrange to meet somewhere public."
+        if report.side is :held { " They'll confirm here when they have it." }
+      </p>
     } else if report.match_count == 0 {
       <strong>"No match yet"</strong>
       <p>
@@ -48,7 +51,10 @@ view News(report: MyReport) {
       </p>
     } else {
       <strong>{report.match_count.with_noun("possible match", "possible matches")}</strong>
-      <p>"A desk agent will compare the descriptions, and introduce you if they agree."</p>
+      <p>
+        "A desk agent will compare the descriptions, and introduce you if they agree."
+        if report.side is :held { " Don't hand this bag to anyone until then." }
+      </p>
     }
   </div>
 }
@@ -79,7 +85,9 @@ view OwnDescription(report: MyReport) {
 
   <div class="description">
     <h3>
-      <Icon name={icons.lock}/>"Outside detail" <small>"Only you and the desk see this"</small>
+      <Icon name={icons.lock}/>
+      "Outside detail"
+      <small class="muted">"Only you and the desk see this"</small>
     </h3>
     for i, entry in report.description key i { <blockquote>{entry}</blockquote> }
     if @is_asked {

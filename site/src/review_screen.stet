@@ -2,7 +2,7 @@
 import calls
 import widgets/dialog
 import ../../src/reports { ReportSeen }
-import ../../src/review
+import ../../src/review { Review }
 import ./comparison { ApprovedMatch, RuledOutMatch, StatementText, SuggestedMatch }
 import ./layout { Shell }
 import ./mix_up_card { MixUpCard }
@@ -17,33 +17,39 @@ view ReviewScreen(id: Text) at "/desk/{id}" in Shell {
   <main class="flow">
     <header class={@report.side.name}>
       <BagHeading bag={@report.bag} label="{@verb} by {@report.subject.traveler}"/>
-      <div class="row">
+      <div class="row end">
         <StageBadge stage={@report.stage}/>
         if @report.stage is :unmatched | :suggested {
           <CloseButton report={ReportSeen { id, bag: @report.bag }}/>
         }
       </div>
     </header>
-    if @report.approved is some(approved) {
-      <ApprovedMatch approved={approved} is_returned={@report.stage is :returned}/>
-    } else if @report.suggested.is_empty() {
-      <div class="card">
-        <StatementText
-          side={@report.side}
-          statement={@report.subject}
-          may_ask={not @report.stage.is_ended}
-        />
-      </div>
-    }
-    for comparison in @report.suggested key (comparison.held.id, comparison.lost.id) {
-      <SuggestedMatch comparison={comparison}/>
-    }
-    if @report.mix_up is some(mix_up) { <MixUpCard mix_up={mix_up}/> }
-    if not @report.ruled_out.is_empty() { <h2>"Ruled out"</h2> }
-    for decided in @report.ruled_out key (decided.comparison.held.id, decided.comparison.lost.id) {
-      <RuledOutMatch ruled_out={decided} may_reconsider={not @report.stage.is_ended}/>
-    }
+    <div class="review">
+      <div class="stack"><Matches report={@report}/></div>
+      if @report.mix_up is some(mix_up) { <MixUpCard mix_up={mix_up}/> }
+    </div>
   </main>
+}
+
+view Matches(report: Review) {
+  if report.approved is some(approved) {
+    <ApprovedMatch approved={approved} is_returned={report.stage is :returned}/>
+  } else if report.suggested.is_empty() {
+    <div class="card">
+      <StatementText
+        side={report.side}
+        statement={report.subject}
+        may_ask={not report.stage.is_ended}
+      />
+    </div>
+  }
+  for comparison in report.suggested key (comparison.held.id, comparison.lost.id) {
+    <SuggestedMatch comparison={comparison}/>
+  }
+  if not report.ruled_out.is_empty() { <h2>"Ruled out"</h2> }
+  for decided in report.ruled_out key (decided.comparison.held.id, decided.comparison.lost.id) {
+    <RuledOutMatch ruled_out={decided} may_reconsider={not report.stage.is_ended}/>
+  }
 }
 
 view CloseButton(report: ReportSeen) {
@@ -64,5 +70,5 @@ view CloseButton(report: ReportSeen) {
     }
   }
 
-  <button class="ghost" on.click={close()}>"Close report"</button>
+  <button on.click={close()}>"Close report"</button>
 }
