@@ -63,6 +63,10 @@ pub fn desk_report(db: State, user: User, id: Str) -> Report {
   report
 }
 
+pub fn desk_reports(db: State, user: User) -> Reports {
+  for_desk(db, user, db.reports.all().to_map())
+}
+
 pub fn desk_reports_under_way(db: State, user: User) -> Reports {
   for_desk(db, user, db.reports.all_by(it => it.under_way).to_map())
 }

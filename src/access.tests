@@ -113,7 +113,7 @@ test "a claimant who hasn't been introduced can't tell how to reach the holder" 
 
 const only_for_staff = """
   /_calls/people/* /_calls/decisions/* /_calls/desk/* /_calls/review/* /_calls/reports/close
-  /_calls/descriptions/ask_for_more
+  /_calls/descriptions/ask_for_more /_calls/ledger/*
   """
 
 // List what a lower role may use after `except`, so that a route that's added later is refused too.

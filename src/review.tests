@@ -1,10 +1,12 @@
 import test_tabs { css }
+import extra/data_table { Query }
 import server/scenarios
 import ./account { joined, signed_in }
 import ./desk
 import ./helpers { black_bag, hold, lose, red_bag, today, withdrawing }
 import ./main { play }
 import ./people { invited }
+import ./ledger
 
 with scenarios
 
@@ -45,6 +47,7 @@ test "a claimant can't open the comparison, even after they're made an agent" {
     signed_in("admin").send(Server.people.set_role(bo_id, :staff))
     expect bo.send(Server.review.report(held)) fails e and e.message.contains("another agent")
     expect bo.send(Server.desk.overview()).to_compare.is_empty()
+    expect bo.send(Server.ledger.page(Query {})).rows.map(line => line.id) == [copy unrelated]
     expect bo.send(Server.review.report(unrelated)).subject.entries.size == 1
   })
 }

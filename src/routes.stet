@@ -8,6 +8,7 @@ import ./decisions
 import ./descriptions
 import ./desk
 import ./handover
+import ./ledger
 import ./mix_ups
 import ./my_bags
 import ./people
@@ -31,6 +32,7 @@ pub fn add(edit router: backend.Router) {
   descriptions.add_routes(edit router)
   desk.add_routes(edit router)
   handover.add_routes(edit router)
+  ledger.add_routes(edit router)
   mix_ups.add_routes(edit router)
   my_bags.add_routes(edit router)
   people.add_routes(edit router)

@@ -6,6 +6,7 @@ import ./layout { Layout }
 import ./account_screen
 import ./correct_screen
 import ./desk_screen
+import ./ledger_screen
 import ./my_bags_screen
 import ./people_screen
 import ./report_screen

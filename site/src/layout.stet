@@ -37,6 +37,7 @@ pub view Shell(children: view()) in Layout {
       <nav>
         if @is_staff {
           <NavLink to="/desk" icon={icons.concierge_bell}>"Desk"</NavLink>
+          <NavLink to="/reports" icon={icons.clipboard_list}>"All reports"</NavLink>
           <NavLink to="/people" icon={icons.users}>"People"</NavLink>
         }
         if not @is_staff or @has_bags { <NavLink to="/" icon={icons.luggage}>"My bags"</NavLink> }
