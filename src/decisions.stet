@@ -4,6 +4,7 @@ import server/backend { Tx, User }
 import ../share/bags { Bag }
 import ./access
 import ./matching
+import ./news
 import ./state { Introduction, Ruling, State }
 
 // What an agent had read when they decided. A description only grows, so a count of its entries is
@@ -19,6 +20,8 @@ export mutation approve(user: User, edit db: State, edit tx: Tx, seen: Seen<Pair
   (held_id, lost_id) = (seen.value.held_id, seen.value.lost_id)
   check_undecided(db, user, seen)
   db.introductions.insert(held_id, Introduction { lost_id, agent_id: user.id, at: tx.now })
+  news.tell(db, edit tx, held_id, :introduced)
+  news.tell(db, edit tx, lost_id, :introduced)
 }
 
 export mutation rule_out(user: User, edit db: State, edit tx: Tx, seen: Seen<Pairing>) {
@@ -45,6 +48,8 @@ export mutation call_off(user: User, edit db: State, edit tx: Tx, seen: Seen<Ver
 
   seen.check_unchanged(Verdict { held_id, lost_id, at })
   db.call_off(held_id, lost_id, Ruling { by_id: user.id, at: tx.now })
+  news.tell(db, edit tx, held_id, :called_off)
+  news.tell(db, edit tx, lost_id, :called_off)
 }
 
 export mutation reconsider(user: User, edit db: State, seen: Seen<Verdict>) {

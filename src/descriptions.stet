@@ -4,6 +4,7 @@ import calls
 import server/backend { Tx, User }
 import server/private_rows { Private }
 import ./access
+import ./news
 import ./reports
 import ./state { Report, State }
 
@@ -19,10 +20,12 @@ export mutation add(user: User, edit db: State, edit tx: Tx, id: Text, text: Ent
 }
 
 // The agent can't word the question, since "Does it have a ribbon?" would give the answer away.
-export mutation ask_for_more(user: User, edit db: State, id: Text) {
+export mutation ask_for_more(user: User, edit db: State, edit tx: Tx, id: Text) {
   saved = access.desk_report(db, user, id)
   check_has_room(db, id, saved)
+  if saved.is_asked_for_more { return }
   db.reports.put(id, Report { ..saved, is_asked_for_more: true })
+  news.tell(db, edit tx, id, :asked_for_more)
 }
 
 fn check_has_room(db: State, id: Str, report: Report) {

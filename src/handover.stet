@@ -2,6 +2,7 @@
 import calls { Seen }
 import server/backend { Tx, User }
 import ./access
+import ./news
 import ./reports
 import ./state { Ending, Report, Ruling, State }
 
@@ -13,12 +14,14 @@ export mutation confirm(user: User, edit db: State, edit tx: Tx, seen: Seen<Hand
   ending = Ending { outcome: :returned, at: tx.now }
   db.reports.put(held_id, Report { ..db.report(held_id), ending })
   db.reports.put(lost_id, Report { ..db.report(lost_id), ending })
+  news.tell(db, edit tx, held_id, :returned)
 }
 
 // The bag turned out to be someone else's.
 export mutation reject(user: User, edit db: State, edit tx: Tx, seen: Seen<Handover>) {
   held_id = held_id_for(db, user, seen)
   db.call_off(held_id, seen.value.lost_id, Ruling { by_id: user.id, at: tx.now })
+  news.tell(db, edit tx, held_id, :called_off)
 }
 
 // Refuses unless the user is the approved owner, and the introduction is still the one they saw.

@@ -7,6 +7,7 @@ import ../share/flights { FlightNumber }
 import ./access
 import ./contacts
 import ./descriptions { EntryText }
+import ./news
 import ./state { Ending, Report, State }
 
 const max_days_ago = 90
@@ -78,6 +79,7 @@ export mutation withdraw(user: User, edit db: State, edit tx: Tx, seen: Seen<Rep
 export mutation close(user: User, edit db: State, edit tx: Tx, seen: Seen<ReportSeen>) {
   _ = access.desk_report(db, user, seen.value.id)
   end(edit db, seen, Ending { outcome: :closed, at: tx.now })
+  news.tell(db, edit tx, seen.value.id, :closed)
 }
 
 fn end(edit db: State, seen: Seen<ReportSeen>, ending: Ending) {

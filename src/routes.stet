@@ -11,6 +11,7 @@ import ./handover
 import ./ledger
 import ./mix_ups
 import ./my_bags
+import ./news
 import ./people
 import ./reports
 import ./reset
@@ -42,6 +43,7 @@ pub fn add(edit router: backend.Router) {
   backend.add_sign_out(edit router, database)
   router.background(() => account_mail.send_codes(database))
   router.background(() => account_mail.send_links(database))
+  router.background(() => news.send_all())
 }
 
 // Says who sent each request.

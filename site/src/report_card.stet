@@ -47,7 +47,7 @@ view News(report: MyReport) {
         if report.ruled_out_count > 0 {
           "{report.ruled_out_count.with_noun("earlier match was", "earlier matches were")} ruled out. "
         }
-        "Each new report from this flight is checked against yours."
+        "Each new report from this flight is checked against yours, and we'll email you if the desk introduces someone."
       </p>
     } else {
       <strong>{report.match_count.with_noun("possible match", "possible matches")}</strong>

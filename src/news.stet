@@ -1,0 +1,58 @@
+// Mail that tells a traveler to look at their bags. It has no names, contacts or descriptions in
+// it, since it may arrive after an introduction has been called off.
+import error
+import json { Json }
+import smtp
+import server/jobs
+import server/mail
+import server/saved_state { Tx }
+import ./mail_settings { Mailer }
+import ./state { database, State }
+
+pub table Topic  | subject: Str {
+  introduced     | "The desk has introduced you to another traveler"
+  called_off     | "An introduction has been called off"
+  asked_for_more | "The desk needs more detail about a bag"
+  returned       | "The bag that you took is back with its owner"
+  closed         | "The desk has closed your report"
+}
+
+data Notice { report_id: Text, topic: Topic }
+Notice is Json { is_saved = true }
+
+data Outbox {}
+
+Outbox is jobs.Queue {
+  name = "news"
+  Value = Notice
+}
+
+// The mail is queued in the change that it's about, so a crash can't lose one without the other.
+pub fn tell(db: State, edit tx: Tx, report_id: Str, topic: Topic) {
+  Outbox {}.add(edit tx, db.report(report_id).traveler_id, Notice { report_id, topic })
+}
+
+// Runs until the server stops. If the mail settings are wrong, account_mail logs why.
+pub fn send_all() {
+  (mailer, site_url) = (mail_settings.mailer(), mail_settings.site_url()) catch _ { return }
+  Outbox {}.run_calls(database, :one_peer, job => send(mailer, site_url, job))
+}
+
+fn send(mailer: Mailer, site_url: Href, job: jobs.Job<Notice>) {
+  report = database.state().report(job.value.report_id)
+  traveler = database.members().get(report.traveler_id) else return
+  address = smtp.Address.parse_international(traveler.name)
+    else fail jobs.give_up(error.other("bad address"))
+
+  about = "{report.bag.title().lower_ascii()} from {report.bag.flight}"
+  message = smtp.Mail {
+    sender: smtp.Mailbox { name: "I Have Your Suitcase", address: mailer.sender },
+    to: [smtp.Mailbox { name: "", address }],
+    subject: job.value.topic.subject,
+    text: "{job.value.topic.subject}.\n\nThis is about the {about}. Sign in to see more:\n\n{site_url}\n",
+  }
+
+  with mail.Transport = mailer.relay {
+    jobs.require_sent(mail.try_send(job.idempotency_key, message))
+  }
+}

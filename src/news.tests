@@ -1,0 +1,53 @@
+import server/scenarios { Checkpoint, checkpoint, wait }
+import ./account { joined, signed_in }
+import ./descriptions
+import ./helpers { approving, black_bag, calling_off, confirming, hold, lose }
+import ./main { play }
+
+with scenarios
+
+// The first line of each mail that someone has been sent.
+fn mailed(name: Str, since: Checkpoint) -> List<Text> {
+  wait(10s)
+  since.outgoing_calls("MAIL {name}@example.com").map(call => copy call.body.lines()[0])
+}
+
+test "each traveler is mailed when there's something for them to do or know" {
+  play(() => {
+    (agent, ann, bo, cy) = (signed_in("admin"), joined("ann"), joined("bo"), joined("cy"))
+    (held, wrong, right) = (hold(ann, black_bag), lose(bo, black_bag), lose(cy, black_bag))
+    since = checkpoint()
+    for _ in 0..2 { agent.send(Server.descriptions.ask_for_more(right)) }
+    expect mailed("cy", since) == ["The desk needs more detail about a bag."]
+
+    introduced = "The desk has introduced you to another traveler."
+    agent.send(approving(held, wrong))
+    expect mailed("bo", since) == [introduced]
+    agent.send(calling_off(agent, held))
+    expect mailed("bo", since) == [introduced, "An introduction has been called off."]
+    expect mailed("ann", since) == mailed("bo", since)
+
+    agent.send(approving(held, right))
+    wait(10s)
+    cy.send(confirming(cy, right))
+    expect mailed("ann", since)[2..]
+      == [introduced, "The bag that you took is back with its owner."]
+  })
+}
+
+test "a mail has nothing in it about the other traveler" {
+  play(() => {
+    approval = approving(hold(joined("ann"), black_bag, "A panda"), lose(joined("bo"), black_bag))
+    since = checkpoint()
+    signed_in("admin").send(approval)
+    wait(10s)
+    expect since.outgoing_calls("MAIL bo@example.com")[0].body
+        .lines()
+        .filter(line => not line.is_blank())
+      == [
+        "The desk has introduced you to another traveler.",
+        "This is about the medium black bag from BA 117. Sign in to see more:",
+        "https://app.example",
+      ]
+  })
+}
