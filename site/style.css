@@ -6,8 +6,9 @@
 :root { --font-size: 15px; --sign: #12213f; --sign-yellow: #ffcf3f }
 
 .shell > header, .shell > header > nav { background: var(--sign) }
-.shell > header { --accent: #ffffff1f; --primary-text: var(--sign-yellow); --muted-foreground: #b9c4da }
+.shell > header { --accent: #ffffff1f; --muted-foreground: #b9c4da }
 .shell > header > nav > [aria-current] { background: var(--accent) }
+.shell > header > nav > [aria-current] > svg { color: var(--sign-yellow) }
 .brand > svg { background: var(--sign-yellow); color: var(--sign) }
 
 /* A lost bag is marked in blue wherever it appears, and a bag that someone is holding in amber. */
@@ -17,6 +18,8 @@
 .halves { display: grid; grid-template-columns: repeat(auto-fit, minmax(min(20rem, 100%), 1fr)); gap: 1rem; align-items: start }
 
 .sign-in { width: 100%; max-width: 24rem; margin-inline: auto }
+.sign-in button { width: 100% }
+.sign-in h2 { font-size: 1.5rem }
 .signed-out { visibility: hidden }
 .sign-in-again { width: 26rem; border: 0; background: none; box-shadow: none }
 .sign-in-again[open] { display: grid; gap: 1rem }

@@ -1,6 +1,6 @@
-import test_tabs { css }
+import test_tabs { css, open_tab }
 import server/scenarios { anonymous, kill, start, wait }
-import ./account { joined, signed_in }
+import ./account { join_by_form, joined, signed_in }
 import ./helpers { approving, black_bag, hold, lose, loss_of, red_bag, today, withdrawing }
 import ./main { play }
 import ./my_bags
@@ -19,13 +19,27 @@ test "a traveler reports the bag that they lost and the one that they took" with
     tab.click(css(".held input[value=small]"))
     tab.type(css(".lost textarea"), "A green ribbon")
     tab.type(css(".held textarea"), "A panda sticker")
-    tab.type("Flight on its tag, if it isn't yours", "lh 40")
+    tab.type("Flight on its tag, if that's a different one", "lh 40")
     tab.click("Send report")
     expect tab.address() == "/"
     expect tab.texts(css(".report h2")) == ["Large red bag", "Small black bag"]
     expect tab.texts(css(".report .flight")) == ["BA 117 · Mar 1, 2027", "LH 40 · Mar 1, 2027"]
     expect tab.texts(css(".lost blockquote")) == ["A green ribbon"]
     expect tab.texts(css(".held blockquote")) == ["A panda sticker"]
+  })
+}
+
+test "a visitor joins, and their second report starts from the first one's flight" with test_tabs {
+  play(() => {
+    tab = open_tab("/")
+    expect tab.is_visible("Left the airport with the wrong bag?")
+    join_by_form(tab, "ann")
+    _ = lose(signed_in("ann"), Bag { ..black_bag, landed: today.plus_days(-1) else never })
+    tab.reload()
+    tab.click("Report the other bag")
+    expect tab.value("Flight number") == "BA 117" and tab.value("Day it landed") == "2027-02-28"
+    expect tab.is_checked("I took a bag that isn't mine")
+      and not tab.is_checked("My bag is missing")
   })
 }
 

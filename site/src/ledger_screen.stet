@@ -1,4 +1,5 @@
 // Every report, in a table that the desk can search. The query is kept in the address.
+import locale
 import extra/data_table { DataTable, FilterOption, Query }
 import widgets/relative_time { RelativeTime }
 import ../../share/bags { Side }
@@ -69,6 +70,7 @@ view LedgerScreen(
         match field {
           "bag" => <BagLink line={line}/>
           "side" => <span class="eyebrow {line.side.name}">{side_label(line.side)}</span>
+          "landed" => "{locale.date(line.landed)}"
           "stage" => <StageBadge stage={line.stage}/>
           "filed_at" => <RelativeTime at={line.filed_at} is_past={true}/>
           else => "{@table.cell_text(line, field)}"

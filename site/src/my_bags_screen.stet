@@ -1,6 +1,7 @@
 // A traveler's first screen, which has each bag that they've reported.
 import locale
 import router
+import ../../share/bags { Side }
 import ../../src/account
 import ../../src/contacts
 import ../../src/mix_ups
@@ -38,6 +39,9 @@ view MyBagsScreen() at "/" in Shell {
     }
     <div class="halves">
       for report in @under_way { <ReportCard report={report}/> }
+      if @mine.size == 1 and @under_way.first() is some(only) and not @is_staff {
+        <OtherHalf side={only.side}/>
+      }
     </div>
     for i, mix_up in @my_mix_ups key i { <MixUpCard mix_up={mix_up}/> }
     if not @under_way.is_empty() { <ReachForm reach={@reach}/> }
@@ -50,6 +54,20 @@ view MyBagsScreen() at "/" in Shell {
       </section>
     }
   </main>
+}
+
+view OtherHalf(side: Side) {
+  <div class="empty">
+    <h2>
+      if side is :lost {
+        "Did you leave with someone else's bag?"
+      } else {
+        "Is your own bag missing too?"
+      }
+    </h2>
+    <p>"Report that one as well, and we can spot a swap or a longer chain."</p>
+    <a class="button" href="/report">"Report the other bag"</a>
+  </div>
 }
 
 view EndedRow(report: MyReport) {

@@ -3,15 +3,25 @@ import editing { Draft }
 import locale
 import router
 import ../../share/bags { Side }
+import ../../src/my_bags
 import ../../src/reports { Filing, Look }
 import ./bag_fields { ColorPicker, SizePicker }
 import ./layout { Field, Shell }
 
 view ReportScreen() at "/report" in Shell {
+  live mine = await Server.my_bags.list()
   var today = locale.local_date(Clock.now())
   var draft = Draft<Filing>.blank().preset((edit filing) => {
     if @today is some(day) { filing.landed.set(day) }
-    filing.lost.switch(true)
+
+    // A second report is usually the other half of the first, and has to be for the same day.
+    latest = @mine.last_where(report => not report.stage.is_ended)
+    if latest is some(report) {
+      filing.flight.set(report.bag.flight)
+      filing.landed.set(report.bag.landed)
+    }
+
+    if latest?.side == :lost { filing.held.switch(true) } else { filing.lost.switch(true) }
   })
 
   <title>"Report a bag"</title>
@@ -54,7 +64,7 @@ view ReportScreen() at "/report" in Shell {
           </label>
           if @draft.held.is_on() {
             <LookFields side={:held} look={edit @draft.held}/>
-            <Field label="Flight on its tag, if it isn't yours" value={edit @draft.held_flight}/>
+            <Field label="Flight on its tag, if that's a different one" value={edit @draft.held_flight}/>
           }
         </div>
       </div>
