@@ -1,78 +1,114 @@
-// The staff's list of accounts. For anyone else the query is refused, and they get the error page.
+// The desk's list of accounts. For anyone else the query is refused, and they get the error page.
+import extra/data_table { DataTable, FilterOption }
 import ../../src/account
 import ../../src/people { Person }
 import ../../src/roles { Role }
 import ./layout { Field, Shell }
 
+table label_of(role: Role) -> Str {
+  :member => "traveler"
+  :staff  => "desk agent"
+  :admin  => "admin"
+}
+
+fn columns() -> List<data_table.Column> {
+  options = Role.all.map(role => FilterOption { value: role.name, label: label_of(role) })
+  [
+    data_table.column("name", "Name"),
+    data_table.column("email", "Email"),
+    data_table.column("role", "Role", options: options),
+    data_table.column("changes", "Change", has_data: false),
+  ]
+}
+
 view PeopleScreen() at "/people" in Shell {
   live everyone = await Server.people.list()
   live is_admin = await Server.account.is_admin()
+  live table = data_table.table(@everyone, person => person.id, columns(), default_sort: "-role")
 
   <title>"People"</title>
   <main class="flow">
-    <h1>"People"</h1>
-    <ul class="list">
-      for person in @everyone { <PersonRow person={person} is_admin={@is_admin}/> }
-    </ul>
-    <h2>"Invite someone"</h2>
-    <form
-      class="card"
-      on.submit={
-        await Server.people.invite(form)
-        form.reset()
+    <header><h1>"People"</h1></header>
+    <DataTable table={@table} label="People">
+      view cell(person, field) {
+        match field {
+          "role" => <RoleBadges person={person}/>
+          "changes" => if person.may_change {
+            <PersonButtons person={person} is_admin={@is_admin}/>
+          }
+          else => "{@table.cell_text(person, field)}"
+        }
       }
+    </DataTable>
+    <section><h2>"Invite someone"</h2><InviteForm is_admin={@is_admin}/></section>
+  </main>
+}
+
+view RoleBadges(person: Person) {
+  <div class="row">
+    <span class="badge" class.primary={person.role is not :member}>{label_of(person.role)}</span>
+    if person.is_invited { <span class="badge warning">"invited"</span> }
+    if person.is_disabled { <span class="badge danger">"disabled"</span> }
+  </div>
+}
+
+view PersonButtons(person: Person, is_admin: Bool) {
+  live verb = if person.is_disabled { "Enable" } else { "Disable" }
+
+  <div class="row">
+    for role in Role.all.filter(it => is_admin and it != person.role) key role {
+      <button
+        class="small"
+        aria-label="Make {person.email} {label_of(role)}"
+        on.click={await Server.people.set_role(person.id, role)}
+      >
+        "Make {label_of(role)}"
+      </button>
+    }
+    <button
+      class="small"
+      aria-label="{@verb} {person.email}"
+      on.click={await Server.people.set_disabled(person.id, not person.is_disabled)}
     >
+      {@verb}
+    </button>
+    if person.is_invited {
+      <button
+        class="small"
+        aria-label="Delete {person.email}"
+        on.click={await Server.people.withdraw(person.id)}
+      >
+        "Delete"
+      </button>
+    }
+  </div>
+}
+
+view InviteForm(is_admin: Bool) {
+  <form
+    class="card"
+    on.submit={
+      await Server.people.invite(form)
+      form.reset()
+    }
+  >
+    <div class="halves">
       <Field label="Their name" name="name" required autocomplete="off"/>
       <Field label="Their email" name="email" type="email" required autocomplete="off"/>
       <label>
         "Their role"
         <select name="role">
-          for role in Role.all.filter(it => @is_admin or it is :member) key role {
-            <option value={role}>{role.name}</option>
+          for role in Role.all.filter(it => is_admin or it is :member) key role {
+            <option value={role}>{label_of(role)}</option>
           }
         </select>
       </label>
-      if @is_admin {
-        <p class="muted">"An admin can demote or disable any other admin, including you."</p>
-      }
-      <button class="primary">"Invite"</button>
-    </form>
-  </main>
-}
-
-view PersonRow(person: Person, is_admin: Bool) {
-  <li tabindex="-1">
-    <div>
-      "{person.name} ({person.email})"
-      <small>
-        {person.role.name}
-        if person.is_invited { ", invited" }
-      </small>
     </div>
-    if person.may_change {
-      for role in Role.all.filter(it => is_admin and it != person.role) key role {
-        <button
-          aria-label="Make {person.email} {role.name}"
-          on.click={await Server.people.set_role(person.id, role)}
-        >
-          "Make {role.name}"
-        </button>
-      }
-      verb = if person.is_disabled { "Enable" } else { "Disable" }
-      <button
-        aria-label="{verb} {person.email}"
-        on.click={await Server.people.set_disabled(person.id, not person.is_disabled)}
-      >
-        {verb}
-      </button>
-      if person.is_invited {
-        <button
-          aria-label="Delete {person.email}"
-          on.click={await Server.people.withdraw(person.id)}
-        >
-          "Delete"
-        </button>
-      }
+    if is_admin {
+      <p class="muted">
+        "A desk agent can read the descriptions, and can't report bags. An admin can also demote or disable any other admin, including you."
+      </p>
     }
-  </li>
+    <button class="primary">"Invite"</button>
+  </form>
 }

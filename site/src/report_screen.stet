@@ -64,7 +64,10 @@ view ReportScreen() at "/report" in Shell {
           </label>
           if @draft.held.is_on() {
             <LookFields side={:held} look={edit @draft.held}/>
-            <Field label="Flight on its tag, if that's a different one" value={edit @draft.held_flight}/>
+            <Field
+              label="Flight on its tag, if that's a different one"
+              value={edit @draft.held_flight}
+            />
           }
         </div>
       </div>

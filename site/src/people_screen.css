@@ -1,0 +1,2 @@
+form { max-width: none }
+.row { --gap: 0.375rem }
