@@ -8,8 +8,8 @@ import ./access
 import ./account
 import ./chains { Chain, Link }
 import ./matching
-import ./review
 import ./state { State }
+import ./words
 
 // Someone in a mix-up. Until a traveler has been introduced to them, they have only a number.
 pub type Party = you | named(Text) | unnamed(Int)
@@ -22,11 +22,7 @@ pub data MixUp { legs: List<Leg>, is_loop: Bool, has_rivals: Bool, landed: time.
 
 // The desk's reading of a day, in which a match is likelier if its descriptions share more words.
 pub fn for_desk(db: State, user: User, day: time.Date) -> List<MixUp> {
-  var links = links_on(db, day)
-  for edit link in links {
-    link.score = review.shared_words(db, user, link.held_id, link.lost_id).size
-  }
-
+  links = scored(db, user, links_on(db, day))
   unfinished(db, links).map(chain => MixUp {
     legs: chain.map(link => Leg {
       holder: :named(account.name_of(db, link.holder)),
@@ -38,6 +34,20 @@ pub fn for_desk(db: State, user: User, day: time.Date) -> List<MixUp> {
     is_loop: chains.is_loop(chain),
     has_rivals: has_rivals(db, chain),
     landed: day,
+  })
+}
+
+// A report may be in many links, so each description is only read once.
+fn scored(db: State, user: User, links: [Link]) -> List<Link> {
+  var keywords = Map<Text, Set<Text>>()
+  for id in Set.of(links.map(link => link.held_id) + links.map(link => link.lost_id)) {
+    keywords[id] = words.keywords(db.report(id).bag, access.description(db, user, id))
+  }
+
+  links.map(link => {
+    detail = keywords.get(link.held_id) else panic("it was read above")
+    description = keywords.get(link.lost_id) else panic("it was read above")
+    Link { ..link, score: words.in_common(detail, description).size }
   })
 }
 

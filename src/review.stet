@@ -84,7 +84,7 @@ fn ruled_out(db: State, user: User, id: Str) -> List<Decided> {
 
 fn compare(db: State, user: User, id: Str, other_id: Str) -> Comparison {
   (held_id, lost_id) = if db.report(id).side is :held { (id, other_id) } else { (other_id, id) }
-  shared = shared_words(db, user, held_id, lost_id)
+  shared = words.in_common(keywords_of(db, user, held_id), keywords_of(db, user, lost_id))
   Comparison {
     pairing: decisions.pairing(db, held_id, lost_id),
     held: statement(db, user, held_id, shared),
@@ -93,10 +93,8 @@ fn compare(db: State, user: User, id: Str, other_id: Str) -> Comparison {
   }
 }
 
-pub fn shared_words(db: State, user: User, held_id: Str, lost_id: Str) -> Set<Text> {
-  (detail, claim_text) =
-    (access.description(db, user, held_id), access.description(db, user, lost_id))
-  words.in_common(db.report(held_id).bag, detail, claim_text)
+fn keywords_of(db: State, user: User, id: Str) -> Set<Text> {
+  words.keywords(db.report(id).bag, access.description(db, user, id))
 }
 
 fn statement(db: State, user: User, id: Str, shared: Set<Text>) -> Statement {

@@ -6,25 +6,36 @@ import ../share/bags { Bag }
 // A word, or whatever is between two words.
 pub data Piece { text: Text, is_shared: Bool }
 
+// These are stems, so "thi" is for "this".
 const filler: List<Text> = [
   "all", "and", "are", "around", "bag", "but", "can", "case", "for", "from", "has", "have", "its",
   "just", "like", "luggage", "near", "not", "nothing", "off", "one", "outside", "some", "suitcase",
   "that", "the", "there", "thi", "too", "very", "was", "with",
 ]
 
-// Anyone who claims a bag knows its color and size, so those words show nothing.
-pub fn in_common(bag: Bag, first: [Text], second: [Text]) -> Set<Text> {
-  (obvious, theirs) = (keywords([bag.title()]), Set.of(keywords(second)))
-  Set.of(keywords(first).filter(word => theirs.has(word) and not obvious.has(word)))
+// The words of a description that could tell one bag from another. Anyone who claims a bag knows
+// its color and size, so those show nothing.
+pub fn keywords(bag: Bag, entries: [Text]) -> Set<Text> {
+  obvious = stems(bag.title())
+  Set.of(entries.flat_map(entry => stems(entry)).filter(word => not obvious.has(word)))
+}
+
+pub fn in_common(first: Set<Text>, second: Set<Text>) -> Set<Text> {
+  var shared = Set<Text>()
+  for word in first {
+    if second.has(word) { shared.add(word) }
+  }
+
+  shared
 }
 
 pub fn marked(text: Str, shared: Set<Text>) -> List<Piece> {
   split(text).map(piece => Piece { text: piece, is_shared: shared.has(stem(piece)) })
 }
 
-fn keywords(entries: [Text]) -> List<Text> {
-  stems = entries.flat_map(entry => split(entry).filter(is_word).map(piece => stem(piece)))
-  stems.filter(word => word.size >= 3 and not filler.has(word))
+fn stems(text: Str) -> List<Text> {
+  all = split(text).filter(is_word).map(piece => stem(piece))
+  all.filter(word => word.size >= 3 and not filler.has(word))
 }
 
 // "Stickers" and "sticker" have the same stem, and so do "Café" and "cafe".

@@ -1,7 +1,11 @@
 import ./helpers { black_bag }
 
+fn marked_beside(text: Str, other: Str) -> List<Piece> {
+  marked(text, in_common(keywords(black_bag, [text]), keywords(black_bag, [other])))
+}
+
 fn marks(text: Str, other: Str) -> List<Text> {
-  pieces = marked(text, in_common(black_bag, [text], [other]))
+  pieces = marked_beside(text, other)
   pieces.filter(piece => piece.is_shared).map(piece => piece.text)
 }
 
@@ -15,6 +19,5 @@ test "small words, punctuation, and the bag's own color and size show nothing" {
 }
 
 test "marking a text leaves it as it was" (text: Text, other: Text) {
-  expect marked(text, in_common(black_bag, [text], [other])).map(piece => piece.text).join("")
-    == text
+  expect marked_beside(text, other).map(piece => piece.text).join("") == text
 }
