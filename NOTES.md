@@ -38,4 +38,4 @@
 ## Other rules
 - A flight number is read without regard to case, spaces, hyphens or leading zeros, so "ba0117" is BA 117.
 - A flight can't have landed in the future, or more than 90 days ago.
-- A traveler can have 10 reports under way at once. A description can have 10 entries, of 500 characters each.
+- A traveler can have 10 reports under way at once, and can file 20 in 24 hours. A description can have 10 entries, of 500 characters each.

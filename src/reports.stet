@@ -12,6 +12,7 @@ import ./state { Ending, Report, State }
 
 const max_days_ago = 90
 const max_under_way = 10
+const max_in_a_day = 20
 
 pub data Look { color: Color, size: BagSize, description: EntryText }
 
@@ -44,10 +45,7 @@ export mutation file(user: User, edit db: State, edit tx: Tx, filing: Filing) ->
     ids.push(add_report(edit db, edit tx, :held, flight, filing.landed, look))
   }
 
-  if access.own_reports(db, user).count((_, report) => report.ending is none) > max_under_way {
-    fail calls.invalid("You can have {max_under_way} reports under way. Withdraw one first.")
-  }
-
+  check_limits(access.own_reports(db, user).values(), tx.now)
   ids
 }
 
@@ -116,6 +114,17 @@ fn add_report(
   db.reports.insert(id, Report { traveler_id: tx.user_id, side, bag, filed_at: tx.now })
   descriptions.save_entry(edit db, edit tx, id, look.description)
   id
+}
+
+// These keep one account from guessing without end, or from flooding the desk.
+fn check_limits(reports: [Report], now: Moment) {
+  if reports.count(report => report.ending is none) > max_under_way {
+    fail calls.invalid("You can have {max_under_way} reports under way. Withdraw one first.")
+  }
+
+  if reports.count(report => now - report.filed_at < 24h) > max_in_a_day {
+    fail calls.invalid("You can file {max_in_a_day} reports in 24 hours. Please talk to the desk.")
+  }
 }
 
 // The server doesn't know the airport's time zone, so today is today anywhere on Earth.

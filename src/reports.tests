@@ -167,3 +167,13 @@ test "an agent closes a report, unless it has an introduction" with test_tabs {
       and e.message.contains("ended")
   })
 }
+
+test "withdrawing doesn't get round the limit of twenty reports in a day" {
+  play(() => {
+    ann = joined("ann")
+    for _ in 0..20 { ann.send(withdrawing(lose(ann, black_bag), black_bag)) }
+    expect lose(ann, black_bag) fails e and e.message.contains("20 reports in 24 hours")
+    wait(25h)
+    _ = lose(ann, black_bag)
+  })
+}
