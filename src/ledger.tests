@@ -1,5 +1,6 @@
 import test_tabs { css }
 import server/scenarios { wait }
+import ../share/bags { Bag }
 import ./account { joined, signed_in }
 import ./helpers { black_bag, flight, hold, lose, red_bag, withdrawing }
 import ./main { play }
@@ -15,7 +16,7 @@ test "the desk searches, filters and sorts all the reports" with test_tabs {
     _ = (
       lose(bo, black_bag),
       hold(cy, black_bag),
-      lose(ann, bags.Bag { ..red_bag, flight: flight("LH40") }),
+      lose(ann, Bag { ..red_bag, flight: flight("LH40") }),
     )
     bo.send(withdrawing(hold(bo, red_bag), red_bag))
     tab.reload()

@@ -5,6 +5,8 @@ import ./state { State }
 
 fn is_by_staff(tx: Tx) -> Bool { tx.role >= Role.staff.rank() }
 
+// ## People
+
 pub fn own_name(before: State, after: State, tx: Tx) -> Bool {
   is_by_staff(tx) or after.names.all_changes(before.names, (id, _, _) => id == tx.user_id)
 }
@@ -15,6 +17,8 @@ pub fn own_contact(before: State, after: State, tx: Tx) -> Bool {
     (id, _, contact) => id == tx.user_id and contact?.owner == id,
   )
 }
+
+// ## Reports
 
 // A report is never removed, and never changes hands or sides.
 pub fn own_report(before: State, after: State, tx: Tx) -> Bool {
@@ -42,9 +46,20 @@ pub fn own_correction(before: State, after: State, tx: Tx) -> Bool {
   })
 }
 
+pub fn agent_closes(before: State, after: State, tx: Tx) -> Bool {
+  is_by_staff(tx)
+    or after.reports.all_new_values(
+      before.reports,
+      report => report.ending?.outcome,
+      outcome => outcome != :closed,
+    )
+}
+
 pub fn ending_is_final(before: State, after: State, _tx: Tx) -> Bool {
   after.reports.all_old_rows(before.reports, report => report.ending is none)
 }
+
+// ## Introductions
 
 pub fn agent_approves(before: State, after: State, tx: Tx) -> Bool {
   after.introductions.all_changes(before.introductions, (held_id, _, new_introduction) => {
@@ -68,6 +83,12 @@ pub fn introduced_bag_is_fixed(before: State, after: State, _tx: Tx) -> Bool {
   })
 }
 
+pub fn introduced_report_stays(before: State, after: State, _tx: Tx) -> Bool {
+  after.reports.all_changes(before.reports, (id, _, new_report) => {
+    new_report?.ending?.outcome is not some(:withdrawn | :closed) or after.partner_of(id) is none
+  })
+}
+
 pub fn owner_confirms(before: State, after: State, tx: Tx) -> Bool {
   after.reports.all_changes(before.reports, (id, _, new_report) => {
     report = new_report else return true
@@ -76,6 +97,8 @@ pub fn owner_confirms(before: State, after: State, tx: Tx) -> Bool {
     before.partner_of(id) is not none and before.reports.get(lost_id)?.traveler_id == tx.user_id
   })
 }
+
+// ## Ruling out
 
 pub fn who_rules_out(before: State, after: State, tx: Tx) -> Bool {
   after.ruled_out.all_changes(before.ruled_out, (ids, _, new_ruling) => {
@@ -100,20 +123,7 @@ pub fn who_calls_off(before: State, after: State, _tx: Tx) -> Bool {
   })
 }
 
-pub fn agent_closes(before: State, after: State, tx: Tx) -> Bool {
-  is_by_staff(tx)
-    or after.reports.all_new_values(
-      before.reports,
-      report => report.ending?.outcome,
-      outcome => outcome != :closed,
-    )
-}
-
-pub fn introduced_report_stays(before: State, after: State, _tx: Tx) -> Bool {
-  after.reports.all_changes(before.reports, (id, _, new_report) => {
-    new_report?.ending?.outcome is not some(:withdrawn | :closed) or after.partner_of(id) is none
-  })
-}
+// ## Invariants
 
 pub fn match_agrees(before: State, after: State) -> Bool {
   after.introductions.all_changes(before.introductions, (held_id, _, new_introduction) => {

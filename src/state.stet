@@ -1,5 +1,8 @@
 // What the server saves. Rows are held in memory, and each change is synced to a log on disk before
-// the reply is sent. rules.stet spells out the rules that are listed here.
+// the reply is sent. rows.stet has their types, and rules.stet spells out the rules that are listed
+// here.
+part rows
+
 import time
 import server/members
 import server/private_rows { Private }
@@ -9,91 +12,6 @@ import ../share/bags { Bag, Side }
 import ../share/phones
 import ./roles { Role }
 import ./rules
-
-// A form shows the message that follows each `where`.
-pub type UserName = Text
-  where not it.is_blank() and it.char_count() <= 100, "Enter a name of up to 100 characters."
-
-// One part of a holder's detail, or of a claimant's description.
-pub type EntryText = Text
-  where not it.is_blank() and it.char_count() <= 500,
-    "Describe the outside of the bag, in up to 500 characters."
-
-pub type Phone = Text
-  where phones.is_blank_or_phone(it), "Enter a phone number, such as +44 20 7946 0123."
-
-pub type Whereabouts = Text where it.char_count() <= 200, "Keep this to 200 characters."
-
-pub data Contact { email: Text, phone: Phone, whereabouts: Whereabouts }
-
-pub type Outcome = returned | withdrawn | closed
-pub data Ending { outcome: Outcome, at: Moment }
-
-// A report is *under way* until it has an ending.
-pub data Report {
-  traveler_id: Text,
-  side: Side,
-  bag: Bag,
-  filed_at: Moment,
-  is_asked_for_more: Bool = false,
-  ending: Ending? = none,
-}
-
-pub data ReportIndexes {
-  traveler: store.Index<Text>,
-  trip: store.Index<(Text, time.Date)>,  // by traveler, and the day that they landed
-
-  held_on: store.Index<time.Date>,  // the held bags, by the day that they landed
-  returned: store.Index<Moment>,    // the lost bags that are back
-
-  // These have only the reports that are under way.
-  under_way: store.Index<Moment>,
-  look: store.Index<LookKey>,
-}
-
-pub ReportIndexes is store.Indexes<Text, Report> {
-  fn add_keys(edit self, _id: Text, report: Report) {
-    @traveler.add(report.traveler_id)
-    @trip.add((report.traveler_id, report.bag.landed))
-    if report.side is :held { @held_on.add(report.bag.landed) }
-    if report.ending is some(ending) {
-      if ending.outcome is :returned and report.side is :lost { @returned.add(ending.at) }
-      return
-    }
-
-    @under_way.add(report.filed_at)
-    @look.add(look_key(report.bag))
-  }
-}
-
-pub type LookKey = (Text, time.Date, Text, Text)
-
-pub fn look_key(bag: Bag) -> LookKey {
-  (bag.flight.code, bag.landed, bag.color.name, bag.size.name)
-}
-
-// An agent's approval of the traveler who filed `lost_id` as a held bag's owner.
-pub data Introduction { lost_id: Text, agent_id: Text, at: Moment }
-
-pub data IntroductionIndexes { lost: store.Index<Text> }
-
-pub IntroductionIndexes is store.Indexes<Text, Introduction> {
-  fn add_keys(edit self, _held_id: Text, introduction: Introduction) {
-    @lost.add(introduction.lost_id)
-  }
-}
-
-// A finding that a held bag isn't a claimant's. It's made by an agent, or by that claimant.
-pub data Ruling { by_id: Text, at: Moment }
-
-pub data RulingIndexes { report: store.Index<Text> }
-
-pub RulingIndexes is store.Indexes<(Text, Text), Ruling> {
-  fn add_keys(edit self, ids: (Text, Text), _ruling: Ruling) {
-    @report.add(ids.0)
-    @report.add(ids.1)
-  }
-}
 
 pub type State {
   pub names: store.Table<Text, UserName> = store.Table(),  // by user id
@@ -154,6 +72,15 @@ pub fn State.call_off(edit self, held_id: Str, lost_id: Str, ruling: Ruling) {
 
 // Whether someone has ever reported a bag that landed on this day.
 pub fn State.has_stake(self, user_id: Str, day: time.Date) -> Bool {
+  // The rules and the code both call this, so only this claim would notice a mistake in it.
+  claim every id: Text {
+    if @reports.row(id) is some(report)
+        and report.traveler_id == user_id
+        and report.bag.landed == day {
+      result
+    }
+  }
+
   @reports.count_by(it => it.trip, (user_id, day)) > 0
 }
 
@@ -165,7 +92,7 @@ pub const store_options: saved_state.Options = saved_state.Options {
     token_transport: :cookie,
     names: :confirmed_emails,
     // So that an admin who leaves can be removed by another. Any admin can then demote or disable
-    // the rest, so say that in your README.
+    // the rest.
     top_role: Role.admin.rank(),
   },
 }
@@ -181,10 +108,18 @@ pub State is saved_state.Stored {
     // A new table won't compile until it's listed here, as a reminder to give it a rule.
     State { names: _, contacts: _, reports: _, entries: _, introductions: _, ruled_out: _ } = after
 
+    // People
     own_name =
       tx.keeps_rule("only staff can set someone else's name", rules.own_name(before, after, tx))
     proved require own_name
 
+    own_contact = tx.keeps_rule(
+      "only a traveler changes how they can be reached",
+      rules.own_contact(before, after, tx),
+    )
+    proved require own_contact
+
+    // Reports
     own_report =
       tx.keeps_rule("a report is in its author's name", rules.own_report(before, after, tx))
     proved require own_report
@@ -201,12 +136,17 @@ pub State is saved_state.Stored {
     )
     proved require own_correction
 
+    agent_closes =
+      tx.keeps_rule("only an agent closes a report", rules.agent_closes(before, after, tx))
+    proved require agent_closes
+
     ending_is_final = tx.keeps_rule(
       "a report that has ended stays as it is",
       rules.ending_is_final(before, after, tx),
     )
     proved require ending_is_final
 
+    // Introductions
     agent_approves = tx.keeps_rule(
       "only an agent with no bag on that day approves an introduction",
       rules.agent_approves(before, after, tx),
@@ -223,11 +163,11 @@ pub State is saved_state.Stored {
     )
     proved require introduced_bag_is_fixed
 
-    own_contact = tx.keeps_rule(
-      "only a traveler changes how they can be reached",
-      rules.own_contact(before, after, tx),
+    introduced_report_stays = tx.keeps_rule(
+      "a report that has an introduction isn't withdrawn or closed",
+      rules.introduced_report_stays(before, after, tx),
     )
-    proved require own_contact
+    proved require introduced_report_stays
 
     owner_confirms = tx.keeps_rule(
       "only its approved owner confirms that a bag is back",
@@ -235,6 +175,7 @@ pub State is saved_state.Stored {
     )
     proved require owner_confirms
 
+    // Ruling out
     who_rules_out = tx.keeps_rule(
       "only an agent or the claimant rules out a match, and only an agent undoes that",
       rules.who_rules_out(before, after, tx),
@@ -252,16 +193,6 @@ pub State is saved_state.Stored {
       rules.who_calls_off(before, after, tx),
     )
     proved require who_calls_off
-
-    agent_closes =
-      tx.keeps_rule("only an agent closes a report", rules.agent_closes(before, after, tx))
-    proved require agent_closes
-
-    introduced_report_stays = tx.keeps_rule(
-      "a report that has an introduction isn't withdrawn or closed",
-      rules.introduced_report_stays(before, after, tx),
-    )
-    proved require introduced_report_stays
   }
 
   // These run after every change too, and a new release tests them on all the rows that it finds.

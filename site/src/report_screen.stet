@@ -15,13 +15,13 @@ view ReportScreen() at "/report" in Shell {
     if @today is some(day) { filing.landed.set(day) }
 
     // A second report is usually the other half of the first, and has to be for the same day.
-    latest = @mine.last_where(report => not report.stage.is_ended)
-    if latest is some(report) {
-      filing.flight.set(report.bag.flight)
-      filing.landed.set(report.bag.landed)
+    if @mine.last_where(report => not report.stage.is_ended) is some(latest) {
+      filing.flight.set(latest.bag.flight)
+      filing.landed.set(latest.bag.landed)
+      if latest.side is :lost { return filing.held.switch(true) }
     }
 
-    if latest?.side == :lost { filing.held.switch(true) } else { filing.lost.switch(true) }
+    filing.lost.switch(true)
   })
 
   <title>"Report a bag"</title>

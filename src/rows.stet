@@ -1,0 +1,87 @@
+// The rows that the server saves, and the keys that each is found by.
+part of state
+
+// A form shows the message that follows each `where`.
+pub type UserName = Text
+  where not it.is_blank() and it.char_count() <= 100, "Enter a name of up to 100 characters."
+
+// One part of a holder's detail, or of a claimant's description.
+pub type EntryText = Text
+  where not it.is_blank() and it.char_count() <= 500,
+    "Describe the outside of the bag, in up to 500 characters."
+
+pub type Phone = Text
+  where phones.is_blank_or_phone(it), "Enter a phone number, such as +44 20 7946 0123."
+
+pub type Whereabouts = Text where it.char_count() <= 200, "Keep this to 200 characters."
+
+pub data Contact { email: Text, phone: Phone, whereabouts: Whereabouts }
+
+pub type Outcome = returned | withdrawn | closed
+pub data Ending { outcome: Outcome, at: Moment }
+
+// A report is *under way* until it has an ending.
+pub data Report {
+  traveler_id: Text,
+  side: Side,
+  bag: Bag,
+  filed_at: Moment,
+  is_asked_for_more: Bool = false,
+  ending: Ending? = none,
+}
+
+pub data ReportIndexes {
+  traveler: store.Index<Text>,
+  trip: store.Index<(Text, time.Date)>,  // by traveler, and the day that they landed
+
+  held_on: store.Index<time.Date>,  // the held bags, by the day that they landed
+  returned: store.Index<Moment>,    // the lost bags that are back
+
+  // These have only the reports that are under way.
+  under_way: store.Index<Moment>,
+  look: store.Index<LookKey>,
+}
+
+pub ReportIndexes is store.Indexes<Text, Report> {
+  fn add_keys(edit self, _id: Text, report: Report) {
+    @traveler.add(report.traveler_id)
+    @trip.add((report.traveler_id, report.bag.landed))
+    if report.side is :held { @held_on.add(report.bag.landed) }
+    if report.ending is some(ending) {
+      if ending.outcome is :returned and report.side is :lost { @returned.add(ending.at) }
+      return
+    }
+
+    @under_way.add(report.filed_at)
+    @look.add(look_key(report.bag))
+  }
+}
+
+pub type LookKey = (Text, time.Date, Text, Text)
+
+pub fn look_key(bag: Bag) -> LookKey {
+  (bag.flight.code, bag.landed, bag.color.name, bag.size.name)
+}
+
+// An agent's approval of the traveler who filed `lost_id` as a held bag's owner.
+pub data Introduction { lost_id: Text, agent_id: Text, at: Moment }
+
+pub data IntroductionIndexes { lost: store.Index<Text> }
+
+pub IntroductionIndexes is store.Indexes<Text, Introduction> {
+  fn add_keys(edit self, _held_id: Text, introduction: Introduction) {
+    @lost.add(introduction.lost_id)
+  }
+}
+
+// A finding that a held bag isn't a claimant's. It's made by an agent, or by that claimant.
+pub data Ruling { by_id: Text, at: Moment }
+
+pub data RulingIndexes { report: store.Index<Text> }
+
+pub RulingIndexes is store.Indexes<(Text, Text), Ruling> {
+  fn add_keys(edit self, ids: (Text, Text), _ruling: Ruling) {
+    @report.add(ids.0)
+    @report.add(ids.1)
+  }
+}
