@@ -1,6 +1,9 @@
 // Scenes run the real main on a simulated network, disk and clock.
-import server/scenarios
-import ./account { joined }  // so that stet eval has it
+import test_tabs { css }
+import server/scenarios { TestClient, becomes_true }
+import ./account { joined, signed_in }
+import ./helpers { approving, black_bag, hold, lose, red_bag, stages }
+import ./descriptions
 
 // Starts the server and runs a scene. Put any settings that the server needs here, as in "LIMIT=5".
 pub fn play(scene: fn()) {
@@ -13,4 +16,98 @@ pub fn play(scene: fn()) {
   ]
 
   scenarios.run(main, settings: settings, scene)
+}
+
+// Ann has Bo's bag and has been introduced to him. He may have hers. Returns the id of Bo's report
+// of that bag.
+fn half_settled_swap(ann: TestClient, bo: TestClient) -> Text {
+  long_word = "Donaudampfschifffahrt".repeat(8)
+  signed_in("admin").send(approving(hold(ann, black_bag), lose(bo, black_bag)))
+  _ = lose(ann, red_bag, "{long_word}")
+  hold(bo, red_bag, "{long_word}")
+}
+
+test "three travelers sort out a three-way mix-up, from first report to last bag"
+    with scenarios, test_tabs {
+  play(() => {
+    (names, colors) = (["ann", "bo", "cy"], ["Red", "Blue", "Green"])
+    tabs = names.map(name => joined(name).open_tab("/report"))
+    for i, tab in tabs {
+      tab.type("Flight number", "BA117")
+      tab.click("I took a bag that isn't mine")
+      for (side, color) in [("lost", colors[i]), ("held", colors[(i + 1) % 3])] {
+        tab.click(css(".{side} label", text: color))
+        tab.click(css(".{side} input[value=medium]"))
+        tab.type(css(".{side} textarea"), "A ribbon")
+      }
+
+      tab.click("Send report")
+    }
+
+    desk = signed_in("admin").open_tab("/desk")
+    for i, holder in names {
+      owner = names[(i + 1) % 3]
+      desk.click("{holder} may have {owner}'s bag")
+      desk.click("Introduce {holder} and {owner}")
+      desk.click("Yes, introduce them")
+    }
+
+    for i, tab in tabs {
+      expect becomes_true(10s, () => tab.texts(css(".tally")) == ["{i} of 3 bags back home"])
+      holder = names[(i + 2) % 3]
+      expect becomes_true(10s, () => tab.texts(css(".lost .partner a")) == ["{holder}@example.com"])
+      tab.click("I have my bag back")
+      tab.click("Yes, it's back")
+    }
+
+    desk.click("Desk")
+    expect desk.texts(css(".stats dd")) == ["0", "0", "0", "3"]
+  })
+}
+
+test "an agent whose screen changed under them is stopped once" with scenarios, test_tabs {
+  play(() => {
+    bo = joined("bo")
+    (held, lost) = (hold(joined("ann"), black_bag), lose(bo, black_bag))
+    tab = signed_in("admin").open_tab("/desk/{held}")
+    tab.click("Introduce ann and bo")
+    bo.send(Server.descriptions.add(lost, "On second thought, no ribbon"))
+    tab.click("Yes, introduce them")
+    expect tab.has_text(css("body"), "has changed since") and stages(bo) == [:suggested]
+    tab.click("Introduce ann and bo")
+    tab.click("Yes, introduce them")
+    expect stages(bo) == [:introduced]
+  })
+}
+
+test "each screen fits a phone, even with long names and words" with scenarios, test_tabs {
+  set_time_limit(2m)
+  play(() => {
+    ann = joined("Annabella-Featherstonehaugh-Cholmondeley")
+    held = half_settled_swap(ann, joined("bo"))
+    (traveler, agent) = (ann.open_tab("/"), signed_in("admin").open_tab("/desk"))
+    screens = [
+      (copy traveler, "/"),
+      (traveler, "/report"),
+      (copy agent, "/desk"),
+      (copy agent, "/reports"),
+      (copy agent, "/people"),
+      (agent, "/desk/{held}"),
+    ]
+    for (tab, address) in screens {
+      tab.resize(360, 740)
+      tab.visit(address)
+      expect not tab.overflows_horizontally(css("html"))
+    }
+  })
+}
+
+test "no random clicking breaks a page" with scenarios, test_tabs {
+  set_time_limit(2m)
+  play(() => {
+    ann = joined("ann")
+    _ = half_settled_swap(ann, joined("bo"))
+    person = if each(true, false) { ann } else { signed_in("admin") }
+    person.open_tab("/").run_random_steps(40)
+  })
 }
