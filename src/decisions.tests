@@ -5,13 +5,15 @@ import server/scenarios { becomes_true }
 import ./account { joined, signed_in }
 import ./descriptions
 import ./helpers {
-  approving, black_bag, calling_off, confirming, hold, lose, red_bag, stages, withdrawing,
+  approving, black_bag, calling_off, confirming, hold, lose, red_bag, seen_pair, stages,
+  withdrawing,
 }
 import ./main { play }
 import ./people { invited }
 import ./reports
 import ./review
 import ./my_bags
+import ./desk
 
 with scenarios
 
@@ -171,5 +173,29 @@ test "an approval is saved once, even if the server crashes or its disk fails" {
     _ = simulate(() => same_call.post_call(approval))
     same_call.send(approval)
     expect stages(bo) == [:introduced]
+  })
+}
+
+test "the desk lists first the handover that has waited longest" {
+  play(() => {
+    (agent, ann, bo) = (signed_in("admin"), joined("ann"), joined("bo"))
+    (first, second) = (hold(ann, black_bag), hold(ann, red_bag))
+    agent.send(approving(second, lose(bo, red_bag), red_bag))
+    agent.send(approving(first, lose(bo, black_bag)))
+    expect agent.send(Server.desk.overview()).handovers.map(it => it.id) == [second, first]
+  })
+}
+
+test "a late Reconsider doesn't undo a newer ruling" {
+  play(() => {
+    (agent, held, lost) =
+      (signed_in("admin"), hold(joined("ann"), black_bag), lose(joined("bo"), black_bag))
+    agent.send(Server.decisions.rule_out(seen_pair(held, lost)))
+    at = agent.send(Server.review.report(held)).ruled_out[0].at
+    reconsidering =
+      Server.decisions.reconsider(Seen.of(Verdict { held_id: held, lost_id: lost, at }))
+    agent.send(reconsidering)
+    agent.send(Server.decisions.rule_out(seen_pair(held, lost)))
+    expect agent.send(reconsidering) fails e and e.code == "changed_elsewhere"
   })
 }

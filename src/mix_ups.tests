@@ -1,8 +1,10 @@
-import test_tabs { css }
+import test_tabs { BrowserTab, css }
 import server/scenarios { becomes_true }
+import ../share/bags { Color }
 import ./account { joined, signed_in }
 import ./helpers { approving, black_bag, confirming, flight, hold, lose, red_bag, today }
 import ./main { play }
+import ./desk
 
 with scenarios
 
@@ -85,5 +87,47 @@ test "a traveler sees their three-way mix-up, but only the names of those they'v
     signed_in("admin").send(approving(ann_held, bo_lost))
     expect becomes_true(10s, () => tab.texts(css(".mix-up svg text")) == ["You", "bo", "3"])
     expect joined("di").send(Server.mix_ups.mine()).is_empty()
+  })
+}
+
+test "of two ways to read a day, the desk is shown the one with what it has approved" {
+  play(() => {
+    (agent, ann, bo, cy) = (signed_in("admin"), joined("ann"), joined("bo"), joined("cy"))
+    blue_bag = Bag { ..black_bag, color: :blue }
+
+    // Ann's bag may be with Bo. So may Cy's, and Cy is known to have Bo's.
+    _ = (
+      hold(ann, red_bag),
+      lose(bo, red_bag),
+      lose(ann, black_bag),
+      hold(bo, black_bag),
+      lose(cy, black_bag),
+    )
+    agent.send(approving(hold(cy, blue_bag), lose(bo, blue_bag), blue_bag))
+    found = agent.send(Server.desk.overview()).mix_ups
+    expect found.size == 1 and found[0].legs.map(leg => leg.holder) == [:named("cy"), :named("bo")]
+  })
+}
+
+// The numbers in an attribute of the drawing, to the nearest whole one.
+fn numbers_in(tab: BrowserTab, selector: Str, attribute: Str) -> List<Int> {
+  text = tab.attribute(css(selector), attribute) else ""
+  parts = text.replace("(", " ").replace(")", " ").words().list()
+  parts.filter_map(part => part.to_float()).filter_map(number => number.round().to_int())
+}
+
+test "each arrow runs from a bag's holder to its owner, with that bag on it" with test_tabs {
+  play(() => {
+    (ann, bo) = (joined("ann"), joined("bo"))
+    signed_in("admin").send(approving(hold(ann, red_bag), lose(bo, red_bag), red_bag))
+    _ = (hold(bo, black_bag), lose(ann, black_bag))
+    tab = ann.open_tab("/")
+
+    // Ann is on the left of a ring whose radius is 72. The bag that she took goes over the top.
+    expect numbers_in(tab, ".you circle", "cx") == [-72]
+    expect numbers_in(tab, ".arrow.introduced path", "d") == [-65, -30, 72, 72, 0, 0, 1, 62, -36]
+    expect numbers_in(tab, ".arrow.introduced .bag", "transform") == [0, -72]
+    expect numbers_in(tab, ".arrow.suggested .bag", "transform") == [0, 72]
+    expect tab.attribute(css(".arrow.introduced .bag rect[fill]"), "fill") == Color.red.paint
   })
 }

@@ -1,12 +1,14 @@
+import calls { Edit }
 import test_tabs { css }
 import extra/data_table { Query }
 import server/scenarios
 import ./account { joined, signed_in }
 import ./desk
-import ./helpers { black_bag, hold, lose, red_bag, today, withdrawing }
+import ./helpers { black_bag, hold, lose, red_bag, seen_pair, today, withdrawing }
 import ./main { play }
 import ./people { invited }
 import ./ledger
+import ./reports
 
 with scenarios
 
@@ -41,13 +43,28 @@ test "a claimant can't open the comparison, even after they're made an agent" {
   play(() => {
     (ann, (bo, bo_id)) = (joined("ann"), invited("bo"))
     yesterdays_bag = Bag { ..black_bag, landed: today.plus_days(-1) else never }
-    (held, unrelated, _) = (hold(ann, black_bag), hold(ann, yesterdays_bag), lose(bo, black_bag))
+    (held, unrelated, lost) = (hold(ann, black_bag), hold(ann, yesterdays_bag), lose(bo, black_bag))
     expect bo.send(Server.review.report(held)) fails e and e.kind is :forbidden
 
     signed_in("admin").send(Server.people.set_role(bo_id, :staff))
     expect bo.send(Server.review.report(held)) fails e and e.message.contains("another agent")
     expect bo.send(Server.desk.overview()).to_compare.is_empty()
     expect bo.send(Server.ledger.page(Query {})).rows.map(line => line.id) == [copy unrelated]
+
+    // Nor can he move his claim to a day whose details he can now read.
+    moving = Server.reports.correct(lost, Edit.of(black_bag, yesterdays_bag))
+    expect bo.send(moving) fails e and e.kind is :forbidden
     expect bo.send(Server.review.report(unrelated)).subject.entries.size == 1
+  })
+}
+
+test "a ruled-out report that has been corrected isn't shown beside a bag that it no longer fits" {
+  play(() => {
+    (agent, bo) = (signed_in("admin"), joined("bo"))
+    (held, lost) = (hold(joined("ann"), black_bag), lose(bo, black_bag))
+    agent.send(Server.decisions.rule_out(seen_pair(held, lost)))
+    expect agent.send(Server.review.report(held)).ruled_out.size == 1
+    _ = bo.send(Server.reports.correct(lost, Edit.of(black_bag, red_bag)))
+    expect agent.send(Server.review.report(held)).ruled_out.is_empty()
   })
 }
