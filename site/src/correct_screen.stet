@@ -6,14 +6,14 @@ import ../../src/reports
 import ./bag_fields { ColorPicker, SizePicker }
 import ./layout { Field, Shell }
 
-view CorrectScreen(id: Text) at "/report/{id}" in Shell {
+view CorrectScreen(id: Text) at "/correct/{id}" in Shell {
   live report = await Server.my_bags.one(id)
   var draft = Draft.of(@report.bag)
 
   <title>"Correct a report"</title>
   <main class="flow narrow">
     <h1>
-      if @report.side is :lost { "The bag that you lost" } else { "The bag that you took" }
+      if @report.side is :lost { "Correct the bag that you lost" } else { "Correct the bag that you took" }
     </h1>
     <form
       class="card"

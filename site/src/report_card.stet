@@ -72,7 +72,7 @@ view ReportButtons(report: MyReport) {
   }
 
   <footer class="row">
-    <a class="button ghost small" href="/report/{report.id}">
+    <a class="button ghost small" href="/correct/{report.id}">
       <Icon name={icons.pencil}/>"Correct"
     </a>
     <button class="ghost small" on.click={withdraw()}><Icon name={icons.x}/>"Withdraw"</button>
