@@ -3,6 +3,7 @@
 ## Open questions
 - **Is a flight its number alone?** We take it to be the number and the day that it landed, since the same number flies every day. Two travelers who give different days, or different numbers for one codeshare flight, aren't matched until one of them corrects their report.
 - **May a desk agent report a bag of their own?** Not from a desk account, since it can read the holders' details. Nothing can stop an agent from opening a second account, so agents have to be people whom the desk trusts.
+- **What is one bag?** We take it to be one report. A holder could report the same suitcase twice, but a family can also have two that match, so that is allowed. The agent is shown the holder's other reports, and can close a duplicate.
 - **What if an owner never confirms?** Only they can, so the introduction stays open until they do, or until an agent calls it off.
 - **How long should records be kept?** Nothing is deleted yet.
 
@@ -11,7 +12,7 @@
 1. A suggested or approved match agrees on flight, color and size, and is between two different travelers.
 2. A bag has at most one approved owner, and an owner is given at most one bag for each that they lost.
 3. Only a desk agent approves an introduction, and never for a day on which they reported a bag themselves.
-4. A pair that has been ruled out isn't suggested or approved, unless an agent reconsiders it.
+4. A pair of reports that has been ruled out isn't suggested or approved, unless an agent reconsiders it.
 5. Only its approved owner confirms that a bag is back.
 
 **Secrets**
@@ -22,8 +23,8 @@
 **Reports**
 
 8. Nobody files a report in someone else's name, or changes what someone else has said.
-9. A description can be added to, but never rewritten, so the agent sees every guess.
-10. A bag's flight, color and size don't change once it has an introduction.
+9. A description can be added to, but never rewritten, so every guess stays on record.
+10. While a report has an introduction, it isn't corrected, withdrawn or closed.
 11. A report that has ended stays as it is.
 
 **Who may do what**
@@ -39,3 +40,11 @@
 - A flight number is read without regard to case, spaces, hyphens or leading zeros, so "ba0117" is BA 117.
 - A flight can't have landed in the future, or more than 90 days ago.
 - A traveler can have 10 reports under way at once, and can file 20 in 24 hours. A description can have 10 entries, of 500 characters each.
+- A description is required for each bag. When an agent asks for more, they can't word the question, since it could give the detail away.
+- A claimant who is ruled out can file a new report. The agent is then shown links to their other ones.
+- The other traveler's contact information shows until the bag is back, or the introduction is called off. The desk never sees a phone number or a meeting place.
+- An owner's "It isn't my bag" and an agent's "Call it off" both rule out that pair, and reopen both reports.
+- The bags in a swap or a chain all landed on the same day, though their flights may differ.
+- If bags look alike, only one way of fitting them together is drawn, and it says so. The desk's goes by the words that the descriptions share. A traveler's can't, so the two may differ until the agent has decided.
+- Travelers are mailed when they're introduced, when that's called off, when the desk asks for more or closes their report, and when a bag that they held is back. A suggestion alone sends no mail.
+- Disabling a traveler leaves their reports as they are, for an agent to close.
