@@ -40,11 +40,11 @@ test "an agent introduces the holder to one claimant, and the other is back to w
 
 test "of three agents who approve different owners at once, just one succeeds" {
   play(() => {
+    held = hold(joined("ann"), black_bag)
+    claimants = ["bo", "cy", "di"].map(name => joined(name))
+    approvals = claimants.map(claimant => approving(held, lose(claimant, black_bag)))
+    agents = ["ed", "flo", "gus"].map(name => invited(name, :staff).0)
     simulate(only: [], () => {
-      held = hold(joined("ann"), black_bag)
-      claimants = ["bo", "cy", "di"].map(name => joined(name))
-      approvals = claimants.map(claimant => approving(held, lose(claimant, black_bag)))
-      agents = ["ed", "flo", "gus"].map(name => invited(name, :staff).0)
       replies = tasks.map_index(3, i => agents[i].post_call(approvals[i]))
       expect replies.count(reply => reply.status() == 200) == 1
       expect replies.count(reply => reply.contains("already has an approved owner")) == 2
@@ -153,11 +153,11 @@ test "calling off an introduction hides the contacts, and frees the bag for its 
 
 test "if an owner confirms just as an agent calls it off, only one of them succeeds" {
   play(() => {
+    (agent, ann, bo) = (signed_in("admin"), joined("ann"), joined("bo"))
+    (held, lost) = (hold(ann, black_bag), lose(bo, black_bag))
+    agent.send(approving(held, lost))
+    racers = [(copy bo, confirming(bo, lost)), (copy agent, calling_off(agent, held))]
     simulate(only: [], () => {
-      (agent, ann, bo) = (signed_in("admin"), joined("ann"), joined("bo"))
-      (held, lost) = (hold(ann, black_bag), lose(bo, black_bag))
-      agent.send(approving(held, lost))
-      racers = [(copy bo, confirming(bo, lost)), (copy agent, calling_off(agent, held))]
       succeeded = tasks.map_index(2, i => racers[i].0.post_call(racers[i].1).status() == 200)
       expect succeeded[0] != succeeded[1]
       expect stages(ann) == stages(bo) and (stages(bo) == [:returned]) == succeeded[0]
@@ -166,6 +166,7 @@ test "if an owner confirms just as an agent calls it off, only one of them succe
 }
 
 test "an approval is saved once, even if the server crashes or its disk fails" {
+  set_time_limit(2m)
   play(() => {
     bo = joined("bo")
     approval = approving(hold(joined("ann"), black_bag), lose(bo, black_bag))

@@ -13,7 +13,11 @@ view CorrectScreen(id: Text) at "/correct/{id}" in Shell {
   <title>"Correct a report"</title>
   <main class="flow narrow">
     <h1>
-      if @report.side is :lost { "Correct the bag that you lost" } else { "Correct the bag that you took" }
+      if @report.side is :lost {
+        "Correct the bag that you lost"
+      } else {
+        "Correct the bag that you took"
+      }
     </h1>
     <form
       class="card"
