@@ -46,5 +46,6 @@
 - An owner's "It isn't my bag" and an agent's "Call it off" both rule out that pair, and reopen both reports.
 - The bags in a swap or a chain all landed on the same day, though their flights may differ.
 - If bags look alike, only one way of fitting them together is drawn, and it says so. The desk's goes by the words that the descriptions share. A traveler's can't, so the two may differ until the agent has decided.
+- A better match only hides a swap or a chain if it's drawn itself. So when the best matches lead nowhere, the desk draws what the weaker ones make.
 - Travelers are mailed when they're introduced, when that's called off, when the desk asks for more or closes their report, and when a bag that they held is back. A suggestion alone sends no mail.
 - Disabling a traveler leaves their reports as they are, for an agent to close.

@@ -14,40 +14,88 @@ pub type Chain = List<Link>
 pub fn is_loop(chain: [Link]) -> Bool { chain.first()?.holder == chain.last()?.owner }
 
 // Bags that look alike can be linked in many ways, and this picks one: no report is in two of the
-// chains. A loop explains more than an open chain, and a swap is likelier than a longer loop, so
-// those are preferred. After that, earlier links are.
+// chains. The likeliest links come first. Among those, a loop explains more than an open chain, and
+// a swap is likelier than a longer loop, so those are preferred. After that, earlier links are.
 pub fn find_all(links: [Link]) -> List<Chain> {
-  candidates = best_scoring(links)
-  var graph = Graph(candidates), chains = List<Chain>()
-  for link in candidates {
-    if graph.is_free(link) and graph.shortest_loop(link) is some(chain) {
-      graph.use_up(chain)
-      chains.push(chain)
+  (likely, unlikely) = split_by_score(links)
+  var loops = loops_among(likely, likely)
+  loop {
+    free = untouched(likely, loops)
+    open = open_chains_among(free, free)
+
+    // An unlikely link can still close a loop, unless the better match that beat it is drawn.
+    drawn_scores = Scores(open.flat_map(chain => chain))
+    closers = untouched(unlikely, loops).filter(link => not drawn_scores.beat(link))
+    more_loops = loops_among(free + closers, closers)
+    if more_loops.is_empty() {
+      found = loops + open
+      left = untouched(unlikely, found)
+      return found + open_chains_among(untouched(likely, found) + left, left)
     }
+
+    // These may have taken links from the open chains, so those are found afresh.
+    loops.extend(more_loops)
+  }
+}
+
+// A link is unlikely if either of its reports has a better one that's likely. The likely links stay
+// in their order, and the unlikely ones go from the best to the worst.
+fn split_by_score(links: [Link]) -> (List<Link>, List<Link>) {
+  var scores = Scores {}, unlikely = List<Link>()
+  for link in links.sorted_by(it => -it.score) {
+    if scores.beat(link) { unlikely.push(link) } else { scores.add(link) }
   }
 
-  for link in candidates {
-    if graph.is_free(link) and graph.open_chain(link) is some(chain) {
+  (links.filter(link => not scores.beat(link)), unlikely)
+}
+
+// The best score that each report has in some links.
+type Scores { by_report: Map<Text, Int> = Map() }
+
+fn Scores.new(links: [Link]) -> Scores {
+  var scores = Scores {}
+  for link in links { scores.add(link) }
+  scores
+}
+
+fn Scores.add(edit self, link: Link) {
+  for id in [link.held_id[..], link.lost_id[..]] {
+    @by_report[id] = max(link.score, @by_report.get(id) else link.score)
+  }
+}
+
+fn Scores.beat(self, link: Link) -> Bool {
+  [link.held_id[..], link.lost_id[..]].any(
+    id => @by_report.get(id) is some(best) and best > link.score
+  )
+}
+
+// The links that share no report with these chains.
+fn untouched(links: [Link], chains: [Chain]) -> List<Link> {
+  var graph = Graph {}
+  for chain in chains { graph.use_up(chain) }
+  links.filter(link => graph.is_free(link))
+}
+
+// Looks for a loop through each of `starts` in turn.
+fn loops_among(links: [Link], starts: [Link]) -> List<Chain> {
+  chains_from(links, starts, (graph, link) => graph.shortest_loop(link))
+}
+
+fn open_chains_among(links: [Link], starts: [Link]) -> List<Chain> {
+  chains_from(links, starts, (graph, link) => graph.open_chain(link))
+}
+
+fn chains_from(links: [Link], starts: [Link], find: fn(Graph, Link) -> Chain?) -> List<Chain> {
+  var graph = Graph(links), chains = List<Chain>()
+  for link in starts {
+    if graph.is_free(link) and find(graph, link) is some(chain) {
       graph.use_up(chain)
       chains.push(chain)
     }
   }
 
   chains
-}
-
-// Leaves out a link if either of its reports has a better one.
-fn best_scoring(links: [Link]) -> List<Link> {
-  var best = Map<Text, Int>()
-  for link in links {
-    for id in [link.held_id[..], link.lost_id[..]] {
-      best[id] = max(link.score, best.get(id) else link.score)
-    }
-  }
-
-  links.filter(
-    link => best.get(link.held_id) == link.score and best.get(link.lost_id) == link.score
-  )
 }
 
 type Graph {

@@ -32,6 +32,29 @@ test "among three bags that look alike, the descriptions tell a three-way loop f
   ]) == ["abca"]
 }
 
+test "a match that is itself beaten doesn't stand in another's way" {
+  // C's bag is more like D's than B's, which leaves B's for A.
+  rivals = [link("cb", 2), link("cd", 4)]
+  expect spelled([link("ab", 1), link("ba", 2)] + rivals) == ["aba"]
+  expect spelled([link("ea", 2), link("ab", 1), link("bf", 2), link("fg", 2)] + rivals) == ["eabfg"]
+}
+
+test "a better match turns a swap into a chain, but only if that match is drawn" {
+  expect spelled([link("ab", 1), link("ba", 2), link("cb", 3)]) == ["cba"]
+
+  // D's bag is as like E's as A's, and is drawn with E's. So A's is left for C.
+  expect spelled([
+    link("fd", 1), link("de", 1), link("da", 1), link("ab", 2), link("bc", 2), link("ca"),
+  ]) == ["cabc", "fde"]
+}
+
+test "weaker matches are drawn if the better ones lead nowhere" {
+  expect spelled([link("ab"), link("ba"), link("ac", 1), link("bd", 1)]) == ["aba"]
+  expect spelled([link("ab", 1), link("bc"), link("dc", 1)]) == ["abc"]
+  expect spelled([link("ab", 1), link("bc"), link("be", 1), link("dc", 2), link("fe", 2)])
+    == ["abe"]
+}
+
 test "a traveler with two bags can be in two swaps" {
   (taken, lost) =
     (Link { ..link("ac"), held_id: "a-held-2" }, Link { ..link("ca"), lost_id: "a-lost-2" })
@@ -39,17 +62,40 @@ test "a traveler with two bags can be in two swaps" {
 }
 
 type Traveler = a | b | c | d | e | f
+type Score = Int where 0 <= it <= 3
 
-fn links_of(pairs: [(Traveler, Traveler)]) -> List<Link> {
-  pairs
-    .filter(((holder, owner)) => holder != owner)
-    .map(((holder, owner)) => link("{holder.name}{owner.name}"))
+// A traveler may hold a second bag, or have lost one.
+data Match {
+  holder: Traveler,
+  owner: Traveler,
+  is_second_held: Bool,
+  is_second_lost: Bool,
+  score: Score,
+}
+
+fn link_of(drawn: Match) -> Link {
+  var made = link("{drawn.holder.name}{drawn.owner.name}", drawn.score)
+  if drawn.is_second_held { made.held_id += "-2" }
+  if drawn.is_second_lost { made.lost_id += "-2" }
+  made
+}
+
+// The links as they're drawn, and again with no scores, as a traveler's are. Each is also tried
+// with one bag for each traveler, which crowds them more.
+fn links_of(matches: [Match]) -> List<Link> {
+  (has_scores, has_second_bags) = (each(true, false), each(true, false))
+  matches.filter(drawn => drawn.holder != drawn.owner).map(drawn => link_of(Match {
+    ..drawn,
+    is_second_held: has_second_bags and drawn.is_second_held,
+    is_second_lost: has_second_bags and drawn.is_second_lost,
+    score: if has_scores { drawn.score } else { 0 },
+  }))
 }
 
 test "a chain is made of matches that join up, and no bag or loss is in two places" (
-  pairs: List<(Traveler, Traveler)>,
+  matches: List<Match>,
 ) {
-  links = links_of(pairs)
+  links = links_of(matches)
   chains = find_all(links)
   for chain in chains {
     expect chain.size >= 2 and chain.all(step => links.has(step))
@@ -66,17 +112,44 @@ fn has_loop(links: [Link]) -> Bool {
   if kept.size == links.size { not links.is_empty() } else { has_loop(kept) }
 }
 
-fn untouched_by(links: [Link], chains: [Chain]) -> List<Link> {
-  used = chains.flat_map(chain => chain)
-  links.filter(step => not used.any(it => it.held_id == step.held_id or it.lost_id == step.lost_id))
+fn share_a_report(first: Link, second: Link) -> Bool {
+  first.held_id == second.held_id or first.lost_id == second.lost_id
 }
 
-test "no loop or chain is missed among the reports that are left" (
-  pairs: List<(Traveler, Traveler)>,
-) {
-  links = links_of(pairs)
+fn untouched_by(links: [Link], chains: [Chain]) -> List<Link> {
+  used = chains.flat_map(chain => chain)
+  links.filter(step => not used.any(it => share_a_report(it, step)))
+}
+
+test "no loop or chain is missed among the reports that are left" (matches: List<Match>) {
+  links = links_of(matches)
   chains = find_all(links)
-  expect not has_loop(untouched_by(links, chains.filter(chain => is_loop(chain))))
+
+  // An open chain only takes a report from a loop by giving it a better match.
+  drawn = chains.flat_map(chain => chain)
+  unbeaten =
+    links.filter(step => not drawn.any(it => share_a_report(it, step) and it.score > step.score))
+  expect not has_loop(untouched_by(unbeaten, chains.filter(chain => is_loop(chain))))
+
   left = untouched_by(links, chains)
   expect not left.any(step => left.any(next => next.holder == step.owner))
+}
+
+test "what the descriptions spell out is drawn, whatever weaker rivals it has" (
+  truth: List<(Traveler, Traveler)>,
+  matches: List<Match>,
+) {
+  var clear = List<Link>()
+  for (holder, owner) in truth {
+    step = link("{holder.name}{owner.name}", 4)
+    if holder != owner and not clear.any(it => share_a_report(it, step)) { clear.push(step) }
+  }
+
+  rivals = links_of(matches).filter(rival => clear.any(it => share_a_report(it, rival)))
+  chains = find_all(rivals + clear)
+  for step in clear {
+    if clear.any(it => it.holder == step.owner or it.owner == step.holder) {
+      expect chains.any(chain => chain.has(step))
+    }
+  }
 }

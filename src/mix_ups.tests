@@ -51,6 +51,23 @@ test "three bags that look alike are read as a three-way mix-up, by their detail
   })
 }
 
+test "a swap is still drawn when a stranger's bag shares some words with one of its bags"
+    with test_tabs {
+  play(() => {
+    (ann, bo) = (joined("ann"), joined("bo"))
+    _ = (lose(ann, black_bag, "Name tag"), hold(ann, black_bag, "A panda"))
+    _ = (lose(bo, black_bag, "Panda sticker, scuffed top handle"), hold(bo, black_bag, "Name tag"))
+    (tab, legs) = (signed_in("admin").open_tab("/desk"), css(".mix-up li a"))
+    swap: List<Text> = ["ann may have bo's bag", "bo may have ann's bag"]
+    expect tab.texts(legs) == swap
+
+    _ = hold(joined("cy"), black_bag, "Green ribbon on the top handle")
+    _ = lose(joined("di"), black_bag, "Green ribbon on the top handle")
+    tab.reload()
+    expect tab.texts(legs) == swap and tab.count(css(".rivals")) == 1
+  })
+}
+
 test "a chain that doesn't close is drawn with a gap, and stops at another day's bag"
     with test_tabs {
   play(() => {
