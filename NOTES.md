@@ -13,7 +13,7 @@
 2. A bag has at most one approved owner, and an owner is given at most one bag for each that they lost.
 3. Only a desk agent approves an introduction, and never for a day on which they reported a bag themselves.
 4. A pair of reports that has been ruled out isn't suggested or approved, unless an agent reconsiders it.
-5. Only its approved owner confirms that a bag is back.
+5. An introduction is made only between two reports that are under way, and they end together, when the approved owner confirms that the bag is back. Nobody else can confirm that.
 
 **Secrets**
 

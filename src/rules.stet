@@ -5,6 +5,10 @@ import ./state { State }
 
 fn is_by_staff(tx: Tx) -> Bool { tx.role >= Role.staff.rank() }
 
+fn is_under_way(db: State, id: Str) -> Bool {
+  db.reports.get(id) is some(report) and report.ending is none
+}
+
 // ## People
 
 pub fn own_name(before: State, after: State, tx: Tx) -> Bool {
@@ -68,6 +72,13 @@ pub fn agent_approves(before: State, after: State, tx: Tx) -> Bool {
     is_by_staff(tx)
       and introduction.agent_id == tx.user_id
       and not before.has_stake(tx.user_id, held.bag.landed)
+  })
+}
+
+pub fn introduced_under_way(before: State, after: State, _tx: Tx) -> Bool {
+  after.introductions.all_changes(before.introductions, (held_id, _, new_introduction) => {
+    introduction = new_introduction else return true
+    is_under_way(after, held_id) and is_under_way(after, introduction.lost_id)
   })
 }
 
@@ -139,3 +150,64 @@ pub fn one_bag(before: State, after: State) -> Bool {
     lost_id => after.introductions.count_by(it => it.lost, lost_id) <= 1,
   )
 }
+
+// This can be broken by saving an introduction, or by ending either of its reports.
+pub fn end_together(before: State, after: State) -> Bool {
+  are_introductions_kept =
+    after.introductions.all_changes(before.introductions, (id, _, _) => ends_agree(after, id))
+
+  are_reports_kept = after.reports.all_changes(before.reports, (id, _, _) => {
+    held_ids = after.introductions.all_with_key(it => it.lost, id).keys()
+    ends_agree(after, id) and held_ids.all(held_id => ends_agree(after, held_id))
+  })
+
+  are_introductions_kept and are_reports_kept
+}
+
+// Whether a held bag's report has the same ending as its approved owner's, if it has such an owner.
+fn ends_agree(db: State, held_id: Str) -> Bool {
+  introduction = db.introductions.get(held_id) else return true
+  db.reports.get(held_id)?.ending == db.reports.get(introduction.lost_id)?.ending
+}
+
+// ## All the rows at once
+
+// What's true of every introduction that's saved, whenever it was made. This shares no code with
+// the rules above, or with the mutations.
+pub spec fn are_introductions_sound(db: State) -> Bool {
+  all_matches_agree(db) and nobody_is_given_two_bags(db) and all_end_together(db)
+}
+
+spec fn all_matches_agree(db: State) -> Bool {
+  every held_id: Text {
+    if db.introductions.row(held_id) is some(introduction) {
+      db.reports.row(held_id) is some(held)
+        and db.reports.row(introduction.lost_id) is some(lost)
+        and held.side is :held
+        and lost.side is :lost
+        and held.bag == lost.bag
+        and held.traveler_id != lost.traveler_id
+    }
+  }
+}
+
+spec fn nobody_is_given_two_bags(db: State) -> Bool {
+  every held_id: Text {
+    every other_id: Text {
+      if db.introductions.row(held_id) is some(one)
+          and db.introductions.row(other_id) is some(other) {
+        held_id == other_id or one.lost_id != other.lost_id
+      }
+    }
+  }
+}
+
+spec fn all_end_together(db: State) -> Bool {
+  every held_id: Text {
+    if db.introductions.row(held_id) is some(introduction) {
+      db.reports.row(held_id)?.ending == db.reports.row(introduction.lost_id)?.ending
+    }
+  }
+}
+
+pub proof fn new_state_is_sound() { claim are_introductions_sound(State {}) }

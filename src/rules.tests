@@ -24,6 +24,10 @@ fn introduce(edit db: State, held_id: Str, lost_id: Str, agent_id: Str = "agent"
   db.introductions.put(held_id, Introduction { lost_id, agent_id, at: Moment.epoch() })
 }
 
+fn give_back(edit db: State, ids: [Str]) {
+  for id in ids { end(edit db, id, :returned) }
+}
+
 fn sample_state() -> State {
   var sample = State {}
   for name in ["ann", "ed", "ivy"] { sample.reports.insert("{name}-held", report(name, :held)) }
@@ -36,10 +40,14 @@ fn sample_state() -> State {
   end(edit sample, "cy-lost", :withdrawn)
   rule_out(edit sample, "ann-held", "gil-lost", "agent")
 
+  // The desk has closed Kit's report of a bag just like it.
+  sample.reports.insert("kit-held", report("kit", :held))
+  end(edit sample, "kit-held", :closed)
+
   // Ed has Di's bag, and Ivy has given Jo's back.
   introduce(edit sample, "ed-held", "di-lost")
   introduce(edit sample, "ivy-held", "jo-lost")
-  for id in ["ivy-held", "jo-lost"] { end(edit sample, id, :returned) }
+  give_back(edit sample, ["ivy-held", "jo-lost"])
 
   // One of the agents lost a bag on the same day.
   sample.reports.insert("red-lost", Report { ..report("agent-flo", :lost), bag: red_bag })
@@ -115,17 +123,28 @@ test "a bag has one owner, and an owner has one bag" {
 }
 
 test "an approved match agrees on flight, color and size, and goes on agreeing" {
-  wrong = each("red-lost", "ed-held", "missing")
+  wrong = each("red-lost", "ed-held")
   expect broken_by("agent", db => introduce(edit db, "ann-held", wrong)).contains("agrees on")
+  expect broken_by("agent", db => introduce(edit db, "ann-held", "missing")).contains("under way")
   expect broken_by("di", db => paint_red(edit db, "di-lost")).contains("doesn't change")
   expect broken_by("ed", db => paint_red(edit db, "ed-held")).contains("doesn't change")
 }
 
+test "an introduction is made only between two reports that are under way" {
+  (held, lost) = each(("ann-held", "cy-lost"), ("kit-held", "bo-lost"), ("kit-held", "cy-lost"))
+  expect broken_by("agent", db => introduce(edit db, held, lost)).contains("are under way")
+}
+
 test "only its approved owner confirms that a bag is back" {
   (rule, id) = ("confirms that a bag is back", each("di-lost", "ed-held"))
-  expect broken_by("di", db => end(edit db, id, :returned)) == ""
+  expect broken_by("di", db => give_back(edit db, ["di-lost", "ed-held"])) == ""
   expect broken_by(each("ed", "bo", "agent"), db => end(edit db, id, :returned)).contains(rule)
   expect broken_by("bo", db => end(edit db, "bo-lost", :returned)).contains(rule)
+}
+
+test "both reports of an introduction end together" {
+  expect broken_by("di", db => give_back(edit db, [each("di-lost", "ed-held")]))
+    .contains("end together")
 }
 
 fn rule_out(edit db: State, held_id: Str, lost_id: Str, by_id: Str) {
@@ -161,4 +180,19 @@ test "a report that has an introduction isn't withdrawn or closed" {
   rule = "isn't withdrawn or closed"
   expect broken_by("ed", db => end(edit db, "ed-held", :withdrawn)).contains(rule)
   expect broken_by("agent", db => end(edit db, "di-lost", :closed)).contains(rule)
+}
+
+// A new release tests the rows that it finds, as if they had all been added at once.
+test "the invariants refuse rows that another release saved wrongly" {
+  var found = sample_state()
+  expect match_agrees(State {}, found)
+    and one_bag(State {}, found)
+    and end_together(State {}, found)
+
+  introduce(edit found, "kit-held", "bo-lost")
+  expect not end_together(State {}, found)
+  introduce(edit found, "ann-held", "di-lost")
+  expect not one_bag(State {}, found)
+  introduce(edit found, "ann-held", "missing")
+  expect not match_agrees(State {}, found)
 }

@@ -153,6 +153,12 @@ pub State is saved_state.Stored {
     )
     proved require agent_approves
 
+    introduced_under_way = tx.keeps_rule(
+      "an introduction is made only between two reports that are under way",
+      rules.introduced_under_way(before, after, tx),
+    )
+    proved require introduced_under_way
+
     one_owner =
       tx.keeps_rule("a bag's approved owner is never replaced", rules.one_owner(before, after, tx))
     proved require one_owner
@@ -193,6 +199,13 @@ pub State is saved_state.Stored {
       rules.who_calls_off(before, after, tx),
     )
     proved require who_calls_off
+
+    // The invariants below test this as the server runs. Here it's proved of every change.
+    if not tx.skips_proof {
+      proved require if rules.are_introductions_sound(before) {
+        rules.are_introductions_sound(after)
+      }
+    }
   }
 
   // These run after every change too, and a new release tests them on all the rows that it finds.
@@ -208,5 +221,10 @@ pub State is saved_state.Stored {
       rules.one_bag(before, after),
     )
     proved require one_bag
+
+    checks.guard_rule(
+      "both reports of an introduction end together",
+      rules.end_together(before, after),
+    )
   }
 }
