@@ -61,6 +61,7 @@ pub fn agent_closes(before: State, after: State, tx: Tx) -> Bool {
 
 pub fn ending_is_final(before: State, after: State, _tx: Tx) -> Bool {
   after.reports.all_old_rows(before.reports, report => report.ending is none)
+    and after.entries.all_changes(before.entries, (key, _, _) => is_under_way(after, key.0))
 }
 
 // ## Introductions
@@ -120,17 +121,27 @@ pub fn who_rules_out(before: State, after: State, tx: Tx) -> Bool {
   })
 }
 
+// This can be broken by saving an introduction, or by saving a ruling.
 pub fn ruled_out_stays_apart(before: State, after: State, _tx: Tx) -> Bool {
-  after.introductions.all_changes(before.introductions, (held_id, _, new_introduction) => {
-    introduction = new_introduction else return true
-    not after.ruled_out.has((held_id, introduction.lost_id))
+  are_introductions_kept = after.introductions.all_changes(
+    before.introductions,
+    (held_id, _, new_introduction) => {
+      introduction = new_introduction else return true
+      not after.ruled_out.has((held_id, introduction.lost_id))
+    },
+  )
+
+  are_rulings_kept = after.ruled_out.all_changes(before.ruled_out, (ids, _, new_ruling) => {
+    new_ruling is none or after.introductions.get(ids.0)?.lost_id != ids.1
   })
+
+  are_introductions_kept and are_rulings_kept
 }
 
 pub fn who_calls_off(before: State, after: State, _tx: Tx) -> Bool {
   after.introductions.all_changes(before.introductions, (held_id, old_introduction, _) => {
     lost_id = old_introduction?.lost_id else return true
-    after.ruled_out.has((held_id, lost_id)) and before.reports.get(lost_id)?.ending is none
+    after.ruled_out.has((held_id, lost_id)) and is_under_way(after, lost_id)
   })
 }
 

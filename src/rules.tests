@@ -107,6 +107,8 @@ test "only its traveler corrects or withdraws a report" {
 
 test "a report that has ended stays as it is" {
   expect broken_by("cy", db => db.reports.put("cy-lost", report("cy", :lost))).contains("has ended")
+  expect broken_by("cy", db => db.entries.put(("cy-lost", "1"), entry("cy", "A dent")))
+    .contains("has ended")
 }
 
 test "only an agent with no bag on that day approves an introduction" {
@@ -163,12 +165,23 @@ test "only an agent or the claimant rules out a match, and only an agent undoes 
 test "a match that's ruled out isn't approved" {
   expect broken_by("agent", db => introduce(edit db, "ann-held", "gil-lost"))
     .contains("isn't approved")
+
+  // Nor does an approval outlast a ruling.
+  ruling = Ruling { by_id: "agent", at: Moment.epoch() }
+  expect broken_by("agent", db => db.ruled_out.put(("ed-held", "di-lost"), ruling))
+    .contains("isn't approved")
 }
 
 test "an introduction ends only by being ruled out, before the bag is back" {
   rule = "an introduction ends only"
   expect broken_by(each("agent", "ed"), db => db.introductions.remove("ed-held")).contains(rule)
   expect broken_by("agent", db => rule_out(edit db, "ivy-held", "jo-lost", "agent")).contains(rule)
+  broken = broken_by("di", db => {
+    give_back(edit db, ["di-lost", "ed-held"])
+    rule_out(edit db, "ed-held", "di-lost", "di")
+  })
+
+  expect broken.contains(rule)
 }
 
 test "only an agent closes a report" {
