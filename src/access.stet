@@ -81,6 +81,38 @@ fn for_desk(db: State, user: User, take reports: Reports) -> Reports {
   reports
 }
 
+// ## Names
+
+pub fn own_name(db: State, user: User) -> Text {
+  claim before State.name_of(_, user_id) { user_id == user.id }
+
+  db.name_of(user.id)
+}
+
+pub fn name_for_desk(db: State, user: User, user_id: Str) -> Text {
+  claim succeeds == (user.role >= Role.staff.rank())
+
+  check_is_agent(user)
+  db.name_of(user_id)
+}
+
+// The name of the traveler at the other end of the introduction that a report of the user's has.
+pub fn partner_name(db: State, user: User, own_id: Str) -> Text? {
+  // It's given just when the report is the user's, and has an introduction.
+  claim (result is not none)
+    == (db.reports.row(own_id)?.traveler_id == user.id and db.partner_of(own_id) is not none)
+
+  // It's that of the other traveler.
+  claim if result is some(name) {
+    db.partner_of(own_id) is some(other_id)
+      and db.reports.row(other_id) is some(other)
+      and name == db.name_of(other.traveler_id)
+  }
+
+  if db.reports.get(own_id)?.traveler_id != user.id { return none }
+  db.name_of(db.report(try db.partner_of(own_id)).traveler_id)
+}
+
 // ## Private rows
 
 // A report's description, which is empty if the user may not read it.

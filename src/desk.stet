@@ -2,7 +2,6 @@
 import server/backend { Now, User }
 import ../share/bags { Bag }
 import ./access
-import ./account
 import ./matching
 import ./mix_ups { MixUp }
 import ./state { State }
@@ -28,12 +27,12 @@ export query overview(user: User, db: State, now: Now) -> Overview {
     match matching.stage_of(db, id, report) {
       :unmatched => work.unmatched_count += 1
       :suggested if report.side is :held =>
-        work.to_compare.push(queued(db, id, matching.suggestions(db, id), report.filed_at))
+        work.to_compare.push(queued(db, user, id, matching.suggestions(db, id), report.filed_at))
       else => {}
     }
 
     if db.introductions.get(id) is some(introduction) {
-      work.handovers.push(queued(db, id, [introduction.lost_id], introduction.at))
+      work.handovers.push(queued(db, user, id, [introduction.lost_id], introduction.at))
     }
   }
 
@@ -45,7 +44,11 @@ export query overview(user: User, db: State, now: Now) -> Overview {
   work
 }
 
-fn queued(db: State, id: Str, lost_ids: [Text], since: Moment) -> QueuedBag {
-  claimants = lost_ids.map(lost_id => account.reporter_name(db, lost_id))
-  QueuedBag { id, bag: db.report(id).bag, holder: account.reporter_name(db, id), claimants, since }
+fn queued(db: State, user: User, id: Str, lost_ids: [Text], since: Moment) -> QueuedBag {
+  claimants = lost_ids.map(lost_id => reporter_name(db, user, lost_id))
+  QueuedBag { id, bag: db.report(id).bag, holder: reporter_name(db, user, id), claimants, since }
+}
+
+fn reporter_name(db: State, user: User, report_id: Str) -> Text {
+  access.name_for_desk(db, user, db.report(report_id).traveler_id)
 }

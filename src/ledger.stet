@@ -7,7 +7,6 @@ import server/backend { User }
 import ../share/bags { BagSize, Color, Side }
 import ../share/stages { Stage }
 import ./access
-import ./account
 import ./matching
 import ./state { Report, State }
 
@@ -27,7 +26,7 @@ pub data Line {
 pub Line is fields.Fields
 
 export query page(user: User, db: State, query: Query) -> ServerPage<Line> {
-  var lines = access.desk_reports(db, user).map((id, report) => line_for(db, id, report))
+  var lines = access.desk_reports(db, user).map((id, report) => line_for(db, user, id, report))
   for word in query.search_words() { lines.retain(line => is_found(line, word)) }
   (sides, stages) = (query.filter_values("side"), query.filter_values("stage"))
   lines.retain(line => sides.is_empty() or sides.has(line.side.name))
@@ -39,14 +38,14 @@ export query page(user: User, db: State, query: Query) -> ServerPage<Line> {
   query.page_of(lines)
 }
 
-fn line_for(db: State, id: Str, report: Report) -> Line {
+fn line_for(db: State, user: User, id: Str, report: Report) -> Line {
   Line {
     id,
     bag: report.bag.title(),
     color: report.bag.color,
     size: report.bag.size,
     side: report.side,
-    traveler: account.name_of(db, report.traveler_id),
+    traveler: access.name_for_desk(db, user, report.traveler_id),
     flight: "{report.bag.flight}",
     landed: report.bag.landed,
     stage: matching.stage_of(db, id, report),

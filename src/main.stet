@@ -24,6 +24,13 @@ claim never uses private_rows.read_as except [
   access.partner_contact,
 ]
 
+// The same goes for names.
+claim never uses state.State.name_of except [
+  access.own_name,
+  access.name_for_desk,
+  access.partner_name,
+]
+
 fn main() {
   system.private_file_modes()  // so that this machine's other users can't read what it saves
   host = settings.host("HOST") else "127.0.0.1"

@@ -5,7 +5,6 @@ import server/backend { User }
 import ../share/bags { Bag }
 import ../share/stages { Stage }
 import ./access
-import ./account
 import ./chains { Chain, Link }
 import ./matching
 import ./state { State }
@@ -25,8 +24,8 @@ pub fn for_desk(db: State, user: User, day: time.Date) -> List<MixUp> {
   links = scored(db, user, links_on(db, day))
   unfinished(db, links).map(chain => MixUp {
     legs: chain.map(link => Leg {
-      holder: :named(account.name_of(db, link.holder)),
-      owner: :named(account.name_of(db, link.owner)),
+      holder: :named(access.name_for_desk(db, user, link.holder)),
+      owner: :named(access.name_for_desk(db, user, link.owner)),
       stage: stage_of(db, link),
       bag: access.desk_report(db, user, link.held_id).bag,
       held_id: link.held_id,
@@ -82,9 +81,9 @@ fn for_traveler(db: State, user: User, chain: [Link], day: time.Date) -> MixUp {
 
 fn party(db: State, user: User, chain: [Link], id: Str) -> Party {
   if id == user.id { return :you }
-  between = chain.filter(link => link.involves(user.id) and link.involves(id))
-  if between.any(link => stage_of(db, link) is not :suggested) {
-    return :named(account.name_of(db, id))
+  for link in chain.filter(it => it.involves(user.id) and it.involves(id)) {
+    own_id = if link.holder == user.id { link.held_id } else { link.lost_id }
+    if access.partner_name(db, user, own_id) is some(name) { return :named(name) }
   }
 
   // Only the traveler at the end of an open chain holds no bag.

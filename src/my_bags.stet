@@ -3,7 +3,6 @@ import server/backend { User }
 import ../share/bags { Bag, Side }
 import ../share/stages { Stage }
 import ./access
-import ./account
 import ./matching
 import ./state { Contact, Report, State }
 
@@ -48,7 +47,7 @@ fn shown(db: State, user: User, id: Str, report: Report) -> MyReport {
 
 fn partner(db: State, user: User, id: Str) -> Partner? {
   Contact { email, phone, whereabouts } = try access.partner_contact(db, user, id)
-  name = account.reporter_name(db, try db.partner_of(id))
+  name = try access.partner_name(db, user, id)
   (_, introduction) = try db.introduction_for(id)
   Partner { name, email, phone, whereabouts, introduced_at: introduction.at }
 }

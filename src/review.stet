@@ -3,7 +3,6 @@ import server/backend { User }
 import ../share/bags { Bag, Side }
 import ../share/stages { Stage }
 import ./access
-import ./account
 import ./decisions { Pairing }
 import ./matching
 import ./mix_ups { MixUp }
@@ -59,7 +58,7 @@ fn approved(db: State, user: User, id: Str) -> Decided? {
   comparison = compare(db, user, held_id, introduction.lost_id)
   Decided {
     comparison,
-    decided_by: account.name_of(db, introduction.agent_id),
+    decided_by: access.name_for_desk(db, user, introduction.agent_id),
     at: introduction.at,
   }
 }
@@ -74,7 +73,7 @@ fn ruled_out(db: State, user: User, id: Str) -> List<Decided> {
     comparison = compare(db, user, held_id, lost_id)
     decided.push(Decided {
       comparison,
-      decided_by: account.name_of(db, ruling.by_id),
+      decided_by: access.name_for_desk(db, user, ruling.by_id),
       at: ruling.at,
     })
   }
@@ -102,7 +101,7 @@ fn statement(db: State, user: User, id: Str, shared: Set<Text>) -> Statement {
   theirs = access.desk_reports_by(db, user, saved.traveler_id)
   Statement {
     id,
-    traveler: account.name_of(db, saved.traveler_id),
+    traveler: access.name_for_desk(db, user, saved.traveler_id),
     filed_at: saved.filed_at,
     entries: access.description(db, user, id).map(entry => words.marked(entry, shared)),
     is_asked_for_more: saved.is_asked_for_more,

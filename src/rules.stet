@@ -12,7 +12,7 @@ fn is_under_way(db: State, id: Str) -> Bool {
 // ## People
 
 pub fn own_name(before: State, after: State, tx: Tx) -> Bool {
-  is_by_staff(tx) or after.names.all_changes(before.names, (id, _, _) => id == tx.user_id)
+  is_by_staff(tx) or after.keeps_other_names(before, tx.user_id)
 }
 
 pub fn own_contact(before: State, after: State, tx: Tx) -> Bool {
@@ -220,5 +220,3 @@ spec fn all_end_together(db: State) -> Bool {
     }
   }
 }
-
-pub proof fn new_state_is_sound() { claim are_introductions_sound(State {}) }

@@ -4,7 +4,7 @@ import server/private_rows { Private }
 import server/saved_state
 import ../share/bags { Side }
 import ./helpers { black_bag, red_bag }
-import ./state { Contact, Ending, EntryText, Introduction, Outcome, Report, Ruling }
+import ./state { Contact, Ending, EntryText, Introduction, Outcome, Report, Ruling, empty_state }
 
 fn report(traveler_id: Str, side: Side) -> Report {
   Report { traveler_id, side, bag: black_bag, filed_at: Moment.epoch() }
@@ -29,7 +29,7 @@ fn give_back(edit db: State, ids: [Str]) {
 }
 
 fn sample_state() -> State {
-  var sample = State {}
+  var sample = empty_state()
   for name in ["ann", "ed", "ivy"] { sample.reports.insert("{name}-held", report(name, :held)) }
   for name in ["bo", "cy", "di", "gil", "jo"] {
     sample.reports.insert("{name}-lost", report(name, :lost))
@@ -66,8 +66,8 @@ fn broken_by(user_id: Str, make_edit: fn(edit State)) -> Text {
 }
 
 test "only staff can set someone else's name" {
-  expect broken_by(each("ann", "agent"), db => db.names.put("ann", "Ann")) == ""
-  expect broken_by("bo", db => db.names.put("ann", "Ann")).contains("someone else's name")
+  expect broken_by(each("ann", "agent"), db => db.set_name("ann", "Ann")) == ""
+  expect broken_by("bo", db => db.set_name("ann", "Ann")).contains("someone else's name")
 }
 
 test "only a traveler changes how they can be reached" {
@@ -198,14 +198,14 @@ test "a report that has an introduction isn't withdrawn or closed" {
 // A new release tests the rows that it finds, as if they had all been added at once.
 test "the invariants refuse rows that another release saved wrongly" {
   var found = sample_state()
-  expect match_agrees(State {}, found)
-    and one_bag(State {}, found)
-    and end_together(State {}, found)
+  expect match_agrees(empty_state(), found)
+    and one_bag(empty_state(), found)
+    and end_together(empty_state(), found)
 
   introduce(edit found, "kit-held", "bo-lost")
-  expect not end_together(State {}, found)
+  expect not end_together(empty_state(), found)
   introduce(edit found, "ann-held", "di-lost")
-  expect not one_bag(State {}, found)
+  expect not one_bag(empty_state(), found)
   introduce(edit found, "ann-held", "missing")
-  expect not match_agrees(State {}, found)
+  expect not match_agrees(empty_state(), found)
 }

@@ -14,7 +14,7 @@ import ./roles { Role }
 import ./rules
 
 pub type State {
-  pub names: store.Table<Text, UserName> = store.Table(),  // by user id
+  names: store.Table<Text, UserName> = store.Table(),  // by user id, and read only by `name_of`
   pub contacts: store.Table<Text, Private<Contact>> = store.Table(),  // by user id
   pub reports: store.Table<Text, Report, store.InMemory, ReportIndexes> = store.Table(),  // by id
 
@@ -30,6 +30,19 @@ pub type State {
 }
 
 pub State is store.Tables
+
+pub proof fn new_state_is_sound() { claim rules.are_introductions_sound(State {}) }
+
+// A claim in main.stet lists who may call this. Other code gets a name from access.stet.
+pub fn State.name_of(self, user_id: Str) -> Text { @names.get(user_id) else "" }
+
+pub fn State.set_name(edit self, user_id: Str, name: UserName) { @names.put(user_id, name) }
+pub fn State.remove_name(edit self, user_id: Str) { @names.remove(user_id) }
+
+// Whether everyone but this user still has the name that they had `before`.
+pub fn State.keeps_other_names(self, before: State, user_id: Str) -> Bool {
+  @names.all_changes(before.names, (id, _, _) => id == user_id)
+}
 
 // For an id that came from a saved row, since a report is never removed.
 pub fn State.report(self, id: Str) -> Report { @reports.get(id) else panic("no such report") }
