@@ -2,9 +2,9 @@
 // test the user themselves.
 import calls
 import server/backend { User }
-import server/private_rows
+import server/private_rows { Private }
 import ./roles { Role }
-import ./state { Contact, Report, State }
+import ./state { Contact, EntryText, Report, State }
 
 // By id, from the oldest.
 pub type Reports = Map<Text, Report>
@@ -23,6 +23,10 @@ pub fn check_may_report(user: User) {
 }
 
 pub fn own_reports(db: State, user: User) -> Reports {
+  claim every id: Text {
+    result.has(id) == (db.reports.row(id)?.traveler_id == user.id)
+  }
+
   db.reports.all_with_key(it => it.traveler, user.id).to_map()
 }
 
@@ -136,10 +140,17 @@ pub fn description(db: State, user: User, report_id: Str) -> List<Text> {
   report = db.reports.get(report_id) else return []
   if report.traveler_id != user.id and not may_judge(db, user, report) { return [] }
   reader = private_rows.read_as(report.traveler_id)
-  db.entries.all()
-    .under(report_id)
-    .values()
-    .filter_map(entry => entry.read(reader).map(text => Text(text)))
+  entries_of(db, report_id).filter_map(row => row.1.read(reader).map(text => Text(text)))
+}
+
+fn entries_of(db: State, report_id: Str) -> List<((Text, Text), Private<EntryText>)> {
+  // privacy.stet needs to know that other reports' entries make no difference to this.
+  spec own_rows = db.entries.entries().filter(row => row.0.0 == report_id)
+  claim identical(result, own_rows)
+
+  rows = db.entries.all().under(report_id).to_list()
+  proof same_members_sorted(rows, own_rows, (first, second) => first.0 < second.0)
+  rows
 }
 
 pub fn own_contact(db: State, user: User) -> Contact? {

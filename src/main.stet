@@ -13,7 +13,14 @@ import server/http
 import server/private_rows
 import server/saved_state
 import ./access
+import ./account
+import ./desk
+import ./ledger
+import ./mix_ups
+import ./my_bags
 import ./people
+import ./privacy
+import ./review
 import ./routes
 import ./state { database }
 
@@ -29,6 +36,21 @@ claim never uses state.State.name_of except [
   access.own_name,
   access.name_for_desk,
   access.partner_name,
+]
+
+// Only these queries read a description, a name or another's contact, so no mutation or mail does.
+// privacy.stet proves that they keep those from a traveler. `people.list` needs no such proof,
+// since it takes `Staff`.
+claim never uses access.description except [my_bags.list, my_bags.one, desk.overview, review.report]
+claim never uses access.partner_contact except [my_bags.list, my_bags.one]
+claim never uses access.partner_name except [my_bags.list, my_bags.one, mix_ups.mine]
+claim never uses access.own_name except [account.my_name]
+
+claim never uses access.name_for_desk except [
+  desk.overview,
+  review.report,
+  ledger.page,
+  people.list,
 ]
 
 fn main() {

@@ -53,13 +53,23 @@ fn scored(db: State, user: User, links: [Link]) -> List<Link> {
 // The mix-ups that a traveler may be in. No description is used here, or a claimant could try out
 // words and watch their chain change. So this may differ from the desk's reading.
 export query mine(user: User, db: State) -> List<MixUp> {
+  own_ids = access.own_reports(db, user).keys()
+  partners = own_ids.map(own_id => Partner { own_id, name: access.partner_name(db, user, own_id) })
+  drawings(db, user, partners)
+}
+
+// Whom one of the user's reports has introduced them to, if anyone.
+data Partner { own_id: Text, name: Text? }
+
+// This reads no names, so it can only show those that it's given.
+fn drawings(db: State, user: User, partners: [Partner]) -> List<MixUp> {
   under_way = access.own_reports(db, user).values().filter(report => report.ending is none)
   var found = List<MixUp>()
   for day in Set.of(under_way.map(report => report.bag.landed)) {
     own_first = links_on(db, day).sorted_by(link => not link.involves(user.id))
     for chain in unfinished(db, own_first) {
       if chain.any(link => link.involves(user.id)) {
-        found.push(for_traveler(db, user, chain, day))
+        found.push(for_traveler(db, user, partners, chain, day))
       }
     }
   }
@@ -67,10 +77,16 @@ export query mine(user: User, db: State) -> List<MixUp> {
   found
 }
 
-fn for_traveler(db: State, user: User, chain: [Link], day: time.Date) -> MixUp {
+fn for_traveler(
+  db: State,
+  user: User,
+  partners: [Partner],
+  chain: [Link],
+  day: time.Date,
+) -> MixUp {
   legs = chain.map(link => Leg {
-    holder: party(db, user, chain, link.holder),
-    owner: party(db, user, chain, link.owner),
+    holder: party(user, partners, chain, link.holder),
+    owner: party(user, partners, chain, link.owner),
     stage: stage_of(db, link),
     bag: if link.involves(user.id) { db.report(link.held_id).bag } else { none },
     held_id: none,
@@ -79,11 +95,11 @@ fn for_traveler(db: State, user: User, chain: [Link], day: time.Date) -> MixUp {
   MixUp { legs, is_loop: chains.is_loop(chain), has_rivals: has_rivals(db, chain), landed: day }
 }
 
-fn party(db: State, user: User, chain: [Link], id: Str) -> Party {
+fn party(user: User, partners: [Partner], chain: [Link], id: Str) -> Party {
   if id == user.id { return :you }
   for link in chain.filter(it => it.involves(user.id) and it.involves(id)) {
     own_id = if link.holder == user.id { link.held_id } else { link.lost_id }
-    if access.partner_name(db, user, own_id) is some(name) { return :named(name) }
+    if partners.first_where(it => it.own_id == own_id)?.name is some(name) { return :named(name) }
   }
 
   // Only the traveler at the end of an open chain holds no bag.

@@ -22,7 +22,7 @@ pub data MyReport {
 }
 
 export query list(user: User, db: State) -> List<MyReport> {
-  access.own_reports(db, user).map((id, report) => shown(db, user, id, report))
+  access.own_reports(db, user).keys().map(id => shown(db, user, id, db.report(id)))
 }
 
 export query has_any(user: User, db: State) -> Bool { not access.own_reports(db, user).is_empty() }
