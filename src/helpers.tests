@@ -75,3 +75,15 @@ pub fn calling_off(agent: TestClient, held_id: Str) -> ExportCall<()> {
   verdict = Verdict { held_id, lost_id: approved.comparison.lost.id, at: approved.at }
   Server.decisions.call_off(Seen.of(verdict))
 }
+
+// The pairing of two reports that the agent is shown, whatever has been added to them.
+pub fn shown_pair(agent: TestClient, held_id: Str, lost_id: Str) -> Seen<Pairing> {
+  suggested = agent.send(Server.review.report(held_id)).suggested
+  Seen.of((suggested.first_where(it => it.lost.id == lost_id) else panic("not suggested")).pairing)
+}
+
+pub fn reconsidering(agent: TestClient, held_id: Str, lost_id: Str) -> ExportCall<()> {
+  rulings = agent.send(Server.review.report(held_id)).ruled_out
+  ruling = rulings.first_where(it => it.comparison.lost.id == lost_id) else panic("not ruled out")
+  Server.decisions.reconsider(Seen.of(Verdict { held_id, lost_id, at: ruling.at }))
+}

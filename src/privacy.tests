@@ -1,0 +1,184 @@
+// Each test plays a whole story twice on the real server, changing only a secret, and fails if an
+// outsider is sent anything different. Unlike the proofs, these cover the mutations too.
+import calls { Edit, ExportCall, Seen }
+import server/scenarios { Reply, TestClient, anonymous, checkpoint }
+import server/two_worlds
+import ../share/bags { Bag, Side }
+import ./account { joined, mailed_code, signed_in }
+import ./decisions { Verdict }
+import ./descriptions
+import ./handover { Handover }
+import ./helpers {
+  black_bag, calling_off, confirming, hold, holding_of, lose, loss_of, reconsidering, red_bag,
+  seen_handover, seen_pair, shown_pair, stages, withdrawing,
+}
+import ./main { play }
+import ./people
+import ./reports { ReportSeen }
+import ./reset
+
+with scenarios
+
+const blue_bag = Bag { ..black_bag, color: :blue }
+
+// Reads all that a traveler can, and draws a refusal from each mutation about a match. A traveler
+// is never told the other report's id, but here they've guessed it.
+fn pry(outsider: TestClient, held_id: Str, lost_id: Str) {
+  _ = (outsider.send(Server.my_bags.list()), outsider.send(Server.mix_ups.mine()))
+  verdict = Seen.of(Verdict { held_id, lost_id, at: Moment.epoch() })
+  expect outsider.send(Server.decisions.approve(seen_pair(held_id, lost_id))) fails _
+  expect outsider.send(Server.decisions.rule_out(seen_pair(held_id, lost_id))) fails _
+  expect outsider.send(Server.decisions.call_off(verdict)) fails _
+  expect outsider.send(Server.decisions.reconsider(verdict)) fails _
+  for id in [held_id, lost_id] {
+    _ = (outsider.post_call(Server.my_bags.one(id)), outsider.post_call(Server.review.report(id)))
+
+    // These are out of date, so even the report's own traveler is refused.
+    handover = Seen.of(Handover { lost_id: id, introduced_at: Moment.epoch() })
+    expect outsider.send(Server.handover.confirm(handover)) fails _
+    expect outsider.send(Server.handover.reject(handover)) fails _
+    expect outsider.send(Server.reports.correct(id, Edit.of(red_bag, blue_bag))) fails _
+    expect outsider.send(withdrawing(id, red_bag)) fails _
+  }
+}
+
+fn newest_id(traveler: TestClient) -> Text {
+  copy (traveler.send(Server.my_bags.list()).last() else panic("no reports")).id
+}
+
+test "a holder's detail stays secret from a claimant, through all that can happen to a match" {
+  set_time_limit(10m)
+  play_match(:held, each(false, true))
+}
+
+test "a claimant's description stays secret from a holder, through all that can happen to a match" {
+  set_time_limit(10m)
+  play_match(:lost, each(false, true))
+}
+
+// Ann has Bo's bag. The outsider's words fit the secret in one world, and those of their rival Cy
+// do in the other, so the desk draws a different mix-up in each. The secret is either the first
+// entry of a description, or an answer to the desk's request for more.
+fn play_match(secret_side: Side, is_added_later: Bool) {
+  two_worlds.run(play, worlds => {
+    (agent, ann, bo, cy) = (signed_in("admin"), joined("ann"), joined("bo"), joined("cy"))
+    (author, outsider) = if secret_side is :held { (ann, bo) } else { (bo, ann) }
+    _ = (hold(bo, red_bag), lose(ann, red_bag))
+    (guess_id, rival_id) = if secret_side is :held {
+      (lose(bo, black_bag, "A green ribbon"), lose(cy, black_bag, "Panda stickers"))
+    } else {
+      (hold(ann, black_bag, "A green ribbon"), hold(cy, black_bag, "Panda stickers"))
+    }
+
+    if is_added_later {
+      _ = author.send(filing(secret_side, "It's plain"))
+      agent.send(Server.descriptions.ask_for_more(newest_id(author)))
+    }
+
+    _ = worlds.secretly_either(
+      owner: author,
+      outsiders: [outsider],
+      () => describe(author, secret_side, is_added_later, "A green ribbon"),
+      () => describe(author, secret_side, is_added_later, "Two big panda stickers"),
+    )
+
+    secret_id = newest_id(author)
+    (held, lost) = if secret_side is :held { (secret_id, guess_id) } else { (guess_id, secret_id) }
+    second_guess = outsider.send(filing(if secret_side is :held { :lost } else { :held }, "Pandas"))
+    outsider.send(withdrawing(second_guess[0], black_bag))
+    for turn in Turn.all {
+      take_turn(turn, agent, bo, held, lost)
+      pry(outsider, held, lost)
+      if turn is :asked_for_more {
+        outsider.send(Server.descriptions.add(guess_id, "Two of them"))
+      }
+    }
+
+    agent.send(Server.reports.close(Seen.of(ReportSeen { id: rival_id, bag: black_bag })))
+    expect stages(outsider) == [:suggested, :returned, :withdrawn] and stages(cy) == [:closed]
+  })
+}
+
+fn filing(side: Side, text: EntryText) -> ExportCall<List<Text>> {
+  Server.reports.file(
+    if side is :held { holding_of(black_bag, text) } else { loss_of(black_bag, text) }
+  )
+}
+
+fn describe(author: TestClient, side: Side, is_added: Bool, text: EntryText) -> Reply {
+  if not is_added { return author.post_call(filing(side, text)) }
+  author.post_call(Server.descriptions.add(newest_id(author), text))
+}
+
+// All that can happen to one match, in an order in which it can.
+type Turn = suggested | asked_for_more | ruled_out | introduced | called_off | rejected | returned
+
+fn take_turn(turn: Turn, agent: TestClient, owner: TestClient, held: Str, lost: Str) {
+  if turn is :introduced | :rejected | :returned {
+    agent.send(reconsidering(agent, held, lost))
+    agent.send(Server.decisions.approve(shown_pair(agent, held, lost)))
+  }
+
+  match turn {
+    :suggested | :introduced => {}
+    :asked_for_more => for id in [held, lost] { agent.send(Server.descriptions.ask_for_more(id)) }
+    :ruled_out => agent.send(Server.decisions.rule_out(shown_pair(agent, held, lost)))
+    :called_off => agent.send(calling_off(agent, held))
+    :rejected => owner.send(Server.handover.reject(seen_handover(owner, lost)))
+    :returned => owner.send(confirming(owner, lost))
+  }
+}
+
+// Ann, Bo and Cy are in a three-way mix-up, in which Ann may have Bo's bag or he may have hers.
+// Each of them is introduced to Cy, but never to the other.
+test "a stranger's name stays secret, through all that can happen around them" {
+  set_time_limit(10m)
+  is_holder = each(true, false)
+  two_worlds.run(play, worlds => {
+    (agent, bo, cy, since) = (signed_in("admin"), joined("bo"), joined("cy"), checkpoint())
+
+    // The two names differ in their length and their order, and one is also Cy's.
+    _ = worlds.secretly_either(
+      owner: agent,
+      outsiders: [bo],
+      () => agent.post_call(Server.people.invite("Ann Ashby", "ann@example.com", :member)),
+      () => agent.post_call(Server.people.invite("cy", "ann@example.com", :member)),
+    )
+
+    anonymous().send(Server.reset.set_password(mailed_code("ann", since), "a-password"))
+    ann = signed_in("ann")
+    (holder, owner) = if is_holder { (ann, bo) } else { (bo, ann) }
+    (held, lost) = (hold(holder, black_bag), lose(owner, black_bag))
+    (red_held, red_lost) = (hold(owner, red_bag), lose(cy, red_bag))
+    (blue_held, blue_lost) = (hold(cy, blue_bag), lose(holder, blue_bag))
+    pry(bo, held, lost)
+
+    for (held_id, lost_id, claimant) in [
+      (red_held, red_lost, copy cy),
+      (blue_held, blue_lost, copy holder),
+    ] {
+      for turn in Turn.all {
+        take_turn(turn, agent, claimant, held_id, lost_id)
+        _ = (bo.send(Server.my_bags.list()), bo.send(Server.mix_ups.mine()))
+      }
+    }
+
+    expect bo.send(Server.mix_ups.mine())[0].legs.size == 3
+    for turn in [Turn.asked_for_more, :ruled_out] {
+      take_turn(turn, agent, owner, held, lost)
+      pry(bo, held, lost)
+    }
+
+    // In the end Ann is introduced to Bo's rival.
+    (rival_held, rival_lost) = if is_holder {
+      (copy held, lose(cy, black_bag))
+    } else {
+      (hold(cy, black_bag), copy lost)
+    }
+
+    agent.send(reconsidering(agent, held, lost))
+    pry(bo, held, lost)
+    agent.send(Server.decisions.approve(shown_pair(agent, rival_held, rival_lost)))
+    pry(bo, held, lost)
+  })
+}
