@@ -165,6 +165,21 @@ test "if an owner confirms just as an agent calls it off, only one of them succe
   })
 }
 
+test "if either report is withdrawn just as an agent approves, only one of them succeeds" {
+  play(() => {
+    (agent, ann, bo) = (signed_in("admin"), joined("ann"), joined("bo"))
+    (held, lost) = (hold(ann, black_bag), lose(bo, black_bag))
+    (traveler, id) = if each(true, false) { (copy ann, copy held) } else { (copy bo, copy lost) }
+    racers = [(copy agent, approving(held, lost)), (copy traveler, withdrawing(id, black_bag))]
+    simulate(only: [], () => {
+      succeeded = tasks.map_index(2, i => racers[i].0.post_call(racers[i].1).status() == 200)
+      expect succeeded[0] != succeeded[1]
+      expect stages(traveler) == if succeeded[0] { [:introduced] } else { [:withdrawn] }
+      expect (stages(ann) + stages(bo)).has(:introduced) == succeeded[0]
+    })
+  })
+}
+
 test "an approval is saved once, even if the server crashes or its disk fails" {
   set_time_limit(2m)
   play(() => {
