@@ -44,6 +44,7 @@
 - A claimant who is ruled out can file a new report. The agent is then shown links to their other ones.
 - The other traveler's contact information shows until the bag is back, or the introduction is called off. The desk never sees a phone number or a meeting place.
 - An owner's "It isn't my bag" and an agent's "Call it off" both rule out that pair, and reopen both reports.
+- A ruling outlasts a correction. The desk is only shown it, and can only reconsider it, while the two bags agree.
 - The bags in a swap or a chain all landed on the same day, though their flights may differ.
 - If bags look alike, only one way of fitting them together is drawn, and it says so. The desk's goes by the words that the descriptions share. A traveler's can't, so the two may differ until the agent has decided.
 - A better match only hides a swap or a chain if it's drawn itself. So when the best matches lead nowhere, the desk draws what the weaker ones make.

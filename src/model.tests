@@ -64,9 +64,13 @@ fn Model.is_open(self, who: Who, side: Side) -> Bool {
   @report(who, side).ending is none and @pair_of(who, side) is none
 }
 
+fn Model.looks_alike(self, pair: Pair) -> Bool {
+  @report(pair.holder, :held).bag == @report(pair.owner, :lost).bag
+}
+
 fn Model.is_suggested(self, pair: Pair) -> Bool {
   pair.holder != pair.owner
-    and @report(pair.holder, :held).bag == @report(pair.owner, :lost).bag
+    and @looks_alike(pair)
     and @is_open(pair.holder, :held)
     and @is_open(pair.owner, :lost)
     and not @ruled_out.has(pair)
@@ -80,7 +84,7 @@ fn Model.handover(self, who: Who, side: Side) -> Pair? {
 fn Model.allows(self, step: Step) -> Bool {
   match step {
     :approve(pair) | :rule_out(pair) => @is_suggested(pair)
-    :reconsider(_) => true
+    :reconsider(pair) => @looks_alike(pair) or not @ruled_out.has(pair)
     :call_off(pair) => @handover(pair.holder, :held) == pair
     :confirm(owner) | :reject(owner) => @handover(owner, :lost) is not none
     :add(who, side) => @report(who, side).ending is none and @report(who, side).entries.size < 10
@@ -244,6 +248,7 @@ test "every step is tried on a match in each of its states" {
     [:withdraw(:bogdan, :lost)],
     [:close(:annika, :held)],
     [:correct(:annika, :held)],
+    [:rule_out(pair), :correct(:annika, :held)],
   )
   (who, side) = each((Who.annika, Side.held), (Who.bogdan, Side.lost))
   step: Step = each(
