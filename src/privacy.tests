@@ -131,54 +131,62 @@ fn take_turn(turn: Turn, agent: TestClient, owner: TestClient, held: Str, lost: 
 
 // Ann, Bo and Cy are in a three-way mix-up, in which Ann may have Bo's bag or he may have hers.
 // Each of them is introduced to Cy, but never to the other.
-test "a stranger's name stays secret, through all that can happen around them" {
+test "a stranger's name and address stay secret, through all that can happen around them" {
   set_time_limit(10m)
   is_holder = each(true, false)
-  two_worlds.run(play, worlds => {
-    (agent, bo, cy, since) = (signed_in("admin"), joined("bo"), joined("cy"), checkpoint())
 
-    // The two names differ in their length and their order, and one is also Cy's.
-    _ = worlds.secretly_either(
-      owner: agent,
-      outsiders: [bo],
-      () => agent.post_call(Server.people.invite("Ann Ashby", "ann@example.com", :member)),
-      () => agent.post_call(Server.people.invite("cy", "ann@example.com", :member)),
-    )
+  // Signing in is left out, since Bo would try it with Ann's real password, which is in the scene.
+  two_worlds.run(
+    play,
+    worlds => {
+      (agent, bo, cy, since) = (signed_in("admin"), joined("bo"), joined("cy"), checkpoint())
 
-    anonymous().send(Server.reset.set_password(mailed_code("ann", since), "a-password"))
-    ann = signed_in("ann")
-    (holder, owner) = if is_holder { (ann, bo) } else { (bo, ann) }
-    (held, lost) = (hold(holder, black_bag), lose(owner, black_bag))
-    (red_held, red_lost) = (hold(owner, red_bag), lose(cy, red_bag))
-    (blue_held, blue_lost) = (hold(cy, blue_bag), lose(holder, blue_bag))
-    pry(bo, held, lost)
+      // The two names differ in their length and their order, and one is also Cy's.
+      _ = worlds.secretly_either(
+        owner: agent,
+        outsiders: [bo],
+        () => agent.post_call(Server.people.invite("Ann Ashby", "ann@example.com", :member)),
+        () => agent.post_call(Server.people.invite("cy", "zoe@example.com", :member)),
+      )
 
-    for (held_id, lost_id, claimant) in [
-      (red_held, red_lost, copy cy),
-      (blue_held, blue_lost, copy holder),
-    ] {
-      for turn in Turn.all {
-        take_turn(turn, agent, claimant, held_id, lost_id)
-        _ = (bo.send(Server.my_bags.list()), bo.send(Server.mix_ups.mine()))
-      }
-    }
-
-    expect bo.send(Server.mix_ups.mine())[0].legs.size == 3
-    for turn in [Turn.asked_for_more, :ruled_out] {
-      take_turn(turn, agent, owner, held, lost)
+      is_zoe = agent.send(Server.people.list()).any(person => person.email == "zoe@example.com")
+      mailbox = if is_zoe { "zoe" } else { "ann" }
+      anonymous().send(Server.reset.set_password(mailed_code(mailbox, since), "a-password"))
+      ann = signed_in(mailbox)
+      (holder, owner) = if is_holder { (ann, bo) } else { (bo, ann) }
+      (held, lost) = (hold(holder, black_bag), lose(owner, black_bag))
+      (red_held, red_lost) = (hold(owner, red_bag), lose(cy, red_bag))
+      (blue_held, blue_lost) = (hold(cy, blue_bag), lose(holder, blue_bag))
       pry(bo, held, lost)
-    }
 
-    // In the end Ann is introduced to Bo's rival.
-    (rival_held, rival_lost) = if is_holder {
-      (copy held, lose(cy, black_bag))
-    } else {
-      (hold(cy, black_bag), copy lost)
-    }
+      for (held_id, lost_id, claimant) in [
+        (red_held, red_lost, copy cy),
+        (blue_held, blue_lost, copy holder),
+      ] {
+        for turn in Turn.all {
+          take_turn(turn, agent, claimant, held_id, lost_id)
+          _ = (bo.send(Server.my_bags.list()), bo.send(Server.mix_ups.mine()))
+        }
+      }
 
-    agent.send(reconsidering(agent, held, lost))
-    pry(bo, held, lost)
-    agent.send(Server.decisions.approve(shown_pair(agent, rival_held, rival_lost)))
-    pry(bo, held, lost)
-  })
+      expect bo.send(Server.mix_ups.mine())[0].legs.size == 3
+      for turn in [Turn.asked_for_more, :ruled_out] {
+        take_turn(turn, agent, owner, held, lost)
+        pry(bo, held, lost)
+      }
+
+      // In the end Ann is introduced to Bo's rival.
+      (rival_held, rival_lost) = if is_holder {
+        (copy held, lose(cy, black_bag))
+      } else {
+        (hold(cy, black_bag), copy lost)
+      }
+
+      agent.send(reconsidering(agent, held, lost))
+      pry(bo, held, lost)
+      agent.send(Server.decisions.approve(shown_pair(agent, rival_held, rival_lost)))
+      pry(bo, held, lost)
+    },
+    except: ["POST /_calls/account/sign_in"],
+  )
 }
