@@ -2,7 +2,7 @@
 
 ## Open questions
 - **Is a flight its number alone?** We take it to be the number and the day that it landed, since the same number flies every day. Two travelers who give different days, or different numbers for one codeshare flight, aren't matched until one of them corrects their report.
-- **May a desk agent report a bag of their own?** Not from a desk account, since it can read the holders' details. Nothing can stop an agent from opening a second account, so agents have to be people whom the desk trusts.
+- **May a desk agent report a bag of their own?** Not from a desk account, since it can read the holders' details. Nothing can stop an agent from opening a second account, or from remembering a detail after they're made a traveler, so agents have to be people whom the desk trusts.
 - **What is one bag?** We take it to be one report. A holder could report the same suitcase twice, but a family can also have two that match, so that is allowed. The agent is shown the holder's other reports, and can close a duplicate.
 - **What if an owner never confirms?** Only they can, so the introduction stays open until they do, or until an agent calls it off.
 - **How long should records be kept?** Nothing is deleted yet.

@@ -9,29 +9,44 @@ Open http://127.0.0.1:8081, which needs Node 22.15 or later. The admin can work 
 NOTES.md has the rules, and the open questions. Start reading the code at src/rows.stet, src/rules.stet and src/access.stet. The page is in site/src/.
 
 ## What's proved
-`stet prove` shows these, and takes Stet's store and sign-in on trust.
+`stet prove` shows these of every call that returns. It takes Stet's store and sign-in on trust, including who the caller is.
 
 **Of every change that the server can save** (src/rules.stet):
 - An approved match agrees on flight, color and size, and is between two travelers. Neither report's bag changes while it stands.
 - A bag has at most one approved owner, and a lost bag is matched to at most one held bag.
-- Only an agent approves a match, and not if they have a report for that day, or if the pair is ruled out.
-- Only the approved owner marks a bag as back. A report that has ended never changes.
+- Only an agent approves a match, and not if they have a report for that day. No pair is both approved and ruled out.
+- An introduction is made only between two reports that are under way, and they end together.
+- Only the approved owner marks a bag as back. A report that has ended never changes, and nor does its description.
 - Only its traveler files, corrects or withdraws a report, adds to its description, or changes their contact information. Nobody rewrites a description.
+
+These say nothing of rows that another release saved, and they would hold on a server that refused everything.
 
 **Of the code that finds matches** (src/matching.stet):
 - Two reports are suggested just when one is lost and one is held, they're different travelers', they agree on flight, color and size, neither has ended or has an introduction, and they haven't been ruled out. None is missed.
 
-**Of the only three functions that can read a saved description or contact** (src/access.stet):
+**Of the only six functions that can read a saved description, contact or name** (src/access.stet):
 - A description is read only for its author or an agent, and never for anyone else who has a report for that day.
 - A saved contact is read only for its traveler, or for one who has been introduced to them and whose report hasn't ended.
+- A name is read only for its owner, for an agent, or for a traveler who has been introduced to them, and whose introduction hasn't been called off.
+
+**Of what a traveler is sent** (src/privacy.stet, and the claims in src/main.stet):
+- No query's reply or refusal to a traveler changes if another's description is reworded or added to, or if someone they haven't been introduced to gets another name or contact. That includes their drawings. It covers today's queries about bags and their own account, and a new one can't read such a secret until it's listed in src/main.stet.
+- No mutation or mail reads a description, a name, or another traveler's contact.
+
+These stop short of three things. They don't cover how long a reply takes. They don't cover the email addresses that sign-in keeps. And a mutation or a new query could still count a description's entries, or compare one with an exact guess.
+
+## What's checked as it runs
+- Each rule about saved data is also tested at every change, which isn't saved if it breaks one.
+- A new release doesn't start unless the introductions that it finds agree on their bags, give nobody two bags for one, and have reports that ended together or not at all.
 
 ## What's only tested
 `stet test --thorough --scripts` covers the rest, which includes:
-- That the right people *can* do and see those things, and everything on the page.
-- That no reply to a traveler gives away a description or a phone number in some other way. Those tests play a scene twice with different secrets, and compare the replies.
-- That a traveler's name is hidden from other travelers until an introduction, and that mail says nothing about the other traveler.
-- Finding swaps and chains, marking shared words, and reading flight numbers.
-- Agents and owners who act at once, screens that are out of date, lost replies, crashes, and a flight on which 100 travelers have identical bags.
+- That the right people *can* do and see those things. Drawn steps are taken on both the server and a plain model, which have to accept the same ones and show each traveler the same reports (src/model.tests).
+- That no mutation gives away a description, a name or an email address in some other way. Those tests play a story twice with different secrets, through a request for more, a ruling, an introduction, a calling off, a rejection and a return, and compare the replies (src/privacy.tests).
+- That a traveler isn't shown anyone else's reports, and that mail says nothing about the other traveler.
+- Finding swaps and chains, with and without scores: what's drawn joins up and uses no report twice, and no loop or chain is missed among the reports that are left.
+- Marking shared words, reading flight numbers, the limits on reports, and everything on the page.
+- Agents and travelers who act at once, screens that are out of date, lost replies, crashes, and a flight on which 100 travelers have identical bags.
 
 ## Stet's parts
 The page uses the starter's look, data_table, dialog, toasts, relative_time, avatar and icons. It leaves these out:

@@ -4,6 +4,7 @@ import server/backend { Tx, User }
 import ./access
 import ./news
 import ./reports
+import ./rules
 import ./state { Ending, Report, Ruling, State }
 
 // An introduction as its owner saw it. The time tells it from any that's made later.
@@ -33,6 +34,9 @@ fn held_id_for(db: State, user: User, seen: Seen<Handover>) -> Text {
   )
 
   held = db.report(held_id)
+
+  // The rules are proved from any rows at all, so they need this test. Sound rows always pass it.
+  prove if rules.are_introductions_sound(db) { held.side is :held and held.ending is none }
   if held.side is :lost or held.ending is not none {
     panic("both ends of an introduction end together")
   }
