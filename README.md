@@ -24,7 +24,7 @@ These say nothing of rows that another release saved, and they would hold on a s
 **Of the code that finds matches** (src/matching.stet):
 - Two reports are suggested just when one is lost and one is held, they're different travelers', they agree on flight, color and size, neither has ended or has an introduction, and they haven't been ruled out. None is missed.
 
-**Of the only six functions that can read a saved description, contact or name** (src/access.stet):
+**Of the six functions through which any export has to read a saved description, contact or name** (src/access.stet):
 - A description is read only for its author or an agent, and never for anyone else who has a report for that day.
 - A saved contact is read only for its traveler, or for one who has been introduced to them and whose report hasn't ended.
 - A name is read only for its owner, for an agent, or for a traveler who has been introduced to them, and whose introduction hasn't been called off.
@@ -33,7 +33,7 @@ These say nothing of rows that another release saved, and they would hold on a s
 - No query's reply or refusal to a traveler changes if another's description is reworded or added to, or if someone they haven't been introduced to gets another name or contact. That includes their drawings. It covers today's queries about bags and their own account, and a new one can't read such a secret until it's listed in src/main.stet.
 - No mutation or mail reads a description, a name, or another traveler's contact.
 
-These stop short of three things. They don't cover how long a reply takes. They don't cover the email addresses that sign-in keeps. And a mutation or a new query could still count a description's entries, or compare one with an exact guess.
+These don't cover how long a reply takes, or the email addresses that sign-in keeps. A mutation or a new query could also still count a description's entries, compare one with an exact guess, or call a query that's listed. Only tests would notice those.
 
 ## What's checked as it runs
 - Each rule about saved data is also tested at every change, which isn't saved if it breaks one.

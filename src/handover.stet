@@ -4,7 +4,6 @@ import server/backend { Tx, User }
 import ./access
 import ./news
 import ./reports
-import ./rules
 import ./state { Ending, Report, Ruling, State }
 
 // An introduction as its owner saw it. The time tells it from any that's made later.
@@ -35,8 +34,8 @@ fn held_id_for(db: State, user: User, seen: Seen<Handover>) -> Text {
 
   held = db.report(held_id)
 
-  // The rules are proved from any rows at all, so they need this test. Sound rows always pass it.
-  prove if rules.are_introductions_sound(db) { held.side is :held and held.ending is none }
+  // The rules are proved from any rows at all, so they need this test. `introduction_for` claims
+  // that sound rows always pass it.
   if held.side is :lost or held.ending is not none {
     panic("both ends of an introduction end together")
   }

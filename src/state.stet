@@ -58,6 +58,12 @@ pub fn State.is_pair(self, held_id: Str, lost_id: Str) -> Bool {
 
 // The introduction that a report of either side is part of, and the held bag's id.
 pub fn State.introduction_for(self, id: Str) -> (Text, Introduction)? {
+  claim if rules.are_introductions_sound(self) and result is some(found) {
+    @reports.row(found.0) is some(held)
+      and held.side is :held
+      and held.ending == @reports.row(id)?.ending
+  }
+
   held_id = if @introductions.has(id) { Text(id) } else { try @partner_of(id) }
   (held_id, try @introductions.get(held_id))
 }
