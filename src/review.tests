@@ -4,13 +4,15 @@ import extra/data_table { Query }
 import server/scenarios
 import ./account { joined, signed_in }
 import ./desk
-import ./helpers { black_bag, hold, lose, red_bag, seen_pair, today, withdrawing }
+import ./helpers { black_bag, hold, lose, red_bag, seen_pair, stages, today, withdrawing }
 import ./main { play }
 import ./people { invited }
 import ./ledger
 import ./reports
 
 with scenarios
+
+const yesterdays_bag = Bag { ..black_bag, landed: today.plus_days(-1) else never }
 
 test "an agent reads the holder's detail beside each claim, with the closest first" with test_tabs {
   play(() => {
@@ -42,7 +44,6 @@ test "a claimant who withdraws and guesses again leaves both guesses" with test_
 test "a claimant can't open the comparison, even after they're made an agent" {
   play(() => {
     (ann, (bo, bo_id)) = (joined("ann"), invited("bo"))
-    yesterdays_bag = Bag { ..black_bag, landed: today.plus_days(-1) else never }
     (held, unrelated, lost) = (hold(ann, black_bag), hold(ann, yesterdays_bag), lose(bo, black_bag))
     expect bo.send(Server.review.report(held)) fails e and e.kind is :forbidden
 
@@ -55,6 +56,28 @@ test "a claimant can't open the comparison, even after they're made an agent" {
     moving = Server.reports.correct(lost, Edit.of(black_bag, yesterdays_bag))
     expect bo.send(moving) fails e and e.kind is :forbidden
     expect bo.send(Server.review.report(unrelated)).subject.entries.size == 1
+  })
+}
+
+test "a claimant who is made an agent can't read the detail once either day is corrected" {
+  play(() => {
+    (ann, (bo, bo_id)) = (joined("ann"), invited("bo"))
+    (held, lost) = (hold(ann, black_bag, "A panda"), lose(bo, black_bag))
+    (traveler, id) = if each(true, false) { (copy bo, lost) } else { (ann, copy held) }
+    _ = traveler.send(Server.reports.correct(id, Edit.of(black_bag, yesterdays_bag)))
+    signed_in("admin").send(Server.people.set_role(bo_id, :staff))
+    expect bo.send(Server.review.report(held)) fails e and e.kind is :forbidden
+  })
+}
+
+test "nor can they read the detail of a bag that a correction then matches with theirs" {
+  play(() => {
+    (ann, (bo, bo_id)) = (joined("ann"), invited("bo"))
+    (held, _) = (hold(ann, yesterdays_bag, "A panda"), lose(bo, black_bag))
+    signed_in("admin").send(Server.people.set_role(bo_id, :staff))
+    reply = bo.post_call(Server.review.report(held))
+    _ = ann.send(Server.reports.correct(held, Edit.of(yesterdays_bag, black_bag)))
+    expect stages(bo) == [:suggested] and not reply.contains("panda")
   })
 }
 
