@@ -126,13 +126,11 @@ pub fn description(db: State, user: User, report_id: Str) -> List<Text> {
     db.reports.row(report_id)?.traveler_id == user.id or user.role >= Role.staff.rank()
   }
 
-  // Whatever their role, nobody reads another's description of a bag that they could be matched to.
+  // Whatever their role, nobody who has reported a bag reads another's description. This doesn't
+  // ask what either bag is like, since a correction can match the two at any time.
   claim every own_id: Text {
-    if db.reports.row(own_id) is some(own)
-        and db.reports.row(report_id) is some(theirs)
-        and own.traveler_id == user.id
-        and theirs.traveler_id != user.id
-        and own.bag.landed == theirs.bag.landed {
+    if db.reports.row(own_id)?.traveler_id == user.id
+        and db.reports.row(report_id)?.traveler_id != user.id {
       result.is_empty()
     }
   }

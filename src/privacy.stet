@@ -109,18 +109,21 @@ pub fn own_details_keep(secret: Secret, db: State, user: User) -> ProofOnly<Bool
   )
 }
 
-// A traveler may call these too, and is refused in the same way whatever the secret is.
+// A traveler may call these too, and is refused in the same way whatever the secret is. That goes
+// for anyone who has reported a bag, even if they've since been made an agent.
 pub fn desk_screens_keep(
   secret: Secret,
   db: State,
   user: User,
+  own_id: Text,
   now: Now,
   id: Text,
   query: Query,
 ) -> ProofOnly<Bool> fails nothing {
   claim result
 
-  if user.role >= Role.staff.rank() { return proof_only(true) }
+  is_traveler = user.role < Role.staff.rank() or db.reports.get(own_id)?.traveler_id == user.id
+  if not is_traveler { return proof_only(true) }
   reads_alike(db, user, secret, world => {
     overview = outcome(() => desk.overview(user, world, now))
     comparison = outcome(() => review.report(user, world, id))
