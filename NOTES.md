@@ -11,7 +11,7 @@
 **Matches**
 1. A suggested or approved match agrees on flight, color and size, and is between two different travelers.
 2. A bag has at most one approved owner, and an owner is given at most one bag for each that they lost.
-3. Only a desk agent approves an introduction, and never for a day on which they reported a bag themselves.
+3. Only a desk agent approves an introduction, and never one whose account has reported a bag.
 4. A pair of reports that has been ruled out isn't suggested or approved, unless an agent reconsiders it.
 5. An introduction is made only between two reports that are under way, and they end together, when the approved owner confirms that the bag is back. Nobody else can confirm that.
 
@@ -33,8 +33,10 @@
 |-|-|-|
 | Visitor | How the desk works | Joins, or signs in |
 | Traveler | Their own reports, how many matches each has, the outline of their mix-up, and whoever they've been introduced to | Reports, corrects and withdraws bags, adds to a description, and says that a bag is back or isn't theirs |
-| Desk agent | Every report, name, email address and description, apart from the reports for a day on which they reported a bag | Approves, rules out, reconsiders and calls off matches, asks for more detail, closes reports, and invites or disables travelers |
+| Desk agent | Every report, name, email address and description | Approves, rules out, reconsiders and calls off matches, asks for more detail, closes reports, and invites or disables travelers |
 | Admin | What an agent sees | What an agent does, and gives out roles |
+
+An agent or an admin whose account has ever reported a bag sees nobody else's reports, and decides nothing about them. They can still use People.
 
 ## Other rules
 - A flight number is read without regard to case, spaces, hyphens or leading zeros, so "ba0117" is BA 117.

@@ -14,7 +14,7 @@ NOTES.md has the rules, and the open questions. Start reading the code at src/ro
 **Of every change that the server can save** (src/rules.stet):
 - An approved match agrees on flight, color and size, and is between two travelers. Neither report's bag changes while it stands.
 - A bag has at most one approved owner, and a lost bag is matched to at most one held bag.
-- Only an agent approves a match, and not if they have a report for that day. No pair is both approved and ruled out.
+- Only an agent approves a match or closes a report, and not if their account has ever reported a bag. No pair is both approved and ruled out.
 - An introduction is made only between two reports that are under way, and they end together.
 - Only the approved owner marks a bag as back. A report that has ended never changes, and nor does its description.
 - Only its traveler files, corrects or withdraws a report, adds to its description, or changes their contact information. Nobody rewrites a description.
@@ -25,12 +25,12 @@ These say nothing of rows that another release saved, and they would hold on a s
 - Two reports are suggested just when one is lost and one is held, they're different travelers', they agree on flight, color and size, neither has ended or has an introduction, and they haven't been ruled out. None is missed.
 
 **Of the six functions through which any export has to read a saved description, contact or name** (src/access.stet):
-- A description is read only for its author or an agent, and never for anyone else who has a report for that day.
+- A description is read only for its author or an agent, and never for anyone else who has ever reported a bag.
 - A saved contact is read only for its traveler, or for one who has been introduced to them and whose report hasn't ended.
 - A name is read only for its owner, for an agent, or for a traveler who has been introduced to them, and whose introduction hasn't been called off.
 
 **Of what a traveler is sent** (src/privacy.stet, and the claims in src/main.stet):
-- No query's reply or refusal to a traveler changes if another's description is reworded or added to, or if someone they haven't been introduced to gets another name or contact. That includes their drawings. It covers today's queries about bags and their own account, and a new one can't read such a secret until it's listed in src/main.stet.
+- No query's reply or refusal to a traveler changes if another's description is reworded or added to, or if someone they haven't been introduced to gets another name or contact. That includes their drawings, and the desk's screens if they've reported a bag and then been made an agent. It covers today's queries about bags and their own account, and a new one can't read such a secret until it's listed in src/main.stet.
 - No mutation or mail reads a description, a name, or another traveler's contact.
 
 These don't cover how long a reply takes, or the email addresses that sign-in keeps. A mutation or a new query could also still count a description's entries, compare one with an exact guess, or call a query that's listed. Only tests would notice those.

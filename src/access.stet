@@ -51,38 +51,37 @@ fn check_is_agent(user: User) {
   if not is_agent(user) { fail calls.forbidden("Only the luggage desk can do that.") }
 }
 
-// An agent may have been a traveler first. They're then kept from all of that day's reports, since
-// a mix-up can cross from one flight to another.
-fn may_judge(db: State, user: User, report: Report) -> Bool {
-  is_agent(user) and not db.has_stake(user.id, report.bag.landed)
+// An agent may have been a traveler first. They're then kept from all the reports, since a
+// correction can match any of those with theirs, or hide that the two were ever matched.
+fn may_judge(db: State, user: User) -> Bool { is_agent(user) and not db.has_reported(user.id) }
+
+fn check_may_judge(db: State, user: User) {
+  check_is_agent(user)
+  if not may_judge(db, user) {
+    fail calls.forbidden(
+      "This account has reported a bag, so it can't work the desk. An admin can invite you at another address."
+    )
+  }
 }
 
 pub fn desk_report(db: State, user: User, id: Str) -> Report {
-  check_is_agent(user)
-  report = db.reports.get(id) else fail calls.not_found()
-  if not may_judge(db, user, report) {
-    fail calls.forbidden("You reported a bag for that day, so another agent has to handle this.")
-  }
-
-  report
+  check_may_judge(db, user)
+  db.reports.get(id) else fail calls.not_found()
 }
 
 pub fn desk_reports(db: State, user: User) -> Reports {
-  for_desk(db, user, db.reports.all().to_map())
+  check_may_judge(db, user)
+  db.reports.all().to_map()
 }
 
 pub fn desk_reports_under_way(db: State, user: User) -> Reports {
-  for_desk(db, user, db.reports.all_by(it => it.under_way).to_map())
+  check_may_judge(db, user)
+  db.reports.all_by(it => it.under_way).to_map()
 }
 
 pub fn desk_reports_by(db: State, user: User, traveler_id: Str) -> Reports {
-  for_desk(db, user, db.reports.all_with_key(it => it.traveler, traveler_id).to_map())
-}
-
-fn for_desk(db: State, user: User, take reports: Reports) -> Reports {
-  check_is_agent(user)
-  reports.retain((_, report) => may_judge(db, user, report))
-  reports
+  check_may_judge(db, user)
+  db.reports.all_with_key(it => it.traveler, traveler_id).to_map()
 }
 
 // ## Names
@@ -136,7 +135,7 @@ pub fn description(db: State, user: User, report_id: Str) -> List<Text> {
   }
 
   report = db.reports.get(report_id) else return []
-  if report.traveler_id != user.id and not may_judge(db, user, report) { return [] }
+  if report.traveler_id != user.id and not may_judge(db, user) { return [] }
   reader = private_rows.read_as(report.traveler_id)
   entries_of(db, report_id).filter_map(row => row.1.read(reader).map(text => Text(text)))
 }

@@ -68,7 +68,7 @@ fn ruled_out(db: State, user: User, id: Str) -> List<Decided> {
   for row in db.ruled_out.all_with_key(it => it.report, id) {
     ((held_id, lost_id), ruling) = (row.key(), row.value())
 
-    // Either report may have been corrected since, even to a day that this agent is kept from.
+    // Either report may have been corrected since.
     if not db.is_pair(held_id, lost_id) { continue }
     comparison = compare(db, user, held_id, lost_id)
     decided.push(Decided {

@@ -48,14 +48,18 @@ test "a claimant can't open the comparison, even after they're made an agent" {
     expect bo.send(Server.review.report(held)) fails e and e.kind is :forbidden
 
     signed_in("admin").send(Server.people.set_role(bo_id, :staff))
-    expect bo.send(Server.review.report(held)) fails e and e.message.contains("another agent")
-    expect bo.send(Server.desk.overview()).to_compare.is_empty()
-    expect bo.send(Server.ledger.page(Query {})).rows.map(line => line.id) == [copy unrelated]
+    for id in [held, unrelated] {
+      expect bo.send(Server.review.report(id)) fails e and e.message.contains("can't work the desk")
+    }
 
-    // Nor can he move his claim to a day whose details he can now read.
+    expect bo.send(Server.desk.overview()) fails e and e.kind is :forbidden
+    expect bo.send(Server.ledger.page(Query {})) fails e and e.kind is :forbidden
+
+    // Nor can he move his claim, or get to the desk by withdrawing it.
     moving = Server.reports.correct(lost, Edit.of(black_bag, yesterdays_bag))
     expect bo.send(moving) fails e and e.kind is :forbidden
-    expect bo.send(Server.review.report(unrelated)).subject.entries.size == 1
+    bo.send(withdrawing(lost, black_bag))
+    expect bo.send(Server.review.report(held)) fails e and e.kind is :forbidden
   })
 }
 

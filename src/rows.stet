@@ -32,8 +32,6 @@ pub data Report {
 
 pub data ReportIndexes {
   traveler: store.Index<Text>,
-  trip: store.Index<(Text, time.Date)>,  // by traveler, and the day that they landed
-
   held_on: store.Index<time.Date>,  // the held bags, by the day that they landed
   returned: store.Index<Moment>,    // the lost bags that are back
 
@@ -45,7 +43,6 @@ pub data ReportIndexes {
 pub ReportIndexes is store.Indexes<Text, Report> {
   fn add_keys(edit self, _id: Text, report: Report) {
     @traveler.add(report.traveler_id)
-    @trip.add((report.traveler_id, report.bag.landed))
     if report.side is :held { @held_on.add(report.bag.landed) }
     if report.ending is some(ending) {
       if ending.outcome is :returned and report.side is :lost { @returned.add(ending.at) }

@@ -5,6 +5,8 @@ import ./state { State }
 
 fn is_by_staff(tx: Tx) -> Bool { tx.role >= Role.staff.rank() }
 
+fn is_by_judge(db: State, tx: Tx) -> Bool { is_by_staff(tx) and not db.has_reported(tx.user_id) }
+
 fn is_under_way(db: State, id: Str) -> Bool {
   db.reports.get(id) is some(report) and report.ending is none
 }
@@ -51,7 +53,7 @@ pub fn own_correction(before: State, after: State, tx: Tx) -> Bool {
 }
 
 pub fn agent_closes(before: State, after: State, tx: Tx) -> Bool {
-  is_by_staff(tx)
+  is_by_judge(before, tx)
     or after.reports.all_new_values(
       before.reports,
       report => report.ending?.outcome,
@@ -67,12 +69,9 @@ pub fn ending_is_final(before: State, after: State, _tx: Tx) -> Bool {
 // ## Introductions
 
 pub fn agent_approves(before: State, after: State, tx: Tx) -> Bool {
-  after.introductions.all_changes(before.introductions, (held_id, _, new_introduction) => {
+  after.introductions.all_changes(before.introductions, (_, _, new_introduction) => {
     introduction = new_introduction else return true
-    held = before.reports.get(held_id) else return false
-    is_by_staff(tx)
-      and introduction.agent_id == tx.user_id
-      and not before.has_stake(tx.user_id, held.bag.landed)
+    is_by_judge(before, tx) and introduction.agent_id == tx.user_id
   })
 }
 
@@ -115,9 +114,8 @@ pub fn owner_confirms(before: State, after: State, tx: Tx) -> Bool {
 pub fn who_rules_out(before: State, after: State, tx: Tx) -> Bool {
   after.ruled_out.all_changes(before.ruled_out, (ids, _, new_ruling) => {
     lost = before.reports.get(ids.1) else return false
-    is_by_judge = is_by_staff(tx) and not before.has_stake(tx.user_id, lost.bag.landed)
-    ruling = new_ruling else return is_by_judge
-    ruling.by_id == tx.user_id and (is_by_judge or lost.traveler_id == tx.user_id)
+    ruling = new_ruling else return is_by_judge(before, tx)
+    ruling.by_id == tx.user_id and (is_by_judge(before, tx) or lost.traveler_id == tx.user_id)
   })
 }
 

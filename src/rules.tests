@@ -2,8 +2,8 @@
 // rule were weakened or removed.
 import server/private_rows { Private }
 import server/saved_state
-import ../share/bags { Side }
-import ./helpers { black_bag, red_bag }
+import ../share/bags { Bag, Side }
+import ./helpers { black_bag, red_bag, today }
 import ./state { Contact, Ending, EntryText, Introduction, Outcome, Report, Ruling, empty_state }
 
 fn report(traveler_id: Str, side: Side) -> Report {
@@ -49,8 +49,10 @@ fn sample_state() -> State {
   introduce(edit sample, "ivy-held", "jo-lost")
   give_back(edit sample, ["ivy-held", "jo-lost"])
 
-  // One of the agents lost a bag on the same day.
-  sample.reports.insert("red-lost", Report { ..report("agent-flo", :lost), bag: red_bag })
+  // One of the agents lost a bag on the day before, and Lu lost a red one.
+  earlier_bag = Bag { ..red_bag, landed: today.plus_days(-1) else never }
+  sample.reports.insert("flo-lost", Report { ..report("agent-flo", :lost), bag: earlier_bag })
+  sample.reports.insert("red-lost", Report { ..report("lu", :lost), bag: red_bag })
   sample
 }
 
@@ -111,7 +113,7 @@ test "a report that has ended stays as it is" {
     .contains("has ended")
 }
 
-test "only an agent with no bag on that day approves an introduction" {
+test "only an agent who has never reported a bag approves an introduction" {
   rule = "approves an introduction"
   expect broken_by("agent", db => introduce(edit db, "ann-held", "bo-lost")) == ""
   user = each("ann", "bo", "gus", "agent-flo")
@@ -186,7 +188,8 @@ test "an introduction ends only by being ruled out, before the bag is back" {
 
 test "only an agent closes a report" {
   expect broken_by("agent", db => end(edit db, "bo-lost", :closed)) == ""
-  expect broken_by(each("ann", "bo"), db => end(edit db, "bo-lost", :closed)).contains("closes")
+  user = each("ann", "bo", "agent-flo")
+  expect broken_by(user, db => end(edit db, "bo-lost", :closed)).contains("closes")
 }
 
 test "a report that has an introduction isn't withdrawn or closed" {

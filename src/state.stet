@@ -89,18 +89,12 @@ pub fn State.call_off(edit self, held_id: Str, lost_id: Str, ruling: Ruling) {
   @ruled_out.put((held_id, lost_id), ruling)
 }
 
-// Whether someone has ever reported a bag that landed on this day.
-pub fn State.has_stake(self, user_id: Str, day: time.Date) -> Bool {
+// Once this is true it stays so, since a report is never removed and never changes hands.
+pub fn State.has_reported(self, user_id: Str) -> Bool {
   // The rules and the code both call this, so only this claim would notice a mistake in it.
-  claim every id: Text {
-    if @reports.row(id) is some(report)
-        and report.traveler_id == user_id
-        and report.bag.landed == day {
-      result
-    }
-  }
+  claim result == any id: Text { @reports.row(id)?.traveler_id == user_id }
 
-  @reports.count_by(it => it.trip, (user_id, day)) > 0
+  @reports.count_by(it => it.traveler, user_id) > 0
 }
 
 pub const database = saved_state.Database<State>.new()
@@ -167,7 +161,7 @@ pub State is saved_state.Stored {
 
     // Introductions
     agent_approves = tx.keeps_rule(
-      "only an agent with no bag on that day approves an introduction",
+      "only an agent who has never reported a bag approves an introduction",
       rules.agent_approves(before, after, tx),
     )
     proved require agent_approves

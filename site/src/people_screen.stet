@@ -106,7 +106,7 @@ view InviteForm(is_admin: Bool) {
     </div>
     if is_admin {
       <p class="muted">
-        "A desk agent can read the descriptions, and can't report bags. An admin can also demote or disable any other admin, including you."
+        "A desk agent can read the descriptions, and can't report bags. An account that has reported one can't work the desk. An admin can also demote or disable any other admin, including you."
       </p>
     }
     <button class="primary">"Invite"</button>
