@@ -177,3 +177,20 @@ test "withdrawing doesn't get round the limit of twenty reports in a day" {
     _ = lose(ann, black_bag)
   })
 }
+
+test "a claimant can't go on correcting a report until it finds a bag" {
+  play(() => {
+    bo = joined("bo")
+    id = lose(bo, black_bag)
+    var bag = black_bag
+    for color in Color.all[1..=5] {
+      bag = bo.send(Server.reports.correct(id, Edit.of(bag, Bag { ..bag, color })))
+    }
+
+    expect bo.send(Server.reports.correct(id, Edit.of(bag, black_bag))) fails e
+      and e.message.contains("corrected 5 times")
+
+    // Saving the form with nothing changed isn't a correction.
+    expect bo.send(Server.reports.correct(id, Edit.of(bag, bag))) == bag
+  })
+}

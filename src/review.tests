@@ -41,6 +41,21 @@ test "a claimant who withdraws and guesses again leaves both guesses" with test_
   })
 }
 
+test "a claimant who corrects their way to a bag leaves each bag that they tried" with test_tabs {
+  play(() => {
+    (held, bo) = (hold(joined("ann"), black_bag), joined("bo"))
+    lost = lose(bo, red_bag)
+    for (was, now) in [(red_bag, yesterdays_bag), (yesterdays_bag, black_bag)] {
+      _ = bo.send(Server.reports.correct(lost, Edit.of(was, now)))
+    }
+
+    tab = signed_in("admin").open_tab("/desk/{held}")
+    expect tab.texts(css(".lost .corrections li"))
+      == ["Large red bag · BA 117 · Mar 1", "Medium black bag · BA 117 · Feb 28"]
+    expect tab.count(css(".held .corrections")) == 0
+  })
+}
+
 test "a claimant can't open the comparison, even after they're made an agent" {
   play(() => {
     (ann, (bo, bo_id)) = (joined("ann"), invited("bo"))
