@@ -20,11 +20,18 @@ pub data Contact { email: Text, phone: Phone, whereabouts: Whereabouts }
 pub type Outcome = returned | withdrawn | closed
 pub data Ending { outcome: Outcome, at: Moment }
 
+// Enough to put right each of a bag's four parts in turn, but not to search for someone else's bag.
+pub const max_corrections = 5
+
+// What a report said before each of its corrections, from the first.
+pub type EarlierBags = List<Bag> where it.size <= max_corrections
+
 // A report is *under way* until it has an ending.
 pub data Report {
   traveler_id: Text,
   side: Side,
   bag: Bag,
+  earlier_bags: EarlierBags = [],
   filed_at: Moment,
   is_asked_for_more: Bool = false,
   ending: Ending? = none,

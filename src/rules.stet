@@ -52,6 +52,14 @@ pub fn own_correction(before: State, after: State, tx: Tx) -> Bool {
   })
 }
 
+pub fn corrections_are_kept(before: State, after: State, _tx: Tx) -> Bool {
+  after.reports.all_changes(before.reports, (_, old_report, new_report) => {
+    (some(earlier), some(report)) = (old_report, new_report) else return true
+    if report.bag == earlier.bag { return report.earlier_bags == earlier.earlier_bags }
+    report.earlier_bags == earlier.earlier_bags + [earlier.bag]
+  })
+}
+
 pub fn agent_closes(before: State, after: State, tx: Tx) -> Bool {
   is_by_judge(before, tx)
     or after.reports.all_new_values(

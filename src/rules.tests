@@ -13,7 +13,10 @@ fn report(traveler_id: Str, side: Side) -> Report {
 fn entry(author_id: Str, take text: EntryText) -> Private<EntryText> { Private(author_id, text) }
 
 fn paint_red(edit db: State, id: Str) {
-  _ = db.reports.update(id, saved => { saved.bag = red_bag })
+  _ = db.reports.update(id, saved => {
+    saved.earlier_bags = [saved.bag]
+    saved.bag = red_bag
+  })
 }
 
 fn end(edit db: State, id: Str, outcome: Outcome) {
@@ -105,6 +108,12 @@ test "only its traveler corrects or withdraws a report" {
   expect broken_by("bo", db => end(edit db, "bo-lost", :withdrawn)) == ""
   expect broken_by(other, db => paint_red(edit db, "bo-lost")).contains(rule)
   expect broken_by(other, db => end(edit db, "bo-lost", :withdrawn)).contains(rule)
+}
+
+test "a report keeps each bag that it has been corrected from" {
+  (bag, kept): (Bag, List<Bag>) = each((red_bag, []), (red_bag, [red_bag]), (black_bag, [red_bag]))
+  corrected = Report { ..report("bo", :lost), bag, earlier_bags: kept }
+  expect broken_by("bo", db => db.reports.put("bo-lost", corrected)).contains("corrected from")
 }
 
 test "a report that has ended stays as it is" {

@@ -149,6 +149,12 @@ pub State is saved_state.Stored {
     )
     proved require own_correction
 
+    corrections_are_kept = tx.keeps_rule(
+      "a report keeps each bag that it has been corrected from",
+      rules.corrections_are_kept(before, after, tx),
+    )
+    proved require corrections_are_kept
+
     agent_closes =
       tx.keeps_rule("only an agent closes a report", rules.agent_closes(before, after, tx))
     proved require agent_closes
