@@ -23,7 +23,7 @@
 **Reports**
 
 8. Nobody files a report in someone else's name, or changes what someone else has said.
-9. A description can be added to, but never rewritten, so every guess stays on record.
+9. A description can be added to, but never rewritten, and a report keeps each bag that it's corrected from. So every guess stays on record for the agent to read.
 10. While a report has an introduction, it isn't corrected, withdrawn or closed.
 11. A report that has ended stays as it is.
 
@@ -41,7 +41,7 @@ An agent or an admin whose account has ever reported a bag sees nobody else's re
 ## Other rules
 - A flight number is read without regard to case, spaces, hyphens or leading zeros, so "ba0117" is BA 117.
 - A flight can't have landed in the future, or more than 90 days ago.
-- A traveler can have 10 reports under way at once, and can file 20 in 24 hours. A description can have 10 entries, of 500 characters each.
+- A traveler can have 10 reports under way at once, and can file 20 in 24 hours. A report can be corrected 5 times. A description can have 10 entries, of 500 characters each.
 - A description is required for each bag. When an agent asks for more, they can't word the question, since it could give the detail away.
 - A claimant who is ruled out can file a new report. The agent is then shown links to their other ones.
 - The other traveler's contact information shows until the bag is back, or the introduction is called off. The desk never sees a phone number or a meeting place.

@@ -36,7 +36,13 @@ type Step =
 
 type Steps = List<Step> where it.size <= 16
 
-data ModelReport { id: Text, bag: Bag = black_bag, entries: List<Text>, ending: Stage? = none }
+data ModelReport {
+  id: Text,
+  bag: Bag = black_bag,
+  correction_count: Int = 0,
+  entries: List<Text>,
+  ending: Stage? = none,
+}
 
 data Model {
   reports: Map<(Who, Side), ModelReport> = Map(),
@@ -88,7 +94,8 @@ fn Model.allows(self, step: Step) -> Bool {
     :call_off(pair) => @handover(pair.holder, :held) == pair
     :confirm(owner) | :reject(owner) => @handover(owner, :lost) is not none
     :add(who, side) => @report(who, side).ending is none and @report(who, side).entries.size < 10
-    :correct(who, side) | :withdraw(who, side) | :close(who, side) => @is_open(who, side)
+    :correct(who, side) => @is_open(who, side) and @report(who, side).correction_count < 5
+    :withdraw(who, side) | :close(who, side) => @is_open(who, side)
   }
 }
 
@@ -106,7 +113,10 @@ fn Model.apply(edit self, step: Step) {
       for side in Side.all { @report(pair.at(side), side).ending = :returned }
     }
     :add(who, side) => @report(who, side).entries.push(words_of(who, side))
-    :correct(who, side) => @report(who, side).bag = repainted(@report(who, side).bag)
+    :correct(who, side) => {
+      @report(who, side).bag = repainted(@report(who, side).bag)
+      @report(who, side).correction_count += 1
+    }
     :withdraw(who, side) => @report(who, side).ending = :withdrawn
     :close(who, side) => @report(who, side).ending = :closed
   }

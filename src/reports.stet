@@ -8,7 +8,7 @@ import ./access
 import ./contacts
 import ./descriptions { EntryText }
 import ./news
-import ./state { Ending, Report, State }
+import ./state { EarlierBags, Ending, Report, State, max_corrections }
 
 const max_days_ago = 90
 const max_under_way = 10
@@ -60,8 +60,13 @@ export mutation correct(
   access.check_may_report(user)
   check_open(db, id, saved)
   bag = change.over(saved.bag)
+  if bag == saved.bag { return bag }
   if bag.landed != saved.bag.landed { check_landed(bag.landed, tx.now) }
-  db.reports.put(id, Report { ..saved, bag })
+  earlier_bags = EarlierBags.of(saved.earlier_bags + [saved.bag]) else fail calls.invalid(
+    "This report has been corrected {max_corrections} times. Withdraw it, and file a new one."
+  )
+
+  db.reports.put(id, Report { ..saved, bag, earlier_bags })
   bag
 }
 

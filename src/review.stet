@@ -16,6 +16,7 @@ pub data Statement {
   filed_at: Moment,
   entries: List<List<Piece>>,
   is_asked_for_more: Bool,
+  earlier_bags: List<Bag>,
 
   // Their other reports of this side. Several may be a family's bags, or else guesses.
   other_ids: List<Text>,
@@ -105,6 +106,7 @@ fn statement(db: State, user: User, id: Str, shared: Set<Text>) -> Statement {
     filed_at: saved.filed_at,
     entries: access.description(db, user, id).map(entry => words.marked(entry, shared)),
     is_asked_for_more: saved.is_asked_for_more,
+    earlier_bags: saved.earlier_bags,
     other_ids: theirs.keys().filter(other => other != id and db.report(other).side == saved.side),
   }
 }

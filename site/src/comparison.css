@@ -3,6 +3,8 @@
 .author { display: flex; flex-wrap: wrap; align-items: baseline; gap: 0.5rem; overflow-wrap: anywhere }
 .author a { color: inherit; font-size: 1.0625rem; font-weight: 600 }
 .others { --gap: 0.5rem; font-size: 0.875rem }
+.corrections { font-size: 0.875rem }
+.corrections ol { margin: 0 }
 blockquote { font-size: 1.0625rem }
 mark { padding: 0 0.125rem; border-radius: 0.2rem; background: var(--sign-yellow); color: var(--sign) }
 footer { --gap: 0.5rem; margin-top: 0; padding-top: 1rem; border-top: 1px solid var(--border) }

@@ -1,5 +1,6 @@
 // A holder's detail and a claimant's description, side by side.
 import calls
+import locale
 import widgets/dialog
 import widgets/relative_time { RelativeTime }
 import ../../share/bags { Side }
@@ -120,6 +121,16 @@ pub view StatementText(side: Side, statement: Statement, may_ask: Bool) {
       <button class="link" on.click={await Server.descriptions.ask_for_more(statement.id)}>
         "Ask {statement.traveler} for more detail"
       </button>
+    }
+    if not statement.earlier_bags.is_empty() {
+      <div class="corrections muted">
+        "They corrected this report from:"
+        <ol>
+          for i, bag in statement.earlier_bags key i {
+            <li>"{bag.title()} · {bag.flight} · {locale.date(bag.landed, :month_and_day)}"</li>
+          }
+        </ol>
+      </div>
     }
     if not statement.other_ids.is_empty() {
       <p class="others row warning">
