@@ -2,11 +2,12 @@
 """Runs the built server on the worst flight that we expect: 100 travelers, each of whom lost a
 black bag and took one just like it. That's 9,900 possible matches, and the desk still has to find
 the one loop that the descriptions spell out, without keeping anyone waiting."""
-import datetime, http.cookiejar, json, os, re, subprocess, time, urllib.request, uuid
+import datetime, http.cookiejar, json, os, re, subprocess, tempfile, time, urllib.request, uuid
 
 TRAVELERS = 100
 MAX_SECONDS = 5
 URL, PASSWORD = os.environ["URL"], "a-long-password"
+TODAY = datetime.datetime.now(datetime.timezone.utc).date().isoformat()
 
 
 class Client:
@@ -66,16 +67,19 @@ def look(sticker):
     return {"color": "black", "size": "medium", "description": f"Sticker number{sticker}x.{padding}"}
 
 
-def check_flight():
-    wait_for(is_serving)
-    today = datetime.datetime.now(datetime.timezone.utc).date().isoformat()
-    travelers = join_all()
-    for n, traveler in enumerate(travelers):
-        filing = {"flight": "BA117", "landed": today, "lost": look(n), "held": look((n + 1) % TRAVELERS)}
-        _, held_id = traveler.call("reports/file", filing=filing)
-
+def signed_in_agent():
     agent = Client()
     agent.call("account/sign_in", email="admin@example.com", password=PASSWORD)
+    return agent
+
+
+def check_flight():
+    travelers = join_all()
+    for n, traveler in enumerate(travelers):
+        filing = {"flight": "BA117", "landed": TODAY, "lost": look(n), "held": look((n + 1) % TRAVELERS)}
+        _, held_id = traveler.call("reports/file", filing=filing)
+
+    agent = signed_in_agent()
     [mix_up] = agent.timed_call("desk/overview")["mix_ups"]
     assert mix_up["is_loop"] and len(mix_up["legs"]) == TRAVELERS
     suggested = agent.timed_call("review/report", id=held_id)["suggested"]
@@ -84,11 +88,38 @@ def check_flight():
     assert len(travelers[0].timed_call("mix_ups/mine")) == 1
 
 
-settings = {"ADMIN_EMAIL": "admin@example.com", "ADMIN_PASSWORD": PASSWORD, "SMTP": "log"}
-with open("server.log", "w") as log:
-    server = subprocess.Popen([os.environ["PROGRAM"]], env=os.environ | settings, stdout=log, stderr=log)
-    try:
-        check_flight()
-    finally:
-        server.terminate()
-        server.wait()
+def file_bag(traveler, side, color, flight="BA117"):
+    filing = {"flight": flight, "landed": TODAY, side: look(0) | {"color": color}}
+    return traveler.call("reports/file", filing=filing)[0]
+
+
+def check_flood():
+    """Every account has as many reports as it may, and they all look alike."""
+    ann, bo, *crowd = join_all()
+    held_id = file_bag(ann, "held", "red", "LH40")
+    file_bag(bo, "lost", "red", "LH40")
+    for traveler in crowd:
+        for side in ["lost", "held"] * 5:
+            file_bag(traveler, side, "black")
+
+    agent = signed_in_agent()
+    assert agent.timed_call("desk/overview")["to_compare"][0]["id"] == held_id
+    assert len(agent.timed_call("review/report", id=held_id)["suggested"]) == 1
+
+
+def run(check):
+    """Gives a check a server of its own, with no data."""
+    settings = {"ADMIN_EMAIL": "admin@example.com", "ADMIN_PASSWORD": PASSWORD, "SMTP": "log"}
+    settings["DATA"] = tempfile.mkdtemp(dir=".")
+    with open("server.log", "w") as log:
+        server = subprocess.Popen([os.environ["PROGRAM"]], env=os.environ | settings, stdout=log, stderr=log)
+        try:
+            wait_for(is_serving)
+            check()
+        finally:
+            server.terminate()
+            server.wait()
+
+
+run(check_flight)
+run(check_flood)
