@@ -1,8 +1,7 @@
 #!/usr/bin/env python3
-"""Runs the built server on the worst flight that we expect: 100 travelers, each of whom lost a
-black bag and took one just like it. That's 9,900 possible matches, and the desk still has to find
-the one loop that the descriptions spell out, without keeping anyone waiting."""
-import datetime, http.cookiejar, json, os, re, subprocess, tempfile, time, urllib.request, uuid
+"""Runs the built server on the worst flight that we expect, and then on floods of reports that are
+meant to stall it."""
+import datetime, http.cookiejar, json, os, random, re, subprocess, tempfile, time, urllib.request, uuid
 
 TRAVELERS = 100
 MAX_SECONDS = 5
@@ -53,8 +52,8 @@ def mailed_code(email):
     return found and found[1]
 
 
-def join_all():
-    accounts = [{"name": f"Traveler {n}", "email": f"t{n}@example.com", "password": PASSWORD} for n in range(TRAVELERS)]
+def join_all(name="Traveler"):
+    accounts = [{"name": f"{name} {n}", "email": f"t{n}@example.com", "password": PASSWORD} for n in range(TRAVELERS)]
     clients = [Client() for _ in accounts]
     for client, account in zip(clients, accounts):
         client.call("account/join", **account, code=None)
@@ -74,6 +73,8 @@ def signed_in_agent():
 
 
 def check_flight():
+    """100 travelers each lost a black bag and took one just like it. That's 9,900 possible matches,
+    and the desk still has to find the one loop that the descriptions spell out."""
     travelers = join_all()
     for n, traveler in enumerate(travelers):
         filing = {"flight": "BA117", "landed": TODAY, "lost": look(n), "held": look((n + 1) % TRAVELERS)}
@@ -93,18 +94,52 @@ def file_bag(traveler, side, color, flight="BA117"):
     return traveler.call("reports/file", filing=filing)[0]
 
 
-def check_flood():
-    """Every account has as many reports as it may, and they all look alike."""
-    ann, bo, *crowd = join_all()
+def check_flood(reports_of):
+    """However the crowd's reports fit together, every screen answers, and a real swap is found."""
+    ann, bo, *crowd = join_all(name="🧳" * 96)
+    for n, traveler in enumerate(crowd):
+        for side, color in reports_of(n):
+            crowd_id = file_bag(traveler, side, color)
+
     held_id = file_bag(ann, "held", "red", "LH40")
     file_bag(bo, "lost", "red", "LH40")
-    for traveler in crowd:
-        for side in ["lost", "held"] * 5:
-            file_bag(traveler, side, "black")
+    file_bag(bo, "held", "blue", "LH40")
+    file_bag(ann, "lost", "blue", "LH40")
 
     agent = signed_in_agent()
-    assert agent.timed_call("desk/overview")["to_compare"][0]["id"] == held_id
-    assert len(agent.timed_call("review/report", id=held_id)["suggested"]) == 1
+    assert held_id in [queued["id"] for queued in agent.timed_call("desk/overview")["to_compare"]]
+    review = agent.timed_call("review/report", id=held_id)
+    assert len(review["suggested"]) == 1 and review["mix_up"]["is_loop"]
+    assert [mix_up["is_loop"] for mix_up in ann.timed_call("mix_ups/mine")] == [True]
+    agent.timed_call("review/report", id=crowd_id)
+    agent.timed_call("ledger/page", query={})
+    crowd[-1].timed_call("my_bags/list")
+    crowd[-1].timed_call("mix_ups/mine")
+
+
+# Each flood gives the side and color of every report that the crowd's nth account files.
+COLORS = "black gray white brown red orange yellow green blue purple pink patterned".split()
+
+
+def all_alike(_):
+    return [("lost", "black"), ("held", "black")] * 5
+
+
+def all_lost(_):
+    return [("lost", "black")] * 10
+
+
+def chains_that_never_close(layers):
+    return lambda n: [("lost", COLORS[n % layers]), ("held", COLORS[n % layers + 1])] * 5
+
+
+def drawn(seed):
+    rng = random.Random(seed)
+    colors = COLORS[: rng.randint(2, len(COLORS))]
+    return lambda _: [(rng.choice(["lost", "held"]), rng.choice(colors)) for _ in range(10)]
+
+
+FLOODS = [all_alike, all_lost, chains_that_never_close(4), chains_that_never_close(11), drawn(1), drawn(2)]
 
 
 def run(check):
@@ -122,4 +157,5 @@ def run(check):
 
 
 run(check_flight)
-run(check_flood)
+for flood in FLOODS:
+    run(lambda: check_flood(flood))
