@@ -50,5 +50,7 @@ An agent or an admin whose account has ever reported a bag sees nobody else's re
 - The bags in a swap or a chain all landed on the same day, though their flights may differ.
 - If bags look alike, only one way of fitting them together is drawn, and it says so. The desk's goes by the words that the descriptions share. A traveler's can't, so the two may differ until the agent has decided.
 - A better match only hides a swap or a chain if it's drawn itself. So when the best matches lead nowhere, the desk draws what the weaker ones make.
+- A day's drawings have room for 20,000 pairs of bags that look alike. Past that, the bags with the most lookalikes are left out of them, and the desk is told. Those can still be compared and introduced.
+- The desk's list names a bag's first 5 claimants. A report's own screen compares it with the 100 matches that share the most words, and says how many more there are.
 - Travelers are mailed when they're introduced, when that's called off, when the desk asks for more or closes their report, and when a bag that they held is back. A suggestion alone sends no mail.
 - Disabling a traveler leaves their reports as they are, for an agent to close.

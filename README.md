@@ -23,7 +23,7 @@ NOTES.md has the rules, and the open questions. Start reading the code at src/ro
 These say nothing of rows that another release saved, and they would hold on a server that refused everything.
 
 **Of the code that finds matches** (src/matching.stet):
-- Two reports are suggested just when one is lost and one is held, they're different travelers', they agree on flight, color and size, neither has ended or has an introduction, and they haven't been ruled out. None is missed.
+- Two reports are suggested just when one is lost and one is held, they're different travelers', they agree on flight, color and size, neither has ended or has an introduction, and they haven't been ruled out. None is missed. Which of them a crowded screen has room for is only tested.
 
 **Of the six functions through which any export has to read a saved description, contact or name** (src/access.stet):
 - A description is read only for its author or an agent, and never for anyone else who has ever reported a bag.
@@ -47,7 +47,7 @@ These don't cover how long a reply takes, or the email addresses that sign-in ke
 - That a traveler isn't shown anyone else's reports, and that mail says nothing about the other traveler.
 - Finding swaps and chains, with and without scores: what's drawn joins up and uses no report twice, and no loop or chain is missed among the reports that are left.
 - Marking shared words, reading flight numbers, the limits on reports, and everything on the page.
-- Agents and travelers who act at once, screens that are out of date, lost replies, crashes, and a flight on which 100 travelers have identical bags.
+- Agents and travelers who act at once, screens that are out of date, lost replies, crashes, a flight on which 100 travelers have identical bags, and floods of 980 reports that are meant to stall the desk (test/crowded_flight.py).
 
 ## Stet's parts
 The page uses the starter's look, data_table, dialog, toasts, relative_time, avatar and icons. It leaves these out:

@@ -79,17 +79,17 @@ fn untouched(links: [Link], chains: [Chain]) -> List<Link> {
 
 // Looks for a loop through each of `starts` in turn.
 fn loops_among(links: [Link], starts: [Link]) -> List<Chain> {
-  chains_from(links, starts, (graph, link) => graph.shortest_loop(link))
+  chains_from(links, starts, (edit graph, link) => graph.shortest_loop(link))
 }
 
 fn open_chains_among(links: [Link], starts: [Link]) -> List<Chain> {
-  chains_from(links, starts, (graph, link) => graph.open_chain(link))
+  chains_from(links, starts, (edit graph, link) => graph.open_chain(link))
 }
 
-fn chains_from(links: [Link], starts: [Link], find: fn(Graph, Link) -> Chain?) -> List<Chain> {
+fn chains_from(links: [Link], starts: [Link], find: fn(edit Graph, Link) -> Chain?) -> List<Chain> {
   var graph = Graph(links), chains = List<Chain>()
   for link in starts {
-    if graph.is_free(link) and find(graph, link) is some(chain) {
+    if graph.is_free(link) and find(edit graph, link) is some(chain) {
       graph.use_up(chain)
       chains.push(chain)
     }
@@ -102,6 +102,10 @@ type Graph {
   by_holder: Map<Text, List<Link>> = Map(),
   by_owner: Map<Text, List<Link>> = Map(),
   used_reports: Set<Text> = Set(),
+
+  // No loop passes from one zone to another. Every traveler starts in zone 0.
+  zones: Map<Text, Int> = Map(),
+  last_zone: Int = 0,
 }
 
 fn Graph.new(links: [Link]) -> Graph {
@@ -133,21 +137,37 @@ fn Graph.links_to(self, owner: Str) -> List<Link> {
   @by_owner.get(owner)?.filter(link => @is_free(link)) else []
 }
 
-// A breadth-first search for a way back to the first link's holder.
-fn Graph.shortest_loop(self, first: Link) -> Chain? {
-  var paths = Deque<Chain>(), reached = Set<Text>()
-  paths.push_back([first])
-  reached.add(first.owner)
-  while paths.pop_front() is some(path) {
-    for link in @links_from(path[path.size - 1].owner) {
-      if link.owner == first.holder { return path + [link] }
-      if reached.has(link.owner) { continue }
-      reached.add(link.owner)
-      paths.push_back(path + [link])
+fn Graph.zone_of(self, traveler: Str) -> Int { @zones.get(traveler) else 0 }
+
+// A breadth-first search for a way back to the first link's holder. If there's none, then nothing
+// leads from those whom it reached to the rest of their zone, so they get a zone of their own. That
+// way there are fewer searches that fail than travelers, however many links there are.
+fn Graph.shortest_loop(edit self, first: Link) -> Chain? {
+  zone = @zone_of(first.holder)
+  if @zone_of(first.owner) != zone { return none }
+
+  var reached_by = Map<Text, Link>(), waiting = Deque<Text>()
+  reached_by[first.owner] = first
+  waiting.push_back(first.owner)
+  while waiting.pop_front() is some(holder) {
+    for link in @links_from(holder) {
+      if link.owner == first.holder { return path_to(link, reached_by) }
+      if reached_by.has(link.owner) or @zone_of(link.owner) != zone { continue }
+      reached_by[link.owner] = link
+      waiting.push_back(link.owner)
     }
   }
 
+  @last_zone += 1
+  for traveler, _ in reached_by { @zones[traveler] = @last_zone }
   none
+}
+
+// Follows a search back to its first link, whose holder it never reached.
+fn path_to(last: Link, reached_by: Map<Text, Link>) -> Chain {
+  var path: Chain = [last]
+  while reached_by.get(path[path.size - 1].holder) is some(link) { path.push(link) }
+  path.reversed()
 }
 
 // Extends a link at both ends for as long as that reaches someone new. One link alone isn't a

@@ -1,4 +1,5 @@
 // The desk's first screen, which has the work that's waiting.
+import time
 import server/backend { Now, User }
 import ../share/bags { Bag }
 import ./access
@@ -6,13 +7,23 @@ import ./matching
 import ./mix_ups { MixUp }
 import ./state { State }
 
-// A held bag, with the names of the travelers who may own it.
-pub data QueuedBag { key id: Text, bag: Bag, holder: Text, claimants: List<Text>, since: Moment }
+const max_names = 5
+
+// A held bag, with the names of the first few travelers who may own it.
+pub data QueuedBag {
+  key id: Text,
+  bag: Bag,
+  holder: Text,
+  claimants: List<Text>,
+  has_more_claimants: Bool,
+  since: Moment,
+}
 
 pub data Overview {
   to_compare: List<QueuedBag> = [],
   handovers: List<QueuedBag> = [],
   mix_ups: List<MixUp> = [],
+  crowded_days: List<time.Date> = [],  // those on which not every bag could be drawn
   unmatched_count: Int = 0,
   returned_this_week: Int,
 }
@@ -26,8 +37,10 @@ export query overview(user: User, db: State, now: Now) -> Overview {
   for id, report in access.desk_reports_under_way(db, user) {
     match matching.stage_of(db, id, report) {
       :unmatched => work.unmatched_count += 1
-      :suggested if report.side is :held =>
-        work.to_compare.push(queued(db, user, id, matching.suggestions(db, id), report.filed_at))
+      :suggested if report.side is :held => {
+        lost_ids = matching.first_suggestions(db, id, max_names + 1)
+        work.to_compare.push(queued(db, user, id, lost_ids, report.filed_at))
+      }
       else => {}
     }
 
@@ -38,6 +51,7 @@ export query overview(user: User, db: State, now: Now) -> Overview {
 
   for day in Set.of((work.to_compare + work.handovers).map(it => it.bag.landed)) {
     work.mix_ups.extend(mix_ups.for_desk(db, user, day))
+    if mix_ups.is_crowded(db, day) { work.crowded_days.push(day) }
   }
 
   work.handovers.sort_by(handover => handover.since)
@@ -45,8 +59,15 @@ export query overview(user: User, db: State, now: Now) -> Overview {
 }
 
 fn queued(db: State, user: User, id: Str, lost_ids: [Text], since: Moment) -> QueuedBag {
-  claimants = lost_ids.map(lost_id => reporter_name(db, user, lost_id))
-  QueuedBag { id, bag: db.report(id).bag, holder: reporter_name(db, user, id), claimants, since }
+  named_ids = lost_ids[..min(lost_ids.size, max_names)]
+  QueuedBag {
+    id,
+    bag: db.report(id).bag,
+    holder: reporter_name(db, user, id),
+    claimants: named_ids.map(lost_id => reporter_name(db, user, lost_id)),
+    has_more_claimants: lost_ids.size > max_names,
+    since,
+  }
 }
 
 fn reporter_name(db: State, user: User, report_id: Str) -> Text {

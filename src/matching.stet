@@ -27,7 +27,7 @@ pub fn is_suggested(db: State, held_id: Str, lost_id: Str) -> Bool {
     and not db.ruled_out.has((held_id, lost_id))
 }
 
-fn is_open(db: State, id: Str) -> Bool {
+pub fn is_open(db: State, id: Str) -> Bool {
   db.reports.get(id) is some(report) and report.ending is none and db.partner_of(id) is none
 }
 
@@ -38,8 +38,46 @@ pub fn suggestions(db: State, id: Str) -> List<Text> {
   }
 
   report = db.reports.get(id) else return []
-  lookalikes = db.reports.all_with_key(it => it.look, state.look_key(report.bag)).keys()
+  lookalikes = db.reports.all_with_key(it => it.look, wanted_look(report)).keys()
   lookalikes.filter(other => is_suggested(db, id, other) or is_suggested(db, other, id))
+}
+
+// The first few of `suggestions`. A screen that lists many reports uses this, or its work would
+// grow with the square of their number.
+pub fn first_suggestions(db: State, id: Str, limit: Size) -> List<Text> {
+  claim every other in result { is_suggested(db, id, other) or is_suggested(db, other, id) }
+
+  // None is missed, unless there's no room for it.
+  claim every other: Text {
+    if is_suggested(db, id, other) or is_suggested(db, other, id) {
+      result.has(other) or result.size == limit
+    }
+  }
+
+  var found = List<Text>()
+  for row in db.reports.all_with_key(it => it.look, wanted_look(db.report(id))) {
+    invariant found.size <= limit
+    invariant every other: Text {
+      if is_suggested(db, id, other) or is_suggested(db, other, id) {
+        found.has(other) or _rest.rows_left().has(other)
+      }
+    }
+
+    if found.size == limit { break }
+    other = row.key()
+    if is_suggested(db, id, other) or is_suggested(db, other, id) { found.push(other) }
+  }
+
+  found
+}
+
+// A report has at most this many suggestions.
+pub fn lookalike_count(db: State, report: Report) -> Int {
+  db.reports.count_by(it => it.look, wanted_look(report))
+}
+
+fn wanted_look(report: Report) -> state.LookKey {
+  state.look_key(report.bag, if report.side is :held { :lost } else { :held })
 }
 
 pub fn stage_of(db: State, id: Str, report: Report) -> Stage {
@@ -48,7 +86,7 @@ pub fn stage_of(db: State, id: Str, report: Report) -> Stage {
     some(:withdrawn) => :withdrawn
     some(:closed) => :closed
     none if db.partner_of(id) is not none => :introduced
-    none if suggestions(db, id).is_empty() => :unmatched
+    none if first_suggestions(db, id, 1).is_empty() => :unmatched
     none => :suggested
   }
 }

@@ -106,14 +106,38 @@ fn party(user: User, partners: [Partner], chain: [Link], id: Str) -> Party {
   :unnamed((chain.find_where(link => link.holder == id) else chain.size) + 1)
 }
 
+// Each possible match takes time and memory to draw, and n bags that look alike have n² of them.
+const max_links = 20_000
+
+// If a day has too many possible matches, a held bag with this many lookalikes or more is left out
+// of its drawings, so that the rest can still be drawn.
+fn crowd_size(db: State, day: time.Date) -> Int? {
+  var counts = List<Int>(), total = 0
+  for row in db.reports.all_with_key(it => it.held_on, day) {
+    if matching.is_open(db, row.key()) { counts.push(matching.lookalike_count(db, row.value())) }
+  }
+
+  for count in counts.sorted() {
+    total += count
+    if total > max_links { return count }
+  }
+
+  none
+}
+
+pub fn is_crowded(db: State, day: time.Date) -> Bool { crowd_size(db, day) is not none }
+
 fn links_on(db: State, day: time.Date) -> List<Link> {
+  crowd = crowd_size(db, day) else Int.max_value()
   var links = List<Link>()
   for row in db.reports.all_with_key(it => it.held_on, day) {
     (held_id, holder) = (row.key(), row.value().traveler_id)
     lost_ids: List<Text> = if db.partner_of(held_id) is some(lost_id) {
       [lost_id]
-    } else {
+    } else if matching.is_open(db, held_id) and matching.lookalike_count(db, row.value()) < crowd {
       matching.suggestions(db, held_id)
+    } else {
+      []
     }
 
     for lost_id in lost_ids {
@@ -131,8 +155,8 @@ fn unfinished(db: State, links: [Link]) -> List<Chain> {
 
 fn has_rivals(db: State, chain: [Link]) -> Bool {
   chain.any(
-    link => matching.suggestions(db, link.held_id).size > 1
-      or matching.suggestions(db, link.lost_id).size > 1
+    link => matching.first_suggestions(db, link.held_id, 2).size > 1
+      or matching.first_suggestions(db, link.lost_id, 2).size > 1
   )
 }
 

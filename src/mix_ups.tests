@@ -15,7 +15,7 @@ test "the desk follows a direct swap until both bags are home" with test_tabs {
     (ann_held, ann_lost) = (hold(ann, black_bag), lose(ann, other_flight))
     (bo_held, bo_lost) = (hold(bo, other_flight), lose(bo, black_bag))
     tab = agent.open_tab("/desk")
-    expect tab.texts(css(".mix-up h3")) == ["Direct swap"]
+    expect tab.texts(css(".mix-up h3")) == ["Direct swap"] and tab.count(css(".alert")) == 0
     expect tab.texts(css(".mix-up .eyebrow")) == ["Possible · Mar 1"]
     expect tab.texts(css(".mix-up li a")) == ["ann may have bo's bag", "bo may have ann's bag"]
 
@@ -123,6 +123,35 @@ test "of two ways to read a day, the desk is shown the one with what it has appr
     agent.send(approving(hold(cy, blue_bag), lose(bo, blue_bag), blue_bag))
     found = agent.send(Server.desk.overview()).mix_ups
     expect found.size == 1 and found[0].legs.map(leg => leg.holder) == [:named("cy"), :named("bo")]
+  })
+}
+
+test "the desk is told when bags are too many to show, and is still shown the rest" with test_tabs {
+  set_time_limit(2m)
+  play(() => {
+    (ann, bo) = (joined("ann"), joined("bo"))
+    _ = (hold(ann, red_bag), lose(ann, red_bag), hold(bo, red_bag), lose(bo, red_bag))
+
+    // 145 held bags look like 145 lost ones, which makes just over 20,000 pairs.
+    for n in 0..29 {
+      traveler = joined("t{n}")
+      for _ in 0..5 { _ = (hold(traveler, black_bag), lose(traveler, black_bag)) }
+    }
+
+    tab = signed_in("admin").open_tab("/desk")
+    expect tab.has_text(css(".alert"), "Too many bags from Mar 1 look alike")
+    expect tab.texts(css(".mix-up li a")) == ["ann may have bo's bag", "bo may have ann's bag"]
+    expect tab.texts(css(".stats dd"))[0] == "147"
+    expect tab.texts(css(".to-compare li small"))[2]
+      == "t0 has it. It may belong to t1, t1, t1, t1, t1, or someone else."
+
+    // A bag's comparisons stop at 100, but the closest is among them, even if it came last.
+    ann_held = hold(ann, black_bag, "A panda")
+    _ = lose(bo, black_bag, "Panda stickers")
+    tab.visit("/desk/{ann_held}")
+    claimants = tab.texts(css(".suggested .lost .author a"))
+    expect claimants.size == 100 and claimants[0] == "bo"
+    expect tab.has_text(css(".alert"), "46 more matches have no more words in common")
   })
 }
 

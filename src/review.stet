@@ -9,6 +9,9 @@ import ./mix_ups { MixUp }
 import ./state { State }
 import ./words { Piece }
 
+// Each comparison holds two whole descriptions, so a screen has room for only so many.
+const max_comparisons = 100
+
 // One traveler's report, as the desk reads it.
 pub data Statement {
   id: Text,
@@ -33,6 +36,7 @@ pub data Review {
   stage: Stage,
   subject: Statement,
   suggested: List<Comparison>,  // with the most words in common first
+  unshown_count: Int,           // of the suggestions that there's no room for
   approved: Decided?,
   ruled_out: List<Decided>,
   mix_up: MixUp?,  // the one that a held bag is in
@@ -40,18 +44,29 @@ pub data Review {
 
 export query report(user: User, db: State, id: Text) -> Review {
   saved = access.desk_report(db, user, id)
-  suggested = matching.suggestions(db, id).map(other => compare(db, user, id, other))
+  others = closest_first(db, user, id)
+  shown = others[..min(others.size, max_comparisons)]
   Review {
     side: saved.side,
     bag: saved.bag,
     stage: matching.stage_of(db, id, saved),
     subject: statement(db, user, id, Set<Text>()),
-    suggested: suggested.sorted_by(comparison => -comparison.shared_count),
+    suggested: shown.map(other => compare(db, user, id, other)),
+    unshown_count: others.size - shown.size,
     approved: approved(db, user, id),
     ruled_out: ruled_out(db, user, id),
     mix_up: mix_ups.for_desk(db, user, saved.bag.landed)
       .first_where(it => it.legs.any(leg => leg.held_id == id)),
   }
+}
+
+// A report's suggestions, from the one with the most words in common.
+fn closest_first(db: State, user: User, id: Str) -> List<Text> {
+  own = keywords_of(db, user, id)
+  counted = matching.suggestions(db, id)
+    .map(other => (copy other, words.in_common(own, keywords_of(db, user, other)).size))
+
+  counted.sorted_by(((_, shared_count)) => -shared_count).map(((other, _)) => other)
 }
 
 fn approved(db: State, user: User, id: Str) -> Decided? {

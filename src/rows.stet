@@ -57,14 +57,14 @@ pub ReportIndexes is store.Indexes<Text, Report> {
     }
 
     @under_way.add(report.filed_at)
-    @look.add(look_key(report.bag))
+    @look.add(look_key(report.bag, report.side))
   }
 }
 
-pub type LookKey = (Text, time.Date, Text, Text)
+pub type LookKey = (Text, time.Date, Text, Text, Text)
 
-pub fn look_key(bag: Bag) -> LookKey {
-  (bag.flight.code, bag.landed, bag.color.name, bag.size.name)
+pub fn look_key(bag: Bag, side: Side) -> LookKey {
+  (bag.flight.code, bag.landed, bag.color.name, bag.size.name, side.name)
 }
 
 // An agent's approval of the traveler who filed `lost_id` as a held bag's owner.

@@ -129,8 +129,8 @@ def all_lost(_):
     return [("lost", "black")] * 10
 
 
-def chains_that_never_close(layers):
-    return lambda n: [("lost", COLORS[n % layers]), ("held", COLORS[n % layers + 1])] * 5
+def chains_that_never_close(layers, bags=5):
+    return lambda n: [("lost", COLORS[n % layers]), ("held", COLORS[n % layers + 1])] * bags
 
 
 def drawn(seed):
@@ -139,7 +139,15 @@ def drawn(seed):
     return lambda _: [(rng.choice(["lost", "held"]), rng.choice(colors)) for _ in range(10)]
 
 
-FLOODS = [all_alike, all_lost, chains_that_never_close(4), chains_that_never_close(11), drawn(1), drawn(2)]
+FLOODS = [
+    all_alike,
+    all_lost,
+    chains_that_never_close(4),
+    chains_that_never_close(11),
+    chains_that_never_close(3, bags=3),  # This has just few enough matches for all to be drawn.
+    drawn(1),
+    drawn(2),
+]
 
 
 def run(check):

@@ -18,6 +18,11 @@ view DeskScreen() at "/desk" in Shell {
       <div><dt>"Reports with no match"</dt><dd>"{@work.unmatched_count}"</dd></div>
       <div><dt>"Back home in the last 7 days"</dt><dd>"{@work.returned_this_week}"</dd></div>
     </dl>
+    for day in @work.crowded_days {
+      <p class="alert warning">
+        "Too many bags from {locale.date(day, :month_and_day)} look alike to draw all their swaps and chains. You can still compare each one below."
+      </p>
+    }
     if not @work.mix_ups.is_empty() {
       <section>
         <h2>"Swaps and chains"</h2>
@@ -35,7 +40,8 @@ view DeskScreen() at "/desk" in Shell {
       }
       <ul class="list">
         for queued in @work.to_compare {
-          claimants = locale.list(queued.claimants, :disjunction)
+          others: List<Text> = if queued.has_more_claimants { ["someone else"] } else { [] }
+          claimants = locale.list(queued.claimants + others, :disjunction)
           <QueueRow queued={queued} note="{queued.holder} has it. It may belong to {claimants}."/>
         }
       </ul>

@@ -46,6 +46,11 @@ view Matches(report: Review) {
   for comparison in report.suggested key (comparison.held.id, comparison.lost.id) {
     <SuggestedMatch comparison={comparison}/>
   }
+  if report.unshown_count > 0 {
+    <p class="alert">
+      "{report.unshown_count.with_noun("more match has", "more matches have")} no more words in common than these. Rule some out to see the rest."
+    </p>
+  }
   if not report.ruled_out.is_empty() { <h2>"Ruled out"</h2> }
   for decided in report.ruled_out key (decided.comparison.held.id, decided.comparison.lost.id) {
     <RuledOutMatch ruled_out={decided} may_reconsider={not report.stage.is_ended}/>
