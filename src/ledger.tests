@@ -26,7 +26,7 @@ test "the desk searches, filters and sorts all the reports" with test_tabs {
     expect tab.texts(css("tbody .badge"))
       == ["Withdrawn", "No match yet", "Possible match", "Possible match"]
 
-    tab.type(css("input[type=search]"), each("lh40", "LH 40", "red ann"))
+    tab.type(css("input[type=search]"), each("lh40", "LH 40", "LH0040", "lh-40", "red ann"))
     wait(1s)
     expect tab.texts(travelers) == ["ann"]
     tab.visit("/reports?filter=side:held,stage:suggested")
