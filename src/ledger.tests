@@ -1,5 +1,6 @@
 import test_tabs { css }
-import server/scenarios { wait }
+import extra/data_table { Query }
+import server/scenarios { TestClient, wait }
 import ../share/bags { Bag }
 import ./account { joined, signed_in }
 import ./helpers { black_bag, flight, hold, lose, red_bag, withdrawing }
@@ -36,4 +37,28 @@ test "the desk searches, filters and sorts all the reports" with test_tabs {
     tab.click("Medium black bag")
     expect tab.is_visible("Lost by bo")
   })
+}
+
+type Digits = Int where 1 <= it <= 9_999
+
+test "a flight is found by each way of writing it that a report's form takes" (number: Digits) {
+  set_time_limit(2m)
+  airline = each("BA", "u2", "Ezy")
+  play(() => {
+    (agent, ann) = (signed_in("admin"), joined("ann"))
+    id = lose(ann, Bag { ..black_bag, flight: flight("{airline}{number}") })
+    _ = lose(ann, Bag { ..black_bag, flight: flight("ZZ{number}") })
+    for gap in ["", " ", "-", " - "] {
+      for width in [1, 4] {
+        typed = "{airline}{gap}{number.zero_pad(width)}"
+        expect found_ids(agent, typed) == [copy id]
+        expect found_ids(agent, "black {typed}") == [copy id]
+        expect found_ids(agent, "{typed} red").is_empty()
+      }
+    }
+  })
+}
+
+fn found_ids(agent: TestClient, search: Str) -> List<Text> {
+  agent.send(Server.ledger.page(Query { search })).rows.map(line => line.id)
 }
