@@ -5,6 +5,7 @@ import time
 import extra/data_table { Query, ServerPage }
 import server/backend { User }
 import ../share/bags { BagSize, Color, Side }
+import ../share/flights { FlightNumber }
 import ../share/stages { Stage }
 import ./access
 import ./matching
@@ -53,9 +54,20 @@ fn line_for(db: State, user: User, id: Str, report: Report) -> Line {
   }
 }
 
-// A flight is found with or without its space.
+// Every line says "bag", so that only counts as a whole word. Otherwise "BA" would find them all.
 fn is_found(line: Line, word: Str) -> Bool {
-  text_search.contains("{line.bag} {line.traveler} {line.flight.replace(" ", "")}", word)
+  word == "bag"
+    or text_search.contains("{line.size.label} {line.color.label} {line.traveler}", word)
+    or names_flight(word, line.flight)
+}
+
+// A word may be any part of the flight as it's shown. It may also be the whole flight, or just its
+// number, as a report's form would read it.
+fn names_flight(word: Str, code: Str) -> Bool {
+  (airline, _) = code.cut(' ')
+  text_search.contains(code.replace(" ", ""), word.replace("-", ""))
+    or FlightNumber.read(word)?.code == code
+    or FlightNumber.read("{airline}{word}")?.code == code
 }
 
 // The lines come in the order that they were filed, which settles any tie.

@@ -52,7 +52,7 @@ test "a flight is found by each way of writing it that a report's form takes" (n
       for width in [1, 4] {
         typed = "{airline}{gap}{number.zero_pad(width)}"
         expect found_ids(agent, typed) == [copy id]
-        expect found_ids(agent, "black {typed}") == [copy id]
+        expect found_ids(agent, "black bag {typed}") == [copy id]
         expect found_ids(agent, "{typed} red").is_empty()
       }
     }
