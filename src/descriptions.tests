@@ -1,7 +1,7 @@
 import test_tabs { css }
 import server/scenarios { becomes_true }
 import ./account { joined, signed_in }
-import ./helpers { black_bag, hold, lose }
+import ./helpers { approving, black_bag, hold, lose }
 import ./main { play }
 
 with scenarios
@@ -47,5 +47,15 @@ test "an agent asks a claimant for more detail, and sees their answer come" with
     expect not tab.is_visible(question)
     expect becomes_true(10s, () => desk_tab.texts(css(".lost mark")) == ["panda"])
     expect not desk_tab.is_visible("Asked for more detail")
+  })
+}
+
+test "an agent whose screen is behind can't ask for more once there's an introduction" {
+  play(() => {
+    (held, lost) = (hold(joined("ann"), black_bag), lose(joined("bo"), black_bag))
+    agent = signed_in("admin")
+    agent.send(approving(held, lost))
+    expect agent.send(Server.descriptions.ask_for_more(each(held, lost))) fails e
+      and e.message.contains("introduction")
   })
 }
