@@ -29,6 +29,7 @@ type Step =
   | call_off(Pair)
   | confirm(Who)
   | reject(Who)
+  | ask(Who, Side)
   | add(Who, Side)
   | correct(Who, Side)
   | withdraw(Who, Side)
@@ -41,6 +42,7 @@ data ModelReport {
   bag: Bag = black_bag,
   correction_count: Int = 0,
   entries: List<Text>,
+  is_asked: Bool = false,
   ending: Stage? = none,
 }
 
@@ -93,6 +95,7 @@ fn Model.allows(self, step: Step) -> Bool {
     :reconsider(pair) => @looks_alike(pair) or not @ruled_out.has(pair)
     :call_off(pair) => @handover(pair.holder, :held) == pair
     :confirm(owner) | :reject(owner) => @handover(owner, :lost) is not none
+    :ask(who, side) => @is_open(who, side) and @allows(:add(who, side))
     :add(who, side) => @report(who, side).ending is none and @report(who, side).entries.size < 10
     :correct(who, side) => @is_open(who, side) and @report(who, side).correction_count < 5
     :withdraw(who, side) | :close(who, side) => @is_open(who, side)
@@ -112,7 +115,11 @@ fn Model.apply(edit self, step: Step) {
       pair = @pair_of(owner, :lost) else never
       for side in Side.all { @report(pair.at(side), side).ending = :returned }
     }
-    :add(who, side) => @report(who, side).entries.push(words_of(who, side))
+    :ask(who, side) => @report(who, side).is_asked = true
+    :add(who, side) => {
+      @report(who, side).entries.push(words_of(who, side))
+      @report(who, side).is_asked = false
+    }
     :correct(who, side) => {
       @report(who, side).bag = repainted(@report(who, side).bag)
       @report(who, side).correction_count += 1
@@ -142,6 +149,8 @@ fn People.send(self, model: Model, step: Step) -> Bool {
     :confirm(who) => @client(who).post_call(confirming(@client(who), model.report(who, :lost).id))
     :reject(who) => @client(who)
       .post_call(Server.handover.reject(seen_handover(@client(who), model.report(who, :lost).id)))
+    :ask(who, side) =>
+      @agent.post_call(Server.descriptions.ask_for_more(model.report(who, side).id))
     :add(who, side) => @client(who)
       .post_call(Server.descriptions.add(model.report(who, side).id, words_of(who, side)))
     :correct(who, side) => {
@@ -202,6 +211,7 @@ fn check_screens(traveler: TestClient, who: Who, model: Model) {
       }
 
     expect (mine.bag, mine.description) == (report.bag, report.entries)
+    expect mine.is_asked_for_more == report.is_asked
     expect (mine.stage, mine.match_count) == (stage, match_count)
     expect mine.ruled_out_count == model.ruled_out.count(pair => pair.at(side) == who)
     expect mine.partner?.name == partner
@@ -268,6 +278,7 @@ test "every step is tried on a match in each of its states" {
     :call_off(pair),
     :confirm(who),
     :reject(who),
+    :ask(who, side),
     :add(who, side),
     :correct(who, side),
     :withdraw(who, side),
