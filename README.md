@@ -18,6 +18,7 @@ NOTES.md has the rules, and the open questions. Start reading the code at src/ro
 - An introduction is made only between two reports that are under way, and they end together.
 - Only the approved owner marks a bag as back. A report that has ended never changes, and nor does its description.
 - Only its traveler files, corrects or withdraws a report, adds to its description, or changes their contact information. Nobody rewrites a description.
+- An account files no report while it's an agent's or an admin's. It can once it has been demoted.
 - A report keeps each bag that it's corrected from. That the agent is shown those is only tested.
 
 These say nothing of rows that another release saved, and they would hold on a server that refused everything.

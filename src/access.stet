@@ -151,7 +151,11 @@ fn entries_of(db: State, report_id: Str) -> List<((Text, Text), Private<EntryTex
 }
 
 pub fn own_contact(db: State, user: User) -> Contact? {
-  claim if result is not none { db.contacts.row(user.id)?.owner == user.id }
+  claim if result is not none {
+    db.contacts.row(user.id) is some(own)
+      and own.owner == user.id
+      and result == own.read(private_rows.read_as(user.id))
+  }
 
   stored = try db.contacts.get(user.id)
   stored.read(private_rows.read_as(user.id))

@@ -35,6 +35,11 @@ pub fn own_report(before: State, after: State, tx: Tx) -> Bool {
   })
 }
 
+pub fn desk_files_nothing(before: State, after: State, tx: Tx) -> Bool {
+  not is_by_staff(tx)
+    or after.reports.all_changes(before.reports, (_, old_report, _) => old_report is not none)
+}
+
 pub fn own_description(before: State, after: State, tx: Tx) -> Bool {
   after.entries.all_changes(before.entries, (key, old_entry, new_entry) => {
     old_entry is none

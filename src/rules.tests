@@ -91,6 +91,11 @@ test "a report is in its author's name" {
   expect broken_by("bo", db => db.reports.remove("bo-lost")).contains(rule)
 }
 
+test "a desk account files no report" {
+  expect broken_by("agent", db => db.reports.put("new", report("agent", each(:lost, :held))))
+    .contains("files no report")
+}
+
 test "only its author adds to a description, and nobody rewrites one" {
   rule = "adds to a description"
   first: (Text, Text) = ("bo-lost", "1")

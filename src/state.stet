@@ -137,6 +137,10 @@ pub State is saved_state.Stored {
       tx.keeps_rule("a report is in its author's name", rules.own_report(before, after, tx))
     proved require own_report
 
+    desk_files_nothing =
+      tx.keeps_rule("a desk account files no report", rules.desk_files_nothing(before, after, tx))
+    proved require desk_files_nothing
+
     own_description = tx.keeps_rule(
       "only its author adds to a description, and nobody rewrites one",
       rules.own_description(before, after, tx),
