@@ -2,8 +2,11 @@
 
 ## Open questions
 - **Is a flight its number alone?** We take it to be the number and the day that it landed, since the same number flies every day. Two travelers who give different days, or different numbers for one codeshare flight, aren't matched until one of them corrects their report.
-- **May a desk agent report a bag of their own?** Not from a desk account, since it can read the holders' details. Nothing can stop an agent from opening a second account, or from remembering a detail after they're made a traveler, so agents have to be people whom the desk trusts.
-- **What is one bag?** We take it to be one report. A holder could report the same suitcase twice, but a family can also have two that match, so that is allowed. The agent is shown the holder's other reports, and can close a duplicate.
+- **May someone who has worked the desk claim a bag?** Not while they're an agent. But an agent can read a holder's detail, be made a traveler, and claim that bag in its very words, and the next agent isn't warned. We could forbid making an agent a traveler, so that they could only be disabled. Nothing can stop them from opening a second account, though, so agents have to be people whom the desk trusts.
+- **May a traveler become an agent?** We take it that an account which has ever reported a bag can't work the desk, since a claimant must never see a holder's detail. They have to be invited at another address. An admin can still promote the old account, which then sees every name and email address under People.
+- **What is one bag?** We take it to be one report. So if one suitcase is reported twice, each report can get an approved owner. Refusing the second would shut out a family with two that match. The agent is shown the holder's other reports, and can close a duplicate, but isn't shown one that a companion filed.
+- **Should a disabled traveler still be matched?** They are, and the comparison doesn't say that they're disabled. So a suspected thief can be introduced, and the holder is then told how to reach them. Hiding their reports would also hide a bag that they hold from its owner, so for now whoever disables them has to close their claims.
+- **How much guessing is too much?** A claimant is told at once whether a bag like theirs is being held, and one account can try 120 bags a day. Anyone can open more accounts. The desk has to close junk reports one at a time, and a claim that's stuffed with words can come first, and push a real swap out of the drawing.
 - **What if an owner never confirms?** Only they can, so the introduction stays open until they do, or until an agent calls it off.
 - **How long should records be kept?** Nothing is deleted yet.
 
@@ -22,7 +25,7 @@
 
 **Reports**
 
-8. Nobody files a report in someone else's name, or changes what someone else has said.
+8. Nobody files a report from a desk account, or in someone else's name. Nobody changes what someone else has said.
 9. A description can be added to, but never rewritten, and a report keeps each bag that it's corrected from. So every guess stays on record for the agent to read.
 10. While a report has an introduction, it isn't corrected, withdrawn or closed.
 11. A report that has ended stays as it is.
@@ -39,10 +42,10 @@
 An agent or an admin whose account has ever reported a bag sees nobody else's reports, and decides nothing about them. They can still use People.
 
 ## Other rules
-- A flight number is read without regard to case, spaces, hyphens or leading zeros, so "ba0117" is BA 117.
+- A flight number is read without regard to case, spaces, hyphens or leading zeros, so "ba0117" is BA 117, in a report or in the desk's search.
 - A flight can't have landed in the future, or more than 90 days ago.
 - A traveler can have 10 reports under way at once, and can file 20 in 24 hours. A report can be corrected 5 times. A description can have 10 entries, of 500 characters each.
-- A description is required for each bag. When an agent asks for more, they can't word the question, since it could give the detail away.
+- A description is required for each bag. An agent can ask for more until there's an introduction, but can't word the question, since it could give the detail away.
 - A claimant who is ruled out can file a new report. The agent is then shown links to their other ones.
 - The other traveler's contact information shows until the bag is back, or the introduction is called off. The desk never sees a phone number or a meeting place.
 - An owner's "It isn't my bag" and an agent's "Call it off" both rule out that pair, and reopen both reports.
