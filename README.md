@@ -32,7 +32,7 @@ These say nothing of rows that another release saved, and they would hold on a s
 - A name is read only for its owner, for an agent, or for a traveler who has been introduced to them, and whose introduction hasn't been called off.
 
 **Of what a traveler is sent** (src/privacy.stet, and the claims in src/main.stet):
-- No query's reply or refusal to a traveler changes if another's description is reworded or added to, or if someone they haven't been introduced to gets another name or contact. That includes their drawings, and the desk's screens if they've reported a bag and then been made an agent. It covers today's queries about bags and their own account, and a new one can't read such a secret until it's listed in src/main.stet.
+- No query's reply or refusal to a traveler changes if another's description is reworded or added to, or if someone they haven't been introduced to gets another name or contact. That includes their drawings, and the desk's screens, apart from People, if they've reported a bag and then been made an agent. It covers today's queries about bags and their own account, and a new one can't read such a secret until it's listed in src/main.stet.
 - No mutation or mail reads a description, a name, or another traveler's contact.
 
 These don't cover how long a reply takes, or the email addresses that sign-in keeps. A mutation or a new query could also still count a description's entries, compare one with an exact guess, or call a query that's listed. Only tests would notice those.

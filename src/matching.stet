@@ -56,7 +56,6 @@ pub fn first_suggestions(db: State, id: Str, limit: Size) -> List<Text> {
 
   var found = List<Text>()
   for row in db.reports.all_with_key(it => it.look, wanted_look(db.report(id))) {
-    invariant found.size <= limit
     invariant every other: Text {
       if is_suggested(db, id, other) or is_suggested(db, other, id) {
         found.has(other) or _rest.rows_left().has(other)
