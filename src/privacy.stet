@@ -74,7 +74,9 @@ pub fn report_keeps(secret: Secret, db: State, user: User, id: Text) -> ProofOnl
   claim result
 
   is_kept = reads_alike(db, user, secret, world => my_bags.one(user, world, id))
-  prove is_kept by { cases secret }
+  prove if secret is :entry(_, _) { is_kept }
+  prove if secret is :name(_, _) { is_kept }
+  prove if secret is :contact(_, _) { is_kept }
   is_kept
 }
 
