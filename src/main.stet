@@ -10,6 +10,7 @@ import server/compression
 import server/config
 import server/earlier_pages
 import server/http
+import server/members
 import server/private_rows
 import server/saved_state
 import ./access
@@ -21,6 +22,7 @@ import ./my_bags
 import ./people
 import ./privacy
 import ./review
+import ./roles { Role }
 import ./routes
 import ./state { database }
 
@@ -52,6 +54,10 @@ claim never uses access.name_for_desk except [
   ledger.page,
   people.list,
 ]
+
+// Every account starts as a traveler's, so that role could only be given to someone who has had
+// another, and may have read the holders' details.
+claim before members.set_role(_, _, rank, _, _) { rank >= Role.staff.rank() }
 
 fn main() {
   system.private_file_modes()  // so that this machine's other users can't read what it saves
