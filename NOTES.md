@@ -2,7 +2,6 @@
 
 ## Open questions
 - **Is a flight its number alone?** We take it to be the number and the day that it landed, since the same number flies every day. Two travelers who give different days, or different numbers for one codeshare flight, aren't matched until one of them corrects their report.
-- **May someone who has worked the desk claim a bag?** Not while they're an agent. But an agent can read a holder's detail, be made a traveler, and claim that bag in its very words, and the next agent isn't warned. We could forbid making an agent a traveler, so that they could only be disabled. Nothing can stop them from opening a second account, though, so agents have to be people whom the desk trusts.
 - **May a traveler become an agent?** We take it that an account which has ever reported a bag can't work the desk, since a claimant must never see a holder's detail. They have to be invited at another address. An admin can still promote the old account, which then sees every name and email address under People.
 - **What is one bag?** We take it to be one report. So if one suitcase is reported twice, each report can get an approved owner. Refusing the second would shut out a family with two that match. The agent is shown the holder's other reports, and can close a duplicate, but isn't shown one that a companion filed.
 - **Should a disabled traveler still be matched?** They are, and the comparison doesn't say that they're disabled. So a suspected thief can be introduced, and the holder is then told how to reach them. Hiding their reports would also hide a bag that they hold from its owner, so for now whoever disables them has to close their claims.
@@ -30,6 +29,10 @@
 10. While a report has an introduction, it isn't corrected, withdrawn or closed.
 11. A report that has ended stays as it is.
 
+**Accounts**
+
+12. No account is ever both a claimant and someone who could read holders' details. So an agent or an admin is never made a traveler, but can be disabled, or given the other's role.
+
 **Who may do what**
 
 | Person | Sees | Does |
@@ -56,4 +59,5 @@ An agent or an admin whose account has ever reported a bag sees nobody else's re
 - A day's drawings have room for 20,000 pairs of bags that look alike. Past that, the bags with the most lookalikes are left out of them, and the desk is told. Those can still be compared and introduced.
 - The desk's list names a bag's first 5 claimants. A report's own screen compares it with the 100 matches that share the most words, and says how many more there are.
 - Travelers are mailed when they're introduced, when that's called off, when the desk asks for more or closes their report, and when a bag that they held is back. A suggestion alone sends no mail.
+- People asks before it gives a traveler a desk role, since that can't be undone. Inviting an agent again can't make them a traveler either, but an invitation that hasn't been accepted can be deleted.
 - Disabling a traveler leaves their reports as they are, for an agent to close.

@@ -4,7 +4,7 @@ A luggage desk's matcher, for travelers who left the airport with the wrong bag.
 
     ADMIN_EMAIL=you@example.com ADMIN_PASSWORD=choose-a-password stet run --watch
 
-Open http://127.0.0.1:8081, which needs Node 22.15 or later. The admin can work the desk, and invites other agents under People. Admins can demote or disable each other. Travelers create their own accounts, with a code that's mailed to them, and on your own machine that mail is printed instead. To see a match, report a bag as lost from one account and as taken from another. The server also starts with no settings, but then has nobody at the desk.
+Open http://127.0.0.1:8081, which needs Node 22.15 or later. The admin can work the desk, and invites other agents under People. Admins can disable each other, or make each other agents. Travelers create their own accounts, with a code that's mailed to them, and on your own machine that mail is printed instead. To see a match, report a bag as lost from one account and as taken from another. The server also starts with no settings, but then has nobody at the desk.
 
 NOTES.md has the rules, and the open questions. Start reading the code at src/rows.stet, src/rules.stet and src/access.stet. The page is in site/src/.
 
@@ -18,7 +18,7 @@ NOTES.md has the rules, and the open questions. Start reading the code at src/ro
 - An introduction is made only between two reports that are under way, and they end together.
 - Only the approved owner marks a bag as back. A report that has ended never changes, and nor does its description.
 - Only its traveler files, corrects or withdraws a report, adds to its description, or changes their contact information. Nobody rewrites a description.
-- An account files no report while it's an agent's or an admin's. It can once it has been demoted.
+- An account files no report while it's an agent's or an admin's. Nobody is ever made a traveler again (src/main.stet).
 - A report keeps each bag that it's corrected from. That the agent is shown those is only tested.
 
 These say nothing of rows that another release saved, and they would hold on a server that refused everything.

@@ -1,9 +1,10 @@
 // What staff and admins do to other people's accounts. Each can change those of a lower rank, and
-// admins can also demote or disable each other. Nobody can change their own, so an admin is always
-// left.
+// admins can also disable each other, or make each other agents. Nobody can change their own, so an
+// admin is always left.
 //
 // Nothing here sets a password or an address, since whoever can do that can sign in as anyone, and
 // read what's private to them. People choose their own passwords, by a link that's mailed to them.
+import calls
 import fields
 import server/backend { After, Staff, Tx, User }
 import server/members
@@ -66,7 +67,7 @@ Invitation is backend.Change {
   fn save(self, staff: Staff, edit db: State, edit tx: Tx) {
     if @role is not :member { roles.check_at_least(staff.role, :admin) }
     member = password_reset.invite(edit tx, @email, members.as_staff(staff), database)
-    members.set_role(edit tx, member.id, @role.rank(), members.as_staff(staff), database)
+    give_role(staff, edit tx, member.id, @role)
     db.set_name(member.id, @name)
   }
 }
@@ -79,7 +80,19 @@ export mutation withdraw(staff: Staff, edit db: State, edit tx: Tx, id: Text) {
 
 export mutation set_role(staff: Staff, edit _db: State, edit tx: Tx, id: Text, role: Role) {
   roles.check_at_least(staff.role, :admin)
-  members.set_role(edit tx, id, role.rank(), members.as_staff(staff), database)
+  give_role(staff, edit tx, id, role)
+}
+
+// Whoever has had a desk role may have read the holders' details, so they can never claim a bag.
+fn give_role(staff: Staff, edit tx: Tx, id: Str, role: Role) {
+  member = tx.members.get(id) else fail calls.not_found()
+  if role is not :member {
+    members.set_role(edit tx, id, role.rank(), members.as_staff(staff), database)
+  } else if member.role >= Role.staff.rank() {
+    fail calls.invalid(
+      "An agent or an admin can't be made a traveler, since they can read the holders' details. Disable the account instead."
+    )
+  }
 }
 
 // For someone who has left. They're signed out and can't sign in, and their rows stay.

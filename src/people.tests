@@ -25,8 +25,7 @@ fn role_of(staff: TestClient, id: Str) -> Role? {
   staff.send(Server.people.list()).first_where(it => it.id == id)?.role
 }
 
-test "an admin invites someone as staff, demotes them, and disables them"
-    with scenarios, test_tabs {
+test "an admin invites someone as staff, and disables them" with scenarios, test_tabs {
   play(() => {
     (office, since) = (signed_in("admin").open_tab("/account"), checkpoint())
     office.click("People")
@@ -38,10 +37,16 @@ test "an admin invites someone as staff, demotes them, and disables them"
 
     ann = signed_in("ann")
     expect ann.send(Server.people.list()).size == 2
-    office.click("Make ann@example.com traveler")
-    expect ann.send(Server.people.list()) fails e and e.kind is :forbidden
     office.click("Disable ann@example.com")
     expect ann.send(Server.people.list()) fails e and e.kind is :signed_out
+  })
+}
+
+test "an admin who is made an agent can no longer give roles" with scenarios {
+  play(() => {
+    ((ann, ann_id), (_, bo_id)) = (invited("ann", :admin), invited("bo"))
+    signed_in("admin").send(Server.people.set_role(ann_id, :staff))
+    expect ann.send(Server.people.set_role(bo_id, :staff)) fails e and e.kind is :forbidden
   })
 }
 

@@ -1,5 +1,6 @@
 // The desk's list of accounts. For anyone else the query is refused, and they get the error page.
 import extra/data_table { DataTable, FilterOption }
+import widgets/dialog
 import ../../src/account
 import ../../src/people { Person }
 import ../../src/roles { Role }
@@ -55,12 +56,27 @@ view RoleBadges(person: Person) {
 view PersonButtons(person: Person, is_admin: Bool) {
   live verb = if person.is_disabled { "Enable" } else { "Disable" }
 
+  action give(role: Role) {
+    skip if running
+
+    if person.role is :member {
+      question = "Make {person.email} {label_of(role)}?"
+      detail =
+        "This can't be undone. They'll be able to read every description, so this account can never be a traveler's again."
+      if not await dialog.confirm(question, detail, accept: "Yes, make them {label_of(role)}") {
+        return
+      }
+    }
+
+    await Server.people.set_role(person.id, role)
+  }
+
   <div class="row">
-    for role in Role.all.filter(it => is_admin and it != person.role) key role {
+    for role in [Role.staff, :admin].filter(it => is_admin and it != person.role) key role {
       <button
         class="small"
         aria-label="Make {person.email} {label_of(role)}"
-        on.click={await Server.people.set_role(person.id, role)}
+        on.click={give(role)}
       >
         "Make {label_of(role)}"
       </button>
@@ -106,7 +122,7 @@ view InviteForm(is_admin: Bool) {
     </div>
     if is_admin {
       <p class="muted">
-        "A desk agent can read the descriptions, and can't report bags. An account that has reported one can't work the desk. An admin can also demote or disable any other admin, including you."
+        "A desk agent can read the descriptions, so they can't report bags, and can never be made a traveler. An account that has reported one can't work the desk. An admin can also disable any other admin, including you, or make them an agent."
       </p>
     }
     <button class="primary">"Invite"</button>
