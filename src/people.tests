@@ -1,8 +1,10 @@
+import tasks
 import test_tabs { open_tab }
-import server/scenarios { TestClient, anonymous, checkpoint }
+import server/scenarios { TestClient, anonymous, checkpoint, wait }
 import ./account { mailed_code, signed_in }
-import ./helpers { black_bag, hold, lose }
+import ./helpers { black_bag, hold, lose, loss_of, withdrawing }
 import ./main { play }
+import ./my_bags
 import ./people
 import ./reports
 import ./reset
@@ -121,5 +123,39 @@ test "People asks before it gives a traveler a desk role, and offers no way back
     office.click("Make bo@example.com {other_label}")
     expect role_of(admin, bo_id) == other_role
     expect not office.is_visible("Make bo@example.com traveler")
+  })
+}
+
+test "an account that has ever reported a bag is refused any desk role" with scenarios {
+  play(() => {
+    (admin, (ann, ann_id)) = (signed_in("admin"), invited("ann"))
+    id = if each(true, false) { lose(ann, black_bag) } else { hold(ann, black_bag) }
+    if each(true, false) { ann.send(withdrawing(id, black_bag)) }
+    for role in [Role.staff, :admin] {
+      expect admin.send(Server.people.set_role(ann_id, role)) fails e
+        and e.message.contains("Invite them at another address")
+    }
+
+    expect role_of(admin, ann_id) == :member
+    expect ann.send(Server.people.list()) fails e and e.kind is :forbidden
+  })
+}
+
+// A slow request was identified, with the role that its sender had then, before the other began.
+test "if a first report is filed just as its traveler is promoted, only one goes through"
+    with scenarios {
+  (filing_time, promotion_time) = each((0s, 0s), (1s, 0s), (0s, 1s))
+  play(() => {
+    (admin, (bo, bo_id)) = (signed_in("admin"), invited("bo"))
+    racers = [
+      bo.with_slow_body(filing_time).new_call(Server.reports.file(loss_of(black_bag))),
+      admin.with_slow_body(promotion_time).new_call(Server.people.set_role(bo_id, :staff)),
+    ]
+    simulate(only: [], () => {
+      statuses = tasks.map_index(2, i => racers[i].send().status())
+      has_reported = not bo.send(Server.my_bags.list()).is_empty()
+      expect role_of(admin, bo_id) == if has_reported { Role.member } else { Role.staff }
+      expect statuses == if has_reported { [200, 400] } else { [403, 200] }
+    })
   })
 }
