@@ -59,6 +59,9 @@ claim never uses access.name_for_desk except [
 // another, and may have read the holders' details.
 claim before members.set_role(_, _, rank, _, _) { rank >= Role.staff.rank() }
 
+// This claims whom it gives a role to.
+claim never uses members.set_role except [people.give_role]
+
 fn main() {
   system.private_file_modes()  // so that this machine's other users can't read what it saves
   host = settings.host("HOST") else "127.0.0.1"

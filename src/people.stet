@@ -67,7 +67,7 @@ Invitation is backend.Change {
   fn save(self, staff: Staff, edit db: State, edit tx: Tx) {
     if @role is not :member { roles.check_at_least(staff.role, :admin) }
     member = password_reset.invite(edit tx, @email, members.as_staff(staff), database)
-    give_role(staff, edit tx, member.id, @role)
+    give_role(staff, db, edit tx, member.id, @role)
     db.set_name(member.id, @name)
   }
 }
@@ -78,13 +78,15 @@ export mutation withdraw(staff: Staff, edit db: State, edit tx: Tx, id: Text) {
   db.remove_name(id)
 }
 
-export mutation set_role(staff: Staff, edit _db: State, edit tx: Tx, id: Text, role: Role) {
+export mutation set_role(staff: Staff, edit db: State, edit tx: Tx, id: Text, role: Role) {
   roles.check_at_least(staff.role, :admin)
-  give_role(staff, edit tx, id, role)
+  give_role(staff, db, edit tx, id, role)
 }
 
 // Whoever has had a desk role may have read the holders' details, so they can never claim a bag.
-fn give_role(staff: Staff, edit tx: Tx, id: Str, role: Role) {
+pub fn give_role(staff: Staff, db: State, edit tx: Tx, id: Str, role: Role) {
+  claim before members.set_role(_, given_id, _, _, _) { not db.has_reported(given_id) }
+
   member = tx.members.get(id) else fail calls.not_found()
   if role is not :member {
     members.set_role(edit tx, id, role.rank(), members.as_staff(staff), database)

@@ -24,6 +24,10 @@ pub fn own_contact(before: State, after: State, tx: Tx) -> Bool {
   )
 }
 
+pub fn reporter_gets_no_role(after: State, tx: Tx) -> Bool {
+  tx.members.new_roles().all(given => not after.has_reported(given.id))
+}
+
 // ## Reports
 
 // A report is never removed, and never changes hands or sides.
@@ -35,8 +39,10 @@ pub fn own_report(before: State, after: State, tx: Tx) -> Bool {
   })
 }
 
+// `tx.role` is the one that the request began with, so the account may have a higher one by now.
 pub fn desk_files_nothing(before: State, after: State, tx: Tx) -> Bool {
-  not is_by_staff(tx)
+  is_promoted = tx.members.get(tx.user_id) is some(account) and account.role >= Role.staff.rank()
+  not (is_by_staff(tx) or is_promoted)
     or after.reports.all_changes(before.reports, (_, old_report, _) => old_report is not none)
 }
 

@@ -61,8 +61,7 @@ view PersonButtons(person: Person, is_admin: Bool) {
 
     if person.role is :member {
       question = "Make {person.email} {label_of(role)}?"
-      detail =
-        "This can't be undone. They'll be able to read every description, so this account can never be a traveler's again."
+      detail = "This can't be undone. They'll be able to read every description, so this account can never be a traveler's again."
       if not await dialog.confirm(question, detail, accept: "Yes, make them {label_of(role)}") {
         return
       }
@@ -73,11 +72,7 @@ view PersonButtons(person: Person, is_admin: Bool) {
 
   <div class="row">
     for role in [Role.staff, :admin].filter(it => is_admin and it != person.role) key role {
-      <button
-        class="small"
-        aria-label="Make {person.email} {label_of(role)}"
-        on.click={give(role)}
-      >
+      <button class="small" aria-label="Make {person.email} {label_of(role)}" on.click={give(role)}>
         "Make {label_of(role)}"
       </button>
     }
