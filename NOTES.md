@@ -2,7 +2,6 @@
 
 ## Open questions
 - **Is a flight its number alone?** We take it to be the number and the day that it landed, since the same number flies every day. Two travelers who give different days, or different numbers for one codeshare flight, aren't matched until one of them corrects their report.
-- **May a traveler become an agent?** We take it that an account which has ever reported a bag can't work the desk, since a claimant must never see a holder's detail. They have to be invited at another address. An admin can still promote the old account, which then sees every name and email address under People.
 - **What is one bag?** We take it to be one report. So if one suitcase is reported twice, each report can get an approved owner. Refusing the second would shut out a family with two that match. The agent is shown the holder's other reports, and can close a duplicate, but isn't shown one that a companion filed.
 - **Should a disabled traveler still be matched?** They are, and the comparison doesn't say that they're disabled. So a suspected thief can be introduced, and the holder is then told how to reach them. Hiding their reports would also hide a bag that they hold from its owner, so for now whoever disables them has to close their claims.
 - **How much guessing is too much?** A claimant is told at once whether a bag like theirs is being held, and one account can try 120 bags a day. Anyone can open more accounts. The desk has to close junk reports one at a time, and a claim that's stuffed with words can come first, and push a real swap out of the drawing.
@@ -31,7 +30,7 @@
 
 **Accounts**
 
-12. No account is ever both a claimant and someone who could read holders' details. So an agent or an admin is never made a traveler, but can be disabled, or given the other's role.
+12. No account is ever both a claimant and someone who could read holders' details. So an agent or an admin is never made a traveler, but can be disabled, or given the other's role. And an account that has ever reported a bag is given no desk role, so its traveler has to be invited at another address.
 
 **Who may do what**
 
@@ -42,7 +41,7 @@
 | Desk agent | Every report, name, email address and description | Approves, rules out, reconsiders and calls off matches, asks for more detail, closes reports, and invites or disables travelers |
 | Admin | What an agent sees | What an agent does, and gives out roles |
 
-An agent or an admin whose account has ever reported a bag sees nobody else's reports, and decides nothing about them. They can still use People.
+An agent or an admin whom an earlier release promoted after they'd reported a bag sees nobody else's reports, and decides nothing about them. They can still use People.
 
 ## Other rules
 - A flight number is read without regard to case, spaces, hyphens or leading zeros, so "ba0117" is BA 117, in a report or in the desk's search.

@@ -18,7 +18,7 @@ NOTES.md has the rules, and the open questions. Start reading the code at src/ro
 - An introduction is made only between two reports that are under way, and they end together.
 - Only the approved owner marks a bag as back. A report that has ended never changes, and nor does its description.
 - Only its traveler files, corrects or withdraws a report, adds to its description, or changes their contact information. Nobody rewrites a description.
-- An account files no report while it's an agent's or an admin's. Nobody is ever made a traveler again (src/main.stet).
+- An account files no report while it's an agent's or an admin's. Nobody is ever made a traveler again, and an account that has reported a bag is given no desk role (src/main.stet and src/people.stet).
 - A report keeps each bag that it's corrected from. That the agent is shown those is only tested.
 
 These say nothing of rows that another release saved, and they would hold on a server that refused everything.
@@ -32,7 +32,7 @@ These say nothing of rows that another release saved, and they would hold on a s
 - A name is read only for its owner, for an agent, or for a traveler who has been introduced to them, and whose introduction hasn't been called off.
 
 **Of what a traveler is sent** (src/privacy.stet, and the claims in src/main.stet):
-- No query's reply or refusal to a traveler changes if another's description is reworded or added to, or if someone they haven't been introduced to gets another name or contact. That includes their drawings, and the desk's screens, apart from People, if they've reported a bag and then been made an agent. It covers today's queries about bags and their own account, and a new one can't read such a secret until it's listed in src/main.stet.
+- No query's reply or refusal to a traveler changes if another's description is reworded or added to, or if someone they haven't been introduced to gets another name or contact. That includes their drawings, and the desk's screens, apart from People, if an earlier release made them an agent after they'd reported a bag. It covers today's queries about bags and their own account, and a new one can't read such a secret until it's listed in src/main.stet.
 - No mutation or mail reads a description, a name, or another traveler's contact.
 
 These don't cover how long a reply takes, or the email addresses that sign-in keeps. A mutation or a new query could also still count a description's entries, compare one with an exact guess, or call a query that's listed. Only tests would notice those.
@@ -49,6 +49,10 @@ These don't cover how long a reply takes, or the email addresses that sign-in ke
 - Finding swaps and chains, with and without scores: what's drawn joins up and uses no report twice, and no loop or chain is missed among the reports that are left.
 - Marking shared words, reading flight numbers, the limits on reports, and everything on the page.
 - Agents and travelers who act at once, screens that are out of date, lost replies, crashes, a flight on which 100 travelers have identical bags, and floods of 980 reports that are meant to stall the desk (test/crowded_flight.py).
+
+## Accounts that an earlier release changed
+- **An agent or an admin who was made a traveler** is still one, and can report bags. Nothing recorded that they had worked the desk, so the desk isn't warned. Disable any that you know of.
+- **Someone who was promoted after reporting a bag** keeps that role. They can't read anyone else's reports or decide about them, but can still use People, which has every name and email address. Their role can't be changed, so disable the account, and invite them at another address.
 
 ## Stet's parts
 The page uses the starter's look, data_table, dialog, toasts, relative_time, avatar and icons. It leaves these out:

@@ -1,7 +1,7 @@
 // Who may see and do what. Queries and mutations get their rows from these functions, and don't
 // test the user themselves.
 import calls
-import server/backend { User }
+import server/backend { Tx, User }
 import server/private_rows { Private }
 import ./roles { Role }
 import ./state { Contact, EntryText, Report, State }
@@ -14,8 +14,10 @@ fn is_agent(user: User) -> Bool { user.role >= Role.staff.rank() }
 // ## Travelers
 
 // A desk account can read what holders have recorded, so it mustn't be able to claim their bags.
-pub fn check_may_report(user: User) {
-  if is_agent(user) {
+// `user` has the role that the request began with, and they may have been promoted since.
+pub fn check_may_report(user: User, tx: Tx) {
+  account = tx.members.get(user.id) else panic("the caller has an account")
+  if is_agent(user) or account.role >= Role.staff.rank() {
     fail calls.forbidden(
       "A desk account can't report bags, since it can read the holders' details."
     )
@@ -51,8 +53,9 @@ fn check_is_agent(user: User) {
   if not is_agent(user) { fail calls.forbidden("Only the luggage desk can do that.") }
 }
 
-// An agent may have been a traveler first. They're then kept from all the reports, since a
-// correction can match any of those with theirs, or hide that the two were ever matched.
+// An earlier release may have made an agent of someone who had reported a bag. They're kept from all
+// the reports, since a correction can match any of those with theirs, or hide that the two were ever
+// matched.
 fn may_judge(db: State, user: User) -> Bool { is_agent(user) and not db.has_reported(user.id) }
 
 fn check_may_judge(db: State, user: User) {

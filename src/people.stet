@@ -83,18 +83,25 @@ export mutation set_role(staff: Staff, edit db: State, edit tx: Tx, id: Text, ro
   give_role(staff, db, edit tx, id, role)
 }
 
-// Whoever has had a desk role may have read the holders' details, so they can never claim a bag.
+// No account is ever both a claimant's and the desk's, in either order.
 pub fn give_role(staff: Staff, db: State, edit tx: Tx, id: Str, role: Role) {
   claim before members.set_role(_, given_id, _, _, _) { not db.has_reported(given_id) }
 
   member = tx.members.get(id) else fail calls.not_found()
-  if role is not :member {
-    members.set_role(edit tx, id, role.rank(), members.as_staff(staff), database)
-  } else if member.role >= Role.staff.rank() {
+  if role is :member {
+    if member.role < Role.staff.rank() { return }
     fail calls.invalid(
       "An agent or an admin can't be made a traveler, since they can read the holders' details. Disable the account instead."
     )
   }
+
+  if db.has_reported(id) {
+    fail calls.invalid(
+      "This account has reported a bag, so it can't have a desk role. Invite them at another address."
+    )
+  }
+
+  members.set_role(edit tx, id, role.rank(), members.as_staff(staff), database)
 }
 
 // For someone who has left. They're signed out and can't sign in, and their rows stay.

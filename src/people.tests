@@ -2,6 +2,7 @@ import tasks
 import test_tabs { open_tab }
 import server/scenarios { TestClient, anonymous, checkpoint, wait }
 import ./account { mailed_code, signed_in }
+import ./earlier_data { promote_in_earlier_release }
 import ./helpers { black_bag, hold, lose, loss_of, withdrawing }
 import ./main { play }
 import ./my_bags
@@ -157,5 +158,21 @@ test "if a first report is filed just as its traveler is promoted, only one goes
       expect role_of(admin, bo_id) == if has_reported { Role.member } else { Role.staff }
       expect statuses == if has_reported { [200, 400] } else { [403, 200] }
     })
+  })
+}
+
+test "an agent whom an earlier release promoted after they'd filed can only be disabled"
+    with scenarios {
+  play(() => {
+    (admin, (ann, ann_id)) = (signed_in("admin"), invited("ann"))
+    _ = lose(ann, black_bag)
+    promote_in_earlier_release(ann_id)
+    for role in Role.all {
+      expect admin.send(Server.people.set_role(ann_id, role)) fails e and e.kind is :invalid
+    }
+
+    expect ann.send(Server.people.list()).size == 2
+    admin.send(Server.people.set_disabled(ann_id, true))
+    expect ann.send(Server.people.list()) fails e and e.kind is :signed_out
   })
 }

@@ -28,7 +28,7 @@ pub data Filing {
 
 // Returns the ids of the new reports, with the lost bag's first.
 export mutation file(user: User, edit db: State, edit tx: Tx, filing: Filing) -> List<Text> {
-  access.check_may_report(user)
+  access.check_may_report(user, tx)
   check_landed(filing.landed, tx.now)
   if filing.lost is none and filing.held is none {
     fail calls.invalid("Choose a bag that you've lost, one that you took, or both.")
@@ -57,7 +57,7 @@ export mutation correct(
   change: Edit<Bag>,
 ) -> Bag {
   saved = access.own_report(db, user, id)
-  access.check_may_report(user)
+  access.check_may_report(user, tx)
   check_open(db, id, saved)
   bag = change.over(saved.bag)
   if bag == saved.bag { return bag }

@@ -4,6 +4,7 @@ import extra/data_table { Query }
 import server/scenarios
 import ./account { joined, signed_in }
 import ./desk
+import ./earlier_data { promote_in_earlier_release }
 import ./helpers { black_bag, hold, lose, red_bag, seen_pair, stages, today, withdrawing }
 import ./main { play }
 import ./people { invited }
@@ -56,13 +57,13 @@ test "a claimant who corrects their way to a bag leaves each bag that they tried
   })
 }
 
-test "a claimant can't open the comparison, even after they're made an agent" {
+test "a claimant can't open the comparison, even if an earlier release made them an agent" {
   play(() => {
     (ann, (bo, bo_id)) = (joined("ann"), invited("bo"))
     (held, unrelated, lost) = (hold(ann, black_bag), hold(ann, yesterdays_bag), lose(bo, black_bag))
     expect bo.send(Server.review.report(held)) fails e and e.kind is :forbidden
 
-    signed_in("admin").send(Server.people.set_role(bo_id, :staff))
+    promote_in_earlier_release(bo_id)
     for id in [held, unrelated] {
       expect bo.send(Server.review.report(id)) fails e and e.message.contains("can't work the desk")
     }
@@ -78,13 +79,13 @@ test "a claimant can't open the comparison, even after they're made an agent" {
   })
 }
 
-test "a claimant who is made an agent can't read the detail once either day is corrected" {
+test "a claimant who was made an agent can't read the detail once either day is corrected" {
   play(() => {
     (ann, (bo, bo_id)) = (joined("ann"), invited("bo"))
     (held, lost) = (hold(ann, black_bag, "A panda"), lose(bo, black_bag))
     (traveler, id) = if each(true, false) { (copy bo, lost) } else { (ann, copy held) }
     _ = traveler.send(Server.reports.correct(id, Edit.of(black_bag, yesterdays_bag)))
-    signed_in("admin").send(Server.people.set_role(bo_id, :staff))
+    promote_in_earlier_release(bo_id)
     expect bo.send(Server.review.report(held)) fails e and e.kind is :forbidden
   })
 }
@@ -93,7 +94,7 @@ test "nor can they read the detail of a bag that a correction then matches with 
   play(() => {
     (ann, (bo, bo_id)) = (joined("ann"), invited("bo"))
     (held, _) = (hold(ann, yesterdays_bag, "A panda"), lose(bo, black_bag))
-    signed_in("admin").send(Server.people.set_role(bo_id, :staff))
+    promote_in_earlier_release(bo_id)
     reply = bo.post_call(Server.review.report(held))
     _ = ann.send(Server.reports.correct(held, Edit.of(yesterdays_bag, black_bag)))
     expect stages(bo) == [:suggested] and not reply.contains("panda")

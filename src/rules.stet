@@ -24,10 +24,6 @@ pub fn own_contact(before: State, after: State, tx: Tx) -> Bool {
   )
 }
 
-pub fn reporter_gets_no_role(after: State, tx: Tx) -> Bool {
-  tx.members.new_roles().all(given => not after.has_reported(given.id))
-}
-
 // ## Reports
 
 // A report is never removed, and never changes hands or sides.

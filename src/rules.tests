@@ -1,10 +1,13 @@
 // These tests break each rule on purpose. The mutations never do, so nothing else would notice if a
 // rule were weakened or removed.
+import server/members
 import server/private_rows { Private }
 import server/saved_state
 import ../share/bags { Bag, Side }
 import ./helpers { black_bag, red_bag, today }
-import ./state { Contact, Ending, EntryText, Introduction, Outcome, Report, Ruling, empty_state }
+import ./state {
+  Contact, Ending, EntryText, Introduction, Outcome, Report, Ruling, database, empty_state,
+}
 
 fn report(traveler_id: Str, side: Side) -> Report {
   Report { traveler_id, side, bag: black_bag, filed_at: Moment.epoch() }
@@ -94,6 +97,16 @@ test "a report is in its author's name" {
 test "a desk account files no report" {
   expect broken_by("agent", db => db.reports.put("new", report("agent", each(:lost, :held))))
     .contains("files no report")
+}
+
+test "nor does one that was promoted after its request began" {
+  var earlier_tx = saved_state.fake_tx("", Moment.epoch())
+  id = members.add_account(edit earlier_tx, "al@example.com", members.no_password(), database).id
+  members.set_role(edit earlier_tx, id, Role.staff.rank(), members.allowed_by_app(), database)
+  var after = empty_state(), tx = saved_state.fake_tx(id, Moment.epoch(), Role.member.rank())
+  tx.members = earlier_tx.members
+  after.reports.insert("new", report(id, :lost))
+  expect not desk_files_nothing(empty_state(), after, tx)
 }
 
 test "only its author adds to a description, and nobody rewrites one" {

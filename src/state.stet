@@ -132,11 +132,6 @@ pub State is saved_state.Stored {
     )
     proved require own_contact
 
-    tx.guard_rule(
-      "an account that has reported a bag gets no desk role",
-      rules.reporter_gets_no_role(after, tx),
-    )
-
     // Reports
     own_report =
       tx.keeps_rule("a report is in its author's name", rules.own_report(before, after, tx))

@@ -21,7 +21,7 @@ view MyBagsScreen() at "/" in Shell {
   live reach = await Server.contacts.mine()
   live is_staff = await Server.account.is_staff()
 
-  // An agent only has bags here if they were a traveler first.
+  // An agent only has bags here if an earlier release promoted them after they'd filed.
   task go_to_desk {
     if @is_staff and @mine.is_empty() { router.replace("/desk") }
   }

@@ -117,7 +117,7 @@ view InviteForm(is_admin: Bool) {
     </div>
     if is_admin {
       <p class="muted">
-        "A desk agent can read the descriptions, so they can't report bags, and can never be made a traveler. An account that has reported one can't work the desk. An admin can also disable any other admin, including you, or make them an agent."
+        "A desk agent can read the descriptions, so they can't report bags, and can never be made a traveler. Someone who has reported one needs another address to work the desk. An admin can also disable any other admin, including you, or make them an agent."
       </p>
     }
     <button class="primary">"Invite"</button>
