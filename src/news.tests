@@ -7,7 +7,7 @@ import ./main { play }
 with scenarios
 
 // The first line of each mail that someone has been sent.
-fn mailed(name: Str, since: Checkpoint) -> List<Text> {
+pub fn mailed(name: Str, since: Checkpoint) -> List<Text> {
   wait(10s)
   since.outgoing_calls("MAIL {name}@example.com").map(call => copy call.body.lines()[0])
 }
