@@ -53,9 +53,9 @@ fn check_is_agent(user: User) {
   if not is_agent(user) { fail calls.forbidden("Only the luggage desk can do that.") }
 }
 
-// An earlier release may have made an agent of someone who had reported a bag. They're kept from all
-// the reports, since a correction can match any of those with theirs, or hide that the two were ever
-// matched.
+// An earlier release may have made an agent of someone who had reported a bag. They're kept from
+// all the reports, since a correction can match any of those with theirs, or hide that the two were
+// ever matched.
 fn may_judge(db: State, user: User) -> Bool { is_agent(user) and not db.has_reported(user.id) }
 
 fn check_may_judge(db: State, user: User) {

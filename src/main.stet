@@ -62,6 +62,10 @@ claim before members.set_role(_, _, rank, _, _) { rank >= Role.staff.rank() }
 // This claims whom it gives a role to.
 claim never uses members.set_role except [people.give_role]
 
+// This claims to keep `State.disabled` in step, which is what the rules go by.
+claim never uses members.disable except [people.set_disabled]
+claim never uses members.enable except [people.set_disabled]
+
 fn main() {
   system.private_file_modes()  // so that this machine's other users can't read what it saves
   host = settings.host("HOST") else "127.0.0.1"

@@ -15,6 +15,7 @@ pub fn is_suggested(db: State, held_id: Str, lost_id: Str) -> Bool {
       and held.bag.color == lost.bag.color
       and held.bag.size == lost.bag.size
       and held.traveler_id != lost.traveler_id
+      and db.disabled.row(lost.traveler_id) is none
       and held.ending is none
       and lost.ending is none
       and db.partner_of(held_id) is none

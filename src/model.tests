@@ -12,6 +12,7 @@ import ./helpers { black_bag, confirming, hold, lose, red_bag, seen_handover }
 import ./main { play }
 import ./mix_ups
 import ./my_bags
+import ./people { id_of }
 import ./reports { ReportSeen }
 import ./review
 
@@ -34,6 +35,8 @@ type Step =
   | correct(Who, Side)
   | withdraw(Who, Side)
   | close(Who, Side)
+  | disable(Who)
+  | enable(Who)
 
 type Steps = List<Step> where it.size <= 16
 
@@ -50,6 +53,7 @@ data Model {
   reports: Map<(Who, Side), ModelReport> = Map(),
   introduced: List<Pair> = [],
   ruled_out: List<Pair> = [],
+  disabled: List<Who> = [],
 }
 
 fn Model.report(self, who: Who, side: Side) -> edit ModelReport {
@@ -82,6 +86,7 @@ fn Model.is_suggested(self, pair: Pair) -> Bool {
     and @is_open(pair.holder, :held)
     and @is_open(pair.owner, :lost)
     and not @ruled_out.has(pair)
+    and not @disabled.has(pair.owner)
 }
 
 // The introduction that a report has, unless its bag is back.
@@ -99,6 +104,15 @@ fn Model.allows(self, step: Step) -> Bool {
     :add(who, side) => @report(who, side).ending is none and @report(who, side).entries.size < 10
     :correct(who, side) => @is_open(who, side) and @report(who, side).correction_count < 5
     :withdraw(who, side) | :close(who, side) => @is_open(who, side)
+    :disable(_) | :enable(_) => true
+  }
+}
+
+// The traveler who takes a step, unless the desk does.
+fn Step.traveler(self) -> Who? {
+  match self {
+    :confirm(who) | :reject(who) | :add(who, _) | :correct(who, _) | :withdraw(who, _) => who
+    else => none
   }
 }
 
@@ -126,6 +140,11 @@ fn Model.apply(edit self, step: Step) {
     }
     :withdraw(who, side) => @report(who, side).ending = :withdrawn
     :close(who, side) => @report(who, side).ending = :closed
+    :disable(who) => {
+      @disabled.push(who)
+      if @handover(who, :lost) is some(pair) { @apply(:call_off(pair)) }
+    }
+    :enable(who) => @disabled.retain(it => it != who)
   }
 }
 
@@ -161,6 +180,8 @@ fn People.send(self, model: Model, step: Step) -> Bool {
       @client(who).post_call(Server.reports.withdraw(seen_report(model.report(who, side))))
     :close(who, side) =>
       @agent.post_call(Server.reports.close(seen_report(model.report(who, side))))
+    :disable(who) => @agent.post_call(Server.people.set_disabled(id_of(@agent, who.name), true))
+    :enable(who) => @agent.post_call(Server.people.set_disabled(id_of(@agent, who.name), false))
   }
 
   // A 500 would mean that only a rule or a panic had stopped it.
@@ -225,7 +246,11 @@ fn check_screens(traveler: TestClient, who: Who, model: Model) {
 
 fn check_steps(steps: [Step]) {
   play(() => {
-    people = People { agent: signed_in("admin"), travelers: Who.all.map(who => joined(who.name)) }
+    var people = People {
+      agent: signed_in("admin"),
+      travelers: Who.all.map(who => joined(who.name)),
+    }
+
     var model = Model {}
     for who in Who.all {
       (detail, description) = (words_of(who, :held), words_of(who, :lost))
@@ -241,9 +266,21 @@ fn check_steps(steps: [Step]) {
     }
 
     for step in steps {
+      // A disabled traveler is signed out, so they have no screen to take a step from.
+      if step.traveler() is some(who) and model.disabled.has(who) { continue }
       expect people.send(model, step) == model.allows(step)
+      if step is :enable(who) and model.disabled.has(who) {
+        people.travelers[Int(who)] = signed_in(who.name)
+      }
+
       if model.allows(step) { model.apply(step) }
-      for who in Who.all { check_screens(people.client(who), who, model) }
+      for who in Who.all {
+        if model.disabled.has(who) {
+          expect people.client(who).send(Server.my_bags.list()) fails e and e.kind is :signed_out
+        } else {
+          check_screens(people.client(who), who, model)
+        }
+      }
     }
   })
 }
@@ -269,6 +306,9 @@ test "every step is tried on a match in each of its states" {
     [:close(:annika, :held)],
     [:correct(:annika, :held)],
     [:rule_out(pair), :correct(:annika, :held)],
+    [:disable(:bogdan)],
+    [:approve(pair), :disable(:annika)],
+    [:approve(pair), :disable(:bogdan)],
   )
   (who, side) = each((Who.annika, Side.held), (Who.bogdan, Side.lost))
   step: Step = each(
@@ -283,6 +323,8 @@ test "every step is tried on a match in each of its states" {
     :correct(who, side),
     :withdraw(who, side),
     :close(who, side),
+    :disable(who),
+    :enable(who),
   )
   check_steps(history + [step])
 }

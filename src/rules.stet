@@ -24,6 +24,13 @@ pub fn own_contact(before: State, after: State, tx: Tx) -> Bool {
   )
 }
 
+pub fn disabled_follows_sign_in(before: State, after: State, tx: Tx) -> Bool {
+  after.disabled.all_changes(
+    before.disabled,
+    (id, _, listed) => (listed is not none) == (tx.members.get(id)?.disabled == true),
+  )
+}
+
 // ## Reports
 
 // A report is never removed, and never changes hands or sides.
@@ -194,12 +201,38 @@ fn ends_agree(db: State, held_id: Str) -> Bool {
   db.reports.get(held_id)?.ending == db.reports.get(introduction.lost_id)?.ending
 }
 
+// This can be broken by saving an introduction, or by disabling its claimant.
+pub fn disabled_awaits_nothing(before: State, after: State) -> Bool {
+  are_introductions_kept = after.introductions.all_new_values(
+    before.introductions,
+    introduction => introduction.lost_id,
+    lost_id => not is_disabled_and_awaiting(after, lost_id),
+  )
+
+  are_accounts_kept = after.disabled.all_changes(before.disabled, (user_id, _, _) => {
+    ids = after.reports.all_with_key(it => it.traveler, user_id).keys()
+    not ids.any(id => is_disabled_and_awaiting(after, id))
+  })
+
+  are_introductions_kept and are_accounts_kept
+}
+
+fn is_disabled_and_awaiting(db: State, lost_id: Str) -> Bool {
+  db.reports.get(lost_id) is some(lost)
+    and lost.ending is none
+    and db.disabled.has(lost.traveler_id)
+    and db.introductions.count_by(it => it.lost, lost_id) > 0
+}
+
 // ## All the rows at once
 
 // What's true of every introduction that's saved, whenever it was made. This shares no code with
 // the rules above, or with the mutations.
 pub spec fn are_introductions_sound(db: State) -> Bool {
-  all_matches_agree(db) and nobody_is_given_two_bags(db) and all_end_together(db)
+  all_matches_agree(db)
+    and nobody_is_given_two_bags(db)
+    and all_end_together(db)
+    and no_handover_is_to_the_disabled(db)
 }
 
 spec fn all_matches_agree(db: State) -> Bool {
@@ -230,6 +263,15 @@ spec fn all_end_together(db: State) -> Bool {
   every held_id: Text {
     if db.introductions.row(held_id) is some(introduction) {
       db.reports.row(held_id)?.ending == db.reports.row(introduction.lost_id)?.ending
+    }
+  }
+}
+
+spec fn no_handover_is_to_the_disabled(db: State) -> Bool {
+  every held_id: Text {
+    if db.introductions.row(held_id) is some(introduction)
+        and db.reports.row(introduction.lost_id) is some(lost) {
+      lost.ending is not none or db.disabled.row(lost.traveler_id) is none
     }
   }
 }

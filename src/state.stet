@@ -27,6 +27,9 @@ pub type State {
 
   // By the held bag's id, and then the lost bag's.
   pub ruled_out: store.Table<(Text, Text), Ruling, store.InMemory, RulingIndexes> = store.Table(),
+
+  // The ids of the accounts that sign-in has disabled, since a query can't ask it.
+  pub disabled: store.Table<Text, ()> = store.Table(),
 }
 
 pub State is store.Tables
@@ -119,7 +122,15 @@ pub State is saved_state.Stored {
   // nothing is saved.
   fn rules(before: State, after: State, edit tx: saved_state.Tx) {
     // A new table won't compile until it's listed here, as a reminder to give it a rule.
-    State { names: _, contacts: _, reports: _, entries: _, introductions: _, ruled_out: _ } = after
+    State {
+      names: _,
+      contacts: _,
+      reports: _,
+      entries: _,
+      introductions: _,
+      ruled_out: _,
+      disabled: _,
+    } = after
 
     // People
     own_name =
@@ -131,6 +142,11 @@ pub State is saved_state.Stored {
       rules.own_contact(before, after, tx),
     )
     proved require own_contact
+
+    tx.guard_rule(
+      "an account is listed as disabled just as sign-in has it",
+      rules.disabled_follows_sign_in(before, after, tx),
+    )
 
     // Reports
     own_report =
@@ -248,6 +264,11 @@ pub State is saved_state.Stored {
     checks.guard_rule(
       "both reports of an introduction end together",
       rules.end_together(before, after),
+    )
+
+    checks.guard_rule(
+      "no bag is being handed over to a disabled traveler",
+      rules.disabled_awaits_nothing(before, after),
     )
   }
 }
