@@ -3,7 +3,6 @@
 ## Open questions
 - **Is a flight its number alone?** We take it to be the number and the day that it landed, since the same number flies every day. Two travelers who give different days, or different numbers for one codeshare flight, aren't matched until one of them corrects their report.
 - **What is one bag?** We take it to be one report. So if one suitcase is reported twice, each report can get an approved owner. Refusing the second would shut out a family with two that match. The agent is shown the holder's other reports, and can close a duplicate, but isn't shown one that a companion filed.
-- **Should a disabled traveler still be matched?** They are, and the comparison doesn't say that they're disabled. So a suspected thief can be introduced, and the holder is then told how to reach them. Hiding their reports would also hide a bag that they hold from its owner, so for now whoever disables them has to close their claims.
 - **How much guessing is too much?** A claimant is told at once whether a bag like theirs is being held, and one account can try 120 bags a day. Anyone can open more accounts. The desk has to close junk reports one at a time, and a claim that's stuffed with words can come first, and push a real swap out of the drawing.
 - **What if an owner never confirms?** Only they can, so the introduction stays open until they do, or until an agent calls it off.
 - **How long should records be kept?** Nothing is deleted yet.
@@ -31,6 +30,7 @@
 **Accounts**
 
 12. No account is ever both a claimant and someone who could read holders' details. So an agent or an admin is never made a traveler, but can be disabled, or given the other's role. And an account that has ever reported a bag is given no desk role, so its traveler has to be invited at another address.
+13. A disabled traveler is never approved as a bag's owner, and disabling them ends any handover to them.
 
 **Who may do what**
 
@@ -41,7 +41,7 @@
 | Desk agent | Every report, name, email address and description | Approves, rules out, reconsiders and calls off matches, asks for more detail, closes reports, and invites or disables travelers |
 | Admin | What an agent sees | What an agent does, and gives out roles |
 
-An agent or an admin whom an earlier release promoted after they'd reported a bag sees nobody else's reports, and decides nothing about them. They can still use People.
+An agent or an admin whom an earlier release promoted after they'd reported a bag sees nobody else's reports, and decides nothing about them. They can still use People, where disabling a claimant ends that handover as usual.
 
 ## Other rules
 - A flight number is read without regard to case, spaces, hyphens or leading zeros, so "ba0117" is BA 117, in a report or in the desk's search.
@@ -59,4 +59,7 @@ An agent or an admin whom an earlier release promoted after they'd reported a ba
 - The desk's list names a bag's first 5 claimants. A report's own screen compares it with the 100 matches that share the most words, and says how many more there are.
 - Travelers are mailed when they're introduced, when that's called off, when the desk asks for more or closes their report, and when a bag that they held is back. A suggestion alone sends no mail.
 - People asks before it gives a traveler a desk role, since that can't be undone. Inviting an agent again can't make them a traveler either, but an invitation that hasn't been accepted can be deleted.
-- Disabling a traveler leaves their reports as they are, for an agent to close.
+- While a traveler is disabled, their lost reports aren't suggested, counted among anyone's matches or drawn. Enabling the account brings those back. They do still take up room in a day's drawings, until an agent closes them.
+- Disabling a traveler calls off each introduction under way in which they're the claimant, with the ruling and the mail of "Call it off". That ruling stays once they're enabled. A bag that's back stays so.
+- A bag that a disabled traveler holds is still matched and introduced, and its owner is told how to reach them.
+- The desk sees "Account disabled" by a traveler's name, in comparisons and in its list of reports. Other travelers aren't told.

@@ -16,6 +16,7 @@ NOTES.md has the rules, and the open questions. Start reading the code at src/ro
 - A bag has at most one approved owner, and a lost bag is matched to at most one held bag.
 - Only an agent approves a match or closes a report, and not if their account has ever reported a bag. No pair is both approved and ruled out.
 - An introduction is made only between two reports that are under way, and they end together.
+- No bag is on its way to a traveler who is listed as disabled. Only People disables or enables an account, and it updates that list in the same change. Listing those that an earlier release disabled is only tested.
 - Only the approved owner marks a bag as back. A report that has ended never changes, and nor does its description.
 - Only its traveler files, corrects or withdraws a report, adds to its description, or changes their contact information. Nobody rewrites a description.
 - An account files no report while it's an agent's or an admin's. Nobody is ever made a traveler again, and an account that has reported a bag is given no desk role (src/main.stet and src/people.stet).
@@ -24,7 +25,7 @@ NOTES.md has the rules, and the open questions. Start reading the code at src/ro
 These say nothing of rows that another release saved, and they would hold on a server that refused everything.
 
 **Of the code that finds matches** (src/matching.stet):
-- Two reports are suggested just when one is lost and one is held, they're different travelers', they agree on flight, color and size, neither has ended or has an introduction, and they haven't been ruled out. None is missed. Which of them a crowded screen has room for is only tested.
+- Two reports are suggested just when one is lost and one is held, they're different travelers', they agree on flight, color and size, neither has ended or has an introduction, the claimant isn't listed as disabled, and they haven't been ruled out. None is missed. Which of them a crowded screen has room for is only tested.
 
 **Of the six functions through which any export has to read a saved description, contact or name** (src/access.stet):
 - A description is read only for its author or an agent, and never for anyone else who has ever reported a bag.
@@ -38,13 +39,14 @@ These say nothing of rows that another release saved, and they would hold on a s
 These don't cover how long a reply takes, or the email addresses that sign-in keeps. A mutation or a new query could also still count a description's entries, compare one with an exact guess, or call a query that's listed. Only tests would notice those.
 
 ## What's checked as it runs
-- Each rule about saved data is also tested at every change, which isn't saved if it breaks one.
-- A new release doesn't start unless the introductions that it finds agree on their bags, give nobody two bags for one, and have reports that ended together or not at all.
+- Each rule in src/rules.stet is also tested at every change, which isn't saved if it breaks one.
+- A new release doesn't start unless the introductions that it finds agree on their bags, give nobody two bags for one, send none to a traveler who is listed as disabled, and have reports that ended together or not at all.
 
 ## What's only tested
 `stet test --thorough --scripts` covers the rest, which includes:
 - That the right people *can* do and see those things. Drawn steps are taken on both the server and a plain model, which have to accept the same ones and show each traveler the same reports (src/model.tests).
 - That no mutation gives away a description, a name or an email address in some other way. Those tests play a story twice with different secrets, through a request for more, a ruling, an introduction, a calling off, a rejection and a return, and compare the replies (src/privacy.tests).
+- What else disabling does: its mail, the drawings, the desk's "Account disabled", and that other travelers aren't told of it (src/disabling.tests and src/access.tests).
 - That a traveler isn't shown anyone else's reports, and that mail says nothing about the other traveler.
 - Finding swaps and chains, with and without scores: what's drawn joins up and uses no report twice, and no loop or chain is missed among the reports that are left.
 - Marking shared words, reading flight numbers, the limits on reports, and everything on the page.
@@ -53,6 +55,9 @@ These don't cover how long a reply takes, or the email addresses that sign-in ke
 ## Accounts that an earlier release changed
 - **An agent or an admin who was made a traveler** is still one, and can report bags. Nothing recorded that they had worked the desk, so the desk isn't warned. Disable any that you know of.
 - **Someone who was promoted after reporting a bag** keeps that role. They can't read anyone else's reports or decide about them, but can still use People, which has every name and email address. Their role can't be changed, so disable the account, and invite them at another address.
+- **An account that was disabled** is treated like any other, from this release's first start. That start calls off each handover to one, and mails both travelers, and the ruling says that it was by "the desk". The holder may already have noted their contact information.
+
+An earlier release refuses the data once it lists a disabled account, so take a backup before you upgrade.
 
 ## Stet's parts
 The page uses the starter's look, data_table, dialog, toasts, relative_time, avatar and icons. It leaves these out:

@@ -6,12 +6,14 @@ import ../share/bags { Bag }
 import ./account { joined, signed_in }
 import ./contacts { Reach }
 import ./helpers {
-  approving, black_bag, confirming, hold, holding_of, lose, loss_of, red_bag, seen_handover,
-  withdrawing,
+  approving, black_bag, calling_off, confirming, hold, holding_of, lose, loss_of, red_bag,
+  seen_handover, seen_pair, withdrawing,
 }
 import ./main { play }
 import ./people { invited }
 import ./reports
+import ./roles { Role }
+import ./decisions
 import ./descriptions
 import ./my_bags
 import ./handover
@@ -111,6 +113,40 @@ test "a claimant who hasn't been introduced can't tell how to reach the holder" 
   })
 }
 
+// Ann and Cy swapped bags. Signing in is left out, since Ann would try it with Cy's real password.
+test "a disabled traveler looks to others like one whose claim was called off and withdrawn"
+    with scenarios {
+  set_time_limit(5m)
+  two_worlds.run(
+    play,
+    worlds => {
+      (admin, ann, (cy, cy_id)) = (signed_in("admin"), joined("ann"), invited("cy"))
+      (held, lost) = (hold(ann, black_bag), lose(cy, black_bag))
+      admin.send(approving(held, lost))
+      admin.send(approving(hold(cy, red_bag), lose(ann, red_bag), red_bag))
+      call_off = calling_off(admin, held)
+      _ = worlds.secretly_either(
+        owner: admin,
+        outsiders: [ann],
+        () => admin.post_call(Server.people.set_disabled(cy_id, true)),
+        () => {
+          admin.send(call_off)
+          cy.post_call(withdrawing(lost, black_bag))
+        },
+      )
+
+      for call in [
+        approving(held, lost),
+        Server.decisions.rule_out(seen_pair(held, lost)),
+        call_off,
+      ] {
+        expect ann.send(call) fails e and e.kind is :forbidden
+      }
+    },
+    except: ["POST /_calls/account/sign_in"],
+  )
+}
+
 const only_for_staff = """
   /_calls/people/* /_calls/decisions/* /_calls/desk/* /_calls/review/* /_calls/reports/close
   /_calls/descriptions/ask_for_more /_calls/ledger/*
@@ -140,6 +176,10 @@ fn set_up_users(name: Str) -> Customer {
   user.send(Server.handover.reject(seen_handover(user, mistaken)))
   ((clerk, _), (leaver, leaver_id)) =
     (invited("clerk-{name}", :staff), invited("left-{name}", :staff))
+
+  // Only an account with no reports can be given a role.
+  (_, recruit_id) = invited("recruit-{name}")
+  for role in [Role.admin, :staff] { admin.send(Server.people.set_role(recruit_id, role)) }
   Customer {
     people: [user],
     staff: [copy admin, copy clerk],  // They may see every user's data.

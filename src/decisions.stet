@@ -47,7 +47,11 @@ export mutation call_off(user: User, edit db: State, edit tx: Tx, seen: Seen<Ver
   }
 
   seen.check_unchanged(Verdict { held_id, lost_id, at })
-  db.call_off(held_id, lost_id, Ruling { by_id: user.id, at: tx.now })
+  end_introduction(edit db, edit tx, held_id, lost_id)
+}
+
+pub fn end_introduction(edit db: State, edit tx: Tx, held_id: Str, lost_id: Str) {
+  db.call_off(held_id, lost_id, Ruling { by_id: tx.user_id, at: tx.now })
   news.tell(db, edit tx, held_id, :called_off)
   news.tell(db, edit tx, lost_id, :called_off)
 }
@@ -78,9 +82,11 @@ fn why_not_suggested(db: State, held_id: Str, lost_id: Str) -> Literal {
     "That claimant has already been introduced to someone who has their bag."
   } else if db.ruled_out.has((held_id, lost_id)) {
     "That match has been ruled out."
-  } else if db.is_pair(held_id, lost_id) {
-    "One of those reports has ended."
-  } else {
+  } else if not db.is_pair(held_id, lost_id) {
     "A match needs two travelers who agree on the flight, the color and the size."
+  } else if db.disabled.has(db.report(lost_id).traveler_id) {
+    "That claimant's account is disabled."
+  } else {
+    "One of those reports has ended."
   }
 }

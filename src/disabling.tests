@@ -1,14 +1,15 @@
 import tasks
 import test_tabs { css }
-import server/scenarios { TestClient, becomes_true, checkpoint, wait }
+import server/scenarios { TestClient, becomes_true, checkpoint, kill, start, wait }
 import ./account { joined, signed_in }
 import ./desk
+import ./earlier_data { disable_in_earlier_release, promote_in_earlier_release }
 import ./helpers { approving, black_bag, confirming, hold, lose, reconsidering, red_bag, stages }
 import ./main { play }
 import ./mix_ups
 import ./my_bags
 import ./news { mailed }
-import ./people { invited }
+import ./people { id_of, invited }
 import ./review
 
 with scenarios
@@ -70,6 +71,7 @@ test "an agent who was about to approve a claimant is told that they've been dis
       10s,
       () => tab.has_text(css("body"), "That claimant's account is disabled."),
     )
+    wait(10s)  // for the late request to arrive
     expect stages(ann) == [:unmatched]
   })
 }
@@ -181,5 +183,48 @@ test "a claimant who is approved just as they're disabled isn't left introduced"
       expect report.stage is :unmatched
       expect statuses == if report.ruled_out_count == 1 { [200, 200] } else { [400, 200] }
     })
+  })
+}
+
+test "an account that an earlier release disabled is treated alike, once this one starts"
+    with test_tabs {
+  play(() => {
+    (agent, ann, (cy, cy_id)) = (signed_in("admin"), joined("ann"), invited("cy"))
+    held = hold(ann, black_bag)
+    agent.send(approving(held, lose(cy, black_bag)))
+    _ = (hold(ann, red_bag), lose(cy, red_bag))
+    wait(10s)
+    since = checkpoint()
+    disable_in_earlier_release(cy_id)
+    expect stages(ann) == [:unmatched, :unmatched] and mailed("ann", since) == [called_off]
+    tab = agent.open_tab("/desk/{held}")
+    expect tab.has_text(css(".ruled-out"), "Ruled out by the desk")
+    expect tab.is_visible("Account disabled")
+
+    kill()
+    start([])
+    enable(cy_id)
+    expect stages(ann) == [:unmatched, :suggested] and mailed("ann", since) == [called_off]
+  })
+}
+
+test "a handover ends even if its claimant is disabled by an agent who can't work the desk" {
+  play(() => {
+    (ann, (bo, bo_id), (cy, cy_id)) = (joined("ann"), invited("bo"), invited("cy"))
+    signed_in("admin").send(approving(hold(ann, black_bag), lose(cy, black_bag)))
+    _ = lose(bo, red_bag)
+    promote_in_earlier_release(bo_id)
+    bo.send(Server.people.set_disabled(cy_id, true))
+    expect stages(ann) == [:unmatched]
+  })
+}
+
+test "an invitation that has been disabled can still be deleted" {
+  play(() => {
+    admin = signed_in("admin")
+    admin.send(Server.people.invite("cy", "cy@example.com", :member))
+    disable(id_of(admin, "cy"))
+    admin.send(Server.people.withdraw(id_of(admin, "cy")))
+    expect admin.send(Server.people.list()).size == 1
   })
 }

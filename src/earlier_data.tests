@@ -25,3 +25,7 @@ pub fn promote_in_earlier_release(id: Str) {
     tx => members.set_role(edit tx, id, Role.staff.rank(), members.allowed_by_app(), database)
   )
 }
+
+pub fn disable_in_earlier_release(id: Str) {
+  edit_accounts(tx => members.disable(edit tx, id, members.allowed_by_app(), database))
+}

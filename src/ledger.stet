@@ -18,6 +18,7 @@ pub data Line {
   size: BagSize,
   side: Side,
   traveler: Text,
+  is_disabled: Bool,
   flight: Text,
   landed: time.Date,
   stage: Stage,
@@ -47,6 +48,7 @@ fn line_for(db: State, user: User, id: Str, report: Report) -> Line {
     size: report.bag.size,
     side: report.side,
     traveler: access.name_for_desk(db, user, report.traveler_id),
+    is_disabled: db.disabled.has(report.traveler_id),
     flight: "{report.bag.flight}",
     landed: report.bag.landed,
     stage: matching.stage_of(db, id, report),

@@ -29,7 +29,15 @@ pub fn is_suggested(db: State, held_id: Str, lost_id: Str) -> Bool {
 }
 
 pub fn is_open(db: State, id: Str) -> Bool {
-  db.reports.get(id) is some(report) and report.ending is none and db.partner_of(id) is none
+  db.reports.get(id) is some(report)
+    and report.ending is none
+    and not is_set_aside(db, report)
+    and db.partner_of(id) is none
+}
+
+// A bag that a disabled traveler holds is still matched, since its owner needs it.
+fn is_set_aside(db: State, report: Report) -> Bool {
+  report.side is :lost and db.disabled.has(report.traveler_id)
 }
 
 // The ids of the reports that are suggested for this one, which may be of either side.
@@ -55,8 +63,11 @@ pub fn first_suggestions(db: State, id: Str, limit: Size) -> List<Text> {
     }
   }
 
+  // The tests of `is_set_aside` are only for speed, once the desk has disabled a crowd.
+  report = db.report(id)
+  if is_set_aside(db, report) { return [] }
   var found = List<Text>()
-  for row in db.reports.all_with_key(it => it.look, wanted_look(db.report(id))) {
+  for row in db.reports.all_with_key(it => it.look, wanted_look(report)) {
     invariant every other: Text {
       if is_suggested(db, id, other) or is_suggested(db, other, id) {
         found.has(other) or _rest.rows_left().has(other)
@@ -64,6 +75,7 @@ pub fn first_suggestions(db: State, id: Str, limit: Size) -> List<Text> {
     }
 
     if found.size == limit { break }
+    if is_set_aside(db, row.value()) { continue }
     other = row.key()
     if is_suggested(db, id, other) or is_suggested(db, other, id) { found.push(other) }
   }

@@ -12,6 +12,7 @@ import server/password_reset
 import ./access
 import ./account { UserName }
 import ./account_mail
+import ./disabling
 import ./roles
 import ./roles { Role }
 import ./state { database, State }
@@ -105,7 +106,8 @@ pub fn give_role(staff: Staff, db: State, edit tx: Tx, id: Str, role: Role) {
   members.set_role(edit tx, id, role.rank(), members.as_staff(staff), database)
 }
 
-// For someone who has left. They're signed out and can't sign in, and their rows stay.
+// For someone who has left, or isn't trusted. They're signed out and can't sign in, and their rows
+// stay.
 export mutation set_disabled(
   staff: Staff,
   edit db: State,
@@ -117,9 +119,9 @@ export mutation set_disabled(
 
   if is_disabled {
     members.disable(edit tx, id, members.as_staff(staff), database)
-    db.disabled.put(id, ())
   } else {
     members.enable(edit tx, id, members.as_staff(staff), database)
-    db.disabled.remove(id)
   }
+
+  disabling.record(edit db, edit tx, id, is_disabled)
 }

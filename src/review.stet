@@ -16,6 +16,7 @@ const max_comparisons = 100
 pub data Statement {
   id: Text,
   traveler: Text,
+  is_disabled: Bool,
   filed_at: Moment,
   entries: List<List<Piece>>,
   is_asked_for_more: Bool,
@@ -87,11 +88,13 @@ fn ruled_out(db: State, user: User, id: Str) -> List<Decided> {
     // Either report may have been corrected since.
     if not db.is_pair(held_id, lost_id) { continue }
     comparison = compare(db, user, held_id, lost_id)
-    decided.push(Decided {
-      comparison,
-      decided_by: access.name_for_desk(db, user, ruling.by_id),
-      at: ruling.at,
-    })
+    decided_by: Text = if ruling.by_id.is_empty() {
+      "the desk"
+    } else {
+      access.name_for_desk(db, user, ruling.by_id)
+    }
+
+    decided.push(Decided { comparison, decided_by, at: ruling.at })
   }
 
   decided
@@ -118,6 +121,7 @@ fn statement(db: State, user: User, id: Str, shared: Set<Text>) -> Statement {
   Statement {
     id,
     traveler: access.name_for_desk(db, user, saved.traveler_id),
+    is_disabled: db.disabled.has(saved.traveler_id),
     filed_at: saved.filed_at,
     entries: access.description(db, user, id).map(entry => words.marked(entry, shared)),
     is_asked_for_more: saved.is_asked_for_more,

@@ -78,7 +78,8 @@ pub IntroductionIndexes is store.Indexes<Text, Introduction> {
   }
 }
 
-// A finding that a held bag isn't a claimant's. It's made by an agent, or by that claimant.
+// A finding that a held bag isn't a claimant's. It's made by an agent, or by that claimant. `by_id`
+// is empty if the server made it as it started, in `disabling.catch_up`.
 pub data Ruling { by_id: Text, at: Moment }
 
 pub data RulingIndexes { report: store.Index<Text> }

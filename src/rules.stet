@@ -137,7 +137,11 @@ pub fn who_rules_out(before: State, after: State, tx: Tx) -> Bool {
   after.ruled_out.all_changes(before.ruled_out, (ids, _, new_ruling) => {
     lost = before.reports.get(ids.1) else return false
     ruling = new_ruling else return is_by_judge(before, tx)
-    ruling.by_id == tx.user_id and (is_by_judge(before, tx) or lost.traveler_id == tx.user_id)
+    is_by_disabling =
+      after.disabled.has(lost.traveler_id) and before.introductions.get(ids.0)?.lost_id == ids.1
+
+    ruling.by_id == tx.user_id
+      and (is_by_judge(before, tx) or lost.traveler_id == tx.user_id or is_by_disabling)
   })
 }
 

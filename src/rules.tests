@@ -191,6 +191,40 @@ test "only an agent or the claimant rules out a match, and only an agent undoes 
   expect broken_by("gil", db => db.ruled_out.remove(("ann-held", "gil-lost"))).contains(rule)
 }
 
+fn disable(edit db: State, user_id: Str) { db.disabled.put(user_id, ()) }
+
+test "an account is listed as disabled just as sign-in has it" {
+  expect broken_by("agent", db => disable(edit db, "bo")).contains("listed as disabled")
+
+  var tx = saved_state.fake_tx("agent", Moment.epoch()), listed = empty_state()
+  id = members.add_account(edit tx, "al@example.com", members.no_password(), database).id
+  members.disable(edit tx, id, members.allowed_by_app(), database)
+  disable(edit listed, id)
+  expect disabled_follows_sign_in(empty_state(), listed, tx)
+  expect not disabled_follows_sign_in(listed, empty_state(), tx)
+}
+
+test "no bag is being handed over to a disabled traveler" {
+  // Di is waiting for the bag that Ed has, and Jo has hers back.
+  (before, user) = (sample_state(), each("di", "ed", "jo", "bo"))
+  var disabled = copy before
+  disable(edit disabled, user)
+  expect disabled_awaits_nothing(before, disabled) == (user != "di")
+
+  var approved = copy disabled
+  introduce(edit approved, "ann-held", "bo-lost")
+  expect disabled_awaits_nothing(disabled, approved) == (user != "bo")
+}
+
+test "disabling a traveler rules out only a match in which they're the approved owner" {
+  (before, tx) = (sample_state(), saved_state.fake_tx("", Moment.epoch()))
+  (user, held) = (each("di", "ed"), each("ed-held", "ann-held"))
+  var after = copy before
+  disable(edit after, user)
+  rule_out(edit after, held, "di-lost", "")
+  expect who_rules_out(before, after, tx) == (user == "di" and held == "ed-held")
+}
+
 test "a match that's ruled out isn't approved" {
   expect broken_by("agent", db => introduce(edit db, "ann-held", "gil-lost"))
     .contains("isn't approved")

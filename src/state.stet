@@ -222,7 +222,7 @@ pub State is saved_state.Stored {
 
     // Ruling out
     who_rules_out = tx.keeps_rule(
-      "only an agent or the claimant rules out a match, and only an agent undoes that",
+      "only an agent, the claimant or their being disabled rules out a match, and only an agent undoes that",
       rules.who_rules_out(before, after, tx),
     )
     proved require who_rules_out

@@ -94,7 +94,7 @@ def file_bag(traveler, side, color, flight="BA117"):
     return traveler.call("reports/file", filing=filing)[0]
 
 
-def check_flood(reports_of):
+def check_flood(reports_of, is_disabled=False):
     """However the crowd's reports fit together, every screen answers, and a real swap is found."""
     ann, bo, *crowd = join_all(name="🧳" * 96)
     for n, traveler in enumerate(crowd):
@@ -107,6 +107,11 @@ def check_flood(reports_of):
     file_bag(ann, "lost", "blue", "LH40")
 
     agent = signed_in_agent()
+    if is_disabled:
+        # The admin, Ann and Bo joined first. One of the crowd is left, to open their own screens.
+        for person in agent.call("people/list")[3:-1]:
+            agent.call("people/set_disabled", id=person["id"], is_disabled=True)
+
     assert held_id in [queued["id"] for queued in agent.timed_call("desk/overview")["to_compare"]]
     review = agent.timed_call("review/report", id=held_id)
     assert len(review["suggested"]) == 1 and review["mix_up"]["is_loop"]
@@ -167,3 +172,4 @@ def run(check):
 run(check_flight)
 for flood in FLOODS:
     run(lambda: check_flood(flood))
+run(lambda: check_flood(all_alike, is_disabled=True))

@@ -70,6 +70,7 @@ view LedgerScreen(
         match field {
           "bag" => <BagLink line={line}/>
           "side" => <span class="eyebrow {line.side.name}">{side_label(line.side)}</span>
+          "traveler" => <TravelerName line={line}/>
           "landed" => "{locale.date(line.landed)}"
           "stage" => <StageBadge stage={line.stage}/>
           "filed_at" => <RelativeTime at={line.filed_at} is_past={true}/>
@@ -84,4 +85,9 @@ view BagLink(line: Line) {
   <a class="row-link" href="/desk/{line.id}">
     <Suitcase color={line.color} size={line.size}/>{line.bag}
   </a>
+}
+
+view TravelerName(line: Line) {
+  {line.traveler}
+  if line.is_disabled { " " <span class="badge danger">"Account disabled"</span> }
 }
