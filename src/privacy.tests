@@ -89,6 +89,10 @@ fn play_match(secret_side: Side, is_added_later: Bool) {
     for turn in Turn.all {
       take_turn(turn, agent, bo, held, lost)
       pry(outsider, held, lost)
+
+      // In one world, these are the secret's very words.
+      guess = outsider.post_call(Server.descriptions.add(guess_id, "A green ribbon"))
+      expect guess.status() == if turn is :returned { 400 } else { 200 }
       if turn is :asked_for_more {
         outsider.send(Server.descriptions.add(guess_id, "Two of them"))
       }
@@ -96,6 +100,33 @@ fn play_match(secret_side: Side, is_added_later: Bool) {
 
     agent.send(Server.reports.close(Seen.of(ReportSeen { id: rival_id, bag: black_bag })))
     expect stages(outsider) == [:suggested, :returned, :withdrawn] and stages(cy) == [:closed]
+  })
+}
+
+test "a traveler who guesses another's very words is sent just what a wrong guess gets" {
+  set_time_limit(10m)
+  (secret_side, guess_side): (Side, Side) = each((:held, :lost), (:lost, :held))
+  two_worlds.run(play, worlds => {
+    (ann, bo) = (joined("ann"), joined("bo"))
+    _ = worlds.secretly_either(
+      owner: ann,
+      outsiders: [bo],
+      () => ann.post_call(filing(secret_side, "Green ribbon")),
+      () => ann.post_call(filing(secret_side, "Yellow strap")),
+    )
+
+    first = bo.send(filing(guess_side, "Plain"))[0]
+    bo.send(Server.descriptions.add(first, "Red ribbon"))
+    bo.send(Server.descriptions.add(first, "Green ribbon"))
+    second = bo.send(filing(guess_side, "Green ribbon"))[0]
+    expect bo.send(Server.my_bags.list()).map(it => (it.stage, it.description))
+      == [(:suggested, ["Plain", "Red ribbon", "Green ribbon"]), (:suggested, ["Green ribbon"])]
+
+    // A guess can also be brought to a bag by a correction, or taken back.
+    _ = bo.send(Server.reports.correct(second, Edit.of(black_bag, red_bag)))
+    _ = bo.send(Server.reports.correct(second, Edit.of(red_bag, black_bag)))
+    bo.send(withdrawing(second, black_bag))
+    pry(bo, newest_id(ann), first)
   })
 }
 
