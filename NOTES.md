@@ -17,7 +17,7 @@
 
 **Secrets**
 
-6. A claimant never sees the holder's detail, even after an introduction, and nothing that they're shown depends on its words. The same goes for a holder and the claimant's description.
+6. A claimant never sees the holder's detail, even after an introduction, and nothing that they're shown depends on its words. The same goes for a holder and the claimant's description. No reply to a traveler shows whether they guessed another's words.
 7. A traveler's name and contact information reach another traveler only after an agent has introduced the two.
 
 **Reports**

@@ -34,9 +34,9 @@ These say nothing of rows that another release saved, and they would hold on a s
 
 **Of what a traveler is sent** (src/privacy.stet, and the claims in src/main.stet):
 - No query's reply or refusal to a traveler changes if another's description is reworded or added to, or if someone they haven't been introduced to gets another name or contact. That includes their drawings, and the desk's screens, apart from People, if an earlier release made them an agent after they'd reported a bag. It covers today's queries about bags and their own account, and a new one can't read such a secret until it's listed in src/main.stet.
-- No mutation or mail reads a description, a name, or another traveler's contact.
+- No mutation or mail reads a description, a name, or another traveler's contact, or gets hold of one to compare it with a guess. So filing a report or adding to one can't show whether the words are another's.
 
-These don't cover how long a reply takes, or the email addresses that sign-in keeps. A mutation or a new query could also still count a description's entries, compare one with an exact guess, or call a query that's listed. Only tests would notice those.
+These don't cover how long a reply takes, or the email addresses that sign-in keeps. A mutation or a new query could also still count a description's entries, or call a query that's listed, and a function that's added to src/state.stet or src/rows.stet could compare a secret with a guess. Only tests would notice those.
 
 ## What's checked as it runs
 - Each rule in src/rules.stet is also tested at every change, which isn't saved if it breaks one.
@@ -45,7 +45,7 @@ These don't cover how long a reply takes, or the email addresses that sign-in ke
 ## What's only tested
 `stet test --thorough --scripts` covers the rest, which includes:
 - That the right people *can* do and see those things. Drawn steps are taken on both the server and a plain model, which have to accept the same ones and show each traveler the same reports (src/model.tests).
-- That no mutation gives away a description, a name or an email address in some other way. Those tests play a story twice with different secrets, through a request for more, a ruling, an introduction, a calling off, a rejection and a return, and compare the replies (src/privacy.tests).
+- That no mutation gives away a description, a name or an email address in some other way. Those tests play a story twice with different secrets, through a request for more, a ruling, an introduction, a calling off, a rejection and a return, with guesses that are right in only one of the two, and compare the replies (src/privacy.tests).
 - What else disabling does: its mail, the drawings, the desk's "Account disabled", and that other travelers aren't told of it (src/disabling.tests and src/access.tests).
 - That a traveler isn't shown anyone else's reports, and that mail says nothing about the other traveler.
 - Finding swaps and chains, with and without scores: what's drawn joins up and uses no report twice, and no loop or chain is missed among the reports that are left.

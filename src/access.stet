@@ -2,9 +2,9 @@
 // test the user themselves.
 import calls
 import server/backend { Tx, User }
-import server/private_rows { Private }
+import server/private_rows
 import ./roles { Role }
-import ./state { Contact, EntryText, Report, State }
+import ./state { Contact, Report, State }
 
 // By id, from the oldest.
 pub type Reports = Map<Text, Report>
@@ -140,27 +140,17 @@ pub fn description(db: State, user: User, report_id: Str) -> List<Text> {
   report = db.reports.get(report_id) else return []
   if report.traveler_id != user.id and not may_judge(db, user) { return [] }
   reader = private_rows.read_as(report.traveler_id)
-  entries_of(db, report_id).filter_map(row => row.1.read(reader).map(text => Text(text)))
-}
-
-fn entries_of(db: State, report_id: Str) -> List<((Text, Text), Private<EntryText>)> {
-  // privacy.stet needs to know that other reports' entries make no difference to this.
-  spec own_rows = db.entries.entries().filter(row => row.0.0 == report_id)
-  claim identical(result, own_rows)
-
-  rows = db.entries.all().under(report_id).to_list()
-  proof same_members_sorted(rows, own_rows, (first, second) => first.0 < second.0)
-  rows
+  db.entries_of(report_id).filter_map(row => row.1.read(reader).map(text => Text(text)))
 }
 
 pub fn own_contact(db: State, user: User) -> Contact? {
   claim if result is not none {
-    db.contacts.row(user.id) is some(own)
+    db.contact_of(user.id) is some(own)
       and own.owner == user.id
       and result == own.read(private_rows.read_as(user.id))
   }
 
-  stored = try db.contacts.get(user.id)
+  stored = try db.contact_of(user.id)
   stored.read(private_rows.read_as(user.id))
 }
 
@@ -173,13 +163,13 @@ pub fn partner_contact(db: State, user: User, own_id: Str) -> Contact? {
       and own.ending is none
       and db.partner_of(own_id) is some(other_id)
       and db.reports.row(other_id) is some(other)
-      and db.contacts.row(other.traveler_id) is some(theirs)
+      and db.contact_of(other.traveler_id) is some(theirs)
       and result == theirs.read(private_rows.read_as(other.traveler_id))
   }
 
   report = try db.reports.get(own_id)
   if report.traveler_id != user.id or report.ending is not none { return none }
   partner_id = db.report(try db.partner_of(own_id)).traveler_id
-  stored = try db.contacts.get(partner_id)
+  stored = try db.contact_of(partner_id)
   stored.read(private_rows.read_as(partner_id))
 }

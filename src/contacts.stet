@@ -18,7 +18,7 @@ export mutation change(user: User, edit db: State, edit tx: Tx, reach: Edit<Reac
 
 // Whoever has reported a bag can at least be reached by email.
 pub fn add_if_missing(edit db: State, tx: Tx) {
-  if not db.contacts.has(tx.user_id) { save(edit db, tx, Reach {}) }
+  if not db.has_contact(tx.user_id) { save(edit db, tx, Reach {}) }
 }
 
 fn reach_of(db: State, user: User) -> Reach {
@@ -29,5 +29,5 @@ fn reach_of(db: State, user: User) -> Reach {
 fn save(edit db: State, tx: Tx, reach: Reach) {
   email = tx.members.get(tx.user_id)?.name else panic("the caller has an account")
   contact = Contact { email, phone: reach.phone, whereabouts: reach.whereabouts }
-  db.contacts.put(tx.user_id, Private(tx.user_id, contact))
+  db.set_contact(tx.user_id, Private(tx.user_id, contact))
 }

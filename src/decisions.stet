@@ -12,7 +12,7 @@ import ./state { Introduction, Ruling, State }
 pub data Pairing { held_id: Text, lost_id: Text, bag: Bag, entry_count: Int }
 
 pub fn pairing(db: State, held_id: Str, lost_id: Str) -> Pairing {
-  entry_count = db.entries.count_under(held_id) + db.entries.count_under(lost_id)
+  entry_count = db.entry_count(held_id) + db.entry_count(lost_id)
   Pairing { held_id, lost_id, bag: db.report(held_id).bag, entry_count }
 }
 

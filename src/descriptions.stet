@@ -34,11 +34,11 @@ export mutation ask_for_more(user: User, edit db: State, edit tx: Tx, id: Text) 
 
 fn check_has_room(db: State, id: Str, report: Report) {
   reports.check_under_way(report)
-  if db.entries.count_under(id) >= max_entries {
+  if db.entry_count(id) >= max_entries {
     fail calls.invalid("A description can have {max_entries} entries, and this one is full.")
   }
 }
 
 pub fn save_entry(edit db: State, edit tx: Tx, report_id: Str, text: EntryText) {
-  db.entries.insert((report_id, tx.new_id()), Private(tx.user_id, copy text))
+  db.add_entry((report_id, tx.new_id()), Private(tx.user_id, copy text))
 }

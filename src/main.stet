@@ -34,12 +34,22 @@ claim never uses private_rows.read_as except [
   access.partner_contact,
 ]
 
+// Nor can any other code get hold of such a row, to compare it with a guess.
+claim never uses state.State.entries_of except [access.description]
+claim never uses state.State.contact_of except [access.own_contact, access.partner_contact]
+claim never uses state.State.reword_entry
+
 // The same goes for names.
 claim never uses state.State.name_of except [
   access.own_name,
   access.name_for_desk,
   access.partner_name,
 ]
+
+// These could tell whether a guess that's saved in a copy of the state has changed anything.
+claim never uses state.State.keeps_other_names except [state.State.rules]
+claim never uses state.State.all_contact_changes except [state.State.rules]
+claim never uses state.State.all_entry_changes except [state.State.rules]
 
 // Only these queries read a description, a name or another's contact, so no mutation or mail does.
 // privacy.stet proves that they keep those from a traveler. `people.list` needs no such proof,

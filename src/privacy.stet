@@ -25,9 +25,9 @@ pub type Secret =
 fn with_secret(db: State, secret: Secret) -> State {
   var other = copy db
   match secret {
-    :entry(key, entry) => other.entries.put(key, entry)
+    :entry(key, entry) => other.reword_entry(key, entry)
     :name(id, name) => other.set_name(id, name)
-    :contact(id, contact) => other.contacts.put(id, contact)
+    :contact(id, contact) => other.set_contact(id, contact)
   }
 
   other

@@ -18,10 +18,7 @@ pub fn own_name(before: State, after: State, tx: Tx) -> Bool {
 }
 
 pub fn own_contact(before: State, after: State, tx: Tx) -> Bool {
-  after.contacts.all_changes(
-    before.contacts,
-    (id, _, contact) => id == tx.user_id and contact?.owner == id,
-  )
+  after.all_contact_changes(before, (id, owner) => id == tx.user_id and owner == id)
 }
 
 pub fn disabled_follows_sign_in(before: State, after: State, tx: Tx) -> Bool {
@@ -50,10 +47,8 @@ pub fn desk_files_nothing(before: State, after: State, tx: Tx) -> Bool {
 }
 
 pub fn own_description(before: State, after: State, tx: Tx) -> Bool {
-  after.entries.all_changes(before.entries, (key, old_entry, new_entry) => {
-    old_entry is none
-      and new_entry?.owner == tx.user_id
-      and after.reports.get(key.0)?.traveler_id == tx.user_id
+  after.all_entry_changes(before, (report_id, added_by) => {
+    added_by == tx.user_id and after.reports.get(report_id)?.traveler_id == tx.user_id
   })
 }
 
@@ -85,7 +80,7 @@ pub fn agent_closes(before: State, after: State, tx: Tx) -> Bool {
 
 pub fn ending_is_final(before: State, after: State, _tx: Tx) -> Bool {
   after.reports.all_old_rows(before.reports, report => report.ending is none)
-    and after.entries.all_changes(before.entries, (key, _, _) => is_under_way(after, key.0))
+    and after.all_entry_changes(before, (report_id, _) => is_under_way(after, report_id))
 }
 
 // ## Introductions

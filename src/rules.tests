@@ -7,6 +7,7 @@ import ../share/bags { Bag, Side }
 import ./helpers { black_bag, red_bag, today }
 import ./state {
   Contact, Ending, EntryText, Introduction, Outcome, Report, Ruling, database, empty_state,
+  remove_entry,
 }
 
 fn report(traveler_id: Str, side: Side) -> Report {
@@ -42,7 +43,7 @@ fn sample_state() -> State {
   }
 
   // Bo may own the bag that Ann has. Cy has withdrawn a claim to it, and Gil's was ruled out.
-  sample.entries.insert(("bo-lost", "1"), entry("bo", "A ribbon"))
+  sample.add_entry(("bo-lost", "1"), entry("bo", "A ribbon"))
   end(edit sample, "cy-lost", :withdrawn)
   rule_out(edit sample, "ann-held", "gil-lost", "agent")
 
@@ -81,7 +82,7 @@ test "only staff can set someone else's name" {
 test "only a traveler changes how they can be reached" {
   contact = Contact { email: "ann@example.com", phone: "", whereabouts: "" }
   (user, owner) = (each("ann", "bo", "agent"), each("ann", "bo"))
-  broken = broken_by(user, db => db.contacts.put("ann", Private(owner, copy contact)))
+  broken = broken_by(user, db => db.set_contact("ann", Private(owner, copy contact)))
   expect broken.contains("can be reached") == (user != "ann" or owner != "ann")
 }
 
@@ -113,11 +114,11 @@ test "only its author adds to a description, and nobody rewrites one" {
   rule = "adds to a description"
   first: (Text, Text) = ("bo-lost", "1")
   second: (Text, Text) = ("bo-lost", "2")
-  expect broken_by("bo", db => db.entries.put(second, entry("bo", "A dent"))) == ""
-  expect broken_by("bo", db => db.entries.put(first, entry("bo", "A dent"))).contains(rule)
-  expect broken_by("bo", db => db.entries.remove(first)).contains(rule)
+  expect broken_by("bo", db => db.reword_entry(second, entry("bo", "A dent"))) == ""
+  expect broken_by("bo", db => db.reword_entry(first, entry("bo", "A dent"))).contains(rule)
+  expect broken_by("bo", db => remove_entry(edit db, first)).contains(rule)
   (user, author) = (each("ann", "agent"), each("ann", "bo"))
-  expect broken_by(user, db => db.entries.put(second, entry(author, "A dent"))).contains(rule)
+  expect broken_by(user, db => db.reword_entry(second, entry(author, "A dent"))).contains(rule)
 }
 
 test "only its traveler corrects or withdraws a report" {
@@ -136,7 +137,7 @@ test "a report keeps each bag that it has been corrected from" {
 
 test "a report that has ended stays as it is" {
   expect broken_by("cy", db => db.reports.put("cy-lost", report("cy", :lost))).contains("has ended")
-  expect broken_by("cy", db => db.entries.put(("cy-lost", "1"), entry("cy", "A dent")))
+  expect broken_by("cy", db => db.reword_entry(("cy-lost", "1"), entry("cy", "A dent")))
     .contains("has ended")
 }
 

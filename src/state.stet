@@ -13,13 +13,15 @@ import ../share/phones
 import ./roles { Role }
 import ./rules
 
+// The tables of secrets are private to this module, since even a `Private` row can be compared with
+// a guess. Claims in main.stet list who may call `name_of`, `contact_of` and `entries_of`.
 pub type State {
-  names: store.Table<Text, UserName> = store.Table(),  // by user id, and read only by `name_of`
-  pub contacts: store.Table<Text, Private<Contact>> = store.Table(),  // by user id
+  names: store.Table<Text, UserName> = store.Table(),  // by user id
+  contacts: store.Table<Text, Private<Contact>> = store.Table(),  // by user id
   pub reports: store.Table<Text, Report, store.InMemory, ReportIndexes> = store.Table(),  // by id
 
   // By report id, and then in the order of writing. Each is private to the report's traveler.
-  pub entries: store.Table<(Text, Text), Private<EntryText>> = store.Table(),
+  entries: store.Table<(Text, Text), Private<EntryText>> = store.Table(),
 
   // By the held bag's id, so there's no room for a second owner.
   pub introductions: store.Table<Text, Introduction, store.InMemory, IntroductionIndexes> =
@@ -36,7 +38,7 @@ pub State is store.Tables
 
 pub proof fn new_state_is_sound() { claim rules.are_introductions_sound(State {}) }
 
-// A claim in main.stet lists who may call this. Other code gets a name from access.stet.
+// Other code gets a name, a contact or a description from access.stet.
 pub fn State.name_of(self, user_id: Str) -> Text { @names.get(user_id) else "" }
 
 pub fn State.set_name(edit self, user_id: Str, name: UserName) { @names.put(user_id, name) }
@@ -45,6 +47,46 @@ pub fn State.remove_name(edit self, user_id: Str) { @names.remove(user_id) }
 // Whether everyone but this user still has the name that they had `before`.
 pub fn State.keeps_other_names(self, before: State, user_id: Str) -> Bool {
   @names.all_changes(before.names, (id, _, _) => id == user_id)
+}
+
+pub fn State.contact_of(self, user_id: Str) -> Private<Contact>? { @contacts.get(user_id) }
+pub fn State.has_contact(self, user_id: Str) -> Bool { @contacts.has(user_id) }
+
+pub fn State.set_contact(edit self, user_id: Str, take contact: Private<Contact>) {
+  @contacts.put(user_id, contact)
+}
+
+// Tests each contact that has changed by its user's id, and by its owner unless it was removed.
+pub fn State.all_contact_changes(self, before: State, test: fn(Text, Text?) -> Bool) -> Bool {
+  @contacts.all_changes(before.contacts, (id, _, contact) => test(id, contact?.owner))
+}
+
+pub fn State.entries_of(self, report_id: Str) -> List<((Text, Text), Private<EntryText>)> {
+  // privacy.stet needs to know that other reports' entries make no difference to this.
+  spec own_rows = @entries.entries().filter(row => row.0.0 == report_id)
+  claim identical(result, own_rows)
+
+  rows = @entries.all().under(report_id).to_list()
+  proof same_members_sorted(rows, own_rows, (first, second) => first.0 < second.0)
+  rows
+}
+
+pub fn State.entry_count(self, report_id: Str) -> Int { @entries.count_under(report_id) }
+
+pub fn State.add_entry(edit self, key: (Text, Text), take entry: Private<EntryText>) {
+  @entries.insert(key, entry)
+}
+
+// This is for privacy.stet, which asks what other words would change.
+pub fn State.reword_entry(edit self, key: (Text, Text), take entry: Private<EntryText>) {
+  @entries.put(key, entry)
+}
+
+// Tests each entry that has changed by its report's id, and by its author if it's a new one.
+pub fn State.all_entry_changes(self, before: State, test: fn(Text, Text?) -> Bool) -> Bool {
+  @entries.all_changes(before.entries, (key, old_entry, new_entry) => {
+    test(key.0, if old_entry is none { new_entry?.owner } else { none })
+  })
 }
 
 // For an id that came from a saved row, since a report is never removed.
