@@ -26,11 +26,12 @@
 9. A description can be added to, but never rewritten, and a report keeps each bag that it's corrected from. So every guess stays on record for the agent to read.
 10. While a report has an introduction, it isn't corrected, withdrawn or closed.
 11. A report that has ended stays as it is.
+12. A report's filing time is when it was filed, and never changes.
 
 **Accounts**
 
-12. No account is ever both a claimant and someone who could read holders' details. So an agent or an admin is never made a traveler, but can be disabled, or given the other's role. And an account that has ever reported a bag is given no desk role, so its traveler has to be invited at another address.
-13. A disabled traveler is never approved as a bag's owner, and disabling them ends any handover to them.
+13. No account is ever both a claimant and someone who could read holders' details. So an agent or an admin is never made a traveler, but can be disabled, or given the other's role. And an account that has ever reported a bag is given no desk role, so its traveler has to be invited at another address.
+14. A disabled traveler is never approved as a bag's owner, and disabling them ends any handover to them.
 
 **Who may do what**
 
@@ -47,7 +48,7 @@ An agent or an admin whom an earlier release promoted after they'd reported a ba
 - A flight number is read without regard to case, spaces, hyphens or leading zeros, so "ba0117" is BA 117, in a report or in the desk's search.
 - A flight can't have landed in the future, or more than 90 days ago.
 - A traveler can have 10 reports under way at once, and can file 20 in 24 hours. A report can be corrected 5 times. A description can have 10 entries, of 500 characters each.
-- A description is required for each bag. An agent can ask for more until there's an introduction, but can't word the question, since it could give the detail away.
+- A description is required for each bag. An agent can ask for more until there's an introduction, but can't word the question, since it could give the detail away. The request stays until the traveler adds to their description.
 - A claimant who is ruled out can file a new report. The agent is then shown links to their other ones.
 - The other traveler's contact information shows until the bag is back, or the introduction is called off. The desk never sees a phone number or a meeting place.
 - An owner's "It isn't my bag" and an agent's "Call it off" both rule out that pair, and reopen both reports.

@@ -21,6 +21,8 @@ NOTES.md has the rules, and the open questions. Start reading the code at src/ro
 - Only its traveler files, corrects or withdraws a report, adds to its description, or changes their contact information. Nobody rewrites a description.
 - An account files no report while it's an agent's or an admin's. Nobody is ever made a traveler again, and an account that has reported a bag is given no desk role (src/main.stet and src/people.stet).
 - A report keeps each bag that it's corrected from. That the agent is shown those is only tested.
+- A report's filing time is when it was filed, and never changes. An ending, an introduction or a ruling has the time that it was saved. That the desk's queue goes by those is only tested.
+- Only an agent asks for more detail, and that's only cleared by adding to the description.
 
 These say nothing of rows that another release saved, and they would hold on a server that refused everything.
 

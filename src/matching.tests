@@ -1,10 +1,16 @@
+import calls { Edit }
 import test_tabs { css }
-import server/scenarios { becomes_true }
+import extra/data_table { Query }
+import server/scenarios { becomes_true, wait }
 import ../share/bags { Bag }
 import ./account { joined, signed_in }
+import ./descriptions
 import ./desk
 import ./helpers { black_bag, flight, hold, lose, red_bag, stages, today, withdrawing }
+import ./ledger
 import ./main { play }
+import ./reports
+import ./review
 
 with scenarios
 
@@ -63,3 +69,30 @@ test "the desk lists each held bag that has a claimant, oldest first" with test_
     expect ann.send(Server.desk.overview()) fails e and e.kind is :forbidden
   })
 }
+
+test "a report that's corrected and added to keeps its filing time, and its place in the queue"
+    with test_tabs {
+  play(() => {
+    (ann, bo, cy) = (joined("ann"), joined("bo"), joined("cy"))
+    (blue_bag, red_one) = (Bag { ..black_bag, color: :blue }, Bag { ..black_bag, color: :red })
+    anns = hold(ann, black_bag)
+    wait(1h)
+    cys = hold(cy, red_one)
+    wait(1h)
+    _ = ann.send(Server.reports.correct(anns, Edit.of(black_bag, blue_bag)))
+    ann.send(Server.descriptions.add(anns, "A dent"))
+    _ = (lose(bo, blue_bag), lose(bo, red_one))
+
+    agent = signed_in("admin")
+    queue = agent.send(Server.desk.overview()).to_compare
+    expect queue.map(it => (it.id, minute_of(it.since))) == [(anns, "09:00"), (cys, "10:00")]
+    expect agent.send(Server.review.report(anns)).subject.filed_at == queue[0].since
+    expect agent.send(Server.ledger.page(Query {})).rows[3].filed_at == queue[0].since
+    tab = agent.open_tab("/desk")
+    expect tab.texts(css(".to-compare li a"))
+      == ["Medium blue bag · BA 117", "Medium red bag · BA 117"]
+    expect tab.texts(css(".to-compare li time")) == ["2 hours ago", "1 hour ago"]
+  })
+}
+
+fn minute_of(at: Moment) -> Text { Text("{at}"[11..16]) }

@@ -69,6 +69,17 @@ pub fn corrections_are_kept(before: State, after: State, _tx: Tx) -> Bool {
   })
 }
 
+// An agent asks, and it stays asked until the traveler has added to their description.
+pub fn who_asks_for_more(before: State, after: State, tx: Tx) -> Bool {
+  after.reports.all_changes(before.reports, (id, old_report, new_report) => {
+    match (old_report?.is_asked_for_more else false, new_report?.is_asked_for_more else false) {
+      (false, true) => is_by_judge(before, tx)
+      (true, false) => after.entry_count(id) > before.entry_count(id)
+      else => true
+    }
+  })
+}
+
 pub fn agent_closes(before: State, after: State, tx: Tx) -> Bool {
   is_by_judge(before, tx)
     or after.reports.all_new_values(
@@ -162,6 +173,27 @@ pub fn who_calls_off(before: State, after: State, _tx: Tx) -> Bool {
     lost_id = old_introduction?.lost_id else return true
     after.ruled_out.has((held_id, lost_id)) and is_under_way(after, lost_id)
   })
+}
+
+// ## Times
+
+// The desk's queue goes by this, and so does an agent who weighs two claims.
+pub fn filing_time_is_true(before: State, after: State, tx: Tx) -> Bool {
+  after.reports.all_changes(before.reports, (_, old_report, new_report) => {
+    report = new_report else return true
+    report.filed_at == (old_report?.filed_at else tx.now)
+  })
+}
+
+// Other rules keep an ending or an introduction from being changed afterward.
+pub fn decisions_are_dated(before: State, after: State, tx: Tx) -> Bool {
+  after.reports.all_new_values(
+    before.reports,
+    it => it.ending?.at,
+    at => at is none or at == tx.now,
+  )
+    and after.introductions.all_new_values(before.introductions, it => it.at, at => at == tx.now)
+    and after.ruled_out.all_new_values(before.ruled_out, it => it.at, at => at == tx.now)
 }
 
 // ## Invariants

@@ -65,10 +65,10 @@ fn sample_state() -> State {
 
 // The name of the rule that stops `user_id` from making this edit, or "" if none does. A user whose
 // id starts with "agent" is on the staff.
-fn broken_by(user_id: Str, make_edit: fn(edit State)) -> Text {
+fn broken_by(user_id: Str, make_edit: fn(edit State), now: Moment = Moment.epoch()) -> Text {
   before = sample_state()
   role = if user_id.starts_with("agent") { Role.staff } else { Role.member }
-  var after = copy before, tx = saved_state.fake_tx(user_id, Moment.epoch(), role.rank())
+  var after = copy before, tx = saved_state.fake_tx(user_id, now, role.rank())
   make_edit(edit after)
   saved_state.run_rules(before, after, edit tx)
   tx.broken_rule.map(rule => "{rule.text()}") else ""
@@ -133,6 +133,41 @@ test "a report keeps each bag that it has been corrected from" {
   (bag, kept): (Bag, List<Bag>) = each((red_bag, []), (red_bag, [red_bag]), (black_bag, [red_bag]))
   corrected = Report { ..report("bo", :lost), bag, earlier_bags: kept }
   expect broken_by("bo", db => db.reports.put("bo-lost", corrected)).contains("corrected from")
+}
+
+test "only an agent asks for more, and only an answer clears that" {
+  (asked, user) =
+    (Report { ..report("bo", :lost), is_asked_for_more: true }, each("agent", "bo", "agent-flo"))
+  broken = broken_by(user, db => db.reports.put("bo-lost", asked))
+  expect broken.contains("asks for more") == (user != "agent")
+  expect broken_by("bo", db => db.reports.put("new", asked)).contains("asks for more")
+
+  var before = sample_state(), after = sample_state()
+  before.reports.put("bo-lost", asked)
+  tx = saved_state.fake_tx("bo", Moment.epoch())
+  expect not who_asks_for_more(before, after, tx)
+  after.add_entry(("bo-lost", "2"), entry("bo", "A dent"))
+  expect who_asks_for_more(before, after, tx)
+}
+
+test "a report's filing time is when it was filed, and never changes" {
+  (rule, later) = ("filing time", Moment.epoch() + 1h)
+  refiled = Report { ..report("bo", :lost), filed_at: later }
+  expect broken_by("bo", db => db.reports.put("new", refiled), now: later) == ""
+  expect broken_by("bo", db => db.reports.put("new", refiled), now: later + each(-1ms, 1ms))
+    .contains(rule)
+  expect broken_by("bo", db => paint_red(edit db, "bo-lost"), now: later) == ""
+  expect broken_by(each("bo", "agent"), db => db.reports.put("bo-lost", refiled), now: later)
+    .contains(rule)
+}
+
+test "an ending, an introduction or a ruling has the time that it was saved" {
+  (rule, now) = ("the time that it was saved", Moment.epoch() + 1h)
+  expect broken_by("agent", db => end(edit db, "bo-lost", :closed), now: now).contains(rule)
+  expect broken_by("agent", db => introduce(edit db, "ann-held", "bo-lost"), now: now)
+    .contains(rule)
+  expect broken_by("agent", db => rule_out(edit db, "ann-held", "bo-lost", "agent"), now: now)
+    .contains(rule)
 }
 
 test "a report that has ended stays as it is" {

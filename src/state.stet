@@ -217,6 +217,12 @@ pub State is saved_state.Stored {
     )
     proved require corrections_are_kept
 
+    who_asks_for_more = tx.keeps_rule(
+      "only an agent asks for more, and only an answer clears that",
+      rules.who_asks_for_more(before, after, tx),
+    )
+    proved require who_asks_for_more
+
     agent_closes =
       tx.keeps_rule("only an agent closes a report", rules.agent_closes(before, after, tx))
     proved require agent_closes
@@ -280,6 +286,19 @@ pub State is saved_state.Stored {
       rules.who_calls_off(before, after, tx),
     )
     proved require who_calls_off
+
+    // Times
+    filing_time_is_true = tx.keeps_rule(
+      "a report's filing time is when it was filed, and never changes",
+      rules.filing_time_is_true(before, after, tx),
+    )
+    proved require filing_time_is_true
+
+    decisions_are_dated = tx.keeps_rule(
+      "an ending, an introduction or a ruling has the time that it was saved",
+      rules.decisions_are_dated(before, after, tx),
+    )
+    proved require decisions_are_dated
 
     // The invariants below test this as the server runs. Here it's proved of every change.
     if not tx.skips_proof {
