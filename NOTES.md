@@ -1,11 +1,7 @@
 # Notes
 
 ## Open questions
-- **Is a flight its number alone?** We take it to be the number and the day that it landed, since the same number flies every day. Two travelers who give different days, or different numbers for one codeshare flight, aren't matched until one of them corrects their report.
-- **What is one bag?** We take it to be one report. So if one suitcase is reported twice, each report can get an approved owner. Refusing the second would shut out a family with two that match. The agent is shown the holder's other reports, and can close a duplicate, but isn't shown one that a companion filed.
-- **How much guessing is too much?** A claimant is told at once whether a bag like theirs is being held, and one account can try 120 bags a day. Anyone can open more accounts. The desk has to close junk reports one at a time, and a claim that's stuffed with words can come first, and push a real swap out of the drawing.
-- **What if an owner never confirms?** Only they can, so the introduction stays open until they do, or until an agent calls it off.
-- **How long should records be kept?** Nothing is deleted yet.
+- **Should an agent who was promoted after reporting a bag, by an earlier release, lose People?** They keep it, with every name and email address, until an admin disables them. Refusing it could leave a desk with no admin who can use it.
 
 ## Rules that always hold
 **Matches**
@@ -45,6 +41,11 @@
 An agent or an admin whom an earlier release promoted after they'd reported a bag sees nobody else's reports, and decides nothing about them. They can still use People, where disabling a claimant ends that handover as usual.
 
 ## Other rules
+- A flight is its number and the day that it landed.
+- One bag is one report. A suitcase that's reported twice is for the agent to notice, and close.
+- Shared words are only a hint for the agent. Guessing is held back by the limits on reports below, and by nothing else.
+- Only the owner confirms that a bag is back, however long that takes.
+- No report or description is ever deleted.
 - A flight number is read without regard to case, spaces, hyphens or leading zeros, so "ba0117" is BA 117, in a report or in the desk's search.
 - A flight can't have landed in the future, or more than 90 days ago.
 - A traveler can have 10 reports under way at once, and can file 20 in 24 hours. A report can be corrected 5 times. A description can have 10 entries, of 500 characters each.

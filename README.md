@@ -6,7 +6,7 @@ A luggage desk's matcher, for travelers who left the airport with the wrong bag.
 
 Open http://127.0.0.1:8081, which needs Node 22.15 or later. The admin can work the desk, and invites other agents under People. Admins can disable each other, or make each other agents. Travelers create their own accounts, with a code that's mailed to them, and on your own machine that mail is printed instead. To see a match, report a bag as lost from one account and as taken from another. The server also starts with no settings, but then has nobody at the desk.
 
-NOTES.md has the rules, and the open questions. Start reading the code at src/rows.stet, src/rules.stet and src/access.stet. The page is in site/src/.
+NOTES.md has the rules, and an open question. Start reading the code at src/rows.stet, src/rules.stet and src/access.stet. The page is in site/src/.
 
 ## What's proved
 `stet prove` shows these of every call that returns. It takes Stet's store and sign-in on trust, including who the caller is.
@@ -53,6 +53,14 @@ These don't cover how long a reply takes, or the email addresses that sign-in ke
 - Finding swaps and chains, with and without scores: what's drawn joins up and uses no report twice, and no loop or chain is missed among the reports that are left.
 - Marking shared words, reading flight numbers, the limits on reports, and everything on the page.
 - Agents and travelers who act at once, screens that are out of date, lost replies, crashes, a flight on which 100 travelers have identical bags, and floods of 980 reports that are meant to stall the desk (test/crowded_flight.py).
+
+## Limits
+- **A flight is its number and its day.** Two travelers who give different days, or different numbers for one codeshare flight, aren't matched until one of them corrects their report.
+- **One bag is one report.** If a suitcase is reported twice, each report can get an approved owner. The agent is shown the holder's other reports, and can close a duplicate, but isn't shown one that a companion filed.
+- **Guessing is limited for each account, and anyone can open more.** A claimant is told at once whether a bag like theirs is being held, and one account can try 120 bags a day. A claim that's stuffed with words can come first, and push a real swap out of the drawing.
+- **An account isn't a person.** An agent, or a traveler who has been disabled, can join again at another address. So agents have to be people whom the desk trusts.
+- **Only the owner confirms.** If they never do, the introduction stays open until an agent calls it off, or disables them.
+- **Nothing is deleted,** apart from an invitation that hasn't been accepted. Reports, descriptions and contact information are kept for good, even once an account is disabled.
 
 ## Accounts that an earlier release changed
 - **An agent or an admin who was made a traveler** is still one, and can report bags. Nothing recorded that they had worked the desk, so the desk isn't warned. Disable any that you know of.
