@@ -14,6 +14,8 @@ pub fn record(edit db: State, edit tx: Tx, user_id: Str, is_disabled: Bool) {
 
   db.disabled.put(user_id, ())
   held_ids = bags_on_their_way(db, user_id)
+
+  // The invariants tell the rules' proofs just which rows this loop changes.
   spec before = db
   for done, held_id in held_ids {
     invariant every id: Text {

@@ -1,6 +1,6 @@
 import tasks
 import test_tabs { open_tab }
-import server/scenarios { TestClient, anonymous, checkpoint, wait }
+import server/scenarios { TestClient, anonymous, checkpoint }
 import ./account { mailed_code, signed_in }
 import ./earlier_data { promote_in_earlier_release }
 import ./helpers { black_bag, hold, lose, loss_of, withdrawing }

@@ -112,7 +112,7 @@ pub fn own_details_keep(secret: Secret, db: State, user: User) -> ProofOnly<Bool
 }
 
 // A traveler may call these too, and is refused in the same way whatever the secret is. That goes
-// for anyone who has reported a bag, even if they've since been made an agent.
+// for anyone who has reported a bag, even if an earlier release made them an agent.
 pub fn desk_screens_keep(
   secret: Secret,
   db: State,

@@ -149,8 +149,8 @@ pub const store_options: saved_state.Options = saved_state.Options {
   members: members.Options {
     token_transport: :cookie,
     names: :confirmed_emails,
-    // So that an admin who leaves can be removed by another. Any admin can then demote or disable
-    // the rest.
+    // So that an admin who leaves can be removed by another. Any admin can then disable the rest,
+    // or make them agents.
     top_role: Role.admin.rank(),
   },
 }

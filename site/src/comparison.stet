@@ -106,8 +106,8 @@ pub view StatementText(side: Side, statement: Statement, may_ask: Bool) {
     </p>
     <p class="author">
       <a href="/desk/{statement.id}">{statement.traveler}</a>
-      if statement.is_disabled { <span class="badge danger">"Account disabled"</span> }
       <RelativeTime class="muted" at={statement.filed_at} is_past={true}/>
+      if statement.is_disabled { <span class="badge danger">"Account disabled"</span> }
     </p>
     for i, entry in statement.entries key i {
       <blockquote>

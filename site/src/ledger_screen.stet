@@ -88,6 +88,6 @@ view BagLink(line: Line) {
 }
 
 view TravelerName(line: Line) {
-  {line.traveler}
+  <span>{line.traveler}</span>
   if line.is_disabled { " " <span class="badge danger">"Account disabled"</span> }
 }
