@@ -42,6 +42,7 @@ These don't cover how long a reply takes, or the email addresses that sign-in ke
 
 ## What's checked as it runs
 - Each rule in src/rules.stet is also tested at every change, which isn't saved if it breaks one.
+- One of those is only checked, and not proved: a change to the list of disabled accounts has to agree with sign-in.
 - A new release doesn't start unless the introductions that it finds agree on their bags, give nobody two bags for one, send none to a traveler who is listed as disabled, and have reports that ended together or not at all.
 
 ## What's only tested
@@ -52,7 +53,7 @@ These don't cover how long a reply takes, or the email addresses that sign-in ke
 - That a traveler isn't shown anyone else's reports, and that mail says nothing about the other traveler.
 - Finding swaps and chains, with and without scores: what's drawn joins up and uses no report twice, and no loop or chain is missed among the reports that are left.
 - Marking shared words, reading flight numbers, the limits on reports, and everything on the page.
-- Agents and travelers who act at once, screens that are out of date, lost replies, crashes, a flight on which 100 travelers have identical bags, and floods of 980 reports that are meant to stall the desk (test/crowded_flight.py).
+- Agents and travelers who act at once, screens that are out of date, lost replies, crashes, a flight on which 100 travelers have identical bags, and floods of 980 reports that are meant to stall the desk, even once it has disabled their accounts (test/crowded_flight.py).
 
 ## Limits
 - **A flight is its number and its day.** Two travelers who give different days, or different numbers for one codeshare flight, aren't matched until one of them corrects their report.

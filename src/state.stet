@@ -49,7 +49,14 @@ pub fn State.keeps_other_names(self, before: State, user_id: Str) -> Bool {
   @names.all_changes(before.names, (id, _, _) => id == user_id)
 }
 
-pub fn State.contact_of(self, user_id: Str) -> Private<Contact>? { @contacts.get(user_id) }
+pub fn State.contact_of(self, user_id: Str) -> Private<Contact>? {
+  // The claims in access.stet call this as their code does, so they wouldn't notice a mistake in
+  // it.
+  claim result == @contacts.row(user_id)
+
+  @contacts.get(user_id)
+}
+
 pub fn State.has_contact(self, user_id: Str) -> Bool { @contacts.has(user_id) }
 
 pub fn State.set_contact(edit self, user_id: Str, take contact: Private<Contact>) {
