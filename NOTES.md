@@ -1,15 +1,15 @@
 # Notes
 
 ## Open questions
-- **Should an agent who was promoted after reporting a bag, by an earlier release, lose People?** They keep it, with every name and email address, until an admin disables them. Refusing it could leave a desk with no admin who can use it.
+- **Should a bag that has been handed in still count among its traveler's 10 reports under way?** It does, until it's collected or closed, though they can no longer withdraw it.
 
 ## Rules that always hold
 **Matches**
-1. A suggested or approved match agrees on flight, color and size, and is between two different travelers.
+1. A suggested or approved match agrees on flight, color and size, and its claimant isn't the traveler who took the bag.
 2. A bag has at most one approved owner, and an owner is given at most one bag for each that they lost.
 3. Only a desk agent approves an introduction, and never one whose account has reported a bag.
 4. A pair of reports that has been ruled out isn't suggested or approved, unless an agent reconsiders it.
-5. An introduction is made only between two reports that are under way, and they end together, when the approved owner confirms that the bag is back. Nobody else can confirm that.
+5. An introduction is made only between two reports that are under way, and they end together, when the approved owner confirms that the bag is back. Nobody else can confirm that. For a bag at the desk, rule 15 says how they do.
 
 **Secrets**
 
@@ -18,7 +18,7 @@
 
 **Reports**
 
-8. Nobody files a report from a desk account, or in someone else's name. Nobody changes what someone else has said.
+8. Nobody files a report in a desk account's name, or in someone else's. A bag that an agent logs is in nobody's. Nobody changes what someone else has said, except that an agent corrects a bag at the desk.
 9. A description can be added to, but never rewritten, and a report keeps each bag that it's corrected from. So every guess stays on record for the agent to read.
 10. While a report has an introduction, it isn't corrected, withdrawn or closed.
 11. A report that has ended stays as it is.
@@ -29,16 +29,24 @@
 13. No account is ever both a claimant and someone who could read holders' details. So an agent or an admin is never made a traveler, but can be disabled, or given the other's role. And an account that has ever reported a bag is given no desk role, so its traveler has to be invited at another address.
 14. A disabled traveler is never approved as a bag's owner, and disabling them ends any handover to them.
 
+**Bags at the desk**
+
+15. A bag at the desk is returned only on its approved owner's current code, which an agent types. Five wrong tries lock a code, and it dies when its approval is called off.
+16. Nobody but that owner is ever sent the code, not even an admin, and it's never mailed.
+17. No traveler is shown a shelf, or a detail that an agent wrote.
+18. A bag at the desk shows no traveler another's name or contact.
+19. Only an agent logs a bag or marks one as handed in, and that's never undone. Its traveler can't then correct it, add to it or withdraw it.
+
 **Who may do what**
 
 | Person | Sees | Does |
 |-|-|-|
 | Visitor | How the desk works | Joins, or signs in |
-| Traveler | Their own reports, how many matches each has, the outline of their mix-up, and whoever they've been introduced to | Reports, corrects and withdraws bags, adds to a description, and says that a bag is back or isn't theirs |
-| Desk agent | Every report, name, email address and description | Approves, rules out, reconsiders and calls off matches, asks for more detail, closes reports, and invites or disables travelers |
+| Traveler | Their own reports, how many matches each has, the outline of their mix-up, whoever they've been introduced to, and the code for their bag at the desk | Reports, corrects and withdraws bags, adds to a description, says that a bag is back or isn't theirs, and gets a new code |
+| Desk agent | Every report, name, email address, description and shelf | Approves, rules out, reconsiders and calls off matches, asks for more detail, closes reports, and invites or disables travelers. Takes bags in, shelves, corrects and adds to them, and gives them out |
 | Admin | What an agent sees | What an agent does, and gives out roles |
 
-An agent or an admin whom an earlier release promoted after they'd reported a bag sees nobody else's reports, and decides nothing about them. They can still use People, where disabling a claimant ends that handover as usual.
+An agent or an admin whom an earlier release promoted after they'd reported a bag sees nobody else's reports, and decides nothing about them. Nor can they see or handle bags at the desk. They keep People, where disabling a claimant ends that handover as usual.
 
 ## Other rules
 - A flight is its number and the day that it landed.
@@ -49,9 +57,9 @@ An agent or an admin whom an earlier release promoted after they'd reported a ba
 - A flight number is read without regard to case, spaces, hyphens or leading zeros, so "ba0117" is BA 117, in a report or in the desk's search.
 - A flight can't have landed in the future, or more than 90 days ago.
 - A traveler can have 10 reports under way at once, and can file 20 in 24 hours. A report can be corrected 5 times. A description can have 10 entries, of 500 characters each.
-- A description is required for each bag. An agent can ask for more until there's an introduction, but can't word the question, since it could give the detail away. The request stays until the traveler adds to their description.
+- A description is required for each bag. An agent can ask for more until there's an introduction, but can't word the question, since it could give the detail away. The request stays until the traveler adds to their description, or hands the bag in.
 - A claimant who is ruled out can file a new report. The agent is then shown links to their other ones.
-- The other traveler's contact information shows until the bag is back, or the introduction is called off. The desk never sees a phone number or a meeting place.
+- The other traveler's contact information shows until the bag is back or is handed in, or the introduction is called off. The desk never sees a phone number or a meeting place.
 - An owner's "It isn't my bag" and an agent's "Call it off" both rule out that pair, and reopen both reports.
 - A ruling outlasts a correction. The desk is only shown it, and can only reconsider it, while the two bags agree.
 - The bags in a swap or a chain all landed on the same day, though their flights may differ.
@@ -65,3 +73,15 @@ An agent or an admin whom an earlier release promoted after they'd reported a ba
 - Disabling a traveler calls off each introduction under way in which they're the claimant, with the ruling and the mail of "Call it off". That ruling stays once they're enabled. A bag that's back stays so.
 - A bag that a disabled traveler holds is still matched and introduced, and its owner is told how to reach them.
 - The desk sees "Account disabled" by a traveler's name, in comparisons and in its list of reports. Other travelers aren't told.
+
+**At the desk**
+- A logged bag's flight, day, color, size and detail are checked as a traveler's are, and a shelf has 1 to 40 characters and isn't blank. There's no limit on how many are logged. One doesn't count as its agent's report, and disabling them doesn't affect it.
+- Any held report that's under way can be marked as handed in, and the agent is asked first. It keeps its detail, filing time, rulings and approved owner, and is never suggested for a bag that its traveler lost.
+- That traveler is mailed a receipt, and after that only when the report ends. Their page says "Handed in at the desk", and has only their own words.
+- An agent can't ask for more about a bag at the desk, but corrects it or adds to its detail. The 5 corrections and 10 entries include the traveler's. Comparisons mark the desk's entries.
+- "At the desk" goes from the earliest arrival, and has each bag's shelf and whether it's unclaimed, ready to compare or awaiting collection. "Ready to compare" still goes by filing time.
+- A bag leaves that list when its report ends, and its shelf can't then be changed. Its own screen says which agent took it in and which gave it out, and when.
+- A logged bag can begin a chain, held by "the desk", which isn't counted or numbered as a traveler. A bag that was handed in keeps its place, marked as at the desk. In a traveler's drawing its line names nobody, even someone whom they've met over another bag.
+- Once a bag at the desk has an approved owner, whichever came first, they're mailed to sign in, and their page has a random six-digit code. They can still say "It isn't my bag".
+- Spaces in a typed code are ignored. Anything but six digits is refused, and isn't a try. A locked code refuses even the right one, and both screens say so.
+- The owner can get a new code at any time. It differs from the one that it replaces, and has five tries of its own. Each approval gets a new code too, and a bag whose approval is called off stays at the desk.
