@@ -58,7 +58,7 @@ fn check_is_agent(user: User) {
 // ever matched.
 fn may_judge(db: State, user: User) -> Bool { is_agent(user) and not db.has_reported(user.id) }
 
-fn check_may_judge(db: State, user: User) {
+pub fn check_may_judge(db: State, user: User) {
   check_is_agent(user)
   if not may_judge(db, user) {
     fail calls.forbidden(
@@ -87,6 +87,19 @@ pub fn desk_reports_by(db: State, user: User, traveler_id: Str) -> Reports {
   db.reports.all_with_key(it => it.traveler, traveler_id).to_map()
 }
 
+// What agents have written about a bag at the desk.
+pub fn desk_entries(db: State, user: User, report_id: Str) -> List<Text> {
+  claim succeeds == (user.role >= Role.staff.rank() and not db.has_reported(user.id))
+
+  check_may_judge(db, user)
+  db.desk_entries_of(report_id).map(text => Text(text))
+}
+
+// All that an agent has to go by.
+pub fn whole_description(db: State, user: User, report_id: Str) -> List<Text> {
+  description(db, user, report_id) + desk_entries(db, user, report_id)
+}
+
 // ## Names
 
 pub fn own_name(db: State, user: User) -> Text {
@@ -102,6 +115,11 @@ pub fn name_for_desk(db: State, user: User, user_id: Str) -> Text {
   db.name_of(user_id)
 }
 
+// Whose report this is, as the desk is told.
+pub fn reporter_name(db: State, user: User, report: Report) -> Text {
+  name_for_desk(db, user, report.traveler_id else return "the desk")
+}
+
 // The name of the traveler at the other end of the introduction that a report of the user's has.
 pub fn partner_name(db: State, user: User, own_id: Str) -> Text? {
   // It's given just when the report is the user's, and has an introduction.
@@ -111,17 +129,17 @@ pub fn partner_name(db: State, user: User, own_id: Str) -> Text? {
   // It's that of the other traveler.
   claim if result is some(name) {
     db.partner_of(own_id) is some(other_id)
-      and db.reports.row(other_id) is some(other)
-      and name == db.name_of(other.traveler_id)
+      and db.reports.row(other_id)?.traveler_id is some(partner_id)
+      and name == db.name_of(partner_id)
   }
 
   if db.reports.get(own_id)?.traveler_id != user.id { return none }
-  db.name_of(db.report(try db.partner_of(own_id)).traveler_id)
+  db.name_of(try db.report(try db.partner_of(own_id)).traveler_id)
 }
 
 // ## Private rows
 
-// A report's description, which is empty if the user may not read it.
+// What a report's traveler has written, which is empty if the user may not read it.
 pub fn description(db: State, user: User, report_id: Str) -> List<Text> {
   // Only its author and the desk can read it.
   claim if not result.is_empty() {
@@ -139,7 +157,7 @@ pub fn description(db: State, user: User, report_id: Str) -> List<Text> {
 
   report = db.reports.get(report_id) else return []
   if report.traveler_id != user.id and not may_judge(db, user) { return [] }
-  reader = private_rows.read_as(report.traveler_id)
+  reader = private_rows.read_as(report.traveler_id else return [])
   db.entries_of(report_id).filter_map(row => row.1.read(reader).map(text => Text(text)))
 }
 
@@ -162,14 +180,14 @@ pub fn partner_contact(db: State, user: User, own_id: Str) -> Contact? {
       and own.traveler_id == user.id
       and own.ending is none
       and db.partner_of(own_id) is some(other_id)
-      and db.reports.row(other_id) is some(other)
-      and db.contact_of(other.traveler_id) is some(theirs)
-      and result == theirs.read(private_rows.read_as(other.traveler_id))
+      and db.reports.row(other_id)?.traveler_id is some(other_traveler_id)
+      and db.contact_of(other_traveler_id) is some(theirs)
+      and result == theirs.read(private_rows.read_as(other_traveler_id))
   }
 
   report = try db.reports.get(own_id)
   if report.traveler_id != user.id or report.ending is not none { return none }
-  partner_id = db.report(try db.partner_of(own_id)).traveler_id
+  partner_id = try db.report(try db.partner_of(own_id)).traveler_id
   stored = try db.contact_of(partner_id)
   stored.read(private_rows.read_as(partner_id))
 }

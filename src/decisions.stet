@@ -84,7 +84,7 @@ fn why_not_suggested(db: State, held_id: Str, lost_id: Str) -> Literal {
     "That match has been ruled out."
   } else if not db.is_pair(held_id, lost_id) {
     "A match needs two travelers who agree on the flight, the color and the size."
-  } else if db.disabled.has(db.report(lost_id).traveler_id) {
+  } else if db.is_traveler_disabled(db.report(lost_id)) {
     "That claimant's account is disabled."
   } else {
     "One of those reports has ended."

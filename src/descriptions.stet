@@ -23,6 +23,10 @@ export mutation add(user: User, edit db: State, edit tx: Tx, id: Text, text: Ent
 export mutation ask_for_more(user: User, edit db: State, edit tx: Tx, id: Text) {
   saved = access.desk_report(db, user, id)
   check_has_room(db, id, saved)
+  if saved.came_to_desk() {
+    fail calls.invalid("This bag is at the desk, so add to its detail yourself.")
+  }
+
   if db.partner_of(id) is not none {
     fail calls.invalid("This bag has an introduction, so there's nothing left to ask.")
   }

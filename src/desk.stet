@@ -14,6 +14,7 @@ pub data QueuedBag {
   key id: Text,
   bag: Bag,
   holder: Text,
+  is_at_desk: Bool,
   claimants: List<Text>,
   has_more_claimants: Bool,
   since: Moment,
@@ -64,6 +65,7 @@ fn queued(db: State, user: User, id: Str, lost_ids: [Text], since: Moment) -> Qu
     id,
     bag: db.report(id).bag,
     holder: reporter_name(db, user, id),
+    is_at_desk: db.report(id).came_to_desk(),
     claimants: named_ids.map(lost_id => reporter_name(db, user, lost_id)),
     has_more_claimants: lost_ids.size > max_names,
     since,
@@ -71,5 +73,5 @@ fn queued(db: State, user: User, id: Str, lost_ids: [Text], since: Moment) -> Qu
 }
 
 fn reporter_name(db: State, user: User, report_id: Str) -> Text {
-  access.name_for_desk(db, user, db.report(report_id).traveler_id)
+  access.reporter_name(db, user, db.report(report_id))
 }

@@ -8,6 +8,7 @@ import ../share/stages { Stage }
 import ./my_bags
 import ./decisions { Pairing, Verdict }
 import ./descriptions { EntryText }
+import ./desk_bags { FoundBag, Shelf }
 import ./handover { Handover }
 import ./reports { Filing, Look, ReportSeen }
 import ./review
@@ -40,6 +41,16 @@ pub fn lose(traveler: TestClient, bag: Bag, description: EntryText = "A ribbon")
 // Reports a bag as taken by mistake, and returns the report's id.
 pub fn hold(traveler: TestClient, bag: Bag, detail: EntryText = "A ribbon") -> Text {
   traveler.send(Server.reports.file(holding_of(bag, detail)))[0]
+}
+
+// Logs a found bag, and returns its report's id.
+pub fn log(
+  agent: TestClient,
+  bag: Bag,
+  detail: EntryText = "A ribbon",
+  shelf: Shelf = "A3",
+) -> Text {
+  agent.send(Server.desk_bags.log(FoundBag { bag, detail, shelf }))
 }
 
 pub fn withdrawing(id: Str, bag: Bag) -> ExportCall<()> {

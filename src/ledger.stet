@@ -47,8 +47,8 @@ fn line_for(db: State, user: User, id: Str, report: Report) -> Line {
     color: report.bag.color,
     size: report.bag.size,
     side: report.side,
-    traveler: access.name_for_desk(db, user, report.traveler_id),
-    is_disabled: db.disabled.has(report.traveler_id),
+    traveler: access.reporter_name(db, user, report),
+    is_disabled: db.is_traveler_disabled(report),
     flight: "{report.bag.flight}",
     landed: report.bag.landed,
     stage: matching.stage_of(db, id, report),

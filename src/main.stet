@@ -39,7 +39,9 @@ claim never uses state.State.entries_of except [access.description]
 claim never uses state.State.contact_of except [access.own_contact, access.partner_contact]
 claim never uses state.State.reword_entry
 
-// The same goes for names.
+// The same goes for what agents write, and for names.
+claim never uses state.State.desk_entries_of except [access.desk_entries]
+
 claim never uses state.State.name_of except [
   access.own_name,
   access.name_for_desk,
@@ -50,11 +52,14 @@ claim never uses state.State.name_of except [
 claim never uses state.State.keeps_other_names except [state.State.rules]
 claim never uses state.State.all_contact_changes except [state.State.rules]
 claim never uses state.State.all_entry_changes except [state.State.rules]
+claim never uses state.State.all_desk_entry_changes except [state.State.rules]
+claim never uses state.State.all_shelf_changes except [state.State.rules]
 
 // Only these queries read a description, a name or another's contact, so no mutation or mail does.
 // privacy.stet proves that they keep those from a traveler. `people.list` needs no such proof,
 // since it takes `Staff`.
 claim never uses access.description except [my_bags.list, my_bags.one, desk.overview, review.report]
+claim never uses access.desk_entries except [desk.overview, review.report]
 claim never uses access.partner_contact except [my_bags.list, my_bags.one]
 claim never uses access.partner_name except [my_bags.list, my_bags.one, mix_ups.mine]
 claim never uses access.own_name except [account.my_name]

@@ -15,7 +15,7 @@ pub fn is_suggested(db: State, held_id: Str, lost_id: Str) -> Bool {
       and held.bag.color == lost.bag.color
       and held.bag.size == lost.bag.size
       and held.traveler_id != lost.traveler_id
-      and db.disabled.row(lost.traveler_id) is none
+      and not (lost.traveler_id is some(claimant_id) and db.disabled.row(claimant_id) is not none)
       and held.ending is none
       and lost.ending is none
       and db.partner_of(held_id) is none
@@ -37,7 +37,7 @@ pub fn is_open(db: State, id: Str) -> Bool {
 
 // A bag that a disabled traveler holds is still matched, since its owner needs it.
 fn is_set_aside(db: State, report: Report) -> Bool {
-  report.side is :lost and db.disabled.has(report.traveler_id)
+  report.side is :lost and db.is_traveler_disabled(report)
 }
 
 // The ids of the reports that are suggested for this one, which may be of either side.

@@ -40,7 +40,7 @@ pub fn for_desk(db: State, user: User, day: time.Date) -> List<MixUp> {
 fn scored(db: State, user: User, links: [Link]) -> List<Link> {
   var keywords = Map<Text, Set<Text>>()
   for id in Set.of(links.map(link => link.held_id) + links.map(link => link.lost_id)) {
-    keywords[id] = words.keywords(db.report(id).bag, access.description(db, user, id))
+    keywords[id] = words.keywords(db.report(id).bag, access.whole_description(db, user, id))
   }
 
   links.map(link => {
@@ -131,7 +131,7 @@ fn links_on(db: State, day: time.Date) -> List<Link> {
   crowd = crowd_size(db, day) else Int.max_value()
   var links = List<Link>()
   for row in db.reports.all_with_key(it => it.held_on, day) {
-    (held_id, holder) = (row.key(), row.value().traveler_id)
+    (held_id, some(holder)) = (row.key(), row.value().traveler_id) else continue
     lost_ids: List<Text> = if db.partner_of(held_id) is some(lost_id) {
       [lost_id]
     } else if matching.is_open(db, held_id) and matching.lookalike_count(db, row.value()) < crowd {
@@ -141,7 +141,8 @@ fn links_on(db: State, day: time.Date) -> List<Link> {
     }
 
     for lost_id in lost_ids {
-      links.push(Link { held_id, lost_id, holder, owner: db.report(lost_id).traveler_id })
+      owner = db.report(lost_id).traveler_id else panic("only a traveler loses a bag")
+      links.push(Link { held_id, lost_id, holder, owner })
     }
   }
 

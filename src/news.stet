@@ -29,7 +29,8 @@ Outbox is jobs.Queue {
 
 // The mail is queued in the change that it's about, so a crash can't lose one without the other.
 pub fn tell(db: State, edit tx: Tx, report_id: Str, topic: Topic) {
-  Outbox {}.add(edit tx, db.report(report_id).traveler_id, Notice { report_id, topic })
+  traveler_id = db.report(report_id).traveler_id else return
+  Outbox {}.add(edit tx, traveler_id, Notice { report_id, topic })
 }
 
 // Runs until the server stops. If the mail settings are wrong, account_mail logs why.
@@ -40,7 +41,8 @@ pub fn send_all() {
 
 fn send(mailer: Mailer, site_url: Href, job: jobs.Job<Notice>) {
   report = database.state().report(job.value.report_id)
-  traveler = database.members().get(report.traveler_id) else return
+  traveler_id = report.traveler_id else panic("only a traveler's report has news")
+  traveler = database.members().get(traveler_id) else return
   address = smtp.Address.parse_international(traveler.name)
     else fail jobs.give_up(error.other("bad address"))
 

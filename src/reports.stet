@@ -133,15 +133,15 @@ fn check_limits(reports: [Report], now: Moment) {
 }
 
 // The server doesn't know the airport's time zone, so today is today anywhere on Earth.
-fn check_landed(landed: time.Date, now: Moment) {
+pub fn check_landed(landed: time.Date, now: Moment, field: Str = "landed") {
   if landed > time.date(now + 14h) {
-    fail calls.invalid("That day hasn't come yet.", field: "landed")
+    fail calls.invalid("That day hasn't come yet.", field: field)
   }
 
   if time.date(now).day_number() - landed.day_number() > max_days_ago {
     fail calls.invalid(
       "The desk only matches bags from the last {max_days_ago} days.",
-      field: "landed",
+      field: field,
     )
   }
 }

@@ -12,13 +12,15 @@ import ./words { Piece }
 // Each comparison holds two whole descriptions, so a screen has room for only so many.
 const max_comparisons = 100
 
-// One traveler's report, as the desk reads it.
+// One report, as the desk reads it.
 pub data Statement {
   id: Text,
   traveler: Text,
   is_disabled: Bool,
   filed_at: Moment,
   entries: List<List<Piece>>,
+  desk_entries: List<List<Piece>>,
+  came_to_desk: Bool,
   is_asked_for_more: Bool,
   earlier_bags: List<Bag>,
 
@@ -112,20 +114,27 @@ fn compare(db: State, user: User, id: Str, other_id: Str) -> Comparison {
 }
 
 fn keywords_of(db: State, user: User, id: Str) -> Set<Text> {
-  words.keywords(db.report(id).bag, access.description(db, user, id))
+  words.keywords(db.report(id).bag, access.whole_description(db, user, id))
 }
 
 fn statement(db: State, user: User, id: Str, shared: Set<Text>) -> Statement {
   saved = access.desk_report(db, user, id)
-  theirs = access.desk_reports_by(db, user, saved.traveler_id)
+  their_ids: List<Text> = if saved.traveler_id is some(traveler_id) {
+    access.desk_reports_by(db, user, traveler_id).keys()
+  } else {
+    []
+  }
+
   Statement {
     id,
-    traveler: access.name_for_desk(db, user, saved.traveler_id),
-    is_disabled: db.disabled.has(saved.traveler_id),
+    traveler: access.reporter_name(db, user, saved),
+    is_disabled: db.is_traveler_disabled(saved),
     filed_at: saved.filed_at,
     entries: access.description(db, user, id).map(entry => words.marked(entry, shared)),
+    desk_entries: access.desk_entries(db, user, id).map(entry => words.marked(entry, shared)),
+    came_to_desk: saved.came_to_desk(),
     is_asked_for_more: saved.is_asked_for_more,
     earlier_bags: saved.earlier_bags,
-    other_ids: theirs.keys().filter(other => other != id and db.report(other).side == saved.side),
+    other_ids: their_ids.filter(other => other != id and db.report(other).side == saved.side),
   }
 }

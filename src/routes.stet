@@ -7,6 +7,7 @@ import ./contacts
 import ./decisions
 import ./descriptions
 import ./desk
+import ./desk_bags
 import ./handover
 import ./ledger
 import ./mix_ups
@@ -32,6 +33,7 @@ pub fn add(edit router: backend.Router) {
   decisions.add_routes(edit router)
   descriptions.add_routes(edit router)
   desk.add_routes(edit router)
+  desk_bags.add_routes(edit router)
   handover.add_routes(edit router)
   ledger.add_routes(edit router)
   mix_ups.add_routes(edit router)

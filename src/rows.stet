@@ -15,6 +15,9 @@ pub type Phone = Text
 
 pub type Whereabouts = Text where it.char_count() <= 200, "Keep this to 200 characters."
 
+pub type Shelf = Text
+  where not it.is_blank() and it.char_count() <= 40, "Enter a shelf, in up to 40 characters."
+
 pub data Contact { email: Text, phone: Phone, whereabouts: Whereabouts }
 
 pub type Outcome = returned | withdrawn | closed
@@ -26,16 +29,23 @@ pub const max_corrections = 5
 // What a report said before each of its corrections, from the first.
 pub type EarlierBags = List<Bag> where it.size <= max_corrections
 
+// An agent's taking a bag in at the desk.
+pub data Arrival { agent_id: Text, at: Moment }
+
 // A report is *under way* until it has an ending.
 pub data Report {
-  traveler_id: Text,
+  traveler_id: Text?,  // none for a bag that an agent logged
   side: Side,
   bag: Bag,
   earlier_bags: EarlierBags = [],
   filed_at: Moment,
   is_asked_for_more: Bool = false,
   ending: Ending? = none,
+  arrival: Arrival? = none,
 }
+
+// This stays true once the report has ended.
+pub fn Report.came_to_desk(self) -> Bool { @arrival is not none }
 
 pub data ReportIndexes {
   traveler: store.Index<Text>,
@@ -49,7 +59,7 @@ pub data ReportIndexes {
 
 pub ReportIndexes is store.Indexes<Text, Report> {
   fn add_keys(edit self, _id: Text, report: Report) {
-    @traveler.add(report.traveler_id)
+    if report.traveler_id is some(traveler_id) { @traveler.add(traveler_id) }
     if report.side is :held { @held_on.add(report.bag.landed) }
     if report.ending is some(ending) {
       if ending.outcome is :returned and report.side is :lost { @returned.add(ending.at) }

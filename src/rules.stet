@@ -1,7 +1,7 @@
 // The rules about saved data. Each says whether a change, from `before` to `after`, keeps it.
 import server/saved_state { Tx }
 import ./roles { Role }
-import ./state { State }
+import ./state { Arrival, State }
 
 fn is_by_staff(tx: Tx) -> Bool { tx.role >= Role.staff.rank() }
 
@@ -9,6 +9,10 @@ fn is_by_judge(db: State, tx: Tx) -> Bool { is_by_staff(tx) and not db.has_repor
 
 fn is_under_way(db: State, id: Str) -> Bool {
   db.reports.get(id) is some(report) and report.ending is none
+}
+
+fn is_at_desk(db: State, id: Str) -> Bool {
+  db.reports.get(id) is some(report) and report.came_to_desk() and report.ending is none
 }
 
 // ## People
@@ -30,11 +34,14 @@ pub fn disabled_follows_sign_in(before: State, after: State, tx: Tx) -> Bool {
 
 // ## Reports
 
-// A report is never removed, and never changes hands or sides.
+// A report is never removed, and never changes hands or sides. Only a logged bag's has no traveler.
 pub fn own_report(before: State, after: State, tx: Tx) -> Bool {
   after.reports.all_changes(before.reports, (_, old_report, new_report) => {
     report = new_report else return false
-    earlier = old_report else return report.traveler_id == tx.user_id
+    earlier = old_report else {
+      return report.traveler_id == if report.came_to_desk() { none } else { some(copy tx.user_id) }
+    }
+
     report.traveler_id == earlier.traveler_id and report.side == earlier.side
   })
 }
@@ -43,7 +50,10 @@ pub fn own_report(before: State, after: State, tx: Tx) -> Bool {
 pub fn desk_files_nothing(before: State, after: State, tx: Tx) -> Bool {
   is_promoted = tx.members.get(tx.user_id) is some(account) and account.role >= Role.staff.rank()
   not (is_by_staff(tx) or is_promoted)
-    or after.reports.all_changes(before.reports, (_, old_report, _) => old_report is not none)
+    or after.reports.all_changes(
+      before.reports,
+      (_, old_report, new_report) => old_report is not none or new_report?.traveler_id is none,
+    )
 }
 
 pub fn own_description(before: State, after: State, tx: Tx) -> Bool {
@@ -57,6 +67,10 @@ pub fn own_correction(before: State, after: State, tx: Tx) -> Bool {
     report = new_report else return true
     is_corrected = old_report?.bag != report.bag
     is_withdrawn = report.ending?.outcome == :withdrawn
+    if report.came_to_desk() {
+      return not is_withdrawn and (is_by_judge(before, tx) or not is_corrected)
+    }
+
     report.traveler_id == tx.user_id or not (is_corrected or is_withdrawn)
   })
 }
@@ -92,6 +106,35 @@ pub fn agent_closes(before: State, after: State, tx: Tx) -> Bool {
 pub fn ending_is_final(before: State, after: State, _tx: Tx) -> Bool {
   after.reports.all_old_rows(before.reports, report => report.ending is none)
     and after.all_entry_changes(before, (report_id, _) => is_under_way(after, report_id))
+}
+
+// ## Bags at the desk
+
+pub fn agent_takes_in(before: State, after: State, tx: Tx) -> Bool {
+  after.reports.all_changes(before.reports, (id, old_report, new_report) => {
+    if old_report?.arrival == new_report?.arrival { return true }
+    old_report?.arrival is none
+      and is_by_judge(before, tx)
+      and new_report is some(report)
+      and report.arrival == Arrival { agent_id: tx.user_id, at: tx.now }
+      and report.side is :held
+      and report.ending is none
+      and after.has_shelf(id)
+  })
+}
+
+pub fn agent_shelves(before: State, after: State, tx: Tx) -> Bool {
+  after.all_shelf_changes(
+    before,
+    id => is_by_judge(before, tx) and is_at_desk(after, id) and after.has_shelf(id),
+  )
+}
+
+pub fn agent_describes(before: State, after: State, tx: Tx) -> Bool {
+  after.all_desk_entry_changes(
+    before,
+    (id, is_new) => is_new and is_by_judge(before, tx) and is_at_desk(after, id),
+  )
 }
 
 // ## Introductions
@@ -144,7 +187,7 @@ pub fn who_rules_out(before: State, after: State, tx: Tx) -> Bool {
     lost = before.reports.get(ids.1) else return false
     ruling = new_ruling else return is_by_judge(before, tx)
     is_by_disabling =
-      after.disabled.has(lost.traveler_id) and before.introductions.get(ids.0)?.lost_id == ids.1
+      after.is_traveler_disabled(lost) and before.introductions.get(ids.0)?.lost_id == ids.1
 
     ruling.by_id == tx.user_id
       and (is_by_judge(before, tx) or lost.traveler_id == tx.user_id or is_by_disabling)
@@ -251,7 +294,7 @@ pub fn disabled_awaits_nothing(before: State, after: State) -> Bool {
 fn is_disabled_and_awaiting(db: State, lost_id: Str) -> Bool {
   db.reports.get(lost_id) is some(lost)
     and lost.ending is none
-    and db.disabled.has(lost.traveler_id)
+    and db.is_traveler_disabled(lost)
     and db.introductions.count_by(it => it.lost, lost_id) > 0
 }
 
@@ -302,7 +345,9 @@ spec fn no_handover_is_to_the_disabled(db: State) -> Bool {
   every held_id: Text {
     if db.introductions.row(held_id) is some(introduction)
         and db.reports.row(introduction.lost_id) is some(lost) {
-      lost.ending is not none or db.disabled.row(lost.traveler_id) is none
+      if lost.ending is none and lost.traveler_id is some(owner_id) {
+        db.disabled.row(owner_id) is none
+      }
     }
   }
 }

@@ -6,7 +6,7 @@ import server/saved_state
 import ../share/bags { Bag, Side }
 import ./helpers { black_bag, red_bag, today }
 import ./state {
-  Contact, Ending, EntryText, Introduction, Outcome, Report, Ruling, database, empty_state,
+  Arrival, Contact, Ending, EntryText, Introduction, Outcome, Report, Ruling, database, empty_state,
   remove_entry,
 }
 
@@ -35,6 +35,17 @@ fn give_back(edit db: State, ids: [Str]) {
   for id in ids { end(edit db, id, :returned) }
 }
 
+fn take_in(edit db: State, id: Str, agent_id: Str = "agent") {
+  _ = db.reports.update(id, saved => { saved.arrival = Arrival { agent_id, at: Moment.epoch() } })
+  db.set_shelf(id, "A3")
+}
+
+fn log(edit db: State, id: Str, agent_id: Str = "agent") {
+  db.reports.insert(id, Report { ..report("", :held), traveler_id: none })
+  take_in(edit db, id, agent_id)
+  db.set_desk_entry((id, "1"), "A ribbon")
+}
+
 fn sample_state() -> State {
   var sample = empty_state()
   for name in ["ann", "ed", "ivy"] { sample.reports.insert("{name}-held", report(name, :held)) }
@@ -55,6 +66,11 @@ fn sample_state() -> State {
   introduce(edit sample, "ed-held", "di-lost")
   introduce(edit sample, "ivy-held", "jo-lost")
   give_back(edit sample, ["ivy-held", "jo-lost"])
+
+  // Two bags were logged, and one of them has been closed.
+  log(edit sample, "logged")
+  log(edit sample, "logged-closed")
+  end(edit sample, "logged-closed", :closed)
 
   // One of the agents lost a bag on the day before, and Lu lost a red one.
   earlier_bag = Bag { ..red_bag, landed: today.plus_days(-1) else never }
@@ -174,6 +190,45 @@ test "a report that has ended stays as it is" {
   expect broken_by("cy", db => db.reports.put("cy-lost", report("cy", :lost))).contains("has ended")
   expect broken_by("cy", db => db.reword_entry(("cy-lost", "1"), entry("cy", "A dent")))
     .contains("has ended")
+}
+
+test "only a logged bag's report has no traveler" {
+  (rule, nobodys) = ("in its author's name", Report { ..report("", :held), traveler_id: none })
+  expect broken_by(each("ann", "agent"), db => db.reports.put("new", nobodys)).contains(rule)
+  expect broken_by("agent", db => db.reports.put("ann-held", nobodys)).contains(rule)
+  broken = broken_by("agent", db => {
+    db.reports.put("new", report("agent", :held))
+    take_in(edit db, "new")
+  })
+
+  expect broken.contains(rule)
+}
+
+test "only an agent takes a bag in, onto a shelf, and that's never undone" {
+  rule = "takes a bag in"
+  expect broken_by("agent", db => log(edit db, "new")) == ""
+  user = each("ann", "agent-flo")
+  expect broken_by(user, db => log(edit db, "new", user)) != ""
+  expect broken_by(user, db => take_in(edit db, "ann-held", user)).contains(rule)
+  expect broken_by("agent-hal", db => log(edit db, "new")).contains(rule)
+  expect broken_by("agent", db => log(edit db, "new"), now: Moment.epoch() + 1h).contains(rule)
+  expect broken_by("agent", db => take_in(edit db, "bo-lost")).contains(rule)
+  expect broken_by("agent-hal", db => take_in(edit db, "logged", "agent-hal")).contains(rule)
+
+  arrival = Arrival { agent_id: "agent", at: Moment.epoch() }
+  unshelved = Report { ..report("ann", :held), arrival }
+  expect broken_by("agent", db => db.reports.put("ann-held", unshelved)).contains(rule)
+  undone = Report { ..report("", :held), traveler_id: none }
+  expect broken_by("agent", db => db.reports.put("logged", undone)).contains(rule)
+}
+
+test "only an agent sets a shelf or writes the desk's entries, for a bag that's at the desk" {
+  (user, id) = (each("agent", "ann", "agent-flo"), each("logged", "ann-held", "logged-closed"))
+  is_refused = user != "agent" or id != "logged"
+  expect broken_by(user, db => db.set_shelf(id, "B1")).contains("sets a shelf") == is_refused
+  rule = "the desk's entries"
+  expect broken_by(user, db => db.set_desk_entry((id, "2"), "A dent")).contains(rule) == is_refused
+  expect broken_by(user, db => db.set_desk_entry((id, "1"), "A dent")) != ""
 }
 
 test "only an agent who has never reported a bag approves an introduction" {

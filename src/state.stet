@@ -14,7 +14,7 @@ import ./roles { Role }
 import ./rules
 
 // The tables of secrets are private to this module, since even a `Private` row can be compared with
-// a guess. Claims in main.stet list who may call `name_of`, `contact_of` and `entries_of`.
+// a guess. Claims in main.stet list who may call the methods that read them.
 pub type State {
   names: store.Table<Text, UserName> = store.Table(),  // by user id
   contacts: store.Table<Text, Private<Contact>> = store.Table(),  // by user id
@@ -22,6 +22,10 @@ pub type State {
 
   // By report id, and then in the order of writing. Each is private to the report's traveler.
   entries: store.Table<(Text, Text), Private<EntryText>> = store.Table(),
+
+  // What agents have written about a bag at the desk, with the same kind of key.
+  desk_entries: store.Table<(Text, Text), EntryText> = store.Table(),
+  shelves: store.Table<Text, Shelf> = store.Table(),  // by the held bag's id
 
   // By the held bag's id, so there's no room for a second owner.
   pub introductions: store.Table<Text, Introduction, store.InMemory, IntroductionIndexes> =
@@ -38,7 +42,7 @@ pub State is store.Tables
 
 pub proof fn new_state_is_sound() { claim rules.are_introductions_sound(State {}) }
 
-// Other code gets a name, a contact or a description from access.stet.
+// Other code gets these secrets from access.stet.
 pub fn State.name_of(self, user_id: Str) -> Text { @names.get(user_id) else "" }
 
 pub fn State.set_name(edit self, user_id: Str, name: UserName) { @names.put(user_id, name) }
@@ -78,7 +82,10 @@ pub fn State.entries_of(self, report_id: Str) -> List<((Text, Text), Private<Ent
   rows
 }
 
-pub fn State.entry_count(self, report_id: Str) -> Int { @entries.count_under(report_id) }
+// This counts the desk's entries too.
+pub fn State.entry_count(self, report_id: Str) -> Int {
+  @entries.count_under(report_id) + @desk_entries.count_under(report_id)
+}
 
 pub fn State.add_entry(edit self, key: (Text, Text), take entry: Private<EntryText>) {
   @entries.insert(key, entry)
@@ -96,10 +103,38 @@ pub fn State.all_entry_changes(self, before: State, test: fn(Text, Text?) -> Boo
   })
 }
 
+pub fn State.desk_entries_of(self, report_id: Str) -> List<EntryText> {
+  @desk_entries.all().under(report_id).values()
+}
+
+pub fn State.set_desk_entry(edit self, key: (Text, Text), text: EntryText) {
+  @desk_entries.put(key, text)
+}
+
+// Tests each of the desk's entries that has changed by its report's id, and whether it's a new one.
+pub fn State.all_desk_entry_changes(self, before: State, test: fn(Text, Bool) -> Bool) -> Bool {
+  @desk_entries.all_changes(
+    before.desk_entries,
+    (key, old_entry, _) => test(key.0, old_entry is none),
+  )
+}
+
+pub fn State.has_shelf(self, held_id: Str) -> Bool { @shelves.has(held_id) }
+pub fn State.set_shelf(edit self, held_id: Str, shelf: Shelf) { @shelves.put(held_id, shelf) }
+
+// Tests each shelf that has changed by its bag's id.
+pub fn State.all_shelf_changes(self, before: State, test: fn(Text) -> Bool) -> Bool {
+  @shelves.all_changes(before.shelves, (held_id, _, _) => test(held_id))
+}
+
 // For an id that came from a saved row, since a report is never removed.
 pub fn State.report(self, id: Str) -> Report { @reports.get(id) else panic("no such report") }
 
-// Whether one traveler has taken a bag just like the one that another has lost.
+pub fn State.is_traveler_disabled(self, report: Report) -> Bool {
+  report.traveler_id is some(traveler_id) and @disabled.has(traveler_id)
+}
+
+// Whether the desk or a traveler has a bag just like the one that another has lost.
 pub fn State.is_pair(self, held_id: Str, lost_id: Str) -> Bool {
   held = @reports.get(held_id) else return false
   lost = @reports.get(lost_id) else return false
@@ -176,6 +211,8 @@ pub State is saved_state.Stored {
       contacts: _,
       reports: _,
       entries: _,
+      desk_entries: _,
+      shelves: _,
       introductions: _,
       ruled_out: _,
       disabled: _,
@@ -213,7 +250,7 @@ pub State is saved_state.Stored {
     proved require own_description
 
     own_correction = tx.keeps_rule(
-      "only its traveler corrects or withdraws a report",
+      "only its traveler corrects or withdraws a report, and at the desk only an agent corrects it",
       rules.own_correction(before, after, tx),
     )
     proved require own_correction
@@ -239,6 +276,25 @@ pub State is saved_state.Stored {
       rules.ending_is_final(before, after, tx),
     )
     proved require ending_is_final
+
+    // Bags at the desk
+    agent_takes_in = tx.keeps_rule(
+      "only an agent takes a bag in, onto a shelf, and that's never undone",
+      rules.agent_takes_in(before, after, tx),
+    )
+    proved require agent_takes_in
+
+    agent_shelves = tx.keeps_rule(
+      "only an agent sets a shelf, for a bag that's at the desk",
+      rules.agent_shelves(before, after, tx),
+    )
+    proved require agent_shelves
+
+    agent_describes = tx.keeps_rule(
+      "only an agent writes the desk's entries, for a bag that's there, and nobody rewrites one",
+      rules.agent_describes(before, after, tx),
+    )
+    proved require agent_describes
 
     // Introductions
     agent_approves = tx.keeps_rule(

@@ -7,6 +7,7 @@ import ./account_screen
 import ./correct_screen
 import ./desk_screen
 import ./ledger_screen
+import ./log_screen
 import ./my_bags_screen
 import ./people_screen
 import ./report_screen

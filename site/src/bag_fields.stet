@@ -1,8 +1,16 @@
 // The fields that say what a bag looks like. A form may have two bags, so `side` names each group
 // of radio buttons, which lets the arrow keys move within it.
 import editing { Draft }
-import ../../share/bags { BagSize, Color, Side }
+import ../../share/bags { Bag, BagSize, Color, Side }
+import ./layout { Field }
 import ./suitcase { Suitcase }
+
+pub view BagFields(side: Side, edit bag: Draft<Bag>) {
+  <Field label="Flight number" value={edit @bag.flight} required/>
+  <Field label="Day it landed" type="date" value={edit @bag.landed} required/>
+  <ColorPicker side={side} color={edit @bag.color}/>
+  <SizePicker side={side} size={edit @bag.size} color={@bag.color.value()}/>
+}
 
 pub view ColorPicker(side: Side, edit color: Draft<Color>) {
   <fieldset>

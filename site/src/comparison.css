@@ -3,6 +3,8 @@
 .author { display: flex; flex-wrap: wrap; align-items: baseline; gap: 0.5rem; overflow-wrap: anywhere }
 .author a { color: inherit; font-size: 1.0625rem; font-weight: 600 }
 .others { --gap: 0.5rem; font-size: 0.875rem }
+.by-desk > p { font-size: 0.875rem }
+.by-desk blockquote { border-inline-start: 3px solid var(--side) }
 .corrections { font-size: 0.875rem }
 .corrections ol { margin: 0 }
 blockquote { font-size: 1.0625rem }

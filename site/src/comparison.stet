@@ -7,6 +7,7 @@ import ../../share/bags { Side }
 import ../../src/decisions { Verdict }
 import ../../src/descriptions
 import ../../src/review { Comparison, Decided, Statement }
+import ../../src/words { Piece }
 
 pub view SuggestedMatch(comparison: Comparison) {
   live decision = calls.deciding_on(comparison.pairing)
@@ -102,23 +103,29 @@ view BothSides(comparison: Comparison, may_ask: Bool = false) {
 pub view StatementText(side: Side, statement: Statement, may_ask: Bool) {
   <div class="statement {side.name}">
     <p class="eyebrow">
-      if side is :held { "The holder sees" } else { "The claimant describes" }
+      if side is :lost {
+        "The claimant describes"
+      } else if statement.came_to_desk {
+        "On the bag"
+      } else {
+        "The holder sees"
+      }
     </p>
     <p class="author">
       <a href="/desk/{statement.id}">{statement.traveler}</a>
       <RelativeTime class="muted" at={statement.filed_at} is_past={true}/>
       if statement.is_disabled { <span class="badge danger">"Account disabled"</span> }
     </p>
-    for i, entry in statement.entries key i {
-      <blockquote>
-        for j, piece in entry key j {
-          if piece.is_shared { <mark>{piece.text}</mark> } else { {piece.text} }
-        }
-      </blockquote>
+    for i, entry in statement.entries key i { <Entry pieces={entry}/> }
+    if not statement.desk_entries.is_empty() {
+      <div class="statement by-desk">
+        <p class="muted">"Written by the desk"</p>
+        for i, entry in statement.desk_entries key i { <Entry pieces={entry}/> }
+      </div>
     }
     if may_ask and statement.is_asked_for_more {
       <p class="status warning">"Asked for more detail"</p>
-    } else if may_ask {
+    } else if may_ask and not statement.came_to_desk {
       <button class="link" on.click={await Server.descriptions.ask_for_more(statement.id)}>
         "Ask {statement.traveler} for more detail"
       </button>
@@ -142,4 +149,12 @@ pub view StatementText(side: Side, statement: Statement, may_ask: Bool) {
       </p>
     }
   </div>
+}
+
+view Entry(pieces: List<Piece>) {
+  <blockquote>
+    for i, piece in pieces key i {
+      if piece.is_shared { <mark>{piece.text}</mark> } else { {piece.text} }
+    }
+  </blockquote>
 }

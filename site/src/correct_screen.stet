@@ -3,8 +3,8 @@ import editing { Draft }
 import router
 import ../../src/my_bags
 import ../../src/reports
-import ./bag_fields { ColorPicker, SizePicker }
-import ./layout { Field, Shell }
+import ./bag_fields { BagFields }
+import ./layout { Shell }
 
 view CorrectScreen(id: Text) at "/correct/{id}" in Shell {
   live report = await Server.my_bags.one(id)
@@ -28,10 +28,7 @@ view CorrectScreen(id: Text) at "/correct/{id}" in Shell {
         router.push("/")
       }
     >
-      <Field label="Flight number" value={edit @draft.flight} required/>
-      <Field label="Day it landed" type="date" value={edit @draft.landed} required/>
-      <ColorPicker side={@report.side} color={edit @draft.color}/>
-      <SizePicker side={@report.side} size={edit @draft.size} color={@draft.color.value()}/>
+      <BagFields side={@report.side} bag={edit @draft}/>
       <footer>
         <button type="button" on.click={router.push("/")}>"Cancel"</button>
         <button class="primary">"Save"</button>

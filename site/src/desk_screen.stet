@@ -1,4 +1,5 @@
 // The desk's first screen, which has the work that's waiting.
+import icons { Icon }
 import locale
 import widgets/relative_time { RelativeTime }
 import ../../src/desk { QueuedBag }
@@ -11,7 +12,10 @@ view DeskScreen() at "/desk" in Shell {
 
   <title>"Luggage desk"</title>
   <main class="flow">
-    <header><h1>"Luggage desk"</h1></header>
+    <header>
+      <h1>"Luggage desk"</h1>
+      <a class="button primary" href="/log"><Icon name={icons.circle_plus}/>"Log a found bag"</a>
+    </header>
     <dl class="stats">
       <div><dt>"Bags to compare"</dt><dd>"{@work.to_compare.size}"</dd></div>
       <div><dt>"Being handed over"</dt><dd>"{@work.handovers.size}"</dd></div>
@@ -42,7 +46,12 @@ view DeskScreen() at "/desk" in Shell {
         for queued in @work.to_compare {
           others: List<Text> = if queued.has_more_claimants { ["someone else"] } else { [] }
           claimants = locale.list(queued.claimants + others, :disjunction)
-          <QueueRow queued={queued} note="{queued.holder} has it. It may belong to {claimants}."/>
+          place: Text = if queued.is_at_desk {
+            "It's at the desk"
+          } else {
+            "{queued.holder} has it"
+          }
+          <QueueRow queued={queued} note="{place}. It may belong to {claimants}."/>
         }
       </ul>
     </section>

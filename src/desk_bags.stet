@@ -1,0 +1,30 @@
+// How a bag gets to the desk, and what an agent does with it there.
+import server/backend { Tx, User }
+import ../share/bags { Bag }
+import ./access
+import ./descriptions { EntryText }
+import ./reports
+import ./state { Arrival, Report, State }
+
+pub type Shelf = state.Shelf
+
+pub data FoundBag { bag: Bag, detail: EntryText, shelf: Shelf }
+
+// The report is nobody's, so it neither bars its agent from the desk nor goes when they do. Returns
+// its id.
+export mutation log(user: User, edit db: State, edit tx: Tx, found: FoundBag) -> Text {
+  access.check_may_judge(db, user)
+  reports.check_landed(found.bag.landed, tx.now, field: "bag.landed")
+  id = tx.new_id()
+  db.reports.insert(id, Report {
+    traveler_id: none,
+    side: :held,
+    bag: found.bag,
+    filed_at: tx.now,
+    arrival: Arrival { agent_id: tx.user_id, at: tx.now },
+  })
+
+  db.set_desk_entry((id, tx.new_id()), found.detail)
+  db.set_shelf(id, found.shelf)
+  id
+}
