@@ -4,7 +4,7 @@ import calls
 import server/backend { Tx, User }
 import server/private_rows
 import ./roles { Role }
-import ./state { Contact, Report, State }
+import ./state { Contact, Report, Shelf, State }
 
 // By id, from the oldest.
 pub type Reports = Map<Text, Report>
@@ -85,6 +85,20 @@ pub fn desk_reports_under_way(db: State, user: User) -> Reports {
 pub fn desk_reports_by(db: State, user: User, traveler_id: Str) -> Reports {
   check_may_judge(db, user)
   db.reports.all_with_key(it => it.traveler, traveler_id).to_map()
+}
+
+pub fn bag_at_desk(db: State, user: User, id: Str) -> Report {
+  report = desk_report(db, user, id)
+  if not report.came_to_desk() { fail calls.invalid("That bag isn't at the desk.") }
+  report
+}
+
+// Where a bag that came to the desk is, or last was.
+pub fn shelf(db: State, user: User, held_id: Str) -> Shelf {
+  claim succeeds == (user.role >= Role.staff.rank() and not db.has_reported(user.id))
+
+  check_may_judge(db, user)
+  db.shelf_of(held_id) else panic("a bag is shelved as it's taken in")
 }
 
 // What agents have written about a bag at the desk.

@@ -36,7 +36,7 @@ export mutation ask_for_more(user: User, edit db: State, edit tx: Tx, id: Text) 
   news.tell(db, edit tx, id, :asked_for_more)
 }
 
-fn check_has_room(db: State, id: Str, report: Report) {
+pub fn check_has_room(db: State, id: Str, report: Report) {
   reports.check_under_way(report)
   if db.entry_count(id) >= max_entries {
     fail calls.invalid("A description can have {max_entries} entries, and this one is full.")

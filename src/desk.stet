@@ -1,7 +1,9 @@
 // The desk's first screen, which has the work that's waiting.
+import fields
 import time
 import server/backend { Now, User }
-import ../share/bags { Bag }
+import ../share/bags { Bag, BagSize, Color }
+import ../share/stages { Stage }
 import ./access
 import ./matching
 import ./mix_ups { MixUp }
@@ -20,9 +22,25 @@ pub data QueuedBag {
   since: Moment,
 }
 
+// A line of "At the desk".
+pub data ShelvedBag {
+  id: Text,
+  bag: Text,
+  color: Color,
+  size: BagSize,
+  flight: Text,
+  landed: time.Date,
+  shelf: Text,
+  stage: Stage,
+  arrived_at: Moment,
+}
+
+pub ShelvedBag is fields.Fields
+
 pub data Overview {
   to_compare: List<QueuedBag> = [],
   handovers: List<QueuedBag> = [],
+  at_desk: List<ShelvedBag> = [],
   mix_ups: List<MixUp> = [],
   crowded_days: List<time.Date> = [],  // those on which not every bag could be drawn
   unmatched_count: Int = 0,
@@ -36,7 +54,8 @@ export query overview(user: User, db: State, now: Now) -> Overview {
   }
 
   for id, report in access.desk_reports_under_way(db, user) {
-    match matching.stage_of(db, id, report) {
+    stage = matching.stage_of(db, id, report)
+    match stage {
       :unmatched => work.unmatched_count += 1
       :suggested if report.side is :held => {
         lost_ids = matching.first_suggestions(db, id, max_names + 1)
@@ -48,6 +67,10 @@ export query overview(user: User, db: State, now: Now) -> Overview {
     if db.introductions.get(id) is some(introduction) {
       work.handovers.push(queued(db, user, id, [introduction.lost_id], introduction.at))
     }
+
+    if report.arrival is some(arrival) {
+      work.at_desk.push(shelved(db, user, id, report.bag, stage, arrival.at))
+    }
   }
 
   for day in Set.of((work.to_compare + work.handovers).map(it => it.bag.landed)) {
@@ -56,7 +79,29 @@ export query overview(user: User, db: State, now: Now) -> Overview {
   }
 
   work.handovers.sort_by(handover => handover.since)
+  work.at_desk.sort_by(line => line.arrived_at)
   work
+}
+
+fn shelved(
+  db: State,
+  user: User,
+  id: Str,
+  bag: Bag,
+  stage: Stage,
+  arrived_at: Moment,
+) -> ShelvedBag {
+  ShelvedBag {
+    id,
+    bag: bag.title(),
+    color: bag.color,
+    size: bag.size,
+    flight: "{bag.flight}",
+    landed: bag.landed,
+    shelf: access.shelf(db, user, id),
+    stage,
+    arrived_at,
+  }
 }
 
 fn queued(db: State, user: User, id: Str, lost_ids: [Text], since: Moment) -> QueuedBag {

@@ -1,4 +1,5 @@
 // How a bag gets to the desk, and what an agent does with it there.
+import calls { Edit }
 import server/backend { Tx, User }
 import ../share/bags { Bag }
 import ./access
@@ -27,4 +28,27 @@ export mutation log(user: User, edit db: State, edit tx: Tx, found: FoundBag) ->
   db.set_desk_entry((id, tx.new_id()), found.detail)
   db.set_shelf(id, found.shelf)
   id
+}
+
+export mutation change_shelf(user: User, edit db: State, id: Text, change: Edit<Shelf>) -> Shelf {
+  reports.check_under_way(access.bag_at_desk(db, user, id))
+  shelf = change.over(access.shelf(db, user, id))
+  db.set_shelf(id, shelf)
+  shelf
+}
+
+export mutation correct(
+  user: User,
+  edit db: State,
+  edit tx: Tx,
+  id: Text,
+  change: Edit<Bag>,
+) -> Bag {
+  _ = access.bag_at_desk(db, user, id)
+  reports.save_correction(edit db, id, change, tx.now)
+}
+
+export mutation add_detail(user: User, edit db: State, edit tx: Tx, id: Text, text: EntryText) {
+  descriptions.check_has_room(db, id, access.bag_at_desk(db, user, id))
+  db.set_desk_entry((id, tx.new_id()), text)
 }

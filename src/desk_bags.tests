@@ -1,14 +1,16 @@
+import calls { Seen }
 import test_tabs { css }
 import extra/data_table { Query }
-import server/scenarios
+import server/scenarios { wait }
 import ./account { joined, signed_in }
 import ./descriptions
 import ./desk
 import ./earlier_data { promote_in_earlier_release }
-import ./helpers { approving, black_bag, hold, log, lose, red_bag, stages, today }
+import ./helpers { approving, black_bag, hold, log, lose, red_bag, seen_pair, stages, today }
 import ./ledger
 import ./main { play }
 import ./people { invited }
+import ./reports { ReportSeen }
 
 with scenarios
 
@@ -98,5 +100,108 @@ test "nobody is asked for more about a bag at the desk" {
     agent = signed_in("admin")
     expect agent.send(Server.descriptions.ask_for_more(log(agent, black_bag))) fails e
       and e.message.contains("add to its detail yourself")
+  })
+}
+
+test "the desk lists its bags from the earliest arrival, until their reports end" with test_tabs {
+  play(() => {
+    (agent, bo) = (signed_in("admin"), joined("bo"))
+    tab = agent.open_tab("/desk")
+    expect tab.is_visible("No bags are at the desk.")
+
+    blue_bag = Bag { ..black_bag, color: :blue }
+    (black, red) = (log(agent, black_bag, shelf: "C1"), log(agent, red_bag, shelf: "A2"))
+    _ = (log(agent, blue_bag, shelf: "B3"), hold(bo, blue_bag), lose(bo, blue_bag))
+    agent.send(approving(red, lose(bo, red_bag), red_bag))
+    tab.reload()
+    shelves = css(".at-desk tbody td:nth-child(4)")
+    expect tab.texts(shelves) == ["C1", "A2", "B3"]
+    expect tab.texts(css(".at-desk tbody .badge"))
+      == ["Unclaimed", "Awaiting collection", "Ready to compare"]
+
+    agent.send(Server.reports.close(Seen.of(ReportSeen { id: black, bag: black_bag })))
+    tab.reload()
+    expect tab.texts(shelves) == ["A2", "B3"]
+    tab.click("Large red bag")
+    expect tab.address() == "/desk/{red}"
+  })
+}
+
+test "another agent corrects a disabled agent's bag, adds to it, moves it and closes it"
+    with test_tabs {
+  play(() => {
+    ((ed, ed_id), (flo, _), bo) = (invited("ed", :staff), invited("flo", :staff), joined("bo"))
+    id = log(ed, black_bag)
+    _ = lose(bo, Bag { ..black_bag, color: :red })
+    signed_in("admin").send(Server.people.set_disabled(ed_id, true))
+    wait(1h)
+    tab = flo.open_tab("/desk/{id}")
+    tab.click("Correct")
+    tab.click("Red")
+    tab.click("Save")
+    expect stages(bo) == [:suggested]
+    expect tab.texts(css(".held .corrections li")) == ["Medium black bag · BA 117 · Mar 1"]
+
+    tab.type("What else is on the outside?", "Initials BT")
+    tab.click("Add detail")
+    expect tab.texts(css(".by-desk blockquote")) == ["A ribbon", "Initials BT"]
+    expect tab.value("Shelf") == "A3"
+    tab.type("Shelf", "B7")
+    tab.click("Change shelf")
+    expect flo.send(Server.desk.overview()).at_desk.map(it => it.shelf) == ["B7"]
+
+    tab.click("Close report")
+    tab.click("Yes, close it")
+    expect stages(bo) == [:unmatched] and not tab.is_visible("Change shelf")
+    expect tab.texts(css(".receipts li")) == ["Taken in by ed · Mar 1, 2027, 9:00 AM"]
+    expect flo.send(Server.desk_bags.change_shelf(id, Edit.of("B7", "C1"))) fails e
+      and e.message == "That report has already ended."
+  })
+}
+
+test "the desk corrects and adds within the usual limits, and only to a bag that it has" {
+  play(() => {
+    (agent, ann) = (signed_in("admin"), joined("ann"))
+    (id, lost) = (log(agent, black_bag), lose(ann, black_bag))
+    for _ in 0..9 { agent.send(Server.desk_bags.add_detail(id, "More")) }
+    expect agent.send(Server.desk_bags.add_detail(id, "More")) fails e
+      and e.message.contains("this one is full")
+    expect agent.send(approving(id, lost)) fails e and e.code == "changed_elsewhere"
+
+    long_ago = Bag { ..black_bag, landed: today.plus_days(-91) else never }
+    expect agent.send(Server.desk_bags.correct(id, Edit.of(black_bag, long_ago))) fails e
+      and e.message.contains("last 90 days")
+    bags = [black_bag, red_bag]
+    for i in 0..5 {
+      _ = agent.send(Server.desk_bags.correct(id, Edit.of(bags[i % 2], bags[1 - i % 2])))
+    }
+
+    expect agent.send(Server.desk_bags.correct(id, Edit.of(red_bag, black_bag))) fails e
+      and e.message.ends_with("5 times. Close it, and log the bag again.")
+
+    approved = log(agent, black_bag)
+    agent.send(approving(approved, lost))
+    expect agent.send(Server.desk_bags.correct(approved, Edit.of(black_bag, red_bag))) fails e
+      and e.message.contains("introduction")
+
+    for other in [hold(ann, black_bag), lost] {
+      for reply in [
+        agent.post_call(Server.desk_bags.add_detail(other, "More")),
+        agent.post_call(Server.desk_bags.correct(other, Edit.of(black_bag, red_bag))),
+        agent.post_call(Server.desk_bags.change_shelf(other, Edit.of("A3", "B7"))),
+      ] {
+        expect reply.contains("That bag isn't at the desk.")
+      }
+    }
+  })
+}
+
+test "an agent whose screen is behind doesn't undo another's change of shelf" {
+  play(() => {
+    agent = signed_in("admin")
+    id = log(agent, black_bag)
+    _ = agent.send(Server.desk_bags.change_shelf(id, Edit.of("A3", "B7")))
+    expect agent.send(Server.desk_bags.change_shelf(id, Edit.of("A3", "C1"))) fails e
+      and e.code == "changed_elsewhere"
   })
 }

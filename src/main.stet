@@ -16,6 +16,7 @@ import server/saved_state
 import ./access
 import ./account
 import ./desk
+import ./desk_bags
 import ./disabling
 import ./ledger
 import ./mix_ups
@@ -41,6 +42,7 @@ claim never uses state.State.reword_entry
 
 // The same goes for what agents write, and for names.
 claim never uses state.State.desk_entries_of except [access.desk_entries]
+claim never uses state.State.shelf_of except [access.shelf]
 
 claim never uses state.State.name_of except [
   access.own_name,
@@ -60,6 +62,7 @@ claim never uses state.State.all_shelf_changes except [state.State.rules]
 // since it takes `Staff`.
 claim never uses access.description except [my_bags.list, my_bags.one, desk.overview, review.report]
 claim never uses access.desk_entries except [desk.overview, review.report]
+claim never uses access.shelf except [desk.overview, review.report, desk_bags.change_shelf]
 claim never uses access.partner_contact except [my_bags.list, my_bags.one]
 claim never uses access.partner_name except [my_bags.list, my_bags.one, mix_ups.mine]
 claim never uses access.own_name except [account.my_name]

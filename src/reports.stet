@@ -56,15 +56,25 @@ export mutation correct(
   id: Text,
   change: Edit<Bag>,
 ) -> Bag {
-  saved = access.own_report(db, user, id)
+  _ = access.own_report(db, user, id)
   access.check_may_report(user, tx)
+  save_correction(edit db, id, change, tx.now)
+}
+
+pub fn save_correction(edit db: State, id: Str, change: Edit<Bag>, now: Moment) -> Bag {
+  saved = db.report(id)
   check_open(db, id, saved)
   bag = change.over(saved.bag)
   if bag == saved.bag { return bag }
-  if bag.landed != saved.bag.landed { check_landed(bag.landed, tx.now) }
-  earlier_bags = EarlierBags.of(saved.earlier_bags + [saved.bag]) else fail calls.invalid(
-    "This report has been corrected {max_corrections} times. Withdraw it, and file a new one."
-  )
+  if bag.landed != saved.bag.landed { check_landed(bag.landed, now) }
+  advice = if saved.came_to_desk() {
+    "Close it, and log the bag again"
+  } else {
+    "Withdraw it, and file a new one"
+  }
+
+  earlier_bags = EarlierBags.of(saved.earlier_bags + [saved.bag])
+    else fail calls.invalid("This report has been corrected {max_corrections} times. {advice}.")
 
   db.reports.put(id, Report { ..saved, bag, earlier_bags })
   bag

@@ -6,7 +6,7 @@ import ./access
 import ./decisions { Pairing }
 import ./matching
 import ./mix_ups { MixUp }
-import ./state { State }
+import ./state { Report, Shelf, State }
 import ./words { Piece }
 
 // Each comparison holds two whole descriptions, so a screen has room for only so many.
@@ -33,6 +33,12 @@ pub data Comparison { pairing: Pairing, held: Statement, lost: Statement, shared
 // A comparison that has been approved, or ruled out.
 pub data Decided { comparison: Comparison, decided_by: Text, at: Moment }
 
+// Which agent took a bag in or gave it out, and when.
+pub data Receipt { agent: Text, at: Moment }
+
+// A bag's time at the desk.
+pub data Custody { shelf: Shelf, taken_in: Receipt }
+
 pub data Review {
   side: Side,
   bag: Bag,
@@ -42,6 +48,7 @@ pub data Review {
   unshown_count: Int,           // of the suggestions that there's no room for
   approved: Decided?,
   ruled_out: List<Decided>,
+  custody: Custody?,
   mix_up: MixUp?,  // the one that a held bag is in
 }
 
@@ -58,8 +65,17 @@ export query report(user: User, db: State, id: Text) -> Review {
     unshown_count: others.size - shown.size,
     approved: approved(db, user, id),
     ruled_out: ruled_out(db, user, id),
+    custody: custody(db, user, id, saved),
     mix_up: mix_ups.for_desk(db, user, saved.bag.landed)
       .first_where(it => it.legs.any(leg => leg.held_id == id)),
+  }
+}
+
+fn custody(db: State, user: User, id: Str, saved: Report) -> Custody? {
+  arrival = try saved.arrival
+  Custody {
+    shelf: access.shelf(db, user, id),
+    taken_in: Receipt { agent: access.name_for_desk(db, user, arrival.agent_id), at: arrival.at },
   }
 }
 

@@ -222,6 +222,12 @@ test "only an agent takes a bag in, onto a shelf, and that's never undone" {
   expect broken_by("agent", db => db.reports.put("logged", undone)).contains(rule)
 }
 
+test "only an agent corrects a bag at the desk, and nobody withdraws one" {
+  (rule, user) = ("corrects or withdraws", each("agent", "ann", "agent-flo"))
+  expect broken_by(user, db => paint_red(edit db, "logged")).contains(rule) == (user != "agent")
+  expect broken_by(user, db => end(edit db, "logged", :withdrawn)).contains(rule)
+}
+
 test "only an agent sets a shelf or writes the desk's entries, for a bag that's at the desk" {
   (user, id) = (each("agent", "ann", "agent-flo"), each("logged", "ann-held", "logged-closed"))
   is_refused = user != "agent" or id != "logged"

@@ -119,6 +119,7 @@ pub fn State.all_desk_entry_changes(self, before: State, test: fn(Text, Bool) ->
   )
 }
 
+pub fn State.shelf_of(self, held_id: Str) -> Shelf? { @shelves.get(held_id) }
 pub fn State.has_shelf(self, held_id: Str) -> Bool { @shelves.has(held_id) }
 pub fn State.set_shelf(edit self, held_id: Str, shelf: Shelf) { @shelves.put(held_id, shelf) }
 

@@ -132,7 +132,11 @@ pub view StatementText(side: Side, statement: Statement, may_ask: Bool) {
     }
     if not statement.earlier_bags.is_empty() {
       <div class="corrections muted">
-        "They corrected this report from:"
+        if statement.came_to_desk {
+          "This report was corrected from:"
+        } else {
+          "They corrected this report from:"
+        }
         <ol>
           for i, bag in statement.earlier_bags key i {
             <li>"{bag.title()} · {bag.flight} · {locale.date(bag.landed, :month_and_day)}"</li>

@@ -5,6 +5,7 @@ import widgets/relative_time { RelativeTime }
 import ../../src/desk { QueuedBag }
 import ./layout { Shell }
 import ./mix_up_card { MixUpCard }
+import ./shelf_list { ShelfList }
 import ./suitcase { Suitcase }
 
 view DeskScreen() at "/desk" in Shell {
@@ -66,6 +67,7 @@ view DeskScreen() at "/desk" in Shell {
         </ul>
       </section>
     }
+    <section class="at-desk"><h2>"At the desk"</h2><ShelfList bags={@work.at_desk}/></section>
   </main>
 }
 

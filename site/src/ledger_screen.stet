@@ -7,7 +7,7 @@ import ../../share/stages { Stage }
 import ../../src/ledger { Line }
 import ./layout { Shell }
 import ./progress { StageBadge }
-import ./suitcase { Suitcase }
+import ./suitcase { BagLink }
 
 table side_label(side: Side) -> Str {
   :lost => "Lost"
@@ -68,7 +68,7 @@ view LedgerScreen(
     <DataTable table={@table} label="Reports" empty="Nobody has reported a bag yet.">
       view cell(line, field) {
         match field {
-          "bag" => <BagLink line={line}/>
+          "bag" => <BagLink id={line.id} color={line.color} size={line.size} title={line.bag}/>
           "side" => <span class="eyebrow {line.side.name}">{side_label(line.side)}</span>
           "traveler" => <TravelerName line={line}/>
           "landed" => "{locale.date(line.landed)}"
@@ -79,12 +79,6 @@ view LedgerScreen(
       }
     </DataTable>
   </main>
-}
-
-view BagLink(line: Line) {
-  <a class="row-link" href="/desk/{line.id}">
-    <Suitcase color={line.color} size={line.size}/>{line.bag}
-  </a>
 }
 
 view TravelerName(line: Line) {

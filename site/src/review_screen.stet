@@ -4,6 +4,7 @@ import widgets/dialog
 import ../../src/reports { ReportSeen }
 import ../../src/review { Review }
 import ./comparison { ApprovedMatch, RuledOutMatch, StatementText, SuggestedMatch }
+import ./custody_card { CustodyCard }
 import ./layout { Shell }
 import ./mix_up_card { MixUpCard }
 import ./progress { StageBadge }
@@ -20,12 +21,20 @@ view ReviewScreen(id: Text) at "/desk/{id}" in Shell {
       <div class="row end">
         <StageBadge stage={@report.stage}/>
         if @report.stage is :unmatched | :suggested {
+          if @report.custody is not none {
+            <a class="button" href="/desk/{id}/correct">"Correct"</a>
+          }
           <CloseButton report={ReportSeen { id, bag: @report.bag }}/>
         }
       </div>
     </header>
     <div class="review">
-      <div class="stack"><Matches report={@report}/></div>
+      <div class="stack">
+        if @report.custody is some(custody) {
+          <CustodyCard id={id} custody={custody} stage={@report.stage}/>
+        }
+        <Matches report={@report}/>
+      </div>
       if @report.mix_up is some(mix_up) { <MixUpCard mix_up={mix_up}/> }
     </div>
   </main>

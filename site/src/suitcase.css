@@ -9,3 +9,5 @@
 .bag-heading { display: flex; align-items: center; gap: 0.875rem }
 .bag-heading > div { display: grid; gap: 0.125rem; min-width: 0 }
 h2 { margin: 0; font-size: 1.25rem }
+
+.row-link { display: flex; align-items: center; gap: 0.5rem; --suitcase-width: 1.5rem }

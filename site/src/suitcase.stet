@@ -44,3 +44,8 @@ pub view BagHeading(bag: Bag, label: Str) {
     </div>
   </div>
 }
+
+// Leads from a table's row to the desk's screen for that report.
+pub view BagLink(id: Str, color: Color, size: BagSize, title: Str) {
+  <a class="row-link" href="/desk/{id}"><Suitcase color={color} size={size}/>{title}</a>
+}

@@ -1,0 +1,42 @@
+// The bags that are at the desk, from the earliest arrival.
+import locale
+import extra/data_table { DataTable, FilterOption }
+import widgets/relative_time { RelativeTime }
+import ../../share/stages { Stage }
+import ../../src/desk { ShelvedBag }
+import ./suitcase { BagLink }
+
+table status_of(stage: Stage) -> Str {
+  :unmatched => "Unclaimed"
+  :suggested => "Ready to compare"
+  else       => "Awaiting collection"
+}
+
+fn columns() -> List<data_table.Column> {
+  stages = [Stage.unmatched, :suggested, :introduced]
+  options = stages.map(stage => FilterOption { value: stage.name, label: status_of(stage) })
+  [
+    data_table.column("bag", "Bag"),
+    data_table.column("flight", "Flight"),
+    data_table.column("landed", "Landed"),
+    data_table.column("shelf", "Shelf"),
+    data_table.column("stage", "Status", options: options),
+    data_table.column("arrived_at", "Taken in", searchable: false),
+  ]
+}
+
+pub view ShelfList(bags: List<ShelvedBag>) {
+  live table = data_table.table(bags, line => line.id, columns(), default_sort: "arrived_at")
+
+  <DataTable table={@table} label="At the desk" empty="No bags are at the desk.">
+    view cell(line, field) {
+      match field {
+        "bag" => <BagLink id={line.id} color={line.color} size={line.size} title={line.bag}/>
+        "landed" => "{locale.date(line.landed, :month_and_day)}"
+        "stage" => <span class="badge {line.stage.tone}">{status_of(line.stage)}</span>
+        "arrived_at" => <RelativeTime at={line.arrived_at} is_past={true}/>
+        else => "{@table.cell_text(line, field)}"
+      }
+    }
+  </DataTable>
+}
