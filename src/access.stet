@@ -4,7 +4,7 @@ import calls
 import server/backend { Tx, User }
 import server/private_rows
 import ./roles { Role }
-import ./state { Contact, Report, Shelf, State }
+import ./state { Code, Contact, Report, Shelf, State }
 
 // By id, from the oldest.
 pub type Reports = Map<Text, Report>
@@ -45,6 +45,22 @@ pub fn own_loss(db: State, user: User, id: Str) -> Report {
   }
 
   report
+}
+
+// The code for collecting the bag that a report of the user's is about.
+pub fn own_code(db: State, user: User, lost_id: Str) -> Code? {
+  // It's only given to that bag's approved owner.
+  claim if result is not none {
+    db.reports.row(lost_id)?.traveler_id == user.id and any held_id: Text {
+      db.introductions.row(held_id)?.lost_id == lost_id and result == db.code_of(held_id)
+    }
+  }
+
+  report = try db.reports.get(lost_id)
+  if report.traveler_id != user.id or report.ending is not none { return none }
+  (held_id, introduction) = try db.introduction_for(lost_id)
+  if introduction.lost_id != lost_id { return none }
+  db.code_of(held_id)
 }
 
 // ## The desk

@@ -1,11 +1,12 @@
 // What an agent decides about a match.
 import calls { Seen }
-import server/backend { Tx, User }
+import server/backend { After, Tx, User }
 import ../share/bags { Bag }
 import ./access
+import ./collection
 import ./matching
 import ./news
-import ./state { Introduction, Ruling, State }
+import ./state { Code, Introduction, Ruling, State }
 
 // What an agent had read when they decided. A description only grows, so a count of its entries is
 // enough to tell whether it has changed.
@@ -16,12 +17,25 @@ pub fn pairing(db: State, held_id: Str, lost_id: Str) -> Pairing {
   Pairing { held_id, lost_id, bag: db.report(held_id).bag, entry_count }
 }
 
-export mutation approve(user: User, edit db: State, edit tx: Tx, seen: Seen<Pairing>) {
-  (held_id, lost_id) = (seen.value.held_id, seen.value.lost_id)
-  check_undecided(db, user, seen)
-  db.introductions.insert(held_id, Introduction { lost_id, agent_id: user.id, at: tx.now })
-  news.tell(db, edit tx, held_id, :introduced)
-  news.tell(db, edit tx, lost_id, :introduced)
+export mutation approve(_user: User, seen: Seen<Pairing>) -> After<Approval, ()> {
+  After(Approval { seen, code: collection.draw_code() })
+}
+
+// The code is only used if the bag is at the desk.
+data Approval { seen: Seen<Pairing>, code: Code }
+
+Approval is backend.Change {
+  fn save(self, user: User, edit db: State, edit tx: Tx) {
+    (held_id, lost_id) = (@seen.value.held_id, @seen.value.lost_id)
+    check_undecided(db, user, @seen)
+    db.introductions.insert(held_id, Introduction { lost_id, agent_id: user.id, at: tx.now })
+    if db.report(held_id).came_to_desk() {
+      collection.begin(edit db, edit tx, held_id, lost_id, @code)
+    } else {
+      news.tell(db, edit tx, held_id, :introduced)
+      news.tell(db, edit tx, lost_id, :introduced)
+    }
+  }
 }
 
 export mutation rule_out(user: User, edit db: State, edit tx: Tx, seen: Seen<Pairing>) {

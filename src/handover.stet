@@ -11,6 +11,10 @@ pub data Handover { lost_id: Text, introduced_at: Moment }
 
 export mutation confirm(user: User, edit db: State, edit tx: Tx, seen: Seen<Handover>) {
   (held_id, lost_id) = (held_id_for(db, user, seen), seen.value.lost_id)
+  if db.report(held_id).came_to_desk() {
+    fail calls.invalid("Your bag is at the luggage desk. Give your code there to collect it.")
+  }
+
   ending = Ending { outcome: :returned, at: tx.now }
   db.reports.put(held_id, Report { ..db.report(held_id), ending })
   db.reports.put(lost_id, Report { ..db.report(lost_id), ending })

@@ -73,12 +73,18 @@ pub fn approving(held_id: Str, lost_id: Str, bag: Bag = black_bag) -> ExportCall
 
 // The introduction that a traveler sees for their report, or a made-up one if there's none.
 pub fn seen_handover(traveler: TestClient, id: Str) -> Seen<Handover> {
-  introduced_at = traveler.send(Server.my_bags.one(id)).partner?.introduced_at else Moment.epoch()
+  mine = traveler.send(Server.my_bags.one(id))
+  introduced_at = mine.partner?.introduced_at else mine.pickup?.introduced_at else Moment.epoch()
   Seen.of(Handover { lost_id: id, introduced_at })
 }
 
 pub fn confirming(owner: TestClient, lost_id: Str) -> ExportCall<()> {
   Server.handover.confirm(seen_handover(owner, lost_id))
+}
+
+// The code that an owner's page shows.
+pub fn code_of(owner: TestClient, lost_id: Str) -> Text {
+  copy (owner.send(Server.my_bags.one(lost_id)).pickup else panic("no code")).code
 }
 
 pub fn calling_off(agent: TestClient, held_id: Str) -> ExportCall<()> {

@@ -40,7 +40,8 @@ claim never uses state.State.entries_of except [access.description]
 claim never uses state.State.contact_of except [access.own_contact, access.partner_contact]
 claim never uses state.State.reword_entry
 
-// The same goes for what agents write, and for names.
+// The same goes for codes, for what agents write, and for names.
+claim never uses state.State.code_of except [access.own_code]
 claim never uses state.State.desk_entries_of except [access.desk_entries]
 claim never uses state.State.shelf_of except [access.shelf]
 
@@ -55,6 +56,7 @@ claim never uses state.State.keeps_other_names except [state.State.rules]
 claim never uses state.State.all_contact_changes except [state.State.rules]
 claim never uses state.State.all_entry_changes except [state.State.rules]
 claim never uses state.State.all_desk_entry_changes except [state.State.rules]
+claim never uses state.State.all_code_changes except [state.State.rules, state.State.invariants]
 claim never uses state.State.all_shelf_changes except [state.State.rules]
 
 // Only these queries read a description, a name or another's contact, so no mutation or mail does.
@@ -63,6 +65,7 @@ claim never uses state.State.all_shelf_changes except [state.State.rules]
 claim never uses access.description except [my_bags.list, my_bags.one, desk.overview, review.report]
 claim never uses access.desk_entries except [desk.overview, review.report]
 claim never uses access.shelf except [desk.overview, review.report, desk_bags.change_shelf]
+claim never uses access.own_code except [my_bags.list, my_bags.one]
 claim never uses access.partner_contact except [my_bags.list, my_bags.one]
 claim never uses access.partner_name except [my_bags.list, my_bags.one, mix_ups.mine]
 claim never uses access.own_name except [account.my_name]

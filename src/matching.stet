@@ -97,6 +97,7 @@ pub fn stage_of(db: State, id: Str, report: Report) -> Stage {
     some(:returned) => :returned
     some(:withdrawn) => :withdrawn
     some(:closed) => :closed
+    none if db.is_for_collection(id) => :awaiting_collection
     none if db.partner_of(id) is not none => :introduced
     none if first_suggestions(db, id, 1).is_empty() => :unmatched
     none => :suggested

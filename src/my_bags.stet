@@ -9,6 +9,9 @@ import ./state { Contact, Report, State }
 // The traveler at the other end of an introduction.
 pub data Partner { name: Text, email: Text, phone: Text, whereabouts: Text, introduced_at: Moment }
 
+// What an owner needs in order to collect their bag from the desk.
+pub data Pickup { code: Text, is_locked: Bool, introduced_at: Moment }
+
 pub data MyReport {
   key id: Text,
   side: Side,
@@ -19,6 +22,7 @@ pub data MyReport {
   match_count: Int,
   ruled_out_count: Int,
   partner: Partner?,
+  pickup: Pickup?,
 }
 
 export query list(user: User, db: State) -> List<MyReport> {
@@ -42,6 +46,7 @@ fn shown(db: State, user: User, id: Str, report: Report) -> MyReport {
     match_count: matching.suggestions(db, id).size,
     ruled_out_count: db.ruled_out.count_by(it => it.report, id),
     partner: partner(db, user, id),
+    pickup: pickup(db, user, id),
   }
 }
 
@@ -50,4 +55,11 @@ fn partner(db: State, user: User, id: Str) -> Partner? {
   name = try access.partner_name(db, user, id)
   (_, introduction) = try db.introduction_for(id)
   Partner { name, email, phone, whereabouts, introduced_at: introduction.at }
+}
+
+fn pickup(db: State, user: User, id: Str) -> Pickup? {
+  code = try access.own_code(db, user, id)
+  (held_id, introduction) = try db.introduction_for(id)
+  status = try db.code_status(held_id)
+  Pickup { code: code.zero_pad(6), is_locked: status.is_locked(), introduced_at: introduction.at }
 }

@@ -1,5 +1,5 @@
-// Mail that tells a traveler to look at their bags. It has no names, contacts or descriptions in
-// it, since it may arrive after an introduction has been called off.
+// Mail that tells a traveler to look at their bags. It has no names, contacts, descriptions or
+// codes in it, since it may arrive after an introduction has been called off.
 import error
 import json { Json }
 import smtp
@@ -9,12 +9,13 @@ import server/saved_state { Tx }
 import ./mail_settings { Mailer }
 import ./state { database, State }
 
-pub table Topic  | subject: Str {
-  introduced     | "The desk has introduced you to another traveler"
-  called_off     | "An introduction has been called off"
-  asked_for_more | "The desk needs more detail about a bag"
-  returned       | "The bag that you took is back with its owner"
-  closed         | "The desk has closed your report"
+pub table Topic    | subject: Str {
+  introduced       | "The desk has introduced you to another traveler"
+  called_off       | "An introduction has been called off"
+  asked_for_more   | "The desk needs more detail about a bag"
+  returned         | "The bag that you took is back with its owner"
+  closed           | "The desk has closed your report"
+  ready_to_collect | "Your bag is at the luggage desk"
 }
 
 data Notice { report_id: Text, topic: Topic }

@@ -3,6 +3,7 @@ import server/backend
 import server/http
 import ./account
 import ./account_mail
+import ./collection
 import ./contacts
 import ./decisions
 import ./descriptions
@@ -29,6 +30,7 @@ pub fn config() -> http.Config {
 // A file's add_routes serves its queries and mutations.
 pub fn add(edit router: backend.Router) {
   account.add_routes(edit router)
+  collection.add_routes(edit router)
   contacts.add_routes(edit router)
   decisions.add_routes(edit router)
   descriptions.add_routes(edit router)

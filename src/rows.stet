@@ -88,6 +88,19 @@ pub IntroductionIndexes is store.Indexes<Text, Introduction> {
   }
 }
 
+// What an owner gives at the counter. It's shown with six digits.
+pub const code_count = 1_000_000
+pub type Code = Int where 0 <= it < code_count
+
+const max_wrong_tries = 5
+
+// All that the desk may know of a code.
+pub data CodeStatus { wrong_tries: Int = 0, is_used: Bool = false }
+
+pub fn CodeStatus.is_locked(self) -> Bool { @wrong_tries >= max_wrong_tries }
+
+data SavedCode { digits: Code, status: CodeStatus = CodeStatus {} }
+
 // A finding that a held bag isn't a claimant's. It's made by an agent, or by that claimant. `by_id`
 // is empty if the server made it as it started, in `disabling.catch_up`.
 pub data Ruling { by_id: Text, at: Moment }

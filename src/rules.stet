@@ -1,7 +1,7 @@
 // The rules about saved data. Each says whether a change, from `before` to `after`, keeps it.
 import server/saved_state { Tx }
 import ./roles { Role }
-import ./state { Arrival, State }
+import ./state { Arrival, CodeStatus, State }
 
 fn is_by_staff(tx: Tx) -> Bool { tx.role >= Role.staff.rank() }
 
@@ -137,6 +137,34 @@ pub fn agent_describes(before: State, after: State, tx: Tx) -> Bool {
   )
 }
 
+// `code_follows_approval` says when a code comes and goes.
+pub fn who_changes_code(before: State, after: State, tx: Tx) -> Bool {
+  after.all_code_changes(before, (held_id, has_same_digits) => {
+    status = after.code_status(held_id) else return true
+    if not needs_code(before, held_id) {
+      return is_by_judge(before, tx) and status == CodeStatus {}
+    }
+
+    earlier = before.code_status(held_id) else return false
+    if not has_same_digits {
+      return is_by_owner(before, tx, held_id) and status == CodeStatus {}
+    }
+
+    is_by_judge(before, tx)
+      and not earlier.is_locked()
+      and status.wrong_tries >= earlier.wrong_tries
+  })
+}
+
+fn needs_code(db: State, held_id: Str) -> Bool {
+  db.introductions.has(held_id) and db.reports.get(held_id)?.arrival is not none
+}
+
+fn is_by_owner(db: State, tx: Tx, held_id: Str) -> Bool {
+  db.introductions.get(held_id) is some(introduction)
+    and db.reports.get(introduction.lost_id)?.traveler_id == tx.user_id
+}
+
 // ## Introductions
 
 pub fn agent_approves(before: State, after: State, tx: Tx) -> Bool {
@@ -175,8 +203,10 @@ pub fn owner_confirms(before: State, after: State, tx: Tx) -> Bool {
   after.reports.all_changes(before.reports, (id, _, new_report) => {
     report = new_report else return true
     if report.ending?.outcome != :returned { return true }
-    lost_id = if report.side is :lost { id } else { before.partner_of(id) else "" }
-    before.partner_of(id) is not none and before.reports.get(lost_id)?.traveler_id == tx.user_id
+    other_id = before.partner_of(id) else return false
+    (held_id, lost_id) = if report.side is :lost { (other_id, id) } else { (id, other_id) }
+    after.reports.get(held_id)?.arrival is none
+      and before.reports.get(lost_id)?.traveler_id == tx.user_id
   })
 }
 
@@ -298,6 +328,20 @@ fn is_disabled_and_awaiting(db: State, lost_id: Str) -> Bool {
     and db.introductions.count_by(it => it.lost, lost_id) > 0
 }
 
+// This can be broken by saving a code, an introduction or a report.
+pub fn code_follows_approval(before: State, after: State) -> Bool {
+  after.all_code_changes(before, (id, _) => has_code_as_needed(after, id))
+    and after.introductions.all_changes(
+      before.introductions,
+      (id, _, _) => has_code_as_needed(after, id),
+    )
+    and after.reports.all_changes(before.reports, (id, _, _) => has_code_as_needed(after, id))
+}
+
+fn has_code_as_needed(db: State, id: Str) -> Bool {
+  (db.code_status(id) is not none) == needs_code(db, id)
+}
+
 // ## All the rows at once
 
 // What's true of every introduction that's saved, whenever it was made. This shares no code with
@@ -307,6 +351,7 @@ pub spec fn are_introductions_sound(db: State) -> Bool {
     and nobody_is_given_two_bags(db)
     and all_end_together(db)
     and no_handover_is_to_the_disabled(db)
+    and codes_live_with_their_approvals(db)
 }
 
 spec fn all_matches_agree(db: State) -> Bool {
@@ -349,5 +394,13 @@ spec fn no_handover_is_to_the_disabled(db: State) -> Bool {
         db.disabled.row(owner_id) is none
       }
     }
+  }
+}
+
+spec fn codes_live_with_their_approvals(db: State) -> Bool {
+  every held_id: Text {
+    (db.code_status(held_id) is not none)
+      == (db.introductions.row(held_id) is not none
+        and db.reports.row(held_id)?.arrival is not none)
   }
 }

@@ -6,8 +6,8 @@ import server/saved_state
 import ../share/bags { Bag, Side }
 import ./helpers { black_bag, red_bag, today }
 import ./state {
-  Arrival, Contact, Ending, EntryText, Introduction, Outcome, Report, Ruling, database, empty_state,
-  remove_entry,
+  Arrival, CodeStatus, Contact, Ending, EntryText, Introduction, Outcome, Report, Ruling, database,
+  empty_state, remove_code, remove_entry, set_code_status,
 }
 
 fn report(traveler_id: Str, side: Side) -> Report {
@@ -71,6 +71,17 @@ fn sample_state() -> State {
   log(edit sample, "logged")
   log(edit sample, "logged-closed")
   end(edit sample, "logged-closed", :closed)
+
+  // Max has a code for one more, and Ned's code for another is locked.
+  for name in ["max", "ned"] {
+    log(edit sample, "for-{name}")
+    sample.reports.insert("{name}-lost", report(name, :lost))
+    introduce(edit sample, "for-{name}", "{name}-lost")
+    sample.issue_code("for-{name}", 123_456)
+  }
+
+  set_code_status(edit sample, "for-max", CodeStatus { wrong_tries: 4 })
+  set_code_status(edit sample, "for-ned", CodeStatus { wrong_tries: 5 })
 
   // One of the agents lost a bag on the day before, and Lu lost a red one.
   earlier_bag = Bag { ..red_bag, landed: today.plus_days(-1) else never }
@@ -237,6 +248,32 @@ test "only an agent sets a shelf or writes the desk's entries, for a bag that's 
   expect broken_by(user, db => db.set_desk_entry((id, "1"), "A dent")) != ""
 }
 
+test "only its owner replaces a code, and only an agent tries one, until it's locked" {
+  (rule, user) = ("replaces a code", each("max", "ned", "agent", "agent-flo"))
+  expect broken_by(user, db => db.issue_code("for-max", 7)).contains(rule) == (user != "max")
+  expect broken_by(user, db => db.issue_code("for-ned", 7)).contains(rule) == (user != "ned")
+
+  (tried, unlocked) = (CodeStatus { wrong_tries: 5 }, CodeStatus { wrong_tries: 0 })
+  expect broken_by(user, db => set_code_status(edit db, "for-max", tried)).contains(rule)
+    == (user != "agent")
+  expect broken_by(user, db => set_code_status(edit db, each("for-max", "for-ned"), unlocked))
+    .contains(rule)
+}
+
+test "a bag has a code just if it came to the desk and has an approved owner" {
+  rule = "has a code just if"
+  expect broken_by("agent", db => introduce(edit db, "logged", "bo-lost")).contains(rule)
+  expect broken_by("agent", db => take_in(edit db, "ed-held")).contains(rule)
+  expect broken_by("agent", db => db.issue_code(each("logged", "ed-held"), 7)).contains(rule)
+  expect broken_by("agent", db => remove_code(edit db, "for-max")).contains(rule)
+  broken = broken_by("agent", db => {
+    db.introductions.remove("for-max")
+    db.ruled_out.put(("for-max", "max-lost"), Ruling { by_id: "agent", at: Moment.epoch() })
+  })
+
+  expect broken.contains(rule)
+}
+
 test "only an agent who has never reported a bag approves an introduction" {
   rule = "approves an introduction"
   expect broken_by("agent", db => introduce(edit db, "ann-held", "bo-lost")) == ""
@@ -268,6 +305,8 @@ test "only its approved owner confirms that a bag is back" {
   expect broken_by("di", db => give_back(edit db, ["di-lost", "ed-held"])) == ""
   expect broken_by(each("ed", "bo", "agent"), db => end(edit db, id, :returned)).contains(rule)
   expect broken_by("bo", db => end(edit db, "bo-lost", :returned)).contains(rule)
+  expect broken_by(each("max", "agent"), db => give_back(edit db, ["for-max", "max-lost"]))
+    .contains(rule)
 }
 
 test "both reports of an introduction end together" {

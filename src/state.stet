@@ -31,6 +31,9 @@ pub type State {
   pub introductions: store.Table<Text, Introduction, store.InMemory, IntroductionIndexes> =
     store.Table(),
 
+  // By the held bag's id. A bag has one just while it has both come to the desk and been approved.
+  codes: store.Table<Text, SavedCode> = store.Table(),
+
   // By the held bag's id, and then the lost bag's.
   pub ruled_out: store.Table<(Text, Text), Ruling, store.InMemory, RulingIndexes> = store.Table(),
 
@@ -128,6 +131,32 @@ pub fn State.all_shelf_changes(self, before: State, test: fn(Text) -> Bool) -> B
   @shelves.all_changes(before.shelves, (held_id, _, _) => test(held_id))
 }
 
+pub fn State.code_of(self, held_id: Str) -> Code? {
+  claim result == @codes.row(held_id)?.digits
+
+  @codes.get(held_id)?.digits
+}
+
+pub fn State.code_status(self, held_id: Str) -> CodeStatus? {
+  claim result == @codes.row(held_id)?.status
+
+  @codes.get(held_id)?.status
+}
+
+// `drawn` is random, so it could be the very code that this is meant to end.
+pub fn State.issue_code(edit self, held_id: Str, drawn: Code) {
+  digits = if @codes.get(held_id)?.digits == drawn { (drawn + 1) % code_count } else { drawn }
+  @codes.put(held_id, SavedCode { digits })
+}
+
+// Tests each code that has changed by its bag's id, and by whether its digits are as they were.
+pub fn State.all_code_changes(self, before: State, test: fn(Text, Bool) -> Bool) -> Bool {
+  @codes.all_changes(
+    before.codes,
+    (held_id, old_code, new_code) => test(held_id, old_code?.digits == new_code?.digits),
+  )
+}
+
 // For an id that came from a saved row, since a report is never removed.
 pub fn State.report(self, id: Str) -> Report { @reports.get(id) else panic("no such report") }
 
@@ -171,9 +200,15 @@ pub fn State.partner_of(self, id: Str) -> Text? {
   @introductions.all_with_key(it => it.lost, id).keys().first()
 }
 
+// Whether a report of either side has an introduction for a bag that came to the desk.
+pub fn State.is_for_collection(self, id: Str) -> Bool {
+  @introduction_for(id) is some((held_id, _)) and @report(held_id).came_to_desk()
+}
+
 // Ends a held bag's introduction, so that both reports are open again, but not to each other.
 pub fn State.call_off(edit self, held_id: Str, lost_id: Str, ruling: Ruling) {
   @introductions.remove(held_id)
+  @codes.remove(held_id)
   @ruled_out.put((held_id, lost_id), ruling)
 }
 
@@ -215,6 +250,7 @@ pub State is saved_state.Stored {
       desk_entries: _,
       shelves: _,
       introductions: _,
+      codes: _,
       ruled_out: _,
       disabled: _,
     } = after
@@ -296,6 +332,12 @@ pub State is saved_state.Stored {
       rules.agent_describes(before, after, tx),
     )
     proved require agent_describes
+
+    who_changes_code = tx.keeps_rule(
+      "only its owner replaces a code, and only an agent tries one, until it's locked",
+      rules.who_changes_code(before, after, tx),
+    )
+    proved require who_changes_code
 
     // Introductions
     agent_approves = tx.keeps_rule(
@@ -394,6 +436,11 @@ pub State is saved_state.Stored {
     checks.guard_rule(
       "no bag is being handed over to a disabled traveler",
       rules.disabled_awaits_nothing(before, after),
+    )
+
+    checks.guard_rule(
+      "a bag has a code just if it came to the desk and has an approved owner",
+      rules.code_follows_approval(before, after),
     )
   }
 }

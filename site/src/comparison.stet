@@ -12,14 +12,24 @@ import ../../src/words { Piece }
 pub view SuggestedMatch(comparison: Comparison) {
   live decision = calls.deciding_on(comparison.pairing)
   live both = "{comparison.held.traveler} and {comparison.lost.traveler}"
+  live owner = comparison.lost.traveler
 
   action approve() {
     skip if running
 
-    detail = "Each will see the other's name and contact information."
-    if await dialog.confirm("Introduce {@both}?", detail, accept: "Yes, introduce them") {
-      await Server.decisions.approve(@decision.seen)
+    is_sure = if comparison.held.came_to_desk {
+      detail = "They'll be given a code, with which to collect it from the desk."
+      await dialog.confirm(
+        "Approve {@owner} as this bag's owner?",
+        detail,
+        accept: "Yes, approve them",
+      )
+    } else {
+      detail = "Each will see the other's name and contact information."
+      await dialog.confirm("Introduce {@both}?", detail, accept: "Yes, introduce them")
     }
+
+    if is_sure { await Server.decisions.approve(@decision.seen) }
   }
 
   <article class="card stack suggested">
@@ -32,9 +42,15 @@ pub view SuggestedMatch(comparison: Comparison) {
       >
         "Not a match"
       </button>
-      <button class="primary" aria-label="Introduce {@both}" on.click={approve()}>
-        "Introduce them"
-      </button>
+      if comparison.held.came_to_desk {
+        <button class="primary" aria-label="Approve {@owner} as the owner" on.click={approve()}>
+          "Approve as the owner"
+        </button>
+      } else {
+        <button class="primary" aria-label="Introduce {@both}" on.click={approve()}>
+          "Introduce them"
+        </button>
+      }
     </footer>
   </article>
 }
@@ -53,7 +69,12 @@ pub view ApprovedMatch(approved: Decided, is_returned: Bool) {
   action call_off() {
     skip if running
 
-    detail = "Both reports will be open again. Each traveler may have noted the other's contact information."
+    detail = if approved.comparison.held.came_to_desk {
+      "Both reports will be open again. The code will stop working, and the bag stays at the desk."
+    } else {
+      "Both reports will be open again. Each traveler may have noted the other's contact information."
+    }
+
     if await dialog.confirm(
       "Call off this introduction?",
       detail,

@@ -62,7 +62,12 @@ view DeskScreen() at "/desk" in Shell {
         <ul class="list">
           for queued in @work.handovers {
             owner = locale.list(queued.claimants)
-            <QueueRow queued={queued} note="{queued.holder} has been introduced to {owner}."/>
+            note = if queued.is_at_desk {
+              "It's at the desk, for {owner} to collect."
+            } else {
+              "{queued.holder} has been introduced to {owner}."
+            }
+            <QueueRow queued={queued} note={note}/>
           }
         </ul>
       </section>

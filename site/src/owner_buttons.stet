@@ -1,9 +1,10 @@
-// What an owner can say once they've met the holder.
+// What an owner can do once they've been approved.
 import calls
 import icons { Icon }
 import widgets/dialog
+import ../../src/collection
 import ../../src/handover { Handover }
-import ../../src/my_bags { Partner }
+import ../../src/my_bags { Partner, Pickup }
 
 pub view OwnerButtons(lost_id: Text, partner: Partner) {
   live decision = calls.deciding_on(Handover { lost_id, introduced_at: partner.introduced_at })
@@ -29,6 +30,26 @@ pub view OwnerButtons(lost_id: Text, partner: Partner) {
   <div class="row">
     <button class="primary" on.click={confirm()}>
       <Icon name={icons.check}/>"I have my bag back"
+    </button>
+    <button on.click={reject()}>"It isn't my bag"</button>
+  </div>
+}
+
+pub view PickupButtons(lost_id: Text, pickup: Pickup) {
+  live decision = calls.deciding_on(Handover { lost_id, introduced_at: pickup.introduced_at })
+
+  action reject() {
+    skip if running
+
+    detail = "Your code will stop working, and the desk goes on looking."
+    if await dialog.confirm("Is it the wrong bag?", detail, accept: "Yes, it isn't mine") {
+      await Server.handover.reject(@decision.seen)
+    }
+  }
+
+  <div class="row">
+    <button class.primary={pickup.is_locked} on.click={await Server.collection.new_code(lost_id)}>
+      "Get a new code"
     </button>
     <button on.click={reject()}>"It isn't my bag"</button>
   </div>

@@ -6,7 +6,7 @@ import ../../src/descriptions
 import ../../src/my_bags { MyReport }
 import ../../src/reports { ReportSeen }
 import ./contact_cards { PartnerCard }
-import ./owner_buttons { OwnerButtons }
+import ./owner_buttons { OwnerButtons, PickupButtons }
 import ./progress { Steps }
 import ./suitcase { BagHeading }
 
@@ -22,14 +22,30 @@ pub view ReportCard(report: MyReport) {
       <PartnerCard partner={partner}/>
       if report.side is :lost { <OwnerButtons lost_id={report.id} partner={partner}/> }
     }
+    if report.pickup is some(pickup) {
+      <p class="code" class.locked={pickup.is_locked}>{pickup.code}</p>
+      if pickup.is_locked {
+        <p class="alert danger">
+          "This code is locked, after too many wrong tries. Get a new one."
+        </p>
+      }
+      <PickupButtons lost_id={report.id} pickup={pickup}/>
+    }
     <OwnDescription report={report}/>
-    if report.partner is none { <ReportButtons report={report}/> }
+    if is_open(report) { <ReportButtons report={report}/> }
   </article>
 }
 
+fn is_open(report: MyReport) -> Bool { report.stage is :unmatched | :suggested }
+
 view News(report: MyReport) {
   <div class="news" role="status">
-    if report.partner is some(partner) {
+    if report.pickup is not none {
+      <strong>"Your bag is at the luggage desk"</strong>
+      <p>
+        "To collect it, give this code to the agent at the counter. Don't give it to anyone else."
+      </p>
+    } else if report.partner is some(partner) {
       <strong>
         if report.side is :lost {
           "{partner.name} has your bag"
@@ -81,7 +97,7 @@ view ReportButtons(report: MyReport) {
 
 view OwnDescription(report: MyReport) {
   var is_adding = false
-  live is_asked = report.is_asked_for_more and report.partner is none
+  live is_asked = report.is_asked_for_more and is_open(report)
 
   <div class="description">
     <h3>

@@ -9,11 +9,11 @@ import ./suitcase { BagLink }
 table status_of(stage: Stage) -> Str {
   :unmatched => "Unclaimed"
   :suggested => "Ready to compare"
-  else       => "Awaiting collection"
+  else       => stage.label
 }
 
 fn columns() -> List<data_table.Column> {
-  stages = [Stage.unmatched, :suggested, :introduced]
+  stages = [Stage.unmatched, :suggested, :awaiting_collection]
   options = stages.map(stage => FilterOption { value: stage.name, label: status_of(stage) })
   [
     data_table.column("bag", "Bag"),
