@@ -150,6 +150,7 @@ test "a disabled traveler looks to others like one whose claim was called off an
 const only_for_staff = """
   /_calls/people/* /_calls/decisions/* /_calls/desk/* /_calls/review/* /_calls/reports/close
   /_calls/descriptions/ask_for_more /_calls/ledger/* /_calls/desk_bags/*
+  /_calls/collection/give_out
   """
 
 // List what a lower role may use after `except`, so that a route that's added later is refused too.

@@ -4,7 +4,7 @@ import server/backend { After, Tx, User }
 import ./access
 import ./news
 import ./reports
-import ./state { Code, State, code_count }
+import ./state { Code, Ending, State, code_count }
 
 // A change can't draw a random number, so a mutation that may need a code draws one first.
 pub fn draw_code() -> Code {
@@ -35,4 +35,44 @@ NewCode is backend.Change {
 
 fn no_code() -> calls.CallError {
   calls.invalid("The desk has no bag for you to collect. It may have called that off.")
+}
+
+// A wrong code isn't a refusal, since that would save nothing, and the try has to count.
+pub type Attempt = given_out | wrong
+
+export mutation give_out(user: User, edit db: State, edit tx: Tx, id: Text, code: Text) -> Attempt {
+  // The bag's report ends only on its current code, and not after five wrong tries.
+  claim if db.reports.row(id)?.ending != old db.reports.row(id)?.ending {
+    read_code(code) is some(given)
+      and old db.code_of(id) == given
+      and old db.code_status(id) is some(earlier)
+      and earlier.wrong_tries < 5
+  }
+
+  // Each wrong code is counted.
+  claim if succeeds and result is :wrong {
+    old db.code_status(id) is some(earlier)
+      and db.code_status(id)?.wrong_tries == earlier.wrong_tries + 1
+  }
+
+  reports.check_under_way(access.bag_at_desk(db, user, id))
+  lost_id = db.introductions.get(id)?.lost_id
+    else fail calls.invalid("This bag has no approved owner, so it has no code.")
+
+  status = db.code_status(id) else panic("an approved bag at the desk has a code")
+  if status.is_locked() {
+    fail calls.invalid("This code is locked. The owner can get a new one on their page.")
+  }
+
+  typed = read_code(code) else fail calls.invalid("Enter the code's six digits.", field: "code")
+  if not db.try_code(id, typed) { return :wrong }
+  db.give_back(id, lost_id, Ending { outcome: :returned, at: tx.now, given_out_by: tx.user_id })
+  news.tell(db, edit tx, id, :returned)
+  :given_out
+}
+
+fn read_code(text: Str) -> Code? {
+  digits = text.replace(" ", "")
+  if digits.size != 6 { return none }
+  Code.of(try digits.parse_digits(10))
 }

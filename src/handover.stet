@@ -4,7 +4,7 @@ import server/backend { Tx, User }
 import ./access
 import ./news
 import ./reports
-import ./state { Ending, Report, Ruling, State }
+import ./state { Ending, Ruling, State }
 
 // An introduction as its owner saw it. The time tells it from any that's made later.
 pub data Handover { lost_id: Text, introduced_at: Moment }
@@ -15,9 +15,7 @@ export mutation confirm(user: User, edit db: State, edit tx: Tx, seen: Seen<Hand
     fail calls.invalid("Your bag is at the luggage desk. Give your code there to collect it.")
   }
 
-  ending = Ending { outcome: :returned, at: tx.now }
-  db.reports.put(held_id, Report { ..db.report(held_id), ending })
-  db.reports.put(lost_id, Report { ..db.report(lost_id), ending })
+  db.give_back(held_id, lost_id, Ending { outcome: :returned, at: tx.now })
   news.tell(db, edit tx, held_id, :returned)
 }
 

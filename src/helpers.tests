@@ -87,6 +87,11 @@ pub fn code_of(owner: TestClient, lost_id: Str) -> Text {
   copy (owner.send(Server.my_bags.one(lost_id)).pickup else panic("no code")).code
 }
 
+// The nth of the codes that differ from this one.
+pub fn wrong_code(code: Str, n: Int = 1) -> Text {
+  (((code.to_int() else panic("not a code")) + n) % 1_000_000).zero_pad(6)
+}
+
 pub fn calling_off(agent: TestClient, held_id: Str) -> ExportCall<()> {
   approved = agent.send(Server.review.report(held_id)).approved else panic("not approved")
   verdict = Verdict { held_id, lost_id: approved.comparison.lost.id, at: approved.at }

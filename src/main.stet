@@ -15,6 +15,7 @@ import server/private_rows
 import server/saved_state
 import ./access
 import ./account
+import ./collection
 import ./desk
 import ./desk_bags
 import ./disabling
@@ -50,6 +51,9 @@ claim never uses state.State.name_of except [
   access.name_for_desk,
   access.partner_name,
 ]
+
+// A guess at a code is only tested where it counts as a try.
+claim never uses state.State.try_code except [collection.give_out]
 
 // These could tell whether a guess that's saved in a copy of the state has changed anything.
 claim never uses state.State.keeps_other_names except [state.State.rules]

@@ -36,8 +36,8 @@ pub data Decided { comparison: Comparison, decided_by: Text, at: Moment }
 // Which agent took a bag in or gave it out, and when.
 pub data Receipt { agent: Text, at: Moment }
 
-// A bag's time at the desk.
-pub data Custody { shelf: Shelf, taken_in: Receipt }
+// A bag's time at the desk. It has `tries_left` if it has a code.
+pub data Custody { shelf: Shelf, taken_in: Receipt, given_out: Receipt?, tries_left: Int? }
 
 pub data Review {
   side: Side,
@@ -76,7 +76,14 @@ fn custody(db: State, user: User, id: Str, saved: Report) -> Custody? {
   Custody {
     shelf: access.shelf(db, user, id),
     taken_in: Receipt { agent: access.name_for_desk(db, user, arrival.agent_id), at: arrival.at },
+    given_out: given_out(db, user, saved),
+    tries_left: db.code_status(id)?.tries_left(),
   }
+}
+
+fn given_out(db: State, user: User, saved: Report) -> Receipt? {
+  ending = try saved.ending
+  Receipt { agent: access.name_for_desk(db, user, try ending.given_out_by), at: ending.at }
 }
 
 // A report's suggestions, from the one with the most words in common.

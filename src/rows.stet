@@ -21,7 +21,9 @@ pub type Shelf = Text
 pub data Contact { email: Text, phone: Phone, whereabouts: Whereabouts }
 
 pub type Outcome = returned | withdrawn | closed
-pub data Ending { outcome: Outcome, at: Moment }
+
+// `given_out_by` is the agent's id, if the bag was collected from the desk.
+pub data Ending { outcome: Outcome, at: Moment, given_out_by: Text? = none }
 
 // Enough to put right each of a bag's four parts in turn, but not to search for someone else's bag.
 pub const max_corrections = 5
@@ -97,6 +99,7 @@ const max_wrong_tries = 5
 // All that the desk may know of a code.
 pub data CodeStatus { wrong_tries: Int = 0, is_used: Bool = false }
 
+pub fn CodeStatus.tries_left(self) -> Int { max_wrong_tries - @wrong_tries }
 pub fn CodeStatus.is_locked(self) -> Bool { @wrong_tries >= max_wrong_tries }
 
 data SavedCode { digits: Code, status: CodeStatus = CodeStatus {} }

@@ -205,8 +205,15 @@ pub fn owner_confirms(before: State, after: State, tx: Tx) -> Bool {
     if report.ending?.outcome != :returned { return true }
     other_id = before.partner_of(id) else return false
     (held_id, lost_id) = if report.side is :lost { (other_id, id) } else { (id, other_id) }
-    after.reports.get(held_id)?.arrival is none
-      and before.reports.get(lost_id)?.traveler_id == tx.user_id
+    if after.reports.get(held_id)?.arrival is none {
+      return before.reports.get(lost_id)?.traveler_id == tx.user_id
+    }
+
+    is_by_judge(before, tx)
+      and report.ending?.given_out_by == tx.user_id
+      and before.code_status(held_id) is some(status)
+      and not (status.is_locked() or status.is_used)
+      and after.code_status(held_id)?.is_used == true
   })
 }
 

@@ -6,8 +6,8 @@ import server/saved_state
 import ../share/bags { Bag, Side }
 import ./helpers { black_bag, red_bag, today }
 import ./state {
-  Arrival, CodeStatus, Contact, Ending, EntryText, Introduction, Outcome, Report, Ruling, database,
-  empty_state, remove_code, remove_entry, set_code_status,
+  Arrival, Code, CodeStatus, Contact, Ending, EntryText, Introduction, Outcome, Report, Ruling,
+  database, empty_state, remove_code, remove_entry, set_code_status,
 }
 
 fn report(traveler_id: Str, side: Side) -> Report {
@@ -258,6 +258,32 @@ test "only its owner replaces a code, and only an agent tries one, until it's lo
     == (user != "agent")
   expect broken_by(user, db => set_code_status(edit db, each("for-max", "for-ned"), unlocked))
     .contains(rule)
+}
+
+// Types a code for a bag that's waiting for this owner, and returns it whether or not that's right.
+fn give_out(edit db: State, owner: Str, code: Code, agent_id: Str) {
+  _ = db.try_code("for-{owner}", code)
+  ending = Ending { outcome: :returned, at: Moment.epoch(), given_out_by: agent_id }
+  db.give_back("for-{owner}", "{owner}-lost", ending)
+}
+
+test "a bag at the desk is returned only by an agent, on a code that's right and isn't locked" {
+  rule = "at the desk only by their code"
+  expect broken_by("agent", db => give_out(edit db, "max", 123_456, "agent")) == ""
+  expect broken_by("agent", db => give_out(edit db, "max", 123_457, "agent")).contains(rule)
+  expect broken_by("agent", db => give_out(edit db, "max", 123_456, "agent-hal")).contains(rule)
+  expect broken_by("agent", db => give_out(edit db, "ned", 123_456, "agent")).contains("locked")
+  user = each("max", "agent-flo")
+  expect broken_by(user, db => give_out(edit db, "max", 123_456, user))
+    .contains("an agent tries one")
+
+  // Nor can the agent choose the code.
+  broken = broken_by("agent", db => {
+    db.issue_code("for-max", 7)
+    give_out(edit db, "max", 7, "agent")
+  })
+
+  expect broken.contains("replaces a code")
 }
 
 test "a bag has a code just if it came to the desk and has an approved owner" {

@@ -149,6 +149,18 @@ pub fn State.issue_code(edit self, held_id: Str, drawn: Code) {
   @codes.put(held_id, SavedCode { digits })
 }
 
+// Returns whether it was right. Nothing else marks a code as used, and the rules let no bag at
+// the desk be returned without that.
+pub fn State.try_code(edit self, held_id: Str, typed: Code) -> Bool {
+  claim result == (old @code_of(held_id) == typed)
+
+  var saved = @codes.get(held_id) else panic("the caller has read its status")
+  is_right = saved.digits == typed
+  if is_right { saved.status.is_used = true } else { saved.status.wrong_tries += 1 }
+  @codes.put(held_id, saved)
+  is_right
+}
+
 // Tests each code that has changed by its bag's id, and by whether its digits are as they were.
 pub fn State.all_code_changes(self, before: State, test: fn(Text, Bool) -> Bool) -> Bool {
   @codes.all_changes(
@@ -203,6 +215,12 @@ pub fn State.partner_of(self, id: Str) -> Text? {
 // Whether a report of either side has an introduction for a bag that came to the desk.
 pub fn State.is_for_collection(self, id: Str) -> Bool {
   @introduction_for(id) is some((held_id, _)) and @report(held_id).came_to_desk()
+}
+
+// Ends both reports of an introduction.
+pub fn State.give_back(edit self, held_id: Str, lost_id: Str, ending: Ending) {
+  @reports.put(held_id, Report { ..@report(held_id), ending })
+  @reports.put(lost_id, Report { ..@report(lost_id), ending })
 }
 
 // Ends a held bag's introduction, so that both reports are open again, but not to each other.
@@ -369,7 +387,7 @@ pub State is saved_state.Stored {
     proved require introduced_report_stays
 
     owner_confirms = tx.keeps_rule(
-      "only its approved owner confirms that a bag is back",
+      "only its approved owner confirms that a bag is back, and at the desk only by their code",
       rules.owner_confirms(before, after, tx),
     )
     proved require owner_confirms

@@ -2,6 +2,7 @@
 import editing { Draft }
 import locale
 import widgets/toasts
+import ../../src/collection
 import ../../src/desk_bags { Shelf }
 import ../../src/review { Custody, Receipt }
 import ../../share/stages { Stage }
@@ -9,8 +10,12 @@ import ./layout { Field }
 
 pub view CustodyCard(id: Text, custody: Custody, stage: Stage) {
   <div class="card stack custody">
-    <ul class="receipts muted"><ReceiptLine verb="Taken in" receipt={custody.taken_in}/></ul>
+    <ul class="receipts muted">
+      <ReceiptLine verb="Taken in" receipt={custody.taken_in}/>
+      if custody.given_out is some(receipt) { <ReceiptLine verb="Given out" receipt={receipt}/> }
+    </ul>
     if not stage.is_ended {
+      if custody.tries_left is some(tries_left) { <CodeForm id={id} tries_left={tries_left}/> }
       <div class="halves">
         <ShelfForm id={id} shelf={custody.shelf}/>
         <DetailForm id={id}/>
@@ -21,6 +26,32 @@ pub view CustodyCard(id: Text, custody: Custody, stage: Stage) {
 
 view ReceiptLine(verb: Str, receipt: Receipt) {
   <li>"{verb} by {receipt.agent} · {locale.date_time(receipt.at)}"</li>
+}
+
+view CodeForm(id: Text, tries_left: Int) {
+  <form
+    class="code-form"
+    data-never-store=""
+    on.submit={
+      attempt = await Server.collection.give_out(id, form)
+      form.reset()
+      if attempt is :wrong {
+        toasts.show("That code is wrong. Don't give the bag out.", kind: :error)
+      } else {
+        toasts.show("That code is right. Give the bag to its owner.", kind: :success)
+      }
+    }
+  >
+    <Field label="The owner's code" name="code" inputmode="numeric" autocomplete="off" required/>
+    if tries_left == 0 {
+      <p class="alert danger">
+        "This code is locked, after too many wrong tries. The owner can get a new one on their page."
+      </p>
+    } else {
+      <p class="muted">"{tries_left.with_noun("try", "tries")} left"</p>
+    }
+    <button class="primary">"Give it out"</button>
+  </form>
 }
 
 view ShelfForm(id: Text, shelf: Shelf) {
