@@ -38,6 +38,15 @@ pub fn own_report(db: State, user: User, id: Str) -> Report {
   fail calls.not_found()
 }
 
+pub fn own_report_to_change(db: State, user: User, id: Str) -> Report {
+  report = own_report(db, user, id)
+  if report.came_to_desk() {
+    fail calls.invalid("You've handed this bag in, so only the desk can change its report.")
+  }
+
+  report
+}
+
 pub fn own_loss(db: State, user: User, id: Str) -> Report {
   report = own_report(db, user, id)
   if report.side is :held {
@@ -152,19 +161,33 @@ pub fn reporter_name(db: State, user: User, report: Report) -> Text {
 
 // The name of the traveler at the other end of the introduction that a report of the user's has.
 pub fn partner_name(db: State, user: User, own_id: Str) -> Text? {
-  // It's given just when the report is the user's, and has an introduction.
+  // It's given just when the report is the user's, and has an introduction to a traveler, and the
+  // bag hasn't come to the desk.
   claim (result is not none)
-    == (db.reports.row(own_id)?.traveler_id == user.id and db.partner_of(own_id) is not none)
+    == (db.reports.row(own_id) is some(own)
+      and own.traveler_id == user.id
+      and db.partner_of(own_id) is some(other_id)
+      and db.reports.row(other_id) is some(other)
+      and other.traveler_id is not none
+      and own.arrival is none
+      and other.arrival is none)
 
   // It's that of the other traveler.
   claim if result is some(name) {
     db.partner_of(own_id) is some(other_id)
-      and db.reports.row(other_id)?.traveler_id is some(partner_id)
-      and name == db.name_of(partner_id)
+      and db.reports.row(other_id)?.traveler_id is some(other_traveler_id)
+      and name == db.name_of(other_traveler_id)
   }
 
-  if db.reports.get(own_id)?.traveler_id != user.id { return none }
-  db.name_of(try db.report(try db.partner_of(own_id)).traveler_id)
+  db.name_of(try partner_id(db, user, own_id))
+}
+
+// Nobody has to meet over a bag that's at the desk.
+fn partner_id(db: State, user: User, own_id: Str) -> Text? {
+  own = try db.reports.get(own_id)
+  if own.traveler_id != user.id { return none }
+  other = db.report(try db.partner_of(own_id))
+  if own.came_to_desk() or other.came_to_desk() { none } else { other.traveler_id }
 }
 
 // ## Private rows
@@ -209,15 +232,16 @@ pub fn partner_contact(db: State, user: User, own_id: Str) -> Contact? {
     db.reports.row(own_id) is some(own)
       and own.traveler_id == user.id
       and own.ending is none
+      and own.arrival is none
       and db.partner_of(own_id) is some(other_id)
+      and db.reports.row(other_id)?.arrival is none
       and db.reports.row(other_id)?.traveler_id is some(other_traveler_id)
       and db.contact_of(other_traveler_id) is some(theirs)
       and result == theirs.read(private_rows.read_as(other_traveler_id))
   }
 
-  report = try db.reports.get(own_id)
-  if report.traveler_id != user.id or report.ending is not none { return none }
-  partner_id = try db.report(try db.partner_of(own_id)).traveler_id
-  stored = try db.contact_of(partner_id)
-  stored.read(private_rows.read_as(partner_id))
+  if db.reports.get(own_id)?.ending is not none { return none }
+  id = try partner_id(db, user, own_id)
+  stored = try db.contact_of(id)
+  stored.read(private_rows.read_as(id))
 }

@@ -13,7 +13,7 @@ pub type EntryText = state.EntryText
 const max_entries = 10
 
 export mutation add(user: User, edit db: State, edit tx: Tx, id: Text, text: EntryText) {
-  saved = access.own_report(db, user, id)
+  saved = access.own_report_to_change(db, user, id)
   check_has_room(db, id, saved)
   save_entry(edit db, edit tx, id, text)
   db.reports.put(id, Report { ..saved, is_asked_for_more: false })

@@ -1,11 +1,13 @@
 // How a bag gets to the desk, and what an agent does with it there.
-import calls { Edit }
-import server/backend { Tx, User }
+import calls { Edit, Seen }
+import server/backend { After, Tx, User }
 import ../share/bags { Bag }
 import ./access
+import ./collection
 import ./descriptions { EntryText }
-import ./reports
-import ./state { Arrival, Report, State }
+import ./news
+import ./reports { ReportSeen }
+import ./state { Arrival, Code, Report, State }
 
 pub type Shelf = state.Shelf
 
@@ -28,6 +30,36 @@ export mutation log(user: User, edit db: State, edit tx: Tx, found: FoundBag) ->
   db.set_desk_entry((id, tx.new_id()), found.detail)
   db.set_shelf(id, found.shelf)
   id
+}
+
+export mutation hand_in(_user: User, seen: Seen<ReportSeen>, shelf: Shelf) -> After<HandIn, ()> {
+  After(HandIn { seen, shelf, code: collection.draw_code() })
+}
+
+// The code is only used if the bag already has an approved owner.
+data HandIn { seen: Seen<ReportSeen>, shelf: Shelf, code: Code }
+
+HandIn is backend.Change {
+  fn save(self, user: User, edit db: State, edit tx: Tx) {
+    id = @seen.value.id
+    saved = access.desk_report(db, user, id)
+    if saved.side is :lost {
+      fail calls.invalid("Only a bag that someone holds can be handed in.")
+    }
+
+    reports.check_under_way(saved)
+    if saved.came_to_desk() { fail calls.invalid("That bag is already at the desk.") }
+    @seen.check_unchanged(ReportSeen { id, bag: saved.bag })
+
+    // Its traveler can no longer answer a request for more.
+    arrival = Arrival { agent_id: tx.user_id, at: tx.now }
+    db.reports.put(id, Report { ..saved, arrival, is_asked_for_more: false })
+    db.set_shelf(id, @shelf)
+    news.tell(db, edit tx, id, :handed_in)
+    if db.introductions.get(id) is some(introduction) {
+      collection.begin(edit db, edit tx, id, introduction.lost_id, @code)
+    }
+  }
 }
 
 export mutation change_shelf(user: User, edit db: State, id: Text, change: Edit<Shelf>) -> Shelf {

@@ -53,6 +53,10 @@ pub fn log(
   agent.send(Server.desk_bags.log(FoundBag { bag, detail, shelf }))
 }
 
+pub fn handing_in(id: Str, bag: Bag = black_bag, shelf: Shelf = "A3") -> ExportCall<()> {
+  Server.desk_bags.hand_in(Seen.of(ReportSeen { id, bag }), shelf)
+}
+
 pub fn withdrawing(id: Str, bag: Bag) -> ExportCall<()> {
   Server.reports.withdraw(Seen.of(ReportSeen { id, bag }))
 }

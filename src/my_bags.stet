@@ -18,6 +18,7 @@ pub data MyReport {
   bag: Bag,
   description: List<Text>,
   is_asked_for_more: Bool,
+  is_handed_in: Bool,
   stage: Stage,
   match_count: Int,
   ruled_out_count: Int,
@@ -42,6 +43,7 @@ fn shown(db: State, user: User, id: Str, report: Report) -> MyReport {
     bag: report.bag,
     description: access.description(db, user, id),
     is_asked_for_more: report.is_asked_for_more,
+    is_handed_in: report.came_to_desk(),
     stage: matching.stage_of(db, id, report),
     match_count: matching.suggestions(db, id).size,
     ruled_out_count: db.ruled_out.count_by(it => it.report, id),

@@ -15,6 +15,7 @@ pub table Topic    | subject: Str {
   asked_for_more   | "The desk needs more detail about a bag"
   returned         | "The bag that you took is back with its owner"
   closed           | "The desk has closed your report"
+  handed_in        | "The desk has the bag that you handed in"
   ready_to_collect | "Your bag is at the luggage desk"
 }
 
@@ -42,6 +43,9 @@ pub fn send_all() {
 
 fn send(mailer: Mailer, site_url: Href, job: jobs.Job<Notice>) {
   report = database.state().report(job.value.report_id)
+
+  // This is tested here, since other news may have been waiting to go when the bag was handed in.
+  if report.came_to_desk() and job.value.topic is not :handed_in | :returned | :closed { return }
   traveler_id = report.traveler_id else panic("only a traveler's report has news")
   traveler = database.members().get(traveler_id) else return
   address = smtp.Address.parse_international(traveler.name)

@@ -56,7 +56,7 @@ export mutation correct(
   id: Text,
   change: Edit<Bag>,
 ) -> Bag {
-  _ = access.own_report(db, user, id)
+  _ = access.own_report_to_change(db, user, id)
   access.check_may_report(user, tx)
   save_correction(edit db, id, change, tx.now)
 }
@@ -84,7 +84,7 @@ pub fn save_correction(edit db: State, id: Str, change: Edit<Bag>, now: Moment) 
 pub data ReportSeen { id: Text, bag: Bag }
 
 export mutation withdraw(user: User, edit db: State, edit tx: Tx, seen: Seen<ReportSeen>) {
-  _ = access.own_report(db, user, seen.value.id)
+  _ = access.own_report_to_change(db, user, seen.value.id)
   end(edit db, seen, Ending { outcome: :withdrawn, at: tx.now })
 }
 

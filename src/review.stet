@@ -37,7 +37,13 @@ pub data Decided { comparison: Comparison, decided_by: Text, at: Moment }
 pub data Receipt { agent: Text, at: Moment }
 
 // A bag's time at the desk. It has `tries_left` if it has a code.
-pub data Custody { shelf: Shelf, taken_in: Receipt, given_out: Receipt?, tries_left: Int? }
+pub data Custody {
+  was_handed_in: Bool,
+  shelf: Shelf,
+  taken_in: Receipt,
+  given_out: Receipt?,
+  tries_left: Int?,
+}
 
 pub data Review {
   side: Side,
@@ -74,6 +80,7 @@ export query report(user: User, db: State, id: Text) -> Review {
 fn custody(db: State, user: User, id: Str, saved: Report) -> Custody? {
   arrival = try saved.arrival
   Custody {
+    was_handed_in: saved.traveler_id is not none,
     shelf: access.shelf(db, user, id),
     taken_in: Receipt { agent: access.name_for_desk(db, user, arrival.agent_id), at: arrival.at },
     given_out: given_out(db, user, saved),

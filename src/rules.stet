@@ -58,7 +58,10 @@ pub fn desk_files_nothing(before: State, after: State, tx: Tx) -> Bool {
 
 pub fn own_description(before: State, after: State, tx: Tx) -> Bool {
   after.all_entry_changes(before, (report_id, added_by) => {
-    added_by == tx.user_id and after.reports.get(report_id)?.traveler_id == tx.user_id
+    added_by == tx.user_id
+      and after.reports.get(report_id) is some(report)
+      and report.traveler_id == tx.user_id
+      and not report.came_to_desk()
   })
 }
 
@@ -83,12 +86,13 @@ pub fn corrections_are_kept(before: State, after: State, _tx: Tx) -> Bool {
   })
 }
 
-// An agent asks, and it stays asked until the traveler has added to their description.
+// An agent asks, and it stays asked until the traveler has added to their description, or handed
+// the bag in.
 pub fn who_asks_for_more(before: State, after: State, tx: Tx) -> Bool {
   after.reports.all_changes(before.reports, (id, old_report, new_report) => {
     match (old_report?.is_asked_for_more else false, new_report?.is_asked_for_more else false) {
-      (false, true) => is_by_judge(before, tx)
-      (true, false) => after.entry_count(id) > before.entry_count(id)
+      (false, true) => is_by_judge(before, tx) and not is_at_desk(after, id)
+      (true, false) => after.entry_count(id) > before.entry_count(id) or is_at_desk(after, id)
       else => true
     }
   })

@@ -72,6 +72,10 @@ fn sample_state() -> State {
   log(edit sample, "logged-closed")
   end(edit sample, "logged-closed", :closed)
 
+  // Pat has handed one in.
+  sample.reports.insert("pat-held", report("pat", :held))
+  take_in(edit sample, "pat-held")
+
   // Max has a code for one more, and Ned's code for another is locked.
   for name in ["max", "ned"] {
     log(edit sample, "for-{name}")
@@ -218,6 +222,7 @@ test "only a logged bag's report has no traveler" {
 test "only an agent takes a bag in, onto a shelf, and that's never undone" {
   rule = "takes a bag in"
   expect broken_by("agent", db => log(edit db, "new")) == ""
+  expect broken_by("agent", db => take_in(edit db, "ann-held")) == ""
   user = each("ann", "agent-flo")
   expect broken_by(user, db => log(edit db, "new", user)) != ""
   expect broken_by(user, db => take_in(edit db, "ann-held", user)).contains(rule)
@@ -234,9 +239,18 @@ test "only an agent takes a bag in, onto a shelf, and that's never undone" {
 }
 
 test "only an agent corrects a bag at the desk, and nobody withdraws one" {
-  (rule, user) = ("corrects or withdraws", each("agent", "ann", "agent-flo"))
-  expect broken_by(user, db => paint_red(edit db, "logged")).contains(rule) == (user != "agent")
-  expect broken_by(user, db => end(edit db, "logged", :withdrawn)).contains(rule)
+  (rule, user) = ("corrects or withdraws", each("agent", "ann", "pat", "agent-flo"))
+  id = each("logged", "pat-held")
+  expect broken_by(user, db => paint_red(edit db, id)).contains(rule) == (user != "agent")
+  expect broken_by(user, db => end(edit db, id, :withdrawn)).contains(rule)
+}
+
+test "a traveler who has handed a bag in doesn't add to it, and isn't asked to" {
+  expect broken_by("pat", db => db.reword_entry(("pat-held", "1"), entry("pat", "A dent")))
+    .contains("adds to a description")
+  expect broken_by("agent", db => _ =
+      db.reports.update("pat-held", it => { it.is_asked_for_more = true }))
+    .contains("asks for more")
 }
 
 test "only an agent sets a shelf or writes the desk's entries, for a bag that's at the desk" {

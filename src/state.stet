@@ -299,7 +299,7 @@ pub State is saved_state.Stored {
     proved require desk_files_nothing
 
     own_description = tx.keeps_rule(
-      "only its author adds to a description, and nobody rewrites one",
+      "only its author adds to a description, until it's at the desk, and nobody rewrites one",
       rules.own_description(before, after, tx),
     )
     proved require own_description
@@ -317,7 +317,7 @@ pub State is saved_state.Stored {
     proved require corrections_are_kept
 
     who_asks_for_more = tx.keeps_rule(
-      "only an agent asks for more, and only an answer clears that",
+      "only an agent asks for more, and only an answer or handing the bag in clears that",
       rules.who_asks_for_more(before, after, tx),
     )
     proved require who_asks_for_more

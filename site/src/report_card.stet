@@ -16,7 +16,7 @@ pub view ReportCard(report: MyReport) {
       bag={report.bag}
       label={if report.side is :lost { "You lost" } else { "You took by mistake" }}
     />
-    <Steps side={report.side} stage={report.stage}/>
+    if not report.is_handed_in { <Steps side={report.side} stage={report.stage}/> }
     <News report={report}/>
     if report.partner is some(partner) {
       <PartnerCard partner={partner}/>
@@ -36,11 +36,18 @@ pub view ReportCard(report: MyReport) {
   </article>
 }
 
-fn is_open(report: MyReport) -> Bool { report.stage is :unmatched | :suggested }
+fn is_open(report: MyReport) -> Bool {
+  not report.is_handed_in and report.stage is :unmatched | :suggested
+}
 
 view News(report: MyReport) {
   <div class="news" role="status">
-    if report.pickup is not none {
+    if report.is_handed_in {
+      <strong>"Handed in at the desk"</strong>
+      <p>
+        "Thank you. The desk will take it from here, and we'll email you when this report ends."
+      </p>
+    } else if report.pickup is not none {
       <strong>"Your bag is at the luggage desk"</strong>
       <p>
         "To collect it, give this code to the agent at the counter. Don't give it to anyone else."
@@ -109,7 +116,7 @@ view OwnDescription(report: MyReport) {
     if @is_asked {
       <p class="alert warning">"The desk needs more detail before it can decide."</p>
     }
-    if @is_adding or @is_asked {
+    if (@is_adding and not report.is_handed_in) or @is_asked {
       <form
         on.submit={
           await Server.descriptions.add(report.id, form)
@@ -127,7 +134,7 @@ view OwnDescription(report: MyReport) {
           }
         </div>
       </form>
-    } else {
+    } else if not report.is_handed_in {
       <button class="link" on.click={@is_adding = true}>"Add more detail"</button>
     }
   </div>

@@ -1,18 +1,23 @@
 // Where an agent compares one report with each that it may match.
 import calls
 import widgets/dialog
+import ../../src/desk_bags
 import ../../src/reports { ReportSeen }
 import ../../src/review { Review }
 import ./comparison { ApprovedMatch, RuledOutMatch, StatementText, SuggestedMatch }
 import ./custody_card { CustodyCard }
-import ./layout { Shell }
+import ./layout { Field, Shell }
 import ./mix_up_card { MixUpCard }
 import ./progress { StageBadge }
 import ./suitcase { BagHeading }
 
 view ReviewScreen(id: Text) at "/desk/{id}" in Shell {
   live report = await Server.review.report(id)
-  live verb = if @report.side is :lost { "Lost" } else { "Held" }
+  live verb = match @report.custody?.was_handed_in {
+    some(true) => "Handed in"
+    some(false) => "Logged"
+    none => if @report.side is :lost { "Lost" } else { "Held" }
+  }
 
   <title>{@report.bag.title()}</title>
   <main class="flow">
@@ -20,6 +25,12 @@ view ReviewScreen(id: Text) at "/desk/{id}" in Shell {
       <BagHeading bag={@report.bag} label="{@verb} by {@report.subject.traveler}"/>
       <div class="row end">
         <StageBadge stage={@report.stage}/>
+        if @report.side is :held and @report.custody is none and not @report.stage.is_ended {
+          <HandInButton
+            report={ReportSeen { id, bag: @report.bag }}
+            holder={@report.subject.traveler}
+          />
+        }
         if @report.stage is :unmatched | :suggested {
           if @report.custody is not none {
             <a class="button" href="/desk/{id}/correct">"Correct"</a>
@@ -63,6 +74,28 @@ view Matches(report: Review) {
   if not report.ruled_out.is_empty() { <h2>"Ruled out"</h2> }
   for decided in report.ruled_out key (decided.comparison.held.id, decided.comparison.lost.id) {
     <RuledOutMatch ruled_out={decided} may_reconsider={not report.stage.is_ended}/>
+  }
+}
+
+view HandInButton(report: ReportSeen, holder: Str) {
+  live decision = calls.deciding_on(report)
+  var is_asking = false
+
+  <button on.click={@is_asking = true}>"Mark as handed in"</button>
+  if @is_asking {
+    <dialog.Dialog aria-label="Mark as handed in" on.close={@is_asking = false}>
+      <form on.submit={await Server.desk_bags.hand_in(@decision.seen, form)}>
+        <h2>"Has {holder} handed this bag in?"</h2>
+        <p>
+          "This can't be undone. They'll be mailed a receipt, and its owner will collect it here."
+        </p>
+        <Field label="Shelf" name="shelf" autocomplete="off" required/>
+        <footer>
+          <button type="button" on.click={@is_asking = false}>"Cancel"</button>
+          <button class="primary">"Yes, it's at the desk"</button>
+        </footer>
+      </form>
+    </dialog.Dialog>
   }
 }
 
