@@ -2,7 +2,7 @@
 import test_tabs { css }
 import server/scenarios { TestClient, becomes_true }
 import ./account { joined, signed_in }
-import ./helpers { approving, black_bag, hold, lose, red_bag, stages }
+import ./helpers { approving, black_bag, hold, log, lose, red_bag, stages }
 import ./descriptions
 
 // Starts the server and runs a scene. Put any settings that the server needs here, as in "LIMIT=5".
@@ -85,6 +85,11 @@ test "each screen fits a phone, even with long names and words" with scenarios, 
   play(() => {
     ann = joined("Annabella-Featherstonehaugh-Cholmondeley")
     held = half_settled_swap(ann, joined("bo"))
+    (logged, lost) = (
+      log(signed_in("admin"), red_bag, shelf: "WWWWWWWWWWWWWWWWWWWWWWWWWWWWWWWWWWWWWWWW"),
+      lose(ann, red_bag),
+    )
+    signed_in("admin").send(approving(logged, lost, red_bag))
     (traveler, agent) = (ann.open_tab("/"), signed_in("admin").open_tab("/desk"))
     screens = [
       (copy traveler, "/"),
@@ -92,6 +97,8 @@ test "each screen fits a phone, even with long names and words" with scenarios, 
       (copy agent, "/desk"),
       (copy agent, "/reports"),
       (copy agent, "/people"),
+      (copy agent, "/log"),
+      (copy agent, "/desk/{logged}"),
       (agent, "/desk/{held}"),
     ]
     for (tab, address) in screens {
@@ -107,6 +114,8 @@ test "no random clicking breaks a page" with scenarios, test_tabs {
   play(() => {
     ann = joined("ann")
     _ = half_settled_swap(ann, joined("bo"))
+    signed_in("admin")
+      .send(approving(log(signed_in("admin"), red_bag), lose(ann, red_bag), red_bag))
     person = if each(true, false) { ann } else { signed_in("admin") }
     person.open_tab("/").run_random_steps(40)
   })

@@ -7,14 +7,25 @@ import ../share/stages { Stage }
 import ./access
 import ./chains { Chain, Link }
 import ./matching
-import ./state { State }
+import ./state { Report, State }
 import ./words
 
 // Someone in a mix-up. Until a traveler has been introduced to them, they have only a number.
-pub type Party = you | named(Text) | unnamed(Int)
+// `someone` takes the place of a name on the leg of a bag that came to the desk.
+pub type Party = you | named(Text) | unnamed(Int) | someone | desk
+
+// The holder of every logged bag. Nothing leads to it, so it can only begin a chain.
+const the_desk = "the desk"
 
 // One bag's way from its holder to its owner. A traveler isn't told of other people's bags.
-pub data Leg { holder: Party, owner: Party, stage: Stage, bag: Bag?, held_id: Text? }
+pub data Leg {
+  holder: Party,
+  owner: Party,
+  stage: Stage,
+  came_to_desk: Bool,
+  bag: Bag?,
+  held_id: Text?,
+}
 
 // `has_rivals` says that some of its reports have other possible matches too.
 pub data MixUp { legs: List<Leg>, is_loop: Bool, has_rivals: Bool, landed: time.Date }
@@ -24,9 +35,14 @@ pub fn for_desk(db: State, user: User, day: time.Date) -> List<MixUp> {
   links = scored(db, user, links_on(db, day))
   unfinished(db, links).map(chain => MixUp {
     legs: chain.map(link => Leg {
-      holder: :named(access.name_for_desk(db, user, link.holder)),
+      holder: if link.holder == the_desk {
+        :desk
+      } else {
+        :named(access.name_for_desk(db, user, link.holder))
+      },
       owner: :named(access.name_for_desk(db, user, link.owner)),
       stage: stage_of(db, link),
+      came_to_desk: db.report(link.held_id).came_to_desk(),
       bag: access.desk_report(db, user, link.held_id).bag,
       held_id: link.held_id,
     }),
@@ -84,26 +100,41 @@ fn for_traveler(
   chain: [Link],
   day: time.Date,
 ) -> MixUp {
-  legs = chain.map(link => Leg {
-    holder: party(user, partners, chain, link.holder),
-    owner: party(user, partners, chain, link.owner),
-    stage: stage_of(db, link),
-    bag: if link.involves(user.id) { db.report(link.held_id).bag } else { none },
-    held_id: none,
+  // A bag at the desk names nobody, not even someone whom the user has met over another bag.
+  claim every leg in result.legs {
+    if leg.came_to_desk { leg.holder is not :named(_) and leg.owner is not :named(_) }
+  }
+
+  legs = chain.map(link => {
+    held = db.report(link.held_id)
+    Leg {
+      holder: shown_for(held, party(user, partners, chain, link.holder)),
+      owner: shown_for(held, party(user, partners, chain, link.owner)),
+      stage: stage_of(db, link),
+      came_to_desk: held.came_to_desk(),
+      bag: if link.involves(user.id) { held.bag } else { none },
+      held_id: none,
+    }
   })
 
   MixUp { legs, is_loop: chains.is_loop(chain), has_rivals: has_rivals(db, chain), landed: day }
 }
 
+fn shown_for(held: Report, take traveler: Party) -> Party {
+  if held.came_to_desk() and traveler is :named(_) { :someone } else { traveler }
+}
+
 fn party(user: User, partners: [Partner], chain: [Link], id: Str) -> Party {
   if id == user.id { return :you }
+  if id == the_desk { return :desk }
   for link in chain.filter(it => it.involves(user.id) and it.involves(id)) {
     own_id = if link.holder == user.id { link.held_id } else { link.lost_id }
     if partners.first_where(it => it.own_id == own_id)?.name is some(name) { return :named(name) }
   }
 
   // Only the traveler at the end of an open chain holds no bag.
-  :unnamed((chain.find_where(link => link.holder == id) else chain.size) + 1)
+  seat = chain.find_where(link => link.holder == id) else chain.size
+  :unnamed(if chain.first()?.holder == the_desk { seat } else { seat + 1 })
 }
 
 // Each possible match takes time and memory to draw, and n bags that look alike have n² of them.
@@ -131,7 +162,7 @@ fn links_on(db: State, day: time.Date) -> List<Link> {
   crowd = crowd_size(db, day) else Int.max_value()
   var links = List<Link>()
   for row in db.reports.all_with_key(it => it.held_on, day) {
-    (held_id, some(holder)) = (row.key(), row.value().traveler_id) else continue
+    (held_id, holder) = (row.key(), row.value().traveler_id else the_desk)
     lost_ids: List<Text> = if db.partner_of(held_id) is some(lost_id) {
       [lost_id]
     } else if matching.is_open(db, held_id) and matching.lookalike_count(db, row.value()) < crowd {
@@ -163,5 +194,7 @@ fn has_rivals(db: State, chain: [Link]) -> Bool {
 
 fn stage_of(db: State, link: Link) -> Stage {
   if not db.introductions.has(link.held_id) { return :suggested }
-  if db.report(link.held_id).ending is none { :introduced } else { :returned }
+  held = db.report(link.held_id)
+  if held.ending is not none { return :returned }
+  if held.came_to_desk() { :awaiting_collection } else { :introduced }
 }

@@ -2,7 +2,12 @@ import test_tabs { BrowserTab, css }
 import server/scenarios { becomes_true }
 import ../share/bags { Color }
 import ./account { joined, signed_in }
-import ./helpers { approving, black_bag, confirming, flight, hold, lose, red_bag, today }
+import ./collection
+import ./helpers {
+  approving, black_bag, code_of, confirming, flight, handing_in, hold, log, lose, red_bag, stages,
+  today,
+}
+import ./people { invited }
 import ./main { play }
 import ./desk
 
@@ -152,6 +157,71 @@ test "the desk is told when bags are too many to show, and is still shown the re
     claimants = tab.texts(css(".suggested .lost .author a"))
     expect claimants.size == 100 and claimants[0] == "bo"
     expect tab.has_text(css(".alert"), "46 more matches have no more words in common")
+  })
+}
+
+test "a logged bag begins a chain, in which the desk isn't counted as a traveler" with test_tabs {
+  play(() => {
+    ((ed, _), (flo, _)) = (invited("ed", :staff), invited("flo", :staff))
+    (ann, bo) = (joined("ann"), joined("bo"))
+    (lost, _, _) = (lose(ann, red_bag), hold(ann, black_bag), lose(bo, black_bag))
+    held = log(ed, red_bag)
+    (desk_tab, tab, legs) =
+      (ed.open_tab("/desk"), ann.open_tab("/"), css(".mix-up li > :first-child"))
+    expect tab.texts(css(".lost .news strong")) == ["1 possible match"]
+    expect desk_tab.texts(legs) == ["The desk may have ann's bag", "ann may have bo's bag"]
+    expect tab.texts(legs) == ["The desk may have your bag", "You may have Traveler 2's bag"]
+    expect desk_tab.texts(css(".mix-up svg text")) == ["Desk", "ann", "bo"]
+    for screen in [desk_tab, tab] {
+      expect screen.texts(css(".mix-up h3")) == ["Chain of 2 travelers"]
+    }
+
+    ed.send(approving(held, lost, red_bag))
+    expect becomes_true(10s, () => tab.texts(legs)[0] == "The desk has your bag")
+    expect tab.texts(css(".mix-up .badge")) == ["Awaiting collection", "Possible match"]
+    expect flo.send(Server.collection.give_out(held, code_of(ann, lost))) is :given_out
+    expect becomes_true(10s, () => tab.texts(legs)[0] == "The desk had your bag")
+    expect tab.texts(css(".tally")) == ["1 of 2 bags back home"]
+  })
+}
+
+test "two logged bags aren't drawn as one chain through the desk" {
+  play(() => {
+    (agent, ann, bo) = (signed_in("admin"), joined("ann"), joined("bo"))
+    _ = (log(agent, red_bag), log(agent, black_bag), lose(ann, red_bag), lose(bo, black_bag))
+    expect stages(ann) + stages(bo) == [:suggested, :suggested]
+    expect agent.send(Server.desk.overview()).mix_ups.is_empty()
+  })
+}
+
+test "a bag that's handed in keeps its place in a swap, where it names nobody to a traveler"
+    with test_tabs {
+  play(() => {
+    (agent, ann, cy) = (signed_in("admin"), joined("ann"), joined("cy"))
+    (black, cy_lost, ann_lost) = (hold(ann, black_bag), lose(cy, black_bag), lose(ann, red_bag))
+    agent.send(approving(black, cy_lost))
+    agent.send(approving(hold(cy, red_bag), ann_lost, red_bag))
+    agent.send(handing_in(black))
+    tabs = [agent.open_tab("/desk"), ann.open_tab("/"), cy.open_tab("/")]
+    expect tabs.map(tab => tab.texts(css(".mix-up li > :first-child"))) == [
+      ["ann took cy's bag", "cy took ann's bag"],
+      ["You took someone's bag", "cy took your bag"],
+      ["Someone took your bag", "You took ann's bag"],
+    ]
+    expect tabs[2].texts(css(".mix-up svg text")) == ["ann", "You"]
+
+    ann.send(confirming(ann, ann_lost))
+    for tab in tabs {
+      expect becomes_true(10s, () => tab.texts(css(".tally")) == ["1 of 2 bags back home"])
+      expect tab.texts(css(".mix-up h3")) == ["Direct swap"]
+      expect tab.texts(css(".mix-up li:first-child small")) == ["At the desk"]
+      expect tab.count(css(".mix-up small")) == 1
+    }
+
+    expect agent.send(Server.collection.give_out(black, code_of(cy, cy_lost))) is :given_out
+    for tab in tabs {
+      expect becomes_true(10s, () => tab.count(css(".mix-up")) == 0)
+    }
   })
 }
 

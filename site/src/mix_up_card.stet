@@ -1,22 +1,23 @@
 // A swap or a chain, as a drawing and in words.
+import icons { Icon }
 import locale
 import ../../src/mix_ups { Leg, MixUp, Party }
 import ./mix_up_ring { MixUpRing }
 import ./progress { StageBadge }
 
 pub view MixUpCard(mix_up: MixUp) {
-  live travelers = travelers_in(mix_up)
+  live parties = parties_in(mix_up)
   live is_certain = mix_up.legs.all(leg => leg.stage is not :suggested)
   live home_count = mix_up.legs.count(leg => leg.stage is :returned)
 
   <article class="card mix-up">
-    <MixUpRing mix_up={mix_up} travelers={@travelers}/>
+    <MixUpRing mix_up={mix_up} parties={@parties}/>
     <div>
       <p class="eyebrow">
         if @is_certain { "Confirmed" } else { "Possible" }
         " · {locale.date(mix_up.landed, :month_and_day)}"
       </p>
-      <h3>{title(mix_up.is_loop, @travelers.size)}</h3>
+      <h3>{title(mix_up.is_loop, @parties.count(party => party is not :desk))}</h3>
       <ol>
         for i, leg in mix_up.legs key i {
           <li>
@@ -24,6 +25,12 @@ pub view MixUpCard(mix_up: MixUp) {
               <a href="/desk/{id}">{sentence(leg)}</a>
             } else {
               <span>{sentence(leg)}</span>
+            }
+            if leg.came_to_desk {
+              <small class="at-desk">
+                <Icon name={icons.concierge_bell}/>
+                if leg.stage is :returned { "Collected at the desk" } else { "At the desk" }
+              </small>
             }
             <StageBadge stage={leg.stage}/>
           </li>
@@ -39,10 +46,18 @@ pub view MixUpCard(mix_up: MixUp) {
   </article>
 }
 
-fn travelers_in(mix_up: MixUp) -> List<Party> {
-  var travelers = mix_up.legs.map(leg => leg.holder)
-  if not mix_up.is_loop and mix_up.legs.last() is some(leg) { travelers.push(leg.owner) }
-  travelers
+fn parties_in(mix_up: MixUp) -> List<Party> {
+  legs = mix_up.legs
+  var parties = List<Party>()
+  for i, leg in legs {
+    // If a leg leaves its holder's name out, the leg that leads to them has it.
+    parties.push(
+      if leg.holder is :someone { legs[(i + legs.size - 1) % legs.size].owner } else { leg.holder }
+    )
+  }
+
+  if not mix_up.is_loop and legs.last() is some(leg) { parties.push(leg.owner) }
+  parties
 }
 
 fn title(is_loop: Bool, traveler_count: Int) -> Text {
@@ -55,8 +70,19 @@ fn title(is_loop: Bool, traveler_count: Int) -> Text {
 }
 
 fn sentence(leg: Leg) -> Text {
-  verb = if leg.stage is :suggested { "may have" } else { "took" }
-  whose = if leg.owner is :you { "your" } else { "{name_of(leg.owner)}'s" }
+  verb = match (leg.stage, leg.holder) {
+    (:suggested, _) => "may have"
+    (:returned, :desk) => "had"
+    (_, :desk) => "has"
+    else => "took"
+  }
+
+  whose: Text = match leg.owner {
+    :you => "your"
+    :someone => "someone's"
+    else => "{name_of(leg.owner)}'s"
+  }
+
   "{name_of(leg.holder)} {verb} {whose} bag"
 }
 
@@ -65,5 +91,7 @@ fn name_of(traveler: Party) -> Text {
     :you => "You"
     :named(name) => name
     :unnamed(number) => "Traveler {number}"
+    :someone => "Someone"
+    :desk => "The desk"
   }
 }

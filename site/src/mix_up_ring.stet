@@ -23,16 +23,16 @@ fn Ring.point(self, seat: F64) -> Point {
 // How much of the way from one seat to the next a length is.
 fn Ring.share(self, length: F64) -> F64 { length * F64(@seats) / (2.0 * math.pi * @radius) }
 
-pub view MixUpRing(mix_up: MixUp, travelers: List<Party>) {
-  live ring = Ring { radius: max(72.0, 22.0 * F64(travelers.size)), seats: travelers.size }
+pub view MixUpRing(mix_up: MixUp, parties: List<Party>) {
+  live ring = Ring { radius: max(72.0, 22.0 * F64(parties.size)), seats: parties.size }
   live reach = @ring.radius + dot_radius + 3.0
 
   // The list beside this says the same in words.
   <svg viewBox="{-@reach} {-@reach} {2.0 * @reach} {2.0 * @reach}" aria-hidden="true">
     for seat, leg in mix_up.legs key seat { <Arrow ring={@ring} seat={F64(seat)} leg={leg}/> }
-    for seat, traveler in travelers key seat {
+    for seat, traveler in parties key seat {
       at = @ring.point(F64(seat))
-      <g class="traveler" class.you={traveler is :you}>
+      <g class="traveler" class.you={traveler is :you} class.desk={traveler is :desk}>
         <circle cx={at.x} cy={at.y} r={dot_radius}/>
         <text x={at.x} y={at.y}>{short_name(traveler)}</text>
       </g>
@@ -66,6 +66,8 @@ fn short_name(traveler: Party) -> Text {
   match traveler {
     :you => "You"
     :unnamed(number) => "{number}"
+    :someone => "?"
+    :desk => "Desk"
     :named(name) => {
       first = name.words().list().first() else ""
       if first.char_count() <= 6 { first } else { "{first.first_bytes(4)}…" }
