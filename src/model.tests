@@ -5,10 +5,15 @@ import server/scenarios { TestClient }
 import ../share/bags { Bag, Side }
 import ../share/stages { Stage }
 import ./account { joined, signed_in }
+import ./collection
 import ./decisions { Pairing, Verdict }
 import ./descriptions { EntryText }
+import ./desk
+import ./desk_bags
 import ./handover
-import ./helpers { black_bag, confirming, hold, lose, red_bag, seen_handover }
+import ./helpers {
+  black_bag, confirming, handing_in, hold, lose, red_bag, seen_handover, wrong_code,
+}
 import ./main { play }
 import ./mix_ups
 import ./my_bags
@@ -23,6 +28,7 @@ type Who = annika | bogdan | cyrille
 // Each traveler starts with a held bag and a lost one, which all look alike.
 data Pair { holder: Who, owner: Who }
 
+// A step that's taken at the desk names the traveler who took the bag.
 type Step =
   | approve(Pair)
   | rule_out(Pair)
@@ -37,6 +43,12 @@ type Step =
   | close(Who, Side)
   | disable(Who)
   | enable(Who)
+  | hand_in(Who)
+  | desk_add(Who)
+  | desk_correct(Who)
+  | right_code(Who)
+  | wrong_code(Who)
+  | new_code(Who)
 
 type Steps = List<Step> where it.size <= 16
 
@@ -45,15 +57,20 @@ data ModelReport {
   bag: Bag = black_bag,
   correction_count: Int = 0,
   entries: List<Text>,
+  desk_entry_count: Int = 0,
+  wrong_tries: Int = 0,
   is_asked: Bool = false,
   ending: Stage? = none,
 }
+
+fn ModelReport.entry_count(self) -> Int { @entries.size + @desk_entry_count }
 
 data Model {
   reports: Map<(Who, Side), ModelReport> = Map(),
   introduced: List<Pair> = [],
   ruled_out: List<Pair> = [],
   disabled: List<Who> = [],
+  handed_in: List<Who> = [],  // in the order of arrival
 }
 
 fn Model.report(self, who: Who, side: Side) -> edit ModelReport {
@@ -94,17 +111,41 @@ fn Model.handover(self, who: Who, side: Side) -> Pair? {
   if @report(who, side).ending is none { @pair_of(who, side) } else { none }
 }
 
+fn Model.is_handed_in(self, who: Who, side: Side) -> Bool { side is :held and @handed_in.has(who) }
+
+// The handover that a report has, if its bag is waiting at the desk.
+fn Model.collection(self, who: Who, side: Side) -> Pair? {
+  pair = try @handover(who, side)
+  if @handed_in.has(pair.holder) { pair } else { none }
+}
+
+fn Model.has_room(self, who: Who, side: Side) -> Bool {
+  @report(who, side).ending is none and @report(who, side).entry_count() < 10
+}
+
+fn Model.is_correctable(self, who: Who, side: Side) -> Bool {
+  @is_open(who, side) and @report(who, side).correction_count < 5
+}
+
 fn Model.allows(self, step: Step) -> Bool {
   match step {
     :approve(pair) | :rule_out(pair) => @is_suggested(pair)
     :reconsider(pair) => @looks_alike(pair) or not @ruled_out.has(pair)
     :call_off(pair) => @handover(pair.holder, :held) == pair
-    :confirm(owner) | :reject(owner) => @handover(owner, :lost) is not none
+    :confirm(owner) => @handover(owner, :lost) is not none and @collection(owner, :lost) is none
+    :reject(owner) => @handover(owner, :lost) is not none
     :ask(who, side) => @is_open(who, side) and @allows(:add(who, side))
-    :add(who, side) => @report(who, side).ending is none and @report(who, side).entries.size < 10
-    :correct(who, side) => @is_open(who, side) and @report(who, side).correction_count < 5
-    :withdraw(who, side) | :close(who, side) => @is_open(who, side)
+    :add(who, side) => @has_room(who, side) and not @is_handed_in(who, side)
+    :correct(who, side) => @is_correctable(who, side) and not @is_handed_in(who, side)
+    :withdraw(who, side) => @is_open(who, side) and not @is_handed_in(who, side)
+    :close(who, side) => @is_open(who, side)
     :disable(_) | :enable(_) => true
+    :hand_in(who) => @report(who, :held).ending is none and not @handed_in.has(who)
+    :desk_add(who) => @has_room(who, :held) and @handed_in.has(who)
+    :desk_correct(who) => @is_correctable(who, :held) and @handed_in.has(who)
+    :right_code(who) | :wrong_code(who) =>
+      @collection(who, :held) is not none and @report(who, :held).wrong_tries < 5
+    :new_code(owner) => @collection(owner, :lost) is not none
   }
 }
 
@@ -112,6 +153,7 @@ fn Model.allows(self, step: Step) -> Bool {
 fn Step.traveler(self) -> Who? {
   match self {
     :confirm(who) | :reject(who) | :add(who, _) | :correct(who, _) | :withdraw(who, _) => who
+    :new_code(who) => who
     else => none
   }
 }
@@ -123,6 +165,7 @@ fn Model.apply(edit self, step: Step) {
     :rule_out(pair) | :call_off(pair) => {
       @introduced.retain(it => it != pair)
       @ruled_out.push(pair)
+      @report(pair.holder, :held).wrong_tries = 0
     }
     :reject(owner) => @apply(:call_off(@pair_of(owner, :lost) else never))
     :confirm(owner) => {
@@ -145,6 +188,15 @@ fn Model.apply(edit self, step: Step) {
       if @handover(who, :lost) is some(pair) { @apply(:call_off(pair)) }
     }
     :enable(who) => @disabled.retain(it => it != who)
+    :hand_in(who) => {
+      @handed_in.push(who)
+      @report(who, :held).is_asked = false
+    }
+    :desk_add(who) => @report(who, :held).desk_entry_count += 1
+    :desk_correct(who) => @apply(:correct(who, :held))
+    :right_code(who) => @apply(:confirm((@pair_of(who, :held) else never).owner))
+    :wrong_code(who) => @report(who, :held).wrong_tries += 1
+    :new_code(owner) => @report((@pair_of(owner, :lost) else never).holder, :held).wrong_tries = 0
   }
 }
 
@@ -182,11 +234,32 @@ fn People.send(self, model: Model, step: Step) -> Bool {
       @agent.post_call(Server.reports.close(seen_report(model.report(who, side))))
     :disable(who) => @agent.post_call(Server.people.set_disabled(id_of(@agent, who.name), true))
     :enable(who) => @agent.post_call(Server.people.set_disabled(id_of(@agent, who.name), false))
+    :hand_in(who) =>
+      @agent.post_call(handing_in(model.report(who, :held).id, model.report(who, :held).bag))
+    :desk_add(who) =>
+      @agent.post_call(Server.desk_bags.add_detail(model.report(who, :held).id, "A dent"))
+    :desk_correct(who) => {
+      ModelReport { id, bag, .. } = model.report(who, :held)
+      @agent.post_call(Server.desk_bags.correct(id, Edit.of(bag, repainted(bag))))
+    }
+    :right_code(who) | :wrong_code(who) => {
+      code = @code_for(model, who) else "000000"
+      typed = if step is :right_code(_) { code } else { wrong_code(code) }
+      @agent.post_call(Server.collection.give_out(model.report(who, :held).id, typed))
+    }
+    :new_code(who) =>
+      @client(who).post_call(Server.collection.new_code(model.report(who, :lost).id))
   }
 
   // A 500 would mean that only a rule or a panic had stopped it.
   expect reply.status() < 500
   reply.status() == 200
+}
+
+// The code that the approved owner of this traveler's held bag is shown.
+fn People.code_for(self, model: Model, holder: Who) -> Text? {
+  owner = (try model.handover(holder, :held)).owner
+  @client(owner).send(Server.my_bags.one(model.report(owner, :lost).id)).pickup?.code
 }
 
 fn seen_report(report: ModelReport) -> Seen<ReportSeen> {
@@ -195,7 +268,7 @@ fn seen_report(report: ModelReport) -> Seen<ReportSeen> {
 
 fn pairing(model: Model, pair: Pair) -> Seen<Pairing> {
   (held, lost) = (model.report(pair.holder, :held), model.report(pair.owner, :lost))
-  entry_count = held.entries.size + lost.entries.size
+  entry_count = held.entry_count() + lost.entry_count()
   Seen.of(Pairing { held_id: held.id, lost_id: lost.id, bag: held.bag, entry_count })
 }
 
@@ -221,9 +294,17 @@ fn check_screens(traveler: TestClient, who: Who, model: Model) {
       )
     )
 
-    partner = model.handover(who, side)?.across_from(side).name
+    collection = model.collection(who, side)
+    partner = if collection is none {
+      model.handover(who, side)?.across_from(side).name
+    } else {
+      none
+    }
+
     stage: Stage = report.ending
-      else if partner is not none {
+      else if collection is not none {
+        :awaiting_collection
+      } else if partner is not none {
         :introduced
       } else if match_count > 0 {
         :suggested
@@ -237,10 +318,17 @@ fn check_screens(traveler: TestClient, who: Who, model: Model) {
     expect mine.ruled_out_count == model.ruled_out.count(pair => pair.at(side) == who)
     expect mine.partner?.name == partner
     expect mine.partner?.email == partner.map(name => "{name}@example.com")
+    expect mine.is_handed_in == model.is_handed_in(who, side)
+    is_locked = collection.map(pair => model.report(pair.holder, :held).wrong_tries == 5)
+    expect mine.pickup?.is_locked == if side is :lost { is_locked } else { none }
   }
 
   drawings = traveler.post_call(Server.mix_ups.mine())
-  met = Side.all.filter_map(side => model.pair_of(who, side)?.across_from(side))
+  met = Side.all.filter_map(side => {
+    pair = try model.pair_of(who, side)
+    if model.handed_in.has(pair.holder) { none } else { pair.across_from(side) }
+  })
+
   expect Who.all.all(other => met.has(other) or not drawings.contains(other.name))
 }
 
@@ -274,6 +362,9 @@ fn check_steps(steps: [Step]) {
       }
 
       if model.allows(step) { model.apply(step) }
+      waiting = model.handed_in.map(who => model.report(who, :held)).filter(it => it.ending is none)
+      expect people.agent.send(Server.desk.overview()).at_desk.map(it => it.id)
+        == waiting.map(it => it.id)
       for who in Who.all {
         if model.disabled.has(who) {
           expect people.client(who).send(Server.my_bags.list()) fails e and e.kind is :signed_out
@@ -294,28 +385,51 @@ test "the server accepts and shows just what a plain model does" (
   check_steps([Step.approve(approved.0), :approve(approved.1)] + steps)
 }
 
+test "so it does once bags have been handed in" (approved: Pair, handed_in: Who, steps: Steps) {
+  set_time_limit(5m)
+  check_steps([Step.approve(approved), :hand_in(approved.holder), :hand_in(handed_in)] + steps)
+}
+
+const tried = Pair { holder: :annika, owner: :bogdan }
+
 test "every step is tried on a match in each of its states" {
   set_time_limit(5m)
-  pair = Pair { holder: :annika, owner: :bogdan }
   history: List<Step> = each(
     [],
-    [:rule_out(pair)],
-    [:approve(pair)],
-    [:approve(pair), :confirm(:bogdan)],
+    [:rule_out(tried)],
+    [:approve(tried)],
+    [:approve(tried), :confirm(:bogdan)],
     [:withdraw(:bogdan, :lost)],
     [:close(:annika, :held)],
     [:correct(:annika, :held)],
-    [:rule_out(pair), :correct(:annika, :held)],
+    [:rule_out(tried), :correct(:annika, :held)],
     [:disable(:bogdan)],
-    [:approve(pair), :disable(:annika)],
-    [:approve(pair), :disable(:bogdan)],
+    [:approve(tried), :disable(:annika)],
+    [:approve(tried), :disable(:bogdan)],
   )
+  check_steps(history + [each_step()])
+}
+
+test "and on a bag at the desk in each of its states" {
+  set_time_limit(5m)
+  history: List<Step> = each(
+    [],
+    [:approve(tried)],
+    [:approve(tried)] + List.filled(5, Step.wrong_code(:annika)),
+    [:approve(tried), :right_code(:annika)],
+    [:approve(tried), :disable(:bogdan)],
+    [:close(:annika, :held)],
+  )
+  check_steps([Step.hand_in(:annika)] + history + [each_step()])
+}
+
+fn each_step() -> Step {
   (who, side) = each((Who.annika, Side.held), (Who.bogdan, Side.lost))
-  step: Step = each(
-    :approve(pair),
-    :rule_out(pair),
-    :reconsider(pair),
-    :call_off(pair),
+  each(
+    :approve(tried),
+    :rule_out(tried),
+    :reconsider(tried),
+    :call_off(tried),
     :confirm(who),
     :reject(who),
     :ask(who, side),
@@ -325,6 +439,11 @@ test "every step is tried on a match in each of its states" {
     :close(who, side),
     :disable(who),
     :enable(who),
+    :hand_in(who),
+    :desk_add(who),
+    :desk_correct(who),
+    :right_code(who),
+    :wrong_code(who),
+    :new_code(who),
   )
-  check_steps(history + [step])
 }
