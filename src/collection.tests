@@ -114,6 +114,7 @@ test "one agent takes a bag in, and another gives it out on its owner's code" wi
     tab.type("The owner's code", "{code[..3]} {code[3..]}")
     tab.click("Give it out")
     expect tab.is_visible("That code is right. Give the bag to its owner.")
+    expect tab.texts(css(".custody strong")) == ["A3"]
     expect tab.texts(css(".receipts li"))
       == ["Taken in by ed · Mar 1, 2027, 9:00 AM", "Given out by flo · Mar 1, 2027, 11:00 AM"]
     expect [held, lost].all(id => flo.send(Server.review.report(id)).stage is :returned)

@@ -14,7 +14,10 @@ pub view CustodyCard(id: Text, custody: Custody, stage: Stage) {
       <ReceiptLine verb="Taken in" receipt={custody.taken_in}/>
       if custody.given_out is some(receipt) { <ReceiptLine verb="Given out" receipt={receipt}/> }
     </ul>
-    if not stage.is_ended {
+    if stage.is_ended {
+      // An agent who has just typed the right code still has to fetch the bag.
+      <p>"Its last shelf was " <strong>{custody.shelf}</strong></p>
+    } else {
       if custody.tries_left is some(tries_left) { <CodeForm id={id} tries_left={tries_left}/> }
       <div class="halves">
         <ShelfForm id={id} shelf={custody.shelf}/>
@@ -78,7 +81,7 @@ view DetailForm(id: Text) {
     }
   >
     <label>
-      "What else is on the outside?" <textarea name="text" rows="1" required></textarea>
+      "What else is on the outside?" <textarea name="text" required></textarea>
     </label>
     <button>"Add detail"</button>
   </form>

@@ -10,3 +10,4 @@ footer { --gap: 0.25rem; margin-block: 0 -0.5rem; padding-top: 0.5rem; border-to
 
 .code { margin: 0; padding: 0.75rem; border-radius: var(--radius); background: color-mix(in srgb, var(--side) 9%, transparent); font-size: 2.25rem; font-weight: 700; font-variant-numeric: tabular-nums; letter-spacing: 0.15em; text-align: center }
 .code.locked { color: var(--muted-foreground); text-decoration: line-through }
+.report > .alert { margin: 0 }

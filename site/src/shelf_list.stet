@@ -1,6 +1,6 @@
 // The bags that are at the desk, from the earliest arrival.
 import locale
-import extra/data_table { DataTable, FilterOption }
+import extra/data_table
 import widgets/relative_time { RelativeTime }
 import ../../share/stages { Stage }
 import ../../src/desk { ShelvedBag }
@@ -13,22 +13,20 @@ table status_of(stage: Stage) -> Str {
 }
 
 fn columns() -> List<data_table.Column> {
-  stages = [Stage.unmatched, :suggested, :awaiting_collection]
-  options = stages.map(stage => FilterOption { value: stage.name, label: status_of(stage) })
   [
     data_table.column("bag", "Bag"),
     data_table.column("flight", "Flight"),
     data_table.column("landed", "Landed"),
     data_table.column("shelf", "Shelf"),
-    data_table.column("stage", "Status", options: options),
-    data_table.column("arrived_at", "Taken in", searchable: false),
+    data_table.column("stage", "Status"),
+    data_table.column("arrived_at", "Taken in"),
   ]
 }
 
 pub view ShelfList(bags: List<ShelvedBag>) {
   live table = data_table.table(bags, line => line.id, columns(), default_sort: "arrived_at")
 
-  <DataTable table={@table} label="At the desk" empty="No bags are at the desk.">
+  <data_table.Table table={@table} label="At the desk" empty="No bags are at the desk.">
     view cell(line, field) {
       match field {
         "bag" => <BagLink id={line.id} color={line.color} size={line.size} title={line.bag}/>
@@ -38,5 +36,6 @@ pub view ShelfList(bags: List<ShelvedBag>) {
         else => "{@table.cell_text(line, field)}"
       }
     }
-  </DataTable>
+  </data_table.Table>
+  if not bags.is_empty() { <data_table.Footer table={@table}/> }
 }
