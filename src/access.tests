@@ -4,9 +4,10 @@ import server/scenarios { anonymous }
 import server/two_worlds
 import ../share/bags { Bag }
 import ./account { joined, signed_in }
+import ./collection
 import ./contacts { Reach }
 import ./helpers {
-  approving, black_bag, calling_off, confirming, hold, holding_of, lose, loss_of, red_bag,
+  approving, black_bag, calling_off, confirming, hold, holding_of, log, lose, loss_of, red_bag,
   seen_handover, seen_pair, withdrawing,
 }
 import ./main { play }
@@ -175,6 +176,9 @@ fn set_up_users(name: Str) -> Customer {
   for lost in [found, mistaken, awaited] { admin.send(approving(hold(holder, bag), lost, bag)) }
   user.send(confirming(user, found))
   user.send(Server.handover.reject(seen_handover(user, mistaken)))
+  at_desk = lose(user, bag)
+  admin.send(approving(log(admin, bag), at_desk, bag))
+  user.send(Server.collection.new_code(at_desk))
   ((clerk, _), (leaver, leaver_id)) =
     (invited("clerk-{name}", :staff), invited("left-{name}", :staff))
 

@@ -5,12 +5,16 @@ import server/scenarios { Reply, TestClient, anonymous, checkpoint }
 import server/two_worlds
 import ../share/bags { Bag, Side }
 import ./account { joined, mailed_code, signed_in }
+import ./collection
+import ./contacts { Reach }
 import ./decisions { Verdict }
 import ./descriptions
+import ./desk_bags { FoundBag, Shelf }
 import ./handover { Handover }
 import ./helpers {
-  black_bag, calling_off, confirming, hold, holding_of, lose, loss_of, reconsidering, red_bag,
-  seen_handover, seen_pair, shown_pair, stages, withdrawing,
+  approving, black_bag, calling_off, code_of, confirming, handing_in, hold, holding_of, lose,
+  loss_of, reconsidering, red_bag, seen_handover, seen_pair, shown_pair, stages, withdrawing,
+  wrong_code,
 }
 import ./main { play }
 import ./people
@@ -39,6 +43,19 @@ fn pry(outsider: TestClient, held_id: Str, lost_id: Str) {
     expect outsider.send(Server.handover.reject(handover)) fails _
     expect outsider.send(Server.reports.correct(id, Edit.of(red_bag, blue_bag))) fails _
     expect outsider.send(withdrawing(id, red_bag)) fails _
+    _ = outsider.post_call(Server.collection.new_code(id))
+  }
+
+  found = FoundBag { bag: black_bag, detail: "Initials BT", shelf: "A3" }
+  for reply in [
+    outsider.post_call(Server.desk_bags.log(found)),
+    outsider.post_call(handing_in(held_id)),
+    outsider.post_call(Server.desk_bags.change_shelf(held_id, Edit.of("A3", "B7"))),
+    outsider.post_call(Server.desk_bags.correct(held_id, Edit.of(black_bag, red_bag))),
+    outsider.post_call(Server.desk_bags.add_detail(held_id, "Initials BT")),
+    outsider.post_call(Server.collection.give_out(held_id, "000000")),
+  ] {
+    expect reply.status() == 403
   }
 }
 
@@ -220,4 +237,70 @@ test "a stranger's name and address stay secret, through all that can happen aro
     },
     except: ["POST /_calls/account/sign_in"],
   )
+}
+
+// The same, with a guess at the desk's words for a bag that has been handed in.
+fn pry_at_desk(outsider: TestClient, held_id: Str, lost_id: Str) {
+  pry(outsider, held_id, lost_id)
+  expect outsider.send(Server.descriptions.add(held_id, "Initials BT")) fails _
+}
+
+// Ann has handed in a bag that Bo claims. In one world the desk's words are Bo's, and in the other
+// they're his rival Cy's, and fill the description.
+test "a shelf and the desk's words stay secret from both travelers, until the bag is collected" {
+  set_time_limit(10m)
+  two_worlds.run(play, worlds => {
+    (agent, ann, bo, cy) = (signed_in("admin"), joined("ann"), joined("bo"), joined("cy"))
+    (held, lost) = (hold(ann, black_bag), lose(bo, black_bag, "Initials BT"))
+    _ = (lose(cy, black_bag, "Panda stickers"), hold(bo, red_bag), lose(ann, red_bag))
+    _ = worlds.secretly_either(
+      owner: agent,
+      outsiders: [ann, bo],
+      () => take_in(agent, held, "A3", ["Initials BT"]),
+      () => take_in(agent, held, "Back room", List.filled(9, "Two big panda stickers")),
+    )
+
+    for outsider in [ann, bo] { pry_at_desk(outsider, held, lost) }
+    agent.send(Server.decisions.approve(shown_pair(agent, held, lost)))
+    for outsider in [ann, bo] { pry_at_desk(outsider, held, lost) }
+    expect agent.send(Server.collection.give_out(held, code_of(bo, lost))) is :given_out
+  })
+}
+
+fn take_in(agent: TestClient, held_id: Str, shelf: Shelf, entries: [EntryText]) -> Reply {
+  reply = agent.post_call(handing_in(held_id, shelf: shelf))
+  for entry in entries { agent.send(Server.desk_bags.add_detail(held_id, entry)) }
+  reply
+}
+
+// Typing a code is left out, since it's meant to tell whether that's right.
+test "nobody but its owner can tell what a code is, not even an admin" {
+  set_time_limit(10m)
+  two_worlds.run(
+    play,
+    worlds => {
+      (admin, ann, bo, cy) = (signed_in("admin"), joined("ann"), joined("bo"), joined("cy"))
+      (held, lost, _) = (hold(ann, black_bag), lose(bo, black_bag), lose(cy, black_bag))
+      admin.send(handing_in(held))
+      admin.send(approving(held, lost))
+      replacing = Server.collection.new_code(lost)
+      _ = worlds.secretly(owner: bo, outsiders: [admin, ann, cy], () => bo.post_call(replacing))
+    },
+    except: ["POST /_calls/collection/give_out"],
+  )
+}
+
+test "once a bag is handed in, neither traveler can tell how to reach the other" {
+  set_time_limit(10m)
+  is_holders = each(true, false)
+  two_worlds.run(play, worlds => {
+    (agent, ann, bo) = (signed_in("admin"), joined("ann"), joined("bo"))
+    (held, lost) = (hold(ann, black_bag), lose(bo, black_bag))
+    agent.send(approving(held, lost))
+    agent.send(handing_in(held))
+    (owner, outsider) = if is_holders { (ann, bo) } else { (bo, ann) }
+    giving_phone = Server.contacts.change(Edit.of(Reach {}, Reach { phone: "555 0123" }))
+    _ = worlds.secretly(owner: owner, outsiders: [outsider], () => owner.post_call(giving_phone))
+    pry_at_desk(outsider, held, lost)
+  })
 }
