@@ -169,7 +169,8 @@ def run(check):
             server.wait()
 
 
-run(check_flight)
-for flood in FLOODS:
-    run(lambda: check_flood(flood))
-run(lambda: check_flood(all_alike, is_disabled=True))
+if __name__ == "__main__":
+    run(check_flight)
+    for flood in FLOODS:
+        run(lambda: check_flood(flood))
+    run(lambda: check_flood(all_alike, is_disabled=True))

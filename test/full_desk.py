@@ -1,0 +1,38 @@
+#!/usr/bin/env python3
+"""Runs the built server with far more bags at the desk than we expect, since there's no limit."""
+import re, sys
+
+sys.dont_write_bytecode = True
+from crowded_flight import TODAY, file_bag, join_all, run, signed_in_agent
+
+
+def check_desk():
+    """The desk has 5,000 bags with the longest details and shelves. 2,000 look alike, and 98
+    travelers claim those. One is handed in, and collected."""
+    ann, bo, *crowd = join_all()
+    agent = signed_in_agent()
+    for n in range(5000):
+        bag = {"flight": "BA117" if n < 2000 else f"LH{n}", "landed": TODAY, "color": "black", "size": "medium"}
+        logged_id = agent.call("desk_bags/log", found={"bag": bag, "detail": "🧳" * 500, "shelf": "🧳" * 40})
+    for traveler in crowd:
+        crowd_id = file_bag(traveler, "lost", "black")
+
+    held_id, lost_id = file_bag(ann, "held", "red"), file_bag(bo, "lost", "red")
+    pairing = agent.call("review/report", id=held_id)["suggested"][0]["pairing"]
+    agent.timed_call("desk_bags/hand_in", seen={"id": held_id, "bag": pairing["bag"]}, shelf="A3")
+    agent.timed_call("decisions/approve", seen=pairing)
+    assert len(agent.timed_call("desk/overview")["at_desk"]) == 5001
+    agent.timed_call("review/report", id=logged_id)
+    assert agent.timed_call("review/report", id=crowd_id)["unshown_count"] == 1900
+    agent.timed_call("ledger/page", query={})
+    crowd[-1].timed_call("my_bags/list")
+    crowd[-1].timed_call("mix_ups/mine")
+
+    bo.timed_call("collection/new_code", id=lost_id)
+    code = bo.call("my_bags/one", id=lost_id)["pickup"]["code"]
+    assert agent.timed_call("collection/give_out", id=held_id, code=code) == "given_out"
+    with open("server.log") as log:
+        assert not re.search(rf"\b{code}\b", log.read()), "a code was logged or mailed"
+
+
+run(check_desk)
