@@ -4,7 +4,7 @@ import server/backend { After, Tx, User }
 import ./access
 import ./news
 import ./reports
-import ./state { Code, Ending, State, code_count }
+import ./state { Code, CodeStatus, Ending, State, code_count }
 
 // A change can't draw a random number, so a mutation that may need a code draws one first.
 pub fn draw_code() -> Code {
@@ -27,8 +27,9 @@ data NewCode { lost_id: Text, code: Code }
 NewCode is backend.Change {
   fn save(self, user: User, edit db: State, edit _tx: Tx) {
     reports.check_under_way(access.own_loss(db, user, @lost_id))
-    held_id = db.partner_of(@lost_id) else fail no_code()
-    if db.code_status(held_id) is none { fail no_code() }
+    (held_id, _) = db.introduction_for(@lost_id) else fail no_code()
+    if not db.report(held_id).came_to_desk() { fail no_code() }
+    _ = live_status(db, held_id, @lost_id)
     db.issue_code(held_id, @code)
   }
 }
@@ -59,8 +60,7 @@ export mutation give_out(user: User, edit db: State, edit tx: Tx, id: Text, code
   lost_id = db.introductions.get(id)?.lost_id
     else fail calls.invalid("This bag has no approved owner, so it has no code.")
 
-  status = db.code_status(id) else panic("an approved bag at the desk has a code")
-  if status.is_locked() {
+  if live_status(db, id, lost_id).is_locked() {
     fail calls.invalid("This code is locked. The owner can get a new one on their page.")
   }
 
@@ -69,6 +69,19 @@ export mutation give_out(user: User, edit db: State, edit tx: Tx, id: Text, code
   db.give_back(id, lost_id, Ending { outcome: :returned, at: tx.now, given_out_by: tx.user_id })
   news.tell(db, edit tx, id, :returned)
   :given_out
+}
+
+// The status of the code for a bag that's waiting at the desk for this owner.
+fn live_status(db: State, held_id: Str, lost_id: Str) -> CodeStatus {
+  status = db.code_status(held_id) else panic("an approved bag at the desk has a code")
+
+  // The rules are proved from any rows at all, so they need these tests.
+  is_sound = db.is_pair(held_id, lost_id)
+    and db.introductions.get(held_id)?.lost_id == lost_id
+    and db.partner_of(lost_id) == held_id
+    and db.report(lost_id).ending is none
+  if not is_sound or status.is_used { panic("an introduction's reports and its code end together") }
+  status
 }
 
 fn read_code(text: Str) -> Code? {

@@ -27,7 +27,7 @@ export mutation log(user: User, edit db: State, edit tx: Tx, found: FoundBag) ->
     arrival: Arrival { agent_id: tx.user_id, at: tx.now },
   })
 
-  db.set_desk_entry((id, tx.new_id()), found.detail)
+  db.add_desk_entry((id, tx.new_id()), found.detail)
   db.set_shelf(id, found.shelf)
   id
 }
@@ -82,5 +82,5 @@ export mutation correct(
 
 export mutation add_detail(user: User, edit db: State, edit tx: Tx, id: Text, text: EntryText) {
   descriptions.check_has_room(db, id, access.bag_at_desk(db, user, id))
-  db.set_desk_entry((id, tx.new_id()), text)
+  db.add_desk_entry((id, tx.new_id()), text)
 }

@@ -31,6 +31,14 @@ pub fn record(edit db: State, edit tx: Tx, user_id: Str, is_disabled: Bool) {
       }
     }
 
+    invariant every id: Text {
+      if held_ids[..done].has(id) {
+        db.code_status(id) is none
+      } else {
+        db.has_code_as_in(before, id)
+      }
+    }
+
     introduction = db.introductions.get(held_id) else panic("it was found above")
     decisions.end_introduction(edit db, edit tx, held_id, introduction.lost_id)
   }

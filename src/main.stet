@@ -44,6 +44,7 @@ claim never uses state.State.reword_entry
 // The same goes for codes, for what agents write, and for names.
 claim never uses state.State.code_of except [access.own_code]
 claim never uses state.State.desk_entries_of except [access.desk_entries]
+claim never uses state.State.reword_desk_entry
 claim never uses state.State.shelf_of except [access.shelf]
 
 claim never uses state.State.name_of except [
@@ -54,6 +55,7 @@ claim never uses state.State.name_of except [
 
 // A guess at a code is only tested where it counts as a try.
 claim never uses state.State.try_code except [collection.give_out]
+claim never uses state.State.rewrite_code
 
 // These could tell whether a guess that's saved in a copy of the state has changed anything.
 claim never uses state.State.keeps_other_names except [state.State.rules]

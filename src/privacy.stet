@@ -1,6 +1,7 @@
-// Proves that no query tells a traveler anything about another's description, or about the name or
-// contact of someone they haven't been introduced to. Each proof runs a query twice, changing only
-// a secret, and compares the replies or refusals. Nothing calls this code.
+// Proves that no query tells a traveler anything about another's description or code, a shelf, the
+// desk's words, or the name or contact of someone they haven't been introduced to. Each proof runs
+// a query twice, changing only a secret, and compares the replies or refusals. Nothing calls this
+// code.
 //
 // The claims in main.stet list the queries that may read a secret. Each needs a proof here.
 import extra/data_table { Query }
@@ -14,13 +15,16 @@ import ./mix_ups
 import ./my_bags
 import ./review
 import ./roles { Role }
-import ./state { Contact, EntryText, State, UserName }
+import ./state { Code, Contact, EntryText, Shelf, State, UserName }
 
 // A new value for something secret. An entry may be a new one, or other words for an old one.
 pub type Secret =
   | entry((Text, Text), Private<EntryText>)
   | name(Text, UserName)
   | contact(Text, Private<Contact>)
+  | desk_entry((Text, Text), EntryText)
+  | shelf(Text, Shelf)
+  | code(Text, Code)
 
 fn with_secret(db: State, secret: Secret) -> State {
   var other = copy db
@@ -28,6 +32,9 @@ fn with_secret(db: State, secret: Secret) -> State {
     :entry(key, entry) => other.reword_entry(key, entry)
     :name(id, name) => other.set_name(id, name)
     :contact(id, contact) => other.set_contact(id, contact)
+    :desk_entry(key, text) => other.reword_desk_entry(key, text)
+    :shelf(held_id, shelf) => other.set_shelf(held_id, shelf)
+    :code(held_id, code) => other.rewrite_code(held_id, code)
   }
 
   other
@@ -39,13 +46,18 @@ spec fn is_kept_from(db: State, user: User, secret: Secret) -> Bool {
     :entry(key, _) => db.reports.row(key.0)?.traveler_id != user.id
     :name(id, _) | :contact(id, _) =>
       id != user.id and not is_introduced(db, user.id, id) and not is_introduced(db, id, user.id)
+    :desk_entry(_, _) | :shelf(_, _) => true
+    :code(held_id, _) => not (db.introductions.row(held_id) is some(introduction)
+      and db.reports.row(introduction.lost_id)?.traveler_id == user.id)
   }
 }
 
+// A bag that came to the desk doesn't count.
 spec fn is_introduced(db: State, holder_id: Str, owner_id: Str) -> Bool {
   any held_id: Text {
     db.introductions.row(held_id) is some(introduction)
       and db.reports.row(held_id)?.traveler_id == holder_id
+      and db.reports.row(held_id)?.arrival is none
       and db.reports.row(introduction.lost_id)?.traveler_id == owner_id
   }
 }
@@ -77,6 +89,7 @@ pub fn report_keeps(secret: Secret, db: State, user: User, id: Text) -> ProofOnl
   prove if secret is :entry(_, _) { is_kept }
   prove if secret is :name(_, _) { is_kept }
   prove if secret is :contact(_, _) { is_kept }
+  prove if secret is :code(_, _) { is_kept }
   is_kept
 }
 
@@ -87,6 +100,7 @@ pub fn report_list_keeps(secret: Secret, db: State, user: User) -> ProofOnly<Boo
   prove if secret is :entry(_, _) { is_kept }
   prove if secret is :name(_, _) { is_kept }
   prove if secret is :contact(_, _) { is_kept }
+  prove if secret is :code(_, _) { is_kept }
   is_kept
 }
 

@@ -43,7 +43,7 @@ fn take_in(edit db: State, id: Str, agent_id: Str = "agent") {
 fn log(edit db: State, id: Str, agent_id: Str = "agent") {
   db.reports.insert(id, Report { ..report("", :held), traveler_id: none })
   take_in(edit db, id, agent_id)
-  db.set_desk_entry((id, "1"), "A ribbon")
+  db.reword_desk_entry((id, "1"), "A ribbon")
 }
 
 fn sample_state() -> State {
@@ -258,8 +258,9 @@ test "only an agent sets a shelf or writes the desk's entries, for a bag that's 
   is_refused = user != "agent" or id != "logged"
   expect broken_by(user, db => db.set_shelf(id, "B1")).contains("sets a shelf") == is_refused
   rule = "the desk's entries"
-  expect broken_by(user, db => db.set_desk_entry((id, "2"), "A dent")).contains(rule) == is_refused
-  expect broken_by(user, db => db.set_desk_entry((id, "1"), "A dent")) != ""
+  expect broken_by(user, db => db.reword_desk_entry((id, "2"), "A dent")).contains(rule)
+    == is_refused
+  expect broken_by(user, db => db.reword_desk_entry((id, "1"), "A dent")) != ""
 }
 
 test "only its owner replaces a code, and only an agent tries one, until it's locked" {

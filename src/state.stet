@@ -110,7 +110,12 @@ pub fn State.desk_entries_of(self, report_id: Str) -> List<EntryText> {
   @desk_entries.all().under(report_id).values()
 }
 
-pub fn State.set_desk_entry(edit self, key: (Text, Text), text: EntryText) {
+pub fn State.add_desk_entry(edit self, key: (Text, Text), text: EntryText) {
+  @desk_entries.insert(key, text)
+}
+
+// This too is for privacy.stet.
+pub fn State.reword_desk_entry(edit self, key: (Text, Text), text: EntryText) {
   @desk_entries.put(key, text)
 }
 
@@ -143,16 +148,30 @@ pub fn State.code_status(self, held_id: Str) -> CodeStatus? {
   @codes.get(held_id)?.status
 }
 
+pub spec fn State.has_code_as_in(self, other: State, held_id: Str) -> Bool {
+  @codes.row(held_id) == other.codes.row(held_id)
+}
+
 // `drawn` is random, so it could be the very code that this is meant to end.
 pub fn State.issue_code(edit self, held_id: Str, drawn: Code) {
+  claim @code_of(held_id) != old @code_of(held_id)
+
   digits = if @codes.get(held_id)?.digits == drawn { (drawn + 1) % code_count } else { drawn }
   @codes.put(held_id, SavedCode { digits })
+}
+
+// This is for privacy.stet, which asks what other digits would change.
+pub fn State.rewrite_code(edit self, held_id: Str, digits: Code) {
+  if @codes.get(held_id) is some(saved) { @codes.put(held_id, SavedCode { ..saved, digits }) }
 }
 
 // Returns whether it was right. Nothing else marks a code as used, and the rules let no bag at
 // the desk be returned without that.
 pub fn State.try_code(edit self, held_id: Str, typed: Code) -> Bool {
   claim result == (old @code_of(held_id) == typed)
+  claim if not result {
+    @code_status(held_id)?.is_used == old @code_status(held_id)?.is_used
+  }
 
   var saved = @codes.get(held_id) else panic("the caller has read its status")
   is_right = saved.digits == typed
