@@ -184,6 +184,17 @@ pub fn partner_name(db: State, user: User, own_id: Str) -> Text? {
 
 // Nobody has to meet over a bag that's at the desk.
 fn partner_id(db: State, user: User, own_id: Str) -> Text? {
+  claim if result is not none {
+    any held_id: Text {
+      db.introductions.row(held_id) is some(introduction)
+        and db.reports.row(held_id) is some(held)
+        and db.reports.row(introduction.lost_id) is some(lost)
+        and held.arrival is none
+        and ((held.traveler_id == user.id and lost.traveler_id == result)
+          or (lost.traveler_id == user.id and held.traveler_id == result))
+    }
+  }
+
   own = try db.reports.get(own_id)
   if own.traveler_id != user.id { return none }
   other = db.report(try db.partner_of(own_id))
