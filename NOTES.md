@@ -77,11 +77,11 @@ An agent or an admin whom an earlier release promoted after they'd reported a ba
 **At the desk**
 - A logged bag's flight, day, color, size and detail are checked as a traveler's are, and a shelf has 1 to 40 characters and isn't blank. There's no limit on how many are logged. One doesn't count as its agent's report, and disabling them doesn't affect it.
 - Any held report that's under way can be marked as handed in, and the agent is asked first. It keeps its detail, filing time, rulings and approved owner, and is never suggested for a bag that its traveler lost.
-- That traveler is mailed a receipt, and after that only when the report ends. Their page says "Handed in at the desk", and has only their own words.
+- That traveler is mailed a receipt, and after that only when the report ends. Other mail about it that's still waiting to go is dropped. Their page says "Handed in at the desk", and has only their own words.
 - An agent can't ask for more about a bag at the desk, but corrects it or adds to its detail. The 5 corrections and 10 entries include the traveler's. Comparisons mark the desk's entries.
 - "At the desk" goes from the earliest arrival, and has each bag's shelf and whether it's unclaimed, ready to compare or awaiting collection. "Ready to compare" still goes by filing time.
-- A bag leaves that list when its report ends, and its shelf can't then be changed. Its own screen says which agent took it in and which gave it out, and when.
-- A logged bag can begin a chain, held by "the desk", which isn't counted or numbered as a traveler. A bag that was handed in keeps its place, marked as at the desk. In a traveler's drawing its line names nobody, even someone whom they've met over another bag.
+- A bag leaves that list when its report ends, and its shelf can't then be changed. Its own screen says which agent took it in and which gave it out, and when, and still has its last shelf. A bag that's awaiting collection is also among those that are waiting for their owner to confirm.
+- A logged bag can begin a chain, held by "the desk", which isn't counted or numbered as a traveler. A bag that was handed in keeps its place, marked as at the desk. In a traveler's drawing its line names nobody, even someone whom they've met over another bag. One bag alone is still no chain, so it isn't drawn.
 - Once a bag at the desk has an approved owner, whichever came first, they're mailed to sign in, and their page has a random six-digit code. They can still say "It isn't my bag".
 - Spaces in a typed code are ignored. Anything but six digits is refused, and isn't a try. A locked code refuses even the right one, and both screens say so.
 - The owner can get a new code at any time. It differs from the one that it replaces, and has five tries of its own. Each approval gets a new code too, and a bag whose approval is called off stays at the desk.
