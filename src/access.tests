@@ -179,6 +179,9 @@ fn set_up_users(name: Str) -> Customer {
   at_desk = lose(user, bag)
   admin.send(approving(log(admin, bag), at_desk, bag))
   user.send(Server.collection.new_code(at_desk))
+
+  // This match is left undecided, so that the test has one of its own to approve.
+  _ = (hold(holder, bag), lose(user, bag))
   ((clerk, _), (leaver, leaver_id)) =
     (invited("clerk-{name}", :staff), invited("left-{name}", :staff))
 
