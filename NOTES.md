@@ -1,7 +1,7 @@
 # Notes
 
 ## Open questions
-- **Should a bag that has been handed in still count among its traveler's 10 reports under way?** It does, until it's collected or closed, though they can no longer withdraw it.
+- **Should the desk be shown a near miss that it can't approve?** Rules 1, 4 and 14 bar a bag's own traveler, a pair that's been ruled out and a disabled claimant. They aren't listed or counted, just as they aren't suggested. To reconsider such a ruling, an agent first corrects the bag by hand.
 
 ## Rules that always hold
 **Matches**
@@ -37,13 +37,18 @@
 18. A bag at the desk shows no traveler another's name or contact.
 19. Only an agent logs a bag or marks one as handed in, and that's never undone. Its traveler can't then correct it, add to it or withdraw it.
 
+**Near misses**
+
+20. A near miss's correction and its approval happen together, or neither does.
+21. Nothing that a traveler is shown depends on a near miss, until it's approved.
+
 **Who may do what**
 
 | Person | Sees | Does |
 |-|-|-|
 | Visitor | How the desk works | Joins, or signs in |
 | Traveler | Their own reports, how many matches each has, the outline of their mix-up, whoever they've been introduced to, and the code for their bag at the desk | Reports, corrects and withdraws bags, adds to a description, says that a bag is back or isn't theirs, and gets a new code |
-| Desk agent | Every report, name, email address, description and shelf | Approves, rules out, reconsiders and calls off matches, asks for more detail, closes reports, and invites or disables travelers. Takes bags in, shelves, corrects and adds to them, and gives them out |
+| Desk agent | Every report, name, email address, description and shelf | Approves, rules out, reconsiders and calls off matches, asks for more detail, closes reports, and invites or disables travelers. Takes bags in, shelves, corrects and adds to them, approves their near misses, and gives them out |
 | Admin | What an agent sees | What an agent does, and gives out roles |
 
 An agent or an admin whom an earlier release promoted after they'd reported a bag sees nobody else's reports, and decides nothing about them. Nor can they see or handle bags at the desk. They keep People, where disabling a claimant ends that handover as usual.
@@ -56,7 +61,7 @@ An agent or an admin whom an earlier release promoted after they'd reported a ba
 - No report or description is ever deleted.
 - A flight number is read without regard to case, spaces, hyphens or leading zeros, so "ba0117" is BA 117, in a report or in the desk's search.
 - A flight can't have landed in the future, or more than 90 days ago.
-- A traveler can have 10 reports under way at once, and can file 20 in 24 hours. A report can be corrected 5 times. A description can have 10 entries, of 500 characters each.
+- A traveler can have 10 reports under way at once, and can file 20 in 24 hours. A bag that they've handed in counts among the 20, but not the 10. A report can be corrected 5 times. A description can have 10 entries, of 500 characters each.
 - A description is required for each bag. An agent can ask for more until there's an introduction, but can't word the question, since it could give the detail away. The request stays until the traveler adds to their description, or hands the bag in.
 - A claimant who is ruled out can file a new report. The agent is then shown links to their other ones.
 - The other traveler's contact information shows until the bag is back or is handed in, or the introduction is called off. The desk never sees a phone number or a meeting place.
@@ -81,7 +86,16 @@ An agent or an admin whom an earlier release promoted after they'd reported a ba
 - An agent can't ask for more about a bag at the desk, but corrects it or adds to its detail. The 5 corrections and 10 entries include the traveler's. Comparisons mark the desk's entries.
 - "At the desk" goes from the earliest arrival, and has each bag's shelf and whether it's unclaimed, ready to compare or awaiting collection. "Ready to compare" still goes by filing time.
 - A bag leaves that list when its report ends, and its shelf can't then be changed. Its own screen says which agent took it in and which gave it out, and when, and still has its last shelf. A bag that's awaiting collection is also among those that are waiting for their owner to confirm.
-- A logged bag can begin a chain, held by "the desk", which isn't counted or numbered as a traveler. A bag that was handed in keeps its place, marked as at the desk. In a traveler's drawing its line names nobody, even someone whom they've met over another bag. One bag alone is still no chain, so it isn't drawn.
+- A logged bag can begin a chain, held by "the desk", which isn't counted or numbered as a traveler. A bag that was handed in keeps its place, marked as at the desk, and until it's approved its line says that its traveler "may have taken" it. In a traveler's drawing its line names nobody, even someone whom they've met over another bag. One bag alone is still no chain, so it isn't drawn.
 - Once a bag at the desk has an approved owner, whichever came first, they're mailed to sign in, and their page has a random six-digit code. They can still say "It isn't my bag".
+- While it's awaiting collection, the desk's screen for the owner's report has a link to the bag's, "Give the bag out".
 - Spaces in a typed code are ignored. Anything but six digits is refused, and isn't a try. A locked code refuses even the right one, and both screens say so.
 - The owner can get a new code at any time. It differs from the one that it replaces, and has five tries of its own. Each approval gets a new code too, and a bag whose approval is called off stays at the desk.
+
+**Near misses**
+- A bag at the desk and a lost report, both under way and with no approval, are a near miss if they differ in just one of the color, the size, the flight number, or the day, by one day. A bag that a traveler keeps has none.
+- The desk's screen for either lists its near misses below any suggestions, each with both descriptions and what differs. It has the five with the most words in common, the earliest filed first among equals, and says how many more there are. Neither bag's own color or size counts as a word in common.
+- "Correct ours and approve" corrects the desk's bag to the claimant's and approves them, with the usual code and mail. It doesn't ask first. The correction is one of the bag's 5, and stays if the approval is called off.
+- It's refused where a correction would be: after 5 of them, or for a day that's more than 90 days ago. Such a near miss is still listed.
+- It's also refused if either description has been added to since the agent read it, or either bag has been corrected, even if that was then put back.
+- Near misses don't affect a report's status, the counts or the drawings.
