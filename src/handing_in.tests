@@ -218,3 +218,24 @@ test "someone who was promoted after handing a bag in can't see or handle it" {
     expect ann.send(Server.people.list()).size == 2
   })
 }
+
+test "a bag that's handed in makes room for one more report under way" {
+  play(() => {
+    (agent, ann) = (signed_in("admin"), joined("ann"))
+    ids = List.filled(10, 0).map(_ => hold(ann, black_bag))
+    expect hold(ann, black_bag) fails e and e.message.contains("10 reports under way")
+    agent.send(handing_in(ids[0]))
+    _ = hold(ann, black_bag)
+    expect hold(ann, black_bag) fails e and e.message.contains("10 reports under way")
+  })
+}
+
+test "but it still counts among the twenty in a day" {
+  play(() => {
+    (agent, ann) = (signed_in("admin"), joined("ann"))
+    for _ in 0..20 { agent.send(handing_in(hold(ann, black_bag))) }
+    expect hold(ann, black_bag) fails e and e.message.contains("20 reports in 24 hours")
+    wait(25h)
+    _ = hold(ann, black_bag)
+  })
+}

@@ -133,7 +133,8 @@ fn add_report(
 
 // These keep one account from guessing without end, or from flooding the desk.
 fn check_limits(reports: [Report], now: Moment) {
-  if reports.count(report => report.ending is none) > max_under_way {
+  // A traveler can't withdraw a bag that they've handed in, so it isn't held against them here.
+  if reports.count(report => report.ending is none and not report.came_to_desk()) > max_under_way {
     fail calls.invalid("You can have {max_under_way} reports under way. Withdraw one first.")
   }
 
