@@ -225,6 +225,21 @@ test "a bag that's handed in keeps its place in a swap, where it names nobody to
   })
 }
 
+test "a traveler who has handed a bag in may have taken it, but no longer has it" with test_tabs {
+  play(() => {
+    (agent, ann, bo) = (signed_in("admin"), joined("ann"), joined("bo"))
+    black = hold(ann, black_bag)
+    _ = (lose(ann, red_bag), hold(bo, red_bag), lose(bo, black_bag))
+    agent.send(handing_in(black))
+    tabs = [agent.open_tab("/desk"), ann.open_tab("/"), bo.open_tab("/")]
+    expect tabs.map(tab => tab.texts(css(".mix-up li > :first-child"))) == [
+      ["ann may have taken bo's bag", "bo may have ann's bag"],
+      ["You may have taken Traveler 2's bag", "Traveler 2 may have your bag"],
+      ["Traveler 1 may have taken your bag", "You may have Traveler 1's bag"],
+    ]
+  })
+}
+
 // The numbers in an attribute of the drawing, to the nearest whole one.
 fn numbers_in(tab: BrowserTab, selector: Str, attribute: Str) -> List<Int> {
   text = tab.attribute(css(selector), attribute) else ""

@@ -71,7 +71,8 @@ fn title(is_loop: Bool, traveler_count: Int) -> Text {
 
 fn sentence(leg: Leg) -> Text {
   verb = match (leg.stage, leg.holder) {
-    (:suggested, _) => "may have"
+    (:suggested, :desk) => "may have"
+    (:suggested, _) => if leg.came_to_desk { "may have taken" } else { "may have" }
     (:returned, :desk) => "had"
     (_, :desk) => "has"
     else => "took"
