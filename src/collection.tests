@@ -6,8 +6,8 @@ import ./desk
 import ./earlier_data { promote_in_earlier_release }
 import ./handover
 import ./helpers {
-  approving, black_bag, calling_off, code_of, confirming, hold, log, lose, reconsidering,
-  seen_handover, stages, wrong_code,
+  approving, black_bag, calling_off, code_of, confirming, handing_in, hold, log, lose,
+  reconsidering, seen_handover, stages, wrong_code,
 }
 import ./main { play }
 import ./my_bags
@@ -124,6 +124,28 @@ test "one agent takes a bag in, and another gives it out on its owner's code" wi
     tab.click("Desk")
     expect tab.is_visible("No bags are at the desk.")
     expect tab.texts(css(".stats dd")) == ["0", "0", "0", "1"]
+  })
+}
+
+test "an owner's report links to where their code goes, just while their bag awaits collection"
+    with test_tabs {
+  play(() => {
+    (agent, bo, link) = (signed_in("admin"), joined("bo"), "Give the bag out")
+    (held, lost) = (hold(joined("ann"), black_bag), lose(bo, black_bag))
+    tab = agent.open_tab("/desk/{lost}")
+    expect not tab.is_visible(link)
+    agent.send(approving(held, lost))
+    tab.reload()
+    expect not tab.is_visible(link)
+
+    agent.send(handing_in(held))
+    tab.reload()
+    tab.click(link)
+    expect tab.address() == "/desk/{held}" and not tab.is_visible(link)
+    tab.type("The owner's code", code_of(bo, lost))
+    tab.click("Give it out")
+    tab.visit("/desk/{lost}")
+    expect tab.is_visible("Back home") and not tab.is_visible(link)
   })
 }
 

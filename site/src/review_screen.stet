@@ -31,6 +31,11 @@ view ReviewScreen(id: Text) at "/desk/{id}" in Shell {
             holder={@report.subject.traveler}
           />
         }
+        if @report.side is :lost
+            and @report.stage is :awaiting_collection
+            and @report.approved is some(approved) {
+          <a class="button primary" href="/desk/{approved.comparison.held.id}">"Give the bag out"</a>
+        }
         if @report.stage is :unmatched | :suggested {
           if @report.custody is not none {
             <a class="button" href="/desk/{id}/correct">"Correct"</a>
