@@ -1,5 +1,6 @@
 // Which reports may be about the same bag. Suggestions aren't saved, so they follow each change to
 // a report. Nothing here reads a description, since travelers are shown the outcome.
+import ../share/bags { Side }
 import ../share/stages { Stage }
 import ./state { Report, State }
 
@@ -88,9 +89,9 @@ pub fn lookalike_count(db: State, report: Report) -> Int {
   db.reports.count_by(it => it.look, wanted_look(report))
 }
 
-fn wanted_look(report: Report) -> state.LookKey {
-  state.look_key(report.bag, if report.side is :held { :lost } else { :held })
-}
+fn wanted_look(report: Report) -> state.LookKey { state.look_key(report.bag, wanted_side(report)) }
+
+pub fn wanted_side(report: Report) -> Side { if report.side is :held { :lost } else { :held } }
 
 pub fn stage_of(db: State, id: Str, report: Report) -> Stage {
   match report.ending?.outcome {

@@ -6,11 +6,13 @@ import ./access
 import ./decisions { Pairing }
 import ./matching
 import ./mix_ups { MixUp }
+import ./near_misses { Difference }
 import ./state { Report, Shelf, State }
 import ./words { Piece }
 
 // Each comparison holds two whole descriptions, so a screen has room for only so many.
 const max_comparisons = 100
+const max_near_misses = 5
 
 // One report, as the desk reads it.
 pub data Statement {
@@ -29,6 +31,8 @@ pub data Statement {
 }
 
 pub data Comparison { pairing: Pairing, held: Statement, lost: Statement, shared_count: Int }
+
+pub data NearMiss { comparison: Comparison, lost_bag: Bag, difference: Difference }
 
 // A comparison that has been approved, or ruled out.
 pub data Decided { comparison: Comparison, decided_by: Text, at: Moment }
@@ -52,6 +56,8 @@ pub data Review {
   subject: Statement,
   suggested: List<Comparison>,  // with the most words in common first
   unshown_count: Int,           // of the suggestions that there's no room for
+  near_misses: List<NearMiss>,  // in the same order
+  unshown_near_miss_count: Int,
   approved: Decided?,
   ruled_out: List<Decided>,
   custody: Custody?,
@@ -60,8 +66,10 @@ pub data Review {
 
 export query report(user: User, db: State, id: Text) -> Review {
   saved = access.desk_report(db, user, id)
-  others = closest_first(db, user, id)
+  others = closest_first(db, user, id, matching.suggestions(db, id))
   shown = others[..min(others.size, max_comparisons)]
+  near = closest_first(db, user, id, near_misses.find(db, id))
+  shown_near = near[..min(near.size, max_near_misses)]
   Review {
     side: saved.side,
     bag: saved.bag,
@@ -69,6 +77,8 @@ export query report(user: User, db: State, id: Text) -> Review {
     subject: statement(db, user, id, Set<Text>()),
     suggested: shown.map(other => compare(db, user, id, other)),
     unshown_count: others.size - shown.size,
+    near_misses: shown_near.map(other => near_miss(db, user, id, other)),
+    unshown_near_miss_count: near.size - shown_near.size,
     approved: approved(db, user, id),
     ruled_out: ruled_out(db, user, id),
     custody: custody(db, user, id, saved),
@@ -93,13 +103,21 @@ fn given_out(db: State, user: User, saved: Report) -> Receipt? {
   Receipt { agent: access.name_for_desk(db, user, try ending.given_out_by), at: ending.at }
 }
 
-// A report's suggestions, from the one with the most words in common.
-fn closest_first(db: State, user: User, id: Str) -> List<Text> {
+// Sorts other reports from the one with the most words in common. Equals keep their order.
+fn closest_first(db: State, user: User, id: Str, other_ids: [Text]) -> List<Text> {
   own = keywords_of(db, user, id)
-  counted = matching.suggestions(db, id)
-    .map(other => (copy other, words.in_common(own, keywords_of(db, user, other)).size))
+  counted =
+    other_ids.map(other => (copy other, words.in_common(own, keywords_of(db, user, other)).size))
 
   counted.sorted_by(((_, shared_count)) => -shared_count).map(((other, _)) => other)
+}
+
+fn near_miss(db: State, user: User, id: Str, other_id: Str) -> NearMiss {
+  comparison = compare(db, user, id, other_id)
+  lost_bag = db.report(comparison.lost.id).bag
+  difference =
+    near_misses.difference(comparison.pairing.bag, lost_bag) else panic("it's a near miss")
+  NearMiss { comparison, lost_bag, difference }
 }
 
 fn approved(db: State, user: User, id: Str) -> Decided? {

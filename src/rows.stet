@@ -57,6 +57,7 @@ pub data ReportIndexes {
   // These have only the reports that are under way.
   under_way: store.Index<Moment>,
   look: store.Index<LookKey>,
+  day: store.Index<(Text, Int)>,  // by side and day number, without the bags that travelers keep
 }
 
 pub ReportIndexes is store.Indexes<Text, Report> {
@@ -70,6 +71,9 @@ pub ReportIndexes is store.Indexes<Text, Report> {
 
     @under_way.add(report.filed_at)
     @look.add(look_key(report.bag, report.side))
+    if report.side is :lost or report.came_to_desk() {
+      @day.add((report.side.name, report.bag.landed.day_number()))
+    }
   }
 }
 

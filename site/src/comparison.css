@@ -12,6 +12,7 @@ mark { padding: 0 0.125rem; border-radius: 0.2rem; background: var(--sign-yellow
 footer { --gap: 0.5rem; margin-top: 0; padding-top: 1rem; border-top: 1px solid var(--border) }
 footer > p { flex: 1 1 12rem }
 
+.near-miss > h3 { margin: 0; font-size: 1rem }
 .ruled-out { border-style: dashed; background: none; box-shadow: none }
 
 .statement > .link { justify-self: start; font-size: 0.875rem }

@@ -3,10 +3,11 @@ import calls
 import locale
 import widgets/dialog
 import widgets/relative_time { RelativeTime }
-import ../../share/bags { Side }
+import ../../share/bags { Bag, Side }
 import ../../src/decisions { Verdict }
 import ../../src/descriptions
-import ../../src/review { Comparison, Decided, Statement }
+import ../../src/near_misses { Difference }
+import ../../src/review { Comparison, Decided, NearMiss, Statement }
 import ../../src/words { Piece }
 
 pub view SuggestedMatch(comparison: Comparison) {
@@ -35,7 +36,7 @@ pub view SuggestedMatch(comparison: Comparison) {
   <article class="card stack suggested">
     <BothSides comparison={comparison} may_ask={true}/>
     <footer class="row">
-      <p class="muted">"{comparison.shared_count.with_noun("word", "words")} in common"</p>
+      <SharedCount comparison={comparison}/>
       <button
         aria-label="Rule out {@both}"
         on.click={await Server.decisions.rule_out(@decision.seen)}
@@ -53,6 +54,33 @@ pub view SuggestedMatch(comparison: Comparison) {
       }
     </footer>
   </article>
+}
+
+pub view NearMissMatch(near_miss: NearMiss) {
+  live (label, ours) = part_of(near_miss.comparison.pairing.bag, near_miss.difference)
+  live theirs = part_of(near_miss.lost_bag, near_miss.difference).1
+
+  <article class="card stack near-miss">
+    <h3>"{@label}: ours is {@ours}, theirs is {@theirs}"</h3>
+    <BothSides comparison={near_miss.comparison}/>
+    <footer class="row">
+      <SharedCount comparison={near_miss.comparison}/>
+    </footer>
+  </article>
+}
+
+// The name of the part that differs, and what it is on this bag.
+fn part_of(bag: Bag, difference: Difference) -> (Text, Text) {
+  match difference {
+    :color => ("Color", bag.color.label.lower_ascii())
+    :size => ("Size", bag.size.label.lower_ascii())
+    :flight => ("Flight", "{bag.flight}")
+    :day => ("Day", locale.date(bag.landed, :month_and_day))
+  }
+}
+
+view SharedCount(comparison: Comparison) {
+  <p class="muted">"{comparison.shared_count.with_noun("word", "words")} in common"</p>
 }
 
 fn verdict(decided: Decided) -> Verdict {

@@ -4,7 +4,7 @@ import widgets/dialog
 import ../../src/desk_bags
 import ../../src/reports { ReportSeen }
 import ../../src/review { Review }
-import ./comparison { ApprovedMatch, RuledOutMatch, StatementText, SuggestedMatch }
+import ./comparison { ApprovedMatch, NearMissMatch, RuledOutMatch, StatementText, SuggestedMatch }
 import ./custody_card { CustodyCard }
 import ./layout { Field, Shell }
 import ./mix_up_card { MixUpCard }
@@ -74,6 +74,15 @@ view Matches(report: Review) {
   if report.unshown_count > 0 {
     <p class="alert">
       "{report.unshown_count.with_noun("more match has", "more matches have")} no more words in common than these. Rule some out to see the rest."
+    </p>
+  }
+  if not report.near_misses.is_empty() { <h2>"Near misses"</h2> }
+  for near in report.near_misses key (near.comparison.held.id, near.comparison.lost.id) {
+    <NearMissMatch near_miss={near}/>
+  }
+  if report.unshown_near_miss_count > 0 {
+    <p class="alert">
+      "{report.unshown_near_miss_count.with_noun("more near miss has", "more near misses have")} no more words in common than these."
     </p>
   }
   if not report.ruled_out.is_empty() { <h2>"Ruled out"</h2> }
