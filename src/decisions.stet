@@ -1,11 +1,13 @@
 // What an agent decides about a match.
-import calls { Seen }
+import calls { Edit, Seen }
 import server/backend { After, Tx, User }
 import ../share/bags { Bag }
 import ./access
 import ./collection
 import ./matching
+import ./near_misses
 import ./news
+import ./reports
 import ./state { Code, Introduction, Ruling, State }
 
 // What an agent had read when they decided. A description only grows, so a count of its entries is
@@ -26,15 +28,55 @@ data Approval { seen: Seen<Pairing>, code: Code }
 
 Approval is backend.Change {
   fn save(self, user: User, edit db: State, edit tx: Tx) {
-    (held_id, lost_id) = (@seen.value.held_id, @seen.value.lost_id)
     check_undecided(db, user, @seen)
-    db.introductions.insert(held_id, Introduction { lost_id, agent_id: user.id, at: tx.now })
-    if db.report(held_id).came_to_desk() {
-      collection.begin(edit db, edit tx, held_id, lost_id, @code)
-    } else {
-      news.tell(db, edit tx, held_id, :introduced)
-      news.tell(db, edit tx, lost_id, :introduced)
+    introduce(user, edit db, edit tx, @seen.value, @code)
+  }
+}
+
+fn introduce(user: User, edit db: State, edit tx: Tx, approved: Pairing, code: Code) {
+  Pairing { held_id, lost_id, .. } = approved
+  db.introductions.insert(held_id, Introduction { lost_id, agent_id: user.id, at: tx.now })
+  if db.report(held_id).came_to_desk() {
+    collection.begin(edit db, edit tx, held_id, lost_id, code)
+  } else {
+    news.tell(db, edit tx, held_id, :introduced)
+    news.tell(db, edit tx, lost_id, :introduced)
+  }
+}
+
+// What an agent had read of a near miss. The count shows a correction that has been put back.
+pub data NearPairing { pairing: Pairing, lost_bag: Bag, correction_count: Int }
+
+pub fn near_pairing(db: State, held_id: Str, lost_id: Str) -> NearPairing {
+  (held, lost) = (db.report(held_id), db.report(lost_id))
+  NearPairing {
+    pairing: pairing(db, held_id, lost_id),
+    lost_bag: lost.bag,
+    correction_count: held.earlier_bags.size + lost.earlier_bags.size,
+  }
+}
+
+export mutation correct_and_approve(
+  _user: User,
+  seen: Seen<NearPairing>,
+) -> After<NearApproval, ()> {
+  After(NearApproval { seen, code: collection.draw_code() })
+}
+
+data NearApproval { seen: Seen<NearPairing>, code: Code }
+
+// This is one change, so if either half is refused, nothing is saved.
+NearApproval is backend.Change {
+  fn save(self, user: User, edit db: State, edit tx: Tx) {
+    Pairing { held_id, lost_id, .. } = @seen.value.pairing
+    (held, lost) = (access.bag_at_desk(db, user, held_id), access.desk_report(db, user, lost_id))
+    if not near_misses.is_near_miss(db, held_id, lost_id) {
+      fail calls.invalid(why_not_near_miss(db, held_id, lost_id))
     }
+
+    @seen.check_unchanged(near_pairing(db, held_id, lost_id))
+    _ = reports.save_correction(edit db, held_id, Edit.of(held.bag, lost.bag), tx.now)
+    introduce(user, edit db, edit tx, @seen.value.pairing, @code)
   }
 }
 
@@ -90,14 +132,26 @@ fn check_undecided(db: State, user: User, seen: Seen<Pairing>) {
 }
 
 fn why_not_suggested(db: State, held_id: Str, lost_id: Str) -> Literal {
+  misfit: Literal = "A match needs two travelers who agree on the flight, the color and the size."
+  why_refused(db, held_id, lost_id, if db.is_pair(held_id, lost_id) { none } else { misfit })
+}
+
+fn why_not_near_miss(db: State, held_id: Str, lost_id: Str) -> Literal {
+  misfit: Literal = "Those bags aren't a near miss. One of them may have been corrected."
+  is_near = near_misses.is_near_pair(db, held_id, lost_id)
+  why_refused(db, held_id, lost_id, if is_near { none } else { misfit })
+}
+
+// `misfit` is what's wrong with the two bags themselves, if anything.
+fn why_refused(db: State, held_id: Str, lost_id: Str, misfit: Literal?) -> Literal {
   if db.partner_of(held_id) is not none {
     "This bag already has an approved owner."
   } else if db.partner_of(lost_id) is not none {
     "That claimant has already been introduced to someone who has their bag."
   } else if db.ruled_out.has((held_id, lost_id)) {
     "That match has been ruled out."
-  } else if not db.is_pair(held_id, lost_id) {
-    "A match needs two travelers who agree on the flight, the color and the size."
+  } else if misfit is some(reason) {
+    reason
   } else if db.is_traveler_disabled(db.report(lost_id)) {
     "That claimant's account is disabled."
   } else {

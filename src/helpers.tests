@@ -6,7 +6,7 @@ import ../share/bags { Bag }
 import ../share/flights { FlightNumber }
 import ../share/stages { Stage }
 import ./my_bags
-import ./decisions { Pairing, Verdict }
+import ./decisions { NearPairing, Pairing, Verdict }
 import ./descriptions { EntryText }
 import ./desk_bags { FoundBag, Shelf }
 import ./handover { Handover }
@@ -112,4 +112,17 @@ pub fn reconsidering(agent: TestClient, held_id: Str, lost_id: Str) -> ExportCal
   rulings = agent.send(Server.review.report(held_id)).ruled_out
   ruling = rulings.first_where(it => it.comparison.lost.id == lost_id) else panic("not ruled out")
   Server.decisions.reconsider(Seen.of(Verdict { held_id, lost_id, at: ruling.at }))
+}
+
+// The click on a near miss, as the agent is shown it now.
+pub fn correcting_and_approving(agent: TestClient, held_id: Str, lost_id: Str) -> ExportCall<()> {
+  listed = agent.send(Server.review.report(held_id)).near_misses
+  near_miss = listed.first_where(it => it.comparison.lost.id == lost_id) else panic("not listed")
+  Server.decisions.correct_and_approve(Seen.of(near_miss.seen))
+}
+
+// The same from a screen that may not list it, if neither description has been added to.
+pub fn guessing_near_miss(held_id: Str, lost_id: Str, ours: Bag, lost_bag: Bag, correction_count: Int = 0) -> ExportCall<()> {
+  pairing = seen_pair(held_id, lost_id, ours).value
+  Server.decisions.correct_and_approve(Seen.of(NearPairing { pairing, lost_bag, correction_count }))
 }

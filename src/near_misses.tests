@@ -1,16 +1,20 @@
 import calls { Edit, Seen }
+import tasks
 import test_tabs { css }
-import server/scenarios { TestClient, wait }
+import server/scenarios { TestClient, becomes_true, checkpoint, wait }
 import ./account { joined, signed_in }
 import ./decisions
 import ./descriptions { EntryText }
 import ./desk
+import ./desk_bags
 import ./helpers {
-  approving, black_bag, flight, handing_in, hold, log, lose, red_bag, seen_pair, stages, today,
-  withdrawing,
+  approving, black_bag, calling_off, code_of, correcting_and_approving, guessing_near_miss, flight,
+  handing_in, hold, log, lose, red_bag, seen_pair, stages, today, withdrawing,
 }
 import ./main { play }
 import ./mix_ups
+import ./my_bags
+import ./news { mailed }
 import ./people { invited }
 import ./reports { ReportSeen }
 import ./review
@@ -136,7 +140,197 @@ test "a bag that a traveler keeps has no near misses, until it's handed in" {
   })
 }
 
-type Obstacle = ruled_out | disabled | bag_closed | claim_closed | bag_approved | claim_approved
+// Whether a report has this bag, after so many corrections.
+fn has_bag(agent: TestClient, id: Str, bag: Bag, corrections: Int) -> Bool {
+  shown = agent.send(Server.review.report(id))
+  shown.bag == bag and shown.subject.earlier_bags.size == corrections
+}
+
+test "one click corrects our bag and approves its claimant, who collects it" with test_tabs {
+  play(() => {
+    ((ed, _), (flo, _), bo) = (invited("ed", :staff), invited("flo", :staff), joined("bo"))
+    (held, lost) = (log_ours(ed), lose(bo, blue, "Panda sticker"))
+    (tab, since) = (ed.open_tab("/desk/{each(held, lost)}"), checkpoint())
+    expect tab.texts(css(".near-miss button")) == ["Correct ours and approve"]
+
+    // The page sends it again, and that's neither refused nor saved twice.
+    tab.set_network(:lost_reply(1))
+    tab.click("Correct ours and approve bo")
+    expect becomes_true(30s, () => tab.count(css(".approved")) == 1)
+    expect tab.texts(css(".bag-heading h2")) == ["Medium blue bag"]
+    expect tab.texts(css(".held .corrections li")) == ["Medium black bag · BA 117 · Feb 28"]
+    expect mailed("bo", since) == ["Your bag is at the luggage desk."]
+
+    counter = flo.open_tab("/desk/{lost}")
+    counter.click("Give the bag out")
+    counter.type("The owner's code", code_of(bo, lost))
+    counter.click("Give it out")
+    expect [held, lost].all(id => flo.send(Server.review.report(id)).stage is :returned)
+  })
+}
+
+test "our bag takes the claimant's size, flight or day, and theirs stays as it was" {
+  theirs = each(
+    Bag { ..ours, size: :large },
+    Bag { ..ours, flight: flight("AA6135") },
+    landed(0),
+    landed(2),
+  )
+  play(() => {
+    (agent, bo) = (signed_in("admin"), joined("bo"))
+    (held, lost) = (log_ours(agent), lose(bo, theirs))
+    agent.send(correcting_and_approving(agent, held, lost))
+    expect has_bag(agent, held, theirs, 1) and has_bag(agent, lost, theirs, 0)
+    expect stages(bo) == [:awaiting_collection]
+  })
+}
+
+test "the correction stays if the approval is called off" {
+  play(() => {
+    agent = signed_in("admin")
+    (held, claims) = (log_ours(agent), seven_claims())
+    agent.send(correcting_and_approving(agent, held, claims[1]))
+    for id in [held] + claims { expect listed(agent, id).is_empty() }
+
+    agent.send(calling_off(agent, held))
+    expect has_bag(agent, held, blue, 1)
+    expect agent.send(Server.review.report(held)).suggested.map(it => it.lost.id)
+      == claims[..1] + claims[2..]
+  })
+}
+
+type Change = their_bag | their_bag_and_back | their_words | our_bag | our_words
+
+test "a click is refused if either bag or description has changed since it was read"
+    with test_tabs {
+  change = Change.all[each(0..Change.all.size)]
+  play(() => {
+    (agent, bo) = (signed_in("admin"), joined("bo"))
+    (held, lost) = (log_ours(agent), lose(bo, blue))
+    (tab, click, since) =
+      (agent.open_tab("/desk/{held}"), correcting_and_approving(agent, held, lost), checkpoint())
+    other_agent = invited("flo", :staff).0
+    match change {
+      :their_bag => _ = bo.send(Server.reports.correct(lost, Edit.of(blue, green)))
+      :their_bag_and_back => for (was, now) in [(blue, green), (green, blue)] {
+        _ = bo.send(Server.reports.correct(lost, Edit.of(was, now)))
+      }
+      :their_words => bo.send(Server.descriptions.add(lost, "A dent"))
+      :our_bag => _ = other_agent.send(Server.desk_bags.correct(held, Edit.of(ours, green)))
+      :our_words => other_agent.send(Server.desk_bags.add_detail(held, "A dent"))
+    }
+
+    expect agent.send(click) fails e and e.code == "changed_elsewhere"
+
+    // The screen has followed the change by now, but the agent may not have noticed.
+    wait(10s)
+    tab.click("Correct ours and approve bo")
+    expect tab.has_text(css("body"), "has changed since")
+    expect if change is :our_bag {
+      has_bag(agent, held, green, 1)
+    } else {
+      has_bag(agent, held, ours, 0)
+    }
+
+    expect stages(bo) == [:unmatched] and mailed("bo", since).is_empty()
+
+    tab.click("Correct ours and approve bo")
+    expect stages(bo) == [:awaiting_collection]
+  })
+}
+
+test "it's refused once the bag has been corrected five times" {
+  corrections = each(4, 5)
+  play(() => {
+    (agent, bo) = (signed_in("admin"), joined("bo"))
+    (held, lost, since) = (log_ours(agent), lose(bo, blue), checkpoint())
+    bags = [ours, green]
+    for i in 0..corrections {
+      _ = agent.send(Server.desk_bags.correct(held, Edit.of(bags[i % 2], bags[1 - i % 2])))
+    }
+
+    click = correcting_and_approving(agent, held, lost)
+    if corrections == 4 {
+      agent.send(click)
+      expect has_bag(agent, held, blue, 5)
+    } else {
+      expect agent.send(click) fails e and e.message.contains("corrected 5 times")
+      expect has_bag(agent, held, green, 5)
+      expect stages(bo) == [:unmatched] and mailed("bo", since).is_empty()
+    }
+  })
+}
+
+test "it's refused for a day that's now too long ago, but an old bag's color is corrected"
+    with test_tabs {
+  play(() => {
+    (agent, bo) = (signed_in("admin"), joined("bo"))
+    (held, _) = (log(agent, landed(89)), lose(bo, landed(90)))
+    _ = lose(joined("cy"), landed(89, blue))
+    wait(48h)
+    tab = agent.open_tab("/desk/{held}")
+    tab.click("Correct ours and approve bo")
+    expect tab.has_text(css("body"), "The desk only matches bags from the last 90 days.")
+    expect has_bag(agent, held, landed(89), 0) and stages(bo) == [:unmatched]
+    tab.click("Correct ours and approve cy")
+    expect has_bag(agent, held, landed(89, blue), 1)
+  })
+}
+
+test "if two agents click at once, exactly one goes through" {
+  (ed_time, flo_time) = each((0s, 0s), (1s, 0s), (0s, 1s))
+  play(() => {
+    ((ed, _), (flo, _)) = (invited("ed", :staff), invited("flo", :staff))
+    (bo, cy, held) = (joined("bo"), joined("cy"), log_ours(ed))
+    racers = [
+      ed.with_slow_body(ed_time).new_call(correcting_and_approving(ed, held, lose(bo, blue))),
+      flo.with_slow_body(flo_time).new_call(correcting_and_approving(flo, held, lose(cy, green))),
+    ]
+    simulate(only: [], () => {
+      statuses = tasks.map_index(2, i => racers[i].send().status())
+      (winner, loser, bag) = if statuses[0] == 200 { (bo, cy, blue) } else { (cy, bo, green) }
+      expect statuses.sorted() == [200, 400] and has_bag(ed, held, bag, 1)
+      expect (stages(winner), stages(loser)) == ([:awaiting_collection], [:unmatched])
+    })
+  })
+}
+
+test "only an agent approves a near miss, and only once the bag is handed in" {
+  play(() => {
+    (agent, ann, bo) = (signed_in("admin"), joined("ann"), joined("bo"))
+    (held, lost, own) = (hold(ann, ours), lose(bo, blue), lose(ann, blue))
+    click = guessing_near_miss(held, lost, ours, blue)
+    expect agent.send(click) fails e and e.message == "That bag isn't at the desk."
+    agent.send(handing_in(held, ours))
+    for traveler in [ann, bo] { expect traveler.send(click) fails e and e.kind is :forbidden }
+    expect agent.send(guessing_near_miss(held, own, ours, blue)) fails e
+      and e.message.contains("aren't a near miss")
+
+    wait(10s)
+    since = checkpoint()
+    agent.send(click)
+    expect code_of(bo, lost).size == 6 and mailed("ann", since).is_empty()
+  })
+}
+
+test "a click is refused for bags that agree, or that are further apart" {
+  theirs = each(ours, landed(3), landed(0, blue))
+  play(() => {
+    agent = signed_in("admin")
+    (held, lost) = (log_ours(agent), lose(joined("bo"), theirs))
+    expect agent.send(guessing_near_miss(held, lost, ours, theirs)) fails e
+      and e.message.contains("aren't a near miss")
+  })
+}
+
+table Obstacle   | refusal: Str {
+  ruled_out      | "That match has been ruled out."
+  disabled       | "That claimant's account is disabled."
+  bag_closed     | "One of those reports has ended."
+  claim_closed   | "One of those reports has ended."
+  bag_approved   | "This bag already has an approved owner."
+  claim_approved | "That claimant has already been introduced to someone who has their bag."
+}
 
 // Returns the ids of a held bag and a lost one that would be a near miss, but for the obstacle.
 fn obstructed(agent: TestClient, obstacle: Obstacle) -> (Text, Text) {
@@ -165,5 +359,8 @@ test "a pair that couldn't be approved isn't a near miss" {
     agent = signed_in("admin")
     (held, lost) = obstructed(agent, obstacle)
     for id in [held, lost] { expect listed(agent, id).is_empty() }
+    expect agent.send(guessing_near_miss(held, lost, ours, blue, correction_count: 1)) fails e
+      and e.message == obstacle.refusal
+    expect has_bag(agent, held, ours, 0)
   })
 }

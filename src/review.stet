@@ -3,7 +3,7 @@ import server/backend { User }
 import ../share/bags { Bag, Side }
 import ../share/stages { Stage }
 import ./access
-import ./decisions { Pairing }
+import ./decisions { NearPairing, Pairing }
 import ./matching
 import ./mix_ups { MixUp }
 import ./near_misses { Difference }
@@ -32,7 +32,7 @@ pub data Statement {
 
 pub data Comparison { pairing: Pairing, held: Statement, lost: Statement, shared_count: Int }
 
-pub data NearMiss { comparison: Comparison, lost_bag: Bag, difference: Difference }
+pub data NearMiss { comparison: Comparison, seen: NearPairing, difference: Difference }
 
 // A comparison that has been approved, or ruled out.
 pub data Decided { comparison: Comparison, decided_by: Text, at: Moment }
@@ -114,10 +114,9 @@ fn closest_first(db: State, user: User, id: Str, other_ids: [Text]) -> List<Text
 
 fn near_miss(db: State, user: User, id: Str, other_id: Str) -> NearMiss {
   comparison = compare(db, user, id, other_id)
-  lost_bag = db.report(comparison.lost.id).bag
-  difference =
-    near_misses.difference(comparison.pairing.bag, lost_bag) else panic("it's a near miss")
-  NearMiss { comparison, lost_bag, difference }
+  seen = decisions.near_pairing(db, comparison.held.id, comparison.lost.id)
+  difference = near_misses.difference(seen.pairing.bag, seen.lost_bag) else panic("it's a near miss")
+  NearMiss { comparison, seen, difference }
 }
 
 fn approved(db: State, user: User, id: Str) -> Decided? {

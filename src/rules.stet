@@ -191,9 +191,13 @@ pub fn one_owner(before: State, after: State, _tx: Tx) -> Bool {
   })
 }
 
+// A bag at the desk may be corrected by the change that approves it, as a near miss is.
 pub fn introduced_bag_is_fixed(before: State, after: State, _tx: Tx) -> Bool {
   after.reports.all_changes(before.reports, (id, old_report, new_report) => {
-    old_report is none or old_report?.bag == new_report?.bag or after.partner_of(id) is none
+    old_report is none
+      or old_report?.bag == new_report?.bag
+      or after.partner_of(id) is none
+      or (is_at_desk(before, id) and before.partner_of(id) is none)
   })
 }
 

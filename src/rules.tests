@@ -336,6 +336,23 @@ test "an approved match agrees on flight, color and size, and goes on agreeing" 
   expect broken_by("ed", db => paint_red(edit db, "ed-held")).contains("doesn't change")
 }
 
+test "only a bag at the desk is corrected as it's approved, and not afterward" {
+  expect broken_by("agent", db => {
+    paint_red(edit db, "logged")
+    introduce(edit db, "logged", "red-lost")
+    db.issue_code("logged", 123_456)
+  }) == ""
+
+  expect broken_by("agent", db => {
+    take_in(edit db, "ann-held")
+    paint_red(edit db, "ann-held")
+    introduce(edit db, "ann-held", "red-lost")
+    db.issue_code("ann-held", 123_456)
+  }).contains("doesn't change")
+
+  expect broken_by("agent", db => paint_red(edit db, "for-max")).contains("doesn't change")
+}
+
 test "an introduction is made only between two reports that are under way" {
   (held, lost) = each(("ann-held", "cy-lost"), ("kit-held", "bo-lost"), ("kit-held", "cy-lost"))
   expect broken_by("agent", db => introduce(edit db, held, lost)).contains("are under way")

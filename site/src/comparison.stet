@@ -57,14 +57,21 @@ pub view SuggestedMatch(comparison: Comparison) {
 }
 
 pub view NearMissMatch(near_miss: NearMiss) {
-  live (label, ours) = part_of(near_miss.comparison.pairing.bag, near_miss.difference)
-  live theirs = part_of(near_miss.lost_bag, near_miss.difference).1
+  live decision = calls.deciding_on(near_miss.seen)
+  live (label, ours) = part_of(near_miss.seen.pairing.bag, near_miss.difference)
+  live theirs = part_of(near_miss.seen.lost_bag, near_miss.difference).1
 
   <article class="card stack near-miss">
     <h3>"{@label}: ours is {@ours}, theirs is {@theirs}"</h3>
     <BothSides comparison={near_miss.comparison}/>
     <footer class="row">
       <SharedCount comparison={near_miss.comparison}/>
+      <button
+        aria-label="Correct ours and approve {near_miss.comparison.lost.traveler}"
+        on.click={await Server.decisions.correct_and_approve(@decision.seen)}
+      >
+        "Correct ours and approve"
+      </button>
     </footer>
   </article>
 }
