@@ -6,13 +6,13 @@ import ../share/bags { Bag, Side }
 import ../share/stages { Stage }
 import ./account { joined, signed_in }
 import ./collection
-import ./decisions { Pairing, Verdict }
+import ./decisions { NearPairing, Pairing, Verdict }
 import ./descriptions { EntryText }
 import ./desk
 import ./desk_bags
 import ./handover
 import ./helpers {
-  black_bag, confirming, handing_in, hold, lose, red_bag, seen_handover, wrong_code,
+  black_bag, confirming, flight, handing_in, hold, lose, red_bag, seen_handover, wrong_code,
 }
 import ./main { play }
 import ./mix_ups
@@ -49,6 +49,11 @@ type Step =
   | right_code(Who)
   | wrong_code(Who)
   | new_code(Who)
+  | nudge(Who, Side, Part)
+  | approve_near(Pair)
+
+// A nudge is a traveler's correction of just one part, where `correct` changes two.
+type Part = color | size | flight | day
 
 type Steps = List<Step> where it.size <= 16
 
@@ -97,9 +102,17 @@ fn Model.looks_alike(self, pair: Pair) -> Bool {
   @report(pair.holder, :held).bag == @report(pair.owner, :lost).bag
 }
 
-fn Model.is_suggested(self, pair: Pair) -> Bool {
+fn Model.is_suggested(self, pair: Pair) -> Bool { @looks_alike(pair) and @is_free(pair) }
+
+fn Model.is_near_miss(self, pair: Pair) -> Bool {
+  (ours, theirs) = (@report(pair.holder, :held).bag, @report(pair.owner, :lost).bag)
+  differs = [ours.color != theirs.color, ours.size != theirs.size, ours.flight != theirs.flight]
+  days_apart = (Int(ours.landed.day_number()) - theirs.landed.day_number()).abs()
+  @handed_in.has(pair.holder) and differs.count(it => it) + days_apart == 1 and @is_free(pair)
+}
+
+fn Model.is_free(self, pair: Pair) -> Bool {
   pair.holder != pair.owner
-    and @looks_alike(pair)
     and @is_open(pair.holder, :held)
     and @is_open(pair.owner, :lost)
     and not @ruled_out.has(pair)
@@ -136,7 +149,8 @@ fn Model.allows(self, step: Step) -> Bool {
     :reject(owner) => @handover(owner, :lost) is not none
     :ask(who, side) => @is_open(who, side) and @allows(:add(who, side))
     :add(who, side) => @has_room(who, side) and not @is_handed_in(who, side)
-    :correct(who, side) => @is_correctable(who, side) and not @is_handed_in(who, side)
+    :correct(who, side) | :nudge(who, side, _) =>
+      @is_correctable(who, side) and not @is_handed_in(who, side)
     :withdraw(who, side) => @is_open(who, side) and not @is_handed_in(who, side)
     :close(who, side) => @is_open(who, side)
     :disable(_) | :enable(_) => true
@@ -146,6 +160,7 @@ fn Model.allows(self, step: Step) -> Bool {
     :right_code(who) | :wrong_code(who) =>
       @collection(who, :held) is not none and @report(who, :held).wrong_tries < 5
     :new_code(owner) => @collection(owner, :lost) is not none
+    :approve_near(pair) => @is_near_miss(pair) and @is_correctable(pair.holder, :held)
   }
 }
 
@@ -153,7 +168,7 @@ fn Model.allows(self, step: Step) -> Bool {
 fn Step.traveler(self) -> Who? {
   match self {
     :confirm(who) | :reject(who) | :add(who, _) | :correct(who, _) | :withdraw(who, _) => who
-    :new_code(who) => who
+    :new_code(who) | :nudge(who, _, _) => who
     else => none
   }
 }
@@ -177,9 +192,11 @@ fn Model.apply(edit self, step: Step) {
       @report(who, side).entries.push(words_of(who, side))
       @report(who, side).is_asked = false
     }
-    :correct(who, side) => {
-      @report(who, side).bag = repainted(@report(who, side).bag)
-      @report(who, side).correction_count += 1
+    :correct(who, side) => @correct(who, side, repainted(@report(who, side).bag))
+    :nudge(who, side, part) => @correct(who, side, nudged(@report(who, side).bag, part))
+    :approve_near(pair) => {
+      @correct(pair.holder, :held, copy @report(pair.owner, :lost).bag)
+      @apply(:approve(pair))
     }
     :withdraw(who, side) => @report(who, side).ending = :withdrawn
     :close(who, side) => @report(who, side).ending = :closed
@@ -200,10 +217,27 @@ fn Model.apply(edit self, step: Step) {
   }
 }
 
+fn Model.correct(edit self, who: Who, side: Side, take bag: Bag) {
+  @report(who, side).bag = bag
+  @report(who, side).correction_count += 1
+}
+
 fn words_of(who: Who, side: Side) -> EntryText { "Sticker {Int(who)}{Int(side)}" }
 
 fn repainted(bag: Bag) -> Bag {
   if bag == black_bag { red_bag } else { black_bag }
+}
+
+fn nudged(bag: Bag, part: Part) -> Bag {
+  match part {
+    :color => Bag { ..bag, color: if bag.color is :black { :red } else { :black } }
+    :size => Bag { ..bag, size: if bag.size is :medium { :large } else { :medium } }
+    :flight => Bag {
+      ..bag,
+      flight: flight(if bag.flight == black_bag.flight { "AA6135" } else { "BA117" }),
+    }
+    :day => Bag { ..bag, landed: bag.landed.plus_days(-1) else never }
+  }
 }
 
 data People { agent: TestClient, travelers: List<TestClient> }
@@ -249,6 +283,12 @@ fn People.send(self, model: Model, step: Step) -> Bool {
     }
     :new_code(who) =>
       @client(who).post_call(Server.collection.new_code(model.report(who, :lost).id))
+    :nudge(who, side, part) => {
+      ModelReport { id, bag, .. } = model.report(who, side)
+      @client(who).post_call(Server.reports.correct(id, Edit.of(bag, nudged(bag, part))))
+    }
+    :approve_near(pair) =>
+      @agent.post_call(Server.decisions.correct_and_approve(near_pairing(model, pair)))
   }
 
   // A 500 would mean that only a rule or a panic had stopped it.
@@ -270,6 +310,15 @@ fn pairing(model: Model, pair: Pair) -> Seen<Pairing> {
   (held, lost) = (model.report(pair.holder, :held), model.report(pair.owner, :lost))
   entry_count = held.entry_count() + lost.entry_count()
   Seen.of(Pairing { held_id: held.id, lost_id: lost.id, bag: held.bag, entry_count })
+}
+
+fn near_pairing(model: Model, pair: Pair) -> Seen<NearPairing> {
+  (held, lost) = (model.report(pair.holder, :held), model.report(pair.owner, :lost))
+  Seen.of(NearPairing {
+    pairing: pairing(model, pair).value,
+    lost_bag: lost.bag,
+    correction_count: held.correction_count + lost.correction_count,
+  })
 }
 
 fn People.verdict(self, model: Model, pair: Pair) -> Seen<Verdict> {
@@ -332,6 +381,15 @@ fn check_screens(traveler: TestClient, who: Who, model: Model) {
   expect Who.all.all(other => met.has(other) or not drawings.contains(other.name))
 }
 
+fn check_near_misses(agent: TestClient, model: Model) {
+  pairs = Who.all.flat_map(holder => Who.all.map(owner => Pair { holder, owner }))
+  for (who, side), report in model.reports {
+    expected = pairs.filter(pair => pair.at(side) == who and model.is_near_miss(pair))
+    expect agent.send(Server.review.report(report.id)).near_misses.map(it => it.seen)
+      == expected.map(pair => near_pairing(model, pair).value)
+  }
+}
+
 fn check_steps(steps: [Step]) {
   play(() => {
     var people = People {
@@ -365,6 +423,7 @@ fn check_steps(steps: [Step]) {
       waiting = model.handed_in.map(who => model.report(who, :held)).filter(it => it.ending is none)
       expect people.agent.send(Server.desk.overview()).at_desk.map(it => it.id)
         == waiting.map(it => it.id)
+      if not model.handed_in.is_empty() { check_near_misses(people.agent, model) }
       for who in Who.all {
         if model.disabled.has(who) {
           expect people.client(who).send(Server.my_bags.list()) fails e and e.kind is :signed_out
@@ -388,6 +447,12 @@ test "the server accepts and shows just what a plain model does" (
 test "so it does once bags have been handed in" (approved: Pair, handed_in: Who, steps: Steps) {
   set_time_limit(5m)
   check_steps([Step.approve(approved), :hand_in(approved.holder), :hand_in(handed_in)] + steps)
+}
+
+test "and once there are near misses" (pair: Pair, part: Part, side: Side, steps: Steps) {
+  set_time_limit(5m)
+  near: List<Step> = [:nudge(pair.at(side), side, part), :hand_in(pair.holder)]
+  check_steps(near + steps + [Step.approve_near(pair)])
 }
 
 const tried = Pair { holder: :annika, owner: :bogdan }
@@ -423,6 +488,13 @@ test "and on a bag at the desk in each of its states" {
   check_steps([Step.hand_in(:annika)] + history + [each_step()])
 }
 
+test "and on a near miss in each of its states" {
+  set_time_limit(5m)
+  near: List<Step> = [:nudge(:bogdan, :lost, :day), :hand_in(:annika)]
+  history: List<Step> = each(near, [Step.rule_out(tried)] + near, near + [Step.approve_near(tried)])
+  check_steps(history + [each_step(), :approve_near(tried)])
+}
+
 fn each_step() -> Step {
   (who, side) = each((Who.annika, Side.held), (Who.bogdan, Side.lost))
   each(
@@ -445,5 +517,7 @@ fn each_step() -> Step {
     :right_code(who),
     :wrong_code(who),
     :new_code(who),
+    :nudge(who, side, :day),
+    :approve_near(tried),
   )
 }
