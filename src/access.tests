@@ -7,8 +7,8 @@ import ./account { joined, signed_in }
 import ./collection
 import ./contacts { Reach }
 import ./helpers {
-  approving, black_bag, calling_off, confirming, hold, holding_of, log, lose, loss_of, red_bag,
-  seen_handover, seen_pair, withdrawing,
+  approving, black_bag, calling_off, confirming, correcting_and_approving, hold, holding_of, log,
+  lose, loss_of, red_bag, seen_handover, seen_pair, withdrawing,
 }
 import ./main { play }
 import ./people { invited }
@@ -180,8 +180,11 @@ fn set_up_users(name: Str) -> Customer {
   admin.send(approving(log(admin, bag), at_desk, bag))
   user.send(Server.collection.new_code(at_desk))
 
-  // This match is left undecided, so that the test has one of its own to approve.
-  _ = (hold(holder, bag), lose(user, bag))
+  small_bag = Bag { ..bag, size: :small }
+  admin.send(correcting_and_approving(admin, log(admin, small_bag), lose(user, bag)))
+
+  // This match and this near miss are left undecided, so that the test has its own to approve.
+  _ = (hold(holder, bag), lose(user, bag), log(admin, small_bag))
   ((clerk, _), (leaver, leaver_id)) =
     (invited("clerk-{name}", :staff), invited("left-{name}", :staff))
 

@@ -1,6 +1,7 @@
 // Scenes run the real main on a simulated network, disk and clock.
 import test_tabs { css }
 import server/scenarios { TestClient, becomes_true }
+import ../share/bags { Bag }
 import ./account { joined, signed_in }
 import ./helpers { approving, black_bag, hold, log, lose, red_bag, stages }
 import ./descriptions
@@ -90,6 +91,7 @@ test "each screen fits a phone, even with long names and words" with scenarios, 
       lose(ann, red_bag),
     )
     signed_in("admin").send(approving(logged, lost, red_bag))
+    near_miss = log(signed_in("admin"), Bag { ..red_bag, color: :gray })
     (traveler, agent) = (ann.open_tab("/"), signed_in("admin").open_tab("/desk"))
     screens = [
       (copy traveler, "/"),
@@ -99,6 +101,8 @@ test "each screen fits a phone, even with long names and words" with scenarios, 
       (copy agent, "/people"),
       (copy agent, "/log"),
       (copy agent, "/desk/{logged}"),
+      (copy agent, "/desk/{lost}"),
+      (copy agent, "/desk/{near_miss}"),
       (agent, "/desk/{held}"),
     ]
     for (tab, address) in screens {
@@ -116,6 +120,7 @@ test "no random clicking breaks a page" with scenarios, test_tabs {
     _ = half_settled_swap(ann, joined("bo"))
     signed_in("admin")
       .send(approving(log(signed_in("admin"), red_bag), lose(ann, red_bag), red_bag))
+    _ = log(signed_in("admin"), Bag { ..red_bag, color: :gray })
     person = if each(true, false) { ann } else { signed_in("admin") }
     person.open_tab("/").run_random_steps(40)
   })

@@ -13,7 +13,6 @@ import ./helpers {
 }
 import ./main { play }
 import ./mix_ups
-import ./my_bags
 import ./news { mailed }
 import ./people { invited }
 import ./reports { ReportSeen }

@@ -12,9 +12,9 @@ import ./descriptions
 import ./desk_bags { FoundBag, Shelf }
 import ./handover { Handover }
 import ./helpers {
-  approving, black_bag, calling_off, code_of, confirming, handing_in, hold, holding_of, lose,
-  loss_of, reconsidering, red_bag, seen_handover, seen_pair, shown_pair, stages, withdrawing,
-  wrong_code,
+  approving, black_bag, calling_off, code_of, confirming, flight, guessing_near_miss, handing_in,
+  hold, holding_of, lose, loss_of, reconsidering, red_bag, seen_handover, seen_pair, shown_pair,
+  stages, withdrawing, wrong_code,
 }
 import ./main { play }
 import ./people
@@ -54,6 +54,7 @@ fn pry(outsider: TestClient, held_id: Str, lost_id: Str) {
     outsider.post_call(Server.desk_bags.correct(held_id, Edit.of(black_bag, red_bag))),
     outsider.post_call(Server.desk_bags.add_detail(held_id, "Initials BT")),
     outsider.post_call(Server.collection.give_out(held_id, "000000")),
+    outsider.post_call(guessing_near_miss(held_id, lost_id, black_bag, blue_bag)),
   ] {
     expect reply.status() == 403
   }
@@ -302,5 +303,46 @@ test "once a bag is handed in, neither traveler can tell how to reach the other"
     giving_phone = Server.contacts.change(Edit.of(Reach {}, Reach { phone: "555 0123" }))
     _ = worlds.secretly(owner: owner, outsiders: [outsider], () => owner.post_call(giving_phone))
     pry_at_desk(outsider, held, lost)
+  })
+}
+
+const far_bag = Bag { ..blue_bag, size: :small, flight: flight("AA6135") }
+
+// Bo's bag is a near miss for the desk's in one world, and nothing like it in the other. As a match
+// it would begin a chain through him to Cy.
+test "a claimant can't tell that the desk has a near miss for their bag" {
+  set_time_limit(10m)
+  two_worlds.run(play, worlds => {
+    (agent, bo, cy) = (signed_in("admin"), joined("bo"), joined("cy"))
+    (lost, _, _) = (lose(bo, blue_bag), hold(bo, red_bag), lose(cy, red_bag))
+    found = FoundBag { bag: black_bag, detail: "A ribbon", shelf: "A3" }
+    _ = worlds.secretly_either(
+      owner: agent,
+      outsiders: [bo, cy],
+      () => agent.post_call(Server.desk_bags.log(found)),
+      () => agent.post_call(Server.desk_bags.log(FoundBag { ..found, bag: far_bag })),
+    )
+
+    pry(bo, agent.send(Server.desk.overview()).at_desk[0].id, lost)
+    bo.send(Server.descriptions.add(lost, "A dent"))
+    _ = bo.send(Server.reports.correct(lost, Edit.of(blue_bag, Bag { ..blue_bag, color: :green })))
+    bo.send(withdrawing(lose(bo, blue_bag), blue_bag))
+  })
+}
+
+test "nor can a traveler who has handed that bag in" {
+  set_time_limit(10m)
+  two_worlds.run(play, worlds => {
+    (agent, ann, bo) = (signed_in("admin"), joined("ann"), joined("bo"))
+    (held, _, _) = (hold(ann, black_bag), lose(ann, red_bag), hold(bo, red_bag))
+    agent.send(handing_in(held))
+    _ = worlds.secretly_either(
+      owner: bo,
+      outsiders: [ann],
+      () => bo.post_call(Server.reports.file(loss_of(blue_bag))),
+      () => bo.post_call(Server.reports.file(loss_of(far_bag))),
+    )
+
+    pry_at_desk(ann, held, newest_id(bo))
   })
 }
