@@ -8,7 +8,7 @@ from crowded_flight import TODAY, file_bag, join_all, run, signed_in_agent
 
 def check_desk():
     """The desk has 5,000 bags with the longest details and shelves. 2,000 look alike, and 98
-    travelers claim those. One is handed in, and collected."""
+    travelers claim those, for whom the rest are near misses. One is handed in, and collected."""
     ann, bo, *crowd = join_all()
     agent = signed_in_agent()
     for n in range(5000):
@@ -22,8 +22,10 @@ def check_desk():
     agent.timed_call("desk_bags/hand_in", seen={"id": held_id, "bag": pairing["bag"]}, shelf="A3")
     agent.timed_call("decisions/approve", seen=pairing)
     assert len(agent.timed_call("desk/overview")["at_desk"]) == 5001
-    agent.timed_call("review/report", id=logged_id)
-    assert agent.timed_call("review/report", id=crowd_id)["unshown_count"] == 1900
+    assert agent.timed_call("review/report", id=logged_id)["unshown_near_miss_count"] == 93
+    review = agent.timed_call("review/report", id=crowd_id)
+    assert (review["unshown_count"], review["unshown_near_miss_count"]) == (1900, 2995)
+    agent.timed_call("decisions/correct_and_approve", seen=review["near_misses"][0]["seen"])
     agent.timed_call("ledger/page", query={})
     crowd[-1].timed_call("my_bags/list")
     crowd[-1].timed_call("mix_ups/mine")
@@ -35,4 +37,24 @@ def check_desk():
         assert not re.search(rf"\b{code}\b", log.read()), "a code was logged or mailed"
 
 
+def check_near_misses():
+    """One bag has 1,000 near misses with full descriptions, and the last to be filed is its owner's."""
+    agent = signed_in_agent()
+    bag = {"flight": "BA117", "landed": TODAY, "color": "blue", "size": "medium"}
+    held_id = agent.call("desk_bags/log", found={"bag": bag, "detail": "A panda", "shelf": "A3"})
+    for traveler in join_all():
+        for _ in range(10):
+            lost_id = file_bag(traveler, "lost", "black")
+            for _ in range(8):
+                traveler.call("descriptions/add", id=lost_id, text="Dent " * 100)
+    traveler.call("descriptions/add", id=lost_id, text="Two pandas")
+
+    review = agent.timed_call("review/report", id=held_id)
+    closest = review["near_misses"][0]
+    assert closest["comparison"]["lost"]["id"] == lost_id and review["unshown_near_miss_count"] == 995
+    agent.timed_call("decisions/correct_and_approve", seen=closest["seen"])
+    assert agent.timed_call("review/report", id=held_id)["near_misses"] == []
+
+
 run(check_desk)
+run(check_near_misses)
