@@ -10,7 +10,7 @@
 blockquote { font-size: 1.0625rem }
 mark { padding: 0 0.125rem; border-radius: 0.2rem; background: var(--sign-yellow); color: var(--sign) }
 footer { --gap: 0.5rem; margin-top: 0; padding-top: 1rem; border-top: 1px solid var(--border) }
-footer > p { flex: 1 1 12rem }
+footer > p { flex: 1 1 12rem; max-width: none }
 
 .near-miss > h3 { margin: 0; font-size: 1rem }
 .ruled-out { border-style: dashed; background: none; box-shadow: none }
