@@ -8,6 +8,7 @@ import ./matching
 import ./near_misses
 import ./news
 import ./reports
+import ./roles { Role }
 import ./state { Code, Introduction, Ruling, State }
 
 // What an agent had read when they decided. A description only grows, so a count of its entries is
@@ -68,6 +69,27 @@ data NearApproval { seen: Seen<NearPairing>, code: Code }
 // This is one change, so if either half is refused, nothing is saved.
 NearApproval is backend.Change {
   fn save(self, user: User, edit db: State, edit tx: Tx) {
+    spec ours_id = @seen.value.pairing.held_id
+    spec theirs_id = @seen.value.pairing.lost_id
+
+    // Both halves are done: our bag is now the one that the agent saw claimed, and it's approved.
+    claim if succeeds {
+      db.reports.row(ours_id)?.bag == @seen.value.lost_bag
+        and db.introductions.row(ours_id)?.lost_id == theirs_id
+    }
+
+    // It was a near miss, with our bag as the agent saw it, and the claim is left as it was.
+    claim if succeeds {
+      near_misses.is_near_miss(old db, ours_id, theirs_id)
+        and old db.reports.row(ours_id)?.bag == @seen.value.pairing.bag
+        and db.reports.row(theirs_id) == old db.reports.row(theirs_id)
+    }
+
+    // Anyone else is refused before near misses are looked at.
+    claim if user.role < Role.staff.rank() or old db.has_reported(user.id) {
+      fails and near_misses.is_near_pair never called
+    }
+
     Pairing { held_id, lost_id, .. } = @seen.value.pairing
     (held, lost) = (access.bag_at_desk(db, user, held_id), access.desk_report(db, user, lost_id))
     if not near_misses.is_near_miss(db, held_id, lost_id) {

@@ -122,7 +122,13 @@ pub fn correcting_and_approving(agent: TestClient, held_id: Str, lost_id: Str) -
 }
 
 // The same from a screen that may not list it, if neither description has been added to.
-pub fn guessing_near_miss(held_id: Str, lost_id: Str, ours: Bag, lost_bag: Bag, correction_count: Int = 0) -> ExportCall<()> {
+pub fn guessing_near_miss(
+  held_id: Str,
+  lost_id: Str,
+  ours: Bag,
+  lost_bag: Bag,
+  correction_count: Int = 0,
+) -> ExportCall<()> {
   pairing = seen_pair(held_id, lost_id, ours).value
   Server.decisions.correct_and_approve(Seen.of(NearPairing { pairing, lost_bag, correction_count }))
 }

@@ -16,12 +16,14 @@ import server/saved_state
 import ./access
 import ./account
 import ./collection
+import ./decisions
 import ./desk
 import ./desk_bags
 import ./disabling
 import ./ledger
 import ./mix_ups
 import ./my_bags
+import ./near_misses
 import ./people
 import ./privacy
 import ./review
@@ -82,6 +84,10 @@ claim never uses access.name_for_desk except [
   ledger.page,
   people.list,
 ]
+
+// Only these two work out a near miss, and each claims to refuse a traveler first.
+claim never uses near_misses.difference except [review.report, decisions.NearApproval.save]
+claim never uses near_misses.is_near_pair except [review.report, decisions.NearApproval.save]
 
 // Every account starts as a traveler's, so that role could only be given to someone who has had
 // another, and may have read the holders' details.

@@ -91,7 +91,9 @@ pub fn lookalike_count(db: State, report: Report) -> Int {
 
 fn wanted_look(report: Report) -> state.LookKey { state.look_key(report.bag, wanted_side(report)) }
 
-pub fn wanted_side(report: Report) -> Side { if report.side is :held { :lost } else { :held } }
+pub fn wanted_side(report: Report) -> Side {
+  if report.side is :held { :lost } else { :held }
+}
 
 pub fn stage_of(db: State, id: Str, report: Report) -> Stage {
   match report.ending?.outcome {

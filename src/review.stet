@@ -7,6 +7,7 @@ import ./decisions { NearPairing, Pairing }
 import ./matching
 import ./mix_ups { MixUp }
 import ./near_misses { Difference }
+import ./roles { Role }
 import ./state { Report, Shelf, State }
 import ./words { Piece }
 
@@ -65,6 +66,11 @@ pub data Review {
 }
 
 export query report(user: User, db: State, id: Text) -> Review {
+  // A traveler is refused before near misses are looked for.
+  claim if user.role < Role.staff.rank() or db.has_reported(user.id) {
+    fails and near_misses.find never called
+  }
+
   saved = access.desk_report(db, user, id)
   others = closest_first(db, user, id, matching.suggestions(db, id))
   shown = others[..min(others.size, max_comparisons)]
@@ -115,7 +121,8 @@ fn closest_first(db: State, user: User, id: Str, other_ids: [Text]) -> List<Text
 fn near_miss(db: State, user: User, id: Str, other_id: Str) -> NearMiss {
   comparison = compare(db, user, id, other_id)
   seen = decisions.near_pairing(db, comparison.held.id, comparison.lost.id)
-  difference = near_misses.difference(seen.pairing.bag, seen.lost_bag) else panic("it's a near miss")
+  difference =
+    near_misses.difference(seen.pairing.bag, seen.lost_bag) else panic("it's a near miss")
   NearMiss { comparison, seen, difference }
 }
 

@@ -34,7 +34,9 @@ view ReviewScreen(id: Text) at "/desk/{id}" in Shell {
         if @report.side is :lost
             and @report.stage is :awaiting_collection
             and @report.approved is some(approved) {
-          <a class="button primary" href="/desk/{approved.comparison.held.id}">"Give the bag out"</a>
+          <a class="button primary" href="/desk/{approved.comparison.held.id}">
+            "Give the bag out"
+          </a>
         }
         if @report.stage is :unmatched | :suggested {
           if @report.custody is not none {
