@@ -1,6 +1,6 @@
 # I Have Your Suitcase
 
-A luggage desk's matcher, for travelers who left the airport with the wrong bag. They report the flight, color, size and an outside detail of the bag that they lost, and of any that they took. The app suggests matches, and draws the swaps, three-way mix-ups and longer chains among them. A desk agent compares the two descriptions and introduces the travelers, and the owner confirms when the bag is back. A bag that's found or handed in waits at the desk, and its owner collects it with a code.
+A luggage desk's matcher, for travelers who left the airport with the wrong bag. They report the flight, color, size and an outside detail of the bag that they lost, and of any that they took. The app suggests matches, and draws the swaps, three-way mix-ups and longer chains among them. A desk agent compares the two descriptions and introduces the travelers, and the owner confirms when the bag is back. A bag that's found or handed in waits at the desk, and its owner collects it with a code. If it differs from a lost bag in just one thing, the desk is shown that near miss, and can correct its own record and approve the claimant in one click.
 
     ADMIN_EMAIL=you@example.com ADMIN_PASSWORD=choose-a-password stet run --watch
 
@@ -12,7 +12,7 @@ NOTES.md has the rules, and an open question. Start reading the code at src/rows
 `stet prove` shows these of every call that returns. It takes Stet's store and sign-in on trust, including who the caller is.
 
 **Of every change that the server can save** (src/rules.stet):
-- An approved match agrees on flight, color and size, and its claimant isn't the traveler who took the bag. Neither report's bag changes while it stands.
+- An approved match agrees on flight, color and size, and its claimant isn't the traveler who took the bag. Neither report's bag changes while it stands. Only a bag that's already at the desk can be corrected in the very change that approves it.
 - A bag has at most one approved owner, and a lost bag is matched to at most one held bag.
 - Only an agent approves a match or closes a report, and not if their account has ever reported a bag. No pair is both approved and ruled out.
 - An introduction is made only between two reports that are under way, and they end together.
@@ -32,6 +32,11 @@ These say nothing of rows that another release saved, and they would hold on a s
 **Of the code that finds matches** (src/matching.stet):
 - Two reports are suggested just when one is lost and one is held, they aren't the same traveler's, they agree on flight, color and size, neither has ended or has an introduction, the claimant isn't listed as disabled, and they haven't been ruled out. None is missed. Which of them a crowded screen has room for is only tested.
 
+**Of near misses** (src/near_misses.stet, src/decisions.stet and the claims in src/main.stet):
+- Two reports are a near miss just when they'd be suggested but for their bags, the held one is at the desk, and they differ only in color, in size, in flight number, or by one day. None is missed, and the part that's named is the one that differs. Which five a screen shows, its count of the rest and its wording are only tested.
+- When "Correct ours and approve" goes through, the two were a near miss with the bags that the agent saw, the desk's bag is now the claimant's, that claimant is approved, and their report is as it was. That a refusal saves nothing is the store's doing. That it's refused just where a correction would be, or after a description has changed, is only tested.
+- Only the desk's screen for a report and that button use the code that finds near misses, and both refuse a traveler before they do. That nothing else that a traveler is sent depends on one is only tested.
+
 **Of the functions through which any export has to read a saved description, contact, name, shelf or code** (src/access.stet):
 - A description is read only for its author or an agent, and never for anyone else who has ever reported a bag.
 - A saved contact is read only for its traveler, or for one who has been introduced to them over a bag that isn't at the desk, and whose report hasn't ended.
@@ -44,7 +49,7 @@ These say nothing of rows that another release saved, and they would hold on a s
 - No mutation or mail reads a description, a name, or another traveler's contact, or gets hold of one to compare it with a guess. So filing a report or adding to one can't show whether the words are another's.
 - In a traveler's drawing, the line for a bag that came to the desk has no name (src/mix_ups.stet). Someone whom they've met over another bag is still named for that one, and in the ring.
 
-These don't cover how long a reply takes, or the email addresses that sign-in keeps. A mutation or a new query could also still count a description's entries, or call a query that's listed, and a function that's added to src/state.stet or src/rows.stet could compare a secret with a guess. The three mutations that draw a code have it in hand before it's saved, and the one that changes a shelf reads it. Only tests would notice a leak there.
+These don't cover how long a reply takes, or the email addresses that sign-in keeps. A mutation or a new query could also still count a description's entries, or call a query that's listed, and a function that's added to src/state.stet or src/rows.stet could compare a secret with a guess. The four mutations that draw a code have it in hand before it's saved, and the one that changes a shelf reads it. Only tests would notice a leak there.
 
 ## What's checked as it runs
 - Each rule in src/rules.stet is also tested at every change, which isn't saved if it breaks one.
@@ -53,18 +58,20 @@ These don't cover how long a reply takes, or the email addresses that sign-in ke
 
 ## What's only tested
 `stet test --thorough --scripts` covers the rest, which includes:
-- That the right people *can* do and see those things. Drawn steps are taken on both the server and a plain model, which have to accept the same ones and show each traveler the same reports (src/model.tests). The model's bags are handed in, but none is logged.
+- That the right people *can* do and see those things. Drawn steps are taken on both the server and a plain model, which have to accept the same ones and show each traveler the same reports (src/model.tests). The model's bags are handed in, and have near misses, but none is logged.
 - That no mutation gives away a description, a name or an email address in some other way. Those tests play a story twice with different secrets, through a request for more, a ruling, an introduction, a calling off, a rejection and a return, with guesses that are right in only one of the two, and compare the replies (src/privacy.tests).
 - That no mutation gives away a shelf, the desk's words or a code, in stories of the same kind, and that the server doesn't log a code.
+- That a traveler is sent the same whether or not their bag has a near miss, in stories of that kind too, and that one changes no status, count or drawing (src/near_misses.tests).
 - "At the desk" and its order, the limits on a shelf, and who is mailed about a bag there (src/desk_bags.tests, src/handing_in.tests and src/collection.tests).
 - What else disabling does: its mail, the drawings, the desk's "Account disabled", and that other travelers aren't told of it (src/disabling.tests and src/access.tests).
 - That a traveler isn't shown anyone else's reports, and that mail says nothing about the other traveler.
 - Finding swaps and chains, with and without scores: what's drawn joins up and uses no report twice, and no loop or chain is missed among the reports that are left.
 - Marking shared words, reading flight numbers, the limits on reports, and everything on the page.
-- Agents and travelers who act at once, screens that are out of date, lost replies, crashes, a desk that has 5,000 bags (test/full_desk.py), a flight on which 100 travelers have identical bags, and floods of 980 reports that are meant to stall the desk, even once it has disabled their accounts (test/crowded_flight.py).
+- Agents and travelers who act at once, screens that are out of date, lost replies, crashes, a desk that has 5,000 bags or a bag with 1,000 near misses (test/full_desk.py), a flight on which 100 travelers have identical bags, and floods of 980 reports that are meant to stall the desk, even once it has disabled their accounts (test/crowded_flight.py).
 
 ## Limits
-- **A flight is its number and its day.** Two travelers who give different days, or different numbers for one codeshare flight, aren't matched until one of them corrects their report.
+- **A flight is its number and its day.** Two travelers who give different days, or different numbers for one codeshare flight, aren't matched until one of them corrects their report. Only a bag at the desk has near misses.
+- **A near miss can't be dismissed.** A screen has five, so an owner whose words fit worse than five others' is only found from their own report's screen. Nothing on the desk's first screen says that a bag has any.
 - **One bag is one report.** If a suitcase is reported twice, each report can get an approved owner. The agent is shown the holder's other reports, and can close a duplicate, but isn't shown one that a companion filed.
 - **Guessing is limited for each account, and anyone can open more.** A claimant is told at once whether a bag like theirs is being held, and one account can try 120 bags a day. A claim that's stuffed with words can come first, and push a real swap out of the drawing.
 - **An account isn't a person.** An agent, or a traveler who has been disabled, can join again at another address. So agents have to be people whom the desk trusts.
@@ -77,7 +84,7 @@ These don't cover how long a reply takes, or the email addresses that sign-in ke
 - **Someone who was promoted after reporting a bag** keeps that role. They can't read anyone else's reports or decide about them, but can still use People, which has every name and email address. Their role can't be changed, so disable the account, and invite them at another address.
 - **An account that was disabled** is treated like any other, from this release's first start. That start calls off each handover to one, and mails both travelers, and the ruling says that it was by "the desk". The holder may already have noted their contact information.
 
-This release opens an earlier one's data. An earlier release refuses the data once a bag has come to the desk, or if it's from before disabled accounts were listed and one is, so take a backup before you upgrade.
+This release opens an earlier one's data. A release from before the desk kept bags refuses the data once one has come there, and so does one from before disabled accounts were listed once one is, so take a backup before you upgrade.
 
 ## Stet's parts
 The page uses the starter's look, data_table, dialog, toasts, relative_time, avatar and icons. It leaves these out:
