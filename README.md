@@ -6,53 +6,79 @@ A luggage desk's matcher, for travelers who left the airport with the wrong bag.
 
 Open http://127.0.0.1:8081, which needs Node 22.15 or later. The admin can work the desk, and invites other agents under People. Admins can disable each other, or make each other agents. Travelers create their own accounts, with a code that's mailed to them, and on your own machine that mail is printed instead. To see a match, report a bag as lost from one account and as taken from another. The server also starts with no settings, but then has nobody at the desk.
 
-NOTES.md has the rules, and an open question. Start reading the code at src/rows.stet, src/rules.stet and src/access.stet. The page is in site/src/.
+NOTES.md has the rules, and an open question, and REVIEWS.md has the bugs that a review found. Start reading the code at src/rows.stet, src/rules.stet and src/access.stet. The page is in site/src/.
 
 ## What's proved
-`stet prove` shows these of every call that returns. It takes Stet's store and sign-in on trust, including who the caller is.
+`stet prove` shows these of the server, for every call that returns. It takes Stet's store and sign-in on trust, including who the caller is. What the page shows, and what it sends when someone clicks, is only tested.
 
-**Of every change that the server can save** (src/rules.stet):
-- An approved match agrees on flight, color and size, and its claimant isn't the traveler who took the bag. Neither report's bag changes while it stands. Only a bag that's already at the desk can be corrected in the very change that approves it.
+A "bag" here is one report, so a suitcase that's reported twice is two. An "agent" includes an admin. An account that an earlier release promoted after it had reported a bag isn't an agent here, though it can still read names and use People.
+
+**Every change that the server saves keeps these rules** (src/rules.stet). They say what can't happen, so that the right people *can* do these things is only tested. They say nothing of rows that another release saved.
+
+Matches:
+- An approved match agrees on flight, color and size, and its claimant isn't the traveler who took the bag.
+- Neither bag is corrected while a match stands. Only a bag that's already at the desk can be corrected as it's approved.
 - A bag has at most one approved owner, and a lost bag is matched to at most one held bag.
-- Only an agent approves a match or closes a report, and not if their account has ever reported a bag. No pair is both approved and ruled out.
+- Only an agent approves a match or closes a report. No pair is both approved and ruled out.
 - An introduction is made only between two reports that are under way, and they end together.
-- No bag is on its way to a traveler who is listed as disabled. Only People disables or enables an account, and it updates that list in the same change. Listing those that an earlier release disabled is only tested.
-- Only the approved owner marks a bag that a traveler has as back. A report that has ended never changes, and nor does its description.
-- Only its traveler changes their contact information, or files a report in their name. Until a bag is at the desk, only they correct or withdraw its report, or add to its description. Nobody rewrites a description.
-- An account files no report in its own name while it's an agent's or an admin's. Nobody is ever made a traveler again, and an account that has reported a bag is given no desk role (src/main.stet and src/people.stet).
-- A report keeps each bag that it's corrected from. That the agent is shown those is only tested.
-- A report's filing time is when it was filed, and never changes. An ending, an introduction or a ruling has the time that it was saved. That the desk's queue goes by those is only tested.
-- Only an agent asks for more detail, and that's only cleared by adding to the description, or by handing the bag in.
-- Only an agent who has never reported a bag logs one or marks one as handed in. That's saved with their name, the time and a shelf, and is never undone. From then on only such an agent corrects it, adds to it or changes its shelf, and nobody withdraws it.
-- A bag at the desk is returned only by such an agent, who has typed its current code before five wrong ones, and each wrong one is counted (src/collection.stet too). Reading the typed text as six digits is only tested.
-- A bag has a code just if it came to the desk and has an approved owner, so the code dies with its approval. Only that owner replaces it, and the new one differs. That codes are random is only tested.
+- If a traveler holds the bag, only its approved owner can confirm that it's back.
+- No bag is on its way to a traveler on the list of disabled accounts. Only People disables or enables an account, and it updates that list as it does. Adding those that an earlier release disabled is only tested.
 
-These say nothing of rows that another release saved, and they would hold on a server that refused everything.
+Reports:
+- Nobody files a report in another's name, or changes another's contact information.
+- Until a bag is at the desk, only its traveler corrects or withdraws its report, or adds to its description.
+- Nobody rewrites a description, and a report keeps each bag that it's corrected from.
+- A report that has ended never changes, and nor does its description.
+- Each filing, ending, introduction and ruling is saved with the time that it happened, and a filing time never changes.
+- Only an agent asks for more detail. The request stays until the description is added to, or the bag is handed in.
+- That the desk is shown earlier bags, and that its queue goes by those times, is only tested.
 
-**Of the code that finds matches** (src/matching.stet):
-- Two reports are suggested just when one is lost and one is held, they aren't the same traveler's, they agree on flight, color and size, neither has ended or has an introduction, the claimant isn't listed as disabled, and they haven't been ruled out. None is missed. Which of them a crowded screen has room for is only tested.
+Accounts (src/main.stet and src/people.stet too):
+- An account with a desk role files no report in its own name, and is never made a traveler.
+- An account that has reported a bag is given no desk role.
 
-**Of near misses** (src/near_misses.stet, src/decisions.stet and the claims in src/main.stet):
-- Two reports are a near miss just when they'd be suggested but for their bags, the held one is at the desk, and they differ only in color, in size, in flight number, or by one day. None is missed, and the part that's named is the one that differs. Which five a screen shows, its count of the rest and its wording are only tested.
-- When "Correct ours and approve" goes through, the two were a near miss with the bags that the agent saw, the desk's bag is now the claimant's, that claimant is approved, and their report is as it was. That a refusal saves nothing is the store's doing. That it's refused just where a correction would be, or after a description has changed, is only tested.
-- Only the desk's screen for a report and that button use the code that finds near misses, and both refuse a traveler before they do. That nothing else that a traveler is sent depends on one is only tested.
+Bags at the desk (src/collection.stet too):
+- Only an agent logs a bag or marks one as handed in. That's saved with who did it, the time and a shelf, and is never undone.
+- From then on, only an agent corrects it, adds to it or changes its shelf, and nobody withdraws it.
+- It has a code just if it has an approved owner, so calling that off ends the code. Only that owner replaces the code, and the new one differs. That codes are random is only tested.
+- It's marked as returned only when an agent gives its current code, and never once five wrong tries have been counted against that code.
+- Every wrong code has to count as a try, and the agent has to be told that it's wrong. What's proved is that a try is counted whenever the answer is "wrong". That every wrong code gets that answer is only tested, and so is reading the typed text as six digits.
 
-**Of the functions through which any export has to read a saved description, contact, name, shelf or code** (src/access.stet):
-- A description is read only for its author or an agent, and never for anyone else who has ever reported a bag.
-- A saved contact is read only for its traveler, or for one who has been introduced to them over a bag that isn't at the desk, and whose report hasn't ended.
-- A name is read only for its owner, for an agent, or for a traveler who has been introduced to them over a bag that hasn't come to the desk, and whose introduction hasn't been called off.
-- A shelf, or what an agent wrote, is read only for an agent who has never reported a bag.
-- A saved code is read only for its bag's approved owner, and only by the queries for their own reports. So no desk screen or mail reads one, and a guess is only tested where it counts as a try.
+**Suggestions** (src/matching.stet):
+- A held bag and a lost one are suggested just when all of these are true, and none is missed:
+  - They agree on flight, color and size, and aren't the same traveler's.
+  - Neither report has ended or has an introduction, and the pair hasn't been ruled out.
+  - The claimant isn't on the list of disabled accounts.
+- How screens list and count them, and which a crowded one has room for, is only tested.
 
-**Of what a traveler is sent** (src/privacy.stet, and the claims in src/main.stet):
-- No query's reply or refusal to a traveler changes if another's description or the desk's is reworded or added to, if a shelf or another's code changes, or if someone they haven't been introduced to gets another name or contact. An introduction for a bag that came to the desk doesn't count as one. That includes their drawings, and the desk's screens, apart from People, if an earlier release made them an agent after they'd reported a bag. It covers today's queries about bags and their own account, and a new one can't read such a secret until it's listed in src/main.stet.
-- No mutation or mail reads a description, a name, or another traveler's contact, or gets hold of one to compare it with a guess. So filing a report or adding to one can't show whether the words are another's.
-- In a traveler's drawing, the line for a bag that came to the desk has no name (src/mix_ups.stet). Someone whom they've met over another bag is still named for that one, and in the ring.
+**Near misses** (src/near_misses.stet, src/decisions.stet and src/main.stet):
+- A bag at the desk and a lost one are a near miss just when they'd be suggested but for one difference: the color, the size, the flight number, or one day. None is missed, and the part that's named is the one that differs. Which five a screen shows, and its count of the rest, is only tested.
+- When "Correct ours and approve" goes through, the two were a near miss, with the bags that the click named. The desk's bag now agrees with the claimant's, that claimant is approved, and their report is as it was. A refused click saves nothing, which is the store's doing.
+- The click has to be refused where a correction would be, or if anything has changed since the agent read it. Apart from comparing those two bags, that's only tested.
+- Only the desk's screen for a report and that button look for near misses, and both refuse a traveler first. That nothing else a traveler is sent depends on one is only tested.
 
-These don't cover how long a reply takes, or the email addresses that sign-in keeps. A mutation or a new query could also still count a description's entries, or call a query that's listed, and a function that's added to src/state.stet or src/rows.stet could compare a secret with a guess. The four mutations that draw a code have it in hand before it's saved, and the one that changes a shelf reads it. Only tests would notice a leak there.
+**Who can read a secret** (src/access.stet, which every query and mutation has to go through for these):
+- A description: only its author, or an agent.
+- A name: only its owner, a desk account, or a traveler who has been introduced to them. The introduction mustn't have been called off, or be for a bag that came to the desk.
+- Contact information: only its traveler, or one who has such an introduction to them, and only until the bag is back.
+- A shelf, or what an agent wrote: only an agent.
+- A saved code: only its bag's approved owner, with their own reports. So no desk screen or mail reads one. Only giving a bag out compares a guess with it.
+
+**What a traveler is sent** (src/privacy.stet, src/mix_ups.stet and src/main.stet):
+- Today's queries about bags and a traveler's own account, including the drawings and the desk's screens, give a traveler the same reply or refusal whatever these say:
+  - Another traveler's description, the desk's words, a shelf, or another's code.
+  - The name or contact of someone they haven't been introduced to. An introduction for a bag that came to the desk doesn't count.
+- A new query can't read any of those until it's listed in src/main.stet.
+- No mutation or mail reads a description, a name, or another traveler's contact. So filing a report or adding to one can't show whether the words are another's.
+- In a traveler's drawing, the line for a bag that came to the desk has no name. Someone whom they've met over another bag is still named for that one, and in the ring.
+
+The proofs about secrets don't cover how long a reply takes, or the email addresses that sign-in keeps. And only tests would notice a leak by one of these ways:
+- The four mutations that draw a code have it before it's saved, and the one that changes a shelf reads it.
+- A mutation or a new query could count a description's entries, or call a query that's listed.
+- A function that's added to src/state.stet or src/rows.stet could compare a secret with a guess.
 
 ## What's checked as it runs
-- Each rule in src/rules.stet is also tested at every change, which isn't saved if it breaks one.
+- Each rule in src/rules.stet is also checked at every change, which isn't saved if it breaks one.
 - One of those is only checked, and not proved: a change to the list of disabled accounts has to agree with sign-in.
 - A new release doesn't start unless the introductions that it finds agree on their bags, give nobody two bags for one, send none to a traveler who is listed as disabled, have reports that ended together or not at all, and have a code just if their bag came to the desk.
 
