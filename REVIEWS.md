@@ -32,3 +32,37 @@ I saw each of these. They follow the notes or aren't ruled out by them, but coul
 6. **A bag can be closed just after it's been handed in.** Ed has "Close this report?" open for a bag that Ann holds, and Flo marks it as handed in. Ed's "Yes" goes through with no warning, and the bag leaves "At the desk" for good while it's on a shelf.
 7. **A traveler can use up the desk's corrections.** If Ann corrected her report 5 times before handing the bag in, its near misses can't be approved. The desk is told to close it and log it again, and rulings don't carry over to a new report.
 8. **Two claimants with one name look the same.** A comparison has no email address, so an agent who suspects one "Bo" can't tell which to disable under People.
+
+## 2027-01-09, at 6c599fd
+The code is as it was for the review above, so I looked where that one didn't:
+- Upgrading the data of four earlier releases and going back to each, a data file that's cut short, and a missing data folder.
+- A mail relay that's down for a while, unusual email addresses, and an invitation under `stet run --watch`.
+- 36 random runs of 220 steps on the built server, with logged bags and disabled accounts. After each step, a model of my own checked the queue and the count of near misses, and I checked that the drawings join up and that no traveler was sent another's words or name.
+- In Chromium: double clicks, a held key, Back with a dialog open, two people at one browser, an agent who is disabled with a screen open, odd addresses, far time zones, and names in other scripts.
+- 31,000 reports, and 40 open pages on a crowded flight. Nothing took over a second.
+
+I found no leak and no lost data. I couldn't try the Dockerfile, out/backup or the verifying part of `stet release --verify`, since this machine lacks those tools. Names and bags are as above.
+
+### Bugs
+**1. After the mail relay has been down, a traveler's last mail can say the opposite of what's true.**
+- Input: Bo has been introduced to Ann. The relay answers 421 for 10 seconds, and at the start of those Ed calls that off. Once it's back, Ed approves Bo for a logged bag.
+- Right: Bo's last mail says that his bag is at the desk. The mails have no time in them, and name the same bag, so he can only go by their order.
+- Seen: he got "Your bag is at the luggage desk", and 5 s later "An introduction has been called off", both "about the medium black bag from BA 117". His bag was awaiting collection.
+- Also seen, the other way round: the relay answers 451 for Bo for 2 minutes, during which Ed approves him. Ed then calls that off. Bo got "An introduction has been called off", and 3 minutes later "Your bag is at the luggage desk", when his report had no match. The server had his status right both times, so signing in clears it up.
+
+**2. The first bug of the review above affects an ordinary approval too.**
+- Input: Ann holds a bag with "Panda", Bo claims it with "Panda", and Ed has that comparison on his screen. Bo corrects his bag to blue, adds "No panda after all", and corrects it back to black. Ed clicks "Introduce them" and "Yes", without having reloaded.
+- Right: he's stopped once, since the description has grown since he read it. src/decisions.tests and src/main.tests expect that when the card stays on the screen.
+- Seen, in Chromium: the two were introduced on the first try, with no warning.
+
+### For the owner to decide
+I saw each of these. They follow the notes or aren't ruled out by them, but could hurt someone.
+1. **Typing the code ends both reports before the owner has seen the bag.** Ed types Bo's code, is shown the shelf, and fetches the bag, which turns out to be Cy's. Neither "Call it off" nor "It isn't my bag" is accepted now, and Cy's page says "No match yet". The bag has to be logged again, and Bo has to file again. Should the screen say to show the bag first, or should giving out be undoable for a while?
+2. **One click on "Disable" undoes an approval, and "Enable" doesn't bring it back.** People doesn't ask first, or say that Bo has a bag waiting. After Disable and then Enable, Bo has no code, his page says "No match yet", and the desk lists his bag as "Unclaimed". Only an agent who opens one of the two reports finds the ruling.
+3. **A wrong near miss can hide the real owner.** Cy's blue bag is a near miss for a logged black one, and so is Bo's black one from AA 6135. Ed approves Bo, who says "It isn't my bag". The bag stays on AA 6135, as the ticket asks, so it now differs from Cy's in two things, and neither screen lists the other. Should the desk be prompted to put the correction back?
+4. **A claimant can take the bag and then say "It isn't my bag".** Ann has no button to say that she has handed it over. Her report opens again, Ed introduces Cy, and Cy is told "Ann has your bag". While she's introduced, she also can't object to a claimant, or stop showing him her contact information.
+5. **The form fills in the day, and a wrong day never matches.** Ann reports a bag from yesterday's flight. Cy reports his loss this morning, and leaves "Day it landed" at today. Neither has a match, and the desk has no hint, since a bag that a traveler keeps has no near misses. Someone with a 20-day-old report under way is given that one's flight and day instead. Should the day start blank?
+6. **A bag that's logged when it should have been marked as handed in can get two owners.** Ann has reported a bag, and Ed logs it as found. Neither screen mentions the other report. Bo is given a code for one, and Cy is introduced to Ann for the other. README.md names duplicates as a limit, but this one is an easy slip at the counter.
+7. **An owner is still told to meet a holder whom the desk has disabled.** Bo's page goes on saying "Di has your bag" and "arrange to meet". The desk's first screen says "Di has been introduced to Bo", without "Account disabled".
+8. **A traveler can be named "the desk".** The desk's list then says "the desk has it" of a bag that they hold. Once introduced, the owner reads "the desk has your bag", above that traveler's own address.
+9. **The desk's search can't find an owner by their email address, or a bag by its shelf.** A short name finds too much: "di" finds every medium bag.
