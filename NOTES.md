@@ -1,8 +1,5 @@
 # Notes
 
-## Open questions
-- **Should the desk be shown a near miss that it can't approve?** Rules 1, 4 and 14 bar a bag's own traveler, a pair that's been ruled out and a disabled claimant. They aren't listed or counted, just as they aren't suggested. To reconsider such a ruling, an agent first corrects the bag by hand.
-
 ## Rules that always hold
 **Matches**
 1. A suggested or approved match agrees on flight, color and size, and its claimant isn't the traveler who took the bag.
@@ -94,6 +91,7 @@ An agent or an admin whom an earlier release promoted after they'd reported a ba
 
 **Near misses**
 - A bag at the desk and a lost report, both under way and with no approval, are a near miss if they differ in just one of the color, the size, the flight number, or the day, by one day. A bag that a traveler keeps has none.
+- A pair that rule 1, 4 or 14 bars isn't listed or counted as a near miss, just as it isn't suggested.
 - The desk's screen for either lists its near misses below any suggestions, each with both descriptions and what differs. It has the five with the most words in common, the earliest filed first among equals, and says how many more there are. Neither bag's own color or size counts as a word in common.
 - "Correct ours and approve" corrects the desk's bag to the claimant's and approves them, with the usual code and mail. It doesn't ask first. The correction is one of the bag's 5, and stays if the approval is called off.
 - It's refused where a correction would be: after 5 of them, or for a day that's more than 90 days ago. Such a near miss is still listed.

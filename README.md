@@ -6,7 +6,7 @@ A luggage desk's matcher, for travelers who left the airport with the wrong bag.
 
 Open http://127.0.0.1:8081, which needs Node 22.15 or later. The admin can work the desk, and invites other agents under People. Admins can disable each other, or make each other agents. Travelers create their own accounts, with a code that's mailed to them, and on your own machine that mail is printed instead. To see a match, report a bag as lost from one account and as taken from another. The server also starts with no settings, but then has nobody at the desk.
 
-NOTES.md has the rules, and an open question, and REVIEWS.md has the bugs that a review found. Start reading the code at src/rows.stet, src/rules.stet and src/access.stet. The page is in site/src/.
+NOTES.md has the rules, and REVIEWS.md has what each review found. Start reading the code at src/rows.stet, src/rules.stet and src/access.stet. The page is in site/src/.
 
 ## What's proved
 `stet prove` shows these of the server, for every call that returns. It takes Stet's store and sign-in on trust, including who the caller is. What the page shows, and what it sends when someone clicks, is only tested.
