@@ -1,14 +1,16 @@
 // What stops an agent from deciding on something that changed while their screen was open.
-import calls { Edit }
+import calls { Edit, ExportCall }
 import test_tabs { BrowserTab, css }
 import server/scenarios { TestClient, checkpoint, wait }
-import ../share/bags { Bag }
+import ../share/bags { Bag, Side }
 import ./account { joined, signed_in }
 import ./decisions
 import ./descriptions { EntryText }
+import ./desk_bags
 import ./helpers { black_bag, hold, log, lose, shown_pair, stages }
 import ./main { play }
 import ./news { mailed }
+import ./people { invited }
 import ./reports
 import ./review
 
@@ -111,4 +113,134 @@ test "the server refuses a screen that hasn't heard of a correction and its undo
       expect agent.send(decision) fails e and e.code == "changed_elsewhere"
     }
   })
+}
+
+// ## Any changes at all
+
+// Our bag and Bo's are a suggestion, a near miss or neither, depending on which each is.
+table Look   | bag: Bag {
+  black      | black_bag
+  blue       | blue_bag
+  large_blue | large_blue_bag
+}
+
+// Bo and Flo are elsewhere. The other steps are the agent's own, at the screen.
+type Step =
+  | bo_corrects(Look)
+  | bo_adds
+  | flo_corrects(Look)
+  | flo_adds
+  | add_detail
+  | click_first_button
+  | click_last_button
+  | rule_out_rival_later
+  | reload
+
+type Steps = List<Step> where it.size <= 10
+
+// Both of these return whether anything changed.
+fn try_correcting(person: TestClient, was: Bag, now: Bag, call: ExportCall<Bag>) -> Bool {
+  person.post_call(call).status() == 200 and was != now
+}
+
+fn try_adding(person: TestClient, call: ExportCall<()>) -> Bool {
+  person.post_call(call).status() == 200
+}
+
+// What a decision would change about a claim.
+fn standing(agent: TestClient, lost: Str) -> (Bool, Int) {
+  shown = agent.send(Server.review.report(lost))
+  (shown.approved is none, shown.ruled_out.size)
+}
+
+// Takes the steps with the screen for a logged bag open, or the one for Bo's claim to it.
+fn check_warnings(screen: Side, first_look: Look, steps: [Step]) {
+  play(() => {
+    (agent, flo) = (signed_in("admin"), invited("flo", :staff).0)
+    (bo, rival) = (joined("bo"), joined("cy"))
+    (held, lost) = (log(agent, black_bag), lose(bo, first_look.bag))
+    tab = agent.open_tab("/desk/{if screen is :held { held } else { lost }}")
+    buttons = "article:has(.author a[href$='{held}']):has(.author a[href$='{lost}']) footer button"
+    var has_shown_pair = false, is_warning_due = false
+    for step in steps {
+      wait(3s)
+      is_shown = tab.count(css(buttons)) > 0
+      has_shown_pair = has_shown_pair or is_shown
+      has_shown_claim = has_shown_pair or screen is :lost
+      ours = agent.send(Server.review.report(held)).bag
+      theirs = agent.send(Server.review.report(lost)).bag
+      match step {
+        :bo_corrects(look) => {
+          call = Server.reports.correct(lost, Edit.of(theirs, look.bag))
+          if try_correcting(bo, theirs, look.bag, call) and has_shown_claim {
+            is_warning_due = true
+          }
+        }
+        :bo_adds => if try_adding(bo, Server.descriptions.add(lost, "A dent")) and has_shown_claim {
+          is_warning_due = true
+        }
+        :flo_corrects(look) => {
+          call = Server.desk_bags.correct(held, Edit.of(ours, look.bag))
+          if try_correcting(flo, ours, look.bag, call) and has_shown_pair { is_warning_due = true }
+        }
+        :flo_adds => {
+          call = Server.desk_bags.add_detail(held, "A dent")
+          if try_adding(flo, call) and has_shown_pair { is_warning_due = true }
+        }
+        :add_detail => if screen is :held {
+          tab.type("What else is on the outside?", "A strap")
+          tab.click("Add detail")
+        }
+        :click_first_button | :click_last_button => if is_shown {
+          earlier = standing(agent, lost)
+          place = if step is :click_first_button { "first" } else { "last" }
+          decide(tab, css("{buttons}:{place}-of-type"))
+          is_out_of_corrections = tab.has_text(css("body"), "corrected 5 times")
+          expect is_warned(tab) == is_warning_due
+          expect (standing(agent, lost) == earlier) == (is_warning_due or is_out_of_corrections)
+          if is_warning_due or is_out_of_corrections { tab.click("Dismiss") }
+          is_warning_due = false
+        }
+
+        // The rival's claim is new, so nothing has changed since it was shown.
+        :rule_out_rival_later => if screen is :held and standing(agent, lost).0 {
+          _ = lose(rival, ours)
+          wait(11m, jumps: 5)
+          tab.click("Rule out the desk and cy")
+          expect not is_warned(tab)
+        }
+        :reload => {
+          tab.reload()
+          (has_shown_pair, is_warning_due) = (false, false)
+        }
+      }
+    }
+  })
+}
+
+test "a decision is stopped just when someone else has changed what the screen showed" (
+  screen: Side,
+  first_look: Look,
+  steps: Steps,
+) {
+  set_time_limit(5m)
+  check_warnings(screen, first_look, steps + [Step.click_last_button, :click_last_button])
+}
+
+test "that goes for each change before each decision, and for the agent's own changes" {
+  set_time_limit(5m)
+  (first_look, history): (Look, List<Step>) =
+    each((:black, []), (:blue, []), (:blue, [:click_last_button]), (:black, [:click_first_button]))
+
+  change: List<Step> = each(
+    [:add_detail],
+    [:flo_adds, :add_detail],
+    [:bo_adds, :rule_out_rival_later],
+    [:flo_corrects(:large_blue), :flo_corrects(:black)],
+  )
+  check_warnings(:held, first_look, history + change + List.filled(3, Step.click_last_button))
+}
+
+test "a claim's own screen has shown it before it has any match" {
+  check_warnings(:lost, :large_blue, [:bo_corrects(:black), :click_last_button, :click_last_button])
 }
