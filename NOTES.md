@@ -39,6 +39,10 @@
 20. A near miss's correction and its approval happen together, or neither does.
 21. Nothing that a traveler is shown depends on a near miss, until it's approved.
 
+**What people are told**
+
+22. Nobody is approved without the agent being warned of any change to a claim that was on their screen.
+
 **Who may do what**
 
 | Person | Sees | Does |
@@ -60,6 +64,8 @@ An agent or an admin whom an earlier release promoted after they'd reported a ba
 - A flight can't have landed in the future, or more than 90 days ago.
 - A traveler can have 10 reports under way at once, and can file 20 in 24 hours. A bag that they've handed in counts among the 20, but not the 10. A report can be corrected 5 times. A description can have 10 entries, of 500 characters each.
 - A description is required for each bag. An agent can ask for more until there's an introduction, but can't word the question, since it could give the detail away. The request stays until the traveler adds to their description, or hands the bag in.
+- While a report's screen stays open, the agent's next decision on a pair is stopped if someone else has corrected either bag, or added to either description, since that screen showed the pair. That holds even if the correction was put back, or the card went, returned or moved. They're warned, and the next try goes through.
+- Those decisions are approving, ruling out, reconsidering and calling off. A claim's own screen counts as showing it even before it has a match. What the agent changes from that screen doesn't stop them, but what they change from another does.
 - A claimant who is ruled out can file a new report. The agent is then shown links to their other ones.
 - The other traveler's contact information shows until the bag is back or is handed in, or the introduction is called off. The desk never sees a phone number or a meeting place.
 - An owner's "It isn't my bag" and an agent's "Call it off" both rule out that pair, and reopen both reports.
@@ -95,5 +101,4 @@ An agent or an admin whom an earlier release promoted after they'd reported a ba
 - The desk's screen for either lists its near misses below any suggestions, each with both descriptions and what differs. It has the five with the most words in common, the earliest filed first among equals, and says how many more there are. Neither bag's own color or size counts as a word in common.
 - "Correct ours and approve" corrects the desk's bag to the claimant's and approves them, with the usual code and mail. It doesn't ask first. The correction is one of the bag's 5, and stays if the approval is called off.
 - It's refused where a correction would be: after 5 of them, or for a day that's more than 90 days ago. Such a near miss is still listed.
-- It's also refused if either description has been added to since the agent read it, or either bag has been corrected, even if that was then put back.
 - Near misses don't affect a report's status, the counts or the drawings.

@@ -11,13 +11,17 @@ import ./reports
 import ./roles { Role }
 import ./state { Code, Introduction, Ruling, State }
 
-// What an agent had read when they decided. A description only grows, so a count of its entries is
-// enough to tell whether it has changed.
-pub data Pairing { held_id: Text, lost_id: Text, bag: Bag, entry_count: Int }
+// This goes up by one with each entry and each correction, even one that puts another back.
+pub fn revision_of(db: State, id: Str) -> Int {
+  db.entry_count(id) + db.report(id).earlier_bags.size
+}
+
+// What an agent had read when they decided. `revision` is the sum of the two reports'.
+pub data Pairing { held_id: Text, lost_id: Text, bag: Bag, revision: Int }
 
 pub fn pairing(db: State, held_id: Str, lost_id: Str) -> Pairing {
-  entry_count = db.entry_count(held_id) + db.entry_count(lost_id)
-  Pairing { held_id, lost_id, bag: db.report(held_id).bag, entry_count }
+  revision = revision_of(db, held_id) + revision_of(db, lost_id)
+  Pairing { held_id, lost_id, bag: db.report(held_id).bag, revision }
 }
 
 export mutation approve(_user: User, seen: Seen<Pairing>) -> After<Approval, ()> {
@@ -45,16 +49,11 @@ fn introduce(user: User, edit db: State, edit tx: Tx, approved: Pairing, code: C
   }
 }
 
-// What an agent had read of a near miss. The count shows a correction that has been put back.
-pub data NearPairing { pairing: Pairing, lost_bag: Bag, correction_count: Int }
+// What an agent had read of a near miss.
+pub data NearPairing { pairing: Pairing, lost_bag: Bag }
 
 pub fn near_pairing(db: State, held_id: Str, lost_id: Str) -> NearPairing {
-  (held, lost) = (db.report(held_id), db.report(lost_id))
-  NearPairing {
-    pairing: pairing(db, held_id, lost_id),
-    lost_bag: lost.bag,
-    correction_count: held.earlier_bags.size + lost.earlier_bags.size,
-  }
+  NearPairing { pairing: pairing(db, held_id, lost_id), lost_bag: db.report(lost_id).bag }
 }
 
 export mutation correct_and_approve(
@@ -114,7 +113,13 @@ export mutation rule_out(user: User, edit db: State, edit tx: Tx, seen: Seen<Pai
 // one.
 pub data Verdict { held_id: Text, lost_id: Text, at: Moment }
 
-export mutation call_off(user: User, edit db: State, edit tx: Tx, seen: Seen<Verdict>) {
+export mutation call_off(
+  user: User,
+  edit db: State,
+  edit tx: Tx,
+  seen: Seen<Verdict>,
+  seen_pair: Seen<Pairing>,
+) {
   held_id = seen.value.held_id
   _ = access.desk_report(db, user, held_id)
   Introduction { lost_id, at, .. } = db.introductions.get(held_id)
@@ -125,6 +130,7 @@ export mutation call_off(user: User, edit db: State, edit tx: Tx, seen: Seen<Ver
   }
 
   seen.check_unchanged(Verdict { held_id, lost_id, at })
+  seen_pair.check_unchanged(pairing(db, held_id, lost_id))
   end_introduction(edit db, edit tx, held_id, lost_id)
 }
 
@@ -134,11 +140,17 @@ pub fn end_introduction(edit db: State, edit tx: Tx, held_id: Str, lost_id: Str)
   news.tell(db, edit tx, lost_id, :called_off)
 }
 
-export mutation reconsider(user: User, edit db: State, seen: Seen<Verdict>) {
+export mutation reconsider(
+  user: User,
+  edit db: State,
+  seen: Seen<Verdict>,
+  seen_pair: Seen<Pairing>,
+) {
   (held_id, lost_id) = (seen.value.held_id, seen.value.lost_id)
   _ = (access.desk_report(db, user, held_id), access.desk_report(db, user, lost_id))
   ruling = db.ruled_out.get((held_id, lost_id)) else return
   seen.check_unchanged(Verdict { held_id, lost_id, at: ruling.at })
+  seen_pair.check_unchanged(pairing(db, held_id, lost_id))
   db.ruled_out.remove((held_id, lost_id))
 }
 

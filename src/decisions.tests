@@ -5,8 +5,8 @@ import server/scenarios { becomes_true }
 import ./account { joined, signed_in }
 import ./descriptions
 import ./helpers {
-  approving, black_bag, calling_off, confirming, hold, lose, red_bag, seen_pair, stages,
-  withdrawing,
+  approving, black_bag, calling_off, confirming, hold, lose, reconsidering, red_bag, seen_pair,
+  stages, withdrawing,
 }
 import ./main { play }
 import ./people { invited }
@@ -207,11 +207,9 @@ test "a late Reconsider doesn't undo a newer ruling" {
     (agent, held, lost) =
       (signed_in("admin"), hold(joined("ann"), black_bag), lose(joined("bo"), black_bag))
     agent.send(Server.decisions.rule_out(seen_pair(held, lost)))
-    at = agent.send(Server.review.report(held)).ruled_out[0].at
-    reconsidering =
-      Server.decisions.reconsider(Seen.of(Verdict { held_id: held, lost_id: lost, at }))
-    agent.send(reconsidering)
+    click = reconsidering(agent, held, lost)
+    agent.send(click)
     agent.send(Server.decisions.rule_out(seen_pair(held, lost)))
-    expect agent.send(reconsidering) fails e and e.code == "changed_elsewhere"
+    expect agent.send(click) fails e and e.code == "changed_elsewhere"
   })
 }

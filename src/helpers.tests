@@ -66,9 +66,9 @@ pub fn stages(traveler: TestClient) -> List<Stage> {
   traveler.send(Server.my_bags.list()).map(report => report.stage)
 }
 
-// Two reports as the agent sees them, if neither description has been added to.
+// Two reports as the agent sees them, if neither has been corrected or added to.
 pub fn seen_pair(held_id: Str, lost_id: Str, bag: Bag = black_bag) -> Seen<Pairing> {
-  Seen.of(Pairing { held_id, lost_id, bag, entry_count: 2 })
+  Seen.of(Pairing { held_id, lost_id, bag, revision: 2 })
 }
 
 pub fn approving(held_id: Str, lost_id: Str, bag: Bag = black_bag) -> ExportCall<()> {
@@ -99,7 +99,7 @@ pub fn wrong_code(code: Str, n: Int = 1) -> Text {
 pub fn calling_off(agent: TestClient, held_id: Str) -> ExportCall<()> {
   approved = agent.send(Server.review.report(held_id)).approved else panic("not approved")
   verdict = Verdict { held_id, lost_id: approved.comparison.lost.id, at: approved.at }
-  Server.decisions.call_off(Seen.of(verdict))
+  Server.decisions.call_off(Seen.of(verdict), Seen.of(approved.comparison.pairing))
 }
 
 // The pairing of two reports that the agent is shown, whatever has been added to them.
@@ -111,7 +111,8 @@ pub fn shown_pair(agent: TestClient, held_id: Str, lost_id: Str) -> Seen<Pairing
 pub fn reconsidering(agent: TestClient, held_id: Str, lost_id: Str) -> ExportCall<()> {
   rulings = agent.send(Server.review.report(held_id)).ruled_out
   ruling = rulings.first_where(it => it.comparison.lost.id == lost_id) else panic("not ruled out")
-  Server.decisions.reconsider(Seen.of(Verdict { held_id, lost_id, at: ruling.at }))
+  verdict = Verdict { held_id, lost_id, at: ruling.at }
+  Server.decisions.reconsider(Seen.of(verdict), Seen.of(ruling.comparison.pairing))
 }
 
 // The click on a near miss, as the agent is shown it now.
@@ -129,6 +130,6 @@ pub fn guessing_near_miss(
   lost_bag: Bag,
   correction_count: Int = 0,
 ) -> ExportCall<()> {
-  pairing = seen_pair(held_id, lost_id, ours).value
-  Server.decisions.correct_and_approve(Seen.of(NearPairing { pairing, lost_bag, correction_count }))
+  pairing = Pairing { held_id, lost_id, bag: ours, revision: 2 + correction_count }
+  Server.decisions.correct_and_approve(Seen.of(NearPairing { pairing, lost_bag }))
 }

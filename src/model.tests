@@ -249,8 +249,10 @@ fn People.send(self, model: Model, step: Step) -> Bool {
   reply = match step {
     :approve(pair) => @agent.post_call(Server.decisions.approve(pairing(model, pair)))
     :rule_out(pair) => @agent.post_call(Server.decisions.rule_out(pairing(model, pair)))
-    :reconsider(pair) => @agent.post_call(Server.decisions.reconsider(@verdict(model, pair)))
-    :call_off(pair) => @agent.post_call(Server.decisions.call_off(@verdict(model, pair)))
+    :reconsider(pair) =>
+      @agent.post_call(Server.decisions.reconsider(@verdict(model, pair), pairing(model, pair)))
+    :call_off(pair) =>
+      @agent.post_call(Server.decisions.call_off(@verdict(model, pair), pairing(model, pair)))
     :confirm(who) => @client(who).post_call(confirming(@client(who), model.report(who, :lost).id))
     :reject(who) => @client(who)
       .post_call(Server.handover.reject(seen_handover(@client(who), model.report(who, :lost).id)))
@@ -308,17 +310,13 @@ fn seen_report(report: ModelReport) -> Seen<ReportSeen> {
 
 fn pairing(model: Model, pair: Pair) -> Seen<Pairing> {
   (held, lost) = (model.report(pair.holder, :held), model.report(pair.owner, :lost))
-  entry_count = held.entry_count() + lost.entry_count()
-  Seen.of(Pairing { held_id: held.id, lost_id: lost.id, bag: held.bag, entry_count })
+  revision = held.entry_count() + lost.entry_count() + held.correction_count + lost.correction_count
+  Seen.of(Pairing { held_id: held.id, lost_id: lost.id, bag: held.bag, revision })
 }
 
 fn near_pairing(model: Model, pair: Pair) -> Seen<NearPairing> {
-  (held, lost) = (model.report(pair.holder, :held), model.report(pair.owner, :lost))
-  Seen.of(NearPairing {
-    pairing: pairing(model, pair).value,
-    lost_bag: lost.bag,
-    correction_count: held.correction_count + lost.correction_count,
-  })
+  lost_bag = model.report(pair.owner, :lost).bag
+  Seen.of(NearPairing { pairing: pairing(model, pair).value, lost_bag })
 }
 
 fn People.verdict(self, model: Model, pair: Pair) -> Seen<Verdict> {

@@ -9,7 +9,7 @@ import ./desk
 import ./desk_bags
 import ./helpers {
   approving, black_bag, calling_off, code_of, correcting_and_approving, guessing_near_miss, flight,
-  handing_in, hold, log, lose, red_bag, seen_pair, stages, today, withdrawing,
+  handing_in, hold, log, lose, red_bag, seen_pair, shown_pair, stages, today, withdrawing,
 }
 import ./main { play }
 import ./mix_ups
@@ -346,7 +346,8 @@ fn obstructed(agent: TestClient, obstacle: Obstacle) -> (Text, Text) {
     :bag_closed => agent.send(Server.reports.close(Seen.of(ReportSeen { id: held, bag: ours })))
     :claim_closed => agent.send(Server.reports.close(Seen.of(ReportSeen { id: lost, bag: blue })))
     :bag_approved => agent.send(approving(held, lose(joined("cy"), ours), ours))
-    :claim_approved => agent.send(approving(hold(joined("cy"), blue), lost, blue))
+    :claim_approved =>
+      agent.send(Server.decisions.approve(shown_pair(agent, hold(joined("cy"), blue), lost)))
   }
 
   (held, lost)

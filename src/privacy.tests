@@ -32,8 +32,8 @@ fn pry(outsider: TestClient, held_id: Str, lost_id: Str) {
   verdict = Seen.of(Verdict { held_id, lost_id, at: Moment.epoch() })
   expect outsider.send(Server.decisions.approve(seen_pair(held_id, lost_id))) fails _
   expect outsider.send(Server.decisions.rule_out(seen_pair(held_id, lost_id))) fails _
-  expect outsider.send(Server.decisions.call_off(verdict)) fails _
-  expect outsider.send(Server.decisions.reconsider(verdict)) fails _
+  expect outsider.send(Server.decisions.call_off(verdict, seen_pair(held_id, lost_id))) fails _
+  expect outsider.send(Server.decisions.reconsider(verdict, seen_pair(held_id, lost_id))) fails _
   for id in [held_id, lost_id] {
     _ = (outsider.post_call(Server.my_bags.one(id)), outsider.post_call(Server.review.report(id)))
 

@@ -18,6 +18,7 @@ const max_near_misses = 5
 // One report, as the desk reads it.
 pub data Statement {
   id: Text,
+  revision: Int,
   traveler: Text,
   is_disabled: Bool,
   filed_at: Moment,
@@ -181,6 +182,7 @@ fn statement(db: State, user: User, id: Str, shared: Set<Text>) -> Statement {
 
   Statement {
     id,
+    revision: decisions.revision_of(db, id),
     traveler: access.reporter_name(db, user, saved),
     is_disabled: db.is_traveler_disabled(saved),
     filed_at: saved.filed_at,

@@ -9,9 +9,9 @@ import ../../src/descriptions
 import ../../src/near_misses { Difference }
 import ../../src/review { Comparison, Decided, NearMiss, Statement }
 import ../../src/words { Piece }
+import ./reading { Decision }
 
-pub view SuggestedMatch(comparison: Comparison) {
-  live decision = calls.deciding_on(comparison.pairing)
+pub view SuggestedMatch(comparison: Comparison, on.decide: Decision) {
   live both = "{comparison.held.traveler} and {comparison.lost.traveler}"
   live owner = comparison.lost.traveler
 
@@ -30,7 +30,7 @@ pub view SuggestedMatch(comparison: Comparison) {
       await dialog.confirm("Introduce {@both}?", detail, accept: "Yes, introduce them")
     }
 
-    if is_sure { await Server.decisions.approve(@decision.seen) }
+    if is_sure { await on.decide(:approve(comparison.pairing)) }
   }
 
   <article class="card stack suggested">
@@ -39,7 +39,7 @@ pub view SuggestedMatch(comparison: Comparison) {
       <SharedCount comparison={comparison}/>
       <button
         aria-label="Rule out {@both}"
-        on.click={await Server.decisions.rule_out(@decision.seen)}
+        on.click={await on.decide(:rule_out(comparison.pairing))}
       >
         "Not a match"
       </button>
@@ -56,8 +56,7 @@ pub view SuggestedMatch(comparison: Comparison) {
   </article>
 }
 
-pub view NearMissMatch(near_miss: NearMiss) {
-  live decision = calls.deciding_on(near_miss.seen)
+pub view NearMissMatch(near_miss: NearMiss, on.decide: Decision) {
   live (label, ours) = part_of(near_miss.seen.pairing.bag, near_miss.difference)
   live theirs = part_of(near_miss.seen.lost_bag, near_miss.difference).1
 
@@ -68,7 +67,9 @@ pub view NearMissMatch(near_miss: NearMiss) {
       <SharedCount comparison={near_miss.comparison}/>
       <button
         aria-label="Correct ours and approve {near_miss.comparison.lost.traveler}"
-        on.click={await Server.decisions.correct_and_approve(@decision.seen)}
+        on.click={
+          await on.decide(:correct_and_approve(near_miss.seen.pairing, near_miss.seen.lost_bag))
+        }
       >
         "Correct ours and approve"
       </button>
@@ -98,7 +99,7 @@ fn verdict(decided: Decided) -> Verdict {
   }
 }
 
-pub view ApprovedMatch(approved: Decided, is_returned: Bool) {
+pub view ApprovedMatch(approved: Decided, is_returned: Bool, on.decide: Decision) {
   live decision = calls.deciding_on(verdict(approved))
 
   action call_off() {
@@ -116,7 +117,7 @@ pub view ApprovedMatch(approved: Decided, is_returned: Bool) {
       accept: "Yes, call it off",
       is_destructive: true,
     ) {
-      await Server.decisions.call_off(@decision.seen)
+      await on.decide(:call_off(approved.comparison.pairing, @decision.seen))
     }
   }
 
@@ -129,7 +130,7 @@ pub view ApprovedMatch(approved: Decided, is_returned: Bool) {
   </article>
 }
 
-pub view RuledOutMatch(ruled_out: Decided, may_reconsider: Bool) {
+pub view RuledOutMatch(ruled_out: Decided, may_reconsider: Bool, on.decide: Decision) {
   live decision = calls.deciding_on(verdict(ruled_out))
 
   <article class="card stack ruled-out">
@@ -137,7 +138,11 @@ pub view RuledOutMatch(ruled_out: Decided, may_reconsider: Bool) {
     <footer class="row">
       <Signature verb="Ruled out" decided={ruled_out} class="status"/>
       if may_reconsider {
-        <button on.click={await Server.decisions.reconsider(@decision.seen)}>"Reconsider"</button>
+        <button
+          on.click={await on.decide(:reconsider(ruled_out.comparison.pairing, @decision.seen))}
+        >
+          "Reconsider"
+        </button>
       }
     </footer>
   </article>

@@ -3,12 +3,13 @@ import editing { Draft }
 import locale
 import widgets/toasts
 import ../../src/collection
+import ../../src/descriptions { EntryText }
 import ../../src/desk_bags { Shelf }
 import ../../src/review { Custody, Receipt }
 import ../../share/stages { Stage }
 import ./layout { Field }
 
-pub view CustodyCard(id: Text, custody: Custody, stage: Stage) {
+pub view CustodyCard(id: Text, custody: Custody, stage: Stage, on.add_detail: EntryText) {
   <div class="card stack custody">
     <ul class="receipts muted">
       <ReceiptLine verb="Taken in" receipt={custody.taken_in}/>
@@ -21,7 +22,7 @@ pub view CustodyCard(id: Text, custody: Custody, stage: Stage) {
       if custody.tries_left is some(tries_left) { <CodeForm id={id} tries_left={tries_left}/> }
       <div class="halves">
         <ShelfForm id={id} shelf={custody.shelf}/>
-        <DetailForm id={id}/>
+        <DetailForm on.add={await on.add_detail(value)}/>
       </div>
     }
   </div>
@@ -73,10 +74,12 @@ view ShelfForm(id: Text, shelf: Shelf) {
   </form>
 }
 
-view DetailForm(id: Text) {
+view DetailForm(on.add: EntryText) {
+  fn add(text: EntryText) { await on.add(text) }
+
   <form
     on.submit={
-      await Server.desk_bags.add_detail(id, form)
+      await add(form)
       form.reset()
     }
   >

@@ -9,10 +9,12 @@ import ./custody_card { CustodyCard }
 import ./layout { Field, Shell }
 import ./mix_up_card { MixUpCard }
 import ./progress { StageBadge }
+import ./reading { Decision, reading }
 import ./suitcase { BagHeading }
 
 view ReviewScreen(id: Text) at "/desk/{id}" in Shell {
   live report = await Server.review.report(id)
+  live memory = reading(@report)
   live verb = match @report.custody?.was_handed_in {
     some(true) => "Handed in"
     some(false) => "Logged"
@@ -49,18 +51,27 @@ view ReviewScreen(id: Text) at "/desk/{id}" in Shell {
     <div class="review">
       <div class="stack">
         if @report.custody is some(custody) {
-          <CustodyCard id={id} custody={custody} stage={@report.stage}/>
+          <CustodyCard
+            id={id}
+            custody={custody}
+            stage={@report.stage}
+            on.add_detail={await @memory.add_detail(value)}
+          />
         }
-        <Matches report={@report}/>
+        <Matches report={@report} on.decide={await @memory.decide(value)}/>
       </div>
       if @report.mix_up is some(mix_up) { <MixUpCard mix_up={mix_up}/> }
     </div>
   </main>
 }
 
-view Matches(report: Review) {
+view Matches(report: Review, on.decide: Decision) {
   if report.approved is some(approved) {
-    <ApprovedMatch approved={approved} is_returned={report.stage is :returned}/>
+    <ApprovedMatch
+      approved={approved}
+      is_returned={report.stage is :returned}
+      on.decide={await on.decide(value)}
+    />
   } else if report.suggested.is_empty() {
     <div class="card">
       <StatementText
@@ -71,7 +82,7 @@ view Matches(report: Review) {
     </div>
   }
   for comparison in report.suggested key (comparison.held.id, comparison.lost.id) {
-    <SuggestedMatch comparison={comparison}/>
+    <SuggestedMatch comparison={comparison} on.decide={await on.decide(value)}/>
   }
   if report.unshown_count > 0 {
     <p class="alert">
@@ -80,7 +91,7 @@ view Matches(report: Review) {
   }
   if not report.near_misses.is_empty() { <h2>"Near misses"</h2> }
   for near in report.near_misses key (near.comparison.held.id, near.comparison.lost.id) {
-    <NearMissMatch near_miss={near}/>
+    <NearMissMatch near_miss={near} on.decide={await on.decide(value)}/>
   }
   if report.unshown_near_miss_count > 0 {
     <p class="alert">
@@ -89,7 +100,11 @@ view Matches(report: Review) {
   }
   if not report.ruled_out.is_empty() { <h2>"Ruled out"</h2> }
   for decided in report.ruled_out key (decided.comparison.held.id, decided.comparison.lost.id) {
-    <RuledOutMatch ruled_out={decided} may_reconsider={not report.stage.is_ended}/>
+    <RuledOutMatch
+      ruled_out={decided}
+      may_reconsider={not report.stage.is_ended}
+      on.decide={await on.decide(value)}
+    />
   }
 }
 
