@@ -115,6 +115,28 @@ test "the server refuses a screen that hasn't heard of a correction and its undo
   })
 }
 
+test "a near miss's button asks first, and yes is only for the claimant whom it named" {
+  play(() => {
+    (agent, bo, di) = (signed_in("admin"), joined("bo"), joined("di"))
+    held = log(agent, black_bag, "Panda sticker, yellow strap")
+    _ = lose(bo, blue_bag, "Panda sticker")
+    (tab, since) = (agent.open_tab("/desk/{held}"), checkpoint())
+    tab.click("Correct ours and approve bo")
+    expect tab.texts(css("dialog h2")) == ["Correct our bag from black to blue, and approve bo?"]
+    tab.click("Cancel")
+    expect mailed("bo", since).is_empty() and stages(bo) == [:unmatched]
+    expect agent.send(Server.review.report(held)).bag == black_bag
+
+    tab.click("Correct ours and approve bo")
+    _ = lose(di, green_bag, "Panda sticker, yellow strap")
+    wait(3s)
+    expect tab.texts(css(".near-miss .lost .author a")) == ["di", "bo"]
+    tab.click("Yes, correct it and approve them")
+    expect agent.send(Server.review.report(held)).bag == blue_bag
+    expect (stages(bo), stages(di)) == ([:awaiting_collection], [:unmatched])
+  })
+}
+
 // ## Any changes at all
 
 // Our bag and Bo's are a suggestion, a near miss or neither, depending on which each is.
