@@ -7,7 +7,7 @@ import ./account { joined, signed_in }
 import ./decisions
 import ./descriptions { EntryText }
 import ./desk_bags
-import ./helpers { black_bag, hold, log, lose, shown_pair, stages }
+import ./helpers { black_bag, hold, log, lose, red_bag, shown_pair, stages }
 import ./main { play }
 import ./news { mailed }
 import ./people { invited }
@@ -265,4 +265,42 @@ test "that goes for each change before each decision, and for the agent's own ch
 
 test "a claim's own screen has shown it before it has any match" {
   check_warnings(:lost, :large_blue, [:bo_corrects(:black), :click_last_button, :click_last_button])
+}
+
+// ## Any button at all
+
+// Every button is tried, and not just those that are meant to approve.
+test "nobody is approved until the agent says yes to a question that names them" {
+  set_time_limit(5m)
+  play(() => {
+    agent = signed_in("admin")
+    claimants = ["bogdan", "cyrille", "dimitra", "rival"].map(name => (copy name, joined(name)))
+    (logged, kept) = (log(agent, black_bag, "Panda"), hold(joined("annika"), red_bag))
+    claims = [
+      lose(claimants[0].1, black_bag),
+      lose(claimants[1].1, blue_bag),
+      lose(claimants[2].1, red_bag),
+    ]
+    tab = agent.open_tab("/desk/{each(logged, kept, claims[0], claims[1], claims[2])}")
+    buttons = tab.texts(css("main button"))
+    tab.click(css("main button", text: buttons[each(0..buttons.size)]))
+    expect approved(claimants).is_empty()
+    if tab.count(css("dialog")) == 0 { return }
+    question = tab.texts(css("dialog"))[0]
+
+    // With five closer near misses, the first has no place left on the screen.
+    for bag in [black_bag, red_bag] + List.filled(each(1, 5), green_bag) {
+      _ = lose(claimants[3].1, bag, "Panda")
+    }
+
+    wait(3s)
+    if tab.count(css("dialog")) > 0 { tab.click(css("dialog button", showing: "Yes")) }
+    expect approved(claimants).all(name => question.contains(name))
+  })
+}
+
+fn approved(claimants: [(Text, TestClient)]) -> List<Text> {
+  claimants
+    .filter(it => stages(it.1).any(stage => stage is :introduced | :awaiting_collection))
+    .map(it => it.0)
 }
