@@ -41,7 +41,7 @@
 
 **What people are told**
 
-22. Nobody is approved without the agent being warned of any change to a claim that was on their screen.
+22. Nobody is approved without the agent being asked about them by name, and warned of any change to a claim that was on their screen.
 
 **Who may do what**
 
@@ -99,6 +99,6 @@ An agent or an admin whom an earlier release promoted after they'd reported a ba
 - A bag at the desk and a lost report, both under way and with no approval, are a near miss if they differ in just one of the color, the size, the flight number, or the day, by one day. A bag that a traveler keeps has none.
 - A pair that rule 1, 4 or 14 bars isn't listed or counted as a near miss, just as it isn't suggested.
 - The desk's screen for either lists its near misses below any suggestions, each with both descriptions and what differs. It has the five with the most words in common, the earliest filed first among equals, and says how many more there are. Neither bag's own color or size counts as a word in common.
-- "Correct ours and approve" corrects the desk's bag to the claimant's and approves them, with the usual code and mail. It doesn't ask first. The correction is one of the bag's 5, and stays if the approval is called off.
+- "Correct ours and approve" corrects the desk's bag to the claimant's and approves them, with the usual code and mail. It first asks, naming the claimant and what will be corrected. If their card goes meanwhile, so does the question. The correction is one of the bag's 5, and stays if the approval is called off.
 - It's refused where a correction would be: after 5 of them, or for a day that's more than 90 days ago. Such a near miss is still listed.
 - Near misses don't affect a report's status, the counts or the drawings.

@@ -1,6 +1,6 @@
 # I Have Your Suitcase
 
-A luggage desk's matcher, for travelers who left the airport with the wrong bag. They report the flight, color, size and an outside detail of the bag that they lost, and of any that they took. The app suggests matches, and draws the swaps, three-way mix-ups and longer chains among them. A desk agent compares the two descriptions and introduces the travelers, and the owner confirms when the bag is back. A bag that's found or handed in waits at the desk, and its owner collects it with a code. If it differs from a lost bag in just one thing, the desk is shown that near miss, and can correct its own record and approve the claimant in one click.
+A luggage desk's matcher, for travelers who left the airport with the wrong bag. They report the flight, color, size and an outside detail of the bag that they lost, and of any that they took. The app suggests matches, and draws the swaps, three-way mix-ups and longer chains among them. A desk agent compares the two descriptions and introduces the travelers, and the owner confirms when the bag is back. A bag that's found or handed in waits at the desk, and its owner collects it with a code. If it differs from a lost bag in just one thing, the desk is shown that near miss, and can correct its own record and approve the claimant in one step.
 
     ADMIN_EMAIL=you@example.com ADMIN_PASSWORD=choose-a-password stet run --watch
 
@@ -85,7 +85,7 @@ The proofs about secrets don't cover how long a reply takes, or the email addres
 ## What's only tested
 `stet test --thorough --scripts` covers the rest, which includes:
 - That the right people *can* do and see those things. Drawn steps are taken on both the server and a plain model, which have to accept the same ones and show each traveler the same reports (src/model.tests). The model's bags are handed in, and have near misses, but none is logged.
-- That an agent is warned of a change to what their screen showed. Drawn changes are made while they press each of a pair's buttons (src/open_screens.tests).
+- That an agent is asked about a claimant by name before approving them, and is warned of a change to what their screen showed. Every button is tried, and drawn changes are made under an open screen (src/open_screens.tests).
 - That no mutation gives away a description, a name or an email address in some other way. Those tests play a story twice with different secrets, through a request for more, a ruling, an introduction, a calling off, a rejection and a return, with guesses that are right in only one of the two, and compare the replies (src/privacy.tests).
 - That no mutation gives away a shelf, the desk's words or a code, in stories of the same kind, and that the server doesn't log a code.
 - That a traveler is sent the same whether or not their bag has a near miss, in stories of that kind too, and that one changes no status, count or drawing (src/near_misses.tests).

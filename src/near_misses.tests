@@ -1,6 +1,6 @@
 import calls { Edit, Seen }
 import tasks
-import test_tabs { css }
+import test_tabs { BrowserTab, css }
 import server/scenarios { TestClient, becomes_true, checkpoint, wait }
 import ./account { joined, signed_in }
 import ./decisions
@@ -145,7 +145,12 @@ fn has_bag(agent: TestClient, id: Str, bag: Bag, corrections: Int) -> Bool {
   shown.bag == bag and shown.subject.earlier_bags.size == corrections
 }
 
-test "one click corrects our bag and approves its claimant, who collects it" with test_tabs {
+fn approve_near_miss(tab: BrowserTab, claimant: Str) {
+  tab.click("Correct ours and approve {claimant}")
+  tab.click("Yes, correct it and approve them")
+}
+
+test "one change corrects our bag and approves its claimant, who collects it" with test_tabs {
   play(() => {
     ((ed, _), (flo, _), bo) = (invited("ed", :staff), invited("flo", :staff), joined("bo"))
     (held, lost) = (log_ours(ed), lose(bo, blue, "Panda sticker"))
@@ -154,7 +159,7 @@ test "one click corrects our bag and approves its claimant, who collects it" wit
 
     // The page sends it again, and that's neither refused nor saved twice.
     tab.set_network(:lost_reply(1))
-    tab.click("Correct ours and approve bo")
+    approve_near_miss(tab, "bo")
     expect becomes_true(30s, () => tab.count(css(".approved")) == 1)
     expect tab.texts(css(".bag-heading h2")) == ["Medium blue bag"]
     expect tab.texts(css(".held .corrections li")) == ["Medium black bag · BA 117 · Feb 28"]
@@ -223,7 +228,7 @@ test "a click is refused if either bag or description has changed since it was r
 
     // The screen has followed the change by now, but the agent may not have noticed.
     wait(10s)
-    tab.click("Correct ours and approve bo")
+    approve_near_miss(tab, "bo")
     expect tab.has_text(css("body"), "has changed since")
     expect if change is :our_bag {
       has_bag(agent, held, green, 1)
@@ -233,7 +238,7 @@ test "a click is refused if either bag or description has changed since it was r
 
     expect stages(bo) == [:unmatched] and mailed("bo", since).is_empty()
 
-    tab.click("Correct ours and approve bo")
+    approve_near_miss(tab, "bo")
     expect stages(bo) == [:awaiting_collection]
   })
 }
@@ -268,10 +273,10 @@ test "it's refused for a day that's now too long ago, but an old bag's color is 
     _ = lose(joined("cy"), landed(89, blue))
     wait(48h)
     tab = agent.open_tab("/desk/{held}")
-    tab.click("Correct ours and approve bo")
+    approve_near_miss(tab, "bo")
     expect tab.has_text(css("body"), "The desk only matches bags from the last 90 days.")
     expect has_bag(agent, held, landed(89), 0) and stages(bo) == [:unmatched]
-    tab.click("Correct ours and approve cy")
+    approve_near_miss(tab, "cy")
     expect has_bag(agent, held, landed(89, blue), 1)
   })
 }

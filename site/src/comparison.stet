@@ -11,6 +11,8 @@ import ../../src/review { Comparison, Decided, NearMiss, Statement }
 import ../../src/words { Piece }
 import ./reading { Decision }
 
+const code_detail = "They'll be given a code, with which to collect it from the desk."
+
 pub view SuggestedMatch(comparison: Comparison, on.decide: Decision) {
   live both = "{comparison.held.traveler} and {comparison.lost.traveler}"
   live owner = comparison.lost.traveler
@@ -19,10 +21,9 @@ pub view SuggestedMatch(comparison: Comparison, on.decide: Decision) {
     skip if running
 
     is_sure = if comparison.held.came_to_desk {
-      detail = "They'll be given a code, with which to collect it from the desk."
       await dialog.confirm(
         "Approve {@owner} as this bag's owner?",
-        detail,
+        code_detail,
         accept: "Yes, approve them",
       )
     } else {
@@ -59,18 +60,23 @@ pub view SuggestedMatch(comparison: Comparison, on.decide: Decision) {
 pub view NearMissMatch(near_miss: NearMiss, on.decide: Decision) {
   live (label, ours) = part_of(near_miss.seen.pairing.bag, near_miss.difference)
   live theirs = part_of(near_miss.seen.lost_bag, near_miss.difference).1
+  live owner = near_miss.comparison.lost.traveler
+
+  action approve() {
+    skip if running
+
+    question = "Correct our bag from {@ours} to {@theirs}, and approve {@owner}?"
+    if await dialog.confirm(question, code_detail, accept: "Yes, correct it and approve them") {
+      await on.decide(:correct_and_approve(near_miss.seen.pairing, near_miss.seen.lost_bag))
+    }
+  }
 
   <article class="card stack near-miss">
     <h3>"{@label}: ours is {@ours}, theirs is {@theirs}"</h3>
     <BothSides comparison={near_miss.comparison}/>
     <footer class="row">
       <SharedCount comparison={near_miss.comparison}/>
-      <button
-        aria-label="Correct ours and approve {near_miss.comparison.lost.traveler}"
-        on.click={
-          await on.decide(:correct_and_approve(near_miss.seen.pairing, near_miss.seen.lost_bag))
-        }
-      >
+      <button aria-label="Correct ours and approve {@owner}" on.click={approve()}>
         "Correct ours and approve"
       </button>
     </footer>
