@@ -1,10 +1,14 @@
+import calls { Seen }
 import server/scenarios {
-  Behavior, Checkpoint, checkpoint, kill, set_peer, set_peer_behavior, start, wait,
+  Behavior, Checkpoint, TestClient, checkpoint, kill, set_peer, set_peer_behavior, start, wait,
 }
 import ./account { joined, signed_in }
 import ./descriptions
-import ./helpers { approving, black_bag, calling_off, confirming, hold, log, lose, red_bag }
+import ./helpers {
+  approving, black_bag, calling_off, confirming, handing_in, hold, log, lose, red_bag,
+}
 import ./main { play }
+import ./reports { ReportSeen }
 
 with scenarios
 
@@ -58,7 +62,8 @@ const at_desk = "Your bag is at the luggage desk."
 const called_off = "An introduction has been called off."
 
 fn put_off_mail_to(name: Str) {
-  set_peer_behavior("smtp", Behavior { response: :status(451), path: "{name}@example.com" })
+  refusal = Behavior { response: :status(451), path: "{name}@example.com" }
+  set_peer_behavior("smtp", refusal, optional: true)
 }
 
 test "a mail that the relay put off doesn't arrive after a later one" {
@@ -100,4 +105,108 @@ test "nor does one that's put off for one traveler, who holds up nobody else's" 
     wait(1h)
     expect mailed("bo", since).last() == called_off
   })
+}
+
+// ## Any trouble at all
+
+type Step =
+  | next_news
+  | relay_works
+  | relay_is_slow
+  | relay_puts_off_bo
+  | relay_is_busy
+  | relay_is_down
+  | relay_hangs_up
+  | seconds_pass
+  | minutes_pass
+  | server_crashes
+
+type Steps = List<Step> where it.size <= 16
+
+// Each event is of a different kind, so a mail's place in the story shows in its subject.
+table Event | to_owner: Topic?        | to_holder: Topic? {
+  ask       | some(:asked_for_more)   | some(:asked_for_more)
+  introduce | some(:introduced)       | some(:introduced)
+  hand_in   | some(:ready_to_collect) | some(:handed_in)
+  call_off  | some(:called_off)       | none
+  close     | some(:closed)           | none
+}
+
+fn make_happen(event: Event, agent: TestClient, held: Str, lost: Str) {
+  match event {
+    :ask => for id in [held, lost] { agent.send(Server.descriptions.ask_for_more(id)) }
+    :introduce => agent.send(approving(held, lost))
+    :hand_in => agent.send(handing_in(held))
+    :call_off => agent.send(calling_off(agent, held))
+    :close => agent.send(Server.reports.close(Seen.of(ReportSeen { id: lost, bag: black_bag })))
+  }
+}
+
+// Returns the places in `told` of the mails that someone got about one bag.
+fn check_order(name: Str, color: Str, told: [Topic], since: Checkpoint) -> List<Int> {
+  mails = since.outgoing_calls("MAIL {name}@example.com").filter(it => it.body.contains(color))
+  places =
+    mails.map(it => Int(told.find_where(topic => it.body.contains(topic.subject)) else never))
+  expect places == places.sorted()
+  expect (places.last() else -1) == told.size - 1
+  places
+}
+
+fn check_mail(steps: [Step]) {
+  play(() => {
+    (agent, bo) = (signed_in("admin"), joined("bo"))
+    (held, lost, other) = (hold(joined("ann"), black_bag), lose(bo, black_bag), lose(bo, red_bag))
+    since = checkpoint()
+    var events = List<Event>()
+    for step in steps {
+      match step {
+        :next_news => if Event.all.get(events.size) is some(event) {
+          if events.is_empty() { agent.send(Server.descriptions.ask_for_more(other)) }
+          make_happen(event, agent, held, lost)
+          events.push(event)
+        }
+        :relay_works => set_peer("smtp", :ok, optional: true)
+        :relay_is_slow => set_peer("smtp", :slow(2s), optional: true)
+        :relay_puts_off_bo => put_off_mail_to("bo")
+        :relay_is_busy => set_peer("smtp", :status(421), optional: true)
+        :relay_is_down => set_peer("smtp", :down, optional: true)
+        :relay_hangs_up => set_peer("smtp", :drop, optional: true)
+        :seconds_pass => wait(3s)
+        :minutes_pass => wait(6m, jumps: 20)
+        :server_crashes => {
+          kill()
+          start([])
+        }
+      }
+    }
+
+    set_peer("smtp", :ok, optional: true)
+    wait(1h, jumps: 20)
+    _ = check_order("ann", "black", events.filter_map(it => it.to_holder), since)
+    _ = check_order("bo", "red", if events.is_empty() { [] } else { [:asked_for_more] }, since)
+    places = check_order("bo", "black", events.filter_map(it => it.to_owner), since)
+    if steps.all(it => it is :next_news | :relay_works | :relay_is_slow | :seconds_pass) {
+      expect places == List.filled_by(events.size, i => i)
+    }
+  })
+}
+
+test "whatever goes wrong, a report's mails arrive in order, and the latest does arrive" (
+  steps: Steps,
+) {
+  set_time_limit(5m)
+  check_mail(steps + [Step.relay_works, :next_news])
+}
+
+test "that goes for each trouble, at each point in the story" {
+  set_time_limit(5m)
+  trouble: Step = each(:relay_is_slow, :relay_puts_off_bo, :relay_is_busy, :relay_hangs_up)
+  recovery: List<Step> = each([:relay_works], [:server_crashes, :relay_works])
+  earlier = List.filled(each(0..4), Step.next_news)
+  check_mail(earlier + [trouble, :next_news, :seconds_pass] + recovery + [Step.next_news])
+}
+
+test "while the relay works, no mail is dropped, however closely they follow each other" {
+  relay: Step = each(:relay_works, :relay_is_slow)
+  check_mail([relay] + List.filled(Event.all.size, Step.next_news))
 }
