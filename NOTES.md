@@ -42,6 +42,7 @@
 **What people are told**
 
 22. Nobody is approved without the agent being asked about them by name, and warned of any change to a claim that was on their screen.
+23. A traveler's mails about a report never arrive out of order.
 
 **Who may do what**
 
@@ -76,6 +77,7 @@ An agent or an admin whom an earlier release promoted after they'd reported a ba
 - A day's drawings have room for 20,000 pairs of bags that look alike. Past that, the bags with the most lookalikes are left out of them, and the desk is told. Those can still be compared and introduced.
 - The desk's list names a bag's first 5 claimants. A report's own screen compares it with the 100 matches that share the most words, and says how many more there are.
 - Travelers are mailed when they're introduced, when that's called off, when the desk asks for more or closes their report, and when a bag that they held is back. A suggestion alone sends no mail.
+- A mail that the relay puts off is tried again, unless a later one about that report has been tried meanwhile. Then it's dropped. One traveler's mail doesn't wait for another's.
 - People asks before it gives a traveler a desk role, since that can't be undone. Inviting an agent again can't make them a traveler either, but an invitation that hasn't been accepted can be deleted.
 - While a traveler is disabled, their lost reports aren't suggested, counted among anyone's matches or drawn. Enabling the account brings those back. They do still take up room in a day's drawings, until an agent closes them.
 - Disabling a traveler calls off each introduction under way in which they're the claimant, with the ruling and the mail of "Call it off". That ruling stays once they're enabled. A bag that's back stays so.

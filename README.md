@@ -91,6 +91,7 @@ The proofs about secrets don't cover how long a reply takes, or the email addres
 - That a traveler is sent the same whether or not their bag has a near miss, in stories of that kind too, and that one changes no status, count or drawing (src/near_misses.tests).
 - "At the desk" and its order, the limits on a shelf, and who is mailed about a bag there (src/desk_bags.tests, src/handing_in.tests and src/collection.tests).
 - What else disabling does: its mail, the drawings, the desk's "Account disabled", and that other travelers aren't told of it (src/disabling.tests and src/access.tests).
+- That a report's mails reach the relay in order, and the latest always does, through drawn outages and crashes (src/news.tests). What the relay then does with them is up to it.
 - That a traveler isn't shown anyone else's reports, and that mail says nothing about the other traveler.
 - Finding swaps and chains, with and without scores: what's drawn joins up and uses no report twice, and no loop or chain is missed among the reports that are left.
 - Marking shared words, reading flight numbers, the limits on reports, and everything on the page.
@@ -111,7 +112,7 @@ The proofs about secrets don't cover how long a reply takes, or the email addres
 - **Someone who was promoted after reporting a bag** keeps that role. They can't read anyone else's reports or decide about them, but can still use People, which has every name and email address. Their role can't be changed, so disable the account, and invite them at another address.
 - **An account that was disabled** is treated like any other, from this release's first start. That start calls off each handover to one, and mails both travelers, and the ruling says that it was by "the desk". The holder may already have noted their contact information.
 
-This release opens an earlier one's data. A release from before the desk kept bags refuses the data once one has come there, and so does one from before disabled accounts were listed once one is, so take a backup before you upgrade.
+This release opens an earlier one's data, and sends the mail that it left waiting. An earlier release refuses the data once this one has mailed anyone about a bag, and may before that, so take a backup before you upgrade.
 
 ## Stet's parts
 The page uses the starter's look, data_table, dialog, toasts, relative_time, avatar and icons. It leaves these out:

@@ -7,8 +7,8 @@ import server/scenarios { kill, start }
 import ./roles { Role }
 import ./state { database }
 
-// Stops the server, changes its accounts and nothing else, and starts it again.
-fn edit_accounts(change: fn(edit Tx) fails error.Error) {
+// Stops the server, changes its accounts or jobs and nothing else, and starts it again.
+pub fn edit_while_stopped(change: fn(edit Tx) fails error.Error) {
   kill()
   scenarios.main_host().run_function(() => {
     with saved_state.Store = database.open_in("data", state.store_options) {
@@ -21,11 +21,11 @@ fn edit_accounts(change: fn(edit Tx) fails error.Error) {
 }
 
 pub fn promote_in_earlier_release(id: Str) {
-  edit_accounts(
+  edit_while_stopped(
     tx => members.set_role(edit tx, id, Role.staff.rank(), members.allowed_by_app(), database)
   )
 }
 
 pub fn disable_in_earlier_release(id: Str) {
-  edit_accounts(tx => members.disable(edit tx, id, members.allowed_by_app(), database))
+  edit_while_stopped(tx => members.disable(edit tx, id, members.allowed_by_app(), database))
 }

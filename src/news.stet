@@ -5,9 +5,10 @@ import json { Json }
 import smtp
 import server/jobs
 import server/mail
+import server/rules
 import server/saved_state { Tx }
 import ./mail_settings { Mailer }
-import ./state { database, State }
+import ./state { database, MailPlace, State }
 
 pub table Topic    | subject: Str {
   introduced       | "The desk has introduced you to another traveler"
@@ -19,7 +20,8 @@ pub table Topic    | subject: Str {
   ready_to_collect | "Your bag is at the luggage desk"
 }
 
-data Notice { report_id: Text, topic: Topic }
+// `id` sorts after those of earlier notices. It's empty in one that an earlier release queued.
+data Notice { report_id: Text, topic: Topic, id: Text = "" }
 Notice is Json { is_saved = true }
 
 data Outbox {}
@@ -32,13 +34,17 @@ Outbox is jobs.Queue {
 // The mail is queued in the change that it's about, so a crash can't lose one without the other.
 pub fn tell(db: State, edit tx: Tx, report_id: Str, topic: Topic) {
   traveler_id = db.report(report_id).traveler_id else return
-  Outbox {}.add(edit tx, traveler_id, Notice { report_id, topic })
+  notice = Notice { report_id, topic, id: tx.new_id() }
+  Outbox {}.add(edit tx, traveler_id, notice)
 }
 
 // Runs until the server stops. If the mail settings are wrong, account_mail logs why.
 pub fn send_all() {
   (mailer, site_url) = (mail_settings.mailer(), mail_settings.site_url()) catch _ { return }
-  Outbox {}.run_calls(database, :one_peer, job => send(mailer, site_url, job))
+
+  // A traveler's mails go one at a time, so that none is overtaken while it's on its way.
+  options = jobs.Options { max_concurrent_per_owner: 1 }
+  Outbox {}.run_calls(database, :one_peer, job => send(mailer, site_url, job), options: options)
 }
 
 fn send(mailer: Mailer, site_url: Href, job: jobs.Job<Notice>) {
@@ -59,7 +65,20 @@ fn send(mailer: Mailer, site_url: Href, job: jobs.Job<Notice>) {
     text: "{job.value.topic.subject}.\n\nThis is about the {about}. Sign in to see more:\n\n{site_url}\n",
   }
 
+  // This is saved first, since a mail can arrive even if its try fails or the server crashes.
+  if not database.change(rules.no_caller(), (db, _) => take_turn(edit db, job)) { return }
+
   with mail.Transport = mailer.relay {
     jobs.require_sent(mail.try_send(job.idempotency_key, message))
   }
+}
+
+// Returns false if a later mail about the report has been tried, so that this one has to be
+// dropped.
+fn take_turn(edit db: State, job: jobs.Job<Notice>) -> Bool {
+  report_id = job.value.report_id
+  place: MailPlace = (job.value.id, job.added_at)
+  if db.latest_mail.get(report_id) is some(latest) and latest > place { return false }
+  db.latest_mail.put(report_id, place)
+  true
 }

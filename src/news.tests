@@ -4,10 +4,12 @@ import server/scenarios {
 }
 import ./account { joined, signed_in }
 import ./descriptions
+import ./earlier_data { edit_while_stopped }
 import ./helpers {
   approving, black_bag, calling_off, confirming, handing_in, hold, log, lose, red_bag,
 }
 import ./main { play }
+import ./people { invited }
 import ./reports { ReportSeen }
 
 with scenarios
@@ -104,6 +106,46 @@ test "nor does one that's put off for one traveler, who holds up nobody else's" 
     expect mailed("bo", since).last() == called_off
     wait(1h)
     expect mailed("bo", since).last() == called_off
+  })
+}
+
+test "mails that an earlier release queued keep their order too" {
+  is_last_new = each(true, false)
+  play(() => {
+    (agent, (bo, bo_id)) = (signed_in("admin"), invited("bo"))
+    (lost, since) = (lose(bo, black_bag), checkpoint())
+    put_off_mail_to("bo")
+    queue_in_earlier_release(bo_id, Notice { report_id: lost, topic: :ready_to_collect })
+    wait(10s)
+    set_peer("smtp", :ok)
+    queue_in_earlier_release(bo_id, Notice { report_id: lost, topic: :called_off })
+    if is_last_new { agent.send(approving(log(agent, black_bag), lost)) }
+    wait(1h)
+    expect mailed("bo", since) == if is_last_new { [called_off, at_desk] } else { [called_off] }
+  })
+}
+
+fn queue_in_earlier_release(traveler_id: Str, notice: Notice) {
+  edit_while_stopped(tx => Outbox {}.add(edit tx, traveler_id, notice))
+}
+
+test "a crowd whose mail is put off holds up nobody else's" {
+  set_time_limit(2m)
+  play(() => {
+    (agent, cy) = (signed_in("admin"), joined("cy"))
+    crowd = List.filled_by(12, n => "bo{n}")
+    ids = crowd.map(name => lose(joined(name), black_bag))
+    since = checkpoint()
+    for n, id in ids {
+      put_off_mail_to(crowd[n])
+      agent.send(Server.descriptions.ask_for_more(id))
+      agent.send(Server.reports.close(Seen.of(ReportSeen { id, bag: black_bag })))
+      wait(100ms)
+    }
+
+    agent.send(approving(log(agent, red_bag), lose(cy, red_bag), red_bag))
+    expect mailed("cy", since) == [at_desk]
+    expect crowd.all(name => since.outgoing_calls("MAIL {name}@example.com").is_empty())
   })
 }
 

@@ -120,3 +120,7 @@ pub RulingIndexes is store.Indexes<(Text, Text), Ruling> {
     @report.add(ids.1)
   }
 }
+
+// Where a mail comes among its report's: its notice's id, and then when it was queued, which orders
+// those that have no id.
+pub type MailPlace = (Text, Moment)

@@ -284,6 +284,15 @@ pub fn decisions_are_dated(before: State, after: State, tx: Tx) -> Bool {
     and after.ruled_out.all_new_values(before.ruled_out, it => it.at, at => at == tx.now)
 }
 
+// ## Mail
+
+pub fn mail_goes_forward(before: State, after: State) -> Bool {
+  after.latest_mail.all_changes(before.latest_mail, (_, old_place, new_place) => {
+    place = new_place else return false
+    old_place is none or (old_place is some(earlier) and earlier <= place)
+  })
+}
+
 // ## Invariants
 
 pub fn match_agrees(before: State, after: State) -> Bool {

@@ -62,6 +62,9 @@ fn sample_state() -> State {
   sample.reports.insert("kit-held", report("kit", :held))
   end(edit sample, "kit-held", :closed)
 
+  // Bo has been mailed.
+  sample.latest_mail.put("bo-lost", ("2", Moment.epoch()))
+
   // Ed has Di's bag, and Ivy has given Jo's back.
   introduce(edit sample, "ed-held", "di-lost")
   introduce(edit sample, "ivy-held", "jo-lost")
@@ -451,6 +454,13 @@ test "a report that has an introduction isn't withdrawn or closed" {
   rule = "isn't withdrawn or closed"
   expect broken_by("ed", db => end(edit db, "ed-held", :withdrawn)).contains(rule)
   expect broken_by("agent", db => end(edit db, "di-lost", :closed)).contains(rule)
+}
+
+test "a report's latest mail is only replaced by a later one" {
+  (rule, at) = ("only replaced by a later one", Moment.epoch())
+  expect broken_by("", db => db.latest_mail.put("bo-lost", ("3", at))) == ""
+  expect broken_by("", db => db.latest_mail.put("bo-lost", ("1", at + 1h))).contains(rule)
+  expect broken_by("", db => db.latest_mail.remove("bo-lost")).contains(rule)
 }
 
 // A new release tests the rows that it finds, as if they had all been added at once.

@@ -39,6 +39,9 @@ pub type State {
 
   // The ids of the accounts that sign-in has disabled, since a query can't ask it.
   pub disabled: store.Table<Text, ()> = store.Table(),
+
+  // By report id. The latest of its mails that has been tried.
+  pub latest_mail: store.Table<Text, MailPlace> = store.Table(),
 }
 
 pub State is store.Tables
@@ -290,6 +293,7 @@ pub State is saved_state.Stored {
       codes: _,
       ruled_out: _,
       disabled: _,
+      latest_mail: _,
     } = after
 
     // People
@@ -442,6 +446,13 @@ pub State is saved_state.Stored {
       rules.decisions_are_dated(before, after, tx),
     )
     proved require decisions_are_dated
+
+    // Mail
+    mail_goes_forward = tx.keeps_rule(
+      "a report's latest mail is only replaced by a later one",
+      rules.mail_goes_forward(before, after),
+    )
+    proved require mail_goes_forward
 
     // The invariants below test this as the server runs. Here it's proved of every change.
     if not tx.skips_proof {
