@@ -1,11 +1,11 @@
 import calls { Edit }
 import test_tabs { css }
 import extra/data_table { Query }
-import server/scenarios
+import server/scenarios { wait }
 import ./account { joined, signed_in }
 import ./desk
 import ./earlier_data { promote_in_earlier_release }
-import ./helpers { black_bag, hold, lose, red_bag, seen_pair, stages, today, withdrawing }
+import ./helpers { black_bag, hold, log, lose, red_bag, seen_pair, stages, today, withdrawing }
 import ./main { play }
 import ./people { invited }
 import ./ledger
@@ -101,13 +101,33 @@ test "nor can they read the detail of a bag that a correction then matches with 
   })
 }
 
-test "a ruled-out report that has been corrected isn't shown beside a bag that it no longer fits" {
+test "a ruling stays on both screens through a correction, and can still be reconsidered"
+    with test_tabs {
+  is_withdrawn = each(true, false)
   play(() => {
-    (agent, bo) = (signed_in("admin"), joined("bo"))
-    (held, lost) = (hold(joined("ann"), black_bag), lose(bo, black_bag))
-    agent.send(Server.decisions.rule_out(seen_pair(held, lost)))
-    expect agent.send(Server.review.report(held)).ruled_out.size == 1
-    _ = bo.send(Server.reports.correct(lost, Edit.of(black_bag, red_bag)))
-    expect agent.send(Server.review.report(held)).ruled_out.is_empty()
+    ((ed, _), cy) = (invited("ed", :staff), joined("cy"))
+    (held, first_claim) = (log(ed, black_bag), lose(cy, black_bag, "A strap"))
+    ed.send(Server.decisions.rule_out(seen_pair(held, first_claim)))
+    expect ed.open_tab("/desk/{held}").count(css(".ruled-out .bag-now")) == 0
+    _ = cy.send(Server.reports.correct(first_claim, Edit.of(black_bag, red_bag)))
+    _ = lose(cy, black_bag, "A panda")
+    if is_withdrawn { cy.send(withdrawing(first_claim, red_bag)) }
+
+    tabs = [held, first_claim].map(id => ed.open_tab("/desk/{id}"))
+    expect tabs[0].texts(css(".suggested .lost blockquote")) == ["A panda"]
+    for tab in tabs {
+      expect tab.is_visible("Ruled out") and tab.has_text(css(".ruled-out"), "Ruled out by ed")
+      expect tab.texts(css(".ruled-out .lost blockquote")) == ["A strap"]
+      expect tab.texts(css(".ruled-out .bag-now")) == [
+        "It's now a medium black bag · BA 117 · Mar 1",
+        "It's now a large red bag · BA 117 · Mar 1",
+      ]
+    }
+
+    if is_withdrawn { return }
+    tabs[each(0, 1)].click("Reconsider")
+    wait(3s)
+    expect tabs.all(tab => tab.count(css(".ruled-out")) == 0)
+    expect tabs[0].texts(css(".suggested .lost blockquote")) == ["A panda"]
   })
 }
