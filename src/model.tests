@@ -143,7 +143,7 @@ fn Model.is_correctable(self, who: Who, side: Side) -> Bool {
 fn Model.allows(self, step: Step) -> Bool {
   match step {
     :approve(pair) | :rule_out(pair) => @is_suggested(pair)
-    :reconsider(pair) => @looks_alike(pair) or not @ruled_out.has(pair)
+    :reconsider(_) => true
     :call_off(pair) => @handover(pair.holder, :held) == pair
     :confirm(owner) => @handover(owner, :lost) is not none and @collection(owner, :lost) is none
     :reject(owner) => @handover(owner, :lost) is not none
@@ -388,6 +388,16 @@ fn check_near_misses(agent: TestClient, model: Model) {
   }
 }
 
+fn check_rulings(agent: TestClient, model: Model) {
+  for (who, side), report in model.reports {
+    expected = model.ruled_out.filter(pair => pair.at(side) == who)
+    if expected.is_empty() { continue }
+    shown = agent.send(Server.review.report(report.id)).ruled_out.map(it => it.comparison.pairing)
+    expect shown.size == expected.size
+    expect expected.all(pair => shown.has(pairing(model, pair).value))
+  }
+}
+
 fn check_steps(steps: [Step]) {
   play(() => {
     var people = People {
@@ -422,6 +432,7 @@ fn check_steps(steps: [Step]) {
       expect people.agent.send(Server.desk.overview()).at_desk.map(it => it.id)
         == waiting.map(it => it.id)
       if not model.handed_in.is_empty() { check_near_misses(people.agent, model) }
+      check_rulings(people.agent, model)
       for who in Who.all {
         if model.disabled.has(who) {
           expect people.client(who).send(Server.my_bags.list()) fails e and e.kind is :signed_out

@@ -72,6 +72,13 @@ export query report(user: User, db: State, id: Text) -> Review {
     fails and near_misses.find never called
   }
 
+  // Every ruling on this report is in the reply, whatever has become of either report.
+  claim every ids: (Text, Text) {
+    if succeeds and db.ruled_out.row(ids) is not none and (ids.0 == id or ids.1 == id) {
+      result.ruled_out.any(it => it.comparison.held.id == ids.0 and it.comparison.lost.id == ids.1)
+    }
+  }
+
   saved = access.desk_report(db, user, id)
   others = closest_first(db, user, id, matching.suggestions(db, id))
   shown = others[..min(others.size, max_comparisons)]
