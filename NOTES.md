@@ -43,6 +43,7 @@
 
 22. Nobody is approved without the agent being asked about them by name, and warned of any change to a claim that was on their screen.
 23. A traveler's mails about a report never arrive out of order.
+24. Nothing that a claimant does takes a ruling out of the desk's sight.
 
 **Who may do what**
 
@@ -70,7 +71,7 @@ An agent or an admin whom an earlier release promoted after they'd reported a ba
 - A claimant who is ruled out can file a new report. The agent is then shown links to their other ones.
 - The other traveler's contact information shows until the bag is back or is handed in, or the introduction is called off. The desk never sees a phone number or a meeting place.
 - An owner's "It isn't my bag" and an agent's "Call it off" both rule out that pair, and reopen both reports.
-- A ruling outlasts a correction. The desk is only shown it, and can only reconsider it, while the two bags agree.
+- A ruling outlasts a correction, and is on the desk's screens for both of its reports. If the two bags no longer agree, it says what each now is, and can still be reconsidered.
 - The bags in a swap or a chain all landed on the same day, though their flights may differ.
 - If bags look alike, only one way of fitting them together is drawn, and it says so. The desk's goes by the words that the descriptions share. A traveler's can't, so the two may differ until the agent has decided.
 - A better match only hides a swap or a chain if it's drawn itself. So when the best matches lead nowhere, the desk draws what the weaker ones make.

@@ -57,6 +57,9 @@ Bags at the desk (src/collection.stet too):
 - The click has to be refused where a correction would be, or if anything has changed since the agent read it. Apart from comparing those two bags, that's only tested.
 - Only the desk's screen for a report and that button look for near misses, and both refuse a traveler first. That nothing else a traveler is sent depends on one is only tested.
 
+**Rulings** (src/review.stet):
+- The desk's screen for a report is sent every ruling that's saved about it, whatever has been corrected or has ended since. Only an agent removes one (src/rules.stet). That the page draws them, with who ruled and what each bag now is, is only tested.
+
 **Who can read a secret** (src/access.stet, which every query and mutation has to go through for these):
 - A description: only its author, or an agent.
 - A name: only its owner, a desk account, or a traveler who has been introduced to them. The introduction mustn't have been called off, or be for a bag that came to the desk.

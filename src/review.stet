@@ -19,6 +19,7 @@ const max_near_misses = 5
 pub data Statement {
   id: Text,
   revision: Int,
+  bag: Bag,
   traveler: Text,
   is_disabled: Bool,
   filed_at: Moment,
@@ -89,7 +90,7 @@ export query report(user: User, db: State, id: Text) -> Review {
     bag: saved.bag,
     stage: matching.stage_of(db, id, saved),
     subject: statement(db, user, id, Set<Text>()),
-    suggested: shown.map(other => compare(db, user, id, other)),
+    suggested: shown.map(other => compare_either_way(db, user, id, other)),
     unshown_count: others.size - shown.size,
     near_misses: shown_near.map(other => near_miss(db, user, id, other)),
     unshown_near_miss_count: near.size - shown_near.size,
@@ -127,7 +128,7 @@ fn closest_first(db: State, user: User, id: Str, other_ids: [Text]) -> List<Text
 }
 
 fn near_miss(db: State, user: User, id: Str, other_id: Str) -> NearMiss {
-  comparison = compare(db, user, id, other_id)
+  comparison = compare_either_way(db, user, id, other_id)
   seen = decisions.near_pairing(db, comparison.held.id, comparison.lost.id)
   difference =
     near_misses.difference(seen.pairing.bag, seen.lost_bag) else panic("it's a near miss")
@@ -145,27 +146,32 @@ fn approved(db: State, user: User, id: Str) -> Decided? {
 }
 
 fn ruled_out(db: State, user: User, id: Str) -> List<Decided> {
-  var decided = List<Decided>()
-  for row in db.ruled_out.all_with_key(it => it.report, id) {
-    ((held_id, lost_id), ruling) = (row.key(), row.value())
+  claim every ids: (Text, Text) {
+    if succeeds and db.ruled_out.row(ids) is not none and (ids.0 == id or ids.1 == id) {
+      result.any(it => it.comparison.held.id == ids.0 and it.comparison.lost.id == ids.1)
+    }
+  }
 
-    // Either report may have been corrected since.
-    if not db.is_pair(held_id, lost_id) { continue }
-    comparison = compare(db, user, held_id, lost_id)
-    decided_by: Text = if ruling.by_id.is_empty() {
+  rows = db.ruled_out.all_with_key(it => it.report, id).to_list()
+  rows.map((((held_id, lost_id), ruling)) => Decided {
+    comparison: compare(db, user, held_id, lost_id),
+    decided_by: if ruling.by_id.is_empty() {
       "the desk"
     } else {
       access.name_for_desk(db, user, ruling.by_id)
-    }
-
-    decided.push(Decided { comparison, decided_by, at: ruling.at })
-  }
-
-  decided
+    },
+    at: ruling.at,
+  })
 }
 
-fn compare(db: State, user: User, id: Str, other_id: Str) -> Comparison {
+fn compare_either_way(db: State, user: User, id: Str, other_id: Str) -> Comparison {
   (held_id, lost_id) = if db.report(id).side is :held { (id, other_id) } else { (other_id, id) }
+  compare(db, user, held_id, lost_id)
+}
+
+fn compare(db: State, user: User, held_id: Str, lost_id: Str) -> Comparison {
+  claim if succeeds { result.held.id == held_id and result.lost.id == lost_id }
+
   shared = words.in_common(keywords_of(db, user, held_id), keywords_of(db, user, lost_id))
   Comparison {
     pairing: decisions.pairing(db, held_id, lost_id),
@@ -190,6 +196,7 @@ fn statement(db: State, user: User, id: Str, shared: Set<Text>) -> Statement {
   Statement {
     id,
     revision: decisions.revision_of(db, id),
+    bag: saved.bag,
     traveler: access.reporter_name(db, user, saved),
     is_disabled: db.is_traveler_disabled(saved),
     filed_at: saved.filed_at,

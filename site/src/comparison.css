@@ -5,6 +5,7 @@
 .others { --gap: 0.5rem; font-size: 0.875rem }
 .by-desk > p { font-size: 0.875rem }
 .by-desk blockquote { border-inline-start: 3px solid var(--side) }
+.bag-now { font-weight: 600 }
 .corrections { font-size: 0.875rem }
 .corrections ol { margin: 0 }
 blockquote { font-size: 1.0625rem }

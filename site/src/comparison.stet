@@ -138,9 +138,10 @@ pub view ApprovedMatch(approved: Decided, is_returned: Bool, on.decide: Decision
 
 pub view RuledOutMatch(ruled_out: Decided, may_reconsider: Bool, on.decide: Decision) {
   live decision = calls.deciding_on(verdict(ruled_out))
+  live bags_differ = ruled_out.comparison.held.bag != ruled_out.comparison.lost.bag
 
   <article class="card stack ruled-out">
-    <BothSides comparison={ruled_out.comparison}/>
+    <BothSides comparison={ruled_out.comparison} says_bags={@bags_differ}/>
     <footer class="row">
       <Signature verb="Ruled out" decided={ruled_out} class="status"/>
       if may_reconsider {
@@ -160,14 +161,14 @@ view Signature(verb: Str, decided: Decided, ...p) {
   </p>
 }
 
-view BothSides(comparison: Comparison, may_ask: Bool = false) {
+view BothSides(comparison: Comparison, may_ask: Bool = false, says_bags: Bool = false) {
   <div class="halves">
-    <StatementText side={:held} statement={comparison.held} may_ask={may_ask}/>
-    <StatementText side={:lost} statement={comparison.lost} may_ask={may_ask}/>
+    <StatementText side={:held} statement={comparison.held} may_ask={may_ask} says_bag={says_bags}/>
+    <StatementText side={:lost} statement={comparison.lost} may_ask={may_ask} says_bag={says_bags}/>
   </div>
 }
 
-pub view StatementText(side: Side, statement: Statement, may_ask: Bool) {
+pub view StatementText(side: Side, statement: Statement, may_ask: Bool, says_bag: Bool = false) {
   <div class="statement {side.name}">
     <p class="eyebrow">
       if side is :lost {
@@ -183,6 +184,11 @@ pub view StatementText(side: Side, statement: Statement, may_ask: Bool) {
       <RelativeTime class="muted" at={statement.filed_at} is_past={true}/>
       if statement.is_disabled { <span class="badge danger">"Account disabled"</span> }
     </p>
+    if says_bag {
+      <p class="bag-now">
+        "It's now a {statement.bag.title().lower_ascii()} · {flight_and_day(statement.bag)}"
+      </p>
+    }
     for i, entry in statement.entries key i { <Entry pieces={entry}/> }
     if not statement.desk_entries.is_empty() {
       <div class="statement by-desk">
@@ -206,7 +212,7 @@ pub view StatementText(side: Side, statement: Statement, may_ask: Bool) {
         }
         <ol>
           for i, bag in statement.earlier_bags key i {
-            <li>"{bag.title()} · {bag.flight} · {locale.date(bag.landed, :month_and_day)}"</li>
+            <li>"{bag.title()} · {flight_and_day(bag)}"</li>
           }
         </ol>
       </div>
@@ -221,6 +227,8 @@ pub view StatementText(side: Side, statement: Statement, may_ask: Bool) {
     }
   </div>
 }
+
+fn flight_and_day(bag: Bag) -> Text { "{bag.flight} · {locale.date(bag.landed, :month_and_day)}" }
 
 view Entry(pieces: List<Piece>) {
   <blockquote>
