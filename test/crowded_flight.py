@@ -4,7 +4,7 @@ meant to stall it."""
 import datetime, http.cookiejar, json, os, random, re, subprocess, tempfile, time, urllib.request, uuid
 
 TRAVELERS = 100
-MAX_SECONDS = 5
+MAX_SECONDS, MAX_BYTES = 5, 5_000_000
 URL, PASSWORD = os.environ["URL"], "a-long-password"
 TODAY = datetime.datetime.now(datetime.timezone.utc).date().isoformat()
 
@@ -14,21 +14,25 @@ class Client:
         cookies = urllib.request.HTTPCookieProcessor(http.cookiejar.CookieJar())
         self.opener = urllib.request.build_opener(urllib.request.ProxyHandler({}), cookies)
 
-    def call(self, export, **arguments):
+    def fetch(self, export, arguments):
         headers = {"content-type": "application/json", "origin": URL, "idempotency-key": str(uuid.uuid4())}
         request = urllib.request.Request(f"{URL}/_calls/{export}", json.dumps(arguments).encode(), headers)
         try:
-            return json.loads(self.opener.open(request, timeout=60).read() or "null")
+            return self.opener.open(request, timeout=60).read()
         except urllib.error.HTTPError as refusal:
             raise SystemExit(f"{export} was refused: {refusal.read().decode()}")
 
+    def call(self, export, **arguments):
+        return json.loads(self.fetch(export, arguments) or "null")
+
     def timed_call(self, export, **arguments):
         start = time.monotonic()
-        result = self.call(export, **arguments)
+        reply = self.fetch(export, arguments)
         seconds = time.monotonic() - start
-        print(f"{export}: {seconds:.2f} s")
+        print(f"{export}: {seconds:.2f} s, {len(reply) / 1e6:.2f} MB")
         assert seconds < MAX_SECONDS, f"{export} is too slow"
-        return result
+        assert len(reply) < MAX_BYTES, f"{export} is too large"
+        return json.loads(reply or "null")
 
 
 def wait_for(find):
@@ -52,8 +56,8 @@ def mailed_code(email):
     return found and found[1]
 
 
-def join_all(name="Traveler"):
-    accounts = [{"name": f"{name} {n}", "email": f"t{n}@example.com", "password": PASSWORD} for n in range(TRAVELERS)]
+def join_all(name="Traveler", count=TRAVELERS):
+    accounts = [{"name": f"{name} {n}", "email": f"t{n}@example.com", "password": PASSWORD} for n in range(count)]
     clients = [Client() for _ in accounts]
     for client, account in zip(clients, accounts):
         client.call("account/join", **account, code=None)
