@@ -3,6 +3,7 @@ import test_tabs { css }
 import extra/data_table { Query }
 import server/scenarios { wait }
 import ./account { joined, signed_in }
+import ./descriptions { EntryText }
 import ./desk
 import ./earlier_data { promote_in_earlier_release }
 import ./helpers { black_bag, hold, log, lose, red_bag, seen_pair, stages, today, withdrawing }
@@ -129,5 +130,73 @@ test "a ruling stays on both screens through a correction, and can still be reco
     wait(3s)
     expect tabs.all(tab => tab.count(css(".ruled-out")) == 0)
     expect tabs[0].texts(css(".suggested .lost blockquote")) == ["A panda"]
+  })
+}
+
+// ## Long descriptions
+
+table Alphabet | first_letter: Int {
+  latin        | 0x61
+  chinese      | 0x4E00
+  rare_chinese | 0x20000
+}
+
+table Gap | text: Str {
+  space   | " "
+  hyphen  | "-"
+  emoji   | "🧳"
+}
+
+type WordSize = Int where 1 <= it <= 30
+
+// All that the limits allow, in words that begin to repeat after `variety` of them.
+fn full_description(
+  alphabet: Alphabet,
+  word_size: WordSize,
+  variety: Int,
+  gap: Gap,
+) -> List<EntryText> {
+  words_each = 500 / (word_size + 1)
+  List.filled_by(10, entry => {
+    words = List.filled_by(
+      words_each,
+      n => nth_word((entry * words_each + n) % variety, alphabet, word_size),
+    )
+    EntryText.of(words.join(gap.text)) else never
+  })
+}
+
+fn nth_word(n: Int, alphabet: Alphabet, word_size: Int) -> Text {
+  letter_count = if alphabet is :latin { 26 } else { 2_500 }
+  var word = "", rest = n
+  for _ in 0..word_size {
+    word.push_char(Char.of(alphabet.first_letter + rest % letter_count) else never)
+    rest /= letter_count
+  }
+
+  word
+}
+
+// Each link in a day's drawings costs as much as its count, and a screen has 100 comparisons.
+test "however a description is written, little of it is counted, and its marks take little room" (
+  alphabet: Alphabet,
+  word_size: WordSize,
+  is_varied: Bool,
+  gap: Gap,
+) {
+  entries = full_description(alphabet, word_size, if is_varied { 2_500 } else { 1 }, gap)
+  play(() => {
+    (agent, ann, bo) = (signed_in("admin"), joined("ann"), joined("bo"))
+    (held, lost) = (hold(ann, black_bag, entries[0]), lose(bo, black_bag, entries[0]))
+    for entry in entries[1..] {
+      ann.send(Server.descriptions.add(held, entry))
+      bo.send(Server.descriptions.add(lost, entry))
+    }
+
+    expect agent.send(Server.review.report(held)).suggested[0].shared_count <= 200
+
+    // It has the held bag's description by itself, and then the two side by side.
+    room = 3 * entries.sum(it => it.size) + 6_000
+    expect agent.post_call(Server.review.report(held)).body.size < room
   })
 }
