@@ -52,17 +52,24 @@ pub fn for_desk(db: State, user: User, day: time.Date) -> List<MixUp> {
   })
 }
 
-// A report may be in many links, so each description is only read once.
+// A report may be in many links, so each description is only read once. Its words are numbered, so
+// that long ones are as quick to compare as short ones.
 fn scored(db: State, user: User, links: [Link]) -> List<Link> {
-  var keywords = Map<Text, Set<Text>>()
+  var keywords = Map<Text, Set<Int>>(), numbers = Map<Text, Int>()
   for id in Set.of(links.map(link => link.held_id) + links.map(link => link.lost_id)) {
-    keywords[id] = words.keywords(db.report(id).bag, access.whole_description(db, user, id))
+    var numbered = Set<Int>()
+    for word in words.keywords(db.report(id).bag, access.whole_description(db, user, id)) {
+      next_number = numbers.size
+      numbered.add(numbers.get_or_insert(word, next_number))
+    }
+
+    keywords[id] = numbered
   }
 
   links.map(link => {
     detail = keywords.get(link.held_id) else panic("it was read above")
     description = keywords.get(link.lost_id) else panic("it was read above")
-    Link { ..link, score: words.in_common(detail, description).size }
+    Link { ..link, score: detail.count(number => description.has(number)) }
   })
 }
 

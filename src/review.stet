@@ -193,6 +193,8 @@ fn statement(db: State, user: User, id: Str, shared: Set<Text>) -> Statement {
     []
   }
 
+  own_count = access.description(db, user, id).size
+  all_entries = words.marked(access.whole_description(db, user, id), shared)
   Statement {
     id,
     revision: decisions.revision_of(db, id),
@@ -200,8 +202,8 @@ fn statement(db: State, user: User, id: Str, shared: Set<Text>) -> Statement {
     traveler: access.reporter_name(db, user, saved),
     is_disabled: db.is_traveler_disabled(saved),
     filed_at: saved.filed_at,
-    entries: access.description(db, user, id).map(entry => words.marked(entry, shared)),
-    desk_entries: access.desk_entries(db, user, id).map(entry => words.marked(entry, shared)),
+    entries: all_entries[..own_count],
+    desk_entries: all_entries[own_count..],
     came_to_desk: saved.came_to_desk(),
     is_asked_for_more: saved.is_asked_for_more,
     earlier_bags: saved.earlier_bags,

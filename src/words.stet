@@ -3,8 +3,13 @@ import text_search
 import unicode
 import ../share/bags { Bag }
 
-// A word, or whatever is between two words.
-pub data Piece { text: Text, is_shared: Bool }
+// Only this many of a description's words are counted and marked, from its start. The desk compares
+// every pair of bags that look alike, so a flood of long descriptions would stall it.
+const max_words = 200
+
+// Some plain text, and then a shared word. Either may be empty. A screen may have 40,000 of these,
+// and a tuple is sent without field names.
+pub type Piece = (Text, Text)
 
 // These are stems, so "thi" is for "this".
 const filler: List<Text> = [
@@ -17,7 +22,7 @@ const filler: List<Text> = [
 // its color and size, so those show nothing.
 pub fn keywords(bag: Bag, entries: [Text]) -> Set<Text> {
   obvious = stems(bag.title())
-  Set.of(entries.flat_map(entry => stems(entry)).filter(word => not obvious.has(word)))
+  Set.of(beginnings(entries).flat_map(entry => stems(entry)).filter(word => not obvious.has(word)))
 }
 
 pub fn in_common(first: Set<Text>, second: Set<Text>) -> Set<Text> {
@@ -29,8 +34,43 @@ pub fn in_common(first: Set<Text>, second: Set<Text>) -> Set<Text> {
   shared
 }
 
-pub fn marked(text: Str, shared: Set<Text>) -> List<Piece> {
-  split(text).map(piece => Piece { text: piece, is_shared: shared.has(stem(piece)) })
+// Each entry of a description, whole.
+pub fn marked(entries: [Text], shared: Set<Text>) -> List<List<Piece>> {
+  var all = List<List<Piece>>()
+  for i, beginning in beginnings(entries) {
+    var pieces = List<Piece>(), plain = ""
+    for part in split(beginning) {
+      if shared.has(stem(part)) {
+        pieces.push((replace(edit plain, ""), part))
+      } else {
+        plain.add(part)
+      }
+    }
+
+    pieces.push((plain + entries[i][beginning.size..], ""))
+    all.push(pieces)
+  }
+
+  all
+}
+
+// As much of each entry as is within the description's first `max_words` words.
+fn beginnings(entries: [Text]) -> List<Text> {
+  var kept = List<Text>(), word_count = 0
+  for entry in entries {
+    var beginning = "", was_in_word = false
+    for char in entry.chars {
+      is_in_word = unicode.is_word_char(char)
+      if is_in_word and not was_in_word { word_count += 1 }
+      if word_count > max_words { break }
+      beginning.push_char(char)
+      was_in_word = is_in_word
+    }
+
+    kept.push(beginning)
+  }
+
+  kept
 }
 
 fn stems(text: Str) -> List<Text> {

@@ -1,12 +1,11 @@
 import ./helpers { black_bag }
 
 fn marked_beside(text: Str, other: Str) -> List<Piece> {
-  marked(text, in_common(keywords(black_bag, [text]), keywords(black_bag, [other])))
+  marked([text], in_common(keywords(black_bag, [text]), keywords(black_bag, [other])))[0]
 }
 
 fn marks(text: Str, other: Str) -> List<Text> {
-  pieces = marked_beside(text, other)
-  pieces.filter(piece => piece.is_shared).map(piece => piece.text)
+  marked_beside(text, other).map(piece => piece.1).filter(word => not word.is_empty())
 }
 
 test "words are shared whatever their case, accents or number" {
@@ -19,5 +18,19 @@ test "small words, punctuation, and the bag's own color and size show nothing" {
 }
 
 test "marking a text leaves it as it was" (text: Text, other: Text) {
-  expect marked_beside(text, other).map(piece => piece.text).join("") == text
+  expect marked_beside(text, other).map(piece => piece.0 + piece.1).join("") == text
+}
+
+test "just the first 200 words are counted and marked, and the rest can still be read" {
+  (filler_count, is_within) = each((99, true), (199, true), (200, false))
+  entries: List<Text> = [
+    "Dent ".repeat(90),
+    "a-".repeat(filler_count - 90) + "panda, and more",
+    "Strap",
+  ]
+  shared = in_common(keywords(black_bag, entries), keywords(black_bag, ["Pandas"]))
+  expect shared.has("panda") == is_within
+  pieces = marked(entries, Set.of(["panda"]))
+  expect pieces[1].any(piece => piece.1 == "panda") == is_within
+  expect pieces.map(entry => entry.map(piece => piece.0 + piece.1).join("")) == entries
 }

@@ -42,12 +42,12 @@ def check_near_misses():
     agent = signed_in_agent()
     bag = {"flight": "BA117", "landed": TODAY, "color": "blue", "size": "medium"}
     held_id = agent.call("desk_bags/log", found={"bag": bag, "detail": "A panda", "shelf": "A3"})
-    for traveler in join_all():
-        for _ in range(10):
-            lost_id = file_bag(traveler, "lost", "black")
-            for _ in range(8):
-                traveler.call("descriptions/add", id=lost_id, text="Dent " * 100)
-    traveler.call("descriptions/add", id=lost_id, text="Two pandas")
+    travelers = join_all()
+    for n in range(1000):
+        traveler = travelers[n // 10]
+        lost_id = file_bag(traveler, "lost", "black")
+        for text in ["Two pandas" if n == 999 else "A scratch"] + ["Dent " * 100] * 8:
+            traveler.call("descriptions/add", id=lost_id, text=text)
 
     review = agent.timed_call("review/report", id=held_id)
     closest = review["near_misses"][0]

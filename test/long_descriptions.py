@@ -30,7 +30,7 @@ def log(agent, found):
 
 
 def text_of(statement):
-    return ["".join(piece["text"] for piece in entry) for entry in statement["entries"]]
+    return ["".join(plain + shared for plain, shared in entry) for entry in statement["entries"]]
 
 
 def check_full_days(entries, days):
@@ -61,5 +61,9 @@ def check_claims(entries):
 
 CHINESE = [" ".join(chr(0x4E00 + 250 * entry + n) for n in range(250)) for entry in range(10)]
 
+# Just as many words as are counted, each as many bytes as it can be.
+LONG_WORDS = [" ".join(chr(0x20000 + 20 * entry + n) * 24 for n in range(20)) for entry in range(10)]
+
 run(lambda: check_claims([" ".join("a" * 250)] * 10))
 run(lambda: check_full_days(CHINESE, days=10))
+run(lambda: check_full_days(LONG_WORDS, days=10))

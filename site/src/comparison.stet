@@ -232,8 +232,9 @@ fn flight_and_day(bag: Bag) -> Text { "{bag.flight} · {locale.date(bag.landed, 
 
 view Entry(pieces: List<Piece>) {
   <blockquote>
-    for i, piece in pieces key i {
-      if piece.is_shared { <mark>{piece.text}</mark> } else { {piece.text} }
+    for i, (plain, shared) in pieces key i {
+      {plain}
+      if not shared.is_empty() { <mark>{shared}</mark> }
     }
   </blockquote>
 }
