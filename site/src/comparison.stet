@@ -67,7 +67,7 @@ pub view NearMissMatch(near_miss: NearMiss, on.decide: Decision) {
 
     question = "Correct our bag from {@ours} to {@theirs}, and approve {@owner}?"
     if await dialog.confirm(question, code_detail, accept: "Yes, correct it and approve them") {
-      await on.decide(:correct_and_approve(near_miss.seen.pairing, near_miss.seen.lost_bag))
+      await on.decide(:correct_and_approve(near_miss.seen))
     }
   }
 

@@ -1,7 +1,6 @@
 // What an agent has been shown on one report's screen, so that they're warned if it changes before
 // they decide. `calls.deciding_on` won't do for that, since it forgets when its card goes.
 import calls { Seen }
-import ../../share/bags { Bag }
 import ../../src/decisions { NearPairing, Pairing, Verdict }
 import ../../src/descriptions { EntryText }
 import ../../src/desk_bags
@@ -11,13 +10,14 @@ import ../../src/review { Review }
 pub type Decision =
   | approve(Pairing)
   | rule_out(Pairing)
-  | correct_and_approve(Pairing, lost_bag: Bag)
+  | correct_and_approve(NearPairing)
   | call_off(Pairing, Seen<Verdict>)
   | reconsider(Pairing, Seen<Verdict>)
 
 fn Decision.pairing(self) -> Pairing {
   match self {
-    :approve(pairing) | :rule_out(pairing) | :correct_and_approve(pairing, _) => pairing
+    :approve(pairing) | :rule_out(pairing) => pairing
+    :correct_and_approve(near) => near.pairing
     :call_off(pairing, _) | :reconsider(pairing, _) => pairing
   }
 }
@@ -59,7 +59,7 @@ pub helper reading(report: Review) {
     for pairing in @shown { @revisions[ids_of(pairing)] = as_read(pairing).revision }
   }
 
-  // The screen is brought up to date as a call is refused. A task sees that, but the caller doesn't.
+  // This is a task because `decide` only sees the screen as it was before its call was refused.
   task note_warning {
     run while @warned_about is some(ids)
 
@@ -85,14 +85,19 @@ pub helper reading(report: Review) {
 
   fn send(decision: Decision) {
     pairing = as_read(decision.pairing())
+
+    // allow(unchecked-edit): its revision is the one that was read, which a refresh doesn't change
+    seen = Seen.of(pairing)
     match decision {
-      :approve(_) => await Server.decisions.approve(Seen.of(pairing))
-      :rule_out(_) => await Server.decisions.rule_out(Seen.of(pairing))
-      :call_off(_, verdict) => await Server.decisions.call_off(verdict, Seen.of(pairing))
-      :reconsider(_, verdict) => await Server.decisions.reconsider(verdict, Seen.of(pairing))
-      :correct_and_approve(_, lost_bag) => {
+      :approve(_) => await Server.decisions.approve(seen)
+      :rule_out(_) => await Server.decisions.rule_out(seen)
+      :call_off(_, verdict) => await Server.decisions.call_off(verdict, seen)
+      :reconsider(_, verdict) => await Server.decisions.reconsider(verdict, seen)
+      :correct_and_approve(near) => {
         earlier = @revisions
-        await Server.decisions.correct_and_approve(Seen.of(NearPairing { pairing, lost_bag }))
+
+        // allow(unchecked-edit): the same goes for this
+        await Server.decisions.correct_and_approve(Seen.of(NearPairing { ..near, pairing }))
         note_own_change(pairing.held_id, earlier)
       }
     }
