@@ -99,13 +99,13 @@ The proofs about secrets don't cover how long a reply takes, or the email addres
 - Finding swaps and chains, with and without scores: what's drawn joins up and uses no report twice, and no loop or chain is missed among the reports that are left.
 - Marking shared words, reading flight numbers, the limits on reports, and everything on the page.
 - Agents and travelers who act at once, screens that are out of date, lost replies, crashes, a desk that has 5,000 bags or a bag with 1,000 near misses (test/full_desk.py), a flight on which 100 travelers have identical bags, and floods of 980 reports that are meant to stall the desk, even once it has disabled their accounts (test/crowded_flight.py).
-- That the desk's screens answer within 5 seconds, in under 5 MB, with 2,800 reports whose descriptions are as long as they can be (test/long_descriptions.py).
+- That the desk's screens answer within 5 seconds, in under 5 MB, in two floods of 2,800 reports with the longest descriptions, and for a bag with 100 such claims (test/long_descriptions.py).
 
 ## Limits
 - **A flight is its number and its day.** Two travelers who give different days, or different numbers for one codeshare flight, aren't matched until one of them corrects their report. Only a bag at the desk has near misses.
 - **A near miss can't be dismissed.** A screen has five, so an owner whose words fit worse than five others' is only found from their own report's screen. Nothing on the desk's first screen says that a bag has any.
 - **One bag is one report.** If a suitcase is reported twice, each report can get an approved owner. The agent is shown the holder's other reports, and can close a duplicate, but isn't shown one that a companion filed.
-- **Only a description's first 200 words are counted and marked.** A word is a run of letters or digits, so "red-and-white" is three, and the desk's entries come after the traveler's. The rest is shown whole, but doesn't affect the order of matches or the drawings. So a report's screen is about as large as the text on it.
+- **Only a description's first 200 words are counted and marked.** A word is a run of letters or digits, so "red-and-white" is three, and the desk's entries come after the traveler's. The rest is shown whole, but doesn't affect the order of matches or the drawings. So a report's screen is about as large as the text on it. Every ruling is shown, so one with hundreds of long claims ruled out can pass 5 MB, as can 100 claims that are full of control characters.
 - **Guessing is limited for each account, and anyone can open more.** A claimant is told at once whether a bag like theirs is being held, and one account can try 120 bags a day. A claim that's stuffed with words can come first, and push a real swap out of the drawing.
 - **An account isn't a person.** An agent, or a traveler who has been disabled, can join again at another address. So agents have to be people whom the desk trusts.
 - **A code shows that someone can sign in as the owner,** or has been told it by them. An agent who guesses has five chances in a million at each code, and an old code is as likely as any guess to match a later approval's. Codes are saved as they're shown, so keep the data and its backups private.
