@@ -7,17 +7,15 @@ import ./account { joined, signed_in }
 import ./collection
 import ./contacts { Reach }
 import ./helpers {
-  approving, black_bag, calling_off, confirming, correcting_and_approving, hold, holding_of, log,
-  lose, loss_of, red_bag, seen_handover, seen_pair, withdrawing,
+  approving, black_bag, calling_off, confirming, correcting, correcting_and_approving, hold,
+  holding_of, log, lose, loss_of, red_bag, rejecting, ruling_out, withdrawing,
 }
 import ./main { play }
 import ./people { invited }
 import ./reports
 import ./roles { Role }
-import ./decisions
 import ./descriptions
 import ./my_bags
-import ./handover
 
 // This fails if a user can see or change what's another's, or use what's only for staff. It finds
 // each export by itself. What's meant to be shared is listed here.
@@ -72,7 +70,7 @@ test "a claimant can't tell what the holder recorded, before an introduction or 
     }
 
     bo.send(withdrawing(lose(bo, black_bag, "Panda stickers"), black_bag))
-    _ = bo.send(Server.reports.correct(lose(bo, red_bag), Edit.of(red_bag, black_bag)))
+    _ = bo.send(correcting(lose(bo, red_bag), red_bag, black_bag))
   })
 }
 
@@ -136,11 +134,7 @@ test "a disabled traveler looks to others like one whose claim was called off an
         },
       )
 
-      for call in [
-        approving(held, lost),
-        Server.decisions.rule_out(seen_pair(held, lost)),
-        call_off,
-      ] {
+      for call in [approving(held, lost), ruling_out(held, lost), call_off] {
         expect ann.send(call) fails e and e.kind is :forbidden
       }
     },
@@ -175,7 +169,7 @@ fn set_up_users(name: Str) -> Customer {
   (found, mistaken, awaited) = (lose(user, bag), lose(user, bag), lose(user, bag))
   for lost in [found, mistaken, awaited] { admin.send(approving(hold(holder, bag), lost, bag)) }
   user.send(confirming(user, found))
-  user.send(Server.handover.reject(seen_handover(user, mistaken)))
+  user.send(rejecting(user, mistaken))
   at_desk = lose(user, bag)
   admin.send(approving(log(admin, bag), at_desk, bag))
   user.send(Server.collection.new_code(at_desk))

@@ -4,10 +4,9 @@ import server/scenarios { TestClient, becomes_true, checkpoint, kill, start, wai
 import ./account { joined, signed_in }
 import ./desk
 import ./earlier_data { promote_in_earlier_release }
-import ./handover
 import ./helpers {
   approving, black_bag, calling_off, code_of, confirming, handing_in, hold, log, lose,
-  reconsidering, seen_handover, stages, wrong_code,
+  reconsidering, rejecting, stages, wrong_code,
 }
 import ./main { play }
 import ./my_bags
@@ -205,7 +204,7 @@ test "a code dies however its approval is called off, and the bag stays at the d
     match each(CallingOff.disabled, :by_agent, :by_owner) {
       :disabled => agent.send(Server.people.set_disabled(bo_id, true))
       :by_agent => agent.send(calling_off(agent, held))
-      :by_owner => bo.send(Server.handover.reject(seen_handover(bo, lost)))
+      :by_owner => bo.send(rejecting(bo, lost))
     }
 
     expect agent.send(Server.desk.overview()).at_desk.map(it => it.stage) == [:suggested]

@@ -1,16 +1,15 @@
-import calls { Edit }
+import calls
 import tasks
 import test_tabs { css }
 import server/scenarios { becomes_true }
 import ./account { joined, signed_in }
 import ./descriptions
 import ./helpers {
-  approving, black_bag, calling_off, confirming, hold, lose, reconsidering, red_bag, seen_pair,
-  stages, withdrawing,
+  approving, black_bag, calling_off, confirming, correcting, hold, lose, reconsidering, red_bag,
+  ruling_out, stages, withdrawing,
 }
 import ./main { play }
 import ./people { invited }
-import ./reports
 import ./review
 import ./my_bags
 import ./desk
@@ -102,7 +101,7 @@ test "a report that has an introduction can't be corrected or withdrawn" with te
       expect not traveler.open_tab("/").is_visible("Withdraw")
       expect traveler.send(withdrawing(id, black_bag)) fails e
         and e.message.contains("introduction")
-      expect traveler.send(Server.reports.correct(id, Edit.of(black_bag, red_bag))) fails e
+      expect traveler.send(correcting(id, black_bag, red_bag)) fails e
         and e.message.contains("introduction")
     }
   })
@@ -117,8 +116,8 @@ test "a match that's ruled out stays so through corrections, until an agent reco
     tab.click("Rule out ann and bo")
     expect tab.count(css(".suggested")) == 0
       and tab.has_text(css(".ruled-out"), "Ruled out by Admin")
-    _ = bo.send(Server.reports.correct(lost, Edit.of(black_bag, red_bag)))
-    _ = bo.send(Server.reports.correct(lost, Edit.of(red_bag, black_bag)))
+    _ = bo.send(correcting(lost, black_bag, red_bag))
+    _ = bo.send(correcting(lost, red_bag, black_bag))
     expect bo.open_tab("/").has_text(css(".news"), "1 earlier match was ruled out.")
     expect agent.send(approving(held, lost)) fails e
       and e.message == "That match has been ruled out."
@@ -206,10 +205,10 @@ test "a late Reconsider doesn't undo a newer ruling" {
   play(() => {
     (agent, held, lost) =
       (signed_in("admin"), hold(joined("ann"), black_bag), lose(joined("bo"), black_bag))
-    agent.send(Server.decisions.rule_out(seen_pair(held, lost)))
+    agent.send(ruling_out(held, lost))
     click = reconsidering(agent, held, lost)
     agent.send(click)
-    agent.send(Server.decisions.rule_out(seen_pair(held, lost)))
+    agent.send(ruling_out(held, lost))
     expect agent.send(click) fails e and e.code == "changed_elsewhere"
   })
 }

@@ -1,4 +1,4 @@
-import calls { Seen }
+import calls
 import test_tabs { css }
 import extra/data_table { Query }
 import server/scenarios { wait }
@@ -6,11 +6,13 @@ import ./account { joined, signed_in }
 import ./descriptions
 import ./desk
 import ./earlier_data { promote_in_earlier_release }
-import ./helpers { approving, black_bag, hold, log, lose, red_bag, seen_pair, stages, today }
+import ./helpers {
+  approving, black_bag, blue_bag, closing, correcting_at_desk, hold, landed, log, lose, red_bag,
+  stages, today,
+}
 import ./ledger
 import ./main { play }
 import ./people { invited }
-import ./reports { ReportSeen }
 
 with scenarios
 
@@ -109,7 +111,6 @@ test "the desk lists its bags from the earliest arrival, until their reports end
     tab = agent.open_tab("/desk")
     expect tab.is_visible("No bags are at the desk.")
 
-    blue_bag = Bag { ..black_bag, color: :blue }
     (black, red) = (log(agent, black_bag, shelf: "C1"), log(agent, red_bag, shelf: "A2"))
     _ = (log(agent, blue_bag, shelf: "B3"), hold(bo, blue_bag), lose(bo, blue_bag))
     agent.send(approving(red, lose(bo, red_bag), red_bag))
@@ -119,7 +120,7 @@ test "the desk lists its bags from the earliest arrival, until their reports end
     expect tab.texts(css(".at-desk tbody .badge"))
       == ["Unclaimed", "Awaiting collection", "Ready to compare"]
 
-    agent.send(Server.reports.close(Seen.of(ReportSeen { id: black, bag: black_bag })))
+    agent.send(closing(black))
     tab.reload()
     expect tab.texts(shelves) == ["A2", "B3"]
     tab.click("Large red bag")
@@ -168,26 +169,26 @@ test "the desk corrects and adds within the usual limits, and only to a bag that
       and e.message.contains("this one is full")
     expect agent.send(approving(id, lost)) fails e and e.code == "changed_elsewhere"
 
-    long_ago = Bag { ..black_bag, landed: today.plus_days(-91) else never }
-    expect agent.send(Server.desk_bags.correct(id, Edit.of(black_bag, long_ago))) fails e
+    long_ago = landed(91)
+    expect agent.send(correcting_at_desk(id, black_bag, long_ago)) fails e
       and e.message.contains("last 90 days")
     bags = [black_bag, red_bag]
     for i in 0..5 {
-      _ = agent.send(Server.desk_bags.correct(id, Edit.of(bags[i % 2], bags[1 - i % 2])))
+      _ = agent.send(correcting_at_desk(id, bags[i % 2], bags[1 - i % 2]))
     }
 
-    expect agent.send(Server.desk_bags.correct(id, Edit.of(red_bag, black_bag))) fails e
+    expect agent.send(correcting_at_desk(id, red_bag, black_bag)) fails e
       and e.message.ends_with("5 times. Close it, and log the bag again.")
 
     approved = log(agent, black_bag)
     agent.send(approving(approved, lost))
-    expect agent.send(Server.desk_bags.correct(approved, Edit.of(black_bag, red_bag))) fails e
+    expect agent.send(correcting_at_desk(approved, black_bag, red_bag)) fails e
       and e.message.contains("introduction")
 
     for other in [hold(ann, black_bag), lost] {
       for reply in [
         agent.post_call(Server.desk_bags.add_detail(other, "More")),
-        agent.post_call(Server.desk_bags.correct(other, Edit.of(black_bag, red_bag))),
+        agent.post_call(correcting_at_desk(other, black_bag, red_bag)),
         agent.post_call(Server.desk_bags.change_shelf(other, Edit.of("A3", "B7"))),
       ] {
         expect reply.contains("That bag isn't at the desk.")

@@ -1,8 +1,8 @@
 // A traveler brings the bag that they took back to the desk.
-import calls { Edit, Seen }
+import calls { Edit }
 import tasks
 import test_tabs { css }
-import server/scenarios { TestClient, becomes_true, checkpoint, wait }
+import server/scenarios { TestClient, checkpoint, wait }
 import ./account { joined, signed_in }
 import ./collection
 import ./decisions
@@ -11,15 +11,14 @@ import ./desk
 import ./desk_bags
 import ./earlier_data { promote_in_earlier_release }
 import ./helpers {
-  approving, black_bag, calling_off, code_of, confirming, handing_in, hold, log, lose, red_bag,
-  seen_pair, shown_pair, stages, withdrawing,
+  approving, black_bag, calling_off, closing, code_of, confirming, correcting, correcting_at_desk,
+  handing_in, hold, log, lose, red_bag, ruling_out, shown_pair, stages, withdrawing,
 }
 import ./main { play }
 import ./mix_ups
 import ./my_bags
 import ./news { mailed }
 import ./people { invited }
-import ./reports { ReportSeen }
 import ./review
 
 with scenarios
@@ -37,7 +36,7 @@ test "a bag is handed in, claimed and collected, and neither traveler learns of 
   play(() => {
     ((ed, _), ann, bo) = (invited("ed", :staff), joined("annika"), joined("bogdan"))
     (held, _) = (hold(ann, black_bag, "Green ribbon"), lose(ann, black_bag))
-    ed.send(Server.decisions.rule_out(seen_pair(held, lose(joined("cy"), black_bag))))
+    ed.send(ruling_out(held, lose(joined("cy"), black_bag)))
     (desk_tab, since) = (ed.open_tab("/desk/{held}"), checkpoint())
     desk_tab.click("Mark as handed in")
     desk_tab.click("Cancel")
@@ -56,7 +55,7 @@ test "a bag is handed in, claimed and collected, and neither traveler learns of 
     expect tab.texts(css(".held blockquote")) == ["Green ribbon"]
     expect tab.count(css(".held button")) == 0 and tab.count(css(".held a")) == 0
     for reply in [
-      ann.post_call(Server.reports.correct(held, Edit.of(black_bag, red_bag))),
+      ann.post_call(correcting(held, black_bag, red_bag)),
       ann.post_call(Server.descriptions.add(held, "A dent")),
       ann.post_call(withdrawing(held, black_bag)),
     ] {
@@ -93,7 +92,7 @@ test "after its receipt, a traveler is only mailed when the report ends" {
     agent.send(approving(held, lost))
     wait(10s)
     agent.send(calling_off(agent, held))
-    agent.send(Server.reports.close(Seen.of(ReportSeen { id: held, bag: black_bag })))
+    agent.send(closing(held))
     expect mailed("ann", since) == [receipt, "The desk has closed your report."]
     expect mailed("bo", since)
       == ["Your bag is at the luggage desk.", "An introduction has been called off."]
@@ -208,7 +207,7 @@ test "someone who was promoted after handing a bag in can't see or handle it" {
       ann.post_call(Server.review.report(held)),
       ann.post_call(handing_in(kept)),
       ann.post_call(Server.desk_bags.change_shelf(held, Edit.of("A3", "B7"))),
-      ann.post_call(Server.desk_bags.correct(held, Edit.of(black_bag, red_bag))),
+      ann.post_call(correcting_at_desk(held, black_bag, red_bag)),
       ann.post_call(Server.desk_bags.add_detail(held, "A dent")),
     ] {
       expect reply.status() == 403

@@ -1,7 +1,7 @@
 import test_tabs { css }
 import server/scenarios { becomes_true, kill, start, wait }
 import ./account { joined, signed_in }
-import ./helpers { approving, black_bag, confirming, hold, lose, seen_handover, stages }
+import ./helpers { approving, black_bag, confirming, hold, lose, rejecting, stages }
 import ./main { play }
 import ./my_bags
 import ./desk
@@ -69,8 +69,7 @@ test "an owner who is shown the wrong bag says so, and the search goes on" with 
       (hold(ann, black_bag), hold(joined("cy"), black_bag), lose(bo, black_bag))
     agent.send(approving(held, lost))
     late_confirmation = confirming(bo, lost)
-    expect ann.send(Server.handover.reject(seen_handover(ann, held))) fails e
-      and e.kind is :forbidden
+    expect ann.send(rejecting(ann, held)) fails e and e.kind is :forbidden
 
     tab = bo.open_tab("/")
     tab.click("It isn't my bag")

@@ -1,5 +1,5 @@
 // The bags and steps that the scenes share.
-import calls { ExportCall, Seen }
+import calls { Edit, ExportCall, Seen }
 import time
 import server/scenarios { TestClient }
 import ../share/bags { Bag }
@@ -20,6 +20,13 @@ pub fn flight(code: Str) -> FlightNumber { FlightNumber.read(code) else panic("n
 
 pub const black_bag = Bag { flight: flight("BA117"), landed: today, color: :black, size: :medium }
 pub const red_bag = Bag { ..black_bag, color: :red, size: :large }
+pub const blue_bag = Bag { ..black_bag, color: :blue }
+pub const green_bag = Bag { ..black_bag, color: :green }
+pub const yesterdays_bag = landed(1)
+
+pub fn landed(days_ago: Int, bag: Bag = black_bag) -> Bag {
+  Bag { ..bag, landed: today.plus_days(-days_ago) else never }
+}
 
 fn look_of(bag: Bag, description: EntryText) -> Look {
   Look { color: bag.color, size: bag.size, description }
@@ -61,6 +68,18 @@ pub fn withdrawing(id: Str, bag: Bag) -> ExportCall<()> {
   Server.reports.withdraw(Seen.of(ReportSeen { id, bag }))
 }
 
+pub fn closing(id: Str, bag: Bag = black_bag) -> ExportCall<()> {
+  Server.reports.close(Seen.of(ReportSeen { id, bag }))
+}
+
+pub fn correcting(id: Str, was: Bag, now: Bag) -> ExportCall<Bag> {
+  Server.reports.correct(id, Edit.of(was, now))
+}
+
+pub fn correcting_at_desk(id: Str, was: Bag, now: Bag) -> ExportCall<Bag> {
+  Server.desk_bags.correct(id, Edit.of(was, now))
+}
+
 // The stage of each of a traveler's reports, from the oldest.
 pub fn stages(traveler: TestClient) -> List<Stage> {
   traveler.send(Server.my_bags.list()).map(report => report.stage)
@@ -75,8 +94,12 @@ pub fn approving(held_id: Str, lost_id: Str, bag: Bag = black_bag) -> ExportCall
   Server.decisions.approve(seen_pair(held_id, lost_id, bag))
 }
 
+pub fn ruling_out(held_id: Str, lost_id: Str, bag: Bag = black_bag) -> ExportCall<()> {
+  Server.decisions.rule_out(seen_pair(held_id, lost_id, bag))
+}
+
 // The introduction that a traveler sees for their report, or a made-up one if there's none.
-pub fn seen_handover(traveler: TestClient, id: Str) -> Seen<Handover> {
+fn seen_handover(traveler: TestClient, id: Str) -> Seen<Handover> {
   mine = traveler.send(Server.my_bags.one(id))
   introduced_at = mine.partner?.introduced_at else mine.pickup?.introduced_at else Moment.epoch()
   Seen.of(Handover { lost_id: id, introduced_at })
@@ -84,6 +107,10 @@ pub fn seen_handover(traveler: TestClient, id: Str) -> Seen<Handover> {
 
 pub fn confirming(owner: TestClient, lost_id: Str) -> ExportCall<()> {
   Server.handover.confirm(seen_handover(owner, lost_id))
+}
+
+pub fn rejecting(owner: TestClient, lost_id: Str) -> ExportCall<()> {
+  Server.handover.reject(seen_handover(owner, lost_id))
 }
 
 // The code that an owner's page shows.

@@ -1,4 +1,4 @@
-import calls { Edit }
+import calls
 import test_tabs { css }
 import extra/data_table { Query }
 import server/scenarios { becomes_true, wait }
@@ -6,10 +6,11 @@ import ../share/bags { Bag }
 import ./account { joined, signed_in }
 import ./descriptions
 import ./desk
-import ./helpers { black_bag, flight, hold, lose, red_bag, stages, today, withdrawing }
+import ./helpers {
+  black_bag, blue_bag, correcting, flight, hold, lose, red_bag, stages, withdrawing, yesterdays_bag,
+}
 import ./ledger
 import ./main { play }
-import ./reports
 import ./review
 
 with scenarios
@@ -19,7 +20,7 @@ test "a bag that differs in its flight, day, color or size isn't suggested" {
     (ann, bo) = (joined("ann"), joined("bo"))
     _ = hold(ann, black_bag)
     _ = lose(bo, Bag { ..black_bag, flight: flight("BA118") })
-    _ = lose(bo, Bag { ..black_bag, landed: today.plus_days(-1) else never })
+    _ = lose(bo, yesterdays_bag)
     _ = lose(bo, Bag { ..black_bag, color: :gray })
     _ = lose(bo, Bag { ..black_bag, size: :large })
     expect stages(ann) == [:unmatched]
@@ -74,12 +75,12 @@ test "a report that's corrected and added to keeps its filing time, and its plac
     with test_tabs {
   play(() => {
     (ann, bo, cy) = (joined("ann"), joined("bo"), joined("cy"))
-    (blue_bag, red_one) = (Bag { ..black_bag, color: :blue }, Bag { ..black_bag, color: :red })
+    red_one = Bag { ..black_bag, color: :red }
     anns = hold(ann, black_bag)
     wait(1h)
     cys = hold(cy, red_one)
     wait(1h)
-    _ = ann.send(Server.reports.correct(anns, Edit.of(black_bag, blue_bag)))
+    _ = ann.send(correcting(anns, black_bag, blue_bag))
     ann.send(Server.descriptions.add(anns, "A dent"))
     _ = (lose(bo, blue_bag), lose(bo, red_one))
 

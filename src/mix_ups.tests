@@ -4,8 +4,8 @@ import ../share/bags { Color }
 import ./account { joined, signed_in }
 import ./collection
 import ./helpers {
-  approving, black_bag, code_of, confirming, flight, handing_in, hold, log, lose, red_bag, stages,
-  today,
+  approving, black_bag, blue_bag, code_of, confirming, flight, handing_in, hold, log, lose, red_bag,
+  stages, yesterdays_bag,
 }
 import ./people { invited }
 import ./main { play }
@@ -77,7 +77,6 @@ test "a chain that doesn't close is drawn with a gap, and stops at another day's
     with test_tabs {
   play(() => {
     (ann, bo, cy) = (joined("ann"), joined("bo"), joined("cy"))
-    yesterdays_bag = Bag { ..black_bag, landed: today.plus_days(-1) else never }
     _ = (hold(ann, black_bag), lose(bo, black_bag), hold(bo, red_bag), lose(cy, red_bag))
     _ = (hold(cy, yesterdays_bag), lose(ann, yesterdays_bag))
     tab = signed_in("admin").open_tab("/desk")
@@ -91,7 +90,6 @@ test "a traveler sees their three-way mix-up, but only the names of those they'v
     with test_tabs {
   play(() => {
     (ann, bo, cy) = (joined("ann"), joined("bo"), joined("cy"))
-    blue_bag = Bag { ..black_bag, color: :blue }
     (ann_held, _) = (hold(ann, black_bag), lose(ann, blue_bag))
     (bo_held, bo_lost) = (hold(bo, red_bag), lose(bo, black_bag))
     (_, cy_lost) = (hold(cy, blue_bag), lose(cy, red_bag))
@@ -115,7 +113,6 @@ test "a traveler sees their three-way mix-up, but only the names of those they'v
 test "of two ways to read a day, the desk is shown the one with what it has approved" {
   play(() => {
     (agent, ann, bo, cy) = (signed_in("admin"), joined("ann"), joined("bo"), joined("cy"))
-    blue_bag = Bag { ..black_bag, color: :blue }
 
     // Ann's bag may be with Bo. So may Cy's, and Cy is known to have Bo's.
     _ = (

@@ -1,6 +1,6 @@
 // Takes drawn steps on both the server and a plain model of NOTES.md, and compares them after each.
 // The rules about saved data would all hold on a server that refused everything, but this wouldn't.
-import calls { Edit, Seen }
+import calls { Seen }
 import server/scenarios { TestClient }
 import ../share/bags { Bag, Side }
 import ../share/stages { Stage }
@@ -10,15 +10,14 @@ import ./decisions { NearPairing, Pairing, Verdict }
 import ./descriptions { EntryText }
 import ./desk
 import ./desk_bags
-import ./handover
 import ./helpers {
-  black_bag, confirming, flight, handing_in, hold, lose, red_bag, seen_handover, wrong_code,
+  black_bag, closing, confirming, correcting, correcting_at_desk, flight, handing_in, hold, lose,
+  red_bag, rejecting, withdrawing, wrong_code,
 }
 import ./main { play }
 import ./mix_ups
 import ./my_bags
 import ./people { id_of }
-import ./reports { ReportSeen }
 import ./review
 
 with scenarios
@@ -254,20 +253,19 @@ fn People.send(self, model: Model, step: Step) -> Bool {
     :call_off(pair) =>
       @agent.post_call(Server.decisions.call_off(@verdict(model, pair), pairing(model, pair)))
     :confirm(who) => @client(who).post_call(confirming(@client(who), model.report(who, :lost).id))
-    :reject(who) => @client(who)
-      .post_call(Server.handover.reject(seen_handover(@client(who), model.report(who, :lost).id)))
+    :reject(who) => @client(who).post_call(rejecting(@client(who), model.report(who, :lost).id))
     :ask(who, side) =>
       @agent.post_call(Server.descriptions.ask_for_more(model.report(who, side).id))
     :add(who, side) => @client(who)
       .post_call(Server.descriptions.add(model.report(who, side).id, words_of(who, side)))
     :correct(who, side) => {
       ModelReport { id, bag, .. } = model.report(who, side)
-      @client(who).post_call(Server.reports.correct(id, Edit.of(bag, repainted(bag))))
+      @client(who).post_call(correcting(id, bag, repainted(bag)))
     }
     :withdraw(who, side) =>
-      @client(who).post_call(Server.reports.withdraw(seen_report(model.report(who, side))))
+      @client(who).post_call(withdrawing(model.report(who, side).id, model.report(who, side).bag))
     :close(who, side) =>
-      @agent.post_call(Server.reports.close(seen_report(model.report(who, side))))
+      @agent.post_call(closing(model.report(who, side).id, model.report(who, side).bag))
     :disable(who) => @agent.post_call(Server.people.set_disabled(id_of(@agent, who.name), true))
     :enable(who) => @agent.post_call(Server.people.set_disabled(id_of(@agent, who.name), false))
     :hand_in(who) =>
@@ -276,7 +274,7 @@ fn People.send(self, model: Model, step: Step) -> Bool {
       @agent.post_call(Server.desk_bags.add_detail(model.report(who, :held).id, "A dent"))
     :desk_correct(who) => {
       ModelReport { id, bag, .. } = model.report(who, :held)
-      @agent.post_call(Server.desk_bags.correct(id, Edit.of(bag, repainted(bag))))
+      @agent.post_call(correcting_at_desk(id, bag, repainted(bag)))
     }
     :right_code(who) | :wrong_code(who) => {
       code = @code_for(model, who) else "000000"
@@ -287,7 +285,7 @@ fn People.send(self, model: Model, step: Step) -> Bool {
       @client(who).post_call(Server.collection.new_code(model.report(who, :lost).id))
     :nudge(who, side, part) => {
       ModelReport { id, bag, .. } = model.report(who, side)
-      @client(who).post_call(Server.reports.correct(id, Edit.of(bag, nudged(bag, part))))
+      @client(who).post_call(correcting(id, bag, nudged(bag, part)))
     }
     :approve_near(pair) =>
       @agent.post_call(Server.decisions.correct_and_approve(near_pairing(model, pair)))
@@ -302,10 +300,6 @@ fn People.send(self, model: Model, step: Step) -> Bool {
 fn People.code_for(self, model: Model, holder: Who) -> Text? {
   owner = (try model.handover(holder, :held)).owner
   @client(owner).send(Server.my_bags.one(model.report(owner, :lost).id)).pickup?.code
-}
-
-fn seen_report(report: ModelReport) -> Seen<ReportSeen> {
-  Seen.of(ReportSeen { id: report.id, bag: report.bag })
 }
 
 fn pairing(model: Model, pair: Pair) -> Seen<Pairing> {

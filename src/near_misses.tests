@@ -1,4 +1,4 @@
-import calls { Edit, Seen }
+import calls
 import tasks
 import test_tabs { BrowserTab, css }
 import server/scenarios { TestClient, becomes_true, checkpoint, wait }
@@ -8,24 +8,20 @@ import ./descriptions { EntryText }
 import ./desk
 import ./desk_bags
 import ./helpers {
-  approving, black_bag, calling_off, code_of, correcting_and_approving, guessing_near_miss, flight,
-  handing_in, hold, log, lose, red_bag, seen_pair, shown_pair, stages, today, withdrawing,
+  approving, calling_off, closing, code_of, correcting, correcting_and_approving,
+  correcting_at_desk, flight, guessing_near_miss, handing_in, hold, landed, log, lose, red_bag,
+  ruling_out, shown_pair, stages, withdrawing, yesterdays_bag,
 }
 import ./main { play }
 import ./mix_ups
 import ./news { mailed }
 import ./people { invited }
-import ./reports { ReportSeen }
 import ./review
 
 with scenarios
 
-fn landed(days_ago: Int, bag: Bag = black_bag) -> Bag {
-  Bag { ..bag, landed: today.plus_days(-days_ago) else never }
-}
-
 // The bag that the desk has, which is from yesterday.
-const ours = landed(1)
+const ours = yesterdays_bag
 const blue = Bag { ..ours, color: :blue }
 const green = Bag { ..ours, color: :green }
 
@@ -215,12 +211,12 @@ test "a click is refused if either bag or description has changed since it was r
       (agent.open_tab("/desk/{held}"), correcting_and_approving(agent, held, lost), checkpoint())
     other_agent = invited("flo", :staff).0
     match change {
-      :their_bag => _ = bo.send(Server.reports.correct(lost, Edit.of(blue, green)))
+      :their_bag => _ = bo.send(correcting(lost, blue, green))
       :their_bag_and_back => for (was, now) in [(blue, green), (green, blue)] {
-        _ = bo.send(Server.reports.correct(lost, Edit.of(was, now)))
+        _ = bo.send(correcting(lost, was, now))
       }
       :their_words => bo.send(Server.descriptions.add(lost, "A dent"))
-      :our_bag => _ = other_agent.send(Server.desk_bags.correct(held, Edit.of(ours, green)))
+      :our_bag => _ = other_agent.send(correcting_at_desk(held, ours, green))
       :our_words => other_agent.send(Server.desk_bags.add_detail(held, "A dent"))
     }
 
@@ -250,7 +246,7 @@ test "it's refused once the bag has been corrected five times" {
     (held, lost, since) = (log_ours(agent), lose(bo, blue), checkpoint())
     bags = [ours, green]
     for i in 0..corrections {
-      _ = agent.send(Server.desk_bags.correct(held, Edit.of(bags[i % 2], bags[1 - i % 2])))
+      _ = agent.send(correcting_at_desk(held, bags[i % 2], bags[1 - i % 2]))
     }
 
     click = correcting_and_approving(agent, held, lost)
@@ -340,16 +336,14 @@ table Obstacle   | refusal: Str {
 fn obstructed(agent: TestClient, obstacle: Obstacle) -> (Text, Text) {
   (bo, bo_id) = invited("bo")
   (held, lost) = (log_ours(agent), lose(bo, ours))
-  if obstacle is :ruled_out {
-    agent.send(Server.decisions.rule_out(seen_pair(held, lost, ours)))
-  }
+  if obstacle is :ruled_out { agent.send(ruling_out(held, lost, ours)) }
 
-  _ = bo.send(Server.reports.correct(lost, Edit.of(ours, blue)))
+  _ = bo.send(correcting(lost, ours, blue))
   match obstacle {
     :ruled_out => {}
     :disabled => agent.send(Server.people.set_disabled(bo_id, true))
-    :bag_closed => agent.send(Server.reports.close(Seen.of(ReportSeen { id: held, bag: ours })))
-    :claim_closed => agent.send(Server.reports.close(Seen.of(ReportSeen { id: lost, bag: blue })))
+    :bag_closed => agent.send(closing(held, ours))
+    :claim_closed => agent.send(closing(lost, blue))
     :bag_approved => agent.send(approving(held, lose(joined("cy"), ours), ours))
     :claim_approved =>
       agent.send(Server.decisions.approve(shown_pair(agent, hold(joined("cy"), blue), lost)))

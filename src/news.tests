@@ -1,4 +1,4 @@
-import calls { Seen }
+import calls
 import server/scenarios {
   Behavior, Checkpoint, TestClient, checkpoint, kill, set_peer, set_peer_behavior, start, wait,
 }
@@ -6,11 +6,10 @@ import ./account { joined, signed_in }
 import ./descriptions
 import ./earlier_data { edit_while_stopped }
 import ./helpers {
-  approving, black_bag, calling_off, confirming, handing_in, hold, log, lose, red_bag,
+  approving, black_bag, calling_off, closing, confirming, handing_in, hold, log, lose, red_bag,
 }
 import ./main { play }
 import ./people { invited }
-import ./reports { ReportSeen }
 
 with scenarios
 
@@ -139,7 +138,7 @@ test "a crowd whose mail is put off holds up nobody else's" {
     for n, id in ids {
       put_off_mail_to(crowd[n])
       agent.send(Server.descriptions.ask_for_more(id))
-      agent.send(Server.reports.close(Seen.of(ReportSeen { id, bag: black_bag })))
+      agent.send(closing(id))
       wait(100ms)
     }
 
@@ -180,7 +179,7 @@ fn make_happen(event: Event, agent: TestClient, held: Str, lost: Str) {
     :introduce => agent.send(approving(held, lost))
     :hand_in => agent.send(handing_in(held))
     :call_off => agent.send(calling_off(agent, held))
-    :close => agent.send(Server.reports.close(Seen.of(ReportSeen { id: lost, bag: black_bag })))
+    :close => agent.send(closing(lost))
   }
 }
 

@@ -1,5 +1,5 @@
 // What stops an agent from deciding on something that changed while their screen was open.
-import calls { Edit, ExportCall }
+import calls { ExportCall }
 import test_tabs { BrowserTab, css }
 import server/scenarios { TestClient, checkpoint, wait }
 import ../share/bags { Bag, Side }
@@ -7,22 +7,22 @@ import ./account { joined, signed_in }
 import ./decisions
 import ./descriptions { EntryText }
 import ./desk_bags
-import ./helpers { black_bag, hold, log, lose, red_bag, shown_pair, stages }
+import ./helpers {
+  black_bag, blue_bag, correcting, correcting_at_desk, green_bag, hold, log, lose, red_bag,
+  shown_pair, stages,
+}
 import ./main { play }
 import ./news { mailed }
 import ./people { invited }
-import ./reports
 import ./review
 
 with scenarios, test_tabs
 
-const blue_bag = Bag { ..black_bag, color: :blue }
-const green_bag = Bag { ..black_bag, color: :green }
 const large_blue_bag = Bag { ..blue_bag, size: :large }
 
 // These two give any open screen the time to follow.
 fn correct(traveler: TestClient, id: Str, was: Bag, now: Bag) {
-  _ = traveler.send(Server.reports.correct(id, Edit.of(was, now)))
+  _ = traveler.send(correcting(id, was, now))
   wait(3s)
 }
 
@@ -193,7 +193,7 @@ fn check_warnings(screen: Side, first_look: Look, steps: [Step]) {
       theirs = agent.send(Server.review.report(lost)).bag
       match step {
         :bo_corrects(look) => {
-          call = Server.reports.correct(lost, Edit.of(theirs, look.bag))
+          call = correcting(lost, theirs, look.bag)
           if try_correcting(bo, theirs, look.bag, call) and has_shown_claim {
             is_warning_due = true
           }
@@ -202,7 +202,7 @@ fn check_warnings(screen: Side, first_look: Look, steps: [Step]) {
           is_warning_due = true
         }
         :flo_corrects(look) => {
-          call = Server.desk_bags.correct(held, Edit.of(ours, look.bag))
+          call = correcting_at_desk(held, ours, look.bag)
           if try_correcting(flo, ours, look.bag, call) and has_shown_pair { is_warning_due = true }
         }
         :flo_adds => {

@@ -1,5 +1,5 @@
 import tasks
-import test_tabs { open_tab }
+import test_tabs
 import server/scenarios { TestClient, anonymous, checkpoint }
 import ./account { mailed_code, signed_in }
 import ./earlier_data { promote_in_earlier_release }

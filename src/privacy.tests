@@ -12,18 +12,17 @@ import ./descriptions
 import ./desk_bags { FoundBag, Shelf }
 import ./handover { Handover }
 import ./helpers {
-  approving, black_bag, calling_off, code_of, confirming, flight, guessing_near_miss, handing_in,
-  hold, holding_of, lose, loss_of, reconsidering, red_bag, seen_handover, seen_pair, shown_pair,
-  stages, withdrawing, wrong_code,
+  approving, black_bag, blue_bag, calling_off, closing, code_of, confirming, correcting,
+  correcting_at_desk, flight, green_bag, guessing_near_miss, handing_in, hold, holding_of, lose,
+  loss_of, reconsidering, red_bag, rejecting, ruling_out, seen_pair, shown_pair, stages,
+  withdrawing,
 }
 import ./main { play }
 import ./people
-import ./reports { ReportSeen }
+import ./reports
 import ./reset
 
 with scenarios
-
-const blue_bag = Bag { ..black_bag, color: :blue }
 
 // Reads all that a traveler can, and draws a refusal from each mutation about a match. A traveler
 // is never told the other report's id, but here they've guessed it.
@@ -31,7 +30,7 @@ fn pry(outsider: TestClient, held_id: Str, lost_id: Str) {
   _ = (outsider.send(Server.my_bags.list()), outsider.send(Server.mix_ups.mine()))
   verdict = Seen.of(Verdict { held_id, lost_id, at: Moment.epoch() })
   expect outsider.send(Server.decisions.approve(seen_pair(held_id, lost_id))) fails _
-  expect outsider.send(Server.decisions.rule_out(seen_pair(held_id, lost_id))) fails _
+  expect outsider.send(ruling_out(held_id, lost_id)) fails _
   expect outsider.send(Server.decisions.call_off(verdict, seen_pair(held_id, lost_id))) fails _
   expect outsider.send(Server.decisions.reconsider(verdict, seen_pair(held_id, lost_id))) fails _
   for id in [held_id, lost_id] {
@@ -41,7 +40,7 @@ fn pry(outsider: TestClient, held_id: Str, lost_id: Str) {
     handover = Seen.of(Handover { lost_id: id, introduced_at: Moment.epoch() })
     expect outsider.send(Server.handover.confirm(handover)) fails _
     expect outsider.send(Server.handover.reject(handover)) fails _
-    expect outsider.send(Server.reports.correct(id, Edit.of(red_bag, blue_bag))) fails _
+    expect outsider.send(correcting(id, red_bag, blue_bag)) fails _
     expect outsider.send(withdrawing(id, red_bag)) fails _
     _ = outsider.post_call(Server.collection.new_code(id))
   }
@@ -51,7 +50,7 @@ fn pry(outsider: TestClient, held_id: Str, lost_id: Str) {
     outsider.post_call(Server.desk_bags.log(found)),
     outsider.post_call(handing_in(held_id)),
     outsider.post_call(Server.desk_bags.change_shelf(held_id, Edit.of("A3", "B7"))),
-    outsider.post_call(Server.desk_bags.correct(held_id, Edit.of(black_bag, red_bag))),
+    outsider.post_call(correcting_at_desk(held_id, black_bag, red_bag)),
     outsider.post_call(Server.desk_bags.add_detail(held_id, "Initials BT")),
     outsider.post_call(Server.collection.give_out(held_id, "000000")),
     outsider.post_call(guessing_near_miss(held_id, lost_id, black_bag, blue_bag)),
@@ -116,7 +115,7 @@ fn play_match(secret_side: Side, is_added_later: Bool) {
       }
     }
 
-    agent.send(Server.reports.close(Seen.of(ReportSeen { id: rival_id, bag: black_bag })))
+    agent.send(closing(rival_id))
     expect stages(outsider) == [:suggested, :returned, :withdrawn] and stages(cy) == [:closed]
   })
 }
@@ -141,8 +140,8 @@ test "a traveler who guesses another's very words is sent just what a wrong gues
       == [(:suggested, ["Plain", "Red ribbon", "Green ribbon"]), (:suggested, ["Green ribbon"])]
 
     // A guess can also be brought to a bag by a correction, or taken back.
-    _ = bo.send(Server.reports.correct(second, Edit.of(black_bag, red_bag)))
-    _ = bo.send(Server.reports.correct(second, Edit.of(red_bag, black_bag)))
+    _ = bo.send(correcting(second, black_bag, red_bag))
+    _ = bo.send(correcting(second, red_bag, black_bag))
     bo.send(withdrawing(second, black_bag))
     pry(bo, newest_id(ann), first)
   })
@@ -173,7 +172,7 @@ fn take_turn(turn: Turn, agent: TestClient, owner: TestClient, held: Str, lost: 
     :asked_for_more => for id in [held, lost] { agent.send(Server.descriptions.ask_for_more(id)) }
     :ruled_out => agent.send(Server.decisions.rule_out(shown_pair(agent, held, lost)))
     :called_off => agent.send(calling_off(agent, held))
-    :rejected => owner.send(Server.handover.reject(seen_handover(owner, lost)))
+    :rejected => owner.send(rejecting(owner, lost))
     :returned => owner.send(confirming(owner, lost))
   }
 }
@@ -325,7 +324,7 @@ test "a claimant can't tell that the desk has a near miss for their bag" {
 
     pry(bo, agent.send(Server.desk.overview()).at_desk[0].id, lost)
     bo.send(Server.descriptions.add(lost, "A dent"))
-    _ = bo.send(Server.reports.correct(lost, Edit.of(blue_bag, Bag { ..blue_bag, color: :green })))
+    _ = bo.send(correcting(lost, blue_bag, green_bag))
     bo.send(withdrawing(lose(bo, blue_bag), blue_bag))
   })
 }

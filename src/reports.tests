@@ -1,7 +1,10 @@
 import test_tabs { css, open_tab }
 import server/scenarios { anonymous, kill, start, wait }
 import ./account { join_by_form, joined, signed_in }
-import ./helpers { approving, black_bag, hold, lose, loss_of, red_bag, today, withdrawing }
+import ./helpers {
+  approving, black_bag, closing, correcting, hold, landed, lose, loss_of, red_bag, withdrawing,
+  yesterdays_bag,
+}
 import ./main { play }
 import ./my_bags
 
@@ -34,7 +37,7 @@ test "a visitor joins, and their second report starts from the first one's fligh
     tab = open_tab("/")
     expect tab.is_visible("Left the airport with the wrong bag?")
     join_by_form(tab, "ann")
-    _ = lose(signed_in("ann"), Bag { ..black_bag, landed: today.plus_days(-1) else never })
+    _ = lose(signed_in("ann"), yesterdays_bag)
     tab.reload()
     tab.click("Report the other bag")
     expect tab.value("Flight number") == "BA 117" and tab.value("Day it landed") == "2027-02-28"
@@ -65,7 +68,7 @@ test "a flight has to have landed, somewhere on Earth, in the last 90 days" {
     ann = joined("ann")
     wait(1h)  // It's now just after midnight in Kiribati.
     for (days, is_accepted) in [(-91, false), (-90, true), (1, true), (2, false)] {
-      bag = Bag { ..black_bag, landed: today.plus_days(days) else never }
+      bag = landed(-days)
       expect (ann.send(Server.reports.file(loss_of(bag))) fails _) != is_accepted
     }
   })
@@ -116,16 +119,16 @@ test "a report isn't changed by a stranger, from a screen that's behind, or once
   play(() => {
     (ann, bo) = (joined("ann"), joined("bo"))
     id = lose(ann, black_bag)
-    correcting = Server.reports.correct(id, Edit.of(black_bag, red_bag))
-    expect bo.send(correcting) fails e and e.kind is :not_found
+    correction = correcting(id, black_bag, red_bag)
+    expect bo.send(correction) fails e and e.kind is :not_found
     expect bo.send(withdrawing(id, black_bag)) fails e and e.kind is :not_found
 
-    _ = ann.send(correcting)
-    expect ann.send(correcting) fails e and e.code == "changed_elsewhere"
+    _ = ann.send(correction)
+    expect ann.send(correction) fails e and e.code == "changed_elsewhere"
     expect ann.send(withdrawing(id, black_bag)) fails e and e.code == "changed_elsewhere"
 
     ann.send(withdrawing(id, red_bag))
-    expect ann.send(Server.reports.correct(id, Edit.of(red_bag, black_bag))) fails e
+    expect ann.send(correcting(id, red_bag, black_bag)) fails e
       and e.message == "That report has already ended."
   })
 }
@@ -133,8 +136,8 @@ test "a report isn't changed by a stranger, from a screen that's behind, or once
 test "a correction can't move a flight into the future" {
   play(() => {
     ann = joined("ann")
-    later = Bag { ..black_bag, landed: today.plus_days(2) else never }
-    expect ann.send(Server.reports.correct(lose(ann, black_bag), Edit.of(black_bag, later))) fails e
+    later = landed(-2)
+    expect ann.send(correcting(lose(ann, black_bag), black_bag, later)) fails e
       and e.message == "That day hasn't come yet."
   })
 }
@@ -155,9 +158,8 @@ test "an agent closes a report, unless it has an introduction" with test_tabs {
     (agent, ann) = (signed_in("admin"), joined("ann"))
     (lost, duplicate) = (lose(ann, black_bag), lose(ann, black_bag))
     agent.send(approving(hold(joined("bo"), black_bag), lost))
-    closing = Server.reports.close(Seen.of(ReportSeen { id: lost, bag: black_bag }))
-    expect ann.send(closing) fails e and e.kind is :forbidden
-    expect agent.send(closing) fails e and e.message.contains("introduction")
+    expect ann.send(closing(lost)) fails e and e.kind is :forbidden
+    expect agent.send(closing(lost)) fails e and e.message.contains("introduction")
 
     tab = agent.open_tab("/desk/{duplicate}")
     tab.click("Close report")
@@ -183,14 +185,12 @@ test "a claimant can't go on correcting a report until it finds a bag" {
     bo = joined("bo")
     id = lose(bo, black_bag)
     var bag = black_bag
-    for color in Color.all[1..=5] {
-      bag = bo.send(Server.reports.correct(id, Edit.of(bag, Bag { ..bag, color })))
-    }
+    for color in Color.all[1..=5] { bag = bo.send(correcting(id, bag, Bag { ..bag, color })) }
 
-    expect bo.send(Server.reports.correct(id, Edit.of(bag, black_bag))) fails e
+    expect bo.send(correcting(id, bag, black_bag)) fails e
       and e.message.contains("corrected 5 times")
 
     // Saving the form with nothing changed isn't a correction.
-    expect bo.send(Server.reports.correct(id, Edit.of(bag, bag))) == bag
+    expect bo.send(correcting(id, bag, bag)) == bag
   })
 }

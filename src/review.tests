@@ -1,4 +1,4 @@
-import calls { Edit }
+import calls
 import test_tabs { css }
 import extra/data_table { Query }
 import server/scenarios { wait }
@@ -6,15 +6,14 @@ import ./account { joined, signed_in }
 import ./descriptions { EntryText }
 import ./desk
 import ./earlier_data { promote_in_earlier_release }
-import ./helpers { black_bag, hold, log, lose, red_bag, seen_pair, stages, today, withdrawing }
+import ./helpers {
+  black_bag, correcting, hold, log, lose, red_bag, ruling_out, stages, withdrawing, yesterdays_bag,
+}
 import ./main { play }
 import ./people { invited }
 import ./ledger
-import ./reports
 
 with scenarios
-
-const yesterdays_bag = Bag { ..black_bag, landed: today.plus_days(-1) else never }
 
 test "an agent reads the holder's detail beside each claim, with the closest first" with test_tabs {
   play(() => {
@@ -48,7 +47,7 @@ test "a claimant who corrects their way to a bag leaves each bag that they tried
     (held, bo) = (hold(joined("ann"), black_bag), joined("bo"))
     lost = lose(bo, red_bag)
     for (was, now) in [(red_bag, yesterdays_bag), (yesterdays_bag, black_bag)] {
-      _ = bo.send(Server.reports.correct(lost, Edit.of(was, now)))
+      _ = bo.send(correcting(lost, was, now))
     }
 
     tab = signed_in("admin").open_tab("/desk/{held}")
@@ -73,7 +72,7 @@ test "a claimant can't open the comparison, even if an earlier release made them
     expect bo.send(Server.ledger.page(Query {})) fails e and e.kind is :forbidden
 
     // Nor can he move his claim, or get to the desk by withdrawing it.
-    moving = Server.reports.correct(lost, Edit.of(black_bag, yesterdays_bag))
+    moving = correcting(lost, black_bag, yesterdays_bag)
     expect bo.send(moving) fails e and e.kind is :forbidden
     bo.send(withdrawing(lost, black_bag))
     expect bo.send(Server.review.report(held)) fails e and e.kind is :forbidden
@@ -85,7 +84,7 @@ test "a claimant who was made an agent can't read the detail once either day is 
     (ann, (bo, bo_id)) = (joined("ann"), invited("bo"))
     (held, lost) = (hold(ann, black_bag, "A panda"), lose(bo, black_bag))
     (traveler, id) = if each(true, false) { (copy bo, lost) } else { (ann, copy held) }
-    _ = traveler.send(Server.reports.correct(id, Edit.of(black_bag, yesterdays_bag)))
+    _ = traveler.send(correcting(id, black_bag, yesterdays_bag))
     promote_in_earlier_release(bo_id)
     expect bo.send(Server.review.report(held)) fails e and e.kind is :forbidden
   })
@@ -97,7 +96,7 @@ test "nor can they read the detail of a bag that a correction then matches with 
     (held, _) = (hold(ann, yesterdays_bag, "A panda"), lose(bo, black_bag))
     promote_in_earlier_release(bo_id)
     reply = bo.post_call(Server.review.report(held))
-    _ = ann.send(Server.reports.correct(held, Edit.of(yesterdays_bag, black_bag)))
+    _ = ann.send(correcting(held, yesterdays_bag, black_bag))
     expect stages(bo) == [:suggested] and not reply.contains("panda")
   })
 }
@@ -108,9 +107,9 @@ test "a ruling stays on both screens through a correction, and can still be reco
   play(() => {
     ((ed, _), cy) = (invited("ed", :staff), joined("cy"))
     (held, first_claim) = (log(ed, black_bag), lose(cy, black_bag, "A strap"))
-    ed.send(Server.decisions.rule_out(seen_pair(held, first_claim)))
+    ed.send(ruling_out(held, first_claim))
     expect ed.open_tab("/desk/{held}").count(css(".ruled-out .bag-now")) == 0
-    _ = cy.send(Server.reports.correct(first_claim, Edit.of(black_bag, red_bag)))
+    _ = cy.send(correcting(first_claim, black_bag, red_bag))
     _ = lose(cy, black_bag, "A panda")
     if is_withdrawn { cy.send(withdrawing(first_claim, red_bag)) }
 

@@ -4,7 +4,7 @@ import server/members
 import server/private_rows { Private }
 import server/saved_state
 import ../share/bags { Bag, Side }
-import ./helpers { black_bag, red_bag, today }
+import ./helpers { black_bag, landed, red_bag }
 import ./state {
   Arrival, Code, CodeStatus, Contact, Ending, EntryText, Introduction, Outcome, Report, Ruling,
   database, empty_state, remove_code, remove_entry, set_code_status,
@@ -91,7 +91,7 @@ fn sample_state() -> State {
   set_code_status(edit sample, "for-ned", CodeStatus { wrong_tries: 5 })
 
   // One of the agents lost a bag on the day before, and Lu lost a red one.
-  earlier_bag = Bag { ..red_bag, landed: today.plus_days(-1) else never }
+  earlier_bag = landed(1, red_bag)
   sample.reports.insert("flo-lost", Report { ..report("agent-flo", :lost), bag: earlier_bag })
   sample.reports.insert("red-lost", Report { ..report("lu", :lost), bag: red_bag })
   sample
