@@ -8,9 +8,9 @@ import ./helpers {
   approving, black_bag, calling_off, code_of, confirming, handing_in, hold, log, lose,
   reconsidering, rejecting, stages, wrong_code,
 }
+import ./mailbox { first_mail, mail_about_black_bag, mailed, ready_to_collect_mail }
 import ./main { play }
 import ./my_bags
-import ./news { mailed }
 import ./people { invited }
 import ./review
 
@@ -39,15 +39,8 @@ test "an approved owner is mailed, and their page has a code in place of a way t
 
     tab.click("Get a new code")
     expect code_of(bo, lost) != code and tab.texts(css(".code")) == [code_of(bo, lost)]
-    expect mailed("bo", since) == ["Your bag is at the luggage desk."]
-    expect since.outgoing_calls("MAIL bo@example.com")[0].body
-        .lines()
-        .filter(line => not line.is_blank())
-      == [
-        "Your bag is at the luggage desk.",
-        "This is about the medium black bag from BA 117. Sign in to see more:",
-        "https://app.example",
-      ]
+    expect mailed("bo", since) == [ready_to_collect_mail]
+    expect first_mail("bo", since) == mail_about_black_bag(ready_to_collect_mail)
 
     tab.click("It isn't my bag")
     tab.click("Yes, it isn't mine")

@@ -5,16 +5,14 @@ import ./account { joined, signed_in }
 import ./desk
 import ./earlier_data { disable_in_earlier_release, promote_in_earlier_release }
 import ./helpers { approving, black_bag, confirming, hold, lose, reconsidering, red_bag, stages }
+import ./mailbox { called_off_mail, mailed }
 import ./main { play }
 import ./mix_ups
 import ./my_bags
-import ./news { mailed }
 import ./people { id_of, invited }
 import ./review
 
 with scenarios
-
-const called_off = "An introduction has been called off."
 
 fn disable(id: Str) {
   signed_in("admin").send(Server.people.set_disabled(id, true))
@@ -87,7 +85,7 @@ test "disabling a claimant calls off their introduction, and its ruling outlasts
     wait(10s)
     since = checkpoint()
     disable(cy_id)
-    expect mailed("ann", since) == [called_off] and mailed("cy", since) == [called_off]
+    expect mailed("ann", since) == [called_off_mail] and mailed("cy", since) == [called_off_mail]
     expect stages(ann) == [:unmatched] and tab.is_visible("Withdraw")
     expect not tab.screen().contains("cy") and not tab.screen().contains("disabled")
 
@@ -196,7 +194,7 @@ test "an account that an earlier release disabled is treated alike, once this on
     wait(10s)
     since = checkpoint()
     disable_in_earlier_release(cy_id)
-    expect stages(ann) == [:unmatched, :unmatched] and mailed("ann", since) == [called_off]
+    expect stages(ann) == [:unmatched, :unmatched] and mailed("ann", since) == [called_off_mail]
     tab = agent.open_tab("/desk/{held}")
     expect tab.has_text(css(".ruled-out"), "Ruled out by the desk")
     expect tab.is_visible("Account disabled")
@@ -204,7 +202,7 @@ test "an account that an earlier release disabled is treated alike, once this on
     kill()
     start([])
     enable(cy_id)
-    expect stages(ann) == [:unmatched, :suggested] and mailed("ann", since) == [called_off]
+    expect stages(ann) == [:unmatched, :suggested] and mailed("ann", since) == [called_off_mail]
   })
 }
 

@@ -14,16 +14,16 @@ import ./helpers {
   approving, black_bag, calling_off, closing, code_of, confirming, correcting, correcting_at_desk,
   handing_in, hold, log, lose, red_bag, ruling_out, shown_pair, stages, withdrawing,
 }
+import ./mailbox {
+  called_off_mail, closed_mail, handed_in_mail, mailed, ready_to_collect_mail, returned_mail,
+}
 import ./main { play }
 import ./mix_ups
 import ./my_bags
-import ./news { mailed }
 import ./people { invited }
 import ./review
 
 with scenarios
-
-const receipt = "The desk has the bag that you handed in."
 
 // Whether any of what a traveler's screens are drawn from has these words.
 fn is_sent(traveler: TestClient, words: Str) -> Bool {
@@ -48,7 +48,7 @@ test "a bag is handed in, claimed and collected, and neither traveler learns of 
     desk_tab.type("What else is on the outside?", "Initials BT")
     desk_tab.click("Add detail")
     expect desk_tab.is_visible("Handed in by annika") and desk_tab.value("Shelf") == "B7"
-    expect mailed("annika", since) == [receipt]
+    expect mailed("annika", since) == [handed_in_mail]
 
     tab = ann.open_tab("/")
     expect tab.texts(css(".held .news strong")) == ["Handed in at the desk"]
@@ -75,7 +75,7 @@ test "a bag is handed in, claimed and collected, and neither traveler learns of 
 
     expect ed.send(Server.collection.give_out(held, code_of(bo, lost))) is :given_out
     expect not is_sent(ann, "bogdan") and not is_sent(bo, "annika")
-    expect mailed("annika", since) == [receipt, "The bag that you took is back with its owner."]
+    expect mailed("annika", since) == [handed_in_mail, returned_mail]
     expect (stages(ann), stages(bo)) == ([:returned, :unmatched], [:returned])
   })
 }
@@ -93,9 +93,8 @@ test "after its receipt, a traveler is only mailed when the report ends" {
     wait(10s)
     agent.send(calling_off(agent, held))
     agent.send(closing(held))
-    expect mailed("ann", since) == [receipt, "The desk has closed your report."]
-    expect mailed("bo", since)
-      == ["Your bag is at the luggage desk.", "An introduction has been called off."]
+    expect mailed("ann", since) == [handed_in_mail, closed_mail]
+    expect mailed("bo", since) == [ready_to_collect_mail, called_off_mail]
   })
 }
 
@@ -111,7 +110,7 @@ test "handing in half of a swap gives its owner a code, and leaves the other hal
     wait(10s)
     since = checkpoint()
     agent.send(handing_in(black))
-    expect mailed("cy", since) == ["Your bag is at the luggage desk."]
+    expect mailed("cy", since) == [ready_to_collect_mail]
     expect cy_tab.texts(css(".lost .code")) == [code_of(cy, cy_lost)]
     expect not cy_tab.has_text(css(".report.lost"), "ann")
     expect not ann_tab.has_text(css(".report.held"), "cy")

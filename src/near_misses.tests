@@ -12,9 +12,9 @@ import ./helpers {
   correcting_at_desk, flight, guessing_near_miss, handing_in, hold, landed, log, lose, red_bag,
   ruling_out, shown_pair, stages, withdrawing, yesterdays_bag,
 }
+import ./mailbox { mailed, ready_to_collect_mail }
 import ./main { play }
 import ./mix_ups
-import ./news { mailed }
 import ./people { invited }
 import ./review
 
@@ -159,7 +159,7 @@ test "one change corrects our bag and approves its claimant, who collects it" wi
     expect becomes_true(30s, () => tab.count(css(".approved")) == 1)
     expect tab.texts(css(".bag-heading h2")) == ["Medium blue bag"]
     expect tab.texts(css(".held .corrections li")) == ["Medium black bag · BA 117 · Feb 28"]
-    expect mailed("bo", since) == ["Your bag is at the luggage desk."]
+    expect mailed("bo", since) == [ready_to_collect_mail]
 
     counter = flo.open_tab("/desk/{lost}")
     counter.click("Give the bag out")

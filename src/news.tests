@@ -8,16 +8,14 @@ import ./earlier_data { edit_while_stopped }
 import ./helpers {
   approving, black_bag, calling_off, closing, confirming, handing_in, hold, log, lose, red_bag,
 }
+import ./mailbox {
+  asked_for_more_mail, called_off_mail, first_mail, introduced_mail, mail_about_black_bag, mailed,
+  ready_to_collect_mail, returned_mail,
+}
 import ./main { play }
 import ./people { invited }
 
 with scenarios
-
-// The first line of each mail that someone has been sent.
-pub fn mailed(name: Str, since: Checkpoint) -> List<Text> {
-  wait(10s)
-  since.outgoing_calls("MAIL {name}@example.com").map(call => copy call.body.lines()[0])
-}
 
 test "each traveler is mailed when there's something for them to do or know" {
   play(() => {
@@ -25,20 +23,18 @@ test "each traveler is mailed when there's something for them to do or know" {
     (held, wrong, right) = (hold(ann, black_bag), lose(bo, black_bag), lose(cy, black_bag))
     since = checkpoint()
     for _ in 0..2 { agent.send(Server.descriptions.ask_for_more(right)) }
-    expect mailed("cy", since) == ["The desk needs more detail about a bag."]
+    expect mailed("cy", since) == [asked_for_more_mail]
 
-    introduced = "The desk has introduced you to another traveler."
     agent.send(approving(held, wrong))
-    expect mailed("bo", since) == [introduced]
+    expect mailed("bo", since) == [introduced_mail]
     agent.send(calling_off(agent, held))
-    expect mailed("bo", since) == [introduced, "An introduction has been called off."]
+    expect mailed("bo", since) == [introduced_mail, called_off_mail]
     expect mailed("ann", since) == mailed("bo", since)
 
     agent.send(approving(held, right))
     wait(10s)
     cy.send(confirming(cy, right))
-    expect mailed("ann", since)[2..]
-      == [introduced, "The bag that you took is back with its owner."]
+    expect mailed("ann", since)[2..] == [introduced_mail, returned_mail]
   })
 }
 
@@ -47,20 +43,9 @@ test "a mail has nothing in it about the other traveler" {
     approval = approving(hold(joined("ann"), black_bag, "A panda"), lose(joined("bo"), black_bag))
     since = checkpoint()
     signed_in("admin").send(approval)
-    wait(10s)
-    expect since.outgoing_calls("MAIL bo@example.com")[0].body
-        .lines()
-        .filter(line => not line.is_blank())
-      == [
-        "The desk has introduced you to another traveler.",
-        "This is about the medium black bag from BA 117. Sign in to see more:",
-        "https://app.example",
-      ]
+    expect first_mail("bo", since) == mail_about_black_bag(introduced_mail)
   })
 }
-
-const at_desk = "Your bag is at the luggage desk."
-const called_off = "An introduction has been called off."
 
 fn put_off_mail_to(name: Str) {
   refusal = Behavior { response: :status(451), path: "{name}@example.com" }
@@ -86,8 +71,8 @@ test "a mail that the relay put off doesn't arrive after a later one" {
 
     agent.send(approving(log(agent, black_bag), lost))
     wait(1h)
-    expect mailed("bo", since).last() == at_desk
-    expect mailed("ann", since).last() == called_off
+    expect mailed("bo", since).last() == ready_to_collect_mail
+    expect mailed("ann", since).last() == called_off_mail
   })
 }
 
@@ -98,13 +83,13 @@ test "nor does one that's put off for one traveler, who holds up nobody else's" 
     put_off_mail_to("bo")
     agent.send(approving(black, lose(bo, black_bag)))
     agent.send(approving(red, lose(cy, red_bag), red_bag))
-    expect mailed("cy", since) == [at_desk]
+    expect mailed("cy", since) == [ready_to_collect_mail]
     wait(110s)
     set_peer("smtp", :ok)
     agent.send(calling_off(agent, black))
-    expect mailed("bo", since).last() == called_off
+    expect mailed("bo", since).last() == called_off_mail
     wait(1h)
-    expect mailed("bo", since).last() == called_off
+    expect mailed("bo", since).last() == called_off_mail
   })
 }
 
@@ -120,7 +105,8 @@ test "mails that an earlier release queued keep their order too" {
     queue_in_earlier_release(bo_id, Notice { report_id: lost, topic: :called_off })
     if is_last_new { agent.send(approving(log(agent, black_bag), lost)) }
     wait(1h)
-    expect mailed("bo", since) == if is_last_new { [called_off, at_desk] } else { [called_off] }
+    expect mailed("bo", since)
+      == if is_last_new { [called_off_mail, ready_to_collect_mail] } else { [called_off_mail] }
   })
 }
 
@@ -143,7 +129,7 @@ test "a crowd whose mail is put off holds up nobody else's" {
     }
 
     agent.send(approving(log(agent, red_bag), lose(cy, red_bag), red_bag))
-    expect mailed("cy", since) == [at_desk]
+    expect mailed("cy", since) == [ready_to_collect_mail]
     expect crowd.all(name => since.outgoing_calls("MAIL {name}@example.com").is_empty())
   })
 }

@@ -11,8 +11,8 @@ import ./helpers {
   black_bag, blue_bag, correcting, correcting_at_desk, green_bag, hold, log, lose, red_bag,
   shown_pair, stages,
 }
+import ./mailbox { mailed }
 import ./main { play }
-import ./news { mailed }
 import ./people { invited }
 import ./review
 
