@@ -5,8 +5,8 @@ import server/scenarios { becomes_true }
 import ./account { joined, signed_in }
 import ./descriptions
 import ./helpers {
-  approving, black_bag, calling_off, confirming, correcting, hold, lose, reconsidering, red_bag,
-  ruling_out, stages, withdrawing,
+  approving, black_bag, calling_off, confirming, correcting, hold, lose, red_bag, stages,
+  withdrawing,
 }
 import ./main { play }
 import ./people { invited }
@@ -76,18 +76,6 @@ test "only an agent approves, and only what was suggested" {
     bo.send(withdrawing(lost, black_bag))
     expect agent.send(approving(held, lost)) fails e
       and e.message == "One of those reports has ended."
-  })
-}
-
-test "an approval is refused if a description has grown since the agent read it" {
-  play(() => {
-    (agent, bo) = (signed_in("admin"), joined("bo"))
-    (held, lost) = (hold(joined("ann"), black_bag), lose(bo, black_bag))
-    bo.send(Server.descriptions.add(lost, "Or perhaps a strap"))
-    expect agent.send(approving(held, lost)) fails e and e.code == "changed_elsewhere"
-    agent.send(
-      Server.decisions.approve(Seen.of(agent.send(Server.review.report(held)).suggested[0].pairing))
-    )
   })
 }
 
@@ -198,17 +186,5 @@ test "the desk lists first the handover that has waited longest" {
     agent.send(approving(second, lose(bo, red_bag), red_bag))
     agent.send(approving(first, lose(bo, black_bag)))
     expect agent.send(Server.desk.overview()).handovers.map(it => it.id) == [second, first]
-  })
-}
-
-test "a late Reconsider doesn't undo a newer ruling" {
-  play(() => {
-    (agent, held, lost) =
-      (signed_in("admin"), hold(joined("ann"), black_bag), lose(joined("bo"), black_bag))
-    agent.send(ruling_out(held, lost))
-    click = reconsidering(agent, held, lost)
-    agent.send(click)
-    agent.send(ruling_out(held, lost))
-    expect agent.send(click) fails e and e.code == "changed_elsewhere"
   })
 }

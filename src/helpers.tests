@@ -1,5 +1,6 @@
 // The bags and steps that the scenes share.
 import calls { Edit, ExportCall, Seen }
+import test_tabs { BrowserTab, css }
 import time
 import server/scenarios { TestClient }
 import ../share/bags { Bag }
@@ -159,4 +160,16 @@ pub fn guessing_near_miss(
 ) -> ExportCall<()> {
   pairing = Pairing { held_id, lost_id, bag: ours, revision: 2 + correction_count }
   Server.decisions.correct_and_approve(Seen.of(NearPairing { pairing, lost_bag }))
+}
+
+// Whether a report has this bag, after so many corrections.
+pub fn has_bag(agent: TestClient, id: Str, bag: Bag, corrections: Int) -> Bool {
+  shown = agent.send(Server.review.report(id))
+  shown.bag == bag and shown.subject.earlier_bags.size == corrections
+}
+
+// Clicks a button, and says yes if there's a question.
+pub fn decide(tab: BrowserTab, button: Str) {
+  tab.click(button)
+  if tab.count(css("dialog")) > 0 { tab.click(css("dialog button", showing: "Yes")) }
 }

@@ -3,7 +3,7 @@ import test_tabs { css }
 import server/scenarios { TestClient, becomes_true }
 import ../share/bags { Bag }
 import ./account { joined, signed_in }
-import ./helpers { approving, black_bag, hold, log, lose, red_bag, stages }
+import ./helpers { approving, black_bag, hold, log, lose, red_bag }
 import ./descriptions
 
 // Starts the server and runs a scene. Put any settings that the server needs here, as in "LIMIT=5".
@@ -63,21 +63,6 @@ test "three travelers sort out a three-way mix-up, from first report to last bag
 
     desk.click("Desk")
     expect desk.texts(css(".stats dd")) == ["0", "0", "0", "3"]
-  })
-}
-
-test "an agent whose screen changed under them is stopped once" with scenarios, test_tabs {
-  play(() => {
-    bo = joined("bo")
-    (held, lost) = (hold(joined("ann"), black_bag), lose(bo, black_bag))
-    tab = signed_in("admin").open_tab("/desk/{held}")
-    tab.click("Introduce ann and bo")
-    bo.send(Server.descriptions.add(lost, "On second thought, no ribbon"))
-    tab.click("Yes, introduce them")
-    expect tab.has_text(css("body"), "has changed since") and stages(bo) == [:suggested]
-    tab.click("Introduce ann and bo")
-    tab.click("Yes, introduce them")
-    expect stages(bo) == [:introduced]
   })
 }
 

@@ -1,6 +1,6 @@
 import calls
 import tasks
-import test_tabs { BrowserTab, css }
+import test_tabs { css }
 import server/scenarios { TestClient, becomes_true, checkpoint, wait }
 import ./account { joined, signed_in }
 import ./decisions
@@ -9,8 +9,8 @@ import ./desk
 import ./desk_bags
 import ./helpers {
   approving, calling_off, closing, code_of, correcting, correcting_and_approving,
-  correcting_at_desk, flight, guessing_near_miss, handing_in, hold, landed, log, lose, red_bag,
-  ruling_out, shown_pair, stages, withdrawing, yesterdays_bag,
+  correcting_at_desk, decide, flight, guessing_near_miss, handing_in, has_bag, hold, landed, log,
+  lose, red_bag, ruling_out, shown_pair, stages, withdrawing, yesterdays_bag,
 }
 import ./mailbox { mailed, ready_to_collect_mail }
 import ./main { play }
@@ -135,17 +135,6 @@ test "a bag that a traveler keeps has no near misses, until it's handed in" {
   })
 }
 
-// Whether a report has this bag, after so many corrections.
-fn has_bag(agent: TestClient, id: Str, bag: Bag, corrections: Int) -> Bool {
-  shown = agent.send(Server.review.report(id))
-  shown.bag == bag and shown.subject.earlier_bags.size == corrections
-}
-
-fn approve_near_miss(tab: BrowserTab, claimant: Str) {
-  tab.click("Correct ours and approve {claimant}")
-  tab.click("Yes, correct it and approve them")
-}
-
 test "one change corrects our bag and approves its claimant, who collects it" with test_tabs {
   play(() => {
     ((ed, _), (flo, _), bo) = (invited("ed", :staff), invited("flo", :staff), joined("bo"))
@@ -155,7 +144,7 @@ test "one change corrects our bag and approves its claimant, who collects it" wi
 
     // The page sends it again, and that's neither refused nor saved twice.
     tab.set_network(:lost_reply(1))
-    approve_near_miss(tab, "bo")
+    decide(tab, "Correct ours and approve bo")
     expect becomes_true(30s, () => tab.count(css(".approved")) == 1)
     expect tab.texts(css(".bag-heading h2")) == ["Medium blue bag"]
     expect tab.texts(css(".held .corrections li")) == ["Medium black bag · BA 117 · Feb 28"]
@@ -199,46 +188,6 @@ test "the correction stays if the approval is called off" {
   })
 }
 
-type Change = their_bag | their_bag_and_back | their_words | our_bag | our_words
-
-test "a click is refused if either bag or description has changed since it was read"
-    with test_tabs {
-  change = Change.all[each(0..Change.all.size)]
-  play(() => {
-    (agent, bo) = (signed_in("admin"), joined("bo"))
-    (held, lost) = (log_ours(agent), lose(bo, blue))
-    (tab, click, since) =
-      (agent.open_tab("/desk/{held}"), correcting_and_approving(agent, held, lost), checkpoint())
-    other_agent = invited("flo", :staff).0
-    match change {
-      :their_bag => _ = bo.send(correcting(lost, blue, green))
-      :their_bag_and_back => for (was, now) in [(blue, green), (green, blue)] {
-        _ = bo.send(correcting(lost, was, now))
-      }
-      :their_words => bo.send(Server.descriptions.add(lost, "A dent"))
-      :our_bag => _ = other_agent.send(correcting_at_desk(held, ours, green))
-      :our_words => other_agent.send(Server.desk_bags.add_detail(held, "A dent"))
-    }
-
-    expect agent.send(click) fails e and e.code == "changed_elsewhere"
-
-    // The screen has followed the change by now, but the agent may not have noticed.
-    wait(10s)
-    approve_near_miss(tab, "bo")
-    expect tab.has_text(css("body"), "has changed since")
-    expect if change is :our_bag {
-      has_bag(agent, held, green, 1)
-    } else {
-      has_bag(agent, held, ours, 0)
-    }
-
-    expect stages(bo) == [:unmatched] and mailed("bo", since).is_empty()
-
-    approve_near_miss(tab, "bo")
-    expect stages(bo) == [:awaiting_collection]
-  })
-}
-
 test "it's refused once the bag has been corrected five times" {
   corrections = each(4, 5)
   play(() => {
@@ -269,10 +218,10 @@ test "it's refused for a day that's now too long ago, but an old bag's color is 
     _ = lose(joined("cy"), landed(89, blue))
     wait(48h)
     tab = agent.open_tab("/desk/{held}")
-    approve_near_miss(tab, "bo")
+    decide(tab, "Correct ours and approve bo")
     expect tab.has_text(css("body"), "The desk only matches bags from the last 90 days.")
     expect has_bag(agent, held, landed(89), 0) and stages(bo) == [:unmatched]
-    approve_near_miss(tab, "cy")
+    decide(tab, "Correct ours and approve cy")
     expect has_bag(agent, held, landed(89, blue), 1)
   })
 }

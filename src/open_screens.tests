@@ -8,8 +8,8 @@ import ./decisions
 import ./descriptions { EntryText }
 import ./desk_bags
 import ./helpers {
-  black_bag, blue_bag, correcting, correcting_at_desk, green_bag, hold, log, lose, red_bag,
-  shown_pair, stages,
+  approving, black_bag, blue_bag, correcting, correcting_and_approving, correcting_at_desk, decide,
+  green_bag, has_bag, hold, log, lose, reconsidering, red_bag, ruling_out, shown_pair, stages,
 }
 import ./mailbox { mailed }
 import ./main { play }
@@ -33,10 +33,18 @@ fn add(traveler: TestClient, id: Str, text: EntryText) {
 
 fn is_warned(tab: BrowserTab) -> Bool { tab.has_text(css("body"), "has changed since") }
 
-// Clicks a button, and says yes if there's a question.
-fn decide(tab: BrowserTab, button: Str) {
-  tab.click(button)
-  if tab.count(css("dialog")) > 0 { tab.click(css("dialog button", showing: "Yes")) }
+test "an approval is stopped once if the claim changes while its question is open" {
+  play(() => {
+    bo = joined("bo")
+    (held, lost) = (hold(joined("ann"), black_bag), lose(bo, black_bag))
+    tab = signed_in("admin").open_tab("/desk/{held}")
+    tab.click("Introduce ann and bo")
+    bo.send(Server.descriptions.add(lost, "On second thought, no ribbon"))
+    tab.click("Yes, introduce them")
+    expect is_warned(tab) and stages(bo) == [:suggested]
+    decide(tab, "Introduce ann and bo")
+    expect stages(bo) == [:introduced]
+  })
 }
 
 test "a decision is stopped once, even if the card went and came back" {
@@ -71,6 +79,45 @@ test "it isn't stopped if the screen was opened after the last change" {
   })
 }
 
+type Change = their_bag | their_bag_and_back | their_words | our_bag | our_words
+
+test "a near miss is stopped once if either bag or description has changed since it was read" {
+  change = Change.all[each(0..Change.all.size)]
+  play(() => {
+    (agent, bo) = (signed_in("admin"), joined("bo"))
+    (held, lost) = (log(agent, black_bag), lose(bo, blue_bag))
+    (tab, click, since) =
+      (agent.open_tab("/desk/{held}"), correcting_and_approving(agent, held, lost), checkpoint())
+    other_agent = invited("flo", :staff).0
+    match change {
+      :their_bag => _ = bo.send(correcting(lost, blue_bag, green_bag))
+      :their_bag_and_back => for (was, now) in [(blue_bag, green_bag), (green_bag, blue_bag)] {
+        _ = bo.send(correcting(lost, was, now))
+      }
+      :their_words => bo.send(Server.descriptions.add(lost, "A dent"))
+      :our_bag => _ = other_agent.send(correcting_at_desk(held, black_bag, green_bag))
+      :our_words => other_agent.send(Server.desk_bags.add_detail(held, "A dent"))
+    }
+
+    expect agent.send(click) fails e and e.code == "changed_elsewhere"
+
+    // The screen has followed the change by now, but the agent may not have noticed.
+    wait(10s)
+    decide(tab, "Correct ours and approve bo")
+    expect is_warned(tab)
+    expect if change is :our_bag {
+      has_bag(agent, held, green_bag, 1)
+    } else {
+      has_bag(agent, held, black_bag, 0)
+    }
+
+    expect stages(bo) == [:unmatched] and mailed("bo", since).is_empty()
+
+    decide(tab, "Correct ours and approve bo")
+    expect stages(bo) == [:awaiting_collection]
+  })
+}
+
 test "a near miss that went and came back is stopped once" {
   play(() => {
     (agent, ann) = (signed_in("admin"), joined("ann"))
@@ -102,19 +149,6 @@ test "so is a near miss that has become a suggestion" {
   })
 }
 
-test "the server refuses a screen that hasn't heard of a correction and its undoing" {
-  play(() => {
-    (agent, bo) = (signed_in("admin"), joined("bo"))
-    (held, lost) = (hold(joined("ann"), black_bag), lose(bo, black_bag))
-    seen = shown_pair(agent, held, lost)
-    correct(bo, lost, black_bag, blue_bag)
-    correct(bo, lost, blue_bag, black_bag)
-    for decision in [Server.decisions.approve(seen), Server.decisions.rule_out(seen)] {
-      expect agent.send(decision) fails e and e.code == "changed_elsewhere"
-    }
-  })
-}
-
 test "a near miss's button asks first, and yes is only for the claimant whom it named" {
   play(() => {
     (agent, bo, di) = (signed_in("admin"), joined("bo"), joined("di"))
@@ -134,6 +168,43 @@ test "a near miss's button asks first, and yes is only for the claimant whom it 
     tab.click("Yes, correct it and approve them")
     expect agent.send(Server.review.report(held)).bag == blue_bag
     expect (stages(bo), stages(di)) == ([:awaiting_collection], [:unmatched])
+  })
+}
+
+// ## Screens that are behind
+
+test "an approval is refused if a description has grown since the agent read it" {
+  play(() => {
+    (agent, bo) = (signed_in("admin"), joined("bo"))
+    (held, lost) = (hold(joined("ann"), black_bag), lose(bo, black_bag))
+    bo.send(Server.descriptions.add(lost, "Or perhaps a strap"))
+    expect agent.send(approving(held, lost)) fails e and e.code == "changed_elsewhere"
+    agent.send(Server.decisions.approve(shown_pair(agent, held, lost)))
+  })
+}
+
+test "the server refuses a screen that hasn't heard of a correction and its undoing" {
+  play(() => {
+    (agent, bo) = (signed_in("admin"), joined("bo"))
+    (held, lost) = (hold(joined("ann"), black_bag), lose(bo, black_bag))
+    seen = shown_pair(agent, held, lost)
+    correct(bo, lost, black_bag, blue_bag)
+    correct(bo, lost, blue_bag, black_bag)
+    for decision in [Server.decisions.approve(seen), Server.decisions.rule_out(seen)] {
+      expect agent.send(decision) fails e and e.code == "changed_elsewhere"
+    }
+  })
+}
+
+test "a late Reconsider doesn't undo a newer ruling" {
+  play(() => {
+    (agent, held, lost) =
+      (signed_in("admin"), hold(joined("ann"), black_bag), lose(joined("bo"), black_bag))
+    agent.send(ruling_out(held, lost))
+    click = reconsidering(agent, held, lost)
+    agent.send(click)
+    agent.send(ruling_out(held, lost))
+    expect agent.send(click) fails e and e.code == "changed_elsewhere"
   })
 }
 

@@ -6,9 +6,7 @@ import ./account { joined, signed_in }
 import ./descriptions { EntryText }
 import ./desk
 import ./earlier_data { promote_in_earlier_release }
-import ./helpers {
-  black_bag, correcting, hold, log, lose, red_bag, ruling_out, stages, withdrawing, yesterdays_bag,
-}
+import ./helpers { black_bag, correcting, hold, log, lose, red_bag, ruling_out, stages, withdrawing, yesterdays_bag }
 import ./main { play }
 import ./people { invited }
 import ./ledger
