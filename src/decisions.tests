@@ -3,14 +3,12 @@ import tasks
 import test_tabs { css }
 import server/scenarios { becomes_true }
 import ./account { joined, signed_in }
-import ./descriptions
 import ./helpers {
   approving, black_bag, calling_off, confirming, correcting, hold, lose, red_bag, stages,
   withdrawing,
 }
 import ./main { play }
 import ./people { invited }
-import ./review
 import ./my_bags
 import ./desk
 

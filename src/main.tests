@@ -4,7 +4,6 @@ import server/scenarios { TestClient, becomes_true }
 import ../share/bags { Bag }
 import ./account { joined, signed_in }
 import ./helpers { approving, black_bag, hold, log, lose, red_bag }
-import ./descriptions
 
 // Starts the server and runs a scene. Put any settings that the server needs here, as in "LIMIT=5".
 pub fn play(scene: fn()) {

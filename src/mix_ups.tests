@@ -3,7 +3,10 @@ import server/scenarios { becomes_true }
 import ../share/bags { Color }
 import ./account { joined, signed_in }
 import ./collection
-import ./helpers { approving, black_bag, blue_bag, code_of, confirming, flight, handing_in, hold, log, lose, red_bag, stages, yesterdays_bag }
+import ./helpers {
+  approving, black_bag, blue_bag, code_of, confirming, flight, handing_in, hold, log, lose, red_bag,
+  stages, yesterdays_bag,
+}
 import ./people { invited }
 import ./main { play }
 import ./desk

@@ -447,12 +447,21 @@ test "the server accepts and shows just what a plain model does" (
   check_steps([Step.approve(approved.0), :approve(approved.1)] + steps)
 }
 
-test "so it does once bags have been handed in" (approved: Pair, handed_in: Who, steps: Steps) {
+test "the server does what the model does once bags have been handed in" (
+  approved: Pair,
+  handed_in: Who,
+  steps: Steps,
+) {
   set_time_limit(5m)
   check_steps([Step.approve(approved), :hand_in(approved.holder), :hand_in(handed_in)] + steps)
 }
 
-test "and once there are near misses" (pair: Pair, part: Part, side: Side, steps: Steps) {
+test "the server does what the model does once there are near misses" (
+  pair: Pair,
+  part: Part,
+  side: Side,
+  steps: Steps,
+) {
   set_time_limit(5m)
   near: List<Step> = [:nudge(pair.at(side), side, part), :hand_in(pair.holder)]
   check_steps(near + steps + [Step.approve_near(pair)])
@@ -460,7 +469,7 @@ test "and once there are near misses" (pair: Pair, part: Part, side: Side, steps
 
 const tried = Pair { holder: :annika, owner: :bogdan }
 
-test "every step is tried on a match in each of its states" {
+test "the server does what the model does at each step on a match, in each of its states" {
   set_time_limit(5m)
   history: List<Step> = each(
     [],
@@ -478,7 +487,7 @@ test "every step is tried on a match in each of its states" {
   check_steps(history + [each_step()])
 }
 
-test "and on a bag at the desk in each of its states" {
+test "the server does what the model does at each step on a bag at the desk, in each state" {
   set_time_limit(5m)
   history: List<Step> = each(
     [],
@@ -491,7 +500,7 @@ test "and on a bag at the desk in each of its states" {
   check_steps([Step.hand_in(:annika)] + history + [each_step()])
 }
 
-test "and on a near miss in each of its states" {
+test "the server does what the model does at each step on a near miss, in each of its states" {
   set_time_limit(5m)
   near: List<Step> = [:nudge(:bogdan, :lost, :day), :hand_in(:annika)]
   history: List<Step> = each(near, [Step.rule_out(tried)] + near, near + [Step.approve_near(tried)])

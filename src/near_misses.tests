@@ -6,7 +6,6 @@ import ./account { joined, signed_in }
 import ./decisions
 import ./descriptions { EntryText }
 import ./desk
-import ./desk_bags
 import ./helpers {
   approving, calling_off, closing, code_of, correcting, correcting_and_approving,
   correcting_at_desk, decide, flight, guessing_near_miss, handing_in, has_bag, hold, landed, log,
@@ -97,7 +96,8 @@ fn seven_claims() -> List<Text> {
     + ["gil", "hal", "ivy", "jo"].map(name => lose(joined(name), blue, "Dented"))
 }
 
-test "a screen has the five with the most words in common, and counts the rest" with test_tabs {
+test "a screen has the five near misses with the most words in common, and counts the rest"
+    with test_tabs {
   play(() => {
     agent = signed_in("admin")
     (held, _) = (log_ours(agent), seven_claims())
@@ -108,7 +108,7 @@ test "a screen has the five with the most words in common, and counts the rest" 
   })
 }
 
-test "equals go by their filing, whatever differs and whenever they came to the desk" {
+test "near misses that tie go by their filing, whatever differs and whenever they came in" {
   play(() => {
     agent = signed_in("admin")
     lost = lose(joined("bo"), ours, "Panda sticker")
@@ -135,7 +135,8 @@ test "a bag that a traveler keeps has no near misses, until it's handed in" {
   })
 }
 
-test "one change corrects our bag and approves its claimant, who collects it" with test_tabs {
+test "one change corrects the desk's bag and approves a near miss, whose owner collects it"
+    with test_tabs {
   play(() => {
     ((ed, _), (flo, _), bo) = (invited("ed", :staff), invited("flo", :staff), joined("bo"))
     (held, lost) = (log_ours(ed), lose(bo, blue, "Panda sticker"))
@@ -158,7 +159,7 @@ test "one change corrects our bag and approves its claimant, who collects it" wi
   })
 }
 
-test "our bag takes the claimant's size, flight or day, and theirs stays as it was" {
+test "a near miss's approval gives the desk's bag the claim's size, flight or day" {
   theirs = each(
     Bag { ..ours, size: :large },
     Bag { ..ours, flight: flight("AA6135") },
@@ -174,7 +175,7 @@ test "our bag takes the claimant's size, flight or day, and theirs stays as it w
   })
 }
 
-test "the correction stays if the approval is called off" {
+test "a near miss's correction stays if its approval is called off" {
   play(() => {
     agent = signed_in("admin")
     (held, claims) = (log_ours(agent), seven_claims())
@@ -188,7 +189,7 @@ test "the correction stays if the approval is called off" {
   })
 }
 
-test "it's refused once the bag has been corrected five times" {
+test "approving a near miss is refused once the bag has been corrected five times" {
   corrections = each(4, 5)
   play(() => {
     (agent, bo) = (signed_in("admin"), joined("bo"))
@@ -210,7 +211,7 @@ test "it's refused once the bag has been corrected five times" {
   })
 }
 
-test "it's refused for a day that's now too long ago, but an old bag's color is corrected"
+test "a near miss can't correct a bag to a day that's too long ago, but can an old bag's color"
     with test_tabs {
   play(() => {
     (agent, bo) = (signed_in("admin"), joined("bo"))
@@ -226,7 +227,7 @@ test "it's refused for a day that's now too long ago, but an old bag's color is 
   })
 }
 
-test "if two agents click at once, exactly one goes through" {
+test "of two agents who approve a bag's near misses at once, exactly one succeeds" {
   (ed_time, flo_time) = each((0s, 0s), (1s, 0s), (0s, 1s))
   play(() => {
     ((ed, _), (flo, _)) = (invited("ed", :staff), invited("flo", :staff))
@@ -262,7 +263,7 @@ test "only an agent approves a near miss, and only once the bag is handed in" {
   })
 }
 
-test "a click is refused for bags that agree, or that are further apart" {
+test "bags that agree, or that are further apart, aren't approved as a near miss" {
   theirs = each(ours, landed(3), landed(0, blue))
   play(() => {
     agent = signed_in("admin")

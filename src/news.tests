@@ -5,7 +5,9 @@ import server/scenarios {
 import ./account { joined, signed_in }
 import ./descriptions
 import ./earlier_data { edit_while_stopped }
-import ./helpers { approving, black_bag, calling_off, closing, confirming, handing_in, hold, log, lose, red_bag }
+import ./helpers {
+  approving, black_bag, calling_off, closing, confirming, handing_in, hold, log, lose, red_bag,
+}
 import ./mailbox {
   asked_for_more_mail, called_off_mail, first_mail, introduced_mail, mail_about_black_bag, mailed,
   ready_to_collect_mail, returned_mail,
@@ -74,7 +76,7 @@ test "a mail that the relay put off doesn't arrive after a later one" {
   })
 }
 
-test "nor does one that's put off for one traveler, who holds up nobody else's" {
+test "a mail that's put off for one traveler doesn't arrive late, or hold up another's" {
   play(() => {
     (agent, bo, cy) = (signed_in("admin"), joined("bo"), joined("cy"))
     (black, red, since) = (log(agent, black_bag), log(agent, red_bag), checkpoint())
@@ -91,7 +93,7 @@ test "nor does one that's put off for one traveler, who holds up nobody else's" 
   })
 }
 
-test "mails that an earlier release queued keep their order too" {
+test "mails that an earlier release queued keep their order" {
   is_last_new = each(true, false)
   play(() => {
     (agent, (bo, bo_id)) = (signed_in("admin"), invited("bo"))
@@ -223,7 +225,7 @@ test "whatever goes wrong, a report's mails arrive in order, and the latest does
   check_mail(steps + [Step.relay_works, :next_news])
 }
 
-test "that goes for each trouble, at each point in the story" {
+test "a report's mails keep their order through each trouble, at each point in its story" {
   set_time_limit(5m)
   trouble: Step = each(:relay_is_slow, :relay_puts_off_bo, :relay_is_busy, :relay_hangs_up)
   recovery: List<Step> = each([:relay_works], [:server_crashes, :relay_works])

@@ -67,7 +67,7 @@ test "a decision is stopped once, even if the card went and came back" {
   })
 }
 
-test "it isn't stopped if the screen was opened after the last change" {
+test "a decision isn't stopped if the screen was opened after the last change" {
   play(() => {
     bo = joined("bo")
     (held, lost) = (hold(joined("ann"), black_bag, "Panda"), lose(bo, black_bag, "Panda"))
@@ -135,7 +135,7 @@ test "a near miss that went and came back is stopped once" {
   })
 }
 
-test "so is a near miss that has become a suggestion" {
+test "an approval is stopped once if a near miss has become a suggestion" {
   play(() => {
     (agent, ann) = (signed_in("admin"), joined("ann"))
     held = log(agent, black_bag, "Panda sticker, yellow strap")
@@ -320,7 +320,7 @@ test "a decision is stopped just when someone else has changed what the screen s
   check_warnings(screen, first_look, steps + [Step.click_last_button, :click_last_button])
 }
 
-test "that goes for each change before each decision, and for the agent's own changes" {
+test "each kind of decision is stopped by another's change, but not by the agent's own" {
   set_time_limit(5m)
   (first_look, history): (Look, List<Step>) =
     each((:black, []), (:blue, []), (:blue, [:click_last_button]), (:black, [:click_first_button]))
@@ -334,7 +334,7 @@ test "that goes for each change before each decision, and for the agent's own ch
   check_warnings(:held, first_look, history + change + List.filled(3, Step.click_last_button))
 }
 
-test "a claim's own screen has shown it before it has any match" {
+test "a change to a claim on its own screen stops a decision, even if it had no match yet" {
   check_warnings(:lost, :large_blue, [:bo_corrects(:black), :click_last_button, :click_last_button])
 }
 

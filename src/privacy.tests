@@ -11,7 +11,12 @@ import ./decisions { Verdict }
 import ./descriptions
 import ./desk_bags { FoundBag, Shelf }
 import ./handover { Handover }
-import ./helpers { approving, black_bag, blue_bag, calling_off, closing, code_of, confirming, correcting, correcting_at_desk, flight, green_bag, guessing_near_miss, handing_in, hold, holding_of, lose, loss_of, reconsidering, red_bag, rejecting, ruling_out, seen_pair, shown_pair, stages, withdrawing }
+import ./helpers {
+  approving, black_bag, blue_bag, calling_off, closing, code_of, confirming, correcting,
+  correcting_at_desk, flight, green_bag, guessing_near_miss, handing_in, hold, holding_of, lose,
+  loss_of, reconsidering, red_bag, rejecting, ruling_out, seen_pair, shown_pair, stages,
+  withdrawing,
+}
 import ./main { play }
 import ./people
 import ./reports
@@ -234,7 +239,7 @@ test "a stranger's name and address stay secret, through all that can happen aro
   )
 }
 
-// The same, with a guess at the desk's words for a bag that has been handed in.
+// Pries, and also guesses at the desk's words for a bag that has been handed in.
 fn pry_at_desk(outsider: TestClient, held_id: Str, lost_id: Str) {
   pry(outsider, held_id, lost_id)
   expect outsider.send(Server.descriptions.add(held_id, "Initials BT")) fails _
@@ -324,7 +329,7 @@ test "a claimant can't tell that the desk has a near miss for their bag" {
   })
 }
 
-test "nor can a traveler who has handed that bag in" {
+test "a traveler who has handed a bag in can't tell that it has a near miss" {
   set_time_limit(10m)
   two_worlds.run(play, worlds => {
     (agent, ann, bo) = (signed_in("admin"), joined("ann"), joined("bo"))

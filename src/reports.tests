@@ -1,7 +1,10 @@
 import test_tabs { css, open_tab }
 import server/scenarios { anonymous, kill, start, wait }
 import ./account { join_by_form, joined, signed_in }
-import ./helpers { approving, black_bag, closing, correcting, hold, landed, lose, loss_of, red_bag, withdrawing, yesterdays_bag }
+import ./helpers {
+  approving, black_bag, closing, correcting, hold, landed, lose, loss_of, red_bag, withdrawing,
+  yesterdays_bag,
+}
 import ./main { play }
 import ./my_bags
 

@@ -6,7 +6,9 @@ import ./account { joined, signed_in }
 import ./descriptions { EntryText }
 import ./desk
 import ./earlier_data { promote_in_earlier_release }
-import ./helpers { black_bag, correcting, hold, log, lose, red_bag, ruling_out, stages, withdrawing, yesterdays_bag }
+import ./helpers {
+  black_bag, correcting, hold, log, lose, red_bag, ruling_out, stages, withdrawing, yesterdays_bag,
+}
 import ./main { play }
 import ./people { invited }
 import ./ledger
@@ -88,7 +90,7 @@ test "a claimant who was made an agent can't read the detail once either day is 
   })
 }
 
-test "nor can they read the detail of a bag that a correction then matches with theirs" {
+test "a claimant who was made an agent can't read a bag that a correction later matches" {
   play(() => {
     (ann, (bo, bo_id)) = (joined("ann"), invited("bo"))
     (held, _) = (hold(ann, yesterdays_bag, "A panda"), lose(bo, black_bag))

@@ -134,7 +134,7 @@ test "a desk account files no report" {
     .contains("files no report")
 }
 
-test "nor does one that was promoted after its request began" {
+test "an account that was promoted after its request began files no report" {
   var earlier_tx = saved_state.fake_tx("", Moment.epoch())
   id = members.add_account(edit earlier_tx, "al@example.com", members.no_password(), database).id
   members.set_role(edit earlier_tx, id, Role.staff.rank(), members.allowed_by_app(), database)
