@@ -1,85 +1,18 @@
 #!/usr/bin/env python3
 """Runs the built server on the worst flight that we expect, and then on floods of reports that are
 meant to stall it."""
-import datetime, http.cookiejar, json, os, random, re, subprocess, tempfile, time, urllib.request, uuid
+import random, sys
+
+sys.dont_write_bytecode = True
+from harness import TODAY, file_bag, join_all, look, run, signed_in_agent
 
 TRAVELERS = 100
-MAX_SECONDS, MAX_BYTES = 5, 5_000_000
-URL, PASSWORD = os.environ["URL"], "a-long-password"
-TODAY = datetime.datetime.now(datetime.timezone.utc).date().isoformat()
-
-
-class Client:
-    def __init__(self):
-        cookies = urllib.request.HTTPCookieProcessor(http.cookiejar.CookieJar())
-        self.opener = urllib.request.build_opener(urllib.request.ProxyHandler({}), cookies)
-
-    def fetch(self, export, arguments):
-        headers = {"content-type": "application/json", "origin": URL, "idempotency-key": str(uuid.uuid4())}
-        request = urllib.request.Request(f"{URL}/_calls/{export}", json.dumps(arguments).encode(), headers)
-        try:
-            return self.opener.open(request, timeout=60).read()
-        except urllib.error.HTTPError as refusal:
-            raise SystemExit(f"{export} was refused: {refusal.read().decode()}")
-
-    def call(self, export, **arguments):
-        return json.loads(self.fetch(export, arguments) or "null")
-
-    def timed_call(self, export, **arguments):
-        start = time.monotonic()
-        reply = self.fetch(export, arguments)
-        seconds = time.monotonic() - start
-        print(f"{export}: {seconds:.2f} s, {len(reply) / 1e6:.2f} MB")
-        assert seconds < MAX_SECONDS, f"{export} is too slow"
-        assert len(reply) < MAX_BYTES, f"{export} is too large"
-        return json.loads(reply or "null")
-
-
-def wait_for(find):
-    deadline = time.monotonic() + 60
-    while not (found := find()):
-        assert time.monotonic() < deadline, "the server didn't answer in time"
-        time.sleep(0.02)
-    return found
-
-
-def is_serving():
-    try:
-        return Client().opener.open(f"{URL}/healthz", timeout=5)
-    except OSError:
-        return False
-
-
-def mailed_code(email):
-    with open("server.log") as log:
-        found = re.search(re.escape(email) + r".*?mail: +(\w{4}-\w{4}-\w{4})", log.read(), re.S)
-    return found and found[1]
-
-
-def join_all(name="Traveler", count=TRAVELERS):
-    accounts = [{"name": f"{name} {n}", "email": f"t{n}@example.com", "password": PASSWORD} for n in range(count)]
-    clients = [Client() for _ in accounts]
-    for client, account in zip(clients, accounts):
-        client.call("account/join", **account, code=None)
-        client.call("account/join", **account, code=wait_for(lambda: mailed_code(account["email"])))
-    return clients
-
-
-def look(sticker):
-    padding = " A scuffed corner, a squeaky wheel, and a strap that has been mended with tape." * 5
-    return {"color": "black", "size": "medium", "description": f"Sticker number{sticker}x.{padding}"}
-
-
-def signed_in_agent():
-    agent = Client()
-    agent.call("account/sign_in", email="admin@example.com", password=PASSWORD)
-    return agent
 
 
 def check_flight():
     """100 travelers each lost a black bag and took one just like it. That's 9,900 possible matches,
     and the desk still has to find the one loop that the descriptions spell out."""
-    travelers = join_all()
+    travelers = join_all(count=TRAVELERS)
     for n, traveler in enumerate(travelers):
         filing = {"flight": "BA117", "landed": TODAY, "lost": look(n), "held": look((n + 1) % TRAVELERS)}
         _, held_id = traveler.call("reports/file", filing=filing)
@@ -91,11 +24,6 @@ def check_flight():
     assert len(suggested) == TRAVELERS - 1 and suggested[0]["lost"]["traveler"] == "Traveler 0"
     assert agent.timed_call("ledger/page", query={})["total"] == 2 * TRAVELERS
     assert len(travelers[0].timed_call("mix_ups/mine")) == 1
-
-
-def file_bag(traveler, side, color, flight="BA117"):
-    filing = {"flight": flight, "landed": TODAY, side: look(0) | {"color": color}}
-    return traveler.call("reports/file", filing=filing)[0]
 
 
 def check_flood(reports_of, is_disabled=False):
@@ -158,23 +86,7 @@ FLOODS = [
     drawn(2),
 ]
 
-
-def run(check):
-    """Gives a check a server of its own, with no data."""
-    settings = {"ADMIN_EMAIL": "admin@example.com", "ADMIN_PASSWORD": PASSWORD, "SMTP": "log"}
-    settings["DATA"] = tempfile.mkdtemp(dir=".")
-    with open("server.log", "w") as log:
-        server = subprocess.Popen([os.environ["PROGRAM"]], env=os.environ | settings, stdout=log, stderr=log)
-        try:
-            wait_for(is_serving)
-            check()
-        finally:
-            server.terminate()
-            server.wait()
-
-
-if __name__ == "__main__":
-    run(check_flight)
-    for flood in FLOODS:
-        run(lambda: check_flood(flood))
-    run(lambda: check_flood(all_alike, is_disabled=True))
+run(check_flight)
+for flood in FLOODS:
+    run(lambda: check_flood(flood))
+run(lambda: check_flood(all_alike, is_disabled=True))

@@ -3,7 +3,7 @@
 import re, sys
 
 sys.dont_write_bytecode = True
-from crowded_flight import TODAY, file_bag, join_all, run, signed_in_agent
+from harness import TODAY, file_bag, join_all, log_bag, run, signed_in_agent
 
 
 def check_desk():
@@ -13,7 +13,7 @@ def check_desk():
     agent = signed_in_agent()
     for n in range(5000):
         bag = {"flight": "BA117" if n < 2000 else f"LH{n}", "landed": TODAY, "color": "black", "size": "medium"}
-        logged_id = agent.call("desk_bags/log", found={"bag": bag, "detail": "🧳" * 500, "shelf": "🧳" * 40})
+        logged_id = log_bag(agent, bag, detail="🧳" * 500, shelf="🧳" * 40)
     for traveler in crowd:
         crowd_id = file_bag(traveler, "lost", "black")
 
@@ -41,7 +41,7 @@ def check_near_misses():
     """One bag has 1,000 near misses with full descriptions, and the last to be filed is its owner's."""
     agent = signed_in_agent()
     bag = {"flight": "BA117", "landed": TODAY, "color": "blue", "size": "medium"}
-    held_id = agent.call("desk_bags/log", found={"bag": bag, "detail": "A panda", "shelf": "A3"})
+    held_id = log_bag(agent, bag)
     travelers = join_all()
     for n in range(1000):
         traveler = travelers[n // 10]

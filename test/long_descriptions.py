@@ -3,7 +3,7 @@
 import concurrent.futures, datetime, sys
 
 sys.dont_write_bytecode = True
-from crowded_flight import TODAY, join_all, run, signed_in_agent
+from harness import TODAY, join_all, log_bag, run, signed_in_agent
 
 
 def bag(days_ago=0, color="black"):
@@ -25,10 +25,6 @@ def for_each(travelers, work):
         return list(pool.map(work, range(len(travelers)), travelers))
 
 
-def log(agent, found):
-    return agent.call("desk_bags/log", found={"bag": found, "detail": "A panda", "shelf": "A3"})
-
-
 def text_of(statement):
     return ["".join(plain + shared for plain, shared in entry) for entry in statement["entries"]]
 
@@ -40,7 +36,7 @@ def check_full_days(entries, days):
         lambda n, traveler: [file_report(traveler, side, entries, n // 28) for side in ["lost", "held"] * 5],
     )
     agent = signed_in_agent()
-    red_id = log(agent, bag(color="red"))
+    red_id = log_bag(agent, bag(color="red"))
     overview = agent.timed_call("desk/overview")
     assert len(overview["to_compare"]) == 140 * days and overview["mix_ups"] and not overview["crowded_days"]
     agent.timed_call("review/report", id=red_id)
@@ -53,7 +49,7 @@ def check_full_days(entries, days):
 def check_claims(entries):
     """10 accounts each claim one bag 10 times, and the agent can read each claim whole."""
     agent = signed_in_agent()
-    held_id = log(agent, bag())
+    held_id = log_bag(agent, bag())
     for_each(join_all(count=10), lambda _, traveler: [file_report(traveler, "lost", entries) for _ in range(10)])
     suggested = agent.timed_call("review/report", id=held_id)["suggested"]
     assert [text_of(comparison["lost"]) for comparison in suggested] == [entries] * 100
