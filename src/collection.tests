@@ -6,7 +6,7 @@ import ./desk
 import ./earlier_data { promote_in_earlier_release }
 import ./helpers {
   approving, black_bag, calling_off, code_of, confirming, handing_in, hold, log, lose,
-  reconsidering, rejecting, stages, wrong_code,
+  reconsidering, red_bag, rejecting, stages, wrong_code,
 }
 import ./mailbox { first_mail, mail_about_black_bag, mailed, ready_to_collect_mail }
 import ./main { play }
@@ -45,6 +45,36 @@ test "an approved owner is mailed, and their page has a code in place of a way t
     tab.click("It isn't my bag")
     tab.click("Yes, it isn't mine")
     expect tab.count(css(".code")) == 0 and stages(bo) == [:unmatched]
+  })
+}
+
+test "an owner is told what refusing their bag will end, whether it's at the desk or not"
+    with test_tabs {
+  play(() => {
+    ((ed, _), ann, bo) = (invited("ed", :staff), joined("Ann"), joined("Bo"))
+    (ann_lost, ann_held, bo_lost) = (lose(ann, red_bag), hold(ann, black_bag), lose(bo, black_bag))
+    logged = log(ed, red_bag)
+    ed.send(approving(logged, ann_lost, red_bag))
+    tab = ann.open_tab("/")
+    expect tab.texts(css(".lost .steps li"))
+      == ["Reported", "Matched", "At the desk", "Back with you"]
+    expect tab.texts(css(".lost .steps [aria-current]")) == ["At the desk"]
+    tab.click("It isn't my bag")
+    expect tab.texts(css("dialog p"))
+      == ["Your code will stop working, and the desk goes on looking."]
+    tab.click("Cancel")
+
+    expect type_code(ed, logged, code_of(ann, ann_lost)) is :given_out
+    for screen in [tab, ed.open_tab("/desk")] {
+      mark = css(".mix-up li:first-child small")
+      expect becomes_true(10s, () => screen.texts(mark) == ["Collected at the desk"])
+    }
+
+    ed.send(approving(ann_held, bo_lost))
+    bo_tab = bo.open_tab("/")
+    bo_tab.click("It isn't my bag")
+    expect bo_tab.texts(css("dialog p"))
+      == ["This ends your introduction to Ann, and the desk goes on looking."]
   })
 }
 

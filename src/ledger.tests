@@ -3,7 +3,7 @@ import extra/data_table { Query }
 import server/scenarios { TestClient, wait }
 import ../share/bags { Bag }
 import ./account { joined, signed_in }
-import ./helpers { black_bag, flight, hold, lose, red_bag, withdrawing }
+import ./helpers { black_bag, blue_bag, flight, hold, lose, red_bag, withdrawing }
 import ./main { play }
 
 with scenarios
@@ -36,6 +36,22 @@ test "the desk searches, filters and sorts all the reports" with test_tabs {
     expect tab.texts(travelers) == ["ann", "bo", "bo"]
     tab.click("Medium black bag")
     expect tab.is_visible("Lost by bo")
+  })
+}
+
+test "bags are sorted by color and then size, and flights by their number" with test_tabs {
+  play(() => {
+    ann = joined("ann")
+    _ = lose(ann, Bag { ..blue_bag, size: :small, flight: flight("LH40") })
+    _ = lose(ann, Bag { ..red_bag, flight: flight("AF9") })
+    _ = lose(ann, Bag { ..red_bag, size: :small })
+    (tab, bags) = (signed_in("admin").open_tab("/reports"), css("tbody a"))
+    tab.click(css("th button", text: "Bag"))
+    expect tab.texts(bags) == ["Small red bag", "Large red bag", "Small blue bag"]
+    tab.click(css("th button", text: "Bag"))
+    expect tab.texts(bags) == ["Small blue bag", "Large red bag", "Small red bag"]
+    tab.click(css("th button", text: "Flight"))
+    expect tab.texts(bags) == ["Large red bag", "Small red bag", "Small blue bag"]
   })
 }
 

@@ -4,8 +4,8 @@ import ../share/bags { Color }
 import ./account { joined, signed_in }
 import ./collection
 import ./helpers {
-  approving, black_bag, blue_bag, code_of, confirming, flight, handing_in, hold, log, lose, red_bag,
-  stages, yesterdays_bag,
+  approving, black_bag, blue_bag, code_of, confirming, flight, green_bag, handing_in, hold, log,
+  lose, red_bag, stages, yesterdays_bag,
 }
 import ./people { invited }
 import ./main { play }
@@ -53,6 +53,25 @@ test "three bags that look alike are read as a three-way mix-up, by their detail
     tab.click("bo may have cy's bag")
     expect tab.texts(css(".suggested .lost .author a")) == ["cy", "ann"]
     expect tab.texts(css(".mix-up h3")) == ["Three-way mix-up"]
+  })
+}
+
+test "a loop of four is numbered for a traveler, and a long name is cut short in its ring"
+    with test_tabs {
+  play(() => {
+    travelers = ["Ann", "Bo", "Cy", "Bartholomew"].map(name => joined(name))
+    bags = [black_bag, red_bag, blue_bag, green_bag]
+    for i, traveler in travelers {
+      _ = (lose(traveler, bags[i]), hold(traveler, bags[(i + 1) % 4]))
+    }
+
+    (desk_tab, tab) = (signed_in("admin").open_tab("/desk"), travelers[0].open_tab("/"))
+    for screen in [desk_tab, tab] {
+      expect screen.texts(css(".mix-up h3")) == ["Loop of 4 travelers"]
+    }
+
+    expect desk_tab.texts(css(".mix-up svg text")) == ["Ann", "Bo", "Cy", "Bart…"]
+    expect tab.texts(css(".mix-up svg text")) == ["You", "2", "3", "4"]
   })
 }
 
@@ -188,6 +207,22 @@ test "two logged bags aren't drawn as one chain through the desk" {
     _ = (log(agent, red_bag), log(agent, black_bag), lose(ann, red_bag), lose(bo, black_bag))
     expect stages(ann) + stages(bo) == [:suggested, :suggested]
     expect agent.send(Server.desk.overview()).mix_ups.is_empty()
+  })
+}
+
+test "a traveler whose name is “the desk” isn't taken for the desk" with test_tabs {
+  play(() => {
+    (agent, ann, namesake) = (signed_in("admin"), joined("ann"), joined("td", name: "the desk"))
+    _ = (
+      hold(namesake, red_bag),
+      lose(ann, red_bag),
+      hold(ann, green_bag),
+      lose(namesake, green_bag),
+    )
+    tab = agent.open_tab("/desk")
+    expect tab.texts(css(".mix-up h3")) == ["Direct swap"] and tab.count(css(".mix-up .desk")) == 0
+    expect agent.send(Server.desk.overview()).mix_ups[0].legs.map(leg => leg.holder)
+      == [:named("the desk"), :named("ann")]
   })
 }
 

@@ -10,10 +10,7 @@ import ./decisions { NearPairing, Pairing, Verdict }
 import ./descriptions { EntryText }
 import ./desk
 import ./desk_bags
-import ./helpers {
-  black_bag, closing, confirming, correcting, correcting_at_desk, flight, handing_in, hold, lose,
-  red_bag, rejecting, withdrawing, wrong_code,
-}
+import ./helpers { black_bag, closing, confirming, correcting, correcting_at_desk, flight, handing_in, hold, lose, red_bag, rejecting, withdrawing, wrong_code }
 import ./main { play }
 import ./mix_ups
 import ./my_bags

@@ -87,6 +87,18 @@ test "a near miss differs in one thing, or by one day, and comes below the sugge
   })
 }
 
+test "neither color of a near miss is a word in common" with test_tabs {
+  play(() => {
+    (agent, words) = (signed_in("admin"), "Blue ribbon, black strap")
+    (held, _) = (log(agent, ours, words), lose(joined("bo"), blue, words))
+    tab = agent.open_tab("/desk/{held}")
+    expect tab.texts(css(".near-miss footer p")) == ["2 words in common"]
+    for side in ["held", "lost"] {
+      expect tab.texts(css(".near-miss .{side} mark")) == ["ribbon", "strap"]
+    }
+  })
+}
+
 // Seven travelers each report a lost blue bag. Returns their reports' ids.
 fn seven_claims() -> List<Text> {
   first: List<(Text, EntryText)> = [

@@ -93,6 +93,26 @@ test "a mail that's put off for one traveler doesn't arrive late, or hold up ano
   })
 }
 
+test "a slow mail holds up its traveler's next one, but nobody else's" {
+  play(() => {
+    (agent, bo, cy) = (signed_in("admin"), joined("bo"), joined("cy"))
+    (black, red) = (log(agent, black_bag), log(agent, red_bag))
+    (bo_lost, cy_lost, since) = (lose(bo, black_bag), lose(cy, red_bag), checkpoint())
+    set_peer("smtp", :slow(5s))
+    agent.send(approving(black, bo_lost))
+    wait(1s)
+    set_peer("smtp", :ok)
+    agent.send(calling_off(agent, black))
+    agent.send(approving(red, cy_lost, red_bag))
+
+    // The fake relay lists a mail as soon as it begins on it, and is still busy with Bo's first.
+    wait(3s)
+    expect since.outgoing_calls("MAIL bo@example.com").size == 1
+    expect since.outgoing_calls("MAIL cy@example.com").size == 1
+    expect mailed("bo", since) == [ready_to_collect_mail, called_off_mail]
+  })
+}
+
 test "mails that an earlier release queued keep their order" {
   is_last_new = each(true, false)
   play(() => {

@@ -7,10 +7,7 @@ import ./account { joined, signed_in }
 import ./decisions
 import ./descriptions { EntryText }
 import ./desk_bags
-import ./helpers {
-  approving, black_bag, blue_bag, correcting, correcting_and_approving, correcting_at_desk, decide,
-  green_bag, has_bag, hold, log, lose, reconsidering, red_bag, ruling_out, shown_pair, stages,
-}
+import ./helpers { approving, black_bag, blue_bag, correcting, correcting_and_approving, correcting_at_desk, decide, green_bag, has_bag, hold, log, lose, reconsidering, red_bag, ruling_out, shown_pair, stages }
 import ./mailbox { mailed }
 import ./main { play }
 import ./people { invited }

@@ -11,12 +11,7 @@ import ./decisions { Verdict }
 import ./descriptions
 import ./desk_bags { FoundBag, Shelf }
 import ./handover { Handover }
-import ./helpers {
-  approving, black_bag, blue_bag, calling_off, closing, code_of, confirming, correcting,
-  correcting_at_desk, flight, green_bag, guessing_near_miss, handing_in, hold, holding_of, lose,
-  loss_of, reconsidering, red_bag, rejecting, ruling_out, seen_pair, shown_pair, stages,
-  withdrawing,
-}
+import ./helpers { approving, black_bag, blue_bag, calling_off, closing, code_of, confirming, correcting, correcting_at_desk, flight, green_bag, guessing_near_miss, handing_in, hold, holding_of, lose, loss_of, reconsidering, red_bag, rejecting, ruling_out, seen_pair, shown_pair, stages, withdrawing }
 import ./main { play }
 import ./people
 import ./reports

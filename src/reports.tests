@@ -2,11 +2,12 @@ import test_tabs { css, open_tab }
 import server/scenarios { anonymous, kill, start, wait }
 import ./account { join_by_form, joined, signed_in }
 import ./helpers {
-  approving, black_bag, closing, correcting, hold, landed, lose, loss_of, red_bag, withdrawing,
-  yesterdays_bag,
+  approving, black_bag, closing, correcting, correcting_at_desk, flight, has_bag, hold, landed, log,
+  lose, loss_of, red_bag, withdrawing, yesterdays_bag,
 }
 import ./main { play }
 import ./my_bags
+import ./people { invited }
 
 with scenarios
 
@@ -112,6 +113,64 @@ test "a traveler corrects a report, and then withdraws it" with test_tabs {
     tab.click("Yes, withdraw it")
     expect tab.count(css(".report")) == 0
     expect tab.texts(css(".ended .badge")) == ["Withdrawn"]
+  })
+}
+
+test "canceling a correction saves nothing, and goes back to where it began" with test_tabs {
+  play(() => {
+    ((ed, _), bo) = (invited("ed", :staff), joined("Bo"))
+    theirs = Bag { ..black_bag, flight: flight("AA6135") }
+    (held, lost) = (log(ed, black_bag), lose(bo, theirs))
+    (desk_tab, tab) = (ed.open_tab("/desk/{held}"), bo.open_tab("/"))
+    desk_tab.click("Correct ours and approve Bo")
+    expect desk_tab.texts(css("dialog h2"))
+      == ["Correct our bag from BA 117 to AA 6135, and approve Bo?"]
+    desk_tab.click("Cancel")
+
+    for (screen, heading) in [
+      (desk_tab, "Correct a bag at the desk"),
+      (tab, "Correct the bag that you lost"),
+    ] {
+      address = screen.address()
+      screen.click("Correct")
+      expect screen.texts(css("h1")) == [heading]
+      screen.click("Red")
+      screen.click("Cancel")
+      expect screen.address() == address
+    }
+
+    expect has_bag(ed, held, black_bag, 0) and has_bag(ed, lost, theirs, 0)
+  })
+}
+
+test "either form for a correction explains a refusal, and keeps a change made elsewhere"
+    with test_tabs {
+  is_desks = each(true, false)
+  play(() => {
+    (agent, bo) = (signed_in("admin"), joined("bo"))
+    (id, large_bag) = (
+      if is_desks { log(agent, black_bag) } else { lose(bo, black_bag) },
+      Bag { ..black_bag, size: :large },
+    )
+    tab = if is_desks { agent.open_tab("/desk/{id}/correct") } else { bo.open_tab("/correct/{id}") }
+    tab.click("Red")
+    tab.type("Day it landed", "2026-03-01")
+    tab.click("Save")
+    expect tab.texts(css(".field-error")) == ["The desk only matches bags from the last 90 days."]
+
+    tab.type("Day it landed", "2027-03-01")
+    _ = if is_desks {
+      agent.send(correcting_at_desk(id, black_bag, large_bag))
+    } else {
+      bo.send(correcting(id, black_bag, large_bag))
+    }
+
+    wait(each(0s, 3s))
+    tab.click("Save")
+    expect has_bag(agent, id, large_bag, 1)
+    tab.click("Save")
+    expect has_bag(agent, id, Bag { ..large_bag, color: :red }, 2)
+    expect tab.address() == if is_desks { "/desk/{id}" } else { "/" }
   })
 }
 

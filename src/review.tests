@@ -7,11 +7,13 @@ import ./descriptions { EntryText }
 import ./desk
 import ./earlier_data { promote_in_earlier_release }
 import ./helpers {
-  black_bag, correcting, hold, log, lose, red_bag, ruling_out, stages, withdrawing, yesterdays_bag,
+  black_bag, correcting, handing_in, hold, log, lose, red_bag, ruling_out, stages, withdrawing,
+  yesterdays_bag,
 }
 import ./main { play }
 import ./people { invited }
 import ./ledger
+import ./desk_bags
 
 with scenarios
 
@@ -133,6 +135,22 @@ test "a ruling stays on both screens through a correction, and can still be reco
 }
 
 // ## Long descriptions
+
+test "the desk's entries come after the traveler's among the 200 words that count" with test_tabs {
+  (own_count, shared): (Int, List<Text>) = each((199, ["Panda"]), (200, []))
+  play(() => {
+    agent = signed_in("admin")
+    held = hold(joined("ann"), black_bag, List.filled(own_count, "a").join(" "))
+    agent.send(handing_in(held))
+    agent.send(Server.desk_bags.add_detail(held, "Panda sticker"))
+    _ = lose(joined("bo"), black_bag, "Panda sticker")
+    tab = agent.open_tab("/desk/{held}")
+    expect tab.texts(css(".suggested footer p"))
+      == [if shared.is_empty() { "0 words in common" } else { "1 word in common" }]
+    for side in ["held", "lost"] { expect tab.texts(css(".suggested .{side} mark")) == shared }
+    expect tab.texts(css(".suggested .by-desk blockquote")) == ["Panda sticker"]
+  })
+}
 
 table Alphabet | first_letter: Int {
   latin        | 0x61
