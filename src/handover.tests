@@ -1,7 +1,9 @@
 import test_tabs { css }
 import server/scenarios { becomes_true, kill, start, wait }
 import ./account { joined, signed_in }
-import ./helpers { approving, black_bag, confirming, hold, lose, rejecting, stages }
+import ./helpers {
+  approving, black_bag, calling_off, confirming, decide, hold, lose, rejecting, stages,
+}
 import ./main { play }
 import ./my_bags
 import ./desk
@@ -46,6 +48,26 @@ test "nobody but the approved owner can confirm, and a bag that's back isn't sug
     expect (stages(ann), stages(bo), stages(cy)) == ([:returned], [:returned], [:unmatched])
     expect ann.send(Server.my_bags.one(held)).partner is none
     expect bo.send(confirmation) fails e and e.message == "That report has already ended."
+  })
+}
+
+test "an owner whose introduction was replaced is stopped once, whichever button they press"
+    with test_tabs {
+  play(() => {
+    (agent, bo) = (signed_in("admin"), joined("bo"))
+    (first, second) = (hold(joined("ann"), black_bag), hold(joined("cy"), black_bag))
+    lost = lose(bo, black_bag)
+    agent.send(approving(first, lost))
+    tab = bo.open_tab("/")
+    tab.set_network(:offline)
+    agent.send(calling_off(agent, first))
+    agent.send(approving(second, lost))
+    tab.set_network(:ok)
+    wait(40s)
+    decide(tab, each("I have my bag back", "It isn't my bag"))
+    expect tab.has_text(css("body"), "has changed since") and stages(bo) == [:introduced]
+    decide(tab, "It isn't my bag")
+    expect stages(bo) == [:unmatched]
   })
 }
 

@@ -6,11 +6,7 @@ import ./account { joined, signed_in }
 import ./decisions
 import ./descriptions { EntryText }
 import ./desk
-import ./helpers {
-  approving, calling_off, closing, code_of, correcting, correcting_and_approving,
-  correcting_at_desk, decide, flight, guessing_near_miss, handing_in, has_bag, hold, landed, log,
-  lose, red_bag, ruling_out, shown_pair, stages, withdrawing, yesterdays_bag,
-}
+import ./helpers { approving, calling_off, closing, code_of, correcting, correcting_and_approving, correcting_at_desk, decide, flight, guessing_near_miss, handing_in, has_bag, hold, landed, log, lose, red_bag, ruling_out, shown_pair, stages, withdrawing, yesterdays_bag }
 import ./mailbox { mailed, ready_to_collect_mail }
 import ./main { play }
 import ./mix_ups

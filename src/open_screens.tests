@@ -7,7 +7,11 @@ import ./account { joined, signed_in }
 import ./decisions
 import ./descriptions { EntryText }
 import ./desk_bags
-import ./helpers { approving, black_bag, blue_bag, correcting, correcting_and_approving, correcting_at_desk, decide, green_bag, has_bag, hold, log, lose, reconsidering, red_bag, ruling_out, shown_pair, stages }
+import ./helpers {
+  approving, black_bag, blue_bag, calling_off, correcting, correcting_and_approving,
+  correcting_at_desk, decide, green_bag, has_bag, hold, log, lose, reconsidering, red_bag,
+  ruling_out, shown_pair, stages,
+}
 import ./mailbox { mailed }
 import ./main { play }
 import ./people { invited }
@@ -146,6 +150,49 @@ test "an approval is stopped once if a near miss has become a suggestion" {
   })
 }
 
+type Replacement = same_owner | other_owner | new_ruling
+
+test "undoing an approval or a ruling is stopped once if it was replaced under its card" {
+  (replacement, is_card_seen_going) = (Replacement.all[each(0..3)], each(false, true))
+  play(() => {
+    (agent, flo) = (signed_in("admin"), invited("flo", :staff).0)
+    held = hold(joined("ann"), black_bag)
+    (bo_lost, cy_lost) = (lose(joined("bo"), black_bag), lose(joined("cy"), black_bag))
+    is_ruling = replacement is :new_ruling
+    flo.send(if is_ruling { ruling_out(held, bo_lost) } else { approving(held, bo_lost) })
+    tab = agent.open_tab("/desk/{held}")
+    if not is_card_seen_going { tab.set_network(:offline) }
+    if not is_ruling { flo.send(calling_off(flo, held)) }
+    flo.send(reconsidering(flo, held, bo_lost))
+    wait(3s)
+    flo.send(match replacement {
+      :same_owner => approving(held, bo_lost)
+      :other_owner => approving(held, cy_lost)
+      :new_ruling => ruling_out(held, bo_lost)
+    })
+
+    tab.set_network(:ok)
+    wait(40s)
+    (button, card) = if is_ruling {
+      ("Reconsider", ".ruled-out")
+    } else {
+      ("Call it off", ".approved")
+    }
+
+    decide(tab, button)
+    if not is_card_seen_going {
+      expect tab.has_text(
+        css("body"),
+        "That wasn't saved, because this has changed since you opened it.",
+      )
+      expect tab.count(css(card)) == 1
+      decide(tab, button)
+    }
+
+    expect tab.count(css(card)) == 0
+  })
+}
+
 test "a near miss's button asks first, and yes is only for the claimant whom it named" {
   play(() => {
     (agent, bo, di) = (signed_in("admin"), joined("bo"), joined("di"))
@@ -190,6 +237,24 @@ test "the server refuses a screen that hasn't heard of a correction and its undo
     for decision in [Server.decisions.approve(seen), Server.decisions.rule_out(seen)] {
       expect agent.send(decision) fails e and e.code == "changed_elsewhere"
     }
+  })
+}
+
+test "calling off is stopped once if the approval is replaced while the click is on its way" {
+  play(() => {
+    (agent, flo, cy) = (signed_in("admin"), invited("flo", :staff).0, joined("cy"))
+    (held, cy_lost) = (hold(joined("ann"), black_bag), lose(cy, black_bag))
+    flo.send(approving(held, lose(joined("bo"), black_bag)))
+    tab = agent.open_tab("/desk/{held}")
+    tab.set_network(:late_request(5s))
+    decide(tab, "Call it off")
+    flo.send(calling_off(flo, held))
+    flo.send(approving(held, cy_lost))
+    tab.set_network(:ok)
+    wait(40s)
+    expect is_warned(tab) and stages(cy) == [:introduced]
+    decide(tab, "Call it off")
+    expect stages(cy) == [:unmatched]
   })
 }
 
