@@ -6,7 +6,10 @@ import ../share/bags { Bag }
 import ./account { joined, signed_in }
 import ./collection
 import ./contacts { Reach }
-import ./helpers { approving, black_bag, calling_off, confirming, correcting, correcting_and_approving, hold, holding_of, log, lose, loss_of, red_bag, rejecting, ruling_out, withdrawing }
+import ./helpers {
+  approving, black_bag, calling_off, confirming, correcting, correcting_and_approving, hold,
+  holding_of, log, lose, loss_of, red_bag, rejecting, ruling_out, withdrawing,
+}
 import ./main { play }
 import ./people { invited }
 import ./reports

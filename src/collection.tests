@@ -4,7 +4,10 @@ import server/scenarios { TestClient, becomes_true, checkpoint, kill, start, wai
 import ./account { joined, signed_in }
 import ./desk
 import ./earlier_data { promote_in_earlier_release }
-import ./helpers { approving, black_bag, calling_off, code_of, confirming, handing_in, hold, log, lose, reconsidering, red_bag, rejecting, stages, wrong_code }
+import ./helpers {
+  approving, black_bag, calling_off, code_of, confirming, handing_in, hold, log, lose,
+  reconsidering, red_bag, rejecting, stages, wrong_code,
+}
 import ./mailbox { first_mail, mail_about_black_bag, mailed, ready_to_collect_mail }
 import ./main { play }
 import ./my_bags

@@ -16,12 +16,19 @@ pub fn revision_of(db: State, id: Str) -> Int {
   db.entry_count(id) + db.report(id).earlier_bags.size
 }
 
-// What an agent had read when they decided. `revision` is the sum of the two reports'.
-pub data Pairing { held_id: Text, lost_id: Text, bag: Bag, revision: Int }
+// One report, as it was at some revision.
+pub data Version { id: Text, bag: Bag, revision: Int }
 
-pub fn pairing(db: State, held_id: Str, lost_id: Str) -> Pairing {
-  revision = revision_of(db, held_id) + revision_of(db, lost_id)
-  Pairing { held_id, lost_id, bag: db.report(held_id).bag, revision }
+// All that an agent had read when they decided. If they're undoing an approval or a ruling,
+// `decided_at` is when that was made, which tells it from a later one.
+pub data Pairing { held: Version, lost: Version, decided_at: Moment? = none }
+
+fn pairing(db: State, held_id: Str, lost_id: Str, decided_at: Moment? = none) -> Pairing {
+  Pairing { held: version(db, held_id), lost: version(db, lost_id), decided_at }
+}
+
+fn version(db: State, id: Str) -> Version {
+  Version { id, bag: db.report(id).bag, revision: revision_of(db, id) }
 }
 
 export mutation approve(_user: User, seen: Seen<Pairing>) -> After<Approval, ()> {
@@ -39,7 +46,7 @@ Approval is backend.Change {
 }
 
 fn introduce(user: User, edit db: State, edit tx: Tx, approved: Pairing, code: Code) {
-  Pairing { held_id, lost_id, .. } = approved
+  (held_id, lost_id) = (approved.held.id, approved.lost.id)
   db.introductions.insert(held_id, Introduction { lost_id, agent_id: user.id, at: tx.now })
   if db.report(held_id).came_to_desk() {
     collection.begin(edit db, edit tx, held_id, lost_id, code)
@@ -49,38 +56,28 @@ fn introduce(user: User, edit db: State, edit tx: Tx, approved: Pairing, code: C
   }
 }
 
-// What an agent had read of a near miss.
-pub data NearPairing { pairing: Pairing, lost_bag: Bag }
-
-pub fn near_pairing(db: State, held_id: Str, lost_id: Str) -> NearPairing {
-  NearPairing { pairing: pairing(db, held_id, lost_id), lost_bag: db.report(lost_id).bag }
-}
-
-export mutation correct_and_approve(
-  _user: User,
-  seen: Seen<NearPairing>,
-) -> After<NearApproval, ()> {
+export mutation correct_and_approve(_user: User, seen: Seen<Pairing>) -> After<NearApproval, ()> {
   After(NearApproval { seen, code: collection.draw_code() })
 }
 
-data NearApproval { seen: Seen<NearPairing>, code: Code }
+data NearApproval { seen: Seen<Pairing>, code: Code }
 
 // This is one change, so if either half is refused, nothing is saved.
 NearApproval is backend.Change {
   fn save(self, user: User, edit db: State, edit tx: Tx) {
-    spec ours_id = @seen.value.pairing.held_id
-    spec theirs_id = @seen.value.pairing.lost_id
+    spec ours_id = @seen.value.held.id
+    spec theirs_id = @seen.value.lost.id
 
     // Both halves are done: our bag is now the one that the agent saw claimed, and it's approved.
     claim if succeeds {
-      db.reports.row(ours_id)?.bag == @seen.value.lost_bag
+      db.reports.row(ours_id)?.bag == @seen.value.lost.bag
         and db.introductions.row(ours_id)?.lost_id == theirs_id
     }
 
     // It was a near miss, with our bag as the agent saw it, and the claim is left as it was.
     claim if succeeds {
       near_misses.is_near_miss(old db, ours_id, theirs_id)
-        and old db.reports.row(ours_id)?.bag == @seen.value.pairing.bag
+        and old db.reports.row(ours_id)?.bag == @seen.value.held.bag
         and db.reports.row(theirs_id) == old db.reports.row(theirs_id)
     }
 
@@ -89,38 +86,28 @@ NearApproval is backend.Change {
       fails and near_misses.is_near_pair never called
     }
 
-    Pairing { held_id, lost_id, .. } = @seen.value.pairing
+    (held_id, lost_id) = (@seen.value.held.id, @seen.value.lost.id)
     (held, lost) = (access.bag_at_desk(db, user, held_id), access.desk_report(db, user, lost_id))
     if not near_misses.is_near_miss(db, held_id, lost_id) {
       fail calls.invalid(why_not_near_miss(db, held_id, lost_id))
     }
 
-    @seen.check_unchanged(near_pairing(db, held_id, lost_id))
+    @seen.check_unchanged(pairing(db, held_id, lost_id))
     _ = reports.save_correction(edit db, held_id, Edit.of(held.bag, lost.bag), tx.now)
-    introduce(user, edit db, edit tx, @seen.value.pairing, @code)
+    introduce(user, edit db, edit tx, @seen.value, @code)
   }
 }
 
 export mutation rule_out(user: User, edit db: State, edit tx: Tx, seen: Seen<Pairing>) {
   check_undecided(db, user, seen)
-  db.ruled_out.insert((seen.value.held_id, seen.value.lost_id), Ruling {
+  db.ruled_out.insert((seen.value.held.id, seen.value.lost.id), Ruling {
     by_id: user.id,
     at: tx.now,
   })
 }
 
-// An approval or a ruling, as the agent who is undoing it saw it. The time tells it from a later
-// one.
-pub data Verdict { held_id: Text, lost_id: Text, at: Moment }
-
-export mutation call_off(
-  user: User,
-  edit db: State,
-  edit tx: Tx,
-  seen: Seen<Verdict>,
-  seen_pair: Seen<Pairing>,
-) {
-  held_id = seen.value.held_id
+export mutation call_off(user: User, edit db: State, edit tx: Tx, seen: Seen<Pairing>) {
+  held_id = seen.value.held.id
   _ = access.desk_report(db, user, held_id)
   Introduction { lost_id, at, .. } = db.introductions.get(held_id)
     else fail calls.invalid("That introduction has already been called off.")
@@ -129,8 +116,7 @@ export mutation call_off(
     fail calls.invalid("The owner has already confirmed that this bag is back.")
   }
 
-  seen.check_unchanged(Verdict { held_id, lost_id, at })
-  seen_pair.check_unchanged(pairing(db, held_id, lost_id))
+  seen.check_unchanged(pairing(db, held_id, lost_id, decided_at: at))
   end_introduction(edit db, edit tx, held_id, lost_id)
 }
 
@@ -140,23 +126,17 @@ pub fn end_introduction(edit db: State, edit tx: Tx, held_id: Str, lost_id: Str)
   news.tell(db, edit tx, lost_id, :called_off)
 }
 
-export mutation reconsider(
-  user: User,
-  edit db: State,
-  seen: Seen<Verdict>,
-  seen_pair: Seen<Pairing>,
-) {
-  (held_id, lost_id) = (seen.value.held_id, seen.value.lost_id)
+export mutation reconsider(user: User, edit db: State, seen: Seen<Pairing>) {
+  (held_id, lost_id) = (seen.value.held.id, seen.value.lost.id)
   _ = (access.desk_report(db, user, held_id), access.desk_report(db, user, lost_id))
   ruling = db.ruled_out.get((held_id, lost_id)) else return
-  seen.check_unchanged(Verdict { held_id, lost_id, at: ruling.at })
-  seen_pair.check_unchanged(pairing(db, held_id, lost_id))
+  seen.check_unchanged(pairing(db, held_id, lost_id, decided_at: ruling.at))
   db.ruled_out.remove((held_id, lost_id))
 }
 
 // Refuses unless the user may decide this match, and it's still suggested just as they saw it.
 fn check_undecided(db: State, user: User, seen: Seen<Pairing>) {
-  (held_id, lost_id) = (seen.value.held_id, seen.value.lost_id)
+  (held_id, lost_id) = (seen.value.held.id, seen.value.lost.id)
   _ = (access.desk_report(db, user, held_id), access.desk_report(db, user, lost_id))
   if not matching.is_suggested(db, held_id, lost_id) {
     fail calls.invalid(why_not_suggested(db, held_id, lost_id))

@@ -3,7 +3,10 @@ import tasks
 import test_tabs { css }
 import server/scenarios { becomes_true }
 import ./account { joined, signed_in }
-import ./helpers { approving, black_bag, calling_off, confirming, correcting, hold, lose, red_bag, stages, withdrawing }
+import ./helpers {
+  approving, black_bag, calling_off, confirming, correcting, hold, lose, red_bag, stages,
+  withdrawing,
+}
 import ./main { play }
 import ./people { invited }
 import ./my_bags

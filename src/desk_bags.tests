@@ -6,7 +6,10 @@ import ./account { joined, signed_in }
 import ./descriptions
 import ./desk
 import ./earlier_data { promote_in_earlier_release }
-import ./helpers { approving, black_bag, blue_bag, closing, correcting_at_desk, hold, landed, log, lose, red_bag, stages, today }
+import ./helpers {
+  approving, black_bag, blue_bag, closing, correcting_at_desk, hold, landed, log, lose, red_bag,
+  stages, today,
+}
 import ./ledger
 import ./main { play }
 import ./people { invited }

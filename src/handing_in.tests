@@ -10,7 +10,10 @@ import ./descriptions
 import ./desk
 import ./desk_bags
 import ./earlier_data { promote_in_earlier_release }
-import ./helpers { approving, black_bag, calling_off, closing, code_of, confirming, correcting, correcting_at_desk, handing_in, hold, log, lose, red_bag, ruling_out, shown_pair, stages, withdrawing }
+import ./helpers {
+  approving, black_bag, calling_off, closing, code_of, confirming, correcting, correcting_at_desk,
+  handing_in, hold, log, lose, red_bag, ruling_out, shown_pair, stages, withdrawing,
+}
 import ./mailbox {
   called_off_mail, closed_mail, handed_in_mail, mailed, ready_to_collect_mail, returned_mail,
 }

@@ -7,12 +7,12 @@ import ../share/bags { Bag }
 import ../share/flights { FlightNumber }
 import ../share/stages { Stage }
 import ./my_bags
-import ./decisions { NearPairing, Pairing, Verdict }
+import ./decisions { Pairing, Version }
 import ./descriptions { EntryText }
 import ./desk_bags { FoundBag, Shelf }
 import ./handover { Handover }
 import ./reports { Filing, Look, ReportSeen }
-import ./review
+import ./review { Comparison, Statement }
 
 // The day on which every scene starts.
 pub const today = time.Date { year: 2027, month: 3, day: 1 }
@@ -86,9 +86,23 @@ pub fn stages(traveler: TestClient) -> List<Stage> {
   traveler.send(Server.my_bags.list()).map(report => report.stage)
 }
 
+// A revision counts a report's entries and corrections, and a report is filed with one entry.
+pub fn as_filed(id: Str, bag: Bag, correction_count: Int = 0) -> Version {
+  Version { id, bag, revision: 1 + correction_count }
+}
+
 // Two reports as the agent sees them, if neither has been corrected or added to.
 pub fn seen_pair(held_id: Str, lost_id: Str, bag: Bag = black_bag) -> Seen<Pairing> {
-  Seen.of(Pairing { held_id, lost_id, bag, revision: 2 })
+  Seen.of(Pairing { held: as_filed(held_id, bag), lost: as_filed(lost_id, bag) })
+}
+
+// What an agent has read of a comparison that they've just been sent.
+pub fn pairing_of(shown: Comparison, decided_at: Moment? = none) -> Pairing {
+  Pairing { held: version_of(shown.held), lost: version_of(shown.lost), decided_at }
+}
+
+fn version_of(shown: Statement) -> Version {
+  Version { id: shown.id, bag: shown.bag, revision: shown.revision }
 }
 
 pub fn approving(held_id: Str, lost_id: Str, bag: Bag = black_bag) -> ExportCall<()> {
@@ -126,40 +140,33 @@ pub fn wrong_code(code: Str, n: Int = 1) -> Text {
 
 pub fn calling_off(agent: TestClient, held_id: Str) -> ExportCall<()> {
   approved = agent.send(Server.review.report(held_id)).approved else panic("not approved")
-  verdict = Verdict { held_id, lost_id: approved.comparison.lost.id, at: approved.at }
-  Server.decisions.call_off(Seen.of(verdict), Seen.of(approved.comparison.pairing))
+  Server.decisions.call_off(Seen.of(pairing_of(approved.comparison, decided_at: approved.at)))
 }
 
 // The pairing of two reports that the agent is shown, whatever has been added to them.
 pub fn shown_pair(agent: TestClient, held_id: Str, lost_id: Str) -> Seen<Pairing> {
   suggested = agent.send(Server.review.report(held_id)).suggested
-  Seen.of((suggested.first_where(it => it.lost.id == lost_id) else panic("not suggested")).pairing)
+  Seen.of(
+    pairing_of(suggested.first_where(it => it.lost.id == lost_id) else panic("not suggested"))
+  )
 }
 
 pub fn reconsidering(agent: TestClient, held_id: Str, lost_id: Str) -> ExportCall<()> {
   rulings = agent.send(Server.review.report(held_id)).ruled_out
   ruling = rulings.first_where(it => it.comparison.lost.id == lost_id) else panic("not ruled out")
-  verdict = Verdict { held_id, lost_id, at: ruling.at }
-  Server.decisions.reconsider(Seen.of(verdict), Seen.of(ruling.comparison.pairing))
+  Server.decisions.reconsider(Seen.of(pairing_of(ruling.comparison, decided_at: ruling.at)))
 }
 
 // The click on a near miss, as the agent is shown it now.
 pub fn correcting_and_approving(agent: TestClient, held_id: Str, lost_id: Str) -> ExportCall<()> {
   listed = agent.send(Server.review.report(held_id)).near_misses
   near_miss = listed.first_where(it => it.comparison.lost.id == lost_id) else panic("not listed")
-  Server.decisions.correct_and_approve(Seen.of(near_miss.seen))
+  Server.decisions.correct_and_approve(Seen.of(pairing_of(near_miss.comparison)))
 }
 
-// The same from a screen that may not list it, if neither description has been added to.
-pub fn guessing_near_miss(
-  held_id: Str,
-  lost_id: Str,
-  ours: Bag,
-  lost_bag: Bag,
-  correction_count: Int = 0,
-) -> ExportCall<()> {
-  pairing = Pairing { held_id, lost_id, bag: ours, revision: 2 + correction_count }
-  Server.decisions.correct_and_approve(Seen.of(NearPairing { pairing, lost_bag }))
+// The click on a near miss that the agent's screen may not list.
+pub fn guessing_near_miss(held: Version, lost: Version) -> ExportCall<()> {
+  Server.decisions.correct_and_approve(Seen.of(Pairing { held, lost }))
 }
 
 // Whether a report has this bag, after so many corrections.

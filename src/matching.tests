@@ -6,7 +6,9 @@ import ../share/bags { Bag }
 import ./account { joined, signed_in }
 import ./descriptions
 import ./desk
-import ./helpers { black_bag, blue_bag, correcting, flight, hold, lose, red_bag, stages, withdrawing, yesterdays_bag }
+import ./helpers {
+  black_bag, blue_bag, correcting, flight, hold, lose, red_bag, stages, withdrawing, yesterdays_bag,
+}
 import ./ledger
 import ./main { play }
 import ./review

@@ -6,11 +6,14 @@ import ../share/bags { Bag, Side }
 import ../share/stages { Stage }
 import ./account { joined, signed_in }
 import ./collection
-import ./decisions { NearPairing, Pairing, Verdict }
+import ./decisions { Pairing, Version }
 import ./descriptions { EntryText }
 import ./desk
 import ./desk_bags
-import ./helpers { black_bag, closing, confirming, correcting, correcting_at_desk, flight, handing_in, hold, lose, red_bag, rejecting, withdrawing, wrong_code }
+import ./helpers {
+  black_bag, closing, confirming, correcting, correcting_at_desk, flight, handing_in, hold, lose,
+  pairing_of, red_bag, rejecting, withdrawing, wrong_code,
+}
 import ./main { play }
 import ./mix_ups
 import ./my_bags
@@ -245,10 +248,8 @@ fn People.send(self, model: Model, step: Step) -> Bool {
   reply = match step {
     :approve(pair) => @agent.post_call(Server.decisions.approve(pairing(model, pair)))
     :rule_out(pair) => @agent.post_call(Server.decisions.rule_out(pairing(model, pair)))
-    :reconsider(pair) =>
-      @agent.post_call(Server.decisions.reconsider(@verdict(model, pair), pairing(model, pair)))
-    :call_off(pair) =>
-      @agent.post_call(Server.decisions.call_off(@verdict(model, pair), pairing(model, pair)))
+    :reconsider(pair) => @agent.post_call(Server.decisions.reconsider(@decided(model, pair)))
+    :call_off(pair) => @agent.post_call(Server.decisions.call_off(@decided(model, pair)))
     :confirm(who) => @client(who).post_call(confirming(@client(who), model.report(who, :lost).id))
     :reject(who) => @client(who).post_call(rejecting(@client(who), model.report(who, :lost).id))
     :ask(who, side) =>
@@ -285,7 +286,7 @@ fn People.send(self, model: Model, step: Step) -> Bool {
       @client(who).post_call(correcting(id, bag, nudged(bag, part)))
     }
     :approve_near(pair) =>
-      @agent.post_call(Server.decisions.correct_and_approve(near_pairing(model, pair)))
+      @agent.post_call(Server.decisions.correct_and_approve(pairing(model, pair)))
   }
 
   // A 500 would mean that only a rule or a panic had stopped it.
@@ -299,22 +300,21 @@ fn People.code_for(self, model: Model, holder: Who) -> Text? {
   @client(owner).send(Server.my_bags.one(model.report(owner, :lost).id)).pickup?.code
 }
 
+fn ModelReport.version(self) -> Version {
+  Version { id: @id, bag: @bag, revision: @entry_count() + @correction_count }
+}
+
 fn pairing(model: Model, pair: Pair) -> Seen<Pairing> {
   (held, lost) = (model.report(pair.holder, :held), model.report(pair.owner, :lost))
-  revision = held.entry_count() + lost.entry_count() + held.correction_count + lost.correction_count
-  Seen.of(Pairing { held_id: held.id, lost_id: lost.id, bag: held.bag, revision })
+  Seen.of(Pairing { held: held.version(), lost: lost.version() })
 }
 
-fn near_pairing(model: Model, pair: Pair) -> Seen<NearPairing> {
-  lost_bag = model.report(pair.owner, :lost).bag
-  Seen.of(NearPairing { pairing: pairing(model, pair).value, lost_bag })
-}
-
-fn People.verdict(self, model: Model, pair: Pair) -> Seen<Verdict> {
-  (held_id, lost_id) = (model.report(pair.holder, :held).id, model.report(pair.owner, :lost).id)
-  shown = @agent.send(Server.review.report(held_id))
-  decided = shown.ruled_out.first_where(it => it.comparison.lost.id == lost_id)
-  Seen.of(Verdict { held_id, lost_id, at: decided?.at else shown.approved?.at else Moment.epoch() })
+// The model has no clock, so the time of a ruling or an approval comes from the screen.
+fn People.decided(self, model: Model, pair: Pair) -> Seen<Pairing> {
+  read = pairing(model, pair).value
+  shown = @agent.send(Server.review.report(read.held.id))
+  ruling = shown.ruled_out.first_where(it => it.comparison.lost.id == read.lost.id)
+  Seen.of(Pairing { ..read, decided_at: ruling?.at else shown.approved?.at else Moment.epoch() })
 }
 
 fn check_screens(traveler: TestClient, who: Who, model: Model) {
@@ -374,8 +374,9 @@ fn check_near_misses(agent: TestClient, model: Model) {
   pairs = Who.all.flat_map(holder => Who.all.map(owner => Pair { holder, owner }))
   for (who, side), report in model.reports {
     expected = pairs.filter(pair => pair.at(side) == who and model.is_near_miss(pair))
-    expect agent.send(Server.review.report(report.id)).near_misses.map(it => it.seen)
-      == expected.map(pair => near_pairing(model, pair).value)
+    expect agent.send(Server.review.report(report.id)).near_misses
+        .map(it => pairing_of(it.comparison))
+      == expected.map(pair => pairing(model, pair).value)
   }
 }
 
@@ -383,7 +384,8 @@ fn check_rulings(agent: TestClient, model: Model) {
   for (who, side), report in model.reports {
     expected = model.ruled_out.filter(pair => pair.at(side) == who)
     if expected.is_empty() { continue }
-    shown = agent.send(Server.review.report(report.id)).ruled_out.map(it => it.comparison.pairing)
+    shown =
+      agent.send(Server.review.report(report.id)).ruled_out.map(it => pairing_of(it.comparison))
     expect shown.size == expected.size
     expect expected.all(pair => shown.has(pairing(model, pair).value))
   }

@@ -6,7 +6,11 @@ import ./account { joined, signed_in }
 import ./decisions
 import ./descriptions { EntryText }
 import ./desk
-import ./helpers { approving, calling_off, closing, code_of, correcting, correcting_and_approving, correcting_at_desk, decide, flight, guessing_near_miss, handing_in, has_bag, hold, landed, log, lose, red_bag, ruling_out, shown_pair, stages, withdrawing, yesterdays_bag }
+import ./helpers {
+  approving, as_filed, calling_off, closing, code_of, correcting, correcting_and_approving,
+  correcting_at_desk, decide, flight, guessing_near_miss, handing_in, has_bag, hold, landed, log,
+  lose, red_bag, ruling_out, shown_pair, stages, withdrawing, yesterdays_bag,
+}
 import ./mailbox { mailed, ready_to_collect_mail }
 import ./main { play }
 import ./mix_ups
@@ -257,11 +261,11 @@ test "only an agent approves a near miss, and only once the bag is handed in" {
   play(() => {
     (agent, ann, bo) = (signed_in("admin"), joined("ann"), joined("bo"))
     (held, lost, own) = (hold(ann, ours), lose(bo, blue), lose(ann, blue))
-    click = guessing_near_miss(held, lost, ours, blue)
+    click = guessing_near_miss(as_filed(held, ours), as_filed(lost, blue))
     expect agent.send(click) fails e and e.message == "That bag isn't at the desk."
     agent.send(handing_in(held, ours))
     for traveler in [ann, bo] { expect traveler.send(click) fails e and e.kind is :forbidden }
-    expect agent.send(guessing_near_miss(held, own, ours, blue)) fails e
+    expect agent.send(guessing_near_miss(as_filed(held, ours), as_filed(own, blue))) fails e
       and e.message.contains("aren't a near miss")
 
     wait(10s)
@@ -276,7 +280,7 @@ test "bags that agree, or that are further apart, aren't approved as a near miss
   play(() => {
     agent = signed_in("admin")
     (held, lost) = (log_ours(agent), lose(joined("bo"), theirs))
-    expect agent.send(guessing_near_miss(held, lost, ours, theirs)) fails e
+    expect agent.send(guessing_near_miss(as_filed(held, ours), as_filed(lost, theirs))) fails e
       and e.message.contains("aren't a near miss")
   })
 }
@@ -316,8 +320,9 @@ test "a pair that couldn't be approved isn't a near miss" {
     agent = signed_in("admin")
     (held, lost) = obstructed(agent, obstacle)
     for id in [held, lost] { expect listed(agent, id).is_empty() }
-    expect agent.send(guessing_near_miss(held, lost, ours, blue, correction_count: 1)) fails e
-      and e.message == obstacle.refusal
+    expect agent.send(
+      guessing_near_miss(as_filed(held, ours), as_filed(lost, blue, correction_count: 1))
+    ) fails e and e.message == obstacle.refusal
     expect has_bag(agent, held, ours, 0)
   })
 }

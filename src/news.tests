@@ -5,7 +5,9 @@ import server/scenarios {
 import ./account { joined, signed_in }
 import ./descriptions
 import ./earlier_data { edit_while_stopped }
-import ./helpers { approving, black_bag, calling_off, closing, confirming, handing_in, hold, log, lose, red_bag }
+import ./helpers {
+  approving, black_bag, calling_off, closing, confirming, handing_in, hold, log, lose, red_bag,
+}
 import ./mailbox {
   asked_for_more_mail, called_off_mail, first_mail, introduced_mail, mail_about_black_bag, mailed,
   ready_to_collect_mail, returned_mail,

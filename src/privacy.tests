@@ -7,11 +7,16 @@ import ../share/bags { Bag, Side }
 import ./account { joined, mailed_code, signed_in }
 import ./collection
 import ./contacts { Reach }
-import ./decisions { Verdict }
+import ./decisions { Pairing }
 import ./descriptions
 import ./desk_bags { FoundBag, Shelf }
 import ./handover { Handover }
-import ./helpers { approving, black_bag, blue_bag, calling_off, closing, code_of, confirming, correcting, correcting_at_desk, flight, green_bag, guessing_near_miss, handing_in, hold, holding_of, lose, loss_of, reconsidering, red_bag, rejecting, ruling_out, seen_pair, shown_pair, stages, withdrawing }
+import ./helpers {
+  approving, as_filed, black_bag, blue_bag, calling_off, closing, code_of, confirming, correcting,
+  correcting_at_desk, flight, green_bag, guessing_near_miss, handing_in, hold, holding_of, lose,
+  loss_of, reconsidering, red_bag, rejecting, ruling_out, seen_pair, shown_pair, stages,
+  withdrawing,
+}
 import ./main { play }
 import ./people
 import ./reports
@@ -23,11 +28,11 @@ with scenarios
 // is never told the other report's id, but here they've guessed it.
 fn pry(outsider: TestClient, held_id: Str, lost_id: Str) {
   _ = (outsider.send(Server.my_bags.list()), outsider.send(Server.mix_ups.mine()))
-  verdict = Seen.of(Verdict { held_id, lost_id, at: Moment.epoch() })
-  expect outsider.send(Server.decisions.approve(seen_pair(held_id, lost_id))) fails _
+  decided = Seen.of(Pairing { ..seen_pair(held_id, lost_id).value, decided_at: Moment.epoch() })
+  expect outsider.send(approving(held_id, lost_id)) fails _
   expect outsider.send(ruling_out(held_id, lost_id)) fails _
-  expect outsider.send(Server.decisions.call_off(verdict, seen_pair(held_id, lost_id))) fails _
-  expect outsider.send(Server.decisions.reconsider(verdict, seen_pair(held_id, lost_id))) fails _
+  expect outsider.send(Server.decisions.call_off(decided)) fails _
+  expect outsider.send(Server.decisions.reconsider(decided)) fails _
   for id in [held_id, lost_id] {
     _ = (outsider.post_call(Server.my_bags.one(id)), outsider.post_call(Server.review.report(id)))
 
@@ -48,7 +53,9 @@ fn pry(outsider: TestClient, held_id: Str, lost_id: Str) {
     outsider.post_call(correcting_at_desk(held_id, black_bag, red_bag)),
     outsider.post_call(Server.desk_bags.add_detail(held_id, "Initials BT")),
     outsider.post_call(Server.collection.give_out(held_id, "000000")),
-    outsider.post_call(guessing_near_miss(held_id, lost_id, black_bag, blue_bag)),
+    outsider.post_call(
+      guessing_near_miss(as_filed(held_id, black_bag), as_filed(lost_id, blue_bag))
+    ),
   ] {
     expect reply.status() == 403
   }

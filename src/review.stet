@@ -3,7 +3,7 @@ import server/backend { User }
 import ../share/bags { Bag, Side }
 import ../share/stages { Stage }
 import ./access
-import ./decisions { NearPairing, Pairing }
+import ./decisions
 import ./matching
 import ./mix_ups { MixUp }
 import ./near_misses { Difference }
@@ -33,9 +33,9 @@ pub data Statement {
   other_ids: List<Text>,
 }
 
-pub data Comparison { pairing: Pairing, held: Statement, lost: Statement, shared_count: Int }
+pub data Comparison { held: Statement, lost: Statement, shared_count: Int }
 
-pub data NearMiss { comparison: Comparison, seen: NearPairing, difference: Difference }
+pub data NearMiss { comparison: Comparison, difference: Difference }
 
 // A comparison that has been approved, or ruled out.
 pub data Decided { comparison: Comparison, decided_by: Text, at: Moment }
@@ -129,10 +129,9 @@ fn closest_first(db: State, user: User, id: Str, other_ids: [Text]) -> List<Text
 
 fn near_miss(db: State, user: User, id: Str, other_id: Str) -> NearMiss {
   comparison = compare_either_way(db, user, id, other_id)
-  seen = decisions.near_pairing(db, comparison.held.id, comparison.lost.id)
   difference =
-    near_misses.difference(seen.pairing.bag, seen.lost_bag) else panic("it's a near miss")
-  NearMiss { comparison, seen, difference }
+    near_misses.difference(comparison.held.bag, comparison.lost.bag) else panic("it's a near miss")
+  NearMiss { comparison, difference }
 }
 
 fn approved(db: State, user: User, id: Str) -> Decided? {
@@ -174,7 +173,6 @@ fn compare(db: State, user: User, held_id: Str, lost_id: Str) -> Comparison {
 
   shared = words.in_common(keywords_of(db, user, held_id), keywords_of(db, user, lost_id))
   Comparison {
-    pairing: decisions.pairing(db, held_id, lost_id),
     held: statement(db, user, held_id, shared),
     lost: statement(db, user, lost_id, shared),
     shared_count: shared.size,

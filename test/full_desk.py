@@ -6,6 +6,11 @@ sys.dont_write_bytecode = True
 from harness import TODAY, file_bag, join_all, log_bag, run, signed_in_agent
 
 
+def pairing_of(comparison):
+    read = {side: {part: comparison[side][part] for part in ["id", "bag", "revision"]} for side in ["held", "lost"]}
+    return read | {"decided_at": None}
+
+
 def check_desk():
     """The desk has 5,000 bags with the longest details and shelves. 2,000 look alike, and 98
     travelers claim those, for whom the rest are near misses. One is handed in, and collected."""
@@ -18,14 +23,14 @@ def check_desk():
         crowd_id = file_bag(traveler, "lost", "black")
 
     held_id, lost_id = file_bag(ann, "held", "red"), file_bag(bo, "lost", "red")
-    pairing = agent.call("review/report", id=held_id)["suggested"][0]["pairing"]
-    agent.timed_call("desk_bags/hand_in", seen={"id": held_id, "bag": pairing["bag"]}, shelf="A3")
+    pairing = pairing_of(agent.call("review/report", id=held_id)["suggested"][0])
+    agent.timed_call("desk_bags/hand_in", seen={"id": held_id, "bag": pairing["held"]["bag"]}, shelf="A3")
     agent.timed_call("decisions/approve", seen=pairing)
     assert len(agent.timed_call("desk/overview")["at_desk"]) == 5001
     assert agent.timed_call("review/report", id=logged_id)["unshown_near_miss_count"] == 93
     review = agent.timed_call("review/report", id=crowd_id)
     assert (review["unshown_count"], review["unshown_near_miss_count"]) == (1900, 2995)
-    agent.timed_call("decisions/correct_and_approve", seen=review["near_misses"][0]["seen"])
+    agent.timed_call("decisions/correct_and_approve", seen=pairing_of(review["near_misses"][0]["comparison"]))
     agent.timed_call("ledger/page", query={})
     crowd[-1].timed_call("my_bags/list")
     crowd[-1].timed_call("mix_ups/mine")
@@ -50,9 +55,9 @@ def check_near_misses():
             traveler.call("descriptions/add", id=lost_id, text=text)
 
     review = agent.timed_call("review/report", id=held_id)
-    closest = review["near_misses"][0]
-    assert closest["comparison"]["lost"]["id"] == lost_id and review["unshown_near_miss_count"] == 995
-    agent.timed_call("decisions/correct_and_approve", seen=closest["seen"])
+    closest = review["near_misses"][0]["comparison"]
+    assert closest["lost"]["id"] == lost_id and review["unshown_near_miss_count"] == 995
+    agent.timed_call("decisions/correct_and_approve", seen=pairing_of(closest))
     assert agent.timed_call("review/report", id=held_id)["near_misses"] == []
 
 

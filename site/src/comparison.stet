@@ -1,10 +1,8 @@
 // A holder's detail and a claimant's description, side by side.
-import calls
 import locale
 import widgets/dialog
 import widgets/relative_time { RelativeTime }
 import ../../share/bags { Bag, Side }
-import ../../src/decisions { Verdict }
 import ../../src/descriptions
 import ../../src/near_misses { Difference }
 import ../../src/review { Comparison, Decided, NearMiss, Statement }
@@ -31,17 +29,14 @@ pub view SuggestedMatch(comparison: Comparison, on.decide: Decision) {
       await dialog.confirm("Introduce {@both}?", detail, accept: "Yes, introduce them")
     }
 
-    if is_sure { await on.decide(:approve(comparison.pairing)) }
+    if is_sure { await on.decide(:approve) }
   }
 
   <article class="card stack suggested">
     <BothSides comparison={comparison} may_ask={true}/>
     <footer class="row">
       <SharedCount comparison={comparison}/>
-      <button
-        aria-label="Rule out {@both}"
-        on.click={await on.decide(:rule_out(comparison.pairing))}
-      >
+      <button aria-label="Rule out {@both}" on.click={await on.decide(:rule_out)}>
         "Not a match"
       </button>
       if comparison.held.came_to_desk {
@@ -58,8 +53,8 @@ pub view SuggestedMatch(comparison: Comparison, on.decide: Decision) {
 }
 
 pub view NearMissMatch(near_miss: NearMiss, on.decide: Decision) {
-  live (label, ours) = part_of(near_miss.seen.pairing.bag, near_miss.difference)
-  live theirs = part_of(near_miss.seen.lost_bag, near_miss.difference).1
+  live (label, ours) = part_of(near_miss.comparison.held.bag, near_miss.difference)
+  live theirs = part_of(near_miss.comparison.lost.bag, near_miss.difference).1
   live owner = near_miss.comparison.lost.traveler
 
   action approve() {
@@ -67,7 +62,7 @@ pub view NearMissMatch(near_miss: NearMiss, on.decide: Decision) {
 
     question = "Correct our bag from {@ours} to {@theirs}, and approve {@owner}?"
     if await dialog.confirm(question, code_detail, accept: "Yes, correct it and approve them") {
-      await on.decide(:correct_and_approve(near_miss.seen))
+      await on.decide(:correct_and_approve)
     }
   }
 
@@ -97,17 +92,7 @@ view SharedCount(comparison: Comparison) {
   <p class="muted">"{comparison.shared_count.with_noun("word", "words")} in common"</p>
 }
 
-fn verdict(decided: Decided) -> Verdict {
-  Verdict {
-    held_id: decided.comparison.held.id,
-    lost_id: decided.comparison.lost.id,
-    at: decided.at,
-  }
-}
-
 pub view ApprovedMatch(approved: Decided, is_returned: Bool, on.decide: Decision) {
-  live decision = calls.deciding_on(verdict(approved))
-
   action call_off() {
     skip if running
 
@@ -123,7 +108,7 @@ pub view ApprovedMatch(approved: Decided, is_returned: Bool, on.decide: Decision
       accept: "Yes, call it off",
       is_destructive: true,
     ) {
-      await on.decide(:call_off(approved.comparison.pairing, @decision.seen))
+      await on.decide(:call_off)
     }
   }
 
@@ -137,7 +122,6 @@ pub view ApprovedMatch(approved: Decided, is_returned: Bool, on.decide: Decision
 }
 
 pub view RuledOutMatch(ruled_out: Decided, may_reconsider: Bool, on.decide: Decision) {
-  live decision = calls.deciding_on(verdict(ruled_out))
   live bags_differ = ruled_out.comparison.held.bag != ruled_out.comparison.lost.bag
 
   <article class="card stack ruled-out">
@@ -145,11 +129,7 @@ pub view RuledOutMatch(ruled_out: Decided, may_reconsider: Bool, on.decide: Deci
     <footer class="row">
       <Signature verb="Ruled out" decided={ruled_out} class="status"/>
       if may_reconsider {
-        <button
-          on.click={await on.decide(:reconsider(ruled_out.comparison.pairing, @decision.seen))}
-        >
-          "Reconsider"
-        </button>
+        <button on.click={await on.decide(:reconsider)}>"Reconsider"</button>
       }
     </footer>
   </article>

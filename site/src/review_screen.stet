@@ -9,7 +9,7 @@ import ./custody_card { CustodyCard }
 import ./layout { Field, Shell }
 import ./mix_up_card { MixUpCard }
 import ./progress { StageBadge }
-import ./reading { Decision, reading }
+import ./reading { reading }
 import ./suitcase { BagHeading }
 
 view ReviewScreen(id: Text) at "/desk/{id}" in Shell {
@@ -58,19 +58,19 @@ view ReviewScreen(id: Text) at "/desk/{id}" in Shell {
             on.add_detail={await @memory.add_detail(value)}
           />
         }
-        <Matches report={@report} on.decide={await @memory.decide(value)}/>
+        <Matches report={@report} memory={@memory}/>
       </div>
       if @report.mix_up is some(mix_up) { <MixUpCard mix_up={mix_up}/> }
     </div>
   </main>
 }
 
-view Matches(report: Review, on.decide: Decision) {
+view Matches(report: Review, memory: reading) {
   if report.approved is some(approved) {
     <ApprovedMatch
       approved={approved}
       is_returned={report.stage is :returned}
-      on.decide={await on.decide(value)}
+      on.decide={await memory.decide(value, approved.comparison)}
     />
   } else if report.suggested.is_empty() {
     <div class="card">
@@ -82,7 +82,7 @@ view Matches(report: Review, on.decide: Decision) {
     </div>
   }
   for comparison in report.suggested key (comparison.held.id, comparison.lost.id) {
-    <SuggestedMatch comparison={comparison} on.decide={await on.decide(value)}/>
+    <SuggestedMatch comparison={comparison} on.decide={await memory.decide(value, comparison)}/>
   }
   if report.unshown_count > 0 {
     <p class="alert">
@@ -91,7 +91,7 @@ view Matches(report: Review, on.decide: Decision) {
   }
   if not report.near_misses.is_empty() { <h2>"Near misses"</h2> }
   for near in report.near_misses key (near.comparison.held.id, near.comparison.lost.id) {
-    <NearMissMatch near_miss={near} on.decide={await on.decide(value)}/>
+    <NearMissMatch near_miss={near} on.decide={await memory.decide(value, near.comparison)}/>
   }
   if report.unshown_near_miss_count > 0 {
     <p class="alert">
@@ -103,7 +103,7 @@ view Matches(report: Review, on.decide: Decision) {
     <RuledOutMatch
       ruled_out={decided}
       may_reconsider={not report.stage.is_ended}
-      on.decide={await on.decide(value)}
+      on.decide={await memory.decide(value, decided.comparison)}
     />
   }
 }
