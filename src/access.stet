@@ -9,7 +9,8 @@ import ./state { Code, Contact, Report, Shelf, State }
 // By id, from the oldest.
 pub type Reports = Map<Text, Report>
 
-fn is_agent(user: User) -> Bool { user.role >= Role.staff.rank() }
+// Whether the account has a desk role. That's enough for names and People, but not for reports.
+fn is_staff(user: User) -> Bool { user.role >= Role.staff.rank() }
 
 // ## Travelers
 
@@ -17,7 +18,7 @@ fn is_agent(user: User) -> Bool { user.role >= Role.staff.rank() }
 // `user` has the role that the request began with, and they may have been promoted since.
 pub fn check_may_report(user: User, tx: Tx) {
   account = tx.members.get(user.id) else panic("the caller has an account")
-  if is_agent(user) or account.role >= Role.staff.rank() {
+  if is_staff(user) or account.role >= Role.staff.rank() {
     fail calls.forbidden(
       "A desk account can't report bags, since it can read the holders' details."
     )
@@ -74,18 +75,18 @@ pub fn own_code(db: State, user: User, lost_id: Str) -> Code? {
 
 // ## The desk
 
-fn check_is_agent(user: User) {
-  if not is_agent(user) { fail calls.forbidden("Only the luggage desk can do that.") }
+fn check_is_staff(user: User) {
+  if not is_staff(user) { fail calls.forbidden("Only the luggage desk can do that.") }
 }
 
-// An earlier release may have made an agent of someone who had reported a bag. They're kept from
-// all the reports, since a correction can match any of those with theirs, or hide that the two were
-// ever matched.
-fn may_judge(db: State, user: User) -> Bool { is_agent(user) and not db.has_reported(user.id) }
+// An agent has a desk role, and has never reported a bag. An earlier release may have given that
+// role to someone who had. They're kept from all the reports, since a correction can match any of
+// those with theirs, or hide that the two were ever matched.
+fn is_agent(db: State, user: User) -> Bool { is_staff(user) and not db.has_reported(user.id) }
 
-pub fn check_may_judge(db: State, user: User) {
-  check_is_agent(user)
-  if not may_judge(db, user) {
+pub fn check_is_agent(db: State, user: User) {
+  check_is_staff(user)
+  if not is_agent(db, user) {
     fail calls.forbidden(
       "This account has reported a bag, so it can't work the desk. An admin can invite you at another address."
     )
@@ -93,22 +94,22 @@ pub fn check_may_judge(db: State, user: User) {
 }
 
 pub fn desk_report(db: State, user: User, id: Str) -> Report {
-  check_may_judge(db, user)
+  check_is_agent(db, user)
   db.reports.get(id) else fail calls.not_found()
 }
 
 pub fn desk_reports(db: State, user: User) -> Reports {
-  check_may_judge(db, user)
+  check_is_agent(db, user)
   db.reports.all().to_map()
 }
 
 pub fn desk_reports_under_way(db: State, user: User) -> Reports {
-  check_may_judge(db, user)
+  check_is_agent(db, user)
   db.reports.all_by(it => it.under_way).to_map()
 }
 
 pub fn desk_reports_by(db: State, user: User, traveler_id: Str) -> Reports {
-  check_may_judge(db, user)
+  check_is_agent(db, user)
   db.reports.all_with_key(it => it.traveler, traveler_id).to_map()
 }
 
@@ -122,7 +123,7 @@ pub fn bag_at_desk(db: State, user: User, id: Str) -> Report {
 pub fn shelf(db: State, user: User, held_id: Str) -> Shelf {
   claim succeeds == (user.role >= Role.staff.rank() and not db.has_reported(user.id))
 
-  check_may_judge(db, user)
+  check_is_agent(db, user)
   db.shelf_of(held_id) else panic("a bag is shelved as it's taken in")
 }
 
@@ -130,7 +131,7 @@ pub fn shelf(db: State, user: User, held_id: Str) -> Shelf {
 pub fn desk_entries(db: State, user: User, report_id: Str) -> List<Text> {
   claim succeeds == (user.role >= Role.staff.rank() and not db.has_reported(user.id))
 
-  check_may_judge(db, user)
+  check_is_agent(db, user)
   db.desk_entries_of(report_id).map(text => Text(text))
 }
 
@@ -150,7 +151,7 @@ pub fn own_name(db: State, user: User) -> Text {
 pub fn name_for_desk(db: State, user: User, user_id: Str) -> Text {
   claim succeeds == (user.role >= Role.staff.rank())
 
-  check_is_agent(user)
+  check_is_staff(user)
   db.name_of(user_id)
 }
 
@@ -220,7 +221,7 @@ pub fn description(db: State, user: User, report_id: Str) -> List<Text> {
   }
 
   report = db.reports.get(report_id) else return []
-  if report.traveler_id != user.id and not may_judge(db, user) { return [] }
+  if report.traveler_id != user.id and not is_agent(db, user) { return [] }
   reader = private_rows.read_as(report.traveler_id else return [])
   db.entries_of(report_id).filter_map(row => row.1.read(reader).map(text => Text(text)))
 }

@@ -16,7 +16,7 @@ pub data FoundBag { bag: Bag, detail: EntryText, shelf: Shelf }
 // The report is nobody's, so it neither bars its agent from the desk nor goes when they do. Returns
 // its id.
 export mutation log(user: User, edit db: State, edit tx: Tx, found: FoundBag) -> Text {
-  access.check_may_judge(db, user)
+  access.check_is_agent(db, user)
   reports.check_landed(found.bag.landed, tx.now, field: "bag.landed")
   id = tx.new_id()
   db.reports.insert(id, Report {

@@ -24,12 +24,13 @@ pub fn is_suggested(db: State, held_id: Str, lost_id: Str) -> Bool {
       and db.ruled_out.row((held_id, lost_id)) is none)
 
   db.is_pair(held_id, lost_id)
-    and is_open(db, held_id)
-    and is_open(db, lost_id)
+    and is_matchable(db, held_id)
+    and is_matchable(db, lost_id)
     and not db.ruled_out.has((held_id, lost_id))
 }
 
-pub fn is_open(db: State, id: Str) -> Bool {
+// Whether a report is still looking for a match.
+pub fn is_matchable(db: State, id: Str) -> Bool {
   db.reports.get(id) is some(report)
     and report.ending is none
     and not is_set_aside(db, report)

@@ -77,22 +77,22 @@ fn scored(db: State, user: User, links: [Link]) -> List<Link> {
 // words and watch their chain change. So this may differ from the desk's reading.
 export query mine(user: User, db: State) -> List<MixUp> {
   own_ids = access.own_reports(db, user).keys()
-  partners = own_ids.map(own_id => Partner { own_id, name: access.partner_name(db, user, own_id) })
-  drawings(db, user, partners)
+  known = own_ids.map(own_id => KnownName { own_id, name: access.partner_name(db, user, own_id) })
+  drawings(db, user, known)
 }
 
-// Whom one of the user's reports has introduced them to, if anyone.
-data Partner { own_id: Text, name: Text? }
+// The name of whoever one of the user's reports has introduced them to, if anyone.
+data KnownName { own_id: Text, name: Text? }
 
 // This reads no names, so it can only show those that it's given.
-fn drawings(db: State, user: User, partners: [Partner]) -> List<MixUp> {
+fn drawings(db: State, user: User, known: [KnownName]) -> List<MixUp> {
   under_way = access.own_reports(db, user).values().filter(report => report.ending is none)
   var found = List<MixUp>()
   for day in Set.of(under_way.map(report => report.bag.landed)) {
     own_first = links_on(db, day).sorted_by(link => not link.involves(user.id))
     for chain in unfinished(db, own_first) {
       if chain.any(link => link.involves(user.id)) {
-        found.push(for_traveler(db, user, partners, chain, day))
+        found.push(for_traveler(db, user, known, chain, day))
       }
     }
   }
@@ -100,13 +100,7 @@ fn drawings(db: State, user: User, partners: [Partner]) -> List<MixUp> {
   found
 }
 
-fn for_traveler(
-  db: State,
-  user: User,
-  partners: [Partner],
-  chain: [Link],
-  day: time.Date,
-) -> MixUp {
+fn for_traveler(db: State, user: User, known: [KnownName], chain: [Link], day: time.Date) -> MixUp {
   // A bag at the desk names nobody, not even someone whom the user has met over another bag.
   claim every leg in result.legs {
     if leg.came_to_desk { leg.holder is not :named(_) and leg.owner is not :named(_) }
@@ -115,8 +109,8 @@ fn for_traveler(
   legs = chain.map(link => {
     held = db.report(link.held_id)
     Leg {
-      holder: shown_for(held, party(user, partners, chain, link.holder)),
-      owner: shown_for(held, party(user, partners, chain, link.owner)),
+      holder: shown_for(held, party(user, known, chain, link.holder)),
+      owner: shown_for(held, party(user, known, chain, link.owner)),
       stage: stage_of(db, link),
       came_to_desk: held.came_to_desk(),
       bag: if link.involves(user.id) { held.bag } else { none },
@@ -131,12 +125,12 @@ fn shown_for(held: Report, take traveler: Party) -> Party {
   if held.came_to_desk() and traveler is :named(_) { :someone } else { traveler }
 }
 
-fn party(user: User, partners: [Partner], chain: [Link], id: Str) -> Party {
+fn party(user: User, known: [KnownName], chain: [Link], id: Str) -> Party {
   if id == user.id { return :you }
   if id == the_desk { return :desk }
   for link in chain.filter(it => it.involves(user.id) and it.involves(id)) {
     own_id = if link.holder == user.id { link.held_id } else { link.lost_id }
-    if partners.first_where(it => it.own_id == own_id)?.name is some(name) { return :named(name) }
+    if known.first_where(it => it.own_id == own_id)?.name is some(name) { return :named(name) }
   }
 
   // Only the traveler at the end of an open chain holds no bag.
@@ -152,7 +146,9 @@ const max_links = 20_000
 fn crowd_size(db: State, day: time.Date) -> Int? {
   var counts = List<Int>(), total = 0
   for row in db.reports.all_with_key(it => it.held_on, day) {
-    if matching.is_open(db, row.key()) { counts.push(matching.lookalike_count(db, row.value())) }
+    if matching.is_matchable(db, row.key()) {
+      counts.push(matching.lookalike_count(db, row.value()))
+    }
   }
 
   for count in counts.sorted() {
@@ -172,7 +168,8 @@ fn links_on(db: State, day: time.Date) -> List<Link> {
     (held_id, holder) = (row.key(), row.value().traveler_id else the_desk)
     lost_ids: List<Text> = if db.partner_of(held_id) is some(lost_id) {
       [lost_id]
-    } else if matching.is_open(db, held_id) and matching.lookalike_count(db, row.value()) < crowd {
+    } else if matching.is_matchable(db, held_id)
+        and matching.lookalike_count(db, row.value()) < crowd {
       matching.suggestions(db, held_id)
     } else {
       []

@@ -93,7 +93,7 @@ fn Model.pair_of(self, who: Who, side: Side) -> Pair? {
   @introduced.first_where(it => it.at(side) == who)
 }
 
-fn Model.is_open(self, who: Who, side: Side) -> Bool {
+fn Model.is_changeable(self, who: Who, side: Side) -> Bool {
   @report(who, side).ending is none and @pair_of(who, side) is none
 }
 
@@ -112,8 +112,8 @@ fn Model.is_near_miss(self, pair: Pair) -> Bool {
 
 fn Model.is_free(self, pair: Pair) -> Bool {
   pair.holder != pair.owner
-    and @is_open(pair.holder, :held)
-    and @is_open(pair.owner, :lost)
+    and @is_changeable(pair.holder, :held)
+    and @is_changeable(pair.owner, :lost)
     and not @ruled_out.has(pair)
     and not @disabled.has(pair.owner)
 }
@@ -136,7 +136,7 @@ fn Model.has_room(self, who: Who, side: Side) -> Bool {
 }
 
 fn Model.is_correctable(self, who: Who, side: Side) -> Bool {
-  @is_open(who, side) and @report(who, side).correction_count < 5
+  @is_changeable(who, side) and @report(who, side).correction_count < 5
 }
 
 fn Model.allows(self, step: Step) -> Bool {
@@ -146,12 +146,12 @@ fn Model.allows(self, step: Step) -> Bool {
     :call_off(pair) => @handover(pair.holder, :held) == pair
     :confirm(owner) => @handover(owner, :lost) is not none and @collection(owner, :lost) is none
     :reject(owner) => @handover(owner, :lost) is not none
-    :ask(who, side) => @is_open(who, side) and @allows(:add(who, side))
+    :ask(who, side) => @is_changeable(who, side) and @allows(:add(who, side))
     :add(who, side) => @has_room(who, side) and not @is_handed_in(who, side)
     :correct(who, side) | :nudge(who, side, _) =>
       @is_correctable(who, side) and not @is_handed_in(who, side)
-    :withdraw(who, side) => @is_open(who, side) and not @is_handed_in(who, side)
-    :close(who, side) => @is_open(who, side)
+    :withdraw(who, side) => @is_changeable(who, side) and not @is_handed_in(who, side)
+    :close(who, side) => @is_changeable(who, side)
     :disable(_) | :enable(_) => true
     :hand_in(who) => @report(who, :held).ending is none and not @handed_in.has(who)
     :desk_add(who) => @has_room(who, :held) and @handed_in.has(who)

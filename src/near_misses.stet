@@ -71,8 +71,8 @@ pub fn is_near_miss(db: State, held_id: Str, lost_id: Str) -> Bool {
       and db.ruled_out.row((held_id, lost_id)) is none)
 
   is_near_pair(db, held_id, lost_id)
-    and matching.is_open(db, held_id)
-    and matching.is_open(db, lost_id)
+    and matching.is_matchable(db, held_id)
+    and matching.is_matchable(db, lost_id)
     and not db.ruled_out.has((held_id, lost_id))
 }
 

@@ -63,7 +63,7 @@ export mutation correct(
 
 pub fn save_correction(edit db: State, id: Str, change: Edit<Bag>, now: Moment) -> Bag {
   saved = db.report(id)
-  check_open(db, id, saved)
+  check_changeable(db, id, saved)
   bag = change.over(saved.bag)
   if bag == saved.bag { return bag }
   if bag.landed != saved.bag.landed { check_landed(bag.landed, now) }
@@ -98,7 +98,7 @@ export mutation close(user: User, edit db: State, edit tx: Tx, seen: Seen<Report
 fn end(edit db: State, seen: Seen<ReportSeen>, ending: Ending) {
   id = seen.value.id
   saved = db.report(id)
-  check_open(db, id, saved)
+  check_changeable(db, id, saved)
   seen.check_unchanged(ReportSeen { id, bag: saved.bag })
   db.reports.put(id, Report { ..saved, ending })
 }
@@ -107,7 +107,7 @@ pub fn check_under_way(report: Report) {
   if report.ending is not none { fail calls.invalid("That report has already ended.") }
 }
 
-fn check_open(db: State, id: Str, report: Report) {
+fn check_changeable(db: State, id: Str, report: Report) {
   check_under_way(report)
   if db.partner_of(id) is not none {
     fail calls.invalid(

@@ -5,7 +5,7 @@ import ./state { Arrival, CodeStatus, State }
 
 fn is_by_staff(tx: Tx) -> Bool { tx.role >= Role.staff.rank() }
 
-fn is_by_judge(db: State, tx: Tx) -> Bool { is_by_staff(tx) and not db.has_reported(tx.user_id) }
+fn is_by_agent(db: State, tx: Tx) -> Bool { is_by_staff(tx) and not db.has_reported(tx.user_id) }
 
 fn is_under_way(db: State, id: Str) -> Bool {
   db.reports.get(id) is some(report) and report.ending is none
@@ -71,7 +71,7 @@ pub fn own_correction(before: State, after: State, tx: Tx) -> Bool {
     is_corrected = old_report?.bag != report.bag
     is_withdrawn = report.ending?.outcome == :withdrawn
     if report.came_to_desk() {
-      return not is_withdrawn and (is_by_judge(before, tx) or not is_corrected)
+      return not is_withdrawn and (is_by_agent(before, tx) or not is_corrected)
     }
 
     report.traveler_id == tx.user_id or not (is_corrected or is_withdrawn)
@@ -91,7 +91,7 @@ pub fn corrections_are_kept(before: State, after: State, _tx: Tx) -> Bool {
 pub fn who_asks_for_more(before: State, after: State, tx: Tx) -> Bool {
   after.reports.all_changes(before.reports, (id, old_report, new_report) => {
     match (old_report?.is_asked_for_more else false, new_report?.is_asked_for_more else false) {
-      (false, true) => is_by_judge(before, tx) and not is_at_desk(after, id)
+      (false, true) => is_by_agent(before, tx) and not is_at_desk(after, id)
       (true, false) => after.entry_count(id) > before.entry_count(id) or is_at_desk(after, id)
       else => true
     }
@@ -99,7 +99,7 @@ pub fn who_asks_for_more(before: State, after: State, tx: Tx) -> Bool {
 }
 
 pub fn agent_closes(before: State, after: State, tx: Tx) -> Bool {
-  is_by_judge(before, tx)
+  is_by_agent(before, tx)
     or after.reports.all_new_values(
       before.reports,
       report => report.ending?.outcome,
@@ -118,7 +118,7 @@ pub fn agent_takes_in(before: State, after: State, tx: Tx) -> Bool {
   after.reports.all_changes(before.reports, (id, old_report, new_report) => {
     if old_report?.arrival == new_report?.arrival { return true }
     old_report?.arrival is none
-      and is_by_judge(before, tx)
+      and is_by_agent(before, tx)
       and new_report is some(report)
       and report.arrival == Arrival { agent_id: tx.user_id, at: tx.now }
       and report.side is :held
@@ -130,14 +130,14 @@ pub fn agent_takes_in(before: State, after: State, tx: Tx) -> Bool {
 pub fn agent_shelves(before: State, after: State, tx: Tx) -> Bool {
   after.all_shelf_changes(
     before,
-    id => is_by_judge(before, tx) and is_at_desk(after, id) and after.has_shelf(id),
+    id => is_by_agent(before, tx) and is_at_desk(after, id) and after.has_shelf(id),
   )
 }
 
 pub fn agent_describes(before: State, after: State, tx: Tx) -> Bool {
   after.all_desk_entry_changes(
     before,
-    (id, is_new) => is_new and is_by_judge(before, tx) and is_at_desk(after, id),
+    (id, is_new) => is_new and is_by_agent(before, tx) and is_at_desk(after, id),
   )
 }
 
@@ -146,7 +146,7 @@ pub fn who_changes_code(before: State, after: State, tx: Tx) -> Bool {
   after.all_code_changes(before, (held_id, has_same_digits) => {
     status = after.code_status(held_id) else return true
     if not needs_code(before, held_id) {
-      return is_by_judge(before, tx) and status == CodeStatus {}
+      return is_by_agent(before, tx) and status == CodeStatus {}
     }
 
     earlier = before.code_status(held_id) else return false
@@ -154,7 +154,7 @@ pub fn who_changes_code(before: State, after: State, tx: Tx) -> Bool {
       return is_by_owner(before, tx, held_id) and status == CodeStatus {}
     }
 
-    is_by_judge(before, tx)
+    is_by_agent(before, tx)
       and not earlier.is_locked()
       and status.wrong_tries >= earlier.wrong_tries
   })
@@ -174,7 +174,7 @@ fn is_by_owner(db: State, tx: Tx, held_id: Str) -> Bool {
 pub fn agent_approves(before: State, after: State, tx: Tx) -> Bool {
   after.introductions.all_changes(before.introductions, (_, _, new_introduction) => {
     introduction = new_introduction else return true
-    is_by_judge(before, tx) and introduction.agent_id == tx.user_id
+    is_by_agent(before, tx) and introduction.agent_id == tx.user_id
   })
 }
 
@@ -217,7 +217,7 @@ pub fn owner_confirms(before: State, after: State, tx: Tx) -> Bool {
       return before.reports.get(lost_id)?.traveler_id == tx.user_id
     }
 
-    is_by_judge(before, tx)
+    is_by_agent(before, tx)
       and report.ending?.given_out_by == tx.user_id
       and before.code_status(held_id) is some(status)
       and not (status.is_locked() or status.is_used)
@@ -230,12 +230,12 @@ pub fn owner_confirms(before: State, after: State, tx: Tx) -> Bool {
 pub fn who_rules_out(before: State, after: State, tx: Tx) -> Bool {
   after.ruled_out.all_changes(before.ruled_out, (ids, _, new_ruling) => {
     lost = before.reports.get(ids.1) else return false
-    ruling = new_ruling else return is_by_judge(before, tx)
+    ruling = new_ruling else return is_by_agent(before, tx)
     is_by_disabling =
       after.is_traveler_disabled(lost) and before.introductions.get(ids.0)?.lost_id == ids.1
 
     ruling.by_id == tx.user_id
-      and (is_by_judge(before, tx) or lost.traveler_id == tx.user_id or is_by_disabling)
+      and (is_by_agent(before, tx) or lost.traveler_id == tx.user_id or is_by_disabling)
   })
 }
 

@@ -32,11 +32,11 @@ pub view ReportCard(report: MyReport) {
       <PickupButtons lost_id={report.id} pickup={pickup}/>
     }
     <OwnDescription report={report}/>
-    if is_open(report) { <ReportButtons report={report}/> }
+    if traveler_may_change(report) { <ReportButtons report={report}/> }
   </article>
 }
 
-fn is_open(report: MyReport) -> Bool {
+fn traveler_may_change(report: MyReport) -> Bool {
   not report.is_handed_in and report.stage is :unmatched | :suggested
 }
 
@@ -104,7 +104,7 @@ view ReportButtons(report: MyReport) {
 
 view OwnDescription(report: MyReport) {
   var is_adding = false
-  live is_asked = report.is_asked_for_more and is_open(report)
+  live is_asked = report.is_asked_for_more and traveler_may_change(report)
 
   <div class="description">
     <h3>
