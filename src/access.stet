@@ -155,9 +155,10 @@ pub fn name_for_desk(db: State, user: User, user_id: Str) -> Text {
   db.name_of(user_id)
 }
 
-// Whose report this is, as the desk is told.
-pub fn reporter_name(db: State, user: User, report: Report) -> Text {
-  name_for_desk(db, user, report.traveler_id else return "the desk")
+// Who filed a report or made a ruling, as the desk is told. No account is behind a logged bag or a
+// ruling that the server made, so those are in the name of the desk itself.
+pub fn author_name(db: State, user: User, author_id: Str?) -> Text {
+  name_for_desk(db, user, author_id else return "the desk")
 }
 
 // The name of the traveler at the other end of the introduction that a report of the user's has.

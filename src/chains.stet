@@ -1,8 +1,15 @@
 // Finds swaps and longer chains. Travelers are the points of a graph, and each match is an arrow
 // from the one who holds a bag to the one who may own it.
 
-// `score` says how well the two reports agree, compared with other matches for either of them.
-pub data Link { held_id: Text, lost_id: Text, holder: Text, owner: Text, score: Int = 0 }
+pub data Link {
+  held_id: Text,
+  lost_id: Text,
+  holder: Text?,  // none for a logged bag, which can only begin a chain
+  owner: Text,
+
+  // How well the two reports agree, compared with other matches for either of them.
+  score: Int = 0,
+}
 
 pub fn Link.involves(self, traveler_id: Str) -> Bool {
   @holder == traveler_id or @owner == traveler_id
@@ -111,7 +118,7 @@ type Graph {
 fn Graph.new(links: [Link]) -> Graph {
   var graph = Graph {}
   for link in links {
-    graph.by_holder.get_or_insert(link.holder, []).push(link)
+    if link.holder is some(holder) { graph.by_holder.get_or_insert(holder, []).push(link) }
     graph.by_owner.get_or_insert(link.owner, []).push(link)
   }
 
@@ -143,7 +150,7 @@ fn Graph.zone_of(self, traveler: Str) -> Int { @zones.get(traveler) else 0 }
 // leads from those whom it reached to the rest of their zone, so they get a zone of their own. That
 // way there are fewer searches that fail than travelers, however many links there are.
 fn Graph.shortest_loop(edit self, first: Link) -> Chain? {
-  zone = @zone_of(first.holder)
+  zone = @zone_of(try first.holder)
   if @zone_of(first.owner) != zone { return none }
 
   var reached_by = Map<Text, Link>(), waiting = Deque<Text>()
@@ -166,21 +173,25 @@ fn Graph.shortest_loop(edit self, first: Link) -> Chain? {
 // Follows a search back to its first link, whose holder it never reached.
 fn path_to(last: Link, reached_by: Map<Text, Link>) -> Chain {
   var path: Chain = [last]
-  while reached_by.get(path[path.size - 1].holder) is some(link) { path.push(link) }
+  while path[path.size - 1].holder is some(holder) and reached_by.get(holder) is some(link) {
+    path.push(link)
+  }
+
   path.reversed()
 }
 
 // Extends a link at both ends for as long as that reaches someone new. One link alone isn't a
 // chain.
 fn Graph.open_chain(self, middle: Link) -> Chain? {
-  var chain: Chain = [middle], met = Set.of([copy middle.holder, copy middle.owner])
+  var chain: Chain = [middle], met = Set.of([copy middle.holder, some(copy middle.owner)])
   while @links_from(chain[chain.size - 1].owner).first_where(it => not met.has(it.owner))
       is some(link) {
     met.add(link.owner)
     chain.push(link)
   }
 
-  while @links_to(chain[0].holder).first_where(it => not met.has(it.holder)) is some(link) {
+  while chain[0].holder is some(holder)
+      and @links_to(holder).first_where(it => not met.has(it.holder)) is some(link) {
     met.add(link.holder)
     chain.insert(0, link)
   }

@@ -5,9 +5,9 @@ fn link(pair: Str, score: Int = 0) -> Link {
   Link { held_id: "{holder}-held", lost_id: "{owner}-lost", holder, owner, score }
 }
 
-// Spells each chain by the travelers that it passes, so a swap is "aba".
+// Spells each chain by the travelers that it passes, so a swap is "aba". The desk is "-".
 fn spelled(links: [Link]) -> List<Text> {
-  find_all(links).map(chain => "{chain[0].holder}{chain.map(step => step.owner).join("")}")
+  find_all(links).map(chain => "{chain[0].holder else "-"}{chain.map(step => step.owner).join("")}")
 }
 
 fn found(pairs: Str) -> List<Text> { spelled(pairs.words().list().map(pair => link(pair))) }
@@ -59,6 +59,13 @@ test "a traveler with two bags can be in two swaps" {
   (taken, lost) =
     (Link { ..link("ac"), held_id: "a-held-2" }, Link { ..link("ca"), lost_id: "a-lost-2" })
   expect spelled([link("ab"), link("ba"), taken, lost]) == ["aba", "aca"]
+}
+
+test "a logged bag can begin a chain, but can't close one or join two" {
+  (for_a, for_c) = (Link { ..link("xa"), holder: none }, Link { ..link("yc"), holder: none })
+  expect spelled([for_a, for_c]) == []
+  expect spelled([link("ab"), for_a, for_c, link("cd")]) == ["-ab", "-cd"]
+  expect spelled([for_a, link("ab"), link("ba")]) == ["aba"]
 }
 
 type Traveler = a | b | c | d | e | f

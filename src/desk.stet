@@ -118,5 +118,5 @@ fn queued(db: State, user: User, id: Str, lost_ids: [Text], since: Moment) -> Qu
 }
 
 fn reporter_name(db: State, user: User, report_id: Str) -> Text {
-  access.reporter_name(db, user, db.report(report_id))
+  access.author_name(db, user, db.report(report_id).traveler_id)
 }

@@ -47,7 +47,7 @@ fn line_for(db: State, user: User, id: Str, report: Report) -> Line {
     color: report.bag.color,
     size: report.bag.size,
     side: report.side,
-    traveler: access.reporter_name(db, user, report),
+    traveler: access.author_name(db, user, report.traveler_id),
     is_disabled: db.is_traveler_disabled(report),
     flight: "{report.bag.flight}",
     landed: report.bag.landed,

@@ -14,9 +14,6 @@ import ./words
 // `someone` takes the place of a name on the leg of a bag that came to the desk.
 pub type Party = you | named(Text) | unnamed(Int) | someone | desk
 
-// The holder of every logged bag. Nothing leads to it, so it can only begin a chain.
-const the_desk = "the desk"
-
 // One bag's way from its holder to its owner. A traveler isn't told of other people's bags.
 pub data Leg {
   holder: Party,
@@ -35,12 +32,8 @@ pub fn for_desk(db: State, user: User, day: time.Date) -> List<MixUp> {
   links = scored(db, user, links_on(db, day))
   unfinished(db, links).map(chain => MixUp {
     legs: chain.map(link => Leg {
-      holder: if link.holder == the_desk {
-        :desk
-      } else {
-        :named(access.name_for_desk(db, user, link.holder))
-      },
-      owner: :named(access.name_for_desk(db, user, link.owner)),
+      holder: named(db, user, link.holder),
+      owner: named(db, user, link.owner),
       stage: stage_of(db, link),
       came_to_desk: db.report(link.held_id).came_to_desk(),
       bag: access.desk_report(db, user, link.held_id).bag,
@@ -50,6 +43,10 @@ pub fn for_desk(db: State, user: User, day: time.Date) -> List<MixUp> {
     has_rivals: has_rivals(db, chain),
     landed: day,
   })
+}
+
+fn named(db: State, user: User, traveler_id: Str?) -> Party {
+  :named(access.name_for_desk(db, user, traveler_id else return :desk))
 }
 
 // A report may be in many links, so each description is only read once. Its words are numbered, so
@@ -125,9 +122,9 @@ fn shown_for(held: Report, take traveler: Party) -> Party {
   if held.came_to_desk() and traveler is :named(_) { :someone } else { traveler }
 }
 
-fn party(user: User, known: [KnownName], chain: [Link], id: Str) -> Party {
+fn party(user: User, known: [KnownName], chain: [Link], traveler_id: Str?) -> Party {
+  id = traveler_id else return :desk
   if id == user.id { return :you }
-  if id == the_desk { return :desk }
   for link in chain.filter(it => it.involves(user.id) and it.involves(id)) {
     own_id = if link.holder == user.id { link.held_id } else { link.lost_id }
     if known.first_where(it => it.own_id == own_id)?.name is some(name) { return :named(name) }
@@ -135,7 +132,7 @@ fn party(user: User, known: [KnownName], chain: [Link], id: Str) -> Party {
 
   // Only the traveler at the end of an open chain holds no bag.
   seat = chain.find_where(link => link.holder == id) else chain.size
-  :unnamed(if chain.first()?.holder == the_desk { seat } else { seat + 1 })
+  :unnamed(if chain.first()?.holder is none { seat } else { seat + 1 })
 }
 
 // Each possible match takes time and memory to draw, and n bags that look alike have n² of them.
@@ -165,7 +162,7 @@ fn links_on(db: State, day: time.Date) -> List<Link> {
   crowd = crowd_size(db, day) else Int.max_value()
   var links = List<Link>()
   for row in db.reports.all_with_key(it => it.held_on, day) {
-    (held_id, holder) = (row.key(), row.value().traveler_id else the_desk)
+    (held_id, holder) = (row.key(), row.value().traveler_id)
     lost_ids: List<Text> = if db.partner_of(held_id) is some(lost_id) {
       [lost_id]
     } else if matching.is_matchable(db, held_id)

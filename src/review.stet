@@ -154,11 +154,7 @@ fn ruled_out(db: State, user: User, id: Str) -> List<Decided> {
   rows = db.ruled_out.all_with_key(it => it.report, id).to_list()
   rows.map((((held_id, lost_id), ruling)) => Decided {
     comparison: compare(db, user, held_id, lost_id),
-    decided_by: if ruling.by_id.is_empty() {
-      "the desk"
-    } else {
-      access.name_for_desk(db, user, ruling.by_id)
-    },
+    decided_by: access.author_name(db, user, ruling.author_id()),
     at: ruling.at,
   })
 }
@@ -197,7 +193,7 @@ fn statement(db: State, user: User, id: Str, shared: Set<Text>) -> Statement {
     id,
     revision: decisions.revision_of(db, id),
     bag: saved.bag,
-    traveler: access.reporter_name(db, user, saved),
+    traveler: access.author_name(db, user, saved.traveler_id),
     is_disabled: db.is_traveler_disabled(saved),
     filed_at: saved.filed_at,
     entries: all_entries[..own_count],

@@ -108,9 +108,14 @@ pub fn CodeStatus.is_locked(self) -> Bool { @wrong_tries >= max_wrong_tries }
 
 data SavedCode { digits: Code, status: CodeStatus = CodeStatus {} }
 
-// A finding that a held bag isn't a claimant's. It's made by an agent, or by that claimant. `by_id`
-// is empty if the server made it as it started, in `disabling.catch_up`.
+// A finding that a held bag isn't a claimant's. It's made by an agent, or by that claimant.
 pub data Ruling { by_id: Text, at: Moment }
+
+// This is none if the server made it as it started, in `disabling.catch_up`. Such a change has no
+// caller, so the id that it saves is empty.
+pub fn Ruling.author_id(self) -> Text? {
+  if @by_id.is_empty() { none } else { @by_id }
+}
 
 pub data RulingIndexes { report: store.Index<Text> }
 
