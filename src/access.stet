@@ -5,6 +5,7 @@ import server/backend { Tx, User }
 import server/private_rows
 import ./roles { Role }
 import ./state { Code, Contact, Report, Shelf, State }
+import ./words { Description }
 
 // By id, from the oldest.
 pub type Reports = Map<Text, Report>
@@ -135,9 +136,11 @@ pub fn desk_entries(db: State, user: User, report_id: Str) -> List<Text> {
   db.desk_entries_of(report_id).map(text => Text(text))
 }
 
-// All that an agent has to go by.
-pub fn whole_description(db: State, user: User, report_id: Str) -> List<Text> {
-  description(db, user, report_id) + desk_entries(db, user, report_id)
+pub fn whole_description(db: State, user: User, report_id: Str) -> Description {
+  Description {
+    entries: description(db, user, report_id),
+    desk_entries: desk_entries(db, user, report_id),
+  }
 }
 
 // ## Names

@@ -7,8 +7,8 @@ import ../share/stages { Stage }
 import ./access
 import ./chains { Chain, Link }
 import ./matching
+import ./shared_words
 import ./state { Report, State }
-import ./words
 
 // Someone in a mix-up. Until a traveler has been introduced to them, they have only a number.
 // `someone` takes the place of a name on the leg of a bag that came to the desk.
@@ -49,25 +49,10 @@ fn named(db: State, user: User, traveler_id: Str?) -> Party {
   :named(access.name_for_desk(db, user, traveler_id else return :desk))
 }
 
-// A report may be in many links, so each description is only read once. Its words are numbered, so
-// that long ones are as quick to compare as short ones.
 fn scored(db: State, user: User, links: [Link]) -> List<Link> {
-  var keywords = Map<Text, Set<Int>>(), numbers = Map<Text, Int>()
-  for id in Set.of(links.map(link => link.held_id) + links.map(link => link.lost_id)) {
-    var numbered = Set<Int>()
-    for word in words.keywords(db.report(id).bag, access.whole_description(db, user, id)) {
-      next_number = numbers.size
-      numbered.add(numbers.get_or_insert(word, next_number))
-    }
-
-    keywords[id] = numbered
-  }
-
-  links.map(link => {
-    detail = keywords.get(link.held_id) else panic("it was read above")
-    description = keywords.get(link.lost_id) else panic("it was read above")
-    Link { ..link, score: detail.count(number => description.has(number)) }
-  })
+  ids = links.map(link => link.held_id) + links.map(link => link.lost_id)
+  shared = shared_words.among(db, user, ids)
+  links.map(link => Link { ..link, score: shared.count(link.held_id, link.lost_id) })
 }
 
 // The mix-ups that a traveler may be in. No description is used here, or a claimant could try out

@@ -8,6 +8,7 @@ import ./matching
 import ./mix_ups { MixUp }
 import ./near_misses { Difference }
 import ./roles { Role }
+import ./shared_words
 import ./state { Report, Shelf, State }
 import ./words { Piece }
 
@@ -120,10 +121,8 @@ fn given_out(db: State, user: User, saved: Report) -> Receipt? {
 
 // Sorts other reports from the one with the most words in common. Equals keep their order.
 fn closest_first(db: State, user: User, id: Str, other_ids: [Text]) -> List<Text> {
-  own = keywords_of(db, user, id)
-  counted =
-    other_ids.map(other => (copy other, words.in_common(own, keywords_of(db, user, other)).size))
-
+  shared = shared_words.among(db, user, [Text(id)] + other_ids)
+  counted = other_ids.map(other => (copy other, shared.count(other, id)))
   counted.sorted_by(((_, shared_count)) => -shared_count).map(((other, _)) => other)
 }
 
@@ -167,16 +166,13 @@ fn compare_either_way(db: State, user: User, id: Str, other_id: Str) -> Comparis
 fn compare(db: State, user: User, held_id: Str, lost_id: Str) -> Comparison {
   claim if succeeds { result.held.id == held_id and result.lost.id == lost_id }
 
-  shared = words.in_common(keywords_of(db, user, held_id), keywords_of(db, user, lost_id))
+  shared = shared_words.among(db, user, [held_id, lost_id])
+  stems = shared.stems(held_id, lost_id)
   Comparison {
-    held: statement(db, user, held_id, shared),
-    lost: statement(db, user, lost_id, shared),
-    shared_count: shared.size,
+    held: statement(db, user, held_id, stems),
+    lost: statement(db, user, lost_id, stems),
+    shared_count: shared.count(held_id, lost_id),
   }
-}
-
-fn keywords_of(db: State, user: User, id: Str) -> Set<Text> {
-  words.keywords(db.report(id).bag, access.whole_description(db, user, id))
 }
 
 fn statement(db: State, user: User, id: Str, shared: Set<Text>) -> Statement {
@@ -187,8 +183,7 @@ fn statement(db: State, user: User, id: Str, shared: Set<Text>) -> Statement {
     []
   }
 
-  own_count = access.description(db, user, id).size
-  all_entries = words.marked(access.whole_description(db, user, id), shared)
+  (entries, desk_entries) = words.marked(access.whole_description(db, user, id), shared)
   Statement {
     id,
     revision: decisions.revision_of(db, id),
@@ -196,8 +191,8 @@ fn statement(db: State, user: User, id: Str, shared: Set<Text>) -> Statement {
     traveler: access.author_name(db, user, saved.traveler_id),
     is_disabled: db.is_traveler_disabled(saved),
     filed_at: saved.filed_at,
-    entries: all_entries[..own_count],
-    desk_entries: all_entries[own_count..],
+    entries,
+    desk_entries,
     came_to_desk: saved.came_to_desk(),
     is_asked_for_more: saved.is_asked_for_more,
     earlier_bags: saved.earlier_bags,

@@ -1,4 +1,4 @@
-// The words that two descriptions share. They're a hint for the agent, and decide nothing.
+// Which words of a description count, and how the shared ones are marked.
 import text_search
 import unicode
 import ../share/bags { Bag }
@@ -6,6 +6,9 @@ import ../share/bags { Bag }
 // Only this many of a description's words are counted and marked, from its start. The desk compares
 // every pair of bags that look alike, so a flood of long descriptions would stall it.
 const max_words = 200
+
+// All that an agent has to go by. The desk's entries come after the traveler's.
+pub data Description { entries: List<Text>, desk_entries: List<Text> = [] }
 
 // Some plain text, and then a shared word. Either may be empty. A screen may have 40,000 of these,
 // and a tuple is sent without field names.
@@ -18,64 +21,46 @@ const filler: List<Text> = [
   "that", "the", "there", "thi", "too", "very", "was", "with",
 ]
 
-// The words of a description that could tell one bag from another. Anyone who claims a bag knows
-// its color and size, so those show nothing.
-pub fn keywords(bag: Bag, entries: [Text]) -> Set<Text> {
-  obvious = stems(bag.title())
-  Set.of(beginnings(entries).flat_map(entry => stems(entry)).filter(word => not obvious.has(word)))
+// The stems of the words that could tell one bag from another. Anyone who claims a bag knows its
+// color and size, so those show nothing.
+pub fn keywords(bag: Bag, description: Description) -> List<Text> {
+  obvious = stems([bag.title()])
+  stems(description.entries + description.desk_entries).filter(word => not obvious.has(word))
 }
 
-pub fn in_common(first: Set<Text>, second: Set<Text>) -> Set<Text> {
-  var shared = Set<Text>()
-  for word in first {
-    if second.has(word) { shared.add(word) }
-  }
-
-  shared
+// The traveler's entries and then the desk's, each of them whole.
+pub fn marked(
+  description: Description,
+  shared: Set<Text>,
+) -> (List<List<Piece>>, List<List<Piece>>) {
+  var scanner = Scanner {}
+  entries = description.entries.map(entry => pieces(entry, scanner.runs(entry), shared))
+  (entries, description.desk_entries.map(entry => pieces(entry, scanner.runs(entry), shared)))
 }
 
-// Each entry of a description, whole.
-pub fn marked(entries: [Text], shared: Set<Text>) -> List<List<Piece>> {
-  var all = List<List<Piece>>()
-  for i, beginning in beginnings(entries) {
-    var pieces = List<Piece>(), plain = ""
-    for part in split(beginning) {
-      if shared.has(stem(part)) {
-        pieces.push((replace(edit plain, ""), part))
-      } else {
-        plain.add(part)
-      }
+fn pieces(entry: Str, runs: [Run], shared: Set<Text>) -> List<Piece> {
+  var found = List<Piece>(), plain_start = 0
+  for run in runs {
+    part = entry[run.start..run.end]
+    if shared.has(stem(part)) {
+      found.push((entry[plain_start..run.start], part))
+      plain_start = run.end
     }
-
-    pieces.push((plain + entries[i][beginning.size..], ""))
-    all.push(pieces)
   }
 
-  all
+  found.push((entry[plain_start..], ""))
+  found
 }
 
-// As much of each entry as is within the description's first `max_words` words.
-fn beginnings(entries: [Text]) -> List<Text> {
-  var kept = List<Text>(), word_count = 0
+fn stems(entries: [Text]) -> List<Text> {
+  var scanner = Scanner {}, found = List<Text>()
   for entry in entries {
-    var beginning = "", was_in_word = false
-    for char in entry.chars {
-      is_in_word = unicode.is_word_char(char)
-      if is_in_word and not was_in_word { word_count += 1 }
-      if word_count > max_words { break }
-      beginning.push_char(char)
-      was_in_word = is_in_word
+    for run in scanner.runs(entry) {
+      if run.is_word { found.push(stem(entry[run.start..run.end])) }
     }
-
-    kept.push(beginning)
   }
 
-  kept
-}
-
-fn stems(text: Str) -> List<Text> {
-  all = split(text).filter(is_word).map(piece => stem(piece))
-  all.filter(word => word.size >= 3 and not filler.has(word))
+  found.filter(word => word.size >= 3 and not filler.has(word))
 }
 
 // "Stickers" and "sticker" have the same stem, and so do "Café" and "cafe".
@@ -84,17 +69,26 @@ fn stem(word: Str) -> Text {
   if folded.size > 3 { folded.strip_suffix("s") else folded } else { folded }
 }
 
-fn is_word(piece: Text) -> Bool { piece.chars.all(char => unicode.is_word_char(char)) }
+// A word, or the gap between two, by its bytes in an entry.
+data Run { start: Int, end: Int, is_word: Bool }
 
-// Cuts a text at each end of every word.
-fn split(text: Str) -> List<Text> {
-  var pieces = List<Text>(), was_in_word = false
-  for char in text.chars {
-    is_in_word = unicode.is_word_char(char)
-    if pieces.is_empty() or is_in_word != was_in_word { pieces.push("") }
-    pieces[pieces.size - 1].push_char(char)
-    was_in_word = is_in_word
+// Goes through one description's entries in turn.
+type Scanner { word_count: Int = 0 }
+
+// Cuts an entry at each end of every word, until the description has had its `max_words`.
+fn Scanner.runs(edit self, entry: Str) -> List<Run> {
+  var runs = List<Run>(), at = 0
+  for char in entry.chars {
+    is_word = unicode.is_word_char(char)
+    if runs.last()?.is_word != is_word {
+      if is_word { @word_count += 1 }
+      if @word_count > max_words { break }
+      runs.push(Run { start: at, end: at, is_word })
+    }
+
+    at += char.utf8_size()
+    runs[runs.size - 1].end = at
   }
 
-  pieces
+  runs
 }

@@ -1,7 +1,12 @@
 import ./helpers { black_bag }
 
+fn in_common(entries: [Text], other_entries: [Text]) -> Set<Text> {
+  others = keywords(black_bag, Description { entries: other_entries })
+  Set.of(keywords(black_bag, Description { entries }).filter(word => others.has(word)))
+}
+
 fn marked_beside(text: Str, other: Str) -> List<Piece> {
-  marked([text], in_common(keywords(black_bag, [text]), keywords(black_bag, [other])))[0]
+  marked(Description { entries: [text] }, in_common([text], [other])).0[0]
 }
 
 fn marks(text: Str, other: Str) -> List<Text> {
@@ -28,9 +33,9 @@ test "just the first 200 words are counted and marked, and the rest can still be
     "a-".repeat(filler_count - 90) + "panda, and more",
     "Strap",
   ]
-  shared = in_common(keywords(black_bag, entries), keywords(black_bag, ["Pandas"]))
+  shared = in_common(entries, ["Pandas"])
   expect shared.has("panda") == is_within
-  pieces = marked(entries, Set.of(["panda"]))
-  expect pieces[1].any(piece => piece.1 == "panda") == is_within
-  expect pieces.map(entry => entry.map(piece => piece.0 + piece.1).join("")) == entries
+  (shown, _) = marked(Description { entries }, Set.of(["panda"]))
+  expect shown[1].any(piece => piece.1 == "panda") == is_within
+  expect shown.map(entry => entry.map(piece => piece.0 + piece.1).join("")) == entries
 }
