@@ -5,6 +5,8 @@ import server/backend { Now, User }
 import ../share/bags { Bag, BagSize, Color }
 import ../share/stages { Stage }
 import ./access
+import ./desk_drawings
+import ./links
 import ./matching
 import ./mix_ups { MixUp }
 import ./state { State }
@@ -74,8 +76,8 @@ export query overview(user: User, db: State, now: Now) -> Overview {
   }
 
   for day in Set.of((work.to_compare + work.handovers).map(it => it.bag.landed)) {
-    work.mix_ups.extend(mix_ups.for_desk(db, user, day))
-    if mix_ups.is_crowded(db, day) { work.crowded_days.push(day) }
+    work.mix_ups.extend(desk_drawings.on_day(db, user, day))
+    if links.is_crowded(db, day) { work.crowded_days.push(day) }
   }
 
   work.handovers.sort_by(handover => handover.since)

@@ -4,6 +4,7 @@ import ../share/bags { Bag, Side }
 import ../share/stages { Stage }
 import ./access
 import ./decisions
+import ./desk_drawings
 import ./matching
 import ./mix_ups { MixUp }
 import ./near_misses { Difference }
@@ -98,7 +99,7 @@ export query report(user: User, db: State, id: Text) -> Review {
     approved: approved(db, user, id),
     ruled_out: ruled_out(db, user, id),
     custody: custody(db, user, id, saved),
-    mix_up: mix_ups.for_desk(db, user, saved.bag.landed)
+    mix_up: desk_drawings.on_day(db, user, saved.bag.landed)
       .first_where(it => it.legs.any(leg => leg.held_id == id)),
   }
 }
