@@ -1,6 +1,6 @@
-// The words that two reports' descriptions share. They approve nobody, but they choose what the desk
-// is shown: the order of a report's matches, which of them its screen has room for, and which way a
-// day's bags are drawn. Nothing that a traveler is shown may use them.
+// The words that two reports' descriptions share. They approve nobody, but they choose what the
+// desk is shown: the order of a report's matches, which of them its screen has room for, and which
+// way a day's bags are drawn. Nothing that a traveler is shown may use them.
 import server/backend { User }
 import ./access
 import ./state { State }

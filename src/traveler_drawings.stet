@@ -64,4 +64,3 @@ fn party(user: User, known: [KnownName], chain: [Link], traveler_id: Str?) -> Pa
   seat = chain.find_where(link => link.holder == id) else chain.size
   :unnamed(if chain.first()?.holder is none { seat } else { seat + 1 })
 }
-

@@ -1,19 +1,2 @@
-.statement { display: grid; gap: 0.375rem; min-width: 0 }
-.statement p, footer p { margin: 0 }
-.author { display: flex; flex-wrap: wrap; align-items: baseline; gap: 0.5rem; overflow-wrap: anywhere }
-.author a { color: inherit; font-size: 1.0625rem; font-weight: 600 }
-.others { --gap: 0.5rem; font-size: 0.875rem }
-.by-desk > p { font-size: 0.875rem }
-.by-desk blockquote { border-inline-start: 3px solid var(--side) }
-.bag-now { font-weight: 600 }
-.corrections { font-size: 0.875rem }
-.corrections ol { margin: 0 }
-blockquote { font-size: 1.0625rem }
-mark { padding: 0 0.125rem; border-radius: 0.2rem; background: var(--sign-yellow); color: var(--sign) }
 footer { --gap: 0.5rem; margin-top: 0; padding-top: 1rem; border-top: 1px solid var(--border) }
-footer > p { flex: 1 1 12rem; max-width: none }
-
-.near-miss > h3 { margin: 0; font-size: 1rem }
-.ruled-out { border-style: dashed; background: none; box-shadow: none }
-
-.statement > .link { justify-self: start; font-size: 0.875rem }
+footer > p { flex: 1 1 12rem; margin: 0; max-width: none }

@@ -4,12 +4,16 @@ import widgets/dialog
 import ../../src/desk_bags
 import ../../src/reports { ReportSeen }
 import ../../src/review { Review }
-import ./comparison { ApprovedMatch, NearMissMatch, RuledOutMatch, StatementText, SuggestedMatch }
+import ./approved_match { ApprovedMatch }
 import ./custody_card { CustodyCard }
 import ./layout { Field, Shell }
 import ./mix_up_card { MixUpCard }
+import ./near_miss_match { NearMissMatch }
 import ./progress { StageBadge }
 import ./reading { reading }
+import ./ruled_out_match { RuledOutMatch }
+import ./statement { AskForMore, StatementText }
+import ./suggested_match { SuggestedMatch }
 import ./suitcase { BagHeading }
 
 view ReviewScreen(id: Text) at "/desk/{id}" in Shell {
@@ -74,11 +78,11 @@ view Matches(report: Review, memory: reading) {
     />
   } else if report.suggested.is_empty() {
     <div class="card">
-      <StatementText
-        side={report.side}
-        statement={report.subject}
-        may_ask={not report.stage.is_ended}
-      />
+      <StatementText side={report.side} statement={report.subject}>
+        view below_entries(statement) {
+          if not report.stage.is_ended { <AskForMore statement={statement}/> }
+        }
+      </StatementText>
     </div>
   }
   for comparison in report.suggested key (comparison.held.id, comparison.lost.id) {

@@ -1,0 +1,1 @@
+.ruled-out { border-style: dashed; background: none; box-shadow: none }
