@@ -1,6 +1,8 @@
 // The forms for correcting a report's flight, color or size.
+import calls { Edit }
 import editing { Draft }
 import router
+import ../../share/bags { Bag, Side }
 import ../../src/desk_bags
 import ../../src/my_bags
 import ../../src/reports
@@ -10,54 +12,50 @@ import ./layout { Shell }
 
 view CorrectScreen(id: Text) at "/correct/{id}" in Shell {
   live report = await Server.my_bags.one(id)
-  var draft = Draft.of(@report.bag)
 
   <title>"Correct a report"</title>
-  <main class="flow narrow">
-    <h1>
-      if @report.side is :lost {
-        "Correct the bag that you lost"
-      } else {
-        "Correct the bag that you took"
-      }
-    </h1>
-    <form
-      class="card"
-      edits={edit @draft}
-      key={id}
-      on.submit={
-        await Server.reports.correct(id, form)
-        router.push("/")
-      }
-    >
-      <BagFields side={@report.side} bag={edit @draft}/>
-      <footer>
-        <button type="button" on.click={router.push("/")}>"Cancel"</button>
-        <button class="primary">"Save"</button>
-      </footer>
-    </form>
-  </main>
+  <CorrectionForm
+    heading="Correct the bag that you {if @report.side is :lost { "lost" } else { "took" }}"
+    id={id}
+    side={@report.side}
+    bag={@report.bag}
+    back="/"
+    on.save={_ = await Server.reports.correct(id, value)}
+  />
 }
 
 view DeskCorrectScreen(id: Text) at "/desk/{id}/correct" in Shell {
   live report = await Server.review.report(id)
-  var draft = Draft.of(@report.bag)
 
   <title>"Correct a bag at the desk"</title>
+  <CorrectionForm
+    heading="Correct a bag at the desk"
+    id={id}
+    side={:held}
+    bag={@report.bag}
+    back="/desk/{id}"
+    on.save={_ = await Server.desk_bags.correct(id, value)}
+  />
+}
+
+// Saving and canceling both lead to `back`.
+view CorrectionForm(heading: Str, id: Text, side: Side, bag: Bag, back: Href, on.save: Edit<Bag>) {
+  var draft = Draft.of(bag)
+
   <main class="flow narrow">
-    <h1>"Correct a bag at the desk"</h1>
+    <h1>{heading}</h1>
     <form
       class="card"
       edits={edit @draft}
       key={id}
       on.submit={
-        await Server.desk_bags.correct(id, form)
-        router.push("/desk/{id}")
+        await on.save(form)
+        router.push(back)
       }
     >
-      <BagFields side={:held} bag={edit @draft}/>
+      <BagFields side={side} bag={edit @draft}/>
       <footer>
-        <button type="button" on.click={router.push("/desk/{id}")}>"Cancel"</button>
+        <button type="button" on.click={router.push(back)}>"Cancel"</button>
         <button class="primary">"Save"</button>
       </footer>
     </form>

@@ -28,6 +28,10 @@ fn columns() -> List<data_table.Column> {
   ]
 }
 
+fn query_of(search: Str, filter: Str, sort: Str, page: Int, page_size: Int) -> Query {
+  Query { search, filter, sort, page, page_size }
+}
+
 view LedgerScreen(
   edit search: Text = "",
   edit filter: Text = "",
@@ -35,21 +39,9 @@ view LedgerScreen(
   edit page: Int = 1,
   edit page_size: Int = 25,
 ) at "/reports" in Shell {
-  live found = await Server.ledger.page(Query {
-    search: @search,
-    filter: @filter,
-    sort: @sort,
-    page: @page,
-    page_size: @page_size,
-  })
-
-  live query = Query {
-    search: @search,
-    filter: @filter,
-    sort: @sort,
-    page: @page,
-    page_size: @page_size,
-  }
+  // An awaited call can only use the view's parameters, so it can't be given `@query`.
+  live found = await Server.ledger.page(query_of(@search, @filter, @sort, @page, @page_size))
+  live query = query_of(@search, @filter, @sort, @page, @page_size)
 
   live table = data_table.table(
     @found.rows,

@@ -1,5 +1,5 @@
 // What an owner can do once they've been approved.
-import calls
+import calls { Seen }
 import icons { Icon }
 import widgets/dialog
 import ../../src/collection
@@ -18,39 +18,34 @@ pub view OwnerButtons(lost_id: Text, partner: Partner) {
     }
   }
 
-  action reject() {
-    skip if running
-
-    detail = "This ends your introduction to {partner.name}, and the desk goes on looking."
-    if await dialog.confirm("Is it the wrong bag?", detail, accept: "Yes, it isn't mine") {
-      await Server.handover.reject(@decision.seen)
-    }
-  }
-
   <div class="row">
     <button class="primary" on.click={confirm()}>
       <Icon name={icons.check}/>"I have my bag back"
     </button>
-    <button on.click={reject()}>"It isn't my bag"</button>
+    <RejectButton seen={@decision.seen} outcome="This ends your introduction to {partner.name}"/>
   </div>
 }
 
 pub view PickupButtons(lost_id: Text, pickup: Pickup) {
   live decision = calls.deciding_on(Handover { lost_id, introduced_at: pickup.introduced_at })
 
-  action reject() {
-    skip if running
-
-    detail = "Your code will stop working, and the desk goes on looking."
-    if await dialog.confirm("Is it the wrong bag?", detail, accept: "Yes, it isn't mine") {
-      await Server.handover.reject(@decision.seen)
-    }
-  }
-
   <div class="row">
     <button class.primary={pickup.is_locked} on.click={await Server.collection.new_code(lost_id)}>
       "Get a new code"
     </button>
-    <button on.click={reject()}>"It isn't my bag"</button>
+    <RejectButton seen={@decision.seen} outcome="Your code will stop working"/>
   </div>
+}
+
+view RejectButton(seen: Seen<Handover>, outcome: Str) {
+  action reject() {
+    skip if running
+
+    detail = "{outcome}, and the desk goes on looking."
+    if await dialog.confirm("Is it the wrong bag?", detail, accept: "Yes, it isn't mine") {
+      await Server.handover.reject(seen)
+    }
+  }
+
+  <button on.click={reject()}>"It isn't my bag"</button>
 }
