@@ -5,7 +5,7 @@ import ../share/bags { Bag }
 import ./account { joined, signed_in }
 import ./helpers { approving, black_bag, hold, log, lose, red_bag }
 
-// Starts the server and runs a scene. Put any settings that the server needs here, as in "LIMIT=5".
+// Starts the server and runs a scene.
 pub fn play(scene: fn()) {
   settings: [Str] = [
     "ADMIN_EMAIL=admin@example.com",

@@ -5,7 +5,7 @@ import calls
 // The page calls a member a traveler, and one of the staff a desk agent.
 pub type Role = member | staff | admin
 
-// The gap is for roles that you add later, since a saved rank can't change its meaning.
+// Ranks are saved, so none of these can change.
 pub table Role.rank(self) -> Int {
   :member => 0
   :staff  => 1
