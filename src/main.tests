@@ -1,8 +1,8 @@
 // Scenes run the real main on a simulated network, disk and clock.
-import test_tabs { css }
+import test_tabs { BrowserTab, css, open_tab }
 import server/scenarios { TestClient, becomes_true }
 import ../share/bags { Bag }
-import ./account { joined, signed_in }
+import ./account { join_by_form, joined, sign_in_by_form, signed_in }
 import ./helpers { approving, black_bag, hold, log, lose, red_bag }
 
 // Starts the server and runs a scene.
@@ -25,6 +25,50 @@ fn half_settled_swap(ann: TestClient, bo: TestClient) -> Text {
   signed_in("admin").send(approving(hold(ann, black_bag), lose(bo, black_bag)))
   _ = lose(ann, red_bag, "{long_word}")
   hold(bo, red_bag, "{long_word}")
+}
+
+// Joins, and begins the report that both of README.md's travelers file.
+fn join_and_begin_report(tab: BrowserTab, name: Str) {
+  join_by_form(tab, name)
+  tab.click("Report a bag")
+  tab.type("Flight number", "BA117")
+}
+
+fn send_report(tab: BrowserTab, description: Str) {
+  tab.click("Black")
+  tab.click(css("input[value=medium]"))
+  tab.type(css("textarea"), description)
+  tab.click("Send report")
+}
+
+test "README.md's example gets Bo's bag back to him" with scenarios, test_tabs {
+  play(() => {
+    tab = open_tab("/")
+    join_and_begin_report(tab, "Ann")
+    tab.click("My bag is missing")
+    tab.click("I took a bag that isn't mine")
+    send_report(tab, "A panda sticker")
+    tab.click("Sign out")
+
+    join_and_begin_report(tab, "Bo")
+    send_report(tab, "Panda stickers")
+    expect tab.is_visible("1 possible match")
+    tab.click("Sign out")
+
+    sign_in_by_form(tab, "admin", "a-password")
+    tab.click("Medium black bag · BA 117")
+    expect tab.texts(css("mark")) == ["panda", "sticker", "Panda", "stickers"]
+    tab.click(css("button", text: "Introduce them"))
+    tab.click("Yes, introduce them")
+    tab.click("Sign out")
+
+    sign_in_by_form(tab, "bo", "a-password")
+    expect tab.is_visible("Ann has your bag")
+      and tab.texts(css(".partner a")) == ["Ann@example.com"]
+    tab.click("I have my bag back")
+    tab.click("Yes, it's back")
+    expect tab.texts(css(".ended .badge")) == ["Back home"]
+  })
 }
 
 test "three travelers sort out a three-way mix-up, from first report to last bag"
