@@ -7,8 +7,7 @@ from harness import TODAY, file_bag, join_all, log_bag, run, signed_in_agent
 
 
 def pairing_of(comparison):
-    read = {side: {part: comparison[side][part] for part in ["id", "bag", "revision"]} for side in ["held", "lost"]}
-    return read | {"decided_at": None}
+    return {side: {part: comparison[side][part] for part in ["id", "bag", "revision"]} for side in ["held", "lost"]}
 
 
 def check_desk():
