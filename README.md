@@ -7,7 +7,7 @@ Travelers report the flight, color, size and an outside detail of a bag that the
 A bag that's found or handed in waits at the desk, and its owner collects it with a code. If such a bag differs from a lost one in just one thing, the desk is shown that *near miss*, and can correct its own record and approve the claimant in one step.
 
 ## Try it
-Start the server from this folder. It saves its data in data/, and prints each mail instead of sending it.
+With Stet and Node 22.15 or later installed, start the server from this folder. It saves its data in data/, and prints each mail instead of sending it.
 
     ADMIN_EMAIL=admin@example.com ADMIN_PASSWORD=choose-a-password stet run
 
@@ -20,7 +20,7 @@ Open http://127.0.0.1:8080. In this example, Ann has taken Bo's bag. Use `choose
 
 The admin can work the desk, and invites other agents under "People". Without those two settings the server still starts, but has nobody at the desk.
 
-To work on the code, read NOTES.md for the rules, and then src/rows.stet, src/rules.stet and src/access.stet. The page is in site/src/. `stet run --watch` serves each edit at http://127.0.0.1:8081, and needs Node 22.15 or later.
+To work on the code, read NOTES.md for the rules, and then src/rows.stet, src/rules.stet and src/access.stet. The page is in site/src/. `stet run --watch` serves each edit at http://127.0.0.1:8081.
 
 ## What's proved
 `stet prove` shows the following of the server, for every call that returns. It takes Stet's store and sign-in on trust, and says nothing of the page, or of rows that another release saved. Here a "bag" is one report, and an "agent" is a desk agent or an admin whose account has never reported a bag.
