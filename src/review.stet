@@ -152,11 +152,17 @@ fn ruled_out(db: State, user: User, id: Str) -> List<Decided> {
   }
 
   rows = db.ruled_out.all_with_key(it => it.report, id).to_list()
-  rows.map((((held_id, lost_id), ruling)) => Decided {
+  shown = rows.map((((held_id, lost_id), ruling)) => Decided {
     comparison: compare(db, user, held_id, lost_id),
     decided_by: access.author_name(db, user, ruling.author_id()),
     at: ruling.at,
   })
+
+  prove every i in 0..rows.size {
+    shown[i].comparison.held.id == rows[i].0.0 and shown[i].comparison.lost.id == rows[i].0.1
+  }
+
+  shown
 }
 
 fn compare_either_way(db: State, user: User, id: Str, other_id: Str) -> Comparison {
